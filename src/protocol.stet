@@ -11,6 +11,12 @@ table Verb  | arguments: Str {
   household | "name"
 }
 
+// Reads `AUTH token`, which has to be a connection's first line.
+pub fn parse_token(line: [u8]) -> Text? {
+  [verb, token] = (try line.utf8()).words().list() else return none
+  if verb.equals_no_case_ascii("auth") { token } else { none }
+}
+
 pub fn parse(line: [u8]) -> Request {
   text = line.utf8() else fail Rejection(:unknown, "command")
   words = text.words().list()

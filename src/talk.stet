@@ -1,6 +1,8 @@
 // Handles one connection. A change gets its reply only once it's safely on disk.
 import error
 import net
+import server/auth_throttle
+import server/config
 import server/listener
 import server/rules
 import ./protocol { Request }
@@ -9,6 +11,7 @@ import ./replies { Rejection, Reply }
 import ./state { database }
 
 const max_line_size = 4_096
+const sign_in_timeout = 30s
 
 pub const options: listener.Options = listener.Options {
   idle_timeout: 30m,
@@ -17,7 +20,9 @@ pub const options: listener.Options = listener.Options {
   files_per_connection: 0,
 }
 
-pub fn handle_connection(edit connection: listener.Connection) {
+pub fn handle_connection(edit connection: listener.Connection, tokens: config.Tokens) {
+  adviser = sign_in(edit connection, tokens) else return connection.send("ERR closing auth\n")
+  connection.send(Reply { lines: ["adviser={adviser}"] }.encode())
   loop {
     connection.mark_idle()  // A shutdown doesn't wait for a connection that is between requests.
     line = connection.read_line(max_line_size)
@@ -36,6 +41,19 @@ pub fn handle_connection(edit connection: listener.Connection) {
     }
 
     connection.send(reply)
+  }
+}
+
+// Reads the first line, and returns the name of the adviser whose token it gives.
+fn sign_in(edit connection: listener.Connection, tokens: config.Tokens) -> Text? {
+  connection.mark_idle()
+  connection.idle_timeout = sign_in_timeout
+  line = connection.read_line(max_line_size)
+  connection.idle_timeout = options.idle_timeout
+  match auth_throttle.verify_token_text(connection.socket, try protocol.parse_token(line), tokens) {
+    // A name is shown in replies, where a space would end its field.
+    :valid(adviser) => adviser.percent_encode()
+    :invalid | :try_later => none
   }
 }
 

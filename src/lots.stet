@@ -1,0 +1,115 @@
+// One purchase of shares, and how its cost divides as they're sold. Other modules can change a lot
+// only by selling from it.
+import time
+import server/store
+import ./amounts { Cash, Money, Price, Shares, worth }
+import ./names { Name, Symbol }
+
+pub type Lot {
+  pub readonly account: Name,
+  pub readonly symbol: Symbol,
+  pub readonly bought: time.Date,
+  pub readonly shares: Shares,  // as bought
+  pub readonly cost: Cash,      // of all those shares
+  pub readonly sold: Shares = 0,
+} where shares > 0 and sold <= shares
+
+pub Lot is store.Row
+
+pub type Term = short | long
+
+pub data Sale { shares: Shares, price: Price, proceeds: Money, cost: Money, term: Term }
+
+pub fn Sale.gain(self) -> Money { @proceeds - @cost }
+
+pub fn Lot.new(
+  account: Name,
+  symbol: Symbol,
+  bought: time.Date,
+  shares: Shares,
+  cost: Cash,
+) -> Lot {
+  require shares > 0
+
+  Lot { account, symbol, bought, shares, cost }
+}
+
+pub fn Lot.shares_left(self) -> Shares { @shares - @sold }
+
+// This is worked out from all the shares sold so far, so that the rounding of one sale after
+// another can't build up.
+pub fn Lot.cost_sold(self) -> Money {
+  // The sold shares bear their proportion of the cost, to the nearest cent.
+  claim -@shares.units
+    < 2 * (result.units * @shares.units - @cost.units * @sold.units)
+    <= @shares.units
+  claim 0 <= result <= @cost
+
+  @cost.mul_div(@sold.units, @shares.units, :half_up) else panic("a part is no more than the whole")
+}
+
+pub fn Lot.cost_left(self) -> Money {
+  // **Exact cost.** Sold and remaining shares account for the original cost, and no cost stays
+  // behind once the last share has gone.
+  claim result >= 0 and result + @cost_sold() == @cost
+  claim if @sold == 0 { result == @cost }
+  claim if @sold == @shares { result == 0 }
+
+  @cost - @cost_sold()
+}
+
+pub fn Lot.sell(edit self, shares: Shares, price: Price, day: time.Date) -> Sale {
+  require shares <= @shares_left()
+
+  // A sale takes from the lot exactly the shares and the cost that it shows, and nothing else.
+  claim result.shares == shares and @shares_left() == old @shares_left() - shares
+  claim result.cost >= 0 and result.cost + @cost_left() == old @cost_left()
+  claim identical(self, Lot { ..old self, sold: @sold })
+  claim result.price == price and result.proceeds == worth(shares, price)
+
+  cost_before = @cost_sold()
+  @sold += shares
+  Sale {
+    shares,
+    price,
+    proceeds: worth(shares, price),
+    cost: @cost_sold() - cost_before,
+    term: @term_on(day),
+  }
+}
+
+// Returns what `sell` would, and leaves the lot as it is.
+pub fn Lot.preview_sale(self, shares: Shares, price: Price, day: time.Date) -> Sale {
+  var lot = copy self
+  lot.sell(shares, price, day)
+}
+
+// A lot is long-term from the day after its first anniversary.
+fn Lot.term_on(self, day: time.Date) -> Term {
+  is_long = (day.year - 1, day.month, day.day) > (@bought.year, @bought.month, @bought.day)
+  if is_long { :long } else { :short }
+}
+
+// This goes by the whole lot as it was bought, so the answer doesn't depend on how a sale rounds.
+pub fn Lot.is_at_a_loss(self, price: Price) -> Bool { worth(@shares, price) < @cost }
+
+// No sale can show a loss of more than a cent's rounding unless its lot counts as being at a loss.
+pub proof fn no_loss_is_overlooked(lot: Lot, shares: Shares, price: Price, day: time.Date) {
+  require shares <= lot.shares_left() and not lot.is_at_a_loss(price)
+  claim lot.preview_sale(shares, price, day).gain() >= -0.01
+
+  // The sale's cost is within a cent of its proportion of the lot's, which the price covers.
+  spec cost = lot.preview_sale(shares, price, day).cost.units
+  prove (cost - 1) * lot.shares.units < lot.cost.units * shares.units
+  part_is_covered(lot.shares.units, lot.cost.units, shares.units, cost, price.units)
+}
+
+proof fn part_is_covered(whole: Int, whole_cost: Int, part: Int, part_cost: Int, price: Int) {
+  require 0 <= part <= whole and whole > 0
+  require (part_cost - 1) * whole < whole_cost * part
+  require whole_cost * 1_000_000 <= whole * price + 500_000
+  claim (part_cost - 1) * 1_000_000 < part * price + 500_000
+
+  prove whole_cost * 1_000_000 * part <= (whole * price + 500_000) * part
+  prove (part_cost - 1) * 1_000_000 * whole < (part * price + 500_000) * whole
+}

@@ -1,14 +1,25 @@
 // Parses a line into a request. README.md describes the commands.
-import ./names { Name }
+import time
+import ./amounts { Cash, Money, Quantity, Shares }
+import ./households { Security }
+import ./lots { Lot }
+import ./names { Name, Symbol }
 import ./replies { Rejection }
 
-pub type Request = change(household: Name, Change)
+pub type Request = change(household: Name, Change) | query(household: Name, Query)
 
 // A change to a household's saved records.
-pub type Change = | create
+pub type Change = create | set_security(Symbol, Security) | add_lot(Name, Lot) | remove_lot(Name)
 
-table Verb  | arguments: Str {
-  household | "name"
+pub type Query = securities(after: Symbol?) | lots(after: Name?)
+
+table Verb   | arguments: Str {
+  household  | "name"
+  security   | "household symbol class [group]"
+  securities | "household [after]"
+  lot        | "household name account symbol date shares cost"
+  unlot      | "household name"
+  lots       | "household [after]"
 }
 
 // Reads `AUTH token`, which has to be a connection's first line.
@@ -23,10 +34,51 @@ pub fn parse(line: [u8]) -> Request {
   verb = parse_verb(words.first() else "") else fail Rejection(:unknown, "command")
   match (verb, words[1..]) {
     (:household, [name]) => :change(parse_name(name), :create)
+    (:security, [household, symbol, class]) => parse_security(household, symbol, class, symbol)
+    (:security, [household, symbol, class, group]) =>
+      parse_security(household, symbol, class, group)
+    (:securities, [household]) => :query(parse_name(household), :securities(none))
+    (:securities, [household, after]) =>
+      :query(parse_name(household), :securities(parse_symbol(after)))
+    (:lot, [household, name, account, symbol, bought, shares, cost]) => {
+      lot = Lot(
+        parse_name(account),
+        parse_symbol(symbol),
+        parse_date(bought),
+        parse_shares(shares),
+        parse_cash(cost),
+      )
+      :change(parse_name(household), :add_lot(parse_name(name), lot))
+    }
+    (:unlot, [household, name]) => :change(parse_name(household), :remove_lot(parse_name(name)))
+    (:lots, [household]) => :query(parse_name(household), :lots(none))
+    (:lots, [household, after]) => :query(parse_name(household), :lots(parse_name(after)))
     else => fail Rejection(:usage, "{verb.name.upper_ascii()} {verb.arguments}".trim_end())
   }
 }
 
+fn parse_security(household: Str, symbol: Str, class: Str, group: Str) -> Request {
+  security = Security { class: parse_name(class), group: parse_symbol(group) }
+  :change(parse_name(household), :set_security(parse_symbol(symbol), security))
+}
+
+// ## Words
+
 fn parse_verb(word: Str) -> Verb? { Verb.from_name(word.lower_ascii()) }
 
 fn parse_name(word: Str) -> Name { Name.of(word) else fail Rejection(:bad, "name") }
+
+fn parse_symbol(word: Str) -> Symbol { Symbol.of(word) else fail Rejection(:bad, "symbol") }
+
+fn parse_date(word: Str) -> time.Date { time.Date.read(word) else fail Rejection(:bad, "date") }
+
+fn parse_shares(word: Str) -> Shares {
+  number = Quantity.read(word) else fail Rejection(:bad, "shares")
+  if number == 0 { fail Rejection(:bad, "shares") }
+  Shares.of(number) else fail Rejection(:bad, "shares")
+}
+
+fn parse_cash(word: Str) -> Cash {
+  number = Money.read(word) else fail Rejection(:bad, "money")
+  Cash.of(number) else fail Rejection(:bad, "money")
+}

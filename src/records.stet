@@ -1,13 +1,38 @@
 // Carries out the requests that change or list a household's saved records.
+import server/store
 import ./names { Name }
-import ./protocol { Change }
+import ./protocol { Change, Query }
 import ./replies { Reply }
 import ./state { State }
+import ./views
 
 pub fn apply(edit state: State, household: Name, change: Change) -> Reply {
+  if change is not :create { state.check_household(household) }
   match change {
     :create => state.add_household(household)
+    :set_security(symbol, security) => state.set_security(household, symbol, security)
+    :add_lot(name, lot) => state.add_lot(household, name, lot)
+    :remove_lot(name) => state.remove_lot(household, name)
   }
 
   Reply {}
+}
+
+pub fn answer(state: State, household: Name, query: Query) -> Reply {
+  state.check_household(household)
+  match query {
+    :securities(after) => list(state.securities, household, after, views.security)
+    :lots(after) => list(state.lots, household, after, views.lot)
+  }
+}
+
+// Returns a page of one household's rows.
+fn list<K: store.SavedKey + Shown, V: Copy + Owned>(
+  rows: store.Table<(Name, K), V>,
+  household: Name,
+  after: K?,
+  to_line: fn(K, V) -> Text,
+) -> Reply {
+  walk = rows.all().under(household).after(after.map(key => (household, key)))
+  replies.page(walk.limit(replies.page_size + 1).map(row => (row.key().1, row.value())), to_line)
 }

@@ -1,9 +1,23 @@
 // What a client is told. A reply is `OK n` and then n lines, or else one line that begins with ERR.
 
-pub data Reply { lines: List<Text> = [] }
+pub const page_size = 50
+
+pub data Reply {
+  lines: List<Text> = [],
+  next: Text? = none,  // If a listing goes on, this is what to ask for the page after.
+}
+
+// Makes a page from a listing's next rows. Pass more than fit, if there are more.
+pub fn page<K: Shown + Copy, V: Copy>(rows: [(K, V)], to_line: fn(K, V) -> Text) -> Reply {
+  shown = rows.first_items(page_size)
+  Reply {
+    lines: shown.map(((key, value)) => to_line(key, value)),
+    next: if rows.size > page_size { "{rows[page_size - 1].0}" } else { none },
+  }
+}
 
 pub fn Reply.encode(self) -> Text {
-  var text = "OK {@lines.size}\n"
+  var text = if @next is some(key) { "OK {@lines.size} next={key}\n" } else { "OK {@lines.size}\n" }
   for line in @lines { text.add("{line}\n") }
 
   text
@@ -14,6 +28,7 @@ pub type Code =
   | usage    // The command has the wrong arguments.
   | bad      // An argument is malformed or out of range.
   | exists   // The name is taken.
+  | missing  // Nothing has that name.
   | full     // A quota has been reached.
 
 // A rejected request changes nothing.

@@ -2,25 +2,67 @@
 // method fails.
 import server/saved_state
 import server/store
-import ./names { Name }
+import ./households { Security }
+import ./lots { Lot }
+import ./names { Name, Symbol }
 import ./replies { Rejection }
 
 const max_households = 100_000
 
+// These quotas are for each household.
+const max_securities = 2_000
+const max_lots = 10_000
+
 data Policy {}
 
-pub type State { households: store.Table<Name, Policy> = store.Table() }
+// Every key begins with the household's name.
+pub type State {
+  households: store.Table<Name, Policy> = store.Table(),
+  pub readonly securities: store.Table<(Name, Symbol), Security> = store.Table(),
+  pub readonly lots: store.Table<(Name, Name), Lot> = store.Table(),
+}
 
 pub State is store.Tables
 
 pub const database = saved_state.Database<State>.new()
 
+pub fn State.new() -> State { State {} }
+
 pub State is saved_state.Stored {
   fn rules(_before: State, _after: State, edit _tx: saved_state.Tx) {}
+}
+
+// ## Households
+
+pub fn State.check_household(self, household: Name) {
+  if not @households.has(household) { fail Rejection(:missing, "household={household}") }
 }
 
 pub fn State.add_household(edit self, household: Name) {
   if @households.has(household) { fail Rejection(:exists, "household={household}") }
   if @households.size() >= max_households { fail Rejection(:full, "households") }
   @households.insert(household, Policy {})
+}
+
+// ## Securities and lots
+
+fn State.check_security(self, household: Name, symbol: Symbol) {
+  if not @securities.has((household, symbol)) { fail Rejection(:missing, "security={symbol}") }
+}
+
+pub fn State.set_security(edit self, household: Name, symbol: Symbol, security: Security) {
+  @securities.put((household, symbol), security)
+  if @securities.count_under(household) > max_securities { fail Rejection(:full, "securities") }
+}
+
+pub fn State.add_lot(edit self, household: Name, name: Name, lot: Lot) {
+  @check_security(household, lot.symbol)
+  if @lots.has((household, name)) { fail Rejection(:exists, "lot={name}") }
+  if @lots.count_under(household) >= max_lots { fail Rejection(:full, "lots") }
+  @lots.insert((household, name), lot)
+}
+
+pub fn State.remove_lot(edit self, household: Name, name: Name) {
+  if not @lots.has((household, name)) { fail Rejection(:missing, "lot={name}") }
+  @lots.remove((household, name))
 }

@@ -61,6 +61,7 @@ fn respond(request: Request) -> Reply {
   match request {
     :change(household, change) =>
       database.change(rules.no_caller(), (state, _) => records.apply(edit state, household, change))
+    :query(household, query) => records.answer(database.state(), household, query)
   }
 }
 

@@ -1,0 +1,50 @@
+import ./client { lee, send, send_all }
+
+test "securities and lots are listed by name" {
+  var state = lee()
+  send_all(edit state, ["SECURITY lee BND fixed-income AGG", "UNLOT lee voo-new"])
+  expect send(edit state, "SECURITIES lee") == """
+    OK 3
+    security=BND class=fixed-income group=AGG
+    security=IVV class=stocks group=SP500
+    security=VOO class=stocks group=SP500
+    """
+  expect send(edit state, "LOTS lee bnd") == """
+    OK 1
+    lot=voo-old account=joint security=VOO bought=2019-03-01 shares=100 cost=4000.00 shares_left=100 cost_left=4000.00
+    """
+}
+
+test "a listing comes in pages, and has only its own household's rows" {
+  var state = lee()
+  send_all(edit state, ["HOUSEHOLD le", "SECURITY le BND bonds"])
+  for i in 0..100 {
+    send_all(edit state, ["LOT le n{i.zero_pad(2)} joint BND 2020-01-01 1 1"])
+  }
+
+  expect send(edit state, "LOTS le").starts_with("OK 50 next=n49\nlot=n00 ")
+  expect send(edit state, "LOTS le n49").starts_with("OK 50\nlot=n50 ")
+  expect send(edit state, "LOTS le n99") == "OK 0"
+}
+
+test "a rejected request is told why" {
+  var state = lee()
+  for (line, reply) in [
+    ("LOTS", "ERR usage LOTS household [after]"),
+    ("LOTS ray", "ERR missing household=ray"),
+    ("SECURITY ray VOO stocks", "ERR missing household=ray"),
+    ("SECURITY lee voo stocks", "ERR bad symbol"),
+    ("LOT lee bnd kim BND 2020-01-01 1 1", "ERR exists lot=bnd"),
+    ("LOT lee x kim GLD 2020-01-01 1 1", "ERR missing security=GLD"),
+    ("LOT lee x kim BND 2020-02-30 1 1", "ERR bad date"),
+    ("LOT lee x kim BND 2020-01-01 0 1", "ERR bad shares"),
+    ("LOT lee x kim BND 2020-01-01 -1 1", "ERR bad shares"),
+    ("LOT lee x kim BND 2020-01-01 1.00001 1", "ERR bad shares"),
+    ("LOT lee x kim BND 2020-01-01 100000001 1", "ERR bad shares"),
+    ("LOT lee x kim BND 2020-01-01 1 1.001", "ERR bad money"),
+    ("LOT lee x kim BND 2020-01-01 1 -1", "ERR bad money"),
+    ("UNLOT lee x", "ERR missing lot=x"),
+  ] {
+    expect send(edit state, line) == reply
+  }
+}

@@ -5,13 +5,20 @@ import ./households { Security }
 import ./lots { Lot }
 import ./names { Name, Symbol }
 import ./replies { Rejection }
+import ./scopes { Scope }
 
 pub type Request = change(household: Name, Change) | query(household: Name, Query)
 
 // A change to a household's saved records.
-pub type Change = create | set_security(Symbol, Security) | add_lot(Name, Lot) | remove_lot(Name)
+pub type Change =
+  | create
+  | set_security(Symbol, Security)
+  | add_lot(Name, Lot)
+  | remove_lot(Name)
+  | protect(Scope)
+  | unprotect(Scope)
 
-pub type Query = securities(after: Symbol?) | lots(after: Name?)
+pub type Query = policy | securities(after: Symbol?) | lots(after: Name?)
 
 table Verb   | arguments: Str {
   household  | "name"
@@ -20,6 +27,9 @@ table Verb   | arguments: Str {
   lot        | "household name account symbol date shares cost"
   unlot      | "household name"
   lots       | "household [after]"
+  protect    | "household scope"
+  unprotect  | "household scope"
+  policy     | "household"
 }
 
 // Reads `AUTH token`, which has to be a connection's first line.
@@ -53,6 +63,10 @@ pub fn parse(line: [u8]) -> Request {
     (:unlot, [household, name]) => :change(parse_name(household), :remove_lot(parse_name(name)))
     (:lots, [household]) => :query(parse_name(household), :lots(none))
     (:lots, [household, after]) => :query(parse_name(household), :lots(parse_name(after)))
+    (:protect, [household, scope]) => :change(parse_name(household), :protect(parse_scope(scope)))
+    (:unprotect, [household, scope]) =>
+      :change(parse_name(household), :unprotect(parse_scope(scope)))
+    (:policy, [household]) => :query(parse_name(household), :policy)
     else => fail Rejection(:usage, "{verb.name.upper_ascii()} {verb.arguments}".trim_end())
   }
 }
@@ -69,6 +83,8 @@ fn parse_verb(word: Str) -> Verb? { Verb.from_name(word.lower_ascii()) }
 fn parse_name(word: Str) -> Name { Name.of(word) else fail Rejection(:bad, "name") }
 
 fn parse_symbol(word: Str) -> Symbol { Symbol.of(word) else fail Rejection(:bad, "symbol") }
+
+fn parse_scope(word: Str) -> Scope { Scope.read(word) else fail Rejection(:bad, "scope") }
 
 fn parse_date(word: Str) -> time.Date { time.Date.read(word) else fail Rejection(:bad, "date") }
 

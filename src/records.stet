@@ -13,6 +13,8 @@ pub fn apply(edit state: State, household: Name, change: Change) -> Reply {
     :set_security(symbol, security) => state.set_security(household, symbol, security)
     :add_lot(name, lot) => state.add_lot(household, name, lot)
     :remove_lot(name) => state.remove_lot(household, name)
+    :protect(scope) => state.protect(household, scope)
+    :unprotect(scope) => state.unprotect(household, scope)
   }
 
   Reply {}
@@ -21,6 +23,7 @@ pub fn apply(edit state: State, household: Name, change: Change) -> Reply {
 pub fn answer(state: State, household: Name, query: Query) -> Reply {
   state.check_household(household)
   match query {
+    :policy => Reply { lines: views.policy(state.policy(household)) }
     :securities(after) => list(state.securities, household, after, views.security)
     :lots(after) => list(state.lots, household, after, views.lot)
   }

@@ -27,6 +27,22 @@ test "a listing comes in pages, and has only its own household's rows" {
   expect send(edit state, "LOTS le n99") == "OK 0"
 }
 
+test "protections are listed until they're lifted" {
+  var state = lee()
+  send_all(edit state, [
+    "PROTECT lee account:kim",
+    "PROTECT lee lot:voo-old",
+    "PROTECT lee lot:voo-old",
+    "PROTECT lee holding:joint:VOO",
+    "UNPROTECT lee account:kim",
+  ])
+  expect send(edit state, "POLICY lee") == """
+    OK 2
+    protected=lot:voo-old
+    protected=holding:joint:VOO
+    """
+}
+
 test "a rejected request is told why" {
   var state = lee()
   for (line, reply) in [
@@ -44,6 +60,10 @@ test "a rejected request is told why" {
     ("LOT lee x kim BND 2020-01-01 1 1.001", "ERR bad money"),
     ("LOT lee x kim BND 2020-01-01 1 -1", "ERR bad money"),
     ("UNLOT lee x", "ERR missing lot=x"),
+    ("PROTECT lee VOO", "ERR bad scope"),
+    ("PROTECT lee account:kym", "ERR missing scope=account:kym"),
+    ("PROTECT lee holding:kim:VOO", "ERR missing scope=holding:kim:VOO"),
+    ("UNPROTECT lee lot:bnd", "ERR missing scope=lot:bnd"),
   ] {
     expect send(edit state, line) == reply
   }

@@ -2,18 +2,17 @@
 // method fails.
 import server/saved_state
 import server/store
-import ./households { Security }
+import ./households { Policy, Security }
 import ./lots { Lot }
 import ./names { Name, Symbol }
 import ./replies { Rejection }
+import ./scopes { Scope }
 
 const max_households = 100_000
 
 // These quotas are for each household.
 const max_securities = 2_000
 const max_lots = 10_000
-
-data Policy {}
 
 // Every key begins with the household's name.
 pub type State {
@@ -34,14 +33,34 @@ pub State is saved_state.Stored {
 
 // ## Households
 
-pub fn State.check_household(self, household: Name) {
-  if not @households.has(household) { fail Rejection(:missing, "household={household}") }
+pub fn State.policy(self, household: Name) -> Policy {
+  @households.get(household) else fail Rejection(:missing, "household={household}")
 }
+
+pub fn State.check_household(self, household: Name) { _ = @policy(household) }
 
 pub fn State.add_household(edit self, household: Name) {
   if @households.has(household) { fail Rejection(:exists, "household={household}") }
   if @households.size() >= max_households { fail Rejection(:full, "households") }
   @households.insert(household, Policy {})
+}
+
+// A scope has to cover some lot, or a misspelled name would seem to protect what it doesn't.
+pub fn State.protect(edit self, household: Name, scope: Scope) {
+  covers_a_lot = @lots.all().under(household).any(row => scope.covers(row.key().1, row.value()))
+  if not covers_a_lot { fail Rejection(:missing, "scope={scope}") }
+
+  var policy = @policy(household)
+  policy.protected.add(scope)
+  if policy.protected.size > scopes.max_scopes { fail Rejection(:full, "scopes") }
+  @households.put(household, policy)
+}
+
+pub fn State.unprotect(edit self, household: Name, scope: Scope) {
+  var policy = @policy(household)
+  if not policy.protected.has(scope) { fail Rejection(:missing, "scope={scope}") }
+  policy.protected.retain(other => other != scope)
+  @households.put(household, policy)
 }
 
 // ## Securities and lots

@@ -1,8 +1,10 @@
 // The lines of replies. Each is a list of `field=value`, and no value has a space in it.
 import ./amounts { Quantity }
-import ./households { Security }
+import ./households { Policy, Security }
 import ./lots { Lot }
 import ./names { Name, Symbol }
+
+pub fn policy(policy: Policy) -> List<Text> { policy.protected.map(scope => "protected={scope}") }
 
 pub fn security(symbol: Symbol, listed: Security) -> Text {
   "security={symbol} class={listed.class} group={listed.group}"

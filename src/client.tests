@@ -14,7 +14,7 @@ pub fn send(edit state: State, line: Str) -> Text {
 
 fn respond(edit state: State, line: Str) -> Reply {
   match protocol.parse(line) {
-    :change(household, change) => records.apply(edit state, household, change)
+    :change(household, change) => records.apply(edit state, "ann", household, change)
     :query(household, query) => records.answer(state, household, query)
   }
 }

@@ -1,4 +1,5 @@
 // What a household holds, and the standing restrictions on selling it.
+import time
 import ./names { Name, Symbol }
 import ./scopes { Scope }
 
@@ -7,5 +8,14 @@ pub data Security {
   group: Symbol,  // Buying any security in a group is related to selling any other.
 }
 
+// A purchase that an adviser intends to make. Only what it's of, and when, matter to a sale.
+pub data Purchase { account: Name, symbol: Symbol, day: time.Date, adviser: Text }
+
+pub type Days = Int where 0 <= it <= 3_650
+pub type WaitingSales = losses | everything
+
+// How far a sale has to be from a related purchase, whichever comes first.
+pub data WaitingPeriod { days: Days = 30, applies_to: WaitingSales = :losses }
+
 // These restrictions bind every adviser's plans for the household.
-pub data Policy { protected: Set<Scope> = Set() }
+pub data Policy { waiting: WaitingPeriod = WaitingPeriod {}, protected: Set<Scope> = Set() }

@@ -1,7 +1,7 @@
 // Parses a line into a request. README.md describes the commands.
 import time
 import ./amounts { Cash, Money, Quantity, Shares }
-import ./households { Security }
+import ./households { Days, Security, WaitingPeriod, WaitingSales }
 import ./lots { Lot }
 import ./names { Name, Symbol }
 import ./replies { Rejection }
@@ -17,8 +17,11 @@ pub type Change =
   | remove_lot(Name)
   | protect(Scope)
   | unprotect(Scope)
+  | set_waiting_period(WaitingPeriod)
+  | add_purchase(name: Name, account: Name, symbol: Symbol, day: time.Date)
+  | remove_purchase(Name)
 
-pub type Query = policy | securities(after: Symbol?) | lots(after: Name?)
+pub type Query = policy | securities(after: Symbol?) | lots(after: Name?) | purchases(after: Name?)
 
 table Verb   | arguments: Str {
   household  | "name"
@@ -30,6 +33,10 @@ table Verb   | arguments: Str {
   protect    | "household scope"
   unprotect  | "household scope"
   policy     | "household"
+  wait       | "household days losses|everything"
+  buy        | "household name account symbol date"
+  unbuy      | "household name"
+  purchases  | "household [after]"
 }
 
 // Reads `AUTH token`, which has to be a connection's first line.
@@ -67,6 +74,16 @@ pub fn parse(line: [u8]) -> Request {
     (:unprotect, [household, scope]) =>
       :change(parse_name(household), :unprotect(parse_scope(scope)))
     (:policy, [household]) => :query(parse_name(household), :policy)
+    (:wait, [household, days, sales]) =>
+      :change(parse_name(household), :set_waiting_period(parse_waiting_period(days, sales)))
+    (:buy, [household, name, account, symbol, day]) => :change(
+      parse_name(household),
+      :add_purchase(parse_name(name), parse_name(account), parse_symbol(symbol), parse_date(day)),
+    )
+    (:unbuy, [household, name]) =>
+      :change(parse_name(household), :remove_purchase(parse_name(name)))
+    (:purchases, [household]) => :query(parse_name(household), :purchases(none))
+    (:purchases, [household, after]) => :query(parse_name(household), :purchases(parse_name(after)))
     else => fail Rejection(:usage, "{verb.name.upper_ascii()} {verb.arguments}".trim_end())
   }
 }
@@ -74,6 +91,14 @@ pub fn parse(line: [u8]) -> Request {
 fn parse_security(household: Str, symbol: Str, class: Str, group: Str) -> Request {
   security = Security { class: parse_name(class), group: parse_symbol(group) }
   :change(parse_name(household), :set_security(parse_symbol(symbol), security))
+}
+
+fn parse_waiting_period(days: Str, sales: Str) -> WaitingPeriod {
+  number = days.parse_digits(10) else fail Rejection(:bad, "days")
+  WaitingPeriod {
+    days: Days.of(number) else fail Rejection(:bad, "days"),
+    applies_to: WaitingSales.from_name(sales) else fail Rejection(:bad, "sales"),
+  }
 }
 
 // ## Words

@@ -1,12 +1,13 @@
 // Carries out the requests that change or list a household's saved records.
 import server/store
+import ./households { Purchase }
 import ./names { Name }
 import ./protocol { Change, Query }
 import ./replies { Reply }
 import ./state { State }
 import ./views
 
-pub fn apply(edit state: State, household: Name, change: Change) -> Reply {
+pub fn apply(edit state: State, adviser: Str, household: Name, change: Change) -> Reply {
   if change is not :create { state.check_household(household) }
   match change {
     :create => state.add_household(household)
@@ -15,6 +16,10 @@ pub fn apply(edit state: State, household: Name, change: Change) -> Reply {
     :remove_lot(name) => state.remove_lot(household, name)
     :protect(scope) => state.protect(household, scope)
     :unprotect(scope) => state.unprotect(household, scope)
+    :set_waiting_period(waiting) => state.set_waiting_period(household, waiting)
+    :add_purchase(name, account, symbol, day) =>
+      state.add_purchase(household, name, Purchase { account, symbol, day, adviser })
+    :remove_purchase(name) => state.remove_purchase(household, name)
   }
 
   Reply {}
@@ -26,6 +31,7 @@ pub fn answer(state: State, household: Name, query: Query) -> Reply {
     :policy => Reply { lines: views.policy(state.policy(household)) }
     :securities(after) => list(state.securities, household, after, views.security)
     :lots(after) => list(state.lots, household, after, views.lot)
+    :purchases(after) => list(state.purchases, household, after, views.purchase)
   }
 }
 

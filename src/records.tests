@@ -37,10 +37,29 @@ test "protections are listed until they're lifted" {
     "UNPROTECT lee account:kim",
   ])
   expect send(edit state, "POLICY lee") == """
-    OK 2
+    OK 3
+    waiting_days=30 applies_to=losses
     protected=lot:voo-old
     protected=holding:joint:VOO
     """
+}
+
+test "a new waiting period leaves the protections as they were" {
+  var state = lee()
+  send_all(edit state, ["PROTECT lee lot:bnd", "WAIT lee 61 everything"])
+  expect send(edit state, "POLICY lee")
+    == "OK 2\nwaiting_days=61 applies_to=everything\nprotected=lot:bnd"
+}
+
+test "a planned purchase is listed with its adviser, until it's withdrawn" {
+  var state = lee()
+  send_all(edit state, ["BUY lee feb ira IVV 2027-02-01"])
+  expect send(edit state, "BUY lee feb ira BND 2027-02-02") == "ERR exists purchase=feb"
+  expect send(edit state, "PURCHASES lee")
+    == "OK 1\npurchase=feb account=ira security=IVV date=2027-02-01 adviser=ann"
+
+  send_all(edit state, ["UNBUY lee feb"])
+  expect send(edit state, "PURCHASES lee") == "OK 0"
 }
 
 test "a rejected request is told why" {
@@ -64,6 +83,11 @@ test "a rejected request is told why" {
     ("PROTECT lee account:kym", "ERR missing scope=account:kym"),
     ("PROTECT lee holding:kim:VOO", "ERR missing scope=holding:kim:VOO"),
     ("UNPROTECT lee lot:bnd", "ERR missing scope=lot:bnd"),
+    ("WAIT lee 3651 losses", "ERR bad days"),
+    ("WAIT lee -1 losses", "ERR bad days"),
+    ("WAIT lee 30 gains", "ERR bad sales"),
+    ("BUY lee x ira GLD 2027-02-01", "ERR missing security=GLD"),
+    ("UNBUY lee x", "ERR missing purchase=x"),
   ] {
     expect send(edit state, line) == reply
   }

@@ -2,7 +2,7 @@
 // method fails.
 import server/saved_state
 import server/store
-import ./households { Policy, Security }
+import ./households { Policy, Purchase, Security, WaitingPeriod }
 import ./lots { Lot }
 import ./names { Name, Symbol }
 import ./replies { Rejection }
@@ -13,12 +13,14 @@ const max_households = 100_000
 // These quotas are for each household.
 const max_securities = 2_000
 const max_lots = 10_000
+const max_purchases = 10_000
 
 // Every key begins with the household's name.
 pub type State {
   households: store.Table<Name, Policy> = store.Table(),
   pub readonly securities: store.Table<(Name, Symbol), Security> = store.Table(),
   pub readonly lots: store.Table<(Name, Name), Lot> = store.Table(),
+  pub readonly purchases: store.Table<(Name, Name), Purchase> = store.Table(),
 }
 
 pub State is store.Tables
@@ -43,6 +45,10 @@ pub fn State.add_household(edit self, household: Name) {
   if @households.has(household) { fail Rejection(:exists, "household={household}") }
   if @households.size() >= max_households { fail Rejection(:full, "households") }
   @households.insert(household, Policy {})
+}
+
+pub fn State.set_waiting_period(edit self, household: Name, waiting: WaitingPeriod) {
+  @households.put(household, Policy { ..@policy(household), waiting })
 }
 
 // A scope has to cover some lot, or a misspelled name would seem to protect what it doesn't.
@@ -84,4 +90,18 @@ pub fn State.add_lot(edit self, household: Name, name: Name, lot: Lot) {
 pub fn State.remove_lot(edit self, household: Name, name: Name) {
   if not @lots.has((household, name)) { fail Rejection(:missing, "lot={name}") }
   @lots.remove((household, name))
+}
+
+// ## Planned purchases
+
+pub fn State.add_purchase(edit self, household: Name, name: Name, purchase: Purchase) {
+  @check_security(household, purchase.symbol)
+  if @purchases.has((household, name)) { fail Rejection(:exists, "purchase={name}") }
+  if @purchases.count_under(household) >= max_purchases { fail Rejection(:full, "purchases") }
+  @purchases.insert((household, name), purchase)
+}
+
+pub fn State.remove_purchase(edit self, household: Name, name: Name) {
+  if not @purchases.has((household, name)) { fail Rejection(:missing, "purchase={name}") }
+  @purchases.remove((household, name))
 }

@@ -26,7 +26,7 @@ pub fn handle_connection(edit connection: listener.Connection, tokens: config.To
   loop {
     connection.mark_idle()  // A shutdown doesn't wait for a connection that is between requests.
     line = connection.read_line(max_line_size)
-    reply = respond(protocol.parse(line)).encode() catch e {
+    reply = respond(adviser, protocol.parse(line)).encode() catch e {
       match e {
         Rejection(rejection) => {
           // The client may be speaking another protocol, so its later lines mustn't be run.
@@ -57,10 +57,12 @@ fn sign_in(edit connection: listener.Connection, tokens: config.Tokens) -> Text?
   }
 }
 
-fn respond(request: Request) -> Reply {
+fn respond(adviser: Str, request: Request) -> Reply {
   match request {
-    :change(household, change) =>
-      database.change(rules.no_caller(), (state, _) => records.apply(edit state, household, change))
+    :change(household, change) => database.change(
+      rules.no_caller(),
+      (state, _) => records.apply(edit state, adviser, household, change),
+    )
     :query(household, query) => records.answer(database.state(), household, query)
   }
 }

@@ -1,5 +1,7 @@
 // What a household holds, and the standing restrictions on selling it.
 import time
+import ./amounts { Price }
+import ./lots { Lot }
 import ./names { Name, Symbol }
 import ./scopes { Scope }
 
@@ -17,5 +19,26 @@ pub type WaitingSales = losses | everything
 // How far a sale has to be from a related purchase, whichever comes first.
 pub data WaitingPeriod { days: Days = 30, applies_to: WaitingSales = :losses }
 
+pub fn WaitingPeriod.spans(self, sale: time.Date, purchase: time.Date) -> Bool {
+  time.days_between(sale, purchase).abs() <= @days
+}
+
+pub fn WaitingPeriod.binds(self, lot: Lot, price: Price) -> Bool {
+  @applies_to is :everything or lot.is_at_a_loss(price)
+}
+
 // These restrictions bind every adviser's plans for the household.
 pub data Policy { waiting: WaitingPeriod = WaitingPeriod {}, protected: Set<Scope> = Set() }
+
+// One household's records, as they were at one moment. The Maps are in the order of their keys.
+pub data Household {
+  policy: Policy,
+  securities: Map<Symbol, Security>,
+  lots: Map<Name, Lot>,
+  purchases: Map<Name, Purchase>,
+}
+
+// A security is in a group of its own unless it has been put in another.
+pub fn Household.group_of(self, symbol: Symbol) -> Symbol {
+  @securities.get(symbol)?.group else symbol
+}

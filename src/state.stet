@@ -2,7 +2,7 @@
 // method fails.
 import server/saved_state
 import server/store
-import ./households { Policy, Purchase, Security, WaitingPeriod }
+import ./households { Household, Policy, Purchase, Security, WaitingPeriod }
 import ./lots { Lot }
 import ./names { Name, Symbol }
 import ./replies { Rejection }
@@ -40,6 +40,25 @@ pub fn State.policy(self, household: Name) -> Policy {
 }
 
 pub fn State.check_household(self, household: Name) { _ = @policy(household) }
+
+pub fn State.snapshot(self, household: Name) -> Household {
+  Household {
+    policy: @policy(household),
+    securities: rows_of(@securities, household),
+    lots: rows_of(@lots, household),
+    purchases: rows_of(@purchases, household),
+  }
+}
+
+fn rows_of<K: store.SavedKey + Key, V: Copy + Owned>(
+  rows: store.Table<(Name, K), V>,
+  household: Name,
+) -> Map<K, V> {
+  var found = Map<K, V>()
+  for row in rows.all().under(household) { found[row.key().1] = row.value() }
+
+  found
+}
 
 pub fn State.add_household(edit self, household: Name) {
   if @households.has(household) { fail Rejection(:exists, "household={household}") }

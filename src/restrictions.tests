@@ -1,0 +1,63 @@
+import ./client { lee, send_all }
+import ./helpers { date }
+
+// What stops the Lees from selling voo-new on 2027-01-07, after these requests? It cost 120 a
+// share.
+fn obstacle_after(requests: [Str], price: Price = 100, kept: Set<Scope> = Set()) -> Obstacle? {
+  var state = lee()
+  send_all(edit state, requests)
+  household = state.snapshot("lee")
+  lot = household.lots.get("voo-new") else panic("the Lees have that lot")
+  Restrictions(household, kept, date("2027-01-07")).obstacle("voo-new", lot, price)
+}
+
+test "the waiting period runs both ways, and includes its last day" {
+  for (day, must_wait) in [
+    ("0000-01-01", false),
+    ("2026-12-07", false),
+    ("2026-12-08", true),
+    ("2027-01-07", true),
+    ("2027-02-06", true),
+    ("2027-02-07", false),
+    ("9999-12-31", false),
+  ] {
+    for request in ["BUY lee x ira IVV {day}", "LOT lee x kim VOO {day} 1 1"] {
+      expect (obstacle_after([request]) is some(:waiting(_))) == must_wait
+    }
+  }
+}
+
+test "only a related purchase in the same household counts" {
+  expect obstacle_after(["BUY lee x joint BND 2027-01-07"]) is none
+  expect obstacle_after(["BUY lee x joint IVV 2027-01-07", "SECURITY lee IVV stocks"]) is none
+  expect obstacle_after([
+    "HOUSEHOLD ray",
+    "SECURITY ray VOO stocks SP500",
+    "BUY ray x joint VOO 2027-01-07",
+  ]) is none
+}
+
+test "a lot isn't held up by its own purchase, but is by a planned one of the same name" {
+  expect obstacle_after(["WAIT lee 365 losses"]) is none
+  expect obstacle_after(["WAIT lee 365 losses", "BUY lee voo-new ira VOO 2027-12-01"])
+    == :waiting(Acquisition {
+      source: :purchase,
+      name: "voo-new",
+      group: "SP500",
+      day: date("2027-12-01"),
+    })
+}
+
+test "a sale that isn't at a loss waits only if the household says so" {
+  purchase = "BUY lee x ira IVV 2027-01-07"
+  expect obstacle_after([purchase], price: 120) is none
+  expect obstacle_after([purchase], price: 119.99) is some(:waiting(_))
+  expect obstacle_after([purchase, "WAIT lee 0 everything"], price: 130) is some(:waiting(_))
+}
+
+test "a protected or kept lot is held back, and so is one that hasn't been bought yet" {
+  expect obstacle_after(["PROTECT lee account:joint"]) == :protected(:account("joint"))
+  expect obstacle_after([], kept: Set.of([Scope.security("VOO")])) == :kept(:security("VOO"))
+  expect obstacle_after(["UNLOT lee voo-new", "LOT lee voo-new kim VOO 2027-01-08 1 1"])
+    == :unbought
+}

@@ -23,3 +23,10 @@ pub fn worth(shares: Shares, price: Price) -> Money {
 expect worth(3, 33.335) == 100.01
 expect worth(0.0001, 49.9999) == 0
 expect worth(100_000_000, 10_000_000) == 1_000_000_000_000_000
+
+pub type Percentage = Decimal(2)
+pub type Percent = Percentage where 0 <= it <= 100
+
+pub fn part_of(whole: Money, percent: Percent) -> Money {
+  whole.mul_div(percent.units, 10_000, :half_up) else panic("a part is no more than the whole")
+}

@@ -3,6 +3,7 @@ import time
 import ./amounts { Price }
 import ./lots { Lot }
 import ./names { Name, Symbol }
+import ./replies { Rejection }
 import ./scopes { Scope }
 
 pub data Security {
@@ -36,6 +37,15 @@ pub data Household {
   securities: Map<Symbol, Security>,
   lots: Map<Name, Lot>,
   purchases: Map<Name, Purchase>,
+}
+
+pub fn Household.lot(self, name: Name) -> Lot {
+  @lots.get(name) else fail Rejection(:missing, "lot={name}")
+}
+
+pub fn Household.class_of(self, lot: Lot) -> Name {
+  @securities.get(lot.symbol)?.class
+    else panic("a lot's security is listed first, and never removed")
 }
 
 // A security is in a group of its own unless it has been put in another.

@@ -24,12 +24,16 @@ pub fn Reply.encode(self) -> Text {
 }
 
 pub type Code =
-  | unknown  // There's no such command.
-  | usage    // The command has the wrong arguments.
-  | bad      // An argument is malformed or out of range.
-  | exists   // The name is taken.
-  | missing  // Nothing has that name.
-  | full     // A quota has been reached.
+  | unknown     // There's no such command.
+  | usage       // The command has the wrong arguments.
+  | bad         // An argument is malformed or out of range.
+  | exists      // The name is taken.
+  | missing     // Nothing has that name.
+  | incomplete  // The draft lacks a price, an amount or a target.
+  | range       // The household is worth too much to add up.
+  | oversold    // The lot doesn't have that many shares left.
+  | restricted  // The lot is protected, kept, not yet bought or in a waiting period.
+  | full        // A quota has been reached.
 
 // A rejected request changes nothing.
 pub data Rejection { code: Code, detail: Text }

@@ -1,9 +1,10 @@
 // Decides whether a lot may be sold on a given day. Proposals and commits both ask here.
 import time
-import ./amounts { Price }
+import ./amounts { Price, Shares }
 import ./households { Household, Purchase }
-import ./lots { Lot }
+import ./lots { Lot, Sale }
 import ./names { Name, Symbol }
+import ./replies { Rejection }
 import ./scopes { Scope }
 
 // Shares that the household bought, or plans to buy.
@@ -16,6 +17,16 @@ pub type Obstacle =
   | kept(Scope)           // by the draft
   | unbought              // The lot was bought after the day of the sale.
   | waiting(Acquisition)  // This related purchase is within the waiting period.
+
+pub fn Obstacle.describe(self) -> Text {
+  match self {
+    :protected(scope) => "reason=protected scope={scope}"
+    :kept(scope) => "reason=kept scope={scope}"
+    :unbought => "reason=unbought"
+    :waiting(related) =>
+      "reason=waiting related={related.source.name}:{related.name} date={related.day}"
+  }
+}
 
 // ## The rules, as proofs use them
 
@@ -76,6 +87,25 @@ pub type Restrictions {
 
 pub fn Restrictions.new(household: Household, kept: Set<Scope>, day: time.Date) -> Restrictions {
   Restrictions { household, kept, day, nearby: gather_nearby(household, day) }
+}
+
+// Works out a sale, or fails with the reason that it can't be made.
+pub fn Restrictions.checked_sale(self, name: Name, shares: Shares, price: Price) -> Sale {
+  claim succeeds
+    == (@household.lots.get(name) is some(lot)
+      and shares <= lot.shares_left()
+      and may_sell(@household, @kept, @day, name, lot, price))
+  claim if succeeds {
+    @household.lots.get(name) is some(lot) and result == lot.preview_sale(shares, price, @day)
+  }
+
+  lot = @household.lot(name)
+  if shares > lot.shares_left() { fail Rejection(:oversold, "lot={name}") }
+  if @obstacle(name, lot, price) is some(obstacle) {
+    fail Rejection(:restricted, "lot={name} {obstacle.describe()}")
+  }
+
+  lot.preview_sale(shares, price, @day)
 }
 
 pub fn Restrictions.obstacle(self, name: Name, lot: Lot, price: Price) -> Obstacle? {

@@ -1,0 +1,102 @@
+import ./client { lee, send_all }
+import ./helpers { date }
+import ./scopes { Scope }
+
+// At these prices the Lees have 14,000 in stocks and 6,000 in bonds. voo-new is at a loss.
+fn terms_for(amount: Cash, stocks: Percent = 60) -> Terms {
+  Terms {
+    day: date("2027-01-07"),
+    prices: Map.of_pairs([("VOO", 100), ("BND", 50)]),
+    amount,
+    target: Map.of_pairs([("stocks", stocks), ("bonds", 100 - stocks)]),
+  }
+}
+
+fn propose_after(requests: [Str], terms: Terms) -> Proposal {
+  var state = lee()
+  send_all(edit state, requests)
+  propose(state.snapshot("lee"), terms)
+}
+
+fn Proposal.sold(self) -> Text {
+  @sales
+    .map((name, sale) => "{name} {sale.shares.text().without_trailing_zeros()}")
+    .sorted()
+    .join(", ")
+}
+
+test "the class that's over its target is sold, beginning with the least gain" {
+  proposal = propose_after([], terms_for(3_000))
+  expect proposal.sold() == "voo-new 30"
+  expect proposal.reasons
+    == Map.of_pairs([("bnd", :mix), ("voo-new", :least_gain(1)), ("voo-old", :more_gain(2))])
+}
+
+test "a large enough sale lands on the target" {
+  proposal = propose_after([], terms_for(10_000))
+  expect proposal.sold() == "bnd 40, voo-new 40, voo-old 40"
+  expect proposal.mix == [
+    ClassMix { class: "bonds", target: 40, before: 6_000, after: 4_000 },
+    ClassMix { class: "stocks", target: 60, before: 14_000, after: 6_000 },
+  ]
+}
+
+test "a lot that's held back is passed over" {
+  request = each("BUY lee x ira IVV 2027-01-20", "PROTECT lee lot:voo-new")
+  expect propose_after([request], terms_for(3_000)).sold() == "voo-old 30"
+}
+
+test "restrictions come before the mix, and then before the amount" {
+  kept = Set.of([Scope.account("joint")])
+  expect propose_after([], Terms { ..terms_for(3_000), kept }).sold() == "bnd 60"
+  expect propose_after([], Terms { ..terms_for(7_000), kept }).proceeds() == 6_000
+}
+
+test "sales are in whole shares, apart from the last of a lot" {
+  expect propose_after([], terms_for(100.01)).sold() == "voo-new 2"
+  dear = "LOT lee dear joint VOO 2020-01-01 1.5 900"
+  expect propose_after([dear], terms_for(100)).sold() == "dear 1"
+  expect propose_after([dear], terms_for(101)).sold() == "dear 1.5"
+  expect propose_after([dear], terms_for(151)).sold() == "dear 1.5, voo-new 1"
+}
+
+test "what one class raises too much comes off the next one's part" {
+  expect propose_after([], terms_for(10, stocks: 70)).sold() == "bnd 1"
+}
+
+test "of two lots with the same gain, the older goes first" {
+  twin = "LOT lee z-twin joint VOO 2021-01-01 10 1200"
+  expect propose_after([twin], terms_for(500)).sold() == "z-twin 5"
+}
+
+test "the adviser's own sales are exact, and count toward the amount and the mix" {
+  var terms = terms_for(10_000)
+  terms.fixed["voo-old"] = 60.5
+  expect propose_after([], terms).sold() == "bnd 40, voo-new 20, voo-old 60.5"
+
+  terms.amount = 6_050
+  proposal = propose_after([], terms)
+  expect proposal.sold() == "voo-old 60.5" and proposal.reasons.get("bnd") == :not_needed
+  expect propose_after(["PROTECT lee security:VOO"], terms) fails Rejection {
+    code: :restricted,
+    ..,
+  }
+
+  expect propose_after(["UNLOT lee voo-old"], terms) fails Rejection { code: :missing, .. }
+}
+
+test "a worthless lot isn't sold" {
+  var terms = terms_for(20_000)
+  terms.prices["BND"] = 0
+  proposal = propose_after([], terms)
+  expect proposal.sold() == "voo-new 40, voo-old 100" and proposal.reasons.get("bnd") == :worthless
+}
+
+test "a household that's worth too much to add up is refused" {
+  var terms = terms_for(1)
+  terms.prices["VOO"] = 10_000_000
+  expect propose_after(["LOT lee huge joint VOO 2020-01-01 100000000 1"], terms) fails Rejection {
+    code: :range,
+    ..,
+  }
+}

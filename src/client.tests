@@ -2,20 +2,32 @@
 import ./protocol
 import ./records
 import ./replies { Reply }
+import ./sessions { Session }
 import ./state { State }
 
-// Returns the reply, without its last line break. A rejected request's edits are discarded.
-pub fn send(edit state: State, line: Str) -> Text {
+// Returns the reply, without its last line break. A rejected request's edits to the State are
+// discarded.
+pub fn send_in(edit session: Session, edit state: State, line: Str) -> Text {
   var edited = copy state
-  reply = respond(edit edited, line) catch rejection { return rejection.encode().trim_end() }
+  reply = respond(edit session, edit edited, line) catch rejection {
+    return rejection.encode().trim_end()
+  }
+
   state = edited
   reply.encode().trim_end()
 }
 
-fn respond(edit state: State, line: Str) -> Reply {
+// Sends a request on a new connection of Bo's.
+pub fn send(edit state: State, line: Str) -> Text {
+  var session = Session("bo")
+  send_in(edit session, edit state, line)
+}
+
+fn respond(edit session: Session, edit state: State, line: Str) -> Reply {
   match protocol.parse(line) {
-    :change(household, change) => records.apply(edit state, "ann", household, change)
+    :change(household, change) => records.apply(edit state, session.adviser, household, change)
     :query(household, query) => records.answer(state, household, query)
+    :draft(command) => session.run(state, command)
   }
 }
 
@@ -42,4 +54,30 @@ pub fn lee() -> State {
   for line in lee_records { send_all(edit state, [line]) }
 
   state
+}
+
+// At these prices the Lees have 14,000 in stocks and 6,000 in bonds, and voo-new is at a loss. A
+// proposal sells 30 of its 40 shares.
+pub const lee_draft: List<Text> = [
+  "BEGIN lee 2027-01-07",
+  "PRICE VOO 100",
+  "PRICE BND 50",
+  "RAISE 3000",
+  "TARGET stocks:60 bonds:40",
+]
+
+// The records, and Ann's connection to them.
+pub data Desk { state: State, session: Session = Session("ann") }
+
+pub fn Desk.send(edit self, line: Str) -> Text { send_in(edit @session, edit @state, line) }
+
+pub fn Desk.send_all(edit self, lines: [Str]) {
+  for line in lines { expect @send(line).first_bytes(100).starts_with("OK") }
+}
+
+pub fn desk_with_draft() -> Desk {
+  var desk = Desk { state: lee() }
+  for line in lee_draft { desk.send_all([line]) }
+
+  desk
 }

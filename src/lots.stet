@@ -22,6 +22,24 @@ pub data Sale { shares: Shares, price: Price, proceeds: Money, cost: Money, term
 
 pub fn Sale.gain(self) -> Money { @proceeds - @cost }
 
+pub data Totals {
+  sales: Size,
+  proceeds: Money,
+  cost: Money,
+  short_term_gain: Money,
+  long_term_gain: Money,
+}
+
+pub fn totals(sales: [Sale]) -> Totals {
+  Totals {
+    sales: sales.size,
+    proceeds: sales.sum(sale => sale.proceeds),
+    cost: sales.sum(sale => sale.cost),
+    short_term_gain: sales.filter(sale => sale.term is :short).sum(sale => sale.gain()),
+    long_term_gain: sales.filter(sale => sale.term is :long).sum(sale => sale.gain()),
+  }
+}
+
 pub fn Lot.new(
   account: Name,
   symbol: Symbol,

@@ -1,13 +1,17 @@
 // Parses a line into a request. README.md describes the commands.
 import time
-import ./amounts { Cash, Money, Quantity, Shares }
+import ./amounts { Cash, Money, Percent, Percentage, PerShare, Price, Quantity, Shares }
 import ./households { Days, Security, WaitingPeriod, WaitingSales }
 import ./lots { Lot }
 import ./names { Name, Symbol }
 import ./replies { Rejection }
 import ./scopes { Scope }
+import ./terms { Adjustment, Target }
 
-pub type Request = change(household: Name, Change) | query(household: Name, Query)
+pub type Request =
+  | change(household: Name, Change)
+  | query(household: Name, Query)
+  | draft(DraftCommand)
 
 // A change to a household's saved records.
 pub type Change =
@@ -23,6 +27,13 @@ pub type Change =
 
 pub type Query = policy | securities(after: Symbol?) | lots(after: Name?) | purchases(after: Name?)
 
+pub type DraftCommand =
+  | begin(household: Name, day: time.Date)
+  | abort
+  | refresh
+  | adjust(Adjustment)
+  | propose
+
 table Verb   | arguments: Str {
   household  | "name"
   security   | "household symbol class [group]"
@@ -37,6 +48,17 @@ table Verb   | arguments: Str {
   buy        | "household name account symbol date"
   unbuy      | "household name"
   purchases  | "household [after]"
+  begin      | "household date"
+  abort      | ""
+  refresh    | ""
+  price      | "symbol price"
+  raise      | "amount"
+  target     | "class:percent ..."
+  keep       | "scope"
+  unkeep     | "scope"
+  sell       | "lot shares"
+  unsell     | "lot"
+  propose    | ""
 }
 
 // Reads `AUTH token`, which has to be a connection's first line.
@@ -84,6 +106,18 @@ pub fn parse(line: [u8]) -> Request {
       :change(parse_name(household), :remove_purchase(parse_name(name)))
     (:purchases, [household]) => :query(parse_name(household), :purchases(none))
     (:purchases, [household, after]) => :query(parse_name(household), :purchases(parse_name(after)))
+    (:begin, [household, day]) => :draft(:begin(parse_name(household), parse_date(day)))
+    (:abort, []) => :draft(:abort)
+    (:refresh, []) => :draft(:refresh)
+    (:price, [symbol, price]) =>
+      :draft(:adjust(:pin_price(parse_symbol(symbol), parse_price(price))))
+    (:raise, [amount]) => :draft(:adjust(:raise(parse_cash(amount))))
+    (:target, [_, ..]) => :draft(:adjust(:target(parse_target(words[1..]))))
+    (:keep, [scope]) => :draft(:adjust(:keep(parse_scope(scope))))
+    (:unkeep, [scope]) => :draft(:adjust(:unkeep(parse_scope(scope))))
+    (:sell, [lot, shares]) => :draft(:adjust(:sell(parse_name(lot), parse_shares(shares))))
+    (:unsell, [lot]) => :draft(:adjust(:unsell(parse_name(lot))))
+    (:propose, []) => :draft(:propose)
     else => fail Rejection(:usage, "{verb.name.upper_ascii()} {verb.arguments}".trim_end())
   }
 }
@@ -99,6 +133,20 @@ fn parse_waiting_period(days: Str, sales: Str) -> WaitingPeriod {
     days: Days.of(number) else fail Rejection(:bad, "days"),
     applies_to: WaitingSales.from_name(sales) else fail Rejection(:bad, "sales"),
   }
+}
+
+// Each class is named once, and the percents add up to 100.
+fn parse_target(words: [Str]) -> Target {
+  var target: Target = Map(), total: Percentage = 0
+  for word in words {
+    (class, number) = word.cut(':')
+    percent = parse_percent(number else fail Rejection(:bad, "target"))
+    target[parse_name(class)] = percent
+    total += percent
+  }
+
+  if target.size != words.size or total != 100 { fail Rejection(:bad, "target") }
+  target
 }
 
 // ## Words
@@ -122,4 +170,14 @@ fn parse_shares(word: Str) -> Shares {
 fn parse_cash(word: Str) -> Cash {
   number = Money.read(word) else fail Rejection(:bad, "money")
   Cash.of(number) else fail Rejection(:bad, "money")
+}
+
+fn parse_price(word: Str) -> Price {
+  number = PerShare.read(word) else fail Rejection(:bad, "price")
+  Price.of(number) else fail Rejection(:bad, "price")
+}
+
+fn parse_percent(word: Str) -> Percent {
+  number = Percentage.read(word) else fail Rejection(:bad, "percent")
+  Percent.of(number) else fail Rejection(:bad, "percent")
 }

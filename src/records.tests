@@ -56,7 +56,7 @@ test "a planned purchase is listed with its adviser, until it's withdrawn" {
   send_all(edit state, ["BUY lee feb ira IVV 2027-02-01"])
   expect send(edit state, "BUY lee feb ira BND 2027-02-02") == "ERR exists purchase=feb"
   expect send(edit state, "PURCHASES lee")
-    == "OK 1\npurchase=feb account=ira security=IVV date=2027-02-01 adviser=ann"
+    == "OK 1\npurchase=feb account=ira security=IVV date=2027-02-01 adviser=bo"
 
   send_all(edit state, ["UNBUY lee feb"])
   expect send(edit state, "PURCHASES lee") == "OK 0"

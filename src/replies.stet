@@ -29,6 +29,8 @@ pub type Code =
   | bad         // An argument is malformed or out of range.
   | exists      // The name is taken.
   | missing     // Nothing has that name.
+  | state       // The command needs a draft or a proposal, or needs there to be no draft.
+  | pinned      // The draft already has another price for that security.
   | incomplete  // The draft lacks a price, an amount or a target.
   | range       // The household is worth too much to add up.
   | oversold    // The lot doesn't have that many shares left.

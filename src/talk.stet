@@ -8,6 +8,7 @@ import server/rules
 import ./protocol { Request }
 import ./records
 import ./replies { Rejection, Reply }
+import ./sessions { Session }
 import ./state { database }
 
 const max_line_size = 4_096
@@ -23,10 +24,11 @@ pub const options: listener.Options = listener.Options {
 pub fn handle_connection(edit connection: listener.Connection, tokens: config.Tokens) {
   adviser = sign_in(edit connection, tokens) else return connection.send("ERR closing auth\n")
   connection.send(Reply { lines: ["adviser={adviser}"] }.encode())
+  var session = Session(adviser)
   loop {
     connection.mark_idle()  // A shutdown doesn't wait for a connection that is between requests.
     line = connection.read_line(max_line_size)
-    reply = respond(adviser, protocol.parse(line)).encode() catch e {
+    reply = respond(edit session, protocol.parse(line)).encode() catch e {
       match e {
         Rejection(rejection) => {
           // The client may be speaking another protocol, so its later lines mustn't be run.
@@ -57,13 +59,14 @@ fn sign_in(edit connection: listener.Connection, tokens: config.Tokens) -> Text?
   }
 }
 
-fn respond(adviser: Str, request: Request) -> Reply {
+fn respond(edit session: Session, request: Request) -> Reply {
   match request {
     :change(household, change) => database.change(
       rules.no_caller(),
-      (state, _) => records.apply(edit state, adviser, household, change),
+      (state, _) => records.apply(edit state, session.adviser, household, change),
     )
     :query(household, query) => records.answer(database.state(), household, query)
+    :draft(command) => session.run(database.state(), command)
   }
 }
 

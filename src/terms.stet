@@ -1,8 +1,10 @@
 // What an adviser states in a draft.
 import time
 import ./amounts { Cash, Percent, Price, Shares }
+import ./households { Household }
 import ./names { Name, Symbol }
 import ./replies { Rejection }
+import ./restrictions { Restrictions }
 import ./scopes { Scope }
 
 // Each asset class's part of the household's worth. A class that's left out has a target of 0.
@@ -19,4 +21,65 @@ pub data Terms {
 
 pub fn Terms.price_of(self, symbol: Symbol) -> Price {
   @prices.get(symbol) else fail Rejection(:incomplete, "price={symbol}")
+}
+
+pub type Adjustment =
+  | pin_price(Symbol, Price)
+  | raise(Cash)
+  | target(Target)
+  | keep(Scope)
+  | unkeep(Scope)
+  | sell(Name, Shares)
+  | unsell(Name)
+
+// Every name is checked against the household, so that a misspelled one isn't silently ignored.
+pub fn Terms.adjust(edit self, adjustment: Adjustment, household: Household) {
+  claim if fails { identical(self, old self) }
+
+  // **Pinned prices.** No adjustment moves a price that has been given.
+  claim every symbol, price in old @prices { @prices.get(symbol) == price }
+
+  match adjustment {
+    :pin_price(symbol, price) => {
+      if not household.securities.has(symbol) { fail Rejection(:missing, "security={symbol}") }
+      if @prices.get(symbol) is some(pinned) and pinned != price {
+        fail Rejection(:pinned, "security={symbol}")
+      }
+
+      @prices[symbol] = price
+    }
+    :raise(amount) => @amount = amount
+    :target(target) => {
+      for class, _ in target {
+        is_known = household.securities.any((_, security) => security.class == class)
+        if not is_known { fail Rejection(:missing, "class={class}") }
+      }
+
+      @target = target
+    }
+    :keep(scope) => {
+      if not household.lots.any((name, lot) => scope.covers(name, lot)) {
+        fail Rejection(:missing, "scope={scope}")
+      }
+
+      if @kept.size >= scopes.max_scopes and not @kept.has(scope) {
+        fail Rejection(:full, "scopes")
+      }
+
+      @kept.add(scope)
+    }
+    :unkeep(scope) => {
+      if not @kept.has(scope) { fail Rejection(:missing, "scope={scope}") }
+      @kept.swap_remove(scope)
+    }
+    :sell(name, shares) => {
+      price = @price_of(household.lot(name).symbol)
+      _ = Restrictions(household, @kept, @day).checked_sale(name, shares, price)
+      @fixed[name] = shares
+    }
+    :unsell(name) => {
+      if not @fixed.has(name) { fail Rejection(:missing, "sale={name}") }
+      @fixed.swap_remove(name)
+    }
+  }
 }

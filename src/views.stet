@@ -1,8 +1,9 @@
 // The lines of replies. Each is a list of `field=value`, and no value has a space in it.
-import ./amounts { Quantity }
+import ./amounts { Money, Percentage, Quantity }
 import ./households { Policy, Purchase, Security }
-import ./lots { Lot }
+import ./lots { Lot, Totals }
 import ./names { Name, Symbol }
+import ./planner { Proposal }
 
 pub fn policy(policy: Policy) -> List<Text> {
   waiting = "waiting_days={policy.waiting.days} applies_to={policy.waiting.applies_to.name}"
@@ -22,6 +23,32 @@ pub fn lot(name: Name, held: Lot) -> Text {
 pub fn purchase(name: Name, planned: Purchase) -> Text {
   "purchase={name} account={planned.account} security={planned.symbol} date={planned.day} "
     + "adviser={planned.adviser}"
+}
+
+// The first line has the cash and the gains, and each of the others has one class of the mix.
+pub fn proposal(proposed: Proposal) -> List<Text> {
+  sums = lots.totals(proposed.sales.values())
+  shortfall = max(proposed.amount - sums.proceeds, 0)
+  worth_before = proposed.mix.sum(row => row.before)
+  worth_after = proposed.mix.sum(row => row.after)
+  classes = proposed.mix.map(row => {
+    "class={row.class} target={row.target} before={percent(row.before, worth_before)} "
+      + "after={percent(row.after, worth_after)} worth_after={row.after}"
+  })
+
+  ["amount={proposed.amount} shortfall={shortfall} {totals(sums)}"] + classes
+}
+
+fn totals(sums: Totals) -> Text {
+  "sales={sums.sales} proceeds={sums.proceeds} cost={sums.cost} "
+    + "short_term_gain={sums.short_term_gain} long_term_gain={sums.long_term_gain}"
+}
+
+// Each class is 0% of a household that holds nothing.
+fn percent(portion: Money, whole: Money) -> Percentage {
+  if whole == 0 { return 0 }
+  Percentage(100).mul_div(portion.units, whole.units, :half_up)
+    else panic("a part is no more than the whole")
 }
 
 fn count(shares: Quantity) -> Text { shares.text().without_trailing_zeros() }

@@ -43,7 +43,8 @@ pub fn Household.lot(self, name: Name) -> Lot {
   @lots.get(name) else fail Rejection(:missing, "lot={name}")
 }
 
-pub fn Household.class_of(self, lot: Lot) -> Name {
+pub fn Household.class_of(self, name: Name) -> Name {
+  lot = @lots.get(name) else panic("the name is one of this household's lots")
   @securities.get(lot.symbol)?.class
     else panic("a lot's security is listed first, and never removed")
 }

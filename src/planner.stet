@@ -76,7 +76,7 @@ fn survey(edit proposal: Proposal, restrictions: Restrictions, terms: Terms) -> 
     total += whole.proceeds
     if total > max_household_worth { fail Rejection(:range, "worth") }
 
-    edit class = classes.get_or_insert(restrictions.household.class_of(lot), Class {})
+    edit class = classes.get_or_insert(restrictions.household.class_of(name), Class {})
     class.worth += whole.proceeds
     proposal.reasons[name] = if proposal.sales.get(name) is some(sale) {
       class.raised += sale.proceeds

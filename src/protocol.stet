@@ -33,6 +33,8 @@ pub type DraftCommand =
   | refresh
   | adjust(Adjustment)
   | propose
+  | sales(after: Name?)
+  | reasons(after: Name?)
 
 table Verb   | arguments: Str {
   household  | "name"
@@ -59,6 +61,8 @@ table Verb   | arguments: Str {
   sell       | "lot shares"
   unsell     | "lot"
   propose    | ""
+  sales      | "[after]"
+  reasons    | "[after]"
 }
 
 // Reads `AUTH token`, which has to be a connection's first line.
@@ -118,6 +122,10 @@ pub fn parse(line: [u8]) -> Request {
     (:sell, [lot, shares]) => :draft(:adjust(:sell(parse_name(lot), parse_shares(shares))))
     (:unsell, [lot]) => :draft(:adjust(:unsell(parse_name(lot))))
     (:propose, []) => :draft(:propose)
+    (:sales, []) => :draft(:sales(none))
+    (:sales, [after]) => :draft(:sales(parse_name(after)))
+    (:reasons, []) => :draft(:reasons(none))
+    (:reasons, [after]) => :draft(:reasons(parse_name(after)))
     else => fail Rejection(:usage, "{verb.name.upper_ascii()} {verb.arguments}".trim_end())
   }
 }

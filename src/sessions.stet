@@ -1,5 +1,6 @@
 // Carries out the requests about a connection's draft. None of them changes the saved records.
 import ./drafts { Draft }
+import ./names { Name }
 import ./protocol { DraftCommand }
 import ./replies { Rejection, Reply }
 import ./state { State }
@@ -31,7 +32,25 @@ pub fn Session.run(edit self, state: State, command: DraftCommand) -> Reply {
       draft.propose()
       return Reply { lines: views.proposal(draft.proposed()) }
     }
+    :sales(after) => return page_by_lot(@open_draft().proposed().sales, after, views.sale)
+    :reasons(after) => {
+      edit draft = @open_draft()
+      return page_by_lot(draft.proposed().reasons, after, (name, reason) => {
+        views.reason(name, draft.household.class_of(name), reason)
+      })
+    }
   }
 
   Reply {}
+}
+
+fn page_by_lot<V: Copy>(rows: Map<Name, V>, after: Name?, to_line: fn(Name, V) -> Text) -> Reply {
+  var later = rows.filter_map((name, row) => if after is some(last) and name <= last {
+    none
+  } else {
+    (name, row)
+  })
+
+  later.sort_by(row => row.0[..])
+  replies.page(later, to_line)
 }

@@ -19,6 +19,55 @@ test "a proposal for more than the household has shows the shortfall" {
   expect reply.contains("class=bonds target=0.00 before=30.00 after=0.00 worth_after=0.00")
 }
 
+test "each lot has a reason, and each sale its figures" {
+  var desk = desk_with_draft()
+  send_all(edit desk.state, [
+    "LOT lee dear joint VOO 2021-01-01 5 450",
+    "LOT lee gift joint VOO 2001-01-01 1 1",
+    "LOT lee ira ira BND 2020-01-01 1 1",
+    "LOT lee later joint BND 2027-06-01 1 1",
+    "LOT lee small kim BND 2020-01-01 3 100",
+    "PROTECT lee lot:gift",
+    "BUY lee feb ira IVV 2027-02-01",
+  ])
+  desk.send_all(["REFRESH", "RAISE 200", "KEEP account:ira", "SELL small 1", "PROPOSE"])
+  expect desk.send("REASONS") == """
+    OK 8
+    lot=bnd class=bonds action=hold reason=mix
+    lot=dear class=stocks action=sell reason=least-gain rank=1
+    lot=gift class=stocks action=hold reason=protected scope=lot:gift
+    lot=ira class=bonds action=hold reason=kept scope=account:ira
+    lot=later class=bonds action=hold reason=unbought
+    lot=small class=bonds action=sell reason=fixed
+    lot=voo-new class=stocks action=hold reason=waiting related=purchase:feb date=2027-02-01
+    lot=voo-old class=stocks action=hold reason=more-gain rank=2
+    """
+  expect desk.send("SALES") == """
+    OK 2
+    lot=dear shares=2 price=100.0000 proceeds=200.00 cost=180.00 gain=20.00 term=long
+    lot=small shares=1 price=50.0000 proceeds=50.00 cost=33.33 gain=16.67 term=long
+    """
+}
+
+test "reasons and sales come in pages, by the lot's name" {
+  var desk = desk_with_draft()
+  for i in 0..60 {
+    desk.send_all(["LOT lee a{i.zero_pad(2)} kim BND 2020-01-01 1 {i}"])
+  }
+
+  desk.send_all(["REFRESH", "RAISE 23000", "PROPOSE"])
+  listing = each("REASONS", "SALES")
+  expect desk.send(listing).starts_with("OK 50 next=a49\nlot=a00 ")
+  expect desk.send("{listing} a49").starts_with("OK 13\nlot=a50 ")
+  expect desk.send("{listing} voo-old") == "OK 0"
+}
+
+test "a change to the draft withdraws its proposal" {
+  var desk = desk_with_draft()
+  desk.send_all(["PROPOSE", each("RAISE 1", "KEEP lot:bnd", "REFRESH")])
+  expect desk.send(each("REASONS", "SALES")) == "ERR state unproposed"
+}
+
 test "a draft says what it still lacks" {
   var desk = Desk { state: lee() }
   for (line, lack) in [

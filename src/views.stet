@@ -1,9 +1,9 @@
 // The lines of replies. Each is a list of `field=value`, and no value has a space in it.
 import ./amounts { Money, Percentage, Quantity }
 import ./households { Policy, Purchase, Security }
-import ./lots { Lot, Totals }
+import ./lots { Lot, Sale, Totals }
 import ./names { Name, Symbol }
-import ./planner { Proposal }
+import ./planner { Proposal, Reason }
 
 pub fn policy(policy: Policy) -> List<Text> {
   waiting = "waiting_days={policy.waiting.days} applies_to={policy.waiting.applies_to.name}"
@@ -37,6 +37,25 @@ pub fn proposal(proposed: Proposal) -> List<Text> {
   })
 
   ["amount={proposed.amount} shortfall={shortfall} {totals(sums)}"] + classes
+}
+
+pub fn sale(name: Name, sold: Sale) -> Text {
+  "lot={name} shares={count(sold.shares)} price={sold.price} proceeds={sold.proceeds} "
+    + "cost={sold.cost} gain={sold.gain()} term={sold.term.name}"
+}
+
+pub fn reason(name: Name, class: Name, why: Reason) -> Text {
+  decision = match why {
+    :fixed => "action=sell reason=fixed"
+    :least_gain(rank) => "action=sell reason=least-gain rank={rank}"
+    :more_gain(rank) => "action=hold reason=more-gain rank={rank}"
+    :mix => "action=hold reason=mix"
+    :not_needed => "action=hold reason=not-needed"
+    :worthless => "action=hold reason=worthless"
+    :restricted(obstacle) => "action=hold {obstacle.describe()}"
+  }
+
+  "lot={name} class={class} {decision}"
 }
 
 fn totals(sums: Totals) -> Text {

@@ -35,6 +35,9 @@ pub type DraftCommand =
   | propose
   | sales(after: Name?)
   | reasons(after: Name?)
+  | savepoint(Name)
+  | rollback(Name)
+  | release(Name)
 
 table Verb   | arguments: Str {
   household  | "name"
@@ -63,6 +66,9 @@ table Verb   | arguments: Str {
   propose    | ""
   sales      | "[after]"
   reasons    | "[after]"
+  savepoint  | "name"
+  rollback   | "savepoint"
+  release    | "savepoint"
 }
 
 // Reads `AUTH token`, which has to be a connection's first line.
@@ -126,6 +132,9 @@ pub fn parse(line: [u8]) -> Request {
     (:sales, [after]) => :draft(:sales(parse_name(after)))
     (:reasons, []) => :draft(:reasons(none))
     (:reasons, [after]) => :draft(:reasons(parse_name(after)))
+    (:savepoint, [name]) => :draft(:savepoint(parse_name(name)))
+    (:rollback, [name]) => :draft(:rollback(parse_name(name)))
+    (:release, [name]) => :draft(:release(parse_name(name)))
     else => fail Rejection(:usage, "{verb.name.upper_ascii()} {verb.arguments}".trim_end())
   }
 }

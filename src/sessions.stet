@@ -27,6 +27,9 @@ pub fn Session.run(edit self, state: State, command: DraftCommand) -> Reply {
       draft.refresh(state.snapshot(draft.household_name))
     }
     :adjust(adjustment) => @open_draft().adjust(adjustment)
+    :savepoint(name) => @open_draft().add_savepoint(name)
+    :rollback(name) => @open_draft().roll_back_to(name)
+    :release(name) => @open_draft().release(name)
     :propose => {
       edit draft = @open_draft()
       draft.propose()

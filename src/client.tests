@@ -28,6 +28,11 @@ fn respond(edit session: Session, edit state: State, line: Str) -> Reply {
     :change(household, change) => records.apply(edit state, session.adviser, household, change)
     :query(household, query) => records.answer(state, household, query)
     :draft(command) => session.run(state, command)
+    :commit(name) => {
+      reply = session.commit(edit state, name)
+      session.end_draft()
+      reply
+    }
   }
 }
 

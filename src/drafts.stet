@@ -17,7 +17,7 @@ pub type Draft {
   pub readonly terms: Terms,
   savepoints: List<Savepoint> = [],  // oldest first
   // Any change to the draft clears this, so it's always the one that the adviser was last shown.
-  proposal: Proposal? = none,
+  pub readonly proposal: Proposal? = none,
 }
 
 pub fn Draft.new(household_name: Name, take household: Household, day: time.Date) -> Draft {

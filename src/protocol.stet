@@ -12,6 +12,7 @@ pub type Request =
   | change(household: Name, Change)
   | query(household: Name, Query)
   | draft(DraftCommand)
+  | commit(plan: Name)
 
 // A change to a household's saved records.
 pub type Change =
@@ -25,7 +26,13 @@ pub type Change =
   | add_purchase(name: Name, account: Name, symbol: Symbol, day: time.Date)
   | remove_purchase(Name)
 
-pub type Query = policy | securities(after: Symbol?) | lots(after: Name?) | purchases(after: Name?)
+pub type Query =
+  | policy
+  | securities(after: Symbol?)
+  | lots(after: Name?)
+  | purchases(after: Name?)
+  | plans(after: Name?)
+  | plan(Name, after: Name?)
 
 pub type DraftCommand =
   | begin(household: Name, day: time.Date)
@@ -69,6 +76,9 @@ table Verb   | arguments: Str {
   savepoint  | "name"
   rollback   | "savepoint"
   release    | "savepoint"
+  commit     | "name"
+  plans      | "household [after]"
+  plan       | "household name [after]"
 }
 
 // Reads `AUTH token`, which has to be a connection's first line.
@@ -135,6 +145,12 @@ pub fn parse(line: [u8]) -> Request {
     (:savepoint, [name]) => :draft(:savepoint(parse_name(name)))
     (:rollback, [name]) => :draft(:rollback(parse_name(name)))
     (:release, [name]) => :draft(:release(parse_name(name)))
+    (:commit, [name]) => :commit(parse_name(name))
+    (:plans, [household]) => :query(parse_name(household), :plans(none))
+    (:plans, [household, after]) => :query(parse_name(household), :plans(parse_name(after)))
+    (:plan, [household, name]) => :query(parse_name(household), :plan(parse_name(name), none))
+    (:plan, [household, name, after]) =>
+      :query(parse_name(household), :plan(parse_name(name), parse_name(after)))
     else => fail Rejection(:usage, "{verb.name.upper_ascii()} {verb.arguments}".trim_end())
   }
 }

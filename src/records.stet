@@ -3,7 +3,7 @@ import server/store
 import ./households { Purchase }
 import ./names { Name }
 import ./protocol { Change, Query }
-import ./replies { Reply }
+import ./replies { Rejection, Reply }
 import ./state { State }
 import ./views
 
@@ -32,7 +32,18 @@ pub fn answer(state: State, household: Name, query: Query) -> Reply {
     :securities(after) => list(state.securities, household, after, views.security)
     :lots(after) => list(state.lots, household, after, views.lot)
     :purchases(after) => list(state.purchases, household, after, views.purchase)
+    :plans(after) => list(state.plans, household, after, views.plan)
+    :plan(name, after) => list_sales(state, household, name, after)
   }
+}
+
+fn list_sales(state: State, household: Name, plan: Name, after: Name?) -> Reply {
+  if not state.plans.has((household, plan)) { fail Rejection(:missing, "plan={plan}") }
+  walk = state.sales.all().under((household, plan)).after(after.map(lot => (household, plan, lot)))
+  replies.page(
+    walk.limit(replies.page_size + 1).map(row => (row.key().2, row.value().sale)),
+    views.sale,
+  )
 }
 
 // Returns a page of one household's rows.

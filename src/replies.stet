@@ -35,6 +35,9 @@ pub type Code =
   | range       // The household is worth too much to add up.
   | oversold    // The lot doesn't have that many shares left.
   | restricted  // The lot is protected, kept, not yet bought or in a waiting period.
+  | short       // The proposal doesn't raise the amount.
+  | changed     // A lot that the proposal sells has changed since the draft saw it.
+  | sold        // A plan has sold from the lot, so it can't be removed.
   | full        // A quota has been reached.
 
 // A rejected request changes nothing.

@@ -1,4 +1,4 @@
-// Carries out the requests about a connection's draft. None of them changes the saved records.
+// Carries out the requests about a connection's draft. Only a commit changes the saved records.
 import ./drafts { Draft }
 import ./names { Name }
 import ./protocol { DraftCommand }
@@ -46,6 +46,15 @@ pub fn Session.run(edit self, state: State, command: DraftCommand) -> Reply {
 
   Reply {}
 }
+
+// The draft stays open, since the change may yet fail to be saved. Call `end_draft` once it has
+// been.
+pub fn Session.commit(self, edit state: State, name: Name) -> Reply {
+  draft = @draft else fail Rejection(:state, "no-draft")
+  Reply { lines: [views.plan(name, state.commit(name, @adviser, draft))] }
+}
+
+pub fn Session.end_draft(edit self) { @draft = none }
 
 fn page_by_lot<V: Copy>(rows: Map<Name, V>, after: Name?, to_line: fn(Name, V) -> Text) -> Reply {
   var later = rows.filter_map((name, row) => if after is some(last) and name <= last {

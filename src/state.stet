@@ -2,9 +2,11 @@
 // method fails.
 import server/saved_state
 import server/store
+import ./drafts { Draft }
 import ./households { Household, Policy, Purchase, Security, WaitingPeriod }
-import ./lots { Lot }
+import ./lots { Lot, Sale }
 import ./names { Name, Symbol }
+import ./plans { Plan }
 import ./replies { Rejection }
 import ./scopes { Scope }
 
@@ -14,13 +16,20 @@ const max_households = 100_000
 const max_securities = 2_000
 const max_lots = 10_000
 const max_purchases = 10_000
+const max_plans = 10_000
+const max_sales = 100_000
 
-// Every key begins with the household's name.
+// `lot` is the key of the lot that the shares came from.
+pub data CommittedSale { lot: (Name, Name), sale: Sale }
+
+// Every key begins with the household's name. A sale's goes on with its plan's and then its lot's.
 pub type State {
   households: store.Table<Name, Policy> = store.Table(),
   pub readonly securities: store.Table<(Name, Symbol), Security> = store.Table(),
   pub readonly lots: store.Table<(Name, Name), Lot> = store.Table(),
   pub readonly purchases: store.Table<(Name, Name), Purchase> = store.Table(),
+  pub readonly plans: store.Table<(Name, Name), Plan> = store.Table(),
+  pub readonly sales: store.Table<(Name, Name, Name), CommittedSale> = store.Table(),
 }
 
 pub State is store.Tables
@@ -107,7 +116,8 @@ pub fn State.add_lot(edit self, household: Name, name: Name, lot: Lot) {
 }
 
 pub fn State.remove_lot(edit self, household: Name, name: Name) {
-  if not @lots.has((household, name)) { fail Rejection(:missing, "lot={name}") }
+  lot = @lots.get((household, name)) else fail Rejection(:missing, "lot={name}")
+  if lot.sold > 0 { fail Rejection(:sold, "lot={name}") }
   @lots.remove((household, name))
 }
 
@@ -123,4 +133,41 @@ pub fn State.add_purchase(edit self, household: Name, name: Name, purchase: Purc
 pub fn State.remove_purchase(edit self, household: Name, name: Name) {
   if not @purchases.has((household, name)) { fail Rejection(:missing, "purchase={name}") }
   @purchases.remove((household, name))
+}
+
+// ## Plans
+
+// The check and the sales are in one change, so nothing that a colleague does can come between
+// them.
+pub fn State.commit(edit self, name: Name, adviser: Str, draft: Draft) -> Plan {
+  claim if succeeds {
+    plans.can_commit((old self).snapshot(draft.household_name), draft)
+  }
+
+  household = draft.household_name
+  if @plans.has((household, name)) { fail Rejection(:exists, "plan={name}") }
+  plans.check_draft(@snapshot(household), draft)
+
+  proposal = draft.proposed()
+  if @plans.count_under(household) >= max_plans { fail Rejection(:full, "plans") }
+  if @sales.count_under(household) + proposal.sales.size > max_sales {
+    fail Rejection(:full, "sales")
+  }
+
+  for lot_name, sale in proposal.sales {
+    var lot = @lots.get((household, lot_name)) else panic("the check found this lot")
+    _ = lot.sell(sale.shares, sale.price, draft.terms.day)
+    @lots.put((household, lot_name), lot)
+    @sales.insert((household, name, lot_name), CommittedSale { lot: (household, lot_name), sale })
+  }
+
+  plan = Plan {
+    day: draft.terms.day,
+    adviser,
+    amount: proposal.amount,
+    totals: lots.totals(proposal.sales.values()),
+  }
+
+  @plans.insert((household, name), plan)
+  plan
 }

@@ -67,6 +67,11 @@ fn respond(edit session: Session, request: Request) -> Reply {
     )
     :query(household, query) => records.answer(database.state(), household, query)
     :draft(command) => session.run(database.state(), command)
+    :commit(name) => {
+      reply = database.change(rules.no_caller(), (state, _) => session.commit(edit state, name))
+      session.end_draft()
+      reply
+    }
   }
 }
 

@@ -4,6 +4,7 @@ import ./households { Policy, Purchase, Security }
 import ./lots { Lot, Sale, Totals }
 import ./names { Name, Symbol }
 import ./planner { Proposal, Reason }
+import ./plans { Plan }
 
 pub fn policy(policy: Policy) -> List<Text> {
   waiting = "waiting_days={policy.waiting.days} applies_to={policy.waiting.applies_to.name}"
@@ -56,6 +57,11 @@ pub fn reason(name: Name, class: Name, why: Reason) -> Text {
   }
 
   "lot={name} class={class} {decision}"
+}
+
+pub fn plan(name: Name, committed: Plan) -> Text {
+  "plan={name} date={committed.day} adviser={committed.adviser} amount={committed.amount} "
+    + totals(committed.totals)
 }
 
 fn totals(sums: Totals) -> Text {

@@ -1,0 +1,46 @@
+// The last check of a draft, against the household's records as they are when it's committed.
+import time
+import ./amounts { Cash }
+import ./drafts { Draft }
+import ./households { Household }
+import ./lots { Sale, Totals }
+import ./names { Name }
+import ./replies { Rejection }
+import ./restrictions { Restrictions, may_sell }
+
+pub data Plan { day: time.Date, adviser: Text, amount: Cash, totals: Totals }
+
+// The lot is as the draft saw it and has the shares, no restriction forbids the sale, and the
+// sale's figures are right for that lot.
+pub spec fn is_allowed(current: Household, draft: Draft, name: Name, sale: Sale) -> Bool {
+  current.lots.get(name) is some(lot)
+    and draft.household.lots.get(name) == lot
+    and sale.shares <= lot.shares_left()
+    and may_sell(current, draft.terms.kept, draft.terms.day, name, lot, sale.price)
+    and sale == lot.preview_sale(sale.shares, sale.price, draft.terms.day)
+}
+
+pub spec fn can_commit(current: Household, draft: Draft) -> Bool {
+  draft.proposal is some(proposal)
+    and proposal.sales.values().sum(sale => sale.proceeds) >= proposal.amount
+    and every name, sale in proposal.sales { is_allowed(current, draft, name, sale) }
+}
+
+pub fn check_draft(current: Household, draft: Draft) {
+  // **Commits.** A proposal passes exactly when it raises its amount and each sale is allowed now.
+  claim succeeds == can_commit(current, draft)
+
+  proposal = draft.proposed()
+  shortfall = proposal.amount - proposal.proceeds()
+  if shortfall > 0 { fail Rejection(:short, "shortfall={shortfall}") }
+
+  restrictions = Restrictions(current, draft.terms.kept, draft.terms.day)
+  for name, shown in proposal.sales {
+    if current.lots.get(name) != draft.household.lots.get(name) {
+      fail Rejection(:changed, "lot={name}")
+    }
+
+    sale = restrictions.checked_sale(name, shown.shares, shown.price)
+    if sale != shown { panic("the same lot, price and day give the same sale") }
+  }
+}

@@ -1,0 +1,90 @@
+import ./client { desk_with_draft, lee_draft, send, send_all }
+
+test "a commit records the plan, takes its shares and cost from the lots, and ends the draft" {
+  var desk = desk_with_draft()
+  desk.send_all(["PROPOSE"])
+  shown = desk.send("SALES")
+  plan = """
+    OK 1
+    plan=roof date=2027-01-07 adviser=ann amount=3000.00 sales=1 proceeds=3000.00 cost=3600.00 short_term_gain=-600.00 long_term_gain=0.00
+    """
+  expect desk.send("COMMIT roof") == plan
+  expect desk.send("PLANS lee") == plan
+  expect desk.send("PLAN lee roof") == shown
+  expect desk.send("PLAN lee roof voo-new") == "OK 0"
+  expect desk.send("PLAN lee car") == "ERR missing plan=car"
+  expect desk.send("LOTS lee").contains(" shares=40 cost=4800.00 shares_left=10 cost_left=1200.00")
+  expect desk.send("COMMIT again") == "ERR state no-draft"
+  expect desk.send("UNLOT lee voo-new") == "ERR sold lot=voo-new"
+}
+
+test "the next plan has only what's left, and needs a name of its own" {
+  var desk = desk_with_draft()
+  desk.send_all(["PROPOSE", "COMMIT roof"])
+  for line in lee_draft { desk.send_all([line]) }
+
+  expect desk.send("SELL voo-new 11") == "ERR oversold lot=voo-new"
+  desk.send_all(["PROPOSE"])
+  expect desk.send("COMMIT roof") == "ERR exists plan=roof"
+  desk.send_all(["COMMIT car"])
+  expect desk.send("LOTS lee").contains(" shares=40 cost=4800.00 shares_left=0 cost_left=0.00")
+}
+
+test "only a proposal that was shown, and raises the amount, can be committed" {
+  var desk = desk_with_draft()
+  desk.send_all(["PROPOSE", "RAISE 20000.01"])
+  expect desk.send("COMMIT roof") == "ERR state unproposed"
+  desk.send_all(["PROPOSE"])
+  expect desk.send("COMMIT roof") == "ERR short shortfall=0.01"
+}
+
+test "what a colleague did meanwhile is checked at commit, and the draft can then be mended" {
+  (requests, refusal) = each(
+    (
+      "BUY lee feb ira IVV 2027-02-06",
+      "restricted lot=voo-new reason=waiting related=purchase:feb date=2027-02-06",
+    ),
+    (
+      "LOT lee dec ira VOO 2026-12-08 1 1",
+      "restricted lot=voo-new reason=waiting related=lot:dec date=2026-12-08",
+    ),
+    (
+      "BUY lee mar ira VOO 2027-03-01; WAIT lee 60 losses",
+      "restricted lot=voo-new reason=waiting related=purchase:mar date=2027-03-01",
+    ),
+    (
+      "BUY lee jan ira BND 2027-01-09; SECURITY lee BND bonds SP500",
+      "restricted lot=voo-new reason=waiting related=purchase:jan date=2027-01-09",
+    ),
+    ("PROTECT lee lot:voo-new", "restricted lot=voo-new reason=protected scope=lot:voo-new"),
+  )
+  var desk = desk_with_draft()
+  desk.send_all(["PROPOSE"])
+  send_all(edit desk.state, requests.split_text("; ").list())
+  expect desk.send("COMMIT roof") == "ERR {refusal}"
+  expect send(edit desk.state, "PLANS lee") == "OK 0"
+
+  desk.send_all(["REFRESH", "PROPOSE", "COMMIT roof"])
+  expect desk.send("PLAN lee roof").starts_with("OK 1\nlot=voo-old ")
+}
+
+test "a lot that was removed or replaced meanwhile isn't sold" {
+  var desk = desk_with_draft()
+  desk.send_all(["PROPOSE"])
+  for request in ["UNLOT lee voo-new", "LOT lee voo-new joint BND 2026-06-01 40 4800"] {
+    send_all(edit desk.state, [request])
+    expect desk.send("COMMIT roof") == "ERR changed lot=voo-new"
+  }
+}
+
+test "a colleague's change that doesn't bear on the sales doesn't stop the commit" {
+  var desk = desk_with_draft()
+  desk.send_all(["PROPOSE"])
+  send_all(edit desk.state, [
+    "BUY lee a ira BND 2027-01-07",
+    "BUY lee b ira VOO 2027-02-07",
+    "PROTECT lee lot:voo-old",
+    "UNLOT lee bnd",
+  ])
+  desk.send_all(["COMMIT roof"])
+}

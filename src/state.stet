@@ -39,7 +39,50 @@ pub const database = saved_state.Database<State>.new()
 pub fn State.new() -> State { State {} }
 
 pub State is saved_state.Stored {
-  fn rules(_before: State, _after: State, edit _tx: saved_state.Tx) {}
+  // This runs after every change, and nothing is saved if a rule is broken.
+  fn rules(before: State, after: State, edit tx: saved_state.Tx) {
+    plans_are_fixed = after.plans.all_old_rows(before.plans, _ => false)
+      and after.sales.all_old_rows(before.sales, _ => false)
+    tx.guard_rule("a committed plan is never changed or removed", plans_are_fixed)
+
+    shares_match = sales_match_lots(before, after, sale => sale.shares.units, lot => lot.sold.units)
+    tx.guard_rule("a lot's sales add up to its sold shares", shares_match)
+
+    costs_match = sales_match_lots(
+      before,
+      after,
+      sale => sale.cost.units,
+      lot => (lot.cost - lot.cost_left()).units,
+    )
+    tx.guard_rule("a lot's sales and its remaining shares add up to its cost", costs_match)
+
+    protections_hold =
+      after.sales.all_new_values(before.sales, row => row.lot, key => not before.is_protected(key))
+    tx.guard_rule("no sale is from a protected lot", protections_hold)
+  }
+}
+
+fn sales_match_lots(
+  before: State,
+  after: State,
+  of_sale: fn(Sale) -> Int,
+  of_lot: fn(Lot) -> Int,
+) -> Bool {
+  after.sales.totals_match(
+    before.sales,
+    row => row.lot,
+    row => of_sale(row.sale),
+    after.lots,
+    before.lots,
+    of_lot,
+  )
+}
+
+fn State.is_protected(self, key: (Name, Name)) -> Bool {
+  (household, name) = key
+  @households.get(household) is some(policy)
+    and @lots.get(key) is some(lot)
+    and scopes.find_cover(policy.protected, name, lot) is not none
 }
 
 // ## Households
@@ -51,6 +94,18 @@ pub fn State.policy(self, household: Name) -> Policy {
 pub fn State.check_household(self, household: Name) { _ = @policy(household) }
 
 pub fn State.snapshot(self, household: Name) -> Household {
+  // It has all of that household's records and nobody else's, so a check of it misses nothing.
+  claim if succeeds {
+    @households.row(household) == result.policy
+      and (every symbol: Symbol {
+        result.securities.get(symbol) == @securities.row((household, symbol))
+      })
+      and (every name: Name { result.lots.get(name) == @lots.row((household, name)) })
+      and (every name: Name {
+        result.purchases.get(name) == @purchases.row((household, name))
+      })
+  }
+
   Household {
     policy: @policy(household),
     securities: rows_of(@securities, household),
@@ -63,10 +118,7 @@ fn rows_of<K: store.SavedKey + Key, V: Copy + Owned>(
   rows: store.Table<(Name, K), V>,
   household: Name,
 ) -> Map<K, V> {
-  var found = Map<K, V>()
-  for row in rows.all().under(household) { found[row.key().1] = row.value() }
-
-  found
+  Map.of(rows.all().under(household).to_list(), ((key, row)) => (key.1, row))
 }
 
 pub fn State.add_household(edit self, household: Name) {

@@ -1,0 +1,39 @@
+// These tests break each rule in `State.rules` on purpose, which the commands never do.
+import ./amounts { Money, Shares }
+import ./client { desk_with_draft }
+import ./helpers { date }
+
+// Returns whether the rules allow this edit, once the plan "roof" has sold from voo-new, and bnd
+// has been protected.
+fn is_allowed(make_edit: fn(edit State)) -> Bool {
+  var desk = desk_with_draft()
+  desk.send_all(["PROPOSE", "COMMIT roof", "PROTECT lee lot:bnd"])
+
+  var after = copy desk.state, tx = saved_state.fake_tx("", Moment.epoch())
+  make_edit(edit after)
+  saved_state.run_rules(desk.state, after, edit tx)
+  tx.broken_rule is none
+}
+
+// Sells a share, and records a sale with these figures.
+fn sell_one(edit state: State, name: Name, shares: Shares, cost: Money) {
+  edit lot = state.lots.get_to_edit(("lee", name)) else panic("the Lees have that lot")
+  sale = Sale { ..lot.sell(1, 100, date("2027-01-07")), shares, cost }
+  state.sales.insert(("lee", "car", name), CommittedSale { lot: ("lee", name), sale })
+}
+
+test "a sale has to show the shares and the cost that left its lot" {
+  expect is_allowed(state => sell_one(edit state, "voo-old", 1, 40))
+  expect not is_allowed(state => sell_one(edit state, "voo-old", 2, 40))
+  expect not is_allowed(state => sell_one(edit state, "voo-old", 1, 39.99))
+}
+
+test "a protected lot can't be sold from" {
+  expect not is_allowed(state => sell_one(edit state, "bnd", 1, 45))
+}
+
+test "a plan can't be removed, and nor can a lot that it sold from" {
+  expect not is_allowed(state => state.plans.remove(("lee", "roof")))
+  expect not is_allowed(state => state.lots.remove(("lee", "voo-new")))
+  expect is_allowed(state => state.lots.remove(("lee", "voo-old")))
+}

@@ -88,3 +88,34 @@ test "a colleague's change that doesn't bear on the sales doesn't stop the commi
   ])
   desk.send_all(["COMMIT roof"])
 }
+
+test "a purchase can't be planned within the waiting period of a committed loss" {
+  var desk = desk_with_draft()
+  desk.send_all(["PROPOSE", "COMMIT roof"])
+  for day in ["2026-12-08", "2027-02-06"] {
+    expect desk.send("BUY lee x ira IVV {day}")
+      == "ERR restricted purchase=x reason=waiting plan=roof lot=voo-new date=2027-01-07"
+  }
+
+  desk.send_all([
+    "BUY lee a ira IVV 2026-12-07",
+    "BUY lee b ira IVV 2027-02-07",
+    "BUY lee c ira BND 2027-01-07",
+  ])
+}
+
+test "a committed gain holds up a purchase only if the household says so" {
+  var desk = desk_with_draft()
+  desk.send_all(["KEEP lot:voo-new", "PROPOSE", "COMMIT roof", "BUY lee a ira VOO 2027-01-08"])
+  desk.send_all(["WAIT lee 30 everything"])
+  expect desk.send("BUY lee b ira VOO 2027-01-08").starts_with("ERR restricted ")
+}
+
+test "a lot that was bought within the waiting period is recorded, with a warning" {
+  var desk = desk_with_draft()
+  desk.send_all(["PROPOSE", "COMMIT roof"])
+  expect desk.send("LOT lee x ira IVV 2027-01-20 1 100")
+    == "OK 1\nwarning=waiting plan=roof lot=voo-new date=2027-01-07"
+  expect desk.send("LOTS lee voo-old").starts_with("OK 1\nlot=x ")
+  expect desk.send("LOT lee y ira IVV 2027-02-07 1 100") == "OK 0"
+}

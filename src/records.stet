@@ -12,7 +12,14 @@ pub fn apply(edit state: State, adviser: Str, household: Name, change: Change) -
   match change {
     :create => state.add_household(household)
     :set_security(symbol, security) => state.set_security(household, symbol, security)
-    :add_lot(name, lot) => state.add_lot(household, name, lot)
+    :add_lot(name, lot) => {
+      state.add_lot(household, name, lot)
+
+      // A lot has already been bought, so unlike a planned purchase it can't be refused.
+      if state.sale_near(household, lot.symbol, lot.bought) is some(sale) {
+        return Reply { lines: ["warning=waiting {sale.describe()}"] }
+      }
+    }
     :remove_lot(name) => state.remove_lot(household, name)
     :protect(scope) => state.protect(household, scope)
     :unprotect(scope) => state.unprotect(household, scope)

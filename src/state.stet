@@ -1,5 +1,6 @@
 // The saved records. Each method that edits them runs inside a change, which is discarded if the
 // method fails.
+import time
 import server/saved_state
 import server/store
 import ./drafts { Draft }
@@ -179,6 +180,10 @@ pub fn State.add_purchase(edit self, household: Name, name: Name, purchase: Purc
   @check_security(household, purchase.symbol)
   if @purchases.has((household, name)) { fail Rejection(:exists, "purchase={name}") }
   if @purchases.count_under(household) >= max_purchases { fail Rejection(:full, "purchases") }
+  if @sale_near(household, purchase.symbol, purchase.day) is some(sale) {
+    fail Rejection(:restricted, "purchase={name} reason=waiting {sale.describe()}")
+  }
+
   @purchases.insert((household, name), purchase)
 }
 
@@ -188,6 +193,32 @@ pub fn State.remove_purchase(edit self, household: Name, name: Name) {
 }
 
 // ## Plans
+
+pub data NearbySale { plan: Name, lot: Name, day: time.Date }
+
+pub fn NearbySale.describe(self) -> Text { "plan={@plan} lot={@lot} date={@day}" }
+
+// Finds a committed sale that would have had to wait for a purchase of this security on this day.
+pub fn State.sale_near(self, household: Name, symbol: Symbol, day: time.Date) -> NearbySale? {
+  waiting = @policy(household).waiting
+  group = @group_of(household, symbol)
+  for ((_, plan_name), plan) in @plans.all().under(household).to_list() {
+    if not waiting.spans(plan.day, day) { continue }
+    for row in @sales.all().under((household, plan_name)) {
+      CommittedSale { lot: key, sale } = row.value()
+      lot = @lots.get(key) else panic("a lot that was sold from is never removed")
+      if @group_of(household, lot.symbol) == group and waiting.binds(lot, sale.price) {
+        return NearbySale { plan: plan_name, lot: key.1, day: plan.day }
+      }
+    }
+  }
+
+  none
+}
+
+fn State.group_of(self, household: Name, symbol: Symbol) -> Symbol {
+  @securities.get((household, symbol))?.group else symbol
+}
 
 // The check and the sales are in one change, so nothing that a colleague does can come between
 // them.

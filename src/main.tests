@@ -1,5 +1,7 @@
 // These tests run the real main on a simulated network, disk and clock.
+import tasks
 import server/scenarios { close, power_loss, set_disk_fault, start, wait, write_bytes }
+import ./client { lee_draft, lee_records }
 
 with scenarios
 
@@ -92,5 +94,122 @@ test "a change that can't be saved can be sent again" {
     expect send("ann", "HOUSEHOLD lee") == "ERR down unsaved"
     set_disk_fault(:ok)
     expect send("ann", "HOUSEHOLD lee") == "OK 0"
+  })
+}
+
+// ## Commits
+
+// Sends the requests together, and expects them all to succeed.
+fn send_all(connection: Str, requests: [Text]) {
+  replies = send(connection, requests.join("\n"))
+  expect replies.lines().count(line => line.starts_with("OK ")) == requests.size
+}
+
+fn propose(adviser: Str) { send_all(adviser, lee_draft + ["PROPOSE"]) }
+
+const unsold = " shares=40 cost=4800.00 shares_left=40 cost_left=4800.00"
+const sold_once = " shares=40 cost=4800.00 shares_left=10 cost_left=1200.00"
+
+test "a draft changes nothing for a colleague, and ends with its connection" {
+  with_server(() => {
+    send_all("ann", lee_records)
+    send_all("ann", lee_draft + ["KEEP lot:voo-new", "SELL bnd 120", "PROPOSE"])
+    propose("bo")
+    expect send("bo", "SALES").starts_with("OK 1\nlot=voo-new shares=30 ")
+    expect send("bo", "LOTS lee").contains(" shares=120 cost=5400.00 shares_left=120 ")
+
+    reconnect()
+    expect send("ann", "COMMIT roof") == "ERR state no-draft"
+    expect send("ann", "PLANS lee") == "OK 0"
+  })
+}
+
+test "when two advisers sell the same shares at once, only one succeeds" {
+  with_server(() => {
+    send_all("ann", lee_records)
+    for adviser in ["ann", "bo"] { propose(adviser) }
+
+    replies = simulate(
+      only: [],
+      () => tasks.map(["ann", "bo"], adviser => send(adviser, "COMMIT {adviser}")),
+    ).sorted()
+    expect replies[0] == "ERR changed lot=voo-new" and replies[1].starts_with("OK 1\nplan=")
+    expect send("ann", "LOTS lee").contains(sold_once)
+  })
+}
+
+test "when a loss is committed just as a related purchase is planned, only one succeeds" {
+  with_server(() => {
+    send_all("ann", lee_records)
+    propose("ann")
+    (commit, purchase) = simulate(
+      only: [],
+      () => tasks.all(
+        () => send("ann", "COMMIT roof"),
+        () => send("bo", "BUY lee feb ira IVV 2027-02-01"),
+      ),
+    )
+    if purchase == "OK 0" {
+      expect commit
+        == "ERR restricted lot=voo-new reason=waiting related=purchase:feb date=2027-02-01"
+    } else {
+      expect commit.starts_with("OK 1\nplan=roof ")
+      expect purchase
+        == "ERR restricted purchase=feb reason=waiting plan=roof lot=voo-new date=2027-01-07"
+    }
+  })
+}
+
+test "a commit that can't be saved leaves the draft open, to be committed later" {
+  with_server(() => {
+    send_all("ann", lee_records)
+    propose("ann")
+    set_disk_fault(:full)
+    expect send("ann", "COMMIT roof") == "ERR down unsaved"
+    expect send("bo", "LOTS lee").contains(unsold)
+
+    set_disk_fault(:ok)
+    expect send("ann", "COMMIT roof").starts_with("OK 1\nplan=roof ")
+  })
+}
+
+test "every kind of record survives a power failure" {
+  with_server(() => {
+    send_all(
+      "ann",
+      lee_records + [
+        "PROTECT lee holding:kim:BND",
+        "WAIT lee 5 everything",
+        "BUY lee feb ira IVV 2027-02-01",
+      ],
+    )
+    propose("ann")
+    send_all("ann", ["COMMIT roof"])
+    listings = "POLICY lee\nSECURITIES lee\nLOTS lee\nPURCHASES lee\nPLANS lee\nPLAN lee roof"
+    before = send("ann", listings)
+    expect before.contains(sold_once)
+
+    restart_after_power_loss()
+    expect send("bo", listings) == before
+  })
+}
+
+// This runs many times, each with a different fault inside `simulate`: a crash, a power loss, a
+// full disk or a failed sync, at each write and sync in turn.
+test "whatever fails, a plan is saved whole or not at all, and a confirmed one is kept" {
+  with_server(() => {
+    send_all("ann", lee_records)
+    propose("ann")
+    reply = simulate(() => send("ann", "COMMIT roof"))
+
+    reconnect()
+    sales = send("bo", "PLAN lee roof")
+    lots = send("bo", "LOTS lee")
+    if sales == "ERR missing plan=roof" {
+      expect lots.contains(unsold) and not reply.starts_with("OK")
+    } else {
+      expect sales.starts_with("OK 1\nlot=voo-new shares=30 ") and lots.contains(sold_once)
+      expect reply != "ERR down unsaved"
+    }
   })
 }

@@ -1,4 +1,5 @@
 import ./client { desk_with_draft, lee_draft, send, send_all }
+import ./model { Holding, Model, Step }
 
 test "a commit records the plan, takes its shares and cost from the lots, and ends the draft" {
   var desk = desk_with_draft()
@@ -118,4 +119,29 @@ test "a lot that was bought within the waiting period is recorded, with a warnin
     == "OK 1\nwarning=waiting plan=roof lot=voo-new date=2027-01-07"
   expect desk.send("LOTS lee voo-old").starts_with("OK 1\nlot=x ")
   expect desk.send("LOT lee y ira IVV 2027-02-07 1 100") == "OK 0"
+}
+
+type Holdings = List<Holding> where 1 <= it.size <= 6
+type Rounds = List<(Step, Step)> where it.size <= 8
+
+// Generated steps alone would seldom come to a commit, so each round has both advisers propose and
+// commit, with the generated steps in between.
+test "proposals, commits and purchases agree with a plain model" (
+  holdings: Holdings,
+  rounds: Rounds,
+  cents: u8,
+) {
+  var model = Model(holdings)
+  for round, (first, second) in rounds {
+    for step in [
+      Step.propose(:ann, u16(cents) * 7, 30, round % 6),
+      :propose(:bo, u16(cents), 5, 5),
+      first,
+      :commit(:ann),
+      second,
+      :commit(:bo),
+    ] {
+      model.take_step(step)
+    }
+  }
 }

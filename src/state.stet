@@ -20,6 +20,8 @@ const max_purchases = 10_000
 const max_plans = 10_000
 const max_sales = 100_000
 
+pub type Lots = store.Table<(Name, Name), Lot>
+
 // `lot` is the key of the lot that the shares came from.
 pub data CommittedSale { lot: (Name, Name), sale: Sale }
 
@@ -27,7 +29,7 @@ pub data CommittedSale { lot: (Name, Name), sale: Sale }
 pub type State {
   households: store.Table<Name, Policy> = store.Table(),
   pub readonly securities: store.Table<(Name, Symbol), Security> = store.Table(),
-  pub readonly lots: store.Table<(Name, Name), Lot> = store.Table(),
+  pub readonly lots: Lots = store.Table(),
   pub readonly purchases: store.Table<(Name, Name), Purchase> = store.Table(),
   pub readonly plans: store.Table<(Name, Name), Plan> = store.Table(),
   pub readonly sales: store.Table<(Name, Name, Name), CommittedSale> = store.Table(),
@@ -227,6 +229,11 @@ pub fn State.commit(edit self, name: Name, adviser: Str, draft: Draft) -> Plan {
     plans.can_commit((old self).snapshot(draft.household_name), draft)
   }
 
+  claim if succeeds {
+    draft.proposal is some(shown)
+      and are_taken((old self).lots, @lots, draft.household_name, shown.sales)
+  }
+
   household = draft.household_name
   if @plans.has((household, name)) { fail Rejection(:exists, "plan={name}") }
   plans.check_draft(@snapshot(household), draft)
@@ -237,10 +244,8 @@ pub fn State.commit(edit self, name: Name, adviser: Str, draft: Draft) -> Plan {
     fail Rejection(:full, "sales")
   }
 
+  take_from_lots(edit @lots, household, proposal.sales, draft.terms.day)
   for lot_name, sale in proposal.sales {
-    var lot = @lots.get((household, lot_name)) else panic("the check found this lot")
-    _ = lot.sell(sale.shares, sale.price, draft.terms.day)
-    @lots.put((household, lot_name), lot)
     @sales.insert((household, name, lot_name), CommittedSale { lot: (household, lot_name), sale })
   }
 
@@ -253,4 +258,47 @@ pub fn State.commit(edit self, name: Name, adviser: Str, draft: Draft) -> Plan {
 
   @plans.insert((household, name), plan)
   plan
+}
+
+fn take_from_lots(edit rows: Lots, household: Name, sales: Map<Name, Sale>, day: time.Date) {
+  proved require every name, sale in sales {
+    rows.row((household, name)) is some(lot)
+      and sale.shares <= lot.shares_left()
+      and sale == lot.preview_sale(sale.shares, sale.price, day)
+  }
+
+  claim are_taken(old rows, rows, household, sales)
+
+  for name, sale in sales {
+    invariant every key: (Name, Name) {
+      if key.0 == household and sales.get(key.1) is some(done) and not _rest.has(key.1) {
+        is_taken((old rows).row(key), rows.row(key), done)
+      } else {
+        rows.row(key) == (old rows).row(key)
+      }
+    }
+
+    var lot = rows.get((household, name)) else panic("the caller found this lot")
+    _ = lot.sell(sale.shares, sale.price, day)
+    rows.put((household, name), lot)
+  }
+}
+
+// **Exact sales.** Each lot loses just the shares and the cost that its sale shows, and a lot with
+// no sale, in this household or any other, stays as it was.
+spec fn are_taken(before: Lots, after: Lots, household: Name, sales: Map<Name, Sale>) -> Bool {
+  every key: (Name, Name) {
+    if key.0 == household and sales.get(key.1) is some(sale) {
+      is_taken(before.row(key), after.row(key), sale)
+    } else {
+      after.row(key) == before.row(key)
+    }
+  }
+}
+
+spec fn is_taken(before: Lot?, after: Lot?, sale: Sale) -> Bool {
+  before is some(was)
+    and after is some(lot)
+    and lot.shares_left() + sale.shares == was.shares_left()
+    and lot.cost_left() + sale.cost == was.cost_left()
 }

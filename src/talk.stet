@@ -1,6 +1,7 @@
 // Handles one connection. A change gets its reply only once it's safely on disk.
 import error
 import net
+import tasks
 import server/auth_throttle
 import server/config
 import server/listener
@@ -19,6 +20,10 @@ pub const options: listener.Options = listener.Options {
   request_read_timeout: 30s,
   shutdown_timeout: 4s,
   files_per_connection: 0,
+
+  // A proposal for the largest household holds about 12 MB, and each savepoint up to 1 MB more.
+  memory_per_connection: 16 << 20,
+  limits: tasks.Limits { cpu: :per_slice(10s), memory: 128 << 20 },
 }
 
 pub fn handle_connection(edit connection: listener.Connection, tokens: config.Tokens) {

@@ -1,0 +1,150 @@
+// Runs the built server on real sockets and a real disk. It fills each quota, commits the largest
+// plan, and checks that the plan outlasts a kill. PROGRAM and PORT are set by the test runner.
+import exec
+import net
+import settings
+import server/listener
+
+const token: Literal = "0123456789abcdef0123"
+
+unique type Client { socket: net.Conn, connection: listener.Connection }
+
+fn connect(port: net.Port) -> Client {
+  socket = net.connect("127.0.0.1", port)
+  connection = listener.wrap_outgoing(socket.id(), 60s)
+  var client = Client { socket, connection }
+  _ = client.ask("AUTH {token}")
+  client
+}
+
+fn Client.read_line(edit self) -> Text { @connection.read_line(4_096).utf8_lossy() }
+
+// Returns the reply's lines, beginning with its OK.
+fn Client.ask(edit self, request: Str) -> List<Text> {
+  @connection.send("{request}\n")
+  @read_reply()
+}
+
+fn Client.read_reply(edit self) -> List<Text> {
+  head = @read_line()
+  ["OK", count, ..] = head.words().list() else panic("a request was refused: {head}")
+  var lines: List<Text> = [head]
+  for _ in 0..(count.to_int() else panic("that's no count")) { lines.push(@read_line()) }
+
+  lines
+}
+
+fn Client.ask_each(edit self, count: Size, request: fn(Int) -> Text) {
+  for i in 0..count { _ = @ask(request(i)) }
+}
+
+fn Client.expect_full(edit self, request: Str, quota: Str) {
+  @connection.send("{request}\n")
+  reply = @read_line()
+  if reply != "ERR full {quota}" { panic("{request} gave {reply}") }
+}
+
+// Follows a listing through all of its pages, and returns its lines.
+fn Client.list(edit self, request: Str) -> List<Text> {
+  var lines = List<Text>(), page = @ask(request)
+  loop {
+    lines.extend(page[1..])
+    next = Text(page[0].cut('=').1 else return lines)
+    page = @ask("{request} {next}")
+  }
+}
+
+// Sends changes on many connections at once, so that they share the disk's syncs.
+fn change_each(port: net.Port, count: Size, request: fn(Int) -> Text) {
+  var clients = List<Client>()
+  for _ in 0..20 { clients.push(connect(port)) }
+  for first in 0..count by 20 {
+    for i, edit client in clients { client.connection.send("{request(first + i)}\n") }
+    for edit client in clients { _ = client.read_reply() }
+  }
+}
+
+// Names are as long as they can be.
+fn name(i: Int) -> Text { i.zero_pad(40) }
+fn symbol(i: Int) -> Text { (i % 2_000).zero_pad(20) }
+
+fn add_securities(port: net.Port, household: Str) {
+  _ = connect(port).ask("HOUSEHOLD {household}")
+  change_each(port, 2_000, i => "SECURITY {household} {symbol(i)} {name(i)}")
+}
+
+fn Client.begin(edit self, household: Str, price: Int, amount: Int) {
+  _ = @ask("BEGIN {household} 2027-01-07")
+  @ask_each(2_000, i => "PRICE {symbol(i)} {price}")
+  _ = @ask("RAISE {amount}")
+  _ = @ask("TARGET {name(0)}:100")
+}
+
+fn commit_largest_plan(port: net.Port) {
+  var client = connect(port)
+  add_securities(port, "big")
+  change_each(port, 10_000, i => "LOT big {name(i)} {name(i)} {symbol(i)} 2020-01-01 100 {i}")
+  change_each(port, 10_000, i => "BUY big {name(i)} {name(i)} {symbol(i)} 2028-01-01")
+  change_each(port, 1_000, i => "PROTECT big lot:{name(i)}")
+  client.expect_full("SECURITY big MORE more", "securities")
+  client.expect_full("LOT big more a {symbol(0)} 2020-01-01 1 1", "lots")
+  client.expect_full("BUY big more a {symbol(0)} 2028-01-01", "purchases")
+  client.expect_full("PROTECT big lot:{name(1_000)}", "scopes")
+
+  client.begin("big", 50, 45_000_000)
+  client.ask_each(1_000, i => "KEEP lot:{name(i)}")
+  client.expect_full("KEEP lot:{name(1_000)}", "scopes")
+  client.ask_each(8_000, i => "SELL {name(2_000 + i)} 100")
+  client.ask_each(32, i => "SAVEPOINT {name(i)}")
+  _ = client.ask("PROPOSE")
+  if client.list("REASONS").size != 10_000 { panic("a lot has no reason") }
+  _ = client.ask("COMMIT all")
+}
+
+fn check_largest_plan(port: net.Port) {
+  var client = connect(port)
+  if client.list("PLAN big all").size != 9_000 { panic("the plan lost a sale") }
+  sold_out = client.list("LOTS big").count(line => line.ends_with(" shares_left=0 cost_left=0.00"))
+  if sold_out != 9_000 { panic("the lots don't match the plan") }
+}
+
+// Each of the first 50 plans sells a share of every class but the one in its target.
+fn fill_with_plans(port: net.Port) {
+  var client = connect(port)
+  add_securities(port, "busy")
+  change_each(port, 2_000, i => "LOT busy {name(i)} a {symbol(i)} 2020-01-01 100 1")
+  for plan in 0..=50 {
+    client.begin("busy", 1, 1_999)
+    _ = client.ask("PROPOSE")
+    if plan < 50 { _ = client.ask("COMMIT {plan}") }
+  }
+
+  client.expect_full("COMMIT more", "sales")
+  _ = client.ask("BUY busy soon a {symbol(1)} 2027-01-08")
+}
+
+fn start_server(port: net.Port) -> exec.Child {
+  program = Env.get("PROGRAM") else panic("PROGRAM isn't set")
+  command = exec.any_program(program, ["--listen", "127.0.0.1:{port}"])
+  tokens = exec.EnvVar { name: "TOKENS", value: "ann:{token}" }
+  :started(server) = exec.start(command, exec.Start {
+    output: :pipe,
+    error: :inherit,
+    settings: [tokens],
+  }) else panic("the server didn't start")
+
+  if Exec.stream(server, :output)?.next() is none { panic("the server didn't start") }
+  server
+}
+
+fn main() {
+  port = settings.port("PORT") else panic("PORT isn't set")
+  first = start_server(port)
+  fill_with_plans(port)
+  commit_largest_plan(port)
+  _ = exec.stop(first, :kill, 10s)
+
+  second = start_server(port)
+  check_largest_plan(port)
+  if exec.stop(second, :term, 10s) is not :exited(0) { panic("the server didn't stop cleanly") }
+}

@@ -1,5 +1,7 @@
-import ./client { desk_with_draft, lee_draft, send, send_all }
+import ./amounts { Percent, Price, Shares, worth }
+import ./client { Desk, desk_with_draft, lee_draft, send, send_all }
 import ./model { Holding, Model, Step }
+import ./state { State }
 
 test "a commit records the plan, takes its shares and cost from the lots, and ends the draft" {
   var desk = desk_with_draft()
@@ -144,4 +146,38 @@ test "proposals, commits and purchases agree with a plain model" (
       model.take_step(step)
     }
   }
+}
+
+type AnyLots = List<(Shares, Cash, Bool)> where it.size <= 6
+
+test "with amounts of any size, a proposal that isn't short can be committed" (
+  held: AnyLots,
+  stock: Price,
+  bond: Price,
+  amount: Cash,
+  stocks: Percent,
+) {
+  var desk = Desk { state: State.new() }
+  desk.send_all(["HOUSEHOLD h", "SECURITY h S stocks", "SECURITY h B bonds"])
+  for i, (shares, cost, is_stock) in held {
+    symbol = if is_stock { "S" } else { "B" }
+    reply = desk.send("LOT h {i} own {symbol} 2020-01-01 {shares} {cost}")
+    expect reply == if shares == 0 { "ERR bad shares" } else { "OK 0" }
+  }
+
+  desk.send_all([
+    "BEGIN h 2027-01-07",
+    "PRICE S {stock}",
+    "PRICE B {bond}",
+    "RAISE {amount}",
+    "TARGET stocks:{stocks} bonds:{100 - stocks}",
+  ])
+  total = held.sum(((shares, _, is_stock)) => worth(shares, if is_stock { stock } else { bond }))
+  if total > 1_000_000_000_000_000 {
+    expect desk.send("PROPOSE") == "ERR range worth"
+    return
+  }
+
+  desk.send_all(["PROPOSE"])
+  expect desk.send("COMMIT all").starts_with(if total >= amount { "OK 1\n" } else { "ERR short " })
 }

@@ -18,3 +18,25 @@
 5. A committed plan is the one that I was shown, and raises at least the cash that I asked for.
 6. A plan is saved whole or not at all, and one that was confirmed is never lost.
 7. Until I commit, my draft changes nothing for anyone else.
+
+## Other rules
+- The waiting period includes its last day on both sides, so 0 days still covers the same day.
+- A lot is at a loss if all of its original shares, at the pinned price, are worth less than it cost.
+- A lot's own purchase doesn't hold it up. Any other related lot does, even one that has been sold,
+  or that the same plan sells.
+- A planned purchase counts until it's withdrawn, even after its date. Once it's made, record its lot
+  and withdraw it.
+- A purchase can't be planned within the waiting period of a committed sale that would have had to
+  wait for it. A lot that was really bought then is recorded, with a `warning=waiting` line.
+- A new waiting period or group applies to later commits and purchases, and undoes nothing.
+- The date of the sales is the adviser's to give, and isn't compared with the clock.
+- A gain is long-term from the day after the purchase's first anniversary. Accounts are all treated
+  alike, so keep a retirement account out of a plan with KEEP or PROTECT.
+- The mix counts every lot that has shares left, including those that can't be sold. A class that
+  the target leaves out has a target of 0. Missing the target doesn't stop a commit, and nor does a
+  colleague's change that only moves the mix.
+- A commit is refused if a colleague has sold from one of its lots since the draft began or was
+  refreshed, even if enough shares are left.
+- A scope has to cover some lot when it's given. It then covers later lots too.
+- A pinned price can be changed only by rolling back to before it. A rollback doesn't undo a refresh.
+- Proceeds and costs round to the nearest cent, and half a cent rounds up.

@@ -1,3 +1,134 @@
 # Household portfolio sale drafts
 
-A TCP server that chooses which purchase lots a household sells to raise cash.
+A TCP server that chooses which purchase lots a household sells to raise cash. An adviser opens a
+draft, pins prices, and states an amount, a target mix and holdings to keep. The server proposes
+sales, with their gains and a reason for each lot. The adviser adjusts under savepoints and commits,
+and the plan is checked again against whatever colleagues have done meanwhile.
+
+## Running it
+
+    stet build
+    TOKENS=ann:change-this-to-a-random-token tmp/main --listen 127.0.0.1:9000 --data data
+
+TOKENS has a `name:token` pair for each adviser, with commas between them. Make each token from at
+least 16 random bytes. Every adviser can see and change every household. There's no TLS, so listen
+on loopback or behind a tunnel. Then, in another bash:
+
+    exec 3<> /dev/tcp/127.0.0.1/9000
+    cat >&3 <<END
+    AUTH change-this-to-a-random-token
+    HOUSEHOLD lee
+    SECURITY lee VOO stocks SP500
+    SECURITY lee IVV stocks SP500
+    SECURITY lee BND bonds
+    LOT lee voo-old joint VOO 2019-03-01 100 4000
+    LOT lee voo-new joint VOO 2026-06-01 40 4800
+    LOT lee bnd kim BND 2022-05-02 120 5400
+    BUY lee feb ira IVV 2027-02-01
+    BEGIN lee 2027-01-07
+    PRICE VOO 100
+    PRICE BND 50
+    RAISE 3000
+    TARGET stocks:60 bonds:40
+    PROPOSE
+    REASONS
+    COMMIT roof
+    END
+    timeout 1 cat <&3
+
+The last three replies are these. voo-new is at a loss, so it has to wait for the planned purchase.
+
+    OK 3
+    amount=3000.00 shortfall=0.00 sales=1 proceeds=3000.00 cost=1200.00 short_term_gain=0.00 long_term_gain=1800.00
+    class=bonds target=40.00 before=30.00 after=35.29 worth_after=6000.00
+    class=stocks target=60.00 before=70.00 after=64.71 worth_after=11000.00
+    OK 3
+    lot=bnd class=bonds action=hold reason=mix
+    lot=voo-new class=stocks action=hold reason=waiting related=purchase:feb date=2027-02-01
+    lot=voo-old class=stocks action=sell reason=least-gain rank=1
+    OK 1
+    plan=roof date=2027-01-07 adviser=ann amount=3000.00 sales=1 proceeds=3000.00 cost=1200.00 short_term_gain=0.00 long_term_gain=1800.00
+
+## The protocol
+A request is one line, and a connection's first is `AUTH token`. The reply is `OK n` and then n lines
+of `field=value`, or else `ERR code detail` (src/replies.stet explains the codes). A listing has 50
+lines to a page. If it goes on, it begins `OK 50 next=KEY`, and you pass KEY as `after`.
+
+| Records | |
+|-|-|
+| `HOUSEHOLD name` | Adds a household. |
+| `SECURITY household symbol class [group]` | Lists or changes a security. Those in one group are related. The default group is its symbol. |
+| `LOT household name account symbol date shares cost` | Records a lot, with its total cost. `UNLOT household name` removes one that no plan has sold from. |
+| `BUY household name account symbol date` | Plans a purchase. `UNBUY household name` withdraws it. |
+| `PROTECT household scope` | Bars every plan from those holdings, until `UNPROTECT household scope`. |
+| `WAIT household days losses\|everything` | Sets the waiting period, and which sales it applies to. It starts as `30 losses`. |
+| `SECURITIES`, `LOTS`, `PURCHASES` or `PLANS household [after]` | Lists them. |
+| `PLAN household name [after]`, `POLICY household` | Lists a plan's sales, or the waiting period and the protections. |
+
+| Drafts | |
+|-|-|
+| `BEGIN household date` | Opens a draft of sales on that date, from the records as they are now. `ABORT` drops it. |
+| `PRICE symbol price` | Pins a price. Each security that's held needs one. |
+| `RAISE amount`, `TARGET class:percent ...` | States the cash that's needed, and the mix to aim for, which adds up to 100. |
+| `KEEP scope` | Preserves holdings in this draft, until `UNKEEP scope`. |
+| `SELL lot shares` | Sells exactly that much of a lot, until `UNSELL lot`. The server chooses the rest. |
+| `PROPOSE` | Chooses the sales, and shows the gains and the mix. Any change to the draft needs a new one. |
+| `SALES [after]`, `REASONS [after]` | Lists the proposal's sales, or why each lot is sold or held. |
+| `SAVEPOINT`, `ROLLBACK` or `RELEASE name` | As in SQL. They cover prices and everything else that the adviser stated. |
+| `REFRESH` | Takes up colleagues' changes to the records. |
+| `COMMIT name` | Saves the proposal as a plan, and ends the draft. If it's refused, the draft stays open. |
+
+A scope is `lot:NAME`, `account:NAME`, `security:SYMBOL` or `holding:ACCOUNT:SYMBOL`. A name is up to
+40 of `a-z 0-9 - _ .`, and a symbol up to 20 of `A-Z 0-9 - .`. Money and percents have up to two
+decimal places, and shares and prices up to four.
+
+A refused request changes nothing, and the ones after it still run, so read the replies before you
+send a real COMMIT. `ERR down unsaved` means that a change wasn't saved. After `ERR down uncertain`
+or no reply it may have been, so look in the listing, or send it again under the same name. The
+connection closes, and its draft is lost, after `ERR closing`, a line that isn't a command, or 30
+idle minutes.
+
+### How sales are chosen
+Restrictions come first, then the amount, then the mix, and then the gain. The class that's furthest
+over its target gives first, and others join it as they come level. Within a class, the lots with the
+least gain for each dollar go first, and the older in a tie. The server sells whole shares, or all
+that's left of a lot, so it may raise up to one share's price too much.
+
+| Reason | The lot is |
+|-|-|
+| `fixed`, `least-gain` | sold, by the adviser's choice or because its turn came. `rank` is its place in its class. |
+| `more-gain`, `mix`, `not-needed` | held, since lots ahead of it, other classes or the adviser's own sales raise the cash. |
+| `protected`, `kept`, `waiting` | held by the scope or the related purchase that the line names. |
+| `unbought`, `worthless` | held, since it's dated after the sale, or would raise nothing. |
+
+### Limits
+There's room for 100,000 households. Each can have 2,000 securities, 10,000 lots (including sold
+ones), 10,000 planned purchases, 1,000 protections, 10,000 plans and 100,000 sales, and be worth
+10^15. A draft can have 1,000 kept scopes and 32 savepoints. A lot has up to 10^8 shares, a price is
+up to 10^7, a cost or an amount up to 10^12, a waiting period up to 3,650 days, and a line up to
+4,096 bytes. For the largest household, a proposal takes about 10 ms and a commit about 0.2 s.
+
+## What's proved, and what isn't
+**Proved** of every commit that succeeds, against the household's records at that moment, and taking
+the store's tables on trust:
+- No sale is for more shares than its lot has left, or from a lot that changed after the draft saw it.
+- No sale is from a lot that's covered by a protection or by one of the draft's kept scopes.
+- No sale that has to wait is within the waiting period of a related lot or planned purchase, in any
+  account, whoever added it and whenever.
+- The proposal's sales raise at least its amount.
+- Each lot loses exactly the shares and the cost that its sale shows, and no other lot changes.
+
+It's also proved that the check refuses no proposal that meets those rules, that a lot's sold and
+remaining cost add up to its original cost, with the sold part in proportion to the nearest cent, and
+that a sale from a lot that doesn't count as a loss never shows a loss of more than a cent. No
+adjustment but a rollback moves a pinned price.
+
+**Checked at run time.** A commit works out each sale again, and stops if it isn't the one that was
+shown. No change is saved if it alters a committed plan, sells from a protected lot, or leaves a lot's
+shares or cost out of step with its recorded sales.
+
+**Only tested.** That includes which lots a scope covers, which securities are related, that a
+proposal uses the draft's amount and prices, the choice of sales and their reasons, the mix, totals
+and holding terms, the refusal of a purchase after a committed sale, savepoints, sign-in, parsing and
+the text of replies. Proposals and commits are compared with a plain model, and races, crashes and
+disk failures are simulated. The quotas on households and plans aren't tested.

@@ -118,7 +118,6 @@ pub proof fn no_loss_is_overlooked(lot: Lot, shares: Shares, price: Price, day: 
 
   // The sale's cost is within a cent of its proportion of the lot's, which the price covers.
   spec cost = lot.preview_sale(shares, price, day).cost.units
-  prove (cost - 1) * lot.shares.units < lot.cost.units * shares.units
   part_is_covered(lot.shares.units, lot.cost.units, shares.units, cost, price.units)
 }
 
@@ -127,7 +126,4 @@ proof fn part_is_covered(whole: Int, whole_cost: Int, part: Int, part_cost: Int,
   require (part_cost - 1) * whole < whole_cost * part
   require whole_cost * 1_000_000 <= whole * price + 500_000
   claim (part_cost - 1) * 1_000_000 < part * price + 500_000
-
-  prove whole_cost * 1_000_000 * part <= (whole * price + 500_000) * part
-  prove (part_cost - 1) * 1_000_000 * whole < (part * price + 500_000) * whole
 }

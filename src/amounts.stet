@@ -28,5 +28,7 @@ pub type Percentage = Decimal(2)
 pub type Percent = Percentage where 0 <= it <= 100
 
 pub fn part_of(whole: Money, percent: Percent) -> Money {
+  claim -5_000 <= result.units * 10_000 - whole.units * percent.units <= 5_000
+
   whole.mul_div(percent.units, 10_000, :half_up) else panic("a part is no more than the whole")
 }

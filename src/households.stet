@@ -11,6 +11,12 @@ pub data Security {
   group: Symbol,  // Buying any security in a group is related to selling any other.
 }
 
+// Two securities are related if this is the same for both. A security is in a group of its own
+// unless its listing puts it in another.
+pub spec fn listed_group(symbol: Symbol, listing: Security?) -> Symbol {
+  if listing is some(security) { security.group } else { symbol }
+}
+
 // A purchase that an adviser intends to make. Only what it's of, and when, matter to a sale.
 pub data Purchase { account: Name, symbol: Symbol, day: time.Date, adviser: Text }
 
@@ -20,11 +26,27 @@ pub type WaitingSales = losses | everything
 // How far a sale has to be from a related purchase, whichever comes first.
 pub data WaitingPeriod { days: Days = 30, applies_to: WaitingSales = :losses }
 
+// The period runs both ways, and includes its last day.
+pub spec fn is_within(period: WaitingPeriod, sale: time.Date, purchase: time.Date) -> Bool {
+  -period.days <= time.days_between(sale, purchase) <= period.days
+}
+
+pub spec fn must_wait(period: WaitingPeriod, lot: Lot, price: Price) -> Bool {
+  match period.applies_to {
+    :losses => lots.is_below_cost(lot, price)
+    :everything => true
+  }
+}
+
 pub fn WaitingPeriod.spans(self, sale: time.Date, purchase: time.Date) -> Bool {
+  claim result == is_within(self, sale, purchase)
+
   time.days_between(sale, purchase).abs() <= @days
 }
 
 pub fn WaitingPeriod.binds(self, lot: Lot, price: Price) -> Bool {
+  claim result == must_wait(self, lot, price)
+
   @applies_to is :everything or lot.is_at_a_loss(price)
 }
 
@@ -49,7 +71,8 @@ pub fn Household.class_of(self, name: Name) -> Name {
     else panic("a lot's security is listed first, and never removed")
 }
 
-// A security is in a group of its own unless it has been put in another.
 pub fn Household.group_of(self, symbol: Symbol) -> Symbol {
+  claim result == listed_group(symbol, @securities.get(symbol))
+
   @securities.get(symbol)?.group else symbol
 }

@@ -20,7 +20,11 @@ pub type Term = short | long
 
 pub data Sale { shares: Shares, price: Price, proceeds: Money, cost: Money, term: Term }
 
-pub fn Sale.gain(self) -> Money { @proceeds - @cost }
+pub fn Sale.gain(self) -> Money {
+  claim @cost + result == @proceeds
+
+  @proceeds - @cost
+}
 
 pub data Totals {
   sales: Size,
@@ -31,6 +35,14 @@ pub data Totals {
 }
 
 pub fn totals(sales: [Sale]) -> Totals {
+  // **Totals.** Each sale is counted once, and its gain under its own term.
+  claim result.sales == sales.size
+  claim result.proceeds == sales.sum(sale => sale.proceeds)
+  claim result.cost == sales.sum(sale => sale.cost)
+  claim result.long_term_gain
+    == sales.sum(sale => if sale.term is :long { sale.proceeds - sale.cost } else { 0 })
+  claim result.cost + result.short_term_gain + result.long_term_gain == result.proceeds
+
   Totals {
     sales: sales.size,
     proceeds: sales.sum(sale => sale.proceeds),
@@ -52,7 +64,11 @@ pub fn Lot.new(
   Lot { account, symbol, bought, shares, cost }
 }
 
-pub fn Lot.shares_left(self) -> Shares { @shares - @sold }
+pub fn Lot.shares_left(self) -> Shares {
+  claim result + @sold == @shares
+
+  @shares - @sold
+}
 
 // This is worked out from all the shares sold so far, so that the rounding of one sale after
 // another can't build up.
@@ -84,6 +100,7 @@ pub fn Lot.sell(edit self, shares: Shares, price: Price, day: time.Date) -> Sale
   claim result.cost >= 0 and result.cost + @cost_left() == old @cost_left()
   claim identical(self, Lot { ..old self, sold: @sold })
   claim result.price == price and result.proceeds == worth(shares, price)
+  claim (result.term is :long) == is_past_anniversary(@bought, day)
 
   cost_before = @cost_sold()
   @sold += shares
@@ -108,8 +125,22 @@ fn Lot.term_on(self, day: time.Date) -> Term {
   if is_long { :long } else { :short }
 }
 
+spec fn is_past_anniversary(bought: time.Date, day: time.Date) -> Bool {
+  months = 12 * (day.year - bought.year) + day.month - bought.month
+  months > 12 or (months == 12 and day.day > bought.day)
+}
+
 // This goes by the whole lot as it was bought, so the answer doesn't depend on how a sale rounds.
-pub fn Lot.is_at_a_loss(self, price: Price) -> Bool { worth(@shares, price) < @cost }
+pub fn Lot.is_at_a_loss(self, price: Price) -> Bool {
+  claim result == is_below_cost(self, price)
+
+  worth(@shares, price) < @cost
+}
+
+// The lot's exact worth is more than half a cent under its cost. Both are in millionths of a cent.
+pub spec fn is_below_cost(lot: Lot, price: Price) -> Bool {
+  lot.shares.units * price.units + 500_000 < lot.cost.units * 1_000_000
+}
 
 // No sale can show a loss of more than a cent's rounding unless its lot counts as being at a loss.
 pub proof fn no_loss_is_overlooked(lot: Lot, shares: Shares, price: Price, day: time.Date) {

@@ -1,7 +1,7 @@
 // Decides whether a lot may be sold on a given day. Proposals and commits both ask here.
 import time
 import ./amounts { Price, Shares }
-import ./households { Household, Purchase }
+import ./households { Household, Purchase, is_within, listed_group, must_wait }
 import ./lots { Lot, Sale }
 import ./names { Name, Symbol }
 import ./replies { Rejection }
@@ -35,9 +35,11 @@ pub spec fn is_outside(scopes: Set<Scope>, name: Name, lot: Lot) -> Bool {
 }
 
 spec fn is_near(household: Household, sale: time.Date, purchase: time.Date) -> Bool {
-  -household.policy.waiting.days
-    <= time.days_between(sale, purchase)
-    <= household.policy.waiting.days
+  is_within(household.policy.waiting, sale, purchase)
+}
+
+spec fn are_related(household: Household, a: Symbol, b: Symbol) -> Bool {
+  listed_group(a, household.securities.get(a)) == listed_group(b, household.securities.get(b))
 }
 
 // No other lot or planned purchase of a related security, in any account, is near the day.
@@ -47,14 +49,14 @@ pub spec fn is_clear_of_purchases(
   name: Name,
   lot: Lot,
 ) -> Bool {
-  group = household.group_of(lot.symbol)
   (every other_name, other in household.lots {
     other_name == name
-      or household.group_of(other.symbol) != group
+      or not are_related(household, lot.symbol, other.symbol)
       or not is_near(household, day, other.bought)
   })
     and (every _, planned in household.purchases {
-      household.group_of(planned.symbol) != group or not is_near(household, day, planned.day)
+      not are_related(household, lot.symbol, planned.symbol)
+        or not is_near(household, day, planned.day)
     })
 }
 
@@ -66,11 +68,11 @@ pub spec fn may_sell(
   lot: Lot,
   price: Price,
 ) -> Bool {
-  must_wait = household.policy.waiting.applies_to is :everything or lot.is_at_a_loss(price)
   is_outside(household.policy.protected, name, lot)
     and is_outside(kept, name, lot)
     and lot.bought <= day
-    and (not must_wait or is_clear_of_purchases(household, day, name, lot))
+    and (not must_wait(household.policy.waiting, lot, price)
+      or is_clear_of_purchases(household, day, name, lot))
 }
 
 // ## Checking lots

@@ -11,6 +11,14 @@ pub type Scope =
   | holding(account: Name, symbol: Symbol)
 
 pub fn Scope.covers(self, name: Name, lot: Lot) -> Bool {
+  // **Scopes.** A lot is covered by its own name, its account, its security, and that security in
+  // that account, and by nothing else.
+  claim result
+    == (self == :lot(name)
+      or self == :account(lot.account)
+      or self == :security(lot.symbol)
+      or self == :holding(lot.account, lot.symbol))
+
   match self {
     :lot(named) => named == name
     :account(account) => account == lot.account

@@ -64,6 +64,12 @@ pub fn Lot.new(
   Lot { account, symbol, bought, shares, cost }
 }
 
+// The two differ at most in how much has been sold.
+pub spec fn is_same_purchase(a: Lot, b: Lot) -> Bool {
+  (a.account, a.symbol, a.bought, a.shares, a.cost)
+    == (b.account, b.symbol, b.bought, b.shares, b.cost)
+}
+
 pub fn Lot.shares_left(self) -> Shares {
   claim result + @sold == @shares
 

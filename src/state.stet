@@ -21,6 +21,7 @@ const max_plans = 10_000
 const max_sales = 100_000
 
 pub type Lots = store.Table<(Name, Name), Lot>
+type Sales = store.Table<(Name, Name, Name), CommittedSale>
 
 // `lot` is the key of the lot that the shares came from.
 pub data CommittedSale { lot: (Name, Name), sale: Sale }
@@ -97,6 +98,8 @@ pub fn State.policy(self, household: Name) -> Policy {
 pub fn State.check_household(self, household: Name) { _ = @policy(household) }
 
 pub fn State.snapshot(self, household: Name) -> Household {
+  claim succeeds == (@households.row(household) is not none)
+
   // It has all of that household's records and nobody else's, so a check of it misses nothing.
   claim if succeeds {
     @households.row(household) == result.policy
@@ -232,6 +235,32 @@ pub fn State.commit(edit self, name: Name, adviser: Str, draft: Draft) -> Plan {
   claim if succeeds {
     draft.proposal is some(shown)
       and are_taken((old self).lots, @lots, draft.household_name, shown.sales)
+      and are_recorded((old self).sales, @sales, (draft.household_name, name), shown.sales)
+  }
+
+  // **The saved plan** is the one that's returned, and has the proposal's amount and totals.
+  claim if succeeds {
+    @plans.row((draft.household_name, name)) == result
+      and @plans.differs_only_at(old @plans, (draft.household_name, name))
+      and result.day == draft.terms.day
+      and result.adviser == adviser
+      and draft.proposal is some(shown)
+      and result.amount == shown.amount
+      and result.totals == lots.totals(shown.sales.values())
+  }
+
+  // No other record changes, and a refusal changes nothing.
+  claim identical(self, State { ..old self, lots: @lots, plans: @plans, sales: @sales })
+  claim if fails { identical(self, old self) }
+
+  // A proposal that passes the check is refused only if its name is taken or there's no room.
+  claim if (old self).snapshot(draft.household_name) returns current {
+    if plans.can_commit(current, draft) and draft.proposal is some(shown) {
+      succeeds
+        == ((old @plans).row((draft.household_name, name)) is none
+          and (old @plans).count_in(:under(draft.household_name)) < 10_000
+          and (old @sales).count_in(:under(draft.household_name)) + shown.sales.size <= 100_000)
+    }
   }
 
   household = draft.household_name
@@ -245,10 +274,7 @@ pub fn State.commit(edit self, name: Name, adviser: Str, draft: Draft) -> Plan {
   }
 
   take_from_lots(edit @lots, household, proposal.sales, draft.terms.day)
-  for lot_name, sale in proposal.sales {
-    @sales.insert((household, name, lot_name), CommittedSale { lot: (household, lot_name), sale })
-  }
-
+  record_sales(edit @sales, (household, name), proposal.sales)
   plan = Plan {
     day: draft.terms.day,
     adviser,
@@ -284,6 +310,40 @@ fn take_from_lots(edit rows: Lots, household: Name, sales: Map<Name, Sale>, day:
   }
 }
 
+fn record_sales(edit rows: Sales, plan: (Name, Name), sales: Map<Name, Sale>) {
+  claim are_recorded(old rows, rows, plan, sales)
+
+  (household, plan_name) = plan
+  for name, sale in sales {
+    invariant every key: (Name, Name, Name) {
+      if (key.0, key.1) == plan and sales.get(key.2) is some(done) and not _rest.has(key.2) {
+        rows.row(key) == CommittedSale { lot: (key.0, key.2), sale: done }
+      } else {
+        rows.row(key) == (old rows).row(key)
+      }
+    }
+
+    rows.insert((household, plan_name, name), CommittedSale { lot: (household, name), sale })
+  }
+}
+
+// **Saved sales.** Each sale is saved under its plan just as it was shown, and no other row
+// changes.
+spec fn are_recorded(
+  before: Sales,
+  after: Sales,
+  plan: (Name, Name),
+  sales: Map<Name, Sale>,
+) -> Bool {
+  every key: (Name, Name, Name) {
+    if (key.0, key.1) == plan and sales.get(key.2) is some(sale) {
+      after.row(key) == CommittedSale { lot: (key.0, key.2), sale }
+    } else {
+      after.row(key) == before.row(key)
+    }
+  }
+}
+
 // **Exact sales.** Each lot loses just the shares and the cost that its sale shows, and a lot with
 // no sale, in this household or any other, stays as it was.
 spec fn are_taken(before: Lots, after: Lots, household: Name, sales: Map<Name, Sale>) -> Bool {
@@ -299,6 +359,7 @@ spec fn are_taken(before: Lots, after: Lots, household: Name, sales: Map<Name, S
 spec fn is_taken(before: Lot?, after: Lot?, sale: Sale) -> Bool {
   before is some(was)
     and after is some(lot)
+    and lots.is_same_purchase(was, lot)
     and lot.shares_left() + sale.shares == was.shares_left()
     and lot.cost_left() + sale.cost == was.cost_left()
 }

@@ -8,6 +8,18 @@ import ./state { State }
 import ./views
 
 pub fn apply(edit state: State, adviser: Str, household: Name, change: Change) -> Reply {
+  // A BUY is accepted only if it's clear of the committed sales, and is saved as it was given.
+  claim if succeeds and change is :add_purchase(name, account, symbol, day) {
+    (old state).is_clear_of_sales(household, symbol, day)
+      and state.purchases.row((household, name)) == Purchase { account, symbol, day, adviser }
+  }
+
+  // A LOT is saved as it was given, and gets a warning exactly when it isn't clear of them.
+  claim if succeeds and change is :add_lot(name, lot) {
+    state.lots.row((household, name)) == lot
+      and result.lines.is_empty() == state.is_clear_of_sales(household, lot.symbol, lot.bought)
+  }
+
   if change is not :create { state.check_household(household) }
   match change {
     :create => state.add_household(household)

@@ -21,7 +21,7 @@ test "if there isn't enough, every class gives all that it can" {
   expect parts(100, []) == []
 }
 
-// This is what tries the tested claims.
+// The claims cover the calls that return. This looks for one that doesn't.
 test "any amount can be apportioned" (needed: u16, classes: List<(i16, u8)>) {
   supplies = classes.map(((excess, available)) => (Money.units(excess), Money.units(available)))
   expect parts(Money.units(needed), supplies).size == classes.size

@@ -7,8 +7,10 @@ import ./lots { Lot, Sale }
 import ./mix
 import ./names { Name }
 import ./replies { Rejection }
-import ./restrictions { Obstacle, Restrictions }
+import ./restrictions { Obstacle, Restrictions, may_sell }
 import ./terms { Target, Terms }
+
+part proofs/planner
 
 // Below this, no total that's worked out from a household's worth can overflow.
 const max_household_worth: Money = 1_000_000_000_000_000
@@ -34,27 +36,79 @@ pub data ClassMix { class: Name, target: Percent, before: Money, after: Money }
 
 pub fn Proposal.proceeds(self) -> Money { @sales.values().sum(sale => sale.proceeds) }
 
+// ## What a proposal has to be, as proofs use it
+
+pub spec fn follows_terms(proposal: Proposal, household: Household, terms: Terms) -> Bool {
+  terms.amount == proposal.amount
+    and (every name, sale in proposal.sales { is_proper_sale(household, terms, name, sale) })
+    and (every name, shares in terms.fixed { proposal.sales.get(name)?.shares == shares })
+}
+
+// The lot has the shares and may be sold, and the sale's figures are right at the pinned price.
+pub spec fn is_proper_sale(household: Household, terms: Terms, name: Name, sale: Sale) -> Bool {
+  household.lots.get(name) is some(lot)
+    and terms.prices.get(lot.symbol) == sale.price
+    and sale.shares <= lot.shares_left()
+    and may_sell(household, terms.kept, terms.day, name, lot, sale.price)
+    and sale == lot.preview_sale(sale.shares, sale.price, terms.day)
+}
+
+// The lot may be sold and would raise something, and the adviser has left it to the server.
+spec fn is_available(household: Household, terms: Terms, name: Name, lot: Lot) -> Bool {
+  not terms.fixed.has(name)
+    and terms.prices.get(lot.symbol) is some(price)
+    and may_sell(household, terms.kept, terms.day, name, lot, price)
+    and amounts.worth(lot.shares_left(), price) > 0
+}
+
+spec fn sells_all_it_can(sales: Map<Name, Sale>, household: Household, terms: Terms) -> Bool {
+  every name, lot in household.lots {
+    if is_available(household, terms, name, lot) { sales.get(name)?.shares == lot.shares_left() }
+  }
+}
+
+spec fn cents_raised(sales: Map<Name, Sale>) -> Int {
+  sales.values().sum(sale => sale.proceeds.units)
+}
+
+// ## Choosing the sales
+
 // A lot that may be sold, and the sale of all that's left of it.
 data Offer { name: Name, lot: Lot, whole: Sale }
 
 data Class { worth: Money = 0, raised: Money = 0, offers: List<Offer> = [] }
 
-// If the lots that may be sold aren't worth the amount, the proposal sells them all.
 pub fn propose(household: Household, terms: Terms) -> Proposal {
+  // **Proposals.** It's for the draft's amount, sells only what may be sold, at the pinned prices,
+  // and keeps the adviser's own sales exact.
+  claim if succeeds { follows_terms(result, household, terms) }
+
+  // It falls short of the amount only if it sells every share that's available.
+  claim if succeeds and cents_raised(result.sales) < result.amount.units {
+    sells_all_it_can(result.sales, household, terms)
+  }
+
   amount = terms.amount else fail Rejection(:incomplete, "amount")
   target = terms.target else fail Rejection(:incomplete, "target")
   restrictions = Restrictions(household, terms.kept, terms.day)
 
-  var proposal = Proposal { amount }
-  for name, shares in terms.fixed {
-    proposal.sales[name] =
-      restrictions.checked_sale(name, shares, terms.price_of(household.lot(name).symbol))
+  var proposal = Proposal { amount, sales: fixed_sales(restrictions, terms) }
+  var classes = survey(edit proposal, restrictions, terms)
+  spec surveyed = classes
+  for name, _ in target {
+    invariant every key, class in surveyed { classes.get(key) == class }
+    invariant every key, class in classes { class.offers.is_empty() or surveyed.get(key) == class }
+
+    _ = classes.get_or_insert(name, Class {})
   }
 
-  var classes = survey(edit proposal, restrictions, terms)
-  for name, _ in target { _ = classes.get_or_insert(name, Class {}) }
-
   if proposal.proceeds() < amount { choose_sales(edit proposal, edit classes, target, terms.day) }
+  prove if cents_raised(proposal.sales) < amount.units {
+    sells_all_it_can(proposal.sales, household, terms)
+  } by {
+    nothing_is_left(surveyed, proposal.sales, household, terms)
+  }
+
   proposal.mix = classes.map((class, held) => ClassMix {
     class,
     target: target.get(class) else 0,
@@ -66,10 +120,65 @@ pub fn propose(household: Household, terms: Terms) -> Proposal {
   proposal
 }
 
+fn fixed_sales(restrictions: Restrictions, terms: Terms) -> Map<Name, Sale> {
+  proved require identical(restrictions.kept, terms.kept) and restrictions.day == terms.day
+
+  claim if succeeds {
+    (every name, shares in terms.fixed { result.get(name)?.shares == shares })
+      and every name, sale in result {
+        terms.fixed.has(name) and is_proper_sale(restrictions.household, terms, name, sale)
+      }
+  }
+
+  var sales = Map<Name, Sale>()
+  for name, shares in terms.fixed {
+    invariant every key, count in terms.fixed { _rest.has(key) or sales.get(key)?.shares == count }
+    invariant every key, sale in sales {
+      terms.fixed.has(key) and is_proper_sale(restrictions.household, terms, key, sale)
+    }
+
+    price = terms.price_of(restrictions.household.lot(name).symbol)
+    sales[name] = restrictions.checked_sale(name, shares, price)
+  }
+
+  sales
+}
+
 // Values the lots, sorts them into classes, and gives each the reason that it has so far.
 fn survey(edit proposal: Proposal, restrictions: Restrictions, terms: Terms) -> Map<Name, Class> {
+  proved require identical(restrictions.kept, terms.kept) and restrictions.day == terms.day
+  proved require every name: Name { proposal.sales.has(name) == terms.fixed.has(name) }
+
+  claim identical(proposal, Proposal { ..old proposal, reasons: proposal.reasons })
+  claim if succeeds { are_proper(result, restrictions.household, terms) }
+  claim if succeeds {
+    every _, class in result { are_open(class.offers, proposal.sales, terms.day) }
+  }
+
+  claim if succeeds { are_apart(result) }
+  claim if succeeds {
+    every name, lot in restrictions.household.lots {
+      if is_available(restrictions.household, terms, name, lot) {
+        is_offered(result, restrictions.household, name, lot)
+      }
+    }
+  }
+
   var classes = Map<Name, Class>(), total: Money = 0
   for name, lot in restrictions.household.lots {
+    invariant identical(proposal, Proposal { ..old proposal, reasons: proposal.reasons })
+    invariant are_proper(classes, restrictions.household, terms)
+    invariant every _, class in classes {
+      every offer in class.offers { not _rest.has(offer.name) }
+    }
+
+    invariant every _, class in classes { are_open(class.offers, proposal.sales, terms.day) }
+    invariant every key, held in restrictions.household.lots {
+      if not _rest.has(key) and is_available(restrictions.household, terms, key, held) {
+        is_offered(classes, restrictions.household, key, held)
+      }
+    }
+
     if lot.shares_left() == 0 { continue }
     price = terms.price_of(lot.symbol)
     whole = lot.preview_sale(lot.shares_left(), price, terms.day)
@@ -100,6 +209,18 @@ fn choose_sales(
   target: Target,
   day: time.Date,
 ) {
+  proved require every _, class in classes { are_open(class.offers, proposal.sales, day) }
+  proved require are_apart(classes)
+
+  claim proposal.amount == old proposal.amount and are_kept(old proposal.sales, proposal.sales)
+  claim every name, sale in proposal.sales {
+    (old proposal.sales).has(name)
+      or any _, class in old classes { is_from(class.offers, name, sale, day) }
+  }
+
+  claim cents_raised(proposal.sales) >= proposal.amount.units
+    or every _, class in old classes { are_sold_out(class.offers, proposal.sales) }
+
   worth_after = classes.values().sum(class => class.worth) - proposal.amount
   supplies = classes.map((name, class) => mix.Supply {
     excess: class.worth - class.raised - amounts.part_of(worth_after, target.get(name) else 0),
@@ -110,7 +231,34 @@ fn choose_sales(
 
   // Whole shares raise a little too much, and that comes off the next class's part.
   var due: Money = 0
+  spec entries = classes.entry_list()
+  spec is_short = parts.sum().units < proposal.amount.units - cents_raised(proposal.sales)
+  prove every j in 0..entries.size {
+    supplies[j].available.units == cents_offered(entries[j].value.offers)
+  }
+
+  prove if is_short {
+    every j in 0..parts.size { parts[j] == supplies[j].available }
+  }
+
   for i, name in classes.keys() {
+    invariant every j in i..entries.size { classes.get(entries[j].key) == entries[j].value }
+    invariant every j in i..entries.size { are_open(entries[j].value.offers, proposal.sales, day) }
+    invariant proposal.amount == old proposal.amount
+      and are_kept(old proposal.sales, proposal.sales)
+    invariant every key, sale in proposal.sales {
+      (old proposal.sales).has(key)
+        or any _, held in old classes { is_from(held.offers, key, sale, day) }
+    }
+
+    invariant due <= 0
+    invariant cents_raised(proposal.sales) + due.units
+      == cents_raised(old proposal.sales) + parts[..i].sum().units
+    invariant if is_short { due == 0 }
+    invariant if is_short {
+      every j in 0..i { are_sold_out(entries[j].value.offers, proposal.sales) }
+    }
+
     edit class = classes.get(name) else panic("that's one of its keys")
     due += parts[i]
     due -= sell_from_class(edit proposal, edit class, due, day)
@@ -124,9 +272,47 @@ fn sell_from_class(
   due: Money,
   day: time.Date,
 ) -> Money {
+  proved require are_open(class.offers, proposal.sales, day)
+
+  claim proposal.amount == old proposal.amount and are_kept(old proposal.sales, proposal.sales)
+  claim every name, sale in proposal.sales {
+    (old proposal.sales).has(name) or is_from(old class.offers, name, sale, day)
+  }
+
+  claim cents_raised(proposal.sales) == cents_raised(old proposal.sales) + result.units
+  claim min(due.units, cents_offered(old class.offers))
+    <= result.units
+    <= cents_offered(old class.offers)
+  claim if due.units >= cents_offered(old class.offers) {
+    are_sold_out(old class.offers, proposal.sales)
+  }
+
   class.offers.sort_with(sells_before)
+  prove are_open(class.offers, proposal.sales, day)
+  prove every j in 0..class.offers.size {
+    every i in 0..j { class.offers[i].name != class.offers[j].name }
+  }
+
+  prove cents_offered(class.offers) == cents_offered(old class.offers)
   var raised: Money = 0
   for index, offer in class.offers {
+    invariant proposal.amount == old proposal.amount
+      and are_kept(old proposal.sales, proposal.sales)
+    invariant every name, sale in proposal.sales {
+      (old proposal.sales).has(name) or is_from(old class.offers, name, sale, day)
+    }
+
+    invariant every j in index..class.offers.size { not proposal.sales.has(class.offers[j].name) }
+    invariant cents_raised(proposal.sales) == cents_raised(old proposal.sales) + raised.units
+    invariant min(due.units, cents_offered(class.offers[..index]))
+      <= raised.units
+      <= cents_offered(class.offers[..index])
+    invariant if due.units >= cents_offered(class.offers) {
+      are_sold_out(class.offers[..index], proposal.sales)
+    }
+
+    prove cents_offered(class.offers[..index]) + offer.whole.proceeds.units
+      <= cents_offered(class.offers)
     rank = index + 1
     proposal.reasons[offer.name] = if raised < due {
       sale = offer.lot.preview_sale(offer.shares_to_raise(due - raised), offer.whole.price, day)
@@ -154,6 +340,12 @@ fn sells_before(a: Offer, b: Offer) -> Bool {
 
 // Returns the fewest whole shares that raise the cash, or else all that are left.
 fn Offer.shares_to_raise(self, cash: Money) -> Shares {
+  proved require cash > 0 and @whole.proceeds == amounts.worth(@whole.shares, @whole.price)
+
+  claim result <= @whole.shares
+  claim min(cash, @whole.proceeds) <= amounts.worth(result, @whole.price) <= @whole.proceeds
+  claim if cash >= @whole.proceeds { result == @whole.shares }
+
   if cash >= @whole.proceeds { return @whole.shares }
 
   // A price's units are hundredths of a cent.

@@ -67,6 +67,32 @@ spec fn sells_all_it_can(sales: Map<Name, Sale>, household: Household, terms: Te
   }
 }
 
+// It's no more than one share of some sale would raise, to the nearest cent.
+spec fn is_within_a_share(cents: Int, sales: Map<Name, Sale>) -> Bool {
+  cents <= 0 or any _, sale in sales { cents * 100 <= sale.price.units + 50 }
+}
+
+// It has an amount, a target and each price that's needed, and the adviser's sales can be made.
+spec fn is_complete(household: Household, terms: Terms) -> Bool {
+  terms.amount is not none
+    and terms.target is not none
+    and has_prices(household, terms)
+    and can_sell_fixed(household, terms)
+}
+
+spec fn has_prices(household: Household, terms: Terms) -> Bool {
+  every _, lot in household.lots { lot.sold == lot.shares or terms.prices.has(lot.symbol) }
+}
+
+spec fn can_sell_fixed(household: Household, terms: Terms) -> Bool {
+  every name, shares in terms.fixed {
+    household.lots.get(name) is some(lot)
+      and terms.prices.get(lot.symbol) is some(price)
+      and shares <= lot.shares_left()
+      and may_sell(household, terms.kept, terms.day, name, lot, price)
+  }
+}
+
 spec fn cents_raised(sales: Map<Name, Sale>) -> Int {
   sales.values().sum(sale => sale.proceeds.units)
 }
@@ -87,6 +113,15 @@ pub fn propose(household: Household, terms: Terms) -> Proposal {
   claim if succeeds and cents_raised(result.sales) < result.amount.units {
     sells_all_it_can(result.sales, household, terms)
   }
+
+  // It never sells much more than the client needs, unless the adviser chose every sale.
+  claim if succeeds {
+    is_within_a_share(cents_raised(result.sales) - result.amount.units, result.sales)
+      or every name, _ in result.sales { terms.fixed.has(name) }
+  }
+
+  // A complete draft gets a proposal, unless it's told that the household is worth too much.
+  claim if is_complete(household, terms) { succeeds or fails Rejection { code: :range, .. } }
 
   amount = terms.amount else fail Rejection(:incomplete, "amount")
   target = terms.target else fail Rejection(:incomplete, "target")
@@ -123,6 +158,7 @@ pub fn propose(household: Household, terms: Terms) -> Proposal {
 fn fixed_sales(restrictions: Restrictions, terms: Terms) -> Map<Name, Sale> {
   proved require identical(restrictions.kept, terms.kept) and restrictions.day == terms.day
 
+  claim if can_sell_fixed(restrictions.household, terms) { succeeds }
   claim if succeeds {
     (every name, shares in terms.fixed { result.get(name)?.shares == shares })
       and every name, sale in result {
@@ -150,6 +186,10 @@ fn survey(edit proposal: Proposal, restrictions: Restrictions, terms: Terms) -> 
   proved require every name: Name { proposal.sales.has(name) == terms.fixed.has(name) }
 
   claim identical(proposal, Proposal { ..old proposal, reasons: proposal.reasons })
+  claim if has_prices(restrictions.household, terms) {
+    succeeds or fails Rejection { code: :range, .. }
+  }
+
   claim if succeeds { are_proper(result, restrictions.household, terms) }
   claim if succeeds {
     every _, class in result { are_open(class.offers, proposal.sales, terms.day) }
@@ -218,6 +258,7 @@ fn choose_sales(
       or any _, class in old classes { is_from(class.offers, name, sale, day) }
   }
 
+  claim is_within_a_share(cents_raised(proposal.sales) - proposal.amount.units, proposal.sales)
   claim cents_raised(proposal.sales) >= proposal.amount.units
     or every _, class in old classes { are_sold_out(class.offers, proposal.sales) }
 
@@ -251,7 +292,7 @@ fn choose_sales(
         or any _, held in old classes { is_from(held.offers, key, sale, day) }
     }
 
-    invariant due <= 0
+    invariant due <= 0 and is_within_a_share(-due.units, proposal.sales)
     invariant cents_raised(proposal.sales) + due.units
       == cents_raised(old proposal.sales) + parts[..i].sum().units
     invariant if is_short { due == 0 }
@@ -280,6 +321,12 @@ fn sell_from_class(
   }
 
   claim cents_raised(proposal.sales) == cents_raised(old proposal.sales) + result.units
+  claim if due <= 0 {
+    result == 0
+  } else {
+    is_within_a_share(result.units - due.units, proposal.sales)
+  }
+
   claim min(due.units, cents_offered(old class.offers))
     <= result.units
     <= cents_offered(old class.offers)
@@ -304,6 +351,12 @@ fn sell_from_class(
 
     invariant every j in index..class.offers.size { not proposal.sales.has(class.offers[j].name) }
     invariant cents_raised(proposal.sales) == cents_raised(old proposal.sales) + raised.units
+    invariant if due <= 0 {
+      raised == 0
+    } else {
+      is_within_a_share(raised.units - due.units, proposal.sales)
+    }
+
     invariant min(due.units, cents_offered(class.offers[..index]))
       <= raised.units
       <= cents_offered(class.offers[..index])
@@ -344,6 +397,7 @@ fn Offer.shares_to_raise(self, cash: Money) -> Shares {
 
   claim result <= @whole.shares
   claim min(cash, @whole.proceeds) <= amounts.worth(result, @whole.price) <= @whole.proceeds
+  claim (amounts.worth(result, @whole.price).units - cash.units) * 100 <= @whole.price.units + 50
   claim if cash >= @whole.proceeds { result == @whole.shares }
 
   if cash >= @whole.proceeds { return @whole.shares }

@@ -16,8 +16,25 @@ pub type Draft {
   pub readonly household: Household,
   pub readonly terms: Terms,
   savepoints: List<Savepoint> = [],  // oldest first
-  // Any change to the draft clears this, so it's always the one that the adviser was last shown.
   pub readonly proposal: Proposal? = none,
+}
+  // **No stale proposal.** It's always for the draft's present amount, prices and restrictions.
+  claim if @proposal is some(proposal) { planner.follows_terms(proposal, @household, @terms) }
+  // Any change to the terms or the records withdraws it, and only `propose` makes a new one.
+  claim every method except [propose] { @proposal is none or is_as_shown(old self, self) }
+  // A refusal changes nothing, and a draft never moves to another household or day.
+  claim every method {
+    if fails { identical(self, old self) }
+  }
+  claim every method {
+    @household_name == old @household_name and @terms.day == old @terms.day
+  }
+  claim every saved in @savepoints { saved.terms.day == @terms.day }
+
+pub spec fn is_as_shown(shown: Draft, draft: Draft) -> Bool {
+  identical(draft.proposal, shown.proposal)
+    and identical(draft.terms, shown.terms)
+    and identical(draft.household, shown.household)
 }
 
 pub fn Draft.new(household_name: Name, take household: Household, day: time.Date) -> Draft {
@@ -25,17 +42,26 @@ pub fn Draft.new(household_name: Name, take household: Household, day: time.Date
 }
 
 pub fn Draft.adjust(edit self, adjustment: Adjustment) {
+  claim if succeeds { terms.is_adjusted(old @terms, @terms, adjustment) }
+  claim identical(@household, old @household)
+
   @terms.adjust(adjustment, @household)
   @proposal = none
 }
 
 // Takes up the household's latest records. The terms, and so the prices, stay as they are.
 pub fn Draft.refresh(edit self, take household: Household) {
+  claim identical(@household, old household) and identical(@terms, old @terms)
+
   @household = household
   @proposal = none
 }
 
-pub fn Draft.propose(edit self) { @proposal = planner.propose(@household, @terms) }
+pub fn Draft.propose(edit self) {
+  claim identical(@household, old @household) and identical(@terms, old @terms)
+
+  @proposal = planner.propose(@household, @terms)
+}
 
 pub fn Draft.proposed(self) -> read Proposal fails Rejection {
   @proposal else fail Rejection(:state, "unproposed")

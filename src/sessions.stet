@@ -4,6 +4,7 @@ import ./names { Name }
 import ./protocol { DraftCommand }
 import ./replies { Rejection, Reply }
 import ./state { State }
+import ./terms
 import ./views
 
 pub type Session { pub readonly adviser: Text, draft: Draft? = none }
@@ -16,6 +17,21 @@ fn Session.open_draft(edit self) -> edit Draft fails Rejection {
 }
 
 pub fn Session.run(edit self, state: State, command: DraftCommand) -> Reply {
+  // **What was shown.** A draft gets a proposal only from PROPOSE, whose reply is made from it.
+  claim if @draft is some(draft) and draft.proposal is some(proposal) {
+    if succeeds and command is :propose {
+      result.lines == views.proposal(proposal)
+    } else {
+      (old @draft) is some(was) and drafts.is_as_shown(was, draft)
+    }
+  }
+
+  claim if succeeds and command is :adjust(adjustment) {
+    (old @draft) is some(was)
+      and @draft is some(draft)
+      and terms.is_adjusted(was.terms, draft.terms, adjustment)
+  }
+
   match command {
     :begin(household, day) => {
       if @draft is not none { fail Rejection(:state, "draft-open") }

@@ -11,6 +11,7 @@ import ./lots { Lot, Sale }
 import ./names { Name, Symbol }
 import ./plans { Plan }
 import ./replies { Rejection }
+import ./restrictions { is_outside }
 import ./scopes { Scope }
 
 const max_households = 100_000
@@ -296,6 +297,29 @@ pub fn State.commit(edit self, name: Name, adviser: Str, draft: Draft) -> Plan {
       and draft.proposal is some(shown)
       and result.amount == shown.amount
       and result.totals == lots.totals(shown.sales.values())
+  }
+
+  // **What the adviser asked for.** The plan raises the draft's amount, at its pinned prices.
+  claim if succeeds {
+    draft.terms.amount == result.amount and result.totals.proceeds >= result.amount
+  }
+
+  claim if succeeds and draft.proposal is some(shown) {
+    every lot_name, _ in shown.sales {
+      @sales.row((draft.household_name, name, lot_name)) is some(saved)
+        and @lots.row(saved.lot) is some(lot)
+        and draft.terms.prices.get(lot.symbol) == saved.sale.price
+    }
+  }
+
+  // A holding that was to be preserved comes through just as it was.
+  claim every lot_name: Name {
+    if (old @lots).row((draft.household_name, lot_name)) is some(lot)
+        and (old @households).row(draft.household_name) is some(policy)
+        and not (is_outside(policy.protected, lot_name, lot)
+          and is_outside(draft.terms.kept, lot_name, lot)) {
+      @lots.row((draft.household_name, lot_name)) == lot
+    }
   }
 
   // No other record changes, and a refusal changes nothing.

@@ -32,8 +32,42 @@ pub type Adjustment =
   | sell(Name, Shares)
   | unsell(Name)
 
+// The adjustment has been made as it was given, and nothing else has changed.
+pub spec fn is_adjusted(before: Terms, after: Terms, adjustment: Adjustment) -> Bool {
+  match adjustment {
+    :pin_price(symbol, price) => identical(after, Terms { ..before, prices: after.prices })
+      and every other: Symbol {
+        after.prices.get(other)
+          == if other == symbol { some(price) } else { before.prices.get(other) }
+      }
+    :raise(amount) => identical(after, Terms { ..before, amount })
+    :target(target) => identical(after, Terms { ..before, target })
+    :keep(scope) => has_set_kept(before, after, scope, true)
+    :unkeep(scope) => has_set_kept(before, after, scope, false)
+    :sell(name, shares) => has_set_fixed(before, after, name, shares)
+    :unsell(name) => has_set_fixed(before, after, name, none)
+  }
+}
+
+spec fn has_set_kept(before: Terms, after: Terms, scope: Scope, is_kept: Bool) -> Bool {
+  identical(after, Terms { ..before, kept: after.kept })
+    and after.kept.has(scope) == is_kept
+    and every other: Scope {
+      other == scope or after.kept.has(other) == before.kept.has(other)
+    }
+}
+
+spec fn has_set_fixed(before: Terms, after: Terms, name: Name, shares: Shares?) -> Bool {
+  identical(after, Terms { ..before, fixed: after.fixed })
+    and after.fixed.get(name) == shares
+    and every other: Name {
+      other == name or after.fixed.get(other) == before.fixed.get(other)
+    }
+}
+
 // Every name is checked against the household, so that a misspelled one isn't silently ignored.
 pub fn Terms.adjust(edit self, adjustment: Adjustment, household: Household) {
+  claim if succeeds { is_adjusted(old self, self, adjustment) }
   claim if fails { identical(self, old self) }
 
   // **Pinned prices.** No adjustment moves a price that has been given.

@@ -30,6 +30,15 @@ pub type Draft {
     @household_name == old @household_name and @terms.day == old @terms.day
   }
   claim every saved in @savepoints { saved.terms.day == @terms.day }
+  // A name means one savepoint, which nothing but the savepoints' own commands can alter.
+  claim every j in 0..@savepoints.size {
+    every i in 0..j { @savepoints[i].name != @savepoints[j].name }
+  }
+  claim every method except [add_savepoint, roll_back_to, release] {
+    identical(@savepoints, old @savepoints)
+  }
+  // Only a refresh changes the draft's records, so a rollback doesn't undo one.
+  claim every method except [refresh] { identical(@household, old @household) }
 
 pub spec fn is_as_shown(shown: Draft, draft: Draft) -> Bool {
   identical(draft.proposal, shown.proposal)
@@ -43,7 +52,6 @@ pub fn Draft.new(household_name: Name, take household: Household, day: time.Date
 
 pub fn Draft.adjust(edit self, adjustment: Adjustment) {
   claim if succeeds { terms.is_adjusted(old @terms, @terms, adjustment) }
-  claim identical(@household, old @household)
 
   @terms.adjust(adjustment, @household)
   @proposal = none
@@ -58,7 +66,7 @@ pub fn Draft.refresh(edit self, take household: Household) {
 }
 
 pub fn Draft.propose(edit self) {
-  claim identical(@household, old @household) and identical(@terms, old @terms)
+  claim identical(@terms, old @terms)
 
   @proposal = planner.propose(@household, @terms)
 }
@@ -70,6 +78,13 @@ pub fn Draft.proposed(self) -> read Proposal fails Rejection {
 // ## Savepoints
 
 pub fn Draft.add_savepoint(edit self, name: Name) {
+  claim succeeds == (not has_savepoint(old self, name) and old @savepoints.size < 32)
+  claim if succeeds {
+    identical(@savepoints[..], old @savepoints + [Savepoint { name, terms: @terms }])
+  }
+
+  claim is_as_shown(old self, self)
+
   if @savepoints.any(saved => saved.name == name) { fail Rejection(:exists, "savepoint={name}") }
   if @savepoints.size >= max_savepoints { fail Rejection(:full, "savepoints") }
   @savepoints.push(Savepoint { name, terms: @terms })
@@ -77,6 +92,15 @@ pub fn Draft.add_savepoint(edit self, name: Name) {
 
 // As in SQL, this keeps the savepoint, and drops those that were made after it.
 pub fn Draft.roll_back_to(edit self, name: Name) {
+  claim succeeds == has_savepoint(old self, name)
+
+  // **Rollbacks.** The terms are again just what they were when the savepoint was made.
+  claim every i, saved in old @savepoints {
+    if saved.name == name {
+      identical(@terms, saved.terms) and identical(@savepoints[..], (old @savepoints)[..i + 1])
+    }
+  }
+
   index = @find_savepoint(name)
   @terms = @savepoints[index].terms
   @savepoints.truncate(index + 1)
@@ -84,7 +108,20 @@ pub fn Draft.roll_back_to(edit self, name: Name) {
 }
 
 // Drops the savepoint and those that were made after it. The terms stay as they are.
-pub fn Draft.release(edit self, name: Name) { @savepoints.truncate(@find_savepoint(name)) }
+pub fn Draft.release(edit self, name: Name) {
+  claim succeeds == has_savepoint(old self, name)
+  claim every i, saved in old @savepoints {
+    if saved.name == name { identical(@savepoints[..], (old @savepoints)[..i]) }
+  }
+
+  claim is_as_shown(old self, self)
+
+  @savepoints.truncate(@find_savepoint(name))
+}
+
+spec fn has_savepoint(draft: Draft, name: Name) -> Bool {
+  any saved in draft.savepoints { saved.name == name }
+}
 
 fn Draft.find_savepoint(self, name: Name) -> Size {
   @savepoints.find_where(saved => saved.name == name)

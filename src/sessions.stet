@@ -66,6 +66,16 @@ pub fn Session.run(edit self, state: State, command: DraftCommand) -> Reply {
 // The draft stays open, since the change may yet fail to be saved. Call `end_draft` once it has
 // been.
 pub fn Session.commit(self, edit state: State, name: Name) -> Reply {
+  // It's this connection's draft that's committed, and the reply is made from the saved plan.
+  claim before State.commit(_, _, _, draft) { identical(some(draft), @draft) }
+  claim if succeeds {
+    State.commit returned _
+      and @draft is some(draft)
+      and state.plans.row((draft.household_name, name)) is some(plan)
+      and plan.adviser == @adviser
+      and result.lines == [views.plan(name, plan)]
+  }
+
   draft = @draft else fail Rejection(:state, "no-draft")
   Reply { lines: [views.plan(name, state.commit(name, @adviser, draft))] }
 }

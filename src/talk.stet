@@ -6,6 +6,7 @@ import server/auth_throttle
 import server/config
 import server/listener
 import server/rules
+import server/saved_state
 import ./protocol { Request }
 import ./records
 import ./replies { Rejection, Reply }
@@ -65,6 +66,17 @@ fn sign_in(edit connection: listener.Connection, tokens: config.Tokens) -> Text?
 }
 
 fn respond(edit session: Session, request: Request) -> Reply {
+  // **Private drafts.** Until its commit, nothing that's done to a draft is saved.
+  claim if request is :draft(_) | :query(_, _) { saved_state.Database.change never called }
+
+  // A commit is a single change, and is confirmed only once the store has saved that.
+  claim saved_state.Database.change.calls.size <= 1
+  claim if succeeds and request is :commit(_) | :change(_, _) {
+    saved_state.Database.change returned _
+  }
+
+  claim before Session.end_draft(_) { saved_state.Database.change returned _ }
+
   match request {
     :change(household, change) => database.change(
       rules.no_caller(),

@@ -65,7 +65,7 @@ pub fn Session.run(edit self, state: State, command: DraftCommand) -> Reply {
 
 // The draft stays open, since the change may yet fail to be saved. Call `end_draft` once it has
 // been.
-pub fn Session.commit(self, edit state: State, name: Name) -> Reply {
+pub inline fn Session.commit(self, edit state: State, name: Name) -> Reply {
   // It's this connection's draft that's committed, and the reply is made from the saved plan.
   claim before State.commit(_, _, _, draft) { identical(some(draft), @draft) }
   claim if succeeds {

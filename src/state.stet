@@ -50,7 +50,8 @@ pub State is saved_state.Stored {
   fn rules(before: State, after: State, edit tx: saved_state.Tx) {
     plans_are_fixed = after.plans.all_old_rows(before.plans, _ => false)
       and after.sales.all_old_rows(before.sales, _ => false)
-    tx.guard_rule("a committed plan is never changed or removed", plans_are_fixed)
+    kept_plans = tx.keeps_rule("a committed plan is never changed or removed", plans_are_fixed)
+    proved require kept_plans
 
     shares_match = sales_match_lots(before, after, sale => sale.shares.units, lot => lot.sold.units)
     tx.guard_rule("a lot's sales add up to its sold shares", shares_match)
@@ -65,7 +66,8 @@ pub State is saved_state.Stored {
 
     protections_hold =
       after.sales.all_new_values(before.sales, row => row.lot, key => not before.is_protected(key))
-    tx.guard_rule("no sale is from a protected lot", protections_hold)
+    kept_protections = tx.keeps_rule("no sale is from a protected lot", protections_hold)
+    proved require kept_protections
   }
 }
 
@@ -346,6 +348,7 @@ pub fn State.commit(edit self, name: Name, adviser: Str, draft: Draft) -> Plan {
     fail Rejection(:full, "sales")
   }
 
+  prove every lot_name, _ in proposal.sales { not @is_protected((household, lot_name)) }
   take_from_lots(edit @lots, household, proposal.sales, draft.terms.day)
   record_sales(edit @sales, (household, name), proposal.sales)
   plan = Plan {
@@ -390,7 +393,8 @@ fn record_sales(edit rows: Sales, plan: (Name, Name), sales: Map<Name, Sale>) {
   for name, sale in sales {
     invariant every key: (Name, Name, Name) {
       if (key.0, key.1) == plan and sales.get(key.2) is some(done) and not _rest.has(key.2) {
-        rows.row(key) == CommittedSale { lot: (key.0, key.2), sale: done }
+        (old rows).row(key) is none
+          and rows.row(key) == CommittedSale { lot: (key.0, key.2), sale: done }
       } else {
         rows.row(key) == (old rows).row(key)
       }
@@ -410,7 +414,7 @@ spec fn are_recorded(
 ) -> Bool {
   every key: (Name, Name, Name) {
     if (key.0, key.1) == plan and sales.get(key.2) is some(sale) {
-      after.row(key) == CommittedSale { lot: (key.0, key.2), sale }
+      before.row(key) is none and after.row(key) == CommittedSale { lot: (key.0, key.2), sale }
     } else {
       after.row(key) == before.row(key)
     }

@@ -37,3 +37,10 @@ test "a plan can't be removed, and nor can a lot that it sold from" {
   expect not is_allowed(state => state.lots.remove(("lee", "voo-new")))
   expect is_allowed(state => state.lots.remove(("lee", "voo-old")))
 }
+
+test "a committed sale can't be edited, even if its shares and its cost still add up" {
+  expect not is_allowed(state => {
+    edit row = state.sales.get_to_edit(("lee", "roof", "voo-new")) else panic("roof has that sale")
+    row.sale.price = 1
+  })
+}

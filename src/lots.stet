@@ -121,6 +121,16 @@ pub fn Lot.sell(edit self, shares: Shares, price: Price, day: time.Date) -> Sale
 
 // Returns what `sell` would, and leaves the lot as it is.
 pub fn Lot.preview_sale(self, shares: Shares, price: Price, day: time.Date) -> Sale {
+  require shares <= @shares_left()
+
+  // **A sale's figures.** Its cost is within a cent of its shares' proportion of the lot's.
+  claim result.shares == shares and result.price == price
+  claim result.proceeds == worth(shares, price)
+  claim -@shares.units
+    < result.cost.units * @shares.units - @cost.units * shares.units
+    < @shares.units
+  claim (result.term is :long) == is_past_anniversary(@bought, day)
+
   var lot = copy self
   lot.sell(shares, price, day)
 }

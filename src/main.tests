@@ -1,7 +1,7 @@
 // These tests run the real main on a simulated network, disk and clock.
 import tasks
 import server/scenarios { close, power_loss, set_disk_fault, start, wait, write_bytes }
-import ./client { lee_draft, lee_records }
+import ./client { Desk, lee, lee_draft, lee_records }
 
 with scenarios
 
@@ -160,6 +160,26 @@ test "when a loss is committed just as a related purchase is planned, only one s
   })
 }
 
+test "when a lot is protected just as it's sold, the sale comes first or not at all" {
+  with_server(() => {
+    send_all("ann", lee_records)
+    propose("ann")
+    (commit, once_protected) = simulate(
+      only: [],
+      () => tasks.all(
+        () => send("ann", "COMMIT roof"),
+        () => send("bo", "PROTECT lee account:joint\nLOTS lee"),
+      ),
+    )
+    expect once_protected == "OK 0\n" + send("bo", "LOTS lee")
+    if once_protected.contains(unsold) {
+      expect commit == "ERR restricted lot=voo-new reason=protected scope=account:joint"
+    } else {
+      expect commit.starts_with("OK 1\nplan=roof ")
+    }
+  })
+}
+
 test "a commit that can't be saved leaves the draft open, to be committed later" {
   with_server(() => {
     send_all("ann", lee_records)
@@ -211,5 +231,54 @@ test "whatever fails, a plan is saved whole or not at all, and a confirmed one i
       expect sales.starts_with("OK 1\nlot=voo-new shares=30 ") and lots.contains(sold_once)
       expect reply != "ERR down unsaved"
     }
+  })
+}
+
+const plan_queries: List<Text> = ["LOTS lee", "PLANS lee", "PLAN lee roof"]
+
+fn listings_of(edit desk: Desk) -> Text { plan_queries.map(query => desk.send(query)).join("\n") }
+
+fn server_listings() -> Text { send("bo", plan_queries.join("\n")) }
+
+// The plan is large enough for a failed write to leave just a part of it on the disk. A Desk, which
+// has no disk, says what the records are without it and with it.
+test "whatever fails, a plan of many sales is saved whole, and just once if it's sent again" {
+  lots = List.filled_by(40, i => "LOT lee {i.zero_pad(40)} ira VOO 2020-01-01 1.5 {200 + i}")
+  draft = lee_draft + ["RAISE 16000", "PROPOSE"]
+  var desk = Desk { state: lee() }
+  for line in lots + draft { desk.send_all([line]) }
+
+  before = listings_of(edit desk)
+  confirmation = desk.send("COMMIT roof")
+  after = listings_of(edit desk)
+  expect confirmation.contains(" sales=43 ")
+
+  with_server(() => {
+    send_all("ann", lee_records + lots + draft)
+    reply = simulate(() => send("ann", "COMMIT roof"))
+
+    reconnect()
+    found = server_listings()
+    if reply == confirmation {
+      expect found == after
+    } else if reply == "ERR down unsaved" {
+      expect found == before
+    } else {
+      expect reply == "" or reply == "ERR down uncertain"
+      expect found == before or found == after
+    }
+
+    if found == before {
+      send_all("ann", draft)
+      expect send("ann", "COMMIT roof") == confirmation
+    } else {
+      propose("ann")
+      expect send("ann", "COMMIT roof") == "ERR exists plan=roof"
+    }
+
+    // If a failed sync left the plan only in the cache, this would lose it.
+    send_all("bo", ["HOUSEHOLD ray"])
+    restart_after_power_loss()
+    expect server_listings() == after
   })
 }

@@ -54,13 +54,18 @@ fn Client.list(edit self, request: Str) -> List<Text> {
   }
 }
 
-// Sends changes on many connections at once, so that they share the disk's syncs.
-fn change_each(port: net.Port, count: Size, request: fn(Int) -> Text) {
+// Sends changes on many connections at once, so that they share the disk's syncs. A change may take
+// several requests, each on a line of its own.
+fn change_each(port: net.Port, count: Size, requests: fn(Int) -> Text) {
   var clients = List<Client>()
   for _ in 0..20 { clients.push(connect(port)) }
   for first in 0..count by 20 {
-    for i, edit client in clients { client.connection.send("{request(first + i)}\n") }
-    for edit client in clients { _ = client.read_reply() }
+    batch = List.filled_by(min(20, count - first), i => requests(first + i))
+    for i, change in batch { clients[i].connection.send("{change}\n") }
+
+    for i, change in batch {
+      for _ in change.lines() { _ = clients[i].read_reply() }
+    }
   }
 }
 
@@ -123,6 +128,27 @@ fn fill_with_plans(port: net.Port) {
   _ = client.ask("BUY busy soon a {symbol(1)} 2027-01-08")
 }
 
+// A plan that raises nothing has no sales, so only the quota on plans can stop these.
+fn fill_with_empty_plans(port: net.Port) {
+  var client = connect(port)
+  _ = client.ask("HOUSEHOLD idle")
+  _ = client.ask("SECURITY idle BND bonds")
+  draft = "BEGIN idle 2027-01-07\nRAISE 0\nTARGET bonds:100\nPROPOSE"
+  change_each(port, 10_000, i => "{draft}\nCOMMIT {name(i)}")
+  for request in draft.lines() { _ = client.ask(request) }
+
+  client.expect_full("COMMIT more", "plans")
+  if client.list("PLANS idle").size != 10_000 { panic("the plans don't match their quota") }
+}
+
+// There are three households already.
+fn fill_with_households(port: net.Port) {
+  change_each(port, 100_000 - 3, i => "HOUSEHOLD {name(i)}")
+  var client = connect(port)
+  client.expect_full("HOUSEHOLD more", "households")
+  _ = client.ask("SECURITY {name(0)} BND bonds")
+}
+
 fn start_server(port: net.Port) -> exec.Child {
   program = Env.get("PROGRAM") else panic("PROGRAM isn't set")
   command = exec.any_program(program, ["--listen", "127.0.0.1:{port}"])
@@ -140,11 +166,13 @@ fn start_server(port: net.Port) -> exec.Child {
 fn main() {
   port = settings.port("PORT") else panic("PORT isn't set")
   first = start_server(port)
+  fill_with_empty_plans(port)
   fill_with_plans(port)
   commit_largest_plan(port)
   _ = exec.stop(first, :kill, 10s)
 
   second = start_server(port)
   check_largest_plan(port)
+  fill_with_households(port)
   if exec.stop(second, :term, 10s) is not :exited(0) { panic("the server didn't stop cleanly") }
 }

@@ -1,91 +1,47 @@
-// A plain model of the spec's rules, in whole numbers. It calls none of the server's code, and
-// judges the server only by its replies. Days count from the day of the sales.
-import ./client { send_all, send_in }
-import ./helpers { date }
+// Takes each step both in the server and in a plain model of the spec (books.tests), and judges the
+// server only by its replies.
+import ./books { Books, Cover, Day, Held, Holding, Slot, Ticker, dollars, shares }
+import ./client { send_in }
 import ./sessions { Session }
 import ./state { State }
 
-// A and B are related stocks, and C is a bond. Prices are in cents.
-table Ticker | group: Str | class: Str | price: Int {
-  a          | "G"        | "stocks"   | 1_000
-  b          | "G"        | "stocks"   | 333
-  c          | "C"        | "bonds"    | 50
-}
-
-table Day  | offset: Int {
-  long_ago | -400
-  before   | -31
-  first    | -30
-  same     | 0
-  last     | 30
-  after    | 31
-}
-
-type Slot = Int where 0 <= it < 6
 type Count = Int where 1 <= it <= 40
 pub type Adviser = ann | bo
 
-pub data Holding { ticker: Ticker, bought: Day, shares: Count, cents: u16 }
-
 pub type Step =
-  | propose(Adviser, cents: u16, stocks: Count, kept: Slot)
+  | propose(Adviser, Day, cents: u16, stocks: Count, kept: Cover)
   | commit(Adviser)
+  | add_lot(Slot, Holding)
+  | remove_lot(Slot)
   | buy(Ticker, Day)
   | withdraw_purchases
-  | protect(Slot)
+  | protect(Cover)
+  | lift_protections
   | wait(days: Count, for_everything: Bool)
 
-data ModelLot { holding: Holding, left: Int, cents_left: Int, is_protected: Bool = false }
-data ModelSale { slot: Size, left_before: Int, shares: Int, cost: Int }
-data ModelDraft { sales: List<ModelSale>, kept: Size, is_short: Bool }
+// `lot` is as it was before the sale.
+data ModelSale { slot: Slot, lot: Held, day: Day, quarters: Int }
+data ModelDraft { day: Day, cents: Int, kept: Set<Cover>, sales: List<ModelSale> }
 
 pub type Model {
-  lots: List<ModelLot>,
-  purchases: List<(Ticker, Day)> = [],
-  days: Int = 30,
-  waits_for_everything: Bool = false,
+  books: Books = Books {},
   drafts: [ModelDraft?; 2] = [none, none],
+  committed: List<ModelSale> = [],
   plan_count: Int = 0,
   state: State = State.new(),
   sessions: [Session; 2] = [Session("ann"), Session("bo")],
 }
 
 pub fn Model.new(holdings: [Holding]) -> Model {
-  var model = Model {
-    lots: holdings.map(holding => ModelLot {
-      holding,
-      left: holding.shares,
-      cents_left: holding.cents,
-    }),
-  }
-
-  send_all(edit model.state, ["HOUSEHOLD h"])
+  var model = Model {}
+  model.expect_ok("HOUSEHOLD h")
   for ticker in Ticker.all {
     model.expect_ok("SECURITY h {ticker.symbol()} {ticker.class} {ticker.group}")
   }
 
-  for slot, each in holdings {
-    model.expect_ok(
-      "LOT h {slot} own {each.ticker.symbol()} {each.bought.text()} {each.shares} {dollars(each.cents)}"
-    )
-  }
+  for slot, holding in holdings { model.add_lot(slot, holding) }
 
   model
-}
-
-fn Ticker.symbol(self) -> Text { @name.upper_ascii() }
-
-fn Day.text(self) -> Text {
-  "{date("2027-01-07").plus_days(@offset) else panic("it's in range")}"
-}
-
-fn dollars(cents: Int) -> Text { "{cents / 100}.{(cents % 100).zero_pad(2)}" }
-
-// Reads a field as a whole number, so money comes out in cents.
-fn field(line: Str, name: Str) -> Int {
-  value = line.words().filter_map(word => word.strip_prefix("{name}=")).first()
-    else panic("no such field")
-  value.replace(".", "").to_int() else panic("it isn't a number")
 }
 
 fn Model.send(edit self, line: Str, adviser: Adviser = :ann) -> Text {
@@ -96,117 +52,167 @@ fn Model.expect_ok(edit self, line: Str, adviser: Adviser = :ann) {
   expect @send(line, adviser) == "OK 0"
 }
 
-// ## The rules
-
-fn Model.must_wait_for(self, lot: ModelLot, ticker: Ticker, day: Day) -> Bool {
-  is_loss = lot.holding.shares * lot.holding.ticker.price < lot.holding.cents
-  (is_loss or @waits_for_everything)
-    and ticker.group == lot.holding.ticker.group
-    and day.offset.abs() <= @days
+// The request has to succeed if `is_allowed`, which is returned, and otherwise get this code.
+fn Model.attempt(
+  edit self,
+  line: Str,
+  is_allowed: Bool,
+  code: Str,
+  adviser: Adviser = :ann,
+) -> Bool {
+  expect @send(line, adviser).starts_with(if is_allowed { "OK 0" } else { "ERR {code} " })
+  is_allowed
 }
 
-fn Model.may_sell(self, slot: Size, kept: Size) -> Bool {
-  lot = @lots[slot]
-  for other_slot, other in @lots {
-    if other_slot != slot and @must_wait_for(lot, other.holding.ticker, other.holding.bought) {
-      return false
-    }
-  }
+fn listing(lines: [Text]) -> Text { (["OK {lines.size}"] + lines).join("\n") }
 
-  slot != kept
-    and not lot.is_protected
-    and lot.holding.bought.offset <= 0
-    and not @purchases.any(((ticker, day)) => @must_wait_for(lot, ticker, day))
-}
-
-// ## Steps
+// ## The records
 
 pub fn Model.take_step(edit self, step: Step) {
   match step {
-    :propose(adviser, cents, stocks, kept) => @propose(adviser, cents, stocks, kept % @lots.size)
+    :propose(adviser, day, cents, stocks, kept) => @propose(adviser, day, cents, stocks, kept)
     :commit(adviser) => @commit(adviser)
+    :add_lot(slot, holding) => {
+      @remove_lot(slot)
+      @add_lot(slot, holding)
+    }
+    :remove_lot(slot) => @remove_lot(slot)
     :buy(ticker, day) => {
-      is_refused =
-        @lots.any(lot => lot.left < lot.holding.shares and @must_wait_for(lot, ticker, day))
-      reply = @send("BUY h {@purchases.size} other {ticker.symbol()} {day.text()}")
-      expect reply.starts_with(if is_refused { "ERR restricted " } else { "OK 0" })
-      if not is_refused { @purchases.push((ticker, day)) }
+      line = "BUY h {@books.purchases.size} other {ticker.symbol()} {day.text()}"
+      if @attempt(line, not @follows_a_sale(ticker, day), "restricted") {
+        @books.purchases.push((ticker, day))
+      }
     }
-    :withdraw_purchases => while @purchases.pop() is not none {
-      @expect_ok("UNBUY h {@purchases.size}")
+    :withdraw_purchases => while @books.purchases.pop() is not none {
+      @expect_ok("UNBUY h {@books.purchases.size}")
     }
-    :protect(slot) => if slot < @lots.size {
-      @expect_ok("PROTECT h lot:{slot}")
-      @lots[slot].is_protected = true
+    :protect(cover) => if @attempt(
+      "PROTECT h {cover.text()}",
+      @books.has_lot_in(cover),
+      "missing",
+    ) {
+      @books.protected.add(cover)
+    }
+    :lift_protections => for cover in replace(edit @books.protected, Set()) {
+      @expect_ok("UNPROTECT h {cover.text()}")
     }
     :wait(days, for_everything) => {
       @expect_ok("WAIT h {days} {if for_everything { "everything" } else { "losses" }}")
-      @days = days
-      @waits_for_everything = for_everything
+      @books.days = days
+      @books.waits_for_everything = for_everything
     }
   }
 
-  listing = @send("LOTS h")
-  for slot, line in listing.lines()[1..] {
-    expect field(line, "shares_left") == @lots[slot].left
-    expect field(line, "cost_left") == @lots[slot].cents_left
+  expect @send("LOTS h") == listing(@books.lots.map((slot, lot) => lot_line(slot, lot)).sorted())
+}
+
+fn lot_line(slot: Slot, lot: Held) -> Text {
+  Holding { account, ticker, bought, quarters, cents } = lot.holding
+  "lot={slot} account={account.name} security={ticker.symbol()} bought={bought.text()} "
+    + "shares={shares(quarters)} cost={dollars(cents)} "
+    + "shares_left={shares(lot.left)} cost_left={dollars(lot.cents_left)}"
+}
+
+fn Model.follows_a_sale(self, ticker: Ticker, day: Day) -> Bool {
+  @committed.any(sale => @books.must_wait(sale.lot.holding, sale.day, ticker, day))
+}
+
+fn Model.add_lot(edit self, slot: Slot, holding: Holding) {
+  Holding { account, ticker, bought, quarters, cents } = holding
+  purchase = "{account.name} {ticker.symbol()} {bought.text()}"
+  reply = @send("LOT h {slot} {purchase} {shares(quarters)} {dollars(cents)}")
+  if @books.lots.has(slot) {
+    expect reply == "ERR exists lot={slot}"
+    return
+  }
+
+  expect reply.starts_with(if @follows_a_sale(ticker, bought) { "OK 1\nwarning=" } else { "OK 0" })
+  @books.lots[slot] = Held { holding, left: quarters, cents_left: cents }
+}
+
+fn Model.remove_lot(edit self, slot: Slot) {
+  is_sold = @committed.any(sale => sale.slot == slot)
+  code = if is_sold { "sold" } else { "missing" }
+  if @attempt("UNLOT h {slot}", @books.lots.has(slot) and not is_sold, code) {
+    @books.lots.swap_remove(slot)
   }
 }
 
-fn Model.propose(edit self, adviser: Adviser, cents: Int, stocks: Int, kept: Size) {
+// ## Sales
+
+fn ModelSale.proceeds(self) -> Int { @lot.worth(@quarters) }
+fn ModelSale.cost(self) -> Int { @lot.cost(@quarters) }
+fn ModelSale.gain(self) -> Int { @proceeds() - @cost() }
+fn ModelSale.is_long(self) -> Bool { @day.offset - @lot.holding.bought.offset > 365 }
+
+fn ModelSale.line(self) -> Text {
+  "lot={@slot} shares={shares(@quarters)} price={dollars(@lot.holding.ticker.price)}00 "
+    + "proceeds={dollars(@proceeds())} cost={dollars(@cost())} gain={dollars(@gain())} "
+    + "term={if @is_long() { "long" } else { "short" }}"
+}
+
+fn raised_by(sales: [ModelSale]) -> Int { sales.sum(sale => sale.proceeds()) }
+
+fn totals(sales: [ModelSale]) -> Text {
+  short = sales.filter(sale => not sale.is_long()).sum(sale => sale.gain())
+  long = sales.filter(sale => sale.is_long()).sum(sale => sale.gain())
+  "sales={sales.size} proceeds={dollars(raised_by(sales))} "
+    + "cost={dollars(sales.sum(sale => sale.cost()))} "
+    + "short_term_gain={dollars(short)} long_term_gain={dollars(long)}"
+}
+
+// ## Drafts
+
+fn Model.propose(edit self, adviser: Adviser, day: Day, cents: Int, stocks: Int, cover: Cover) {
   _ = @send("ABORT", adviser)
-  @expect_ok("BEGIN h 2027-01-07", adviser)
+  @expect_ok("BEGIN h {day.text()}", adviser)
   for ticker in Ticker.all {
     @expect_ok("PRICE {ticker.symbol()} {dollars(ticker.price)}", adviser)
   }
 
-  for line in [
-    "RAISE {dollars(cents)}",
-    "TARGET stocks:{2 * stocks} bonds:{100 - 2 * stocks}",
-    "KEEP lot:{kept}",
-  ] {
-    @expect_ok(line, adviser)
+  @expect_ok("RAISE {dollars(cents)}", adviser)
+  @expect_ok("TARGET stocks:{2 * stocks} bonds:{100 - 2 * stocks}", adviser)
+  var kept = Set<Cover>()
+  if @attempt("KEEP {cover.text()}", @books.has_lot_in(cover), "missing", adviser) {
+    kept.add(cover)
   }
 
   summary = @send("PROPOSE", adviser)
-  listing = @send("SALES", adviser)
-  var sales = List<ModelSale>(), raised = 0
-  for line in listing.lines()[1..] {
-    slot = field(line, "lot")
-    shares = field(line, "shares")
-    cost = field(line, "cost")
-    lot = @lots[slot]
-    expect @may_sell(slot, kept) and 0 < shares <= lot.left
-    expect field(line, "proceeds") == shares * lot.holding.ticker.price
-    expect (cost * lot.holding.shares - shares * lot.holding.cents).abs() < lot.holding.shares
-    raised += shares * lot.holding.ticker.price
-    sales.push(ModelSale { slot, left_before: lot.left, shares, cost })
+  shown = @send("SALES", adviser)
+  sales = shown.lines()[1..].map(line => {
+    slot = books.slot_in(line)
+    ModelSale { slot, lot: @books.lot(slot), day, quarters: books.quarters_in(line) }
+  })
+
+  expect shown == listing(sales.map(sale => sale.line()))
+  for sale in sales {
+    expect @books.may_sell(sale.slot, day, kept) and 0 < sale.quarters <= sale.lot.left
+    expect sale.quarters % 4 == 0 or sale.quarters == sale.lot.left
   }
 
   // It raises the amount whenever that's possible, and is over by less than a share.
+  raised = raised_by(sales)
   var available = 0
-  for slot, lot in @lots {
-    if @may_sell(slot, kept) { available += lot.left * lot.holding.ticker.price }
+  for slot, lot in @books.lots {
+    if @books.may_sell(slot, day, kept) { available += lot.worth(lot.left) }
   }
 
   expect if available < cents { raised == available } else { cents <= raised < cents + 1_000 }
-  expect field(summary, "proceeds") == raised
-    and field(summary, "shortfall") == max(cents - raised, 0)
+  expect summary.lines()[1]
+    == "amount={dollars(cents)} shortfall={dollars(max(cents - raised, 0))} {totals(sales)}"
   @expect_least_gain_first(sales, kept)
-  @drafts[Int(adviser)] = ModelDraft { sales, kept, is_short: raised < cents }
+  @drafts[Int(adviser)] = ModelDraft { day, cents, kept, sales }
 }
 
 // No lot is sold while one in its class with less gain for each dollar has shares to spare.
-fn Model.expect_least_gain_first(self, sales: [ModelSale], kept: Size) {
-  for sale in sales {
-    sold = @lots[sale.slot]
-    for slot, other in @lots {
-      has_spare = other.left > sales.filter(each => each.slot == slot).sum(each => each.shares)
+fn Model.expect_least_gain_first(self, sales: [ModelSale], kept: Set<Cover>) {
+  for ModelSale { lot: sold, day, .. } in sales {
+    for slot, other in @books.lots {
+      has_spare = other.left > sales.filter(each => each.slot == slot).sum(each => each.quarters)
       if has_spare
-          and @may_sell(slot, kept)
+          and @books.may_sell(slot, day, kept)
           and other.holding.ticker.class == sold.holding.ticker.class {
-        expect sold.cents_left * other.left * other.holding.ticker.price
-          >= other.cents_left * sold.left * sold.holding.ticker.price
+        expect sold.cents_left * other.worth(other.left) >= other.cents_left * sold.worth(sold.left)
       }
     }
   }
@@ -219,19 +225,26 @@ fn Model.commit(edit self, adviser: Adviser) {
     return
   }
 
-  is_allowed = not draft.is_short
-    and draft.sales.all(
-      sale => @lots[sale.slot].left == sale.left_before and @may_sell(sale.slot, draft.kept)
+  sales = draft.sales
+  is_allowed = raised_by(sales) >= draft.cents
+    and sales.all(
+      sale => @books.lots.get(sale.slot) == sale.lot
+        and @books.may_sell(sale.slot, sale.day, draft.kept)
     )
   expect reply.starts_with("OK") == is_allowed
   if not is_allowed { return }
 
-  for sale in draft.sales {
-    @lots[sale.slot].left -= sale.shares
-    @lots[sale.slot].cents_left -= sale.cost
-    expect @lots[sale.slot].left > 0 or @lots[sale.slot].cents_left == 0
+  plan = "plan={@plan_count} date={draft.day.text()} adviser={adviser.name}"
+  expect reply == "OK 1\n{plan} amount={dollars(draft.cents)} {totals(sales)}"
+  expect @send("PLAN h {@plan_count}") == listing(sales.map(sale => sale.line()))
+  for sale in sales {
+    left = sale.lot.left - sale.quarters
+    cents_left = sale.lot.cents_left - sale.cost()
+    expect left > 0 or cents_left == 0
+    @books.lots[sale.slot] = Held { ..sale.lot, left, cents_left }
   }
 
+  @committed.extend(sales)
   @drafts[Int(adviser)] = none
   @plan_count += 1
 }

@@ -1,6 +1,7 @@
 import ./amounts { Percent, Price, Shares, worth }
+import ./books { Cover, Day, Holding }
 import ./client { Desk, desk_with_draft, lee_draft, send, send_all }
-import ./model { Holding, Model, Step }
+import ./model { Model, Step }
 import ./state { State }
 
 test "a commit records the plan, takes its shares and cost from the lots, and ends the draft" {
@@ -124,7 +125,7 @@ test "a lot that was bought within the waiting period is recorded, with a warnin
 }
 
 type Holdings = List<Holding> where 1 <= it.size <= 6
-type Rounds = List<(Step, Step)> where it.size <= 8
+type Rounds = List<(Day, Cover, Step, Step)> where it.size <= 8
 
 // Generated steps alone would seldom come to a commit, so each round has both advisers propose and
 // commit, with the generated steps in between.
@@ -134,10 +135,10 @@ test "proposals, commits and purchases agree with a plain model" (
   cents: u8,
 ) {
   var model = Model(holdings)
-  for round, (first, second) in rounds {
+  for (day, kept, first, second) in rounds {
     for step in [
-      Step.propose(:ann, u16(cents) * 7, 30, round % 6),
-      :propose(:bo, u16(cents), 5, 5),
+      Step.propose(:ann, :same, u16(cents) * 7, 30, kept),
+      :propose(:bo, day, u16(cents), 5, :lot(5)),
       first,
       :commit(:ann),
       second,

@@ -1,0 +1,135 @@
+// The plain model's records and rules, in whole numbers. Money is in cents, shares are in quarters,
+// and days count from 2027-01-07. It calls none of the server's code.
+import ./helpers { date }
+
+// A and B are related stocks, and C is a bond.
+pub table Ticker | group: Str | class: Str | price: Int {
+  a              | "G"        | "stocks"   | 1_000
+  b              | "G"        | "stocks"   | 333
+  c              | "C"        | "bonds"    | 50
+}
+
+// No leap day falls between these.
+pub table Day | offset: Int {
+  long_ago    | -400
+  over_a_year | -366
+  a_year      | -365
+  before      | -31
+  first       | -30
+  same        | 0
+  last        | 30
+  after       | 31
+}
+
+pub type Account = own | ira
+pub type Slot = Int where 0 <= it < 6  // a lot's name
+pub type Quarters = Int where 1 <= it <= 160
+
+pub data Holding { account: Account, ticker: Ticker, bought: Day, quarters: Quarters, cents: u16 }
+pub data Held { holding: Holding, left: Int, cents_left: Int }
+pub type Cover = lot(Slot) | account(Account) | security(Ticker) | holding(Account, Ticker)
+
+pub data Books {
+  lots: Map<Slot, Held> = Map(),
+  protected: Set<Cover> = Set(),
+  purchases: List<(Ticker, Day)> = [],
+  days: Int = 30,
+  waits_for_everything: Bool = false,
+}
+
+// ## The rules
+
+// Half a cent rounds up.
+pub fn rounded(numerator: Int, denominator: Int) -> Int {
+  (2 * numerator + denominator) / (2 * denominator)
+}
+
+pub fn Held.worth(self, quarters: Int) -> Int { rounded(quarters * @holding.ticker.price, 4) }
+
+// After any sale, all the shares sold so far bear their proportion of the original cost.
+pub fn Held.cost(self, quarters: Int) -> Int {
+  sold = @holding.quarters - @left + quarters
+  rounded(sold * @holding.cents, @holding.quarters) - (@holding.cents - @cents_left)
+}
+
+pub fn Books.lot(self, slot: Slot) -> Held { @lots.get(slot) else panic("there's no such lot") }
+
+fn Cover.takes_in(self, slot: Slot, lot: Held) -> Bool {
+  match self {
+    :lot(named) => named == slot
+    :account(account) => account == lot.holding.account
+    :security(ticker) => ticker == lot.holding.ticker
+    :holding(account, ticker) => account == lot.holding.account and ticker == lot.holding.ticker
+  }
+}
+
+pub fn Books.has_lot_in(self, cover: Cover) -> Bool {
+  @lots.any((slot, lot) => cover.takes_in(slot, lot))
+}
+
+pub fn Books.must_wait(self, lot: Holding, sold: Day, ticker: Ticker, bought: Day) -> Bool {
+  is_loss = rounded(lot.quarters * lot.ticker.price, 4) < lot.cents
+  (is_loss or @waits_for_everything)
+    and ticker.group == lot.ticker.group
+    and (sold.offset - bought.offset).abs() <= @days
+}
+
+pub fn Books.may_sell(self, slot: Slot, day: Day, kept: Set<Cover>) -> Bool {
+  @obstacle(slot, day, kept) is none
+}
+
+// Returns the word that REASONS has for it.
+pub fn Books.obstacle(self, slot: Slot, day: Day, kept: Set<Cover>) -> Text? {
+  lot = @lot(slot)
+  if @protected.any(cover => cover.takes_in(slot, lot)) { return "protected" }
+  if kept.any(cover => cover.takes_in(slot, lot)) { return "kept" }
+  if lot.holding.bought.offset > day.offset { return "unbought" }
+
+  var others = copy @purchases
+  for other_slot, other in @lots {
+    if other_slot != slot { others.push((other.holding.ticker, other.holding.bought)) }
+  }
+
+  if others.any(((ticker, bought)) => @must_wait(lot.holding, day, ticker, bought)) {
+    return "waiting"
+  }
+
+  none
+}
+
+// ## The protocol's words
+
+pub fn Ticker.symbol(self) -> Text { @name.upper_ascii() }
+
+pub fn Day.text(self) -> Text {
+  "{date("2027-01-07").plus_days(@offset) else panic("it's in range")}"
+}
+
+pub fn Cover.text(self) -> Text {
+  match self {
+    :lot(slot) => "lot:{slot}"
+    :account(account) => "account:{account.name}"
+    :security(ticker) => "security:{ticker.symbol()}"
+    :holding(account, ticker) => "holding:{account.name}:{ticker.symbol()}"
+  }
+}
+
+pub fn dollars(cents: Int) -> Text {
+  sign = if cents < 0 { "-" } else { "" }
+  "{sign}{cents.abs() / 100}.{(cents.abs() % 100).zero_pad(2)}"
+}
+
+pub fn shares(quarters: Int) -> Text { "{quarters / 4}{["", ".25", ".5", ".75"][quarters % 4]}" }
+
+pub fn field(line: Str, name: Str) -> Text {
+  line.words().filter_map(word => word.strip_prefix("{name}=")).first() else panic("no such field")
+}
+
+pub fn slot_in(line: Str) -> Slot {
+  Slot.of(field(line, "lot").to_int() else panic("it isn't a number")) else panic("it isn't a slot")
+}
+
+pub fn quarters_in(line: Str) -> Int {
+  count = field(line, "shares").to_float() else panic("it isn't a number")
+  (count * 4.0).to_int() else panic("it's too large")
+}

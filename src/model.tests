@@ -1,6 +1,6 @@
 // Takes each step both in the server and in a plain model of the spec (books.tests), and judges the
 // server only by its replies.
-import ./books { Books, Cover, Day, Held, Holding, Slot, Ticker, dollars, shares }
+import ./books { Books, Cover, Day, Held, Holding, Quarters, Slot, Ticker, dollars, shares }
 import ./client { send_in }
 import ./sessions { Session }
 import ./state { State }
@@ -9,7 +9,9 @@ type Count = Int where 1 <= it <= 40
 pub type Adviser = ann | bo
 
 pub type Step =
-  | propose(Adviser, Day, cents: u16, stocks: Count, kept: Cover)
+  | begin(Adviser, Day, cents: u16, stocks: Count)
+  | revise(Adviser, Revision)
+  | propose(Adviser)
   | commit(Adviser)
   | add_lot(Slot, Holding)
   | remove_lot(Slot)
@@ -19,9 +21,30 @@ pub type Step =
   | lift_protections
   | wait(days: Count, for_everything: Bool)
 
+pub type Mark = x | y  // a savepoint's name
+
+pub type Revision =
+  | raise(cents: u16)
+  | keep(Cover)
+  | unkeep(Cover)
+  | sell(Slot, Quarters)
+  | unsell(Slot)
+  | savepoint(Mark)
+  | rollback(Mark)
+  | release(Mark)
+  | refresh
+
 // `lot` is as it was before the sale.
 data ModelSale { slot: Slot, lot: Held, day: Day, quarters: Int }
-data ModelDraft { day: Day, cents: Int, kept: Set<Cover>, sales: List<ModelSale> }
+data ModelTerms { cents: Int, kept: Set<Cover> = Set(), fixed: Map<Slot, Int> = Map() }
+
+data ModelDraft {
+  books: Books,  // as they were at BEGIN or REFRESH
+  day: Day,
+  terms: ModelTerms,
+  savepoints: List<(Mark, ModelTerms)> = [],
+  sales: List<ModelSale>? = none,
+}
 
 pub type Model {
   books: Books = Books {},
@@ -66,11 +89,15 @@ fn Model.attempt(
 
 fn listing(lines: [Text]) -> Text { (["OK {lines.size}"] + lines).join("\n") }
 
-// ## The records
+pub fn Model.take_steps(edit self, steps: [Step]) {
+  for step in steps { @take_step(step) }
+}
 
-pub fn Model.take_step(edit self, step: Step) {
+fn Model.take_step(edit self, step: Step) {
   match step {
-    :propose(adviser, day, cents, stocks, kept) => @propose(adviser, day, cents, stocks, kept)
+    :begin(adviser, day, cents, stocks) => @begin(adviser, day, cents, stocks)
+    :revise(adviser, revision) => @revise(adviser, revision)
+    :propose(adviser) => @propose(adviser)
     :commit(adviser) => @commit(adviser)
     :add_lot(slot, holding) => {
       @remove_lot(slot)
@@ -105,6 +132,8 @@ pub fn Model.take_step(edit self, step: Step) {
 
   expect @send("LOTS h") == listing(@books.lots.map((slot, lot) => lot_line(slot, lot)).sorted())
 }
+
+// ## Lots
 
 fn lot_line(slot: Slot, lot: Held) -> Text {
   Holding { account, ticker, bought, quarters, cents } = lot.holding
@@ -163,8 +192,8 @@ fn totals(sales: [ModelSale]) -> Text {
 
 // ## Drafts
 
-fn Model.propose(edit self, adviser: Adviser, day: Day, cents: Int, stocks: Int, cover: Cover) {
-  _ = @send("ABORT", adviser)
+fn Model.begin(edit self, adviser: Adviser, day: Day, cents: Int, stocks: Int) {
+  _ = @attempt("ABORT", @drafts[Int(adviser)] is not none, "state", adviser)
   @expect_ok("BEGIN h {day.text()}", adviser)
   for ticker in Ticker.all {
     @expect_ok("PRICE {ticker.symbol()} {dollars(ticker.price)}", adviser)
@@ -172,46 +201,135 @@ fn Model.propose(edit self, adviser: Adviser, day: Day, cents: Int, stocks: Int,
 
   @expect_ok("RAISE {dollars(cents)}", adviser)
   @expect_ok("TARGET stocks:{2 * stocks} bonds:{100 - 2 * stocks}", adviser)
-  var kept = Set<Cover>()
-  if @attempt("KEEP {cover.text()}", @books.has_lot_in(cover), "missing", adviser) {
-    kept.add(cover)
+  @drafts[Int(adviser)] = ModelDraft { books: @books, day, terms: ModelTerms { cents } }
+}
+
+// Sends a request that needs a draft. Returns the reply and the draft, if the adviser has one.
+fn Model.send_to_draft(edit self, line: Str, adviser: Adviser) -> (Text, ModelDraft)? {
+  reply = @send(line, adviser)
+  expect (reply == "ERR state no-draft") == (@drafts[Int(adviser)] is none)
+  (reply, try @drafts[Int(adviser)])
+}
+
+fn Revision.line(self) -> Text {
+  match self {
+    :raise(cents) => "RAISE {dollars(cents)}"
+    :keep(cover) => "KEEP {cover.text()}"
+    :unkeep(cover) => "UNKEEP {cover.text()}"
+    :sell(slot, quarters) => "SELL {slot} {shares(quarters)}"
+    :unsell(slot) => "UNSELL {slot}"
+    :savepoint(mark) => "SAVEPOINT {mark.name}"
+    :rollback(mark) => "ROLLBACK {mark.name}"
+    :release(mark) => "RELEASE {mark.name}"
+    :refresh => "REFRESH"
+  }
+}
+
+fn Model.revise(edit self, adviser: Adviser, revision: Revision) {
+  (reply, draft) = @send_to_draft(revision.line(), adviser) else return
+  revised = draft.revised(revision, @books)
+  expect (reply == "OK 0") == (revised is not none)
+  if revised is not none { @drafts[Int(adviser)] = revised }
+}
+
+// Returns none if the revision has to be refused.
+fn ModelDraft.revised(self, revision: Revision, latest: Books) -> ModelDraft? {
+  var draft = copy self
+  match revision {
+    :raise(cents) => draft.terms.cents = cents
+    :keep(cover) => {
+      if not @books.has_lot_in(cover) { return none }
+      draft.terms.kept.add(cover)
+    }
+    :unkeep(cover) => if not draft.terms.kept.swap_remove(cover) { return none }
+    :sell(slot, quarters) => {
+      if not @can_sell(slot, quarters) { return none }
+      draft.terms.fixed[slot] = quarters
+    }
+    :unsell(slot) => _ = try draft.terms.fixed.swap_remove(slot)
+    :savepoint(mark) => {
+      if @place_of(mark) is not none { return none }
+      draft.savepoints.push((mark, @terms))
+    }
+    :rollback(mark) => {
+      place = try @place_of(mark)
+      draft.terms = @savepoints[place].1
+      draft.savepoints.truncate(place + 1)
+    }
+    :release(mark) => draft.savepoints.truncate(try @place_of(mark))
+    :refresh => draft.books = latest
   }
 
-  summary = @send("PROPOSE", adviser)
+  if revision is not (:savepoint(_) | :release(_)) { draft.sales = none }
+  draft
+}
+
+fn ModelDraft.place_of(self, mark: Mark) -> Size? {
+  @savepoints.find_where(saved => saved.0 == mark)
+}
+
+fn ModelDraft.can_sell(self, slot: Slot, quarters: Int) -> Bool {
+  @books.lots.get(slot) is some(lot)
+    and quarters <= lot.left
+    and @books.may_sell(slot, @day, @terms.kept)
+}
+
+// The lots that the server may choose from.
+fn ModelDraft.choices(self) -> List<(Slot, Held)> {
+  @books.lots
+    .map((slot, lot) => (slot, lot))
+    .filter(((slot, _)) => @can_sell(slot, 1) and not @terms.fixed.has(slot))
+}
+
+// ## Proposals and commits
+
+fn Model.propose(edit self, adviser: Adviser) {
+  (summary, draft) = @send_to_draft("PROPOSE", adviser) else return
+  ModelTerms { cents, fixed, .. } = draft.terms
   shown = @send("SALES", adviser)
+  if not fixed.all((slot, quarters) => draft.can_sell(slot, quarters)) {
+    expect summary.starts_with("ERR ") and shown == "ERR state unproposed"
+    return
+  }
+
   sales = shown.lines()[1..].map(line => {
     slot = books.slot_in(line)
-    ModelSale { slot, lot: @books.lot(slot), day, quarters: books.quarters_in(line) }
+    ModelSale {
+      slot,
+      lot: draft.books.lot(slot),
+      day: draft.day,
+      quarters: books.quarters_in(line),
+    }
   })
 
   expect shown == listing(sales.map(sale => sale.line()))
-  for sale in sales {
-    expect @books.may_sell(sale.slot, day, kept) and 0 < sale.quarters <= sale.lot.left
-    expect sale.quarters % 4 == 0 or sale.quarters == sale.lot.left
-  }
-
-  // It raises the amount whenever that's possible, and is over by less than a share.
-  raised = raised_by(sales)
-  var available = 0
-  for slot, lot in @books.lots {
-    if @books.may_sell(slot, day, kept) { available += lot.worth(lot.left) }
-  }
-
-  expect if available < cents { raised == available } else { cents <= raised < cents + 1_000 }
+  expect sales.all(sale => sale.quarters > 0 and draft.can_sell(sale.slot, sale.quarters))
+  shortfall = max(cents - raised_by(sales), 0)
   expect summary.lines()[1]
-    == "amount={dollars(cents)} shortfall={dollars(max(cents - raised, 0))} {totals(sales)}"
-  @expect_least_gain_first(sales, kept)
-  @drafts[Int(adviser)] = ModelDraft { day, cents, kept, sales }
+    == "amount={dollars(cents)} shortfall={dollars(shortfall)} {totals(sales)}"
+
+  own = sales.filter(sale => fixed.has(sale.slot))
+  chosen = sales.filter(sale => not fixed.has(sale.slot))
+  expect Map.of(own, sale => (sale.slot, sale.quarters)) == fixed
+  draft.expect_enough(chosen, needed: max(cents - raised_by(own), 0))
+  draft.expect_least_gain_first(chosen)
+  @drafts[Int(adviser)] = ModelDraft { ..draft, sales }
+}
+
+// It raises what's needed whenever that's possible, in whole shares, and is over by less than one.
+fn ModelDraft.expect_enough(self, chosen: [ModelSale], needed: Int) {
+  expect chosen.all(sale => sale.quarters % 4 == 0 or sale.quarters == sale.lot.left)
+  due = min(needed, @choices().sum(((_, lot)) => lot.worth(lot.left)))
+  dearest = chosen.map(sale => sale.lot.holding.ticker.price).max() else 1
+  expect due <= raised_by(chosen) < due + dearest
 }
 
 // No lot is sold while one in its class with less gain for each dollar has shares to spare.
-fn Model.expect_least_gain_first(self, sales: [ModelSale], kept: Set<Cover>) {
-  for ModelSale { lot: sold, day, .. } in sales {
-    for slot, other in @books.lots {
-      has_spare = other.left > sales.filter(each => each.slot == slot).sum(each => each.quarters)
-      if has_spare
-          and @books.may_sell(slot, day, kept)
-          and other.holding.ticker.class == sold.holding.ticker.class {
+fn ModelDraft.expect_least_gain_first(self, chosen: [ModelSale]) {
+  for ModelSale { lot: sold, .. } in chosen {
+    for (slot, other) in @choices() {
+      has_spare = not chosen.any(sale => sale.slot == slot and sale.quarters == other.left)
+      if has_spare and other.holding.ticker.class == sold.holding.ticker.class {
         expect sold.cents_left * other.worth(other.left) >= other.cents_left * sold.worth(sold.left)
       }
     }
@@ -219,23 +337,21 @@ fn Model.expect_least_gain_first(self, sales: [ModelSale], kept: Set<Cover>) {
 }
 
 fn Model.commit(edit self, adviser: Adviser) {
-  reply = @send("COMMIT {@plan_count}", adviser)
-  draft = @drafts[Int(adviser)] else {
-    expect reply == "ERR state no-draft"
+  (reply, draft) = @send_to_draft("COMMIT {@plan_count}", adviser) else return
+  ModelTerms { cents, kept, .. } = draft.terms
+  sales = draft.sales else {
+    expect reply == "ERR state unproposed"
     return
   }
 
-  sales = draft.sales
-  is_allowed = raised_by(sales) >= draft.cents
-    and sales.all(
-      sale => @books.lots.get(sale.slot) == sale.lot
-        and @books.may_sell(sale.slot, sale.day, draft.kept)
-    )
+  is_allowed = raised_by(sales) >= cents
+    and sales.all(sale => @books.lots.get(sale.slot) == sale.lot)
+    and sales.all(sale => @books.may_sell(sale.slot, sale.day, kept))
   expect reply.starts_with("OK") == is_allowed
   if not is_allowed { return }
 
   plan = "plan={@plan_count} date={draft.day.text()} adviser={adviser.name}"
-  expect reply == "OK 1\n{plan} amount={dollars(draft.cents)} {totals(sales)}"
+  expect reply == "OK 1\n{plan} amount={dollars(cents)} {totals(sales)}"
   expect @send("PLAN h {@plan_count}") == listing(sales.map(sale => sale.line()))
   for sale in sales {
     left = sale.lot.left - sale.quarters

@@ -1,7 +1,7 @@
 import ./amounts { Percent, Price, Shares, worth }
 import ./books { Cover, Day, Holding }
 import ./client { Desk, desk_with_draft, lee_draft, send, send_all }
-import ./model { Model, Step }
+import ./model { Model, Revision, Step }
 import ./state { State }
 
 test "a commit records the plan, takes its shares and cost from the lots, and ends the draft" {
@@ -136,17 +136,42 @@ test "proposals, commits and purchases agree with a plain model" (
 ) {
   var model = Model(holdings)
   for (day, kept, first, second) in rounds {
-    for step in [
-      Step.propose(:ann, :same, u16(cents) * 7, 30, kept),
-      :propose(:bo, day, u16(cents), 5, :lot(5)),
+    model.take_steps([
+      :begin(:ann, :same, u16(cents) * 7, 30),
+      :revise(:ann, :keep(kept)),
+      :propose(:ann),
+      :begin(:bo, day, u16(cents), 5),
+      :revise(:bo, :keep(:lot(5))),
+      :propose(:bo),
       first,
       :commit(:ann),
       second,
       :commit(:bo),
-    ] {
-      model.take_step(step)
-    }
+    ])
   }
+}
+
+type Turns = List<(Revision, Revision, Step)> where it.size <= 10
+
+// Ann's draft lasts through all the turns, so its savepoints pile up and its records grow stale.
+test "a draft that's revised while a colleague works agrees with the plain model" (
+  holdings: Holdings,
+  turns: Turns,
+  day: Day,
+  cents: u8,
+) {
+  var model = Model(holdings)
+  model.take_steps([
+    :begin(:ann, day, u16(cents) * 7, 30),
+    :revise(:ann, :savepoint(:x)),
+    :begin(:bo, :same, u16(cents), 5),
+    :propose(:bo),
+  ])
+  for (first, second, step) in turns {
+    model.take_steps([:revise(:ann, first), :propose(:ann), :revise(:ann, second), step])
+  }
+
+  model.take_steps([:commit(:ann), :revise(:ann, :refresh), :propose(:ann), :commit(:ann)])
 }
 
 type AnyLots = List<(Shares, Cash, Bool)> where it.size <= 6

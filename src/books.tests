@@ -2,11 +2,12 @@
 // and days count from 2027-01-07. It calls none of the server's code.
 import ./helpers { date }
 
-// A and B are related stocks, and C is a bond.
+// A and B are related stocks, C is a bond and D is gold.
 pub table Ticker | group: Str | class: Str | price: Int {
   a              | "G"        | "stocks"   | 1_000
   b              | "G"        | "stocks"   | 333
   c              | "C"        | "bonds"    | 50
+  d              | "D"        | "gold"     | 7
 }
 
 // No leap day falls between these.

@@ -5,7 +5,7 @@ import ./client { send_in }
 import ./sessions { Session }
 import ./state { State }
 
-type Count = Int where 1 <= it <= 40
+pub type Count = Int where 1 <= it <= 40
 pub type Adviser = ann | bo
 
 pub type Step =
@@ -41,6 +41,7 @@ data ModelTerms { cents: Int, kept: Set<Cover> = Set(), fixed: Map<Slot, Int> = 
 data ModelDraft {
   books: Books,  // as they were at BEGIN or REFRESH
   day: Day,
+  target: Map<Text, Int>,  // each class's percent, in the order of their names
   terms: ModelTerms,
   savepoints: List<(Mark, ModelTerms)> = [],
   sales: List<ModelSale>? = none,
@@ -200,8 +201,10 @@ fn Model.begin(edit self, adviser: Adviser, day: Day, cents: Int, stocks: Int) {
   }
 
   @expect_ok("RAISE {dollars(cents)}", adviser)
-  @expect_ok("TARGET stocks:{2 * stocks} bonds:{100 - 2 * stocks}", adviser)
-  @drafts[Int(adviser)] = ModelDraft { books: @books, day, terms: ModelTerms { cents } }
+  target: Map<Text, Int> =
+    Map.of_pairs([("bonds", 80 - 2 * stocks), ("gold", 20), ("stocks", 2 * stocks)])
+  @expect_ok("TARGET {target.map((class, percent) => "{class}:{percent}").join(" ")}", adviser)
+  @drafts[Int(adviser)] = ModelDraft { books: @books, day, target, terms: ModelTerms { cents } }
 }
 
 // Sends a request that needs a draft. Returns the reply and the draft, if the adviser has one.
@@ -311,8 +314,12 @@ fn Model.propose(edit self, adviser: Adviser) {
   own = sales.filter(sale => fixed.has(sale.slot))
   chosen = sales.filter(sale => not fixed.has(sale.slot))
   expect Map.of(own, sale => (sale.slot, sale.quarters)) == fixed
-  draft.expect_enough(chosen, needed: max(cents - raised_by(own), 0))
+  needed = max(cents - raised_by(own), 0)
+  draft.expect_enough(chosen, needed)
+  draft.expect_nearest_mix(own, chosen, needed)
   draft.expect_least_gain_first(chosen)
+  expect summary.lines()[2..].join("\n") == draft.mix_lines(sales).join("\n")
+  draft.expect_reasons(@send("REASONS", adviser), chosen, needed)
   @drafts[Int(adviser)] = ModelDraft { ..draft, sales }
 }
 
@@ -320,8 +327,11 @@ fn Model.propose(edit self, adviser: Adviser) {
 fn ModelDraft.expect_enough(self, chosen: [ModelSale], needed: Int) {
   expect chosen.all(sale => sale.quarters % 4 == 0 or sale.quarters == sale.lot.left)
   due = min(needed, @choices().sum(((_, lot)) => lot.worth(lot.left)))
-  dearest = chosen.map(sale => sale.lot.holding.ticker.price).max() else 1
-  expect due <= raised_by(chosen) < due + dearest
+  expect due <= raised_by(chosen) < due + dearest_share(chosen)
+}
+
+fn dearest_share(sales: [ModelSale]) -> Int {
+  sales.map(sale => sale.lot.holding.ticker.price).max() else 1
 }
 
 // No lot is sold while one in its class with less gain for each dollar has shares to spare.
@@ -363,4 +373,90 @@ fn Model.commit(edit self, adviser: Adviser) {
   @committed.extend(sales)
   @drafts[Int(adviser)] = none
   @plan_count += 1
+}
+
+// ## The mix
+
+fn raised_in(sales: [ModelSale], class: Str) -> Int {
+  raised_by(sales.filter(sale => sale.lot.holding.ticker.class == class))
+}
+
+fn worth_in(lots: [Held], class: Str) -> Int {
+  lots.filter(lot => lot.holding.ticker.class == class).sum(lot => lot.worth(lot.left))
+}
+
+data ModelClass { name: Text, excess: Int, available: Int, given: Int = 0 }
+
+// Raises the cash a cent at a time, each from the class that's then furthest over its target. The
+// server sells whole shares, so each class's part may differ from that by a share.
+fn ModelDraft.expect_nearest_mix(self, own: [ModelSale], chosen: [ModelSale], needed: Int) {
+  lots = @books.lots.values()
+  worth_after = max(lots.sum(lot => lot.worth(lot.left)) - @terms.cents, 0)
+  var classes = @target.map((name, percent) => ModelClass {
+    name,
+    excess: worth_in(lots, name) - raised_in(own, name) - books.rounded(worth_after * percent, 100),
+    available: worth_in(@choices().map(choice => choice.1), name),
+  })
+
+  for _ in 0..min(needed, classes.sum(class => class.available)) {
+    edit furthest = classes.max_by(
+      class => (class.given < class.available, class.excess - class.given)
+    ) else panic("there are three classes")
+    furthest.given += 1
+  }
+
+  for class in classes {
+    expect (raised_in(chosen, class.name) - class.given).abs() <= dearest_share(chosen)
+  }
+}
+
+fn ModelDraft.mix_lines(self, sales: [ModelSale]) -> List<Text> {
+  lots = @books.lots.values()
+  total = lots.sum(lot => lot.worth(lot.left))
+  @target.map((class, percent) => {
+    before = worth_in(lots, class)
+    after = before - raised_in(sales, class)
+    "class={class} target={percent}.00 before={percentage(before, total)} "
+      + "after={percentage(after, total - raised_by(sales))} worth_after={dollars(after)}"
+  })
+}
+
+// It has two decimal places, as money does.
+fn percentage(portion: Int, whole: Int) -> Text {
+  dollars(if whole == 0 { 0 } else { books.rounded(portion * 10_000, whole) })
+}
+
+// ## Reasons
+
+fn ModelDraft.expect_reasons(self, reply: Str, chosen: [ModelSale], needed: Int) {
+  lines = reply.lines()[1..]
+  expect lines.map(line => books.slot_in(line))
+    == @books.lots.keys().filter(slot => @books.lot(slot).left > 0).sorted()
+  for line in lines {
+    slot = books.slot_in(line)
+    class = @books.lot(slot).holding.ticker.class
+    expect line.starts_with(
+      "lot={slot} class={class} action={@decision(slot, class, chosen, needed)}"
+    )
+  }
+}
+
+fn ModelDraft.decision(self, slot: Slot, class: Str, chosen: [ModelSale], needed: Int) -> Text {
+  if @terms.fixed.has(slot) { return "sell reason=fixed" }
+  if @books.obstacle(slot, @day, @terms.kept) is some(word) { return "hold reason={word}" }
+  if needed == 0 { return "hold reason=not-needed" }
+  if raised_in(chosen, class) == 0 { return "hold reason=mix" }
+
+  lot = @books.lot(slot)
+  rank = @choices().count(((other_slot, other)) => {
+    other.holding.ticker.class == class
+      and (lot.cents_left * other.worth(other.left), other.holding.bought.offset, other_slot)
+        <= (other.cents_left * lot.worth(lot.left), lot.holding.bought.offset, slot)
+  })
+
+  if chosen.any(sale => sale.slot == slot) {
+    "sell reason=least-gain rank={rank}"
+  } else {
+    "hold reason=more-gain rank={rank}"
+  }
 }

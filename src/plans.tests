@@ -1,7 +1,7 @@
 import ./amounts { Percent, Price, Shares, worth }
 import ./books { Cover, Day, Holding }
 import ./client { Desk, desk_with_draft, lee_draft, send, send_all }
-import ./model { Model, Revision, Step }
+import ./model { Count, Model, Revision, Step }
 import ./state { State }
 
 test "a commit records the plan, takes its shares and cost from the lots, and ends the draft" {
@@ -172,6 +172,20 @@ test "a draft that's revised while a colleague works agrees with the plain model
   }
 
   model.take_steps([:commit(:ann), :revise(:ann, :refresh), :propose(:ann), :commit(:ann)])
+}
+
+// The generated amounts above are often too small to reach a second class.
+test "a proposal for each tenth of the household agrees with the plain model" (
+  holdings: Holdings,
+  stocks: Count,
+  revision: Revision,
+) {
+  var model = Model(holdings)
+  total = holdings.sum(holding => holding.quarters * holding.ticker.price) / 4
+  for tenths in 1..=10 {
+    cents = u16.of(total * tenths / 10) else return  // The model counts out each cent.
+    model.take_steps([:begin(:ann, :after, cents, stocks), :revise(:ann, revision), :propose(:ann)])
+  }
 }
 
 type AnyLots = List<(Shares, Cash, Bool)> where it.size <= 6

@@ -4,6 +4,7 @@ import ./households { Purchase }
 import ./names { Name }
 import ./protocol { Change, Query }
 import ./replies { Rejection, Reply }
+import ./scopes { Scope }
 import ./state { State }
 import ./views
 
@@ -18,6 +19,24 @@ pub fn apply(edit state: State, adviser: Str, household: Name, change: Change) -
   claim if succeeds and change is :add_lot(name, lot) {
     state.lots.row((household, name)) == lot
       and result.lines.is_empty() == state.is_clear_of_sales(household, lot.symbol, lot.bought)
+  }
+
+  // **Restrictions last.** A protection holds from its PROTECT until its own UNPROTECT, and a
+  // planned purchase until its own UNBUY.
+  claim if succeeds and change is :protect(scope) { state.has_protection(household, scope) }
+  claim every owner: Name {
+    every scope: Scope {
+      if (old state).has_protection(owner, scope) {
+        state.has_protection(owner, scope) or (owner == household and change == :unprotect(scope))
+      }
+    }
+  }
+
+  claim every key: (Name, Name) {
+    if (old state).purchases.row(key) is some(planned) {
+      state.purchases.row(key) == planned
+        or (key.0 == household and change == :remove_purchase(key.1))
+    }
   }
 
   if change is not :create { state.check_household(household) }

@@ -142,6 +142,10 @@ pub fn State.set_waiting_period(edit self, household: Name, waiting: WaitingPeri
   @households.put(household, Policy { ..@policy(household), waiting })
 }
 
+pub spec fn State.has_protection(self, household: Name, scope: Scope) -> Bool {
+  @households.row(household) is some(policy) and policy.protected.has(scope)
+}
+
 // A scope has to cover some lot, or a misspelled name would seem to protect what it doesn't.
 pub fn State.protect(edit self, household: Name, scope: Scope) {
   covers_a_lot = @lots.all().under(household).any(row => scope.covers(row.key().1, row.value()))

@@ -57,15 +57,12 @@ fn Supply.given_at(self, level: Money) -> Money {
   (@excess - level).clamp(0, @available)
 }
 
+// This is a loop because a proof can't see into a `sum` of calls that might overflow.
 fn raised_at(supplies: [Supply], level: Money) -> Money {
   claim result.units == total(supplies, level.units)
 
   var raised: Money = 0
-  for i, supply in supplies {
-    invariant raised.units == total(supplies[..i], level.units)
-
-    raised += supply.given_at(level)
-  }
+  for supply in supplies { raised += supply.given_at(level) }
 
   raised
 }
@@ -80,10 +77,11 @@ fn lowest_level(needed: Money, supplies: [Supply]) -> Money {
   var low = supplies.map(supply => supply.excess - supply.available).min() else return 0
   var high = supplies.map(supply => supply.excess).max() else return 0
   prove every supply in supplies { share(supply, high.units) == 0 }
-  prove total(supplies, high.units) == 0
   while low < high {
-    invariant low <= high and total(supplies, high.units) <= needed.units
-    invariant is_as_low_as_needed(supplies, low.units, needed)
+    // `high` never raises too much, and there's no need to go below `low`.
+    invariant low <= high
+      and total(supplies, high.units) <= needed.units
+      and is_as_low_as_needed(supplies, low.units, needed)
 
     middle = low + (high - low).div(2, :floor)
     if raised_at(supplies, middle) <= needed { high = middle } else { low = middle + 0.01 }

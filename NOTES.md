@@ -37,6 +37,7 @@
   colleague's change that only moves the mix.
 - A commit is refused if a colleague has sold from one of its lots since the draft began or was
   refreshed, even if enough shares are left.
+- An amount of 0 is allowed, so a plan may have no sales.
 - A scope has to cover some lot when it's given. It then covers later lots too.
 - A pinned price can be changed only by rolling back to before it. A rollback doesn't undo a refresh.
 - Proceeds and costs round to the nearest cent, and half a cent rounds up.

@@ -109,26 +109,54 @@ up to 10^7, a cost or an amount up to 10^12, a waiting period up to 3,650 days, 
 4,096 bytes. For the largest household, a proposal takes about 10 ms and a commit about 0.2 s.
 
 ## What's proved, and what isn't
-**Proved** of every commit that succeeds, against the household's records at that moment, and taking
-the store's tables on trust:
-- No sale is for more shares than its lot has left, or from a lot that changed after the draft saw it.
-- No sale is from a lot that's covered by a protection or by one of the draft's kept scopes.
-- No sale that has to wait is within the waiting period of a related lot or planned purchase, in any
-  account, whoever added it and whenever.
-- The proposal's sales raise at least its amount.
-- Each lot loses exactly the shares and the cost that its sale shows, and no other lot changes.
+The proofs start from a parsed request and stop short of a reply's text. They take the store on
+trust, and say nothing of a request that panics or never ends.
 
-It's also proved that the check refuses no proposal that meets those rules, that a lot's sold and
-remaining cost add up to its original cost, with the sold part in proportion to the nearest cent, and
-that a sale from a lot that doesn't count as a loss never shows a loss of more than a cent. No
-adjustment but a rollback moves a pinned price.
+### Proved
+**A commit** that succeeds, against the household's records at that moment:
+- sells no more shares than a lot has left, and none from a lot that differs from what the draft saw
+- leaves alone every lot that's covered by a protection or by one of the draft's kept scopes
+- has no sale that has to wait within the waiting period of a related lot or planned purchase, in any
+  account, whoever added it and whenever
+- raises at least the draft's amount, at the draft's pinned prices
+- saves the proposal's sales unaltered, and a plan with their totals and the draft's date and amount
+- takes from each lot exactly the shares and the cost that its sale shows, and changes no other record.
 
-**Checked at run time.** A commit works out each sale again, and stops if it isn't the one that was
-shown. No change is saved if it alters a committed plan, sells from a protected lot, or leaves a lot's
-shares or cost out of step with its recorded sales.
+A proposal that passes those checks is refused only for its name or a quota, or if the store can't
+save it. A commit is one change to the store, and succeeds only after that change has. No request
+alters or removes a committed plan or sale, or records a sale from a protected lot.
 
-**Only tested.** That includes which lots a scope covers, which securities are related, that a
-proposal uses the draft's amount and prices, the choice of sales and their reasons, the mix, totals
-and holding terms, the refusal of a purchase after a committed sale, savepoints, sign-in, parsing and
-the text of replies. Proposals and commits are compared with a plain model, and races, crashes and
-disk failures are simulated. The quotas on households and plans aren't tested.
+**A proposal** sells only what may be sold, and keeps the adviser's own sales exact. It falls short
+only if it sells all of every other lot that may be sold and is worth something. If the server chose
+any sale, it's over by no more than one share's price, to the nearest cent. A draft with an amount, a
+target, its prices and no forbidden SELL is refused a proposal only by `ERR range`. Given how far each
+class is over its target and what it may sell, the cash is divided among the classes so that moving a
+cent couldn't bring the mix closer. Working out those figures, and turning each class's part into
+sales, is only tested.
+
+**A draft** gets a proposal only from PROPOSE, and loses it at any change to its terms or records. An
+adjustment changes just what it names, and none moves a pinned price. A rollback restores exactly its
+savepoint's terms, and doesn't undo a refresh. A draft's commands save nothing until COMMIT.
+
+**Restrictions.** A scope covers just the lots with its name, account, security or holding. Securities
+are related just when their groups are the same. A protection lasts until its UNPROTECT, and a planned
+purchase until its UNBUY. A BUY that's otherwise valid is refused, and a LOT gets a warning, exactly
+when a committed sale would have had to wait for it.
+
+**Figures.** A lot's sold and remaining cost add up to its original cost, with the sold part in
+proportion to the nearest cent. Proceeds are shares times price to the nearest cent, and a gain is
+long-term just when the sale is after the purchase's first anniversary. A sale from a lot that doesn't
+count as a loss never shows a loss of more than a cent.
+
+### Checked at run time
+No change is saved if it leaves a lot's shares or cost out of step with its recorded sales. A commit
+also works out each sale again, and stops if it isn't the one that was shown.
+
+### Only tested
+- The mix that a proposal reaches and shows, the order of lots in a class, whole shares, and reasons.
+  These are compared with a plain model (src/model.tests), in which two advisers revise and commit
+  drafts while the records change.
+- That a plan is saved whole or not at all, and that a confirmed one is kept. Crashes and disk failures
+  are simulated for plans of 1 and 43 sales, and so are races with a commit, a BUY and a PROTECT.
+- Sign-in, parsing, paging, the text of replies, and the limit on a household's worth.
+- Most quotas. test/run.stet fills each of those on saved records in the built server.

@@ -242,7 +242,7 @@ fn server_listings() -> Text { send("bo", plan_queries.join("\n")) }
 
 // The plan is large enough for a failed write to leave just a part of it on the disk. A Desk, which
 // has no disk, says what the records are without it and with it.
-test "whatever fails, a plan of many sales is saved whole, and just once if it's sent again" {
+fn check_large_commit(commit: fn() -> Text) {
   lots = List.filled_by(40, i => "LOT lee {i.zero_pad(40)} ira VOO 2020-01-01 1.5 {200 + i}")
   draft = lee_draft + ["RAISE 16000", "PROPOSE"]
   var desk = Desk { state: lee() }
@@ -255,7 +255,9 @@ test "whatever fails, a plan of many sales is saved whole, and just once if it's
 
   with_server(() => {
     send_all("ann", lee_records + lots + draft)
-    reply = simulate(() => send("ann", "COMMIT roof"))
+
+    // A server that's shutting down says so after its last reply.
+    reply = Text(commit().trim_suffix("ERR closing shutdown").trim_end())
 
     reconnect()
     found = server_listings()
@@ -281,4 +283,17 @@ test "whatever fails, a plan of many sales is saved whole, and just once if it's
     restart_after_power_loss()
     expect server_listings() == after
   })
+}
+
+test "whatever fails, a plan of many sales is saved whole, and just once if it's sent again" {
+  check_large_commit(() => simulate(() => send("ann", "COMMIT roof")))
+}
+
+test "a plan that's confirmed just as the server shuts down is kept" {
+  check_large_commit(
+    () => simulate(
+      replay: "random_fault(step, 1), random_fault(step, 4)",
+      () => send("ann", "COMMIT roof"),
+    )
+  )
 }

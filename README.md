@@ -84,9 +84,9 @@ decimal places, and shares and prices up to four.
 
 A refused request changes nothing, and the ones after it still run, so read the replies before you
 send a real COMMIT. `ERR down unsaved` means that a change wasn't saved. After `ERR down uncertain`
-or no reply it may have been, so look in the listing, or send it again under the same name. The
-connection closes, and its draft is lost, after `ERR closing`, a line that isn't a command, or 30
-idle minutes.
+or no reply it may have been, or may be yet, even if no listing shows it. So send it again under the
+same name, and a plan that was saved gets `ERR exists`. The connection closes, and its draft is lost,
+after `ERR closing`, a line that isn't a command, or 30 idle minutes.
 
 ### How sales are chosen
 Restrictions come first, then the amount, then the mix, and then the gain. The class that's furthest

@@ -214,6 +214,13 @@ test "every kind of record survives a power failure" {
   })
 }
 
+// A commit that lost its connection may still be on its way to a slow disk, and could otherwise
+// land between two listings.
+fn reconnect_once_settled() {
+  wait(10s)
+  reconnect()
+}
+
 // This runs many times, each with a different fault inside `simulate`: a crash, a power loss, a
 // full disk or a failed sync, at each write and sync in turn.
 test "whatever fails, a plan is saved whole or not at all, and a confirmed one is kept" {
@@ -222,7 +229,7 @@ test "whatever fails, a plan is saved whole or not at all, and a confirmed one i
     propose("ann")
     reply = simulate(() => send("ann", "COMMIT roof"))
 
-    reconnect()
+    reconnect_once_settled()
     sales = send("bo", "PLAN lee roof")
     lots = send("bo", "LOTS lee")
     if sales == "ERR missing plan=roof" {
@@ -259,7 +266,7 @@ fn check_large_commit(commit: fn() -> Text) {
     // A server that's shutting down says so after its last reply.
     reply = Text(commit().trim_suffix("ERR closing shutdown").trim_end())
 
-    reconnect()
+    reconnect_once_settled()
     found = server_listings()
     if reply == confirmation {
       expect found == after
@@ -290,10 +297,50 @@ test "whatever fails, a plan of many sales is saved whole, and just once if it's
 }
 
 test "a plan that's confirmed just as the server shuts down is kept" {
-  check_large_commit(
-    () => simulate(
-      replay: "random_fault(step, 1), random_fault(step, 4)",
+  check_large_commit(() => {
+    (reply, _) = tasks.all(
       () => send("ann", "COMMIT roof"),
+      () => {
+        wait(50ms)
+        scenarios.send_sigterm()
+      },
     )
-  )
+    expect reply.starts_with("OK ") and reply.ends_with("\nERR closing shutdown")
+    start([])
+    reply
+  })
+}
+
+// Drafts the plan again and commits it under the same name, without waiting for the first commit.
+fn commit_again() -> Text {
+  reconnect()
+  propose("ann")
+  reply = send("ann", "COMMIT roof")
+  expect send("bo", "PLANS lee").starts_with("OK 1\nplan=roof ")
+  expect send("bo", "LOTS lee").contains(sold_once)
+  reply
+}
+
+test "whatever fails, a commit that's sent again at once sells its shares just once" {
+  with_server(() => {
+    send_all("ann", lee_records)
+    propose("ann")
+    first = simulate(() => send("ann", "COMMIT roof"))
+    second = commit_again()
+    if second != "ERR exists plan=roof" {
+      expect second.starts_with("OK 1\nplan=roof ") and not first.starts_with("OK")
+    }
+  })
+}
+
+test "a commit that lost its connection is saved later, and its name stops a second one" {
+  with_server(() => {
+    send_all("ann", lee_records)
+    propose("ann")
+    set_disk_fault(:slow(2s))
+    expect write_bytes("ann", "COMMIT roof\n", 50ms).bytes().is_empty()
+    reconnect()
+    expect send("bo", "PLANS lee") == "OK 0"
+    expect commit_again() == "ERR exists plan=roof"
+  })
 }

@@ -344,3 +344,17 @@ test "a commit that lost its connection is saved later, and its name stops a sec
     expect commit_again() == "ERR exists plan=roof"
   })
 }
+
+// An adviser takes `ERR exists` to mean that the plan is safe.
+test "whatever fails, a commit is told that its plan exists only if that plan is kept" {
+  with_server(() => {
+    send_all("ann", lee_records)
+    for adviser in ["ann", "bo"] { propose(adviser) }
+
+    replies = simulate(() => tasks.map(["ann", "bo"], adviser => send(adviser, "COMMIT roof")))
+    restart_after_power_loss()
+    if replies.any(reply => reply.starts_with("OK") or reply.starts_with("ERR exists")) {
+      expect send("bo", "LOTS lee").contains(sold_once)
+    }
+  })
+}

@@ -60,6 +60,12 @@ test "sales are in whole shares, apart from the last of a lot" {
   expect propose_after([dear], terms_for(151)).sold() == "dear 1.5, voo-new 1"
 }
 
+test "shares whose proceeds round up to the amount are enough" {
+  var terms = terms_for(100.01, stocks: 0)
+  terms.prices["VOO"] = 33.335
+  expect propose_after([], terms).sold() == "voo-new 3"
+}
+
 test "what one class raises too much comes off the next one's part" {
   expect propose_after([], terms_for(10, stocks: 70)).sold() == "bnd 1"
 }

@@ -1,7 +1,7 @@
 // Proposes sales. The mix decides how much each asset class gives, and within a class the lots with
 // the least gain for each dollar go first. The same records and terms give the same proposal.
 import time
-import ./amounts { Cash, Money, Percent, Quantity, Shares }
+import ./amounts { Cash, Money, Percent, Price, Quantity, Shares }
 import ./households { Household }
 import ./lots { Lot, Sale }
 import ./mix
@@ -67,9 +67,13 @@ spec fn sells_all_it_can(sales: Map<Name, Sale>, household: Household, terms: Te
   }
 }
 
-// It's no more than one share of some sale would raise, to the nearest cent.
-spec fn is_within_a_share(cents: Int, sales: Map<Name, Sale>) -> Bool {
-  cents <= 0 or any _, sale in sales { cents * 100 <= sale.price.units + 50 }
+// It's less than the sale's last share, or part of a share, adds to its proceeds.
+spec fn is_under_last_share(cents: Int, sale: Sale) -> Bool {
+  cents < sale.proceeds.units - cents_without_last_share(sale.shares, sale.price)
+}
+
+spec fn cents_without_last_share(shares: Shares, price: Price) -> Int {
+  ((shares.units - 1) / 10_000 * price.units + 50) / 100
 }
 
 // It has an amount, a target and each price that's needed, and the adviser's sales can be made.
@@ -114,10 +118,12 @@ pub fn propose(household: Household, terms: Terms) -> Proposal {
     sells_all_it_can(result.sales, household, terms)
   }
 
-  // It never sells much more than the client needs, unless the adviser chose every sale.
-  claim if succeeds {
-    is_within_a_share(cents_raised(result.sales) - result.amount.units, result.sales)
-      or every name, _ in result.sales { terms.fixed.has(name) }
+  // If it chose any sales and is over the amount, one share fewer of one of them would fall short.
+  claim if succeeds and cents_raised(result.sales) > result.amount.units {
+    (every name, _ in result.sales { terms.fixed.has(name) }) or any name, sale in result.sales {
+      not terms.fixed.has(name)
+        and is_under_last_share(cents_raised(result.sales) - result.amount.units, sale)
+    }
   }
 
   // A complete draft gets a proposal, unless it's told that the household is worth too much.
@@ -258,7 +264,11 @@ fn choose_sales(
       or any _, class in old classes { is_from(class.offers, name, sale, day) }
   }
 
-  claim is_within_a_share(cents_raised(proposal.sales) - proposal.amount.units, proposal.sales)
+  claim is_within_a_share(
+    cents_raised(proposal.sales) - proposal.amount.units,
+    old proposal.sales,
+    proposal.sales,
+  )
   claim cents_raised(proposal.sales) >= proposal.amount.units
     or every _, class in old classes { are_sold_out(class.offers, proposal.sales) }
 
@@ -292,7 +302,7 @@ fn choose_sales(
         or any _, held in old classes { is_from(held.offers, key, sale, day) }
     }
 
-    invariant due <= 0 and is_within_a_share(-due.units, proposal.sales)
+    invariant due <= 0 and is_within_a_share(-due.units, old proposal.sales, proposal.sales)
     invariant cents_raised(proposal.sales) + due.units
       == cents_raised(old proposal.sales) + parts[..i].sum().units
     invariant if is_short { due == 0 }
@@ -324,7 +334,7 @@ fn sell_from_class(
   claim if due <= 0 {
     result == 0
   } else {
-    is_within_a_share(result.units - due.units, proposal.sales)
+    is_within_a_share(result.units - due.units, old proposal.sales, proposal.sales)
   }
 
   claim min(due.units, cents_offered(old class.offers))
@@ -354,7 +364,7 @@ fn sell_from_class(
     invariant if due <= 0 {
       raised == 0
     } else {
-      is_within_a_share(raised.units - due.units, proposal.sales)
+      is_within_a_share(raised.units - due.units, old proposal.sales, proposal.sales)
     }
 
     invariant min(due.units, cents_offered(class.offers[..index]))
@@ -397,7 +407,8 @@ fn Offer.shares_to_raise(self, cash: Money) -> Shares {
 
   claim result <= @whole.shares
   claim min(cash, @whole.proceeds) <= amounts.worth(result, @whole.price) <= @whole.proceeds
-  claim (amounts.worth(result, @whole.price).units - cash.units) * 100 <= @whole.price.units + 50
+  claim if cash < @whole.proceeds { cents_without_last_share(result, @whole.price) < cash.units }
+
   claim if cash >= @whole.proceeds { result == @whole.shares }
 
   if cash >= @whole.proceeds { return @whole.shares }

@@ -46,6 +46,12 @@ spec fn are_kept(before: Map<Name, Sale>, after: Map<Name, Sale>) -> Bool {
   every name, sale in before { after.get(name) == sale }
 }
 
+// A surplus of this many cents is less than the last share of one of the new sales raises.
+spec fn is_within_a_share(cents: Int, before: Map<Name, Sale>, after: Map<Name, Sale>) -> Bool {
+  cents <= 0
+    or any name, sale in after { not before.has(name) and is_under_last_share(cents, sale) }
+}
+
 spec fn cents_offered(offers: [Offer]) -> Int { offers.sum(offer => offer.whole.proceeds.units) }
 
 // Each offer is of one of the household's lots that may be sold, and is in that lot's class.

@@ -279,19 +279,50 @@ fn choose_sales(
   })
 
   parts = mix.apportion(proposal.amount - proposal.proceeds(), supplies)
-
-  // Whole shares raise a little too much, and that comes off the next class's part.
-  var due: Money = 0
   spec entries = classes.entry_list()
-  spec is_short = parts.sum().units < proposal.amount.units - cents_raised(proposal.sales)
   prove every j in 0..entries.size {
     supplies[j].available.units == cents_offered(entries[j].value.offers)
   }
 
-  prove if is_short {
+  prove if parts.sum().units < proposal.amount.units - cents_raised(proposal.sales) {
     every j in 0..parts.size { parts[j] == supplies[j].available }
   }
 
+  sell_parts(edit proposal, edit classes, parts, day)
+}
+
+fn sell_parts(
+  edit proposal: Proposal,
+  edit classes: Map<Name, Class>,
+  parts: [Money],
+  day: time.Date,
+) {
+  proved require every _, class in classes { are_open(class.offers, proposal.sales, day) }
+  proved require are_apart(classes) and parts.size == classes.size
+  proved require every j, entry in classes.entry_list() {
+    0 <= parts[j].units <= cents_offered(entry.value.offers)
+  }
+
+  claim proposal.amount == old proposal.amount and are_kept(old proposal.sales, proposal.sales)
+  claim every name, sale in proposal.sales {
+    (old proposal.sales).has(name)
+      or any _, class in old classes { is_from(class.offers, name, sale, day) }
+  }
+
+  claim cents_raised(proposal.sales) >= cents_raised(old proposal.sales) + parts.sum().units
+  claim is_within_a_share(
+    cents_raised(proposal.sales) - cents_raised(old proposal.sales) - parts.sum().units,
+    old proposal.sales,
+    proposal.sales,
+  )
+  claim if are_everything(parts, old classes) {
+    every _, class in old classes { are_sold_out(class.offers, proposal.sales) }
+  }
+
+  // Whole shares raise a little too much, and that comes off the next class's part.
+  var due: Money = 0
+  spec entries = classes.entry_list()
+  spec is_short = are_everything(parts, classes)
   for i, name in classes.keys() {
     invariant every j in i..entries.size { classes.get(entries[j].key) == entries[j].value }
     invariant every j in i..entries.size { are_open(entries[j].value.offers, proposal.sales, day) }
@@ -413,8 +444,7 @@ fn Offer.shares_to_raise(self, cash: Money) -> Shares {
 
   if cash >= @whole.proceeds { return @whole.shares }
 
-  // A price's units are hundredths of a cent.
-  count = cash.units.mul_div(100, @whole.price.units, :ceiling)
-    else panic("the lot is worth more than that")
+  // A price's units are hundredths of a cent. Half a cent less than the cash rounds up to it.
+  count = (cash.units * 100 - 50).ceil_div(@whole.price.units)
   min(Quantity(count), @whole.shares)
 }

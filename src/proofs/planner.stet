@@ -54,6 +54,12 @@ spec fn is_within_a_share(cents: Int, before: Map<Name, Sale>, after: Map<Name, 
 
 spec fn cents_offered(offers: [Offer]) -> Int { offers.sum(offer => offer.whole.proceeds.units) }
 
+spec fn are_everything(parts: [Money], classes: Map<Name, Class>) -> Bool {
+  every j, entry in classes.entry_list() {
+    j < parts.size and parts[j].units == cents_offered(entry.value.offers)
+  }
+}
+
 // Each offer is of one of the household's lots that may be sold, and is in that lot's class.
 spec fn are_proper(classes: Map<Name, Class>, household: Household, terms: Terms) -> Bool {
   every name, class in classes {

@@ -75,6 +75,13 @@ test "of two lots with the same gain, the older goes first" {
   expect propose_after([twin], terms_for(500)).sold() == "z-twin 5"
 }
 
+test "the rounding of a lot's worth doesn't put a younger twin first" {
+  var terms = terms_for(3_000)
+  terms.prices["VOO"] = 100.01
+  requests: List<Str> = ["UNLOT lee voo-new", "LOT lee twin joint VOO 2026-09-01 40.25 1610"]
+  expect propose_after(requests, terms).sold() == "voo-old 30"
+}
+
 test "the adviser's own sales are exact, and count toward the amount and the mix" {
   var terms = terms_for(10_000)
   terms.fixed["voo-old"] = 60.5

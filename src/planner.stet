@@ -427,6 +427,12 @@ fn sell_from_class(
 // More cost for each dollar raised means less gain. In a tie, the older lot goes first, since its
 // gain is the likelier to be long-term.
 fn sells_before(a: Offer, b: Offer) -> Bool {
+  // At one price, the order depends only on what a share cost and when, and not on the lots' sizes.
+  spec dearer_by = a.lot.cost.units * b.lot.shares.units - b.lot.cost.units * a.lot.shares.units
+  claim if a.whole.price == b.whole.price and a.whole.price > 0 {
+    result == (dearer_by > 0 or (dearer_by == 0 and a.lot.bought < b.lot.bought))
+  }
+
   a_cost = i128(a.whole.cost.units) * b.whole.proceeds.units
   b_cost = i128(b.whole.cost.units) * a.whole.proceeds.units
   if a_cost != b_cost { a_cost > b_cost } else { a.lot.bought < b.lot.bought }

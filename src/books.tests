@@ -53,6 +53,11 @@ pub fn Held.cost(self, quarters: Int) -> Int {
   rounded(sold * @holding.cents, @holding.quarters) - (@holding.cents - @cents_left)
 }
 
+// It's positive if this lot has the more cost for each dollar that it's worth, and 0 in a tie.
+pub fn Holding.cost_lead(self, other: Holding) -> Int {
+  Int(@cents) * other.quarters * other.ticker.price - Int(other.cents) * @quarters * @ticker.price
+}
+
 pub fn Books.lot(self, slot: Slot) -> Held { @lots.get(slot) else panic("there's no such lot") }
 
 fn Cover.takes_in(self, slot: Slot, lot: Held) -> Bool {

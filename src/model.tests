@@ -284,6 +284,15 @@ fn ModelDraft.choices(self) -> List<(Slot, Held)> {
     .filter(((slot, _)) => @can_sell(slot, 1) and not @terms.fixed.has(slot))
 }
 
+// A lot's place among its class's choices.
+fn ModelDraft.rank(self, slot: Slot) -> Int {
+  lot = @books.lot(slot).holding
+  @choices().count(((other_slot, Held { holding: other, .. })) => {
+    other.ticker.class == lot.ticker.class
+      and (lot.cost_lead(other), other.bought.offset, other_slot) <= (0, lot.bought.offset, slot)
+  })
+}
+
 // ## Proposals and commits
 
 fn Model.propose(edit self, adviser: Adviser) {
@@ -340,7 +349,7 @@ fn ModelDraft.expect_least_gain_first(self, chosen: [ModelSale]) {
     for (slot, other) in @choices() {
       has_spare = not chosen.any(sale => sale.slot == slot and sale.quarters == other.left)
       if has_spare and other.holding.ticker.class == sold.holding.ticker.class {
-        expect sold.cents_left * other.worth(other.left) >= other.cents_left * sold.worth(sold.left)
+        expect sold.holding.cost_lead(other.holding) >= 0
       }
     }
   }
@@ -447,13 +456,7 @@ fn ModelDraft.decision(self, slot: Slot, class: Str, chosen: [ModelSale], needed
   if needed == 0 { return "hold reason=not-needed" }
   if raised_in(chosen, class) == 0 { return "hold reason=mix" }
 
-  lot = @books.lot(slot)
-  rank = @choices().count(((other_slot, other)) => {
-    other.holding.ticker.class == class
-      and (lot.cents_left * other.worth(other.left), other.holding.bought.offset, other_slot)
-        <= (other.cents_left * lot.worth(lot.left), lot.holding.bought.offset, slot)
-  })
-
+  rank = @rank(slot)
   if chosen.any(sale => sale.slot == slot) {
     "sell reason=least-gain rank={rank}"
   } else {

@@ -433,8 +433,9 @@ fn sells_before(a: Offer, b: Offer) -> Bool {
     result == (dearer_by > 0 or (dearer_by == 0 and a.lot.bought < b.lot.bought))
   }
 
-  a_cost = i128(a.whole.cost.units) * b.whole.proceeds.units
-  b_cost = i128(b.whole.cost.units) * a.whole.proceeds.units
+  // These are exact, where a sale's cost and proceeds are rounded.
+  a_cost = i128(a.lot.cost.units) * b.lot.shares.units * b.whole.price.units
+  b_cost = i128(b.lot.cost.units) * a.lot.shares.units * a.whole.price.units
   if a_cost != b_cost { a_cost > b_cost } else { a.lot.bought < b.lot.bought }
 }
 

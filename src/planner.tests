@@ -70,6 +70,31 @@ test "what one class raises too much comes off the next one's part" {
   expect propose_after([], terms_for(10, stocks: 70)).sold() == "bnd 1"
 }
 
+// The Lees' only stock is one share, worth 700,000, and they have 709,900 in bonds.
+fn propose_with_dear_share(name: Str, amount: Cash, stocks: Percent) -> Proposal {
+  var terms = terms_for(amount, stocks)
+  terms.prices["VOO"] = 700_000
+  propose_after(
+    [
+      "UNLOT lee voo-old",
+      "UNLOT lee voo-new",
+      "LOT lee {name} joint VOO 2010-01-01 1 100000",
+      "LOT lee more kim BND 2010-01-01 14078 600000",
+    ],
+    terms,
+  )
+}
+
+test "a dear share isn't sold for a part that cheaper ones can raise nearer the target" {
+  proposal = propose_with_dear_share(each("a", "z"), 10_000, stocks: 50)
+  expect proposal.sold() == "bnd 120, more 80"
+}
+
+test "other classes aren't sold as well as a dear share that raises the whole amount" {
+  name = each("a", "z")
+  expect propose_with_dear_share(name, 600_000, stocks: 20).sold() == "{name} 1"
+}
+
 test "of two lots with the same gain, the older goes first" {
   twin = "LOT lee z-twin joint VOO 2021-01-01 10 1200"
   expect propose_after([twin], terms_for(500)).sold() == "z-twin 5"

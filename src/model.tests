@@ -68,7 +68,7 @@ pub fn Model.new(holdings: [Holding]) -> Model {
   model
 }
 
-fn Model.send(edit self, line: Str, adviser: Adviser = :ann) -> Text {
+pub fn Model.send(edit self, line: Str, adviser: Adviser = :ann) -> Text {
   send_in(edit @sessions[Int(adviser)], edit @state, line)
 }
 
@@ -332,15 +332,17 @@ fn Model.propose(edit self, adviser: Adviser) {
   @drafts[Int(adviser)] = ModelDraft { ..draft, sales }
 }
 
-// It raises what's needed whenever that's possible, in whole shares, and is over by less than one.
+// It raises what's needed whenever that's possible, in whole shares, and no class's last share
+// could be spared.
 fn ModelDraft.expect_enough(self, chosen: [ModelSale], needed: Int) {
   expect chosen.all(sale => sale.quarters % 4 == 0 or sale.quarters == sale.lot.left)
   due = min(needed, @choices().sum(((_, lot)) => lot.worth(lot.left)))
-  expect due <= raised_by(chosen) < due + dearest_share(chosen)
-}
-
-fn dearest_share(sales: [ModelSale]) -> Int {
-  sales.map(sale => sale.lot.holding.ticker.price).max() else 1
+  expect due <= raised_by(chosen)
+  for class, _ in @target {
+    in_class = chosen.filter(sale => sale.lot.holding.ticker.class == class)
+    last = in_class.max_by(sale => @rank(sale.slot)) else continue
+    expect raised_by(chosen) - last.proceeds() + last.lot.worth((last.quarters - 1) / 4 * 4) < due
+  }
 }
 
 // No lot is sold while one in its class with less gain for each dollar has shares to spare.
@@ -394,29 +396,43 @@ fn worth_in(lots: [Held], class: Str) -> Int {
   lots.filter(lot => lot.holding.ticker.class == class).sum(lot => lot.worth(lot.left))
 }
 
-data ModelClass { name: Text, excess: Int, available: Int, given: Int = 0 }
+// What each of a class's shares would raise, in the order that they'd be sold.
+fn ModelDraft.shares_of(self, class: Str) -> List<Int> {
+  var raises = List<Int>()
+  for (_, lot) in @choices().sorted_by(choice => @rank(choice.0)) {
+    if lot.holding.ticker.class != class { continue }
+    for sold in 0..lot.left by 4 {
+      raises.push(lot.worth(min(sold + 4, lot.left)) - lot.worth(sold))
+    }
+  }
 
-// Raises the cash a cent at a time, each from the class that's then furthest over its target. The
-// server sells whole shares, so each class's part may differ from that by a share.
+  raises
+}
+
+data ModelClass { name: Text, excess: Int, unsold: List<Int>, given: Int = 0 }
+
+// How far the class would be over its target, halfway through selling its next share.
+fn ModelClass.midway(self) -> Int? { @excess - @given - books.rounded(try @unsold.first(), 2) }
+
+// Raises the cash a share at a time, each from the classes that are then furthest over their
+// targets. The server may sell only those shares.
 fn ModelDraft.expect_nearest_mix(self, own: [ModelSale], chosen: [ModelSale], needed: Int) {
   lots = @books.lots.values()
   worth_after = max(lots.sum(lot => lot.worth(lot.left)) - @terms.cents, 0)
   var classes = @target.map((name, percent) => ModelClass {
     name,
     excess: worth_in(lots, name) - raised_in(own, name) - books.rounded(worth_after * percent, 100),
-    available: worth_in(@choices().map(choice => choice.1), name),
+    unsold: @shares_of(name),
   })
 
-  for _ in 0..min(needed, classes.sum(class => class.available)) {
-    edit furthest = classes.max_by(
-      class => (class.given < class.available, class.excess - class.given)
-    ) else panic("there are three classes")
-    furthest.given += 1
+  while classes.sum(class => class.given) < needed {
+    furthest = classes.filter_map(class => class.midway()).max() else break
+    for edit class in classes {
+      if class.midway() == furthest { class.given += class.unsold.remove(0) }
+    }
   }
 
-  for class in classes {
-    expect (raised_in(chosen, class.name) - class.given).abs() <= dearest_share(chosen)
-  }
+  for class in classes { expect raised_in(chosen, class.name) <= class.given }
 }
 
 fn ModelDraft.mix_lines(self, sales: [ModelSale]) -> List<Text> {

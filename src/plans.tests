@@ -174,6 +174,12 @@ test "a draft that's revised while a colleague works agrees with the plain model
   model.take_steps([:commit(:ann), :revise(:ann, :refresh), :propose(:ann), :commit(:ann)])
 }
 
+// One tenth of their worth, two tenths and so on, as far as a Step's amount goes.
+fn tenths_of(holdings: [Holding]) -> List<u16> {
+  total = holdings.sum(holding => holding.quarters * holding.ticker.price) / 4
+  List.filled_by(10, i => total * (i + 1) / 10).filter_map(cents => u16.of(cents))
+}
+
 // The generated amounts above are often too small to reach a second class.
 test "a proposal for each tenth of the household agrees with the plain model" (
   holdings: Holdings,
@@ -181,10 +187,22 @@ test "a proposal for each tenth of the household agrees with the plain model" (
   revision: Revision,
 ) {
   var model = Model(holdings)
-  total = holdings.sum(holding => holding.quarters * holding.ticker.price) / 4
-  for tenths in 1..=10 {
-    cents = u16.of(total * tenths / 10) else return  // The model counts out each cent.
+  for cents in tenths_of(holdings) {
     model.take_steps([:begin(:ann, :after, cents, stocks), :revise(:ann, revision), :propose(:ann)])
+  }
+}
+
+// A Model names its lots by their places. Sorting by class keeps the order within each class.
+test "what each class gives doesn't depend on what the other classes' lots are called" (
+  holdings: Holdings,
+  stocks: Count,
+) {
+  var named = Model(holdings), renamed = Model(holdings.sorted_by(holding => holding.ticker.class))
+  for cents in tenths_of(holdings) {
+    begin = Step.begin(:ann, :after, cents, stocks)
+    named.take_steps([begin])
+    renamed.take_steps([begin])
+    expect named.send("PROPOSE") == renamed.send("PROPOSE")
   }
 }
 

@@ -89,10 +89,12 @@ same name, and a plan that was saved gets `ERR exists`. The connection closes, a
 after `ERR closing`, a line that isn't a command, or 30 idle minutes.
 
 ### How sales are chosen
-Restrictions come first, then the amount, then the mix, and then the gain. The class that's furthest
-over its target gives first, and others join it as they come level. Within a class, the lots with the
-least gain for each dollar go first, and the older in a tie. The server sells whole shares, or all
-that's left of a lot, so it may raise up to one share's price too much.
+Restrictions come first, then the amount, then the mix, and then the gain. Within a class, the lots
+with the least gain for each dollar go first, and the older in a tie. The server sells whole shares,
+or all that's left of a lot. Until the amount is raised, each share comes from the class that would be
+furthest over its target halfway through selling it, so a dear share isn't sold for a small excess.
+If the last share overshoots, the classes keep what's no longer needed, in the order of their names.
+A proposal may still be over by less than one share.
 
 | Reason | The lot is |
 |-|-|
@@ -127,12 +129,12 @@ save it. A commit is one change to the store, and succeeds only after that chang
 alters or removes a committed plan or sale, or records a sale from a protected lot.
 
 **A proposal** sells only what may be sold, and keeps the adviser's own sales exact. It falls short
-only if it sells all of every other lot that may be sold and is worth something. If the server chose
-any sale, it's over by no more than one share's price, to the nearest cent. A draft with an amount, a
-target, its prices and no forbidden SELL is refused a proposal only by `ERR range`. Given how far each
-class is over its target and what it may sell, the cash is divided among the classes so that moving a
-cent couldn't bring the mix closer. Working out those figures, and turning each class's part into
-sales, is only tested.
+only if it sells all of every other lot that may be sold and is worth something. If it's over the amount
+and the server chose any sales, one of those is such that a share fewer would fall short. A draft with
+an amount, a target, its prices and no forbidden SELL is refused a proposal only by `ERR range`. Given
+how far each class is over its target and its lots in order, the cash is divided into whole shares so
+that no swap of equal worth between two classes could bring the mix closer. Working out those figures,
+and keeping what isn't needed, is only tested.
 
 **A draft** gets a proposal only from PROPOSE, and loses it at any change to its terms or records. An
 adjustment changes just what it names, and none moves a pinned price. A rollback restores exactly its

@@ -1,107 +1,153 @@
-// Divides the cash to be raised among asset classes, so as to end as near the target mix as
-// possible. It's like lowering a water level: the class that's furthest over its target gives
-// first, and each of the others joins in when the level comes down to it.
-import ./amounts { Money }
+// Divides the cash to be raised among asset classes, so as to end near the target mix. It's like
+// lowering a water level: each class gives the whole shares that leave it nearest the level, and
+// the level comes down until they raise enough.
+import ./amounts { Money, Quantity }
+import ./lots { Sale }
+
+part proofs/mix
 
 pub data Supply {
   excess: Money,     // how far the class is over its target, which may be negative
-  available: Money,  // the worth of its lots that may be sold
-} where available >= 0
+  lots: List<Sale>,  // the sale of all of each lot that may be sold, in the order of their turns
+}
 
-// Returns how much each class gives.
-pub fn apportion(needed: Money, supplies: [Supply]) -> List<Money> {
-  require needed >= 0
-
-  claim result.size == supplies.size
-  claim every i in 0..result.size { 0 <= result[i] <= supplies[i].available }
-  claim result.sum() == min(needed, supplies.sum(supply => supply.available))
-
-  // Moving a cent from one class's part to another's couldn't bring the mix closer.
-  claim every i in 0..result.size {
-    every j in 0..result.size {
-      if result[i] > 0 and result[j] < supplies[j].available {
-        supplies[j].excess - result[j] <= supplies[i].excess - result[i] + 0.01
+// Keeping some of the first class's shares, and selling as much more of the second's, couldn't
+// bring the mix closer.
+spec fn are_balanced(first: Supply, first_part: Int, second: Supply, second_part: Int) -> Bool {
+  every less: Int {
+    every more: Int {
+      if can_raise(first.lots, less)
+          and can_raise(second.lots, more)
+          and 0 < first_part - less
+          and first_part - less == more - second_part {
+        second.excess.units - second_part <= first.excess.units - less
       }
     }
   }
+}
 
-  level = lowest_level(needed, supplies)
-  var parts = supplies.map(supply => supply.given_at(level))
+// Returns how much each class gives. Whole shares may come to more than is needed.
+pub fn apportion(needed: Money, supplies: [Supply]) -> List<Money> {
+  proved require are_priced(supplies)
 
-  // One level lower would be too much, so the last few cents come from just some of the classes.
-  var rest = needed - parts.sum()
-  for i, supply in supplies {
-    invariant parts.size == supplies.size and rest >= 0 and parts.sum() + rest == needed
-    invariant every j in 0..parts.size {
-      share(supplies[j], level.units) <= parts[j].units <= share(supplies[j], level.units - 1)
-    }
+  claim result.size == supplies.size
+  claim every i in 0..result.size {
+    0 <= result[i].units <= cents_in(supplies[i].lots)
+      and can_raise(supplies[i].lots, result[i].units)
+  }
 
-    invariant every j in i..parts.size { parts[j].units == share(supplies[j], level.units) }
-    invariant rest == 0 or every j in 0..i { parts[j].units == share(supplies[j], level.units - 1) }
-
-    if rest > 0 and supply.given_at(level - 0.01) > parts[i] {
-      parts[i] += 0.01
-      rest -= 0.01
+  claim are_enough(supplies, result, needed)
+  claim every i in 0..result.size {
+    every j in 0..result.size {
+      are_balanced(supplies[i], result[i].units, supplies[j], result[j].units)
     }
   }
 
-  prove rest == 0 or parts.sum().units == total(supplies, level.units - 1)
-  prove parts.sum() <= supplies.sum(supply => supply.available)
+  (level, enough) = highest_level(needed, supplies)
+  var parts = enough
+
+  // Several classes' shares may have come level at once, and then only some may be needed.
+  var surplus = parts.sum() - needed
+  if surplus <= 0 { return parts }
+  for i, fewer in reverse parts_at(supplies, level + 0.01) {
+    invariant parts.size == supplies.size and surplus >= 0 and parts.sum() == needed + surplus
+    invariant are_nearly_level(supplies, parts, level)
+
+    if parts[i] - fewer <= surplus {
+      surplus -= parts[i] - fewer
+      parts[i] = fewer
+    }
+  }
+
+  proof level_parts_are_balanced(supplies, parts, level)
   parts
 }
 
-// What the class gives if no more than `level` of its excess is to remain.
-fn Supply.given_at(self, level: Money) -> Money {
-  claim result.units == share(self, level.units)
+// Finds the highest level that raises enough, by bisection, and the parts at that level.
+fn highest_level(needed: Money, supplies: [Supply]) -> (Money, List<Money>) {
+  proved require are_priced(supplies)
 
-  (@excess - level).clamp(0, @available)
-}
+  claim are_level(supplies, result.1, result.0) and are_enough(supplies, result.1, needed)
 
-// This is a loop because a proof can't see into a `sum` of calls that might overflow.
-fn raised_at(supplies: [Supply], level: Money) -> Money {
-  claim result.units == total(supplies, level.units)
+  // At `low`, every class gives all that it has.
+  var low: Money = 0, high: Money = 0
+  for i, supply in supplies {
+    invariant every j in 0..i {
+      low.units <= supplies[j].excess.units - cents_in(supplies[j].lots)
+    }
 
-  var raised: Money = 0
-  for supply in supplies { raised += supply.given_at(level) }
-
-  raised
-}
-
-// Finds the lowest level that raises no more than is needed, by bisection.
-fn lowest_level(needed: Money, supplies: [Supply]) -> Money {
-  require needed >= 0
-
-  claim total(supplies, result.units) <= needed.units
-  claim is_as_low_as_needed(supplies, result.units, needed)
-
-  var low = supplies.map(supply => supply.excess - supply.available).min() else return 0
-  var high = supplies.map(supply => supply.excess).max() else return 0
-  prove every supply in supplies { share(supply, high.units) == 0 }
-  while low < high {
-    // `high` never raises too much, and there's no need to go below `low`.
-    invariant low <= high
-      and total(supplies, high.units) <= needed.units
-      and is_as_low_as_needed(supplies, low.units, needed)
-
-    middle = low + (high - low).div(2, :floor)
-    if raised_at(supplies, middle) <= needed { high = middle } else { low = middle + 0.01 }
+    low = min(low, supply.excess - supply.lots.sum(lot => lot.proceeds))
+    high = max(high, supply.excess)
   }
 
-  low
+  var parts = parts_at(supplies, low)
+  while low < high {
+    invariant are_level(supplies, parts, low) and are_enough(supplies, parts, needed)
+
+    middle = low + (high - low).div(2, :ceiling)
+    fewer = parts_at(supplies, middle)
+    if fewer.sum() >= needed {
+      low = middle
+      parts = fewer
+    } else {
+      high = middle - 0.01
+    }
+  }
+
+  (low, parts)
 }
 
-// ## What proofs know of a level, in cents
+// This is a loop because a proof can't see into a `map` of calls that might overflow.
+fn parts_at(supplies: [Supply], level: Money) -> List<Money> {
+  proved require are_priced(supplies)
 
-spec fn share(supply: Supply, level: Int) -> Int {
-  max(0, min(supply.excess.units - level, supply.available.units))
+  claim are_level(supplies, result, level)
+
+  var parts = List<Money>()
+  for i, supply in supplies {
+    invariant are_level(supplies[..i], parts, level)
+
+    parts.push(nearest_part(supply.lots, supply.excess - level))
+  }
+
+  parts
 }
 
-spec fn total(supplies: [Supply], level: Int) -> Int {
-  supplies.sum(supply => share(supply, level))
+// Rounds the cash to what the lots can raise, if each is sold out before the next is begun.
+fn nearest_part(lots: [Sale], cash: Money) -> Money {
+  proved require every lot in lots { is_priced(lot) }
+
+  claim is_nearest(lots, result.units, cash.units)
+
+  var given: Money = 0, passed: Money = 0
+  for i, lot in lots {
+    invariant is_nearest(lots[..i], given.units, cash.units)
+    invariant passed.units == cents_in(lots[..i])
+
+    sold = nearest_sale(lot, cash - passed)
+    proof one_more_lot(lots[..i], lot, given.units, sold.units, cash.units)
+    prove lots[..i + 1] == lots[..i] + [lot]
+    given += sold
+    passed += lot.proceeds
+  }
+
+  given
 }
 
-// A cent lower would raise too much, or else every class already gives all that it has.
-spec fn is_as_low_as_needed(supplies: [Supply], level: Int, needed: Money) -> Bool {
-  total(supplies, level - 1) > needed.units
-    or every supply in supplies { share(supply, level) == supply.available.units }
+// Rounds the cash to what whole shares of the lot, or all of it, would raise. A tie rounds up.
+fn nearest_sale(lot: Sale, cash: Money) -> Money {
+  proved require is_priced(lot)
+
+  claim is_nearest_sale(lot, result.units, cash.units)
+
+  if cash <= 0 { return 0 }
+  if cash >= lot.proceeds { return lot.proceeds }
+
+  // A price's units are hundredths of a cent.
+  count =
+    cash.units.mul_div(100, lot.price.units, :floor) else panic("the lot is worth more than that")
+  below = amounts.worth(Quantity(count), lot.price)
+  above = amounts.worth(min(Quantity(count + 1), lot.shares), lot.price)
+  prove below.units == cents_from(lot, count) and above.units == cents_from(lot, count + 1)
+  if cash - below < above - cash { below } else { above }
 }

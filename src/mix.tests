@@ -1,5 +1,15 @@
+import ./amounts { Price, Shares }
+
+fn lot(shares: Shares, price: Price) -> Sale {
+  Sale { shares, price, proceeds: amounts.worth(shares, price), cost: 0, term: :long }
+}
+
+// Each class has an excess, and that much available in shares of a cent each.
 fn parts(needed: Money, supplies: [(Money, Money)]) -> List<Money> {
-  apportion(needed, supplies.map(((excess, available)) => Supply { excess, available }))
+  apportion(needed, supplies.map(((excess, available)) => Supply {
+    excess,
+    lots: [lot(Quantity(available.units), 0.01)],
+  }))
 }
 
 test "the class that's furthest over its target gives first" {
@@ -14,6 +24,21 @@ test "other classes make up for one that's held back, even if they're under targ
 
 test "a tie is split to the cent" {
   expect parts(1, [(5, 9), (5, 9), (5, 9)]) == [0.34, 0.33, 0.33]
+}
+
+test "a part is rounded to the nearest whole share, or to the end of a lot" {
+  for (cash, rounded) in [
+    (-5, 0),
+    (4, 0),
+    (5, 10),
+    (22, 20),
+    (23, 25),
+    (74, 25),
+    (75, 125),
+    (999, 225),
+  ] {
+    expect nearest_part([lot(2.5, 10), lot(2, 100)], Money(cash)) == Money(rounded)
+  }
 }
 
 test "if there isn't enough, every class gives all that it can" {

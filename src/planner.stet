@@ -27,7 +27,7 @@ pub type Reason =
   | fixed                  // The adviser chose this sale.
   | least_gain(rank: Int)  // Its class gives cash, and this lot's turn came.
   | more_gain(rank: Int)   // The lots ahead of it raised its class's part.
-  | mix                    // Selling other classes ends nearer the target.
+  | mix                    // For the sake of the mix, other classes raise the cash.
   | not_needed             // The adviser's own sales raise the amount.
   | worthless              // It would raise nothing.
   | restricted(Obstacle)
@@ -134,15 +134,10 @@ pub fn propose(household: Household, terms: Terms) -> Proposal {
   restrictions = Restrictions(household, terms.kept, terms.day)
 
   var proposal = Proposal { amount, sales: fixed_sales(restrictions, terms) }
-  var classes = survey(edit proposal, restrictions, terms)
-  spec surveyed = classes
-  for name, _ in target {
-    invariant every key, class in surveyed { classes.get(key) == class }
-    invariant every key, class in classes { class.offers.is_empty() or surveyed.get(key) == class }
-
-    _ = classes.get_or_insert(name, Class {})
-  }
-
+  surveyed = survey(edit proposal, restrictions, terms)
+  var classes = line_up(surveyed, target)
+  prove are_proper(classes, household, terms)
+  prove are_apart(classes)
   if proposal.proceeds() < amount { choose_sales(edit proposal, edit classes, target, terms.day) }
   prove if cents_raised(proposal.sales) < amount.units {
     sells_all_it_can(proposal.sales, household, terms)
@@ -157,7 +152,6 @@ pub fn propose(household: Household, terms: Terms) -> Proposal {
     after: held.worth - held.raised,
   })
 
-  proposal.mix.sort_by(row => row.class[..])
   proposal
 }
 
@@ -249,6 +243,22 @@ fn survey(edit proposal: Proposal, restrictions: Restrictions, terms: Terms) -> 
   classes
 }
 
+// Puts the classes, with the target's, in the order of their names, and each one's offers in the
+// order of their turns.
+fn line_up(classes: Map<Name, Class>, target: Target) -> Map<Name, Class> {
+  claim every name, class in classes {
+    result.get(name) is some(sorted) and is_permutation(sorted.offers, class.offers)
+  }
+
+  claim every name, class in result { class.offers.is_empty() or classes.has(name) }
+
+  Map.of((classes.keys() + target.keys()).sorted(), name => {
+    var class = classes.get(name) else Class {}
+    class.offers.sort_with(sells_before)
+    (name, class)
+  })
+}
+
 fn choose_sales(
   edit proposal: Proposal,
   edit classes: Map<Name, Class>,
@@ -256,7 +266,7 @@ fn choose_sales(
   day: time.Date,
 ) {
   proved require every _, class in classes { are_open(class.offers, proposal.sales, day) }
-  proved require are_apart(classes)
+  proved require are_apart(classes) and cents_raised(proposal.sales) < proposal.amount.units
 
   claim proposal.amount == old proposal.amount and are_kept(old proposal.sales, proposal.sales)
   claim every name, sale in proposal.sales {
@@ -275,30 +285,31 @@ fn choose_sales(
   worth_after = classes.values().sum(class => class.worth) - proposal.amount
   supplies = classes.map((name, class) => mix.Supply {
     excess: class.worth - class.raised - amounts.part_of(worth_after, target.get(name) else 0),
-    available: class.offers.sum(offer => offer.whole.proceeds),
+    lots: class.offers.map(offer => offer.whole),
   })
 
-  parts = mix.apportion(proposal.amount - proposal.proceeds(), supplies)
+  needed = proposal.amount - proposal.proceeds()
   spec entries = classes.entry_list()
   prove every j in 0..entries.size {
-    supplies[j].available.units == cents_offered(entries[j].value.offers)
+    mix.cents_in(supplies[j].lots) == cents_offered(entries[j].value.offers)
   }
 
-  prove if parts.sum().units < proposal.amount.units - cents_raised(proposal.sales) {
-    every j in 0..parts.size { parts[j] == supplies[j].available }
-  }
-
-  sell_parts(edit proposal, edit classes, parts, day)
+  parts = mix.apportion(needed, supplies)
+  sell_parts(edit proposal, edit classes, parts, max(parts.sum() - needed, 0), day)
 }
 
+// The parts come to `surplus` more than is needed, so each class in turn keeps the shares that
+// what's left of the surplus covers.
 fn sell_parts(
   edit proposal: Proposal,
   edit classes: Map<Name, Class>,
   parts: [Money],
+  surplus: Money,
   day: time.Date,
 ) {
   proved require every _, class in classes { are_open(class.offers, proposal.sales, day) }
   proved require are_apart(classes) and parts.size == classes.size
+  proved require 0 <= surplus <= parts.sum()
   proved require every j, entry in classes.entry_list() {
     0 <= parts[j].units <= cents_offered(entry.value.offers)
   }
@@ -309,20 +320,16 @@ fn sell_parts(
       or any _, class in old classes { is_from(class.offers, name, sale, day) }
   }
 
-  claim cents_raised(proposal.sales) >= cents_raised(old proposal.sales) + parts.sum().units
-  claim is_within_a_share(
-    cents_raised(proposal.sales) - cents_raised(old proposal.sales) - parts.sum().units,
-    old proposal.sales,
-    proposal.sales,
-  )
-  claim if are_everything(parts, old classes) {
+  spec goal = cents_raised((old proposal).sales) + parts.sum().units - surplus.units
+  claim cents_raised(proposal.sales) >= goal
+  claim is_within_a_share(cents_raised(proposal.sales) - goal, old proposal.sales, proposal.sales)
+  claim if surplus == 0 and are_everything(parts, old classes) {
     every _, class in old classes { are_sold_out(class.offers, proposal.sales) }
   }
 
-  // Whole shares raise a little too much, and that comes off the next class's part.
-  var due: Money = 0
+  var due = -surplus
   spec entries = classes.entry_list()
-  spec is_short = are_everything(parts, classes)
+  spec is_short = surplus == 0 and are_everything(parts, classes)
   for i, name in classes.keys() {
     invariant every j in i..entries.size { classes.get(entries[j].key) == entries[j].value }
     invariant every j in i..entries.size { are_open(entries[j].value.offers, proposal.sales, day) }
@@ -333,9 +340,11 @@ fn sell_parts(
         or any _, held in old classes { is_from(held.offers, key, sale, day) }
     }
 
-    invariant due <= 0 and is_within_a_share(-due.units, old proposal.sales, proposal.sales)
+    invariant due <= 0
+    invariant cents_raised(proposal.sales) == cents_raised(old proposal.sales)
+      or is_within_a_share(-due.units, old proposal.sales, proposal.sales)
     invariant cents_raised(proposal.sales) + due.units
-      == cents_raised(old proposal.sales) + parts[..i].sum().units
+      == cents_raised(old proposal.sales) + parts[..i].sum().units - surplus.units
     invariant if is_short { due == 0 }
     invariant if is_short {
       every j in 0..i { are_sold_out(entries[j].value.offers, proposal.sales) }
@@ -375,13 +384,10 @@ fn sell_from_class(
     are_sold_out(old class.offers, proposal.sales)
   }
 
-  class.offers.sort_with(sells_before)
-  prove are_open(class.offers, proposal.sales, day)
   prove every j in 0..class.offers.size {
     every i in 0..j { class.offers[i].name != class.offers[j].name }
   }
 
-  prove cents_offered(class.offers) == cents_offered(old class.offers)
   var raised: Money = 0
   for index, offer in class.offers {
     invariant proposal.amount == old proposal.amount

@@ -66,7 +66,7 @@ test "shares whose proceeds round up to the amount are enough" {
   expect propose_after([], terms).sold() == "voo-new 3"
 }
 
-test "what one class raises too much comes off the next one's part" {
+test "an amount that's less than any share sells just the one that leaves the mix nearest" {
   expect propose_after([], terms_for(10, stocks: 70)).sold() == "bnd 1"
 }
 
@@ -110,7 +110,7 @@ test "the rounding of a lot's worth doesn't put a younger twin first" {
 test "the adviser's own sales are exact, and count toward the amount and the mix" {
   var terms = terms_for(10_000)
   terms.fixed["voo-old"] = 60.5
-  expect propose_after([], terms).sold() == "bnd 40, voo-new 20, voo-old 60.5"
+  expect propose_after([], terms).sold() == "bnd 39, voo-new 20, voo-old 60.5"
 
   terms.amount = 6_050
   proposal = propose_after([], terms)

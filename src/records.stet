@@ -1,7 +1,7 @@
 // Carries out the requests that change or list a household's saved records.
 import server/store
 import ./households { Purchase }
-import ./names { Name }
+import ./names { Name, Symbol }
 import ./protocol { Change, Query }
 import ./replies { Rejection, Reply }
 import ./scopes { Scope }
@@ -36,6 +36,35 @@ pub fn apply(edit state: State, adviser: Str, household: Name, change: Change) -
     if (old state).purchases.row(key) is some(planned) {
       state.purchases.row(key) == planned
         or (key.0 == household and change == :remove_purchase(key.1))
+    }
+  }
+
+  // **What a sale has to wait for.** The waiting period, the groups and the lots are as their own
+  // commands last left them.
+  claim if succeeds and change is :set_waiting_period(waiting) {
+    state.waiting_period(household) == waiting
+  }
+
+  claim every owner: Name {
+    if (old state).waiting_period(owner) is some(waiting) {
+      state.waiting_period(owner) == waiting
+        or (owner == household and change is :set_waiting_period(_))
+    }
+  }
+
+  claim if succeeds and change is :set_security(symbol, security) {
+    state.securities.row((household, symbol)) == security
+  }
+
+  claim every key: (Name, Symbol) {
+    state.securities.row(key) == (old state).securities.row(key)
+      or (change is :set_security(symbol, _) and key == (household, symbol))
+  }
+
+  claim every key: (Name, Name) {
+    if (old state).lots.row(key) is some(lot) {
+      state.lots.row(key) == lot
+        or (key.0 == household and change == :remove_lot(key.1) and lot.sold == 0)
     }
   }
 

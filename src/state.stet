@@ -138,6 +138,10 @@ pub fn State.add_household(edit self, household: Name) {
   @households.insert(household, Policy {})
 }
 
+pub spec fn State.waiting_period(self, household: Name) -> WaitingPeriod? {
+  @households.row(household)?.waiting
+}
+
 pub fn State.set_waiting_period(edit self, household: Name, waiting: WaitingPeriod) {
   @households.put(household, Policy { ..@policy(household), waiting })
 }

@@ -68,6 +68,17 @@ pub fn Draft.refresh(edit self, take household: Household) {
 pub fn Draft.propose(edit self) {
   claim identical(@terms, old @terms)
 
+  // It's the planner's answer for this draft, so the planner's claims hold of it.
+  claim before planner.propose(household, given) {
+    identical(household, old @household) and identical(given, old @terms)
+  }
+
+  claim if succeeds {
+    last planner.propose returned proposal and identical(@proposal, some(proposal))
+  } else {
+    planner.propose failed _
+  }
+
   @proposal = planner.propose(@household, @terms)
 }
 

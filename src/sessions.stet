@@ -32,6 +32,31 @@ pub fn Session.run(edit self, state: State, command: DraftCommand) -> Reply {
       and terms.is_adjusted(was.terms, draft.terms, adjustment)
   }
 
+  // Each command does its own job, so the draft's claims hold of the requests that they're named
+  // for.
+  claim if succeeds {
+    match command {
+      :begin(household, day) => @draft is some(draft)
+        and draft.household_name == household
+        and identical(draft.terms, terms.Terms { day })
+        and identical(draft.household, state.snapshot(draft.household_name))
+      :abort => @draft is none
+      :refresh => Draft.refresh returned _
+        and @draft is some(draft)
+        and identical(draft.household, state.snapshot(draft.household_name))
+      :savepoint(name) => Draft.add_savepoint(_, name) returned _
+      :rollback(name) => Draft.roll_back_to(_, name) returned _
+      :release(name) => Draft.release(_, name) returned _
+      :adjust(_) | :propose | :sales(_) | :reasons(_) => @draft is not none
+    }
+  }
+
+  // Nothing that the adviser has stated, such as a holding to keep, is dropped by another command.
+  claim if (old @draft) is some(was)
+      and (fails or command is not (:abort | :adjust(_) | :rollback(_))) {
+    @draft is some(draft) and identical(draft.terms, was.terms)
+  }
+
   match command {
     :begin(household, day) => {
       if @draft is not none { fail Rejection(:state, "draft-open") }

@@ -84,6 +84,22 @@ spec fn is_complete(household: Household, terms: Terms) -> Bool {
     and can_sell_fixed(household, terms)
 }
 
+// It's worth more than 10^15.
+spec fn is_too_rich(household: Household, terms: Terms) -> Bool {
+  cents_held(household.lots.entry_list(), terms) > 100_000_000_000_000_000
+}
+
+spec fn cents_held(held: [MapEntry<Name, Lot>], terms: Terms) -> Int {
+  held.sum(entry => cents_left_in(entry.value, terms))
+}
+
+spec fn cents_left_in(lot: Lot, terms: Terms) -> Int {
+  claim result >= 0
+
+  price = terms.prices.get(lot.symbol) else return 0
+  ((lot.shares.units - lot.sold.units) * price.units + 500_000) / 1_000_000
+}
+
 spec fn has_prices(household: Household, terms: Terms) -> Bool {
   every _, lot in household.lots { lot.sold == lot.shares or terms.prices.has(lot.symbol) }
 }
@@ -126,8 +142,10 @@ pub fn propose(household: Household, terms: Terms) -> Proposal {
     }
   }
 
-  // A complete draft gets a proposal, unless it's told that the household is worth too much.
-  claim if is_complete(household, terms) { succeeds or fails Rejection { code: :range, .. } }
+  // A complete draft gets a proposal, unless the household is worth too much.
+  claim if is_complete(household, terms) {
+    succeeds or (is_too_rich(household, terms) and fails Rejection { code: :range, .. })
+  }
 
   amount = terms.amount else fail Rejection(:incomplete, "amount")
   target = terms.target else fail Rejection(:incomplete, "target")
@@ -187,7 +205,8 @@ fn survey(edit proposal: Proposal, restrictions: Restrictions, terms: Terms) -> 
 
   claim identical(proposal, Proposal { ..old proposal, reasons: proposal.reasons })
   claim if has_prices(restrictions.household, terms) {
-    succeeds or fails Rejection { code: :range, .. }
+    succeeds
+      or (is_too_rich(restrictions.household, terms) and fails Rejection { code: :range, .. })
   }
 
   claim if succeeds { are_proper(result, restrictions.household, terms) }
@@ -207,6 +226,8 @@ fn survey(edit proposal: Proposal, restrictions: Restrictions, terms: Terms) -> 
   var classes = Map<Name, Class>(), total: Money = 0
   for name, lot in restrictions.household.lots {
     invariant identical(proposal, Proposal { ..old proposal, reasons: proposal.reasons })
+    invariant total.units + cents_held(_rest.entry_list(), terms)
+      == cents_held(restrictions.household.lots.entry_list(), terms)
     invariant are_proper(classes, restrictions.household, terms)
     invariant every _, class in classes {
       every offer in class.offers { not _rest.has(offer.name) }
@@ -222,6 +243,7 @@ fn survey(edit proposal: Proposal, restrictions: Restrictions, terms: Terms) -> 
     if lot.shares_left() == 0 { continue }
     price = terms.price_of(lot.symbol)
     whole = lot.preview_sale(lot.shares_left(), price, terms.day)
+    prove whole.proceeds.units == cents_left_in(lot, terms)
     total += whole.proceeds
     if total > max_household_worth { fail Rejection(:range, "worth") }
 

@@ -8,6 +8,23 @@
 - **How long is a holding preserved?** A draft's restrictions last for that draft. A household can
   also have standing protections, which bind every adviser's plans.
 - **Can a committed plan be undone?** Here it can't. Its shares leave their lots at once.
+- **May a sale that shows a loss of one cent skip the waiting period?** Here it may, if its lot
+  breaks even and the cent is only rounding: 2.9 of 3 shares that cost 100.01, at 33.335. The
+  alternative is to go by each sale's own figures, so that whether a lot waits depends on how much
+  is sold.
+- **Should the server avoid a share that's worth far more than the cash that's needed?** Here it
+  sells one if that's nearer the target, or if its lot has the least gain in its class, and the lots
+  ahead of it are still sold. The alternatives are to put a small surplus first, or to sell parts of
+  shares.
+- **Should a SECURITY with no group keep the group that it had?** Here it goes back to a group of
+  its own, so changing just a class can end a waiting period unless the group is given again.
+- **Should a protection stop an UNLOT?** Here it doesn't, so a lot that's protected or kept by its
+  name can be sold once it's recorded again under another. The alternative is to need UNPROTECT
+  first.
+- **What if a colleague renames a class in a draft's target?** Here the target stands after REFRESH,
+  so the new name has a target of 0 and is sold first. The alternative is to ask for a new TARGET.
+- **Should every connection have room for the largest draft?** Here it doesn't (see Limits in
+  README.md). Reserving that much would let in under a third as many advisers.
 
 ## Rules that must always hold
 1. No plan sells more shares than a lot holds, even when two advisers commit at once.

@@ -85,8 +85,9 @@ decimal places, and shares and prices up to four.
 A refused request changes nothing, and the ones after it still run, so read the replies before you
 send a real COMMIT. `ERR down unsaved` means that a change wasn't saved. After `ERR down uncertain`
 or no reply it may have been, or may be yet, even if no listing shows it. So send it again under the
-same name, and a plan that was saved gets `ERR exists`. The connection closes, and its draft is lost,
-after `ERR closing`, a line that isn't a command, or 30 idle minutes.
+same name. For a COMMIT on a new connection, BEGIN and draft it again first. A plan that was saved
+gets `ERR exists`, and `PLANS` then shows whether it's yours. The connection closes, and its draft
+is lost, after `ERR closing`, a line that isn't a command, or 30 idle minutes.
 
 ### How sales are chosen
 Restrictions come first, then the amount, then the mix, and then the gain. Within a class, the lots
@@ -108,7 +109,9 @@ There's room for 100,000 households. Each can have 2,000 securities, 10,000 lots
 ones), 10,000 planned purchases, 1,000 protections, 10,000 plans and 100,000 sales, and be worth
 10^15. A draft can have 1,000 kept scopes and 32 savepoints. A lot has up to 10^8 shares, a price is
 up to 10^7, a cost or an amount up to 10^12, a waiting period up to 3,650 days, and a line up to
-4,096 bytes. For the largest household, a proposal takes about 10 ms and a commit about 0.2 s.
+4,096 bytes. For the largest household, a proposal takes about 35 ms and a commit about 0.2 s.
+Connections are let in as if each needed 16 MB, but the largest draft takes about 55 MB. If memory
+runs out, the connection that asks for more is reset, and its draft is lost.
 
 ## What's proved, and what isn't
 The proofs start from a parsed request and stop short of a reply's text. They take the store on
@@ -129,21 +132,23 @@ save it. A commit is one change to the store, and succeeds only after that chang
 alters or removes a committed plan or sale, or records a sale from a protected lot.
 
 **A proposal** sells only what may be sold, and keeps the adviser's own sales exact. It falls short
-only if it sells all of every other lot that may be sold and is worth something. If it's over the amount
-and the server chose any sales, one of those is such that a share fewer would fall short. A draft with
-an amount, a target, its prices and no forbidden SELL is refused a proposal only by `ERR range`. Given
-how far each class is over its target and its lots in order, the cash is divided into whole shares so
-that no swap of equal worth between two classes could bring the mix closer. Working out those figures,
-and keeping what isn't needed, is only tested.
+only if it sells all of every other lot that may be sold and is worth something. If it's over the
+amount and the server chose any sales, one of those is such that a share fewer would fall short. A
+draft with an amount, a target, its prices and no forbidden SELL is refused a proposal only if the
+household is over the limit on its worth. Given how far each class is over its target and its lots
+in order, the cash is divided into whole shares so that no swap of equal worth between two classes
+could bring the mix closer. Working out those figures, and keeping what isn't needed, is only
+tested.
 
 **A draft** gets a proposal only from PROPOSE, and loses it at any change to its terms or records. An
 adjustment changes just what it names, and none moves a pinned price. A rollback restores exactly its
 savepoint's terms, and doesn't undo a refresh. A draft's commands save nothing until COMMIT.
 
-**Restrictions.** A scope covers just the lots with its name, account, security or holding. Securities
-are related just when their groups are the same. A protection lasts until its UNPROTECT, and a planned
-purchase until its UNBUY. A BUY that's otherwise valid is refused, and a LOT gets a warning, exactly
-when a committed sale would have had to wait for it.
+**Restrictions.** A scope covers just the lots with its name, account, security or holding.
+Securities are related just when their groups are the same. A protection lasts until its UNPROTECT,
+and a planned purchase until its UNBUY. Only WAIT changes the waiting period, only SECURITY a group,
+and only UNLOT removes a lot. A BUY that's otherwise valid is refused, and a LOT gets a warning,
+exactly when a committed sale would have had to wait for it.
 
 **Figures.** A lot's sold and remaining cost add up to its original cost, with the sold part in
 proportion to the nearest cent. Proceeds are shares times price to the nearest cent, and a gain is
@@ -155,10 +160,11 @@ No change is saved if it leaves a lot's shares or cost out of step with its reco
 also works out each sale again, and stops if it isn't the one that was shown.
 
 ### Only tested
-- The mix that a proposal reaches and shows, the order of lots in a class, whole shares, and reasons.
-  These are compared with a plain model (src/model.tests), in which two advisers revise and commit
-  drafts while the records change.
+- The mix that a proposal reaches and shows, the order of lots in a class, whole shares, that no
+  class's last share could be spared, and reasons. These are compared with a plain model
+  (src/model.tests), in which two advisers revise and commit drafts while the records change.
 - That a plan is saved whole or not at all, and that a confirmed one is kept. Crashes and disk failures
   are simulated for plans of 1 and 43 sales, and so are races with a commit, a BUY and a PROTECT.
-- Sign-in, parsing, paging, the text of replies, and the limit on a household's worth.
+- Sign-in, parsing, paging, the text of replies, and that a household over the limit on its worth is
+  refused.
 - Most quotas. test/run.stet fills each of those on saved records in the built server.

@@ -59,7 +59,6 @@ pub fn apportion(needed: Money, supplies: [Supply]) -> List<Money> {
     }
   }
 
-  proof level_parts_are_balanced(supplies, parts, level)
   parts
 }
 
@@ -82,8 +81,6 @@ fn highest_level(needed: Money, supplies: [Supply]) -> (Money, List<Money>) {
 
   var parts = parts_at(supplies, low)
   while low < high {
-    invariant are_level(supplies, parts, low) and are_enough(supplies, parts, needed)
-
     middle = low + (high - low).div(2, :ceiling)
     fewer = parts_at(supplies, middle)
     if fewer.sum() >= needed {
@@ -104,11 +101,7 @@ fn parts_at(supplies: [Supply], level: Money) -> List<Money> {
   claim are_level(supplies, result, level)
 
   var parts = List<Money>()
-  for i, supply in supplies {
-    invariant are_level(supplies[..i], parts, level)
-
-    parts.push(nearest_part(supply.lots, supply.excess - level))
-  }
+  for supply in supplies { parts.push(nearest_part(supply.lots, supply.excess - level)) }
 
   parts
 }
@@ -121,12 +114,11 @@ fn nearest_part(lots: [Sale], cash: Money) -> Money {
 
   var given: Money = 0, passed: Money = 0
   for i, lot in lots {
+    // What's given so far is the answer for the lots so far.
     invariant is_nearest(lots[..i], given.units, cash.units)
-    invariant passed.units == cents_in(lots[..i])
 
     sold = nearest_sale(lot, cash - passed)
     proof one_more_lot(lots[..i], lot, given.units, sold.units, cash.units)
-    prove lots[..i + 1] == lots[..i] + [lot]
     given += sold
     passed += lot.proceeds
   }

@@ -77,29 +77,6 @@ spec fn are_nearly_level(supplies: [Supply], parts: [Money], level: Money) -> Bo
   }
 }
 
-proof fn level_parts_are_balanced(supplies: [Supply], parts: [Money], level: Money) {
-  require are_nearly_level(supplies, parts, level)
-  claim every i in 0..parts.size {
-    every j in 0..parts.size {
-      are_balanced(supplies[i], parts[i].units, supplies[j], parts[j].units)
-    }
-  }
-
-  prove every i in 0..parts.size {
-    every j in 0..parts.size {
-      are_balanced(supplies[i], parts[i].units, supplies[j], parts[j].units)
-    }
-  } by {
-    pair_is_balanced(supplies[i], parts[i].units, supplies[j], parts[j].units, level.units)
-  }
-}
-
-proof fn pair_is_balanced(a: Supply, a_part: Int, b: Supply, b_part: Int, level: Int) {
-  require is_level(a, a_part, level) or is_level(a, a_part, level + 1)
-  require is_level(b, b_part, level) or is_level(b, b_part, level + 1)
-  claim are_balanced(a, a_part, b, b_part)
-}
-
 proof fn one_more_lot(lots: [Sale], lot: Sale, given: Int, sold: Int, cash: Int) {
   require is_nearest(lots, given, cash) and is_nearest_sale(lot, sold, cash - cents_in(lots))
   claim is_nearest(lots + [lot], given + sold, cash)

@@ -86,3 +86,10 @@ pub fn desk_with_draft() -> Desk {
 
   desk
 }
+
+// Starts with no records, and sends requests that have to succeed.
+pub fn desk_after(lines: [Str]) -> Desk {
+  var desk = Desk { state: State.new() }
+  desk.send_all(lines)
+  desk
+}

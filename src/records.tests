@@ -1,4 +1,4 @@
-import ./client { lee, send, send_all }
+import ./client { desk_after, lee, send, send_all }
 
 test "securities and lots are listed by name" {
   var state = lee()
@@ -13,6 +13,33 @@ test "securities and lots are listed by name" {
     OK 1
     lot=voo-old account=joint security=VOO bought=2019-03-01 shares=100 cost=4000.00 shares_left=100 cost_left=4000.00
     """
+}
+
+test "changing a security's class keeps its group, and so its waiting period" {
+  var desk = desk_after([
+    "HOUSEHOLD a",
+    "SECURITY a VOO stocks SP500",
+    "SECURITY a IVV stocks SP500",
+    "LOT a v joint VOO 2026-06-01 40 4800",
+    "BUY a feb ira IVV 2027-02-01",
+    "SECURITY a IVV large",
+    "SECURITY a BND bonds",
+  ])
+  expect desk.send("SECURITIES a") == """
+    OK 3
+    security=BND class=bonds group=BND
+    security=IVV class=large group=SP500
+    security=VOO class=stocks group=SP500
+    """
+
+  desk.send_all(["BEGIN a 2027-01-07", "PRICE VOO 100", "RAISE 1000", "TARGET stocks:100"])
+  expect desk.send("PROPOSE").contains(" shortfall=1000.00 sales=0 ")
+  expect desk.send("REASONS")
+    == "OK 1\nlot=v class=stocks action=hold reason=waiting related=purchase:feb date=2027-02-01"
+
+  desk.send_all(["SECURITY a IVV large IVV", "REFRESH"])
+  expect desk.send("PROPOSE").contains(" short_term_gain=-200.00 ")
+  expect desk.send("SALES").starts_with("OK 1\nlot=v shares=10 ")
 }
 
 test "a listing comes in pages, and has only its own household's rows" {

@@ -2,12 +2,12 @@
 // and days count from 2027-01-07. It calls none of the server's code.
 import ./helpers { date }
 
-// A and B are related stocks, C is a bond and D is gold.
-pub table Ticker | group: Str | class: Str | price: Int {
-  a              | "G"        | "stocks"   | 1_000
-  b              | "G"        | "stocks"   | 333
-  c              | "C"        | "bonds"    | 50
-  d              | "D"        | "gold"     | 7
+// A and B are stocks, C is a bond and D is gold.
+pub table Ticker | class: Str | price: Int {
+  a              | "stocks"   | 1_000
+  b              | "stocks"   | 333
+  c              | "bonds"    | 50
+  d              | "gold"     | 7
 }
 
 // No leap day falls between these.
@@ -31,6 +31,7 @@ pub data Held { holding: Holding, left: Int, cents_left: Int }
 pub type Cover = lot(Slot) | account(Account) | security(Ticker) | holding(Account, Ticker)
 
 pub data Books {
+  groups: Map<Ticker, Ticker> = Map(),  // the last that was given for each security
   lots: Map<Slot, Held> = Map(),
   protected: Set<Cover> = Set(),
   purchases: List<(Ticker, Day)> = [],
@@ -60,6 +61,8 @@ pub fn Holding.cost_lead(self, other: Holding) -> Int {
 
 pub fn Books.lot(self, slot: Slot) -> Held { @lots.get(slot) else panic("there's no such lot") }
 
+pub fn Books.group_of(self, ticker: Ticker) -> Ticker { @groups.get(ticker) else ticker }
+
 fn Cover.takes_in(self, slot: Slot, lot: Held) -> Bool {
   match self {
     :lot(named) => named == slot
@@ -76,7 +79,7 @@ pub fn Books.has_lot_in(self, cover: Cover) -> Bool {
 pub fn Books.must_wait(self, lot: Holding, sold: Day, ticker: Ticker, bought: Day) -> Bool {
   is_loss = rounded(lot.quarters * lot.ticker.price, 4) < lot.cents
   (is_loss or @waits_for_everything)
-    and ticker.group == lot.ticker.group
+    and @group_of(ticker) == @group_of(lot.ticker)
     and (sold.offset - bought.offset).abs() <= @days
 }
 

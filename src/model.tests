@@ -13,6 +13,7 @@ pub type Step =
   | revise(Adviser, Revision)
   | propose(Adviser)
   | commit(Adviser)
+  | list_security(Ticker, group: Ticker?)
   | add_lot(Slot, Holding)
   | remove_lot(Slot)
   | buy(Ticker, Day)
@@ -56,11 +57,12 @@ pub type Model {
   sessions: [Session; 2] = [Session("ann"), Session("bo")],
 }
 
+// A and B begin as related securities.
 pub fn Model.new(holdings: [Holding]) -> Model {
   var model = Model {}
   model.expect_ok("HOUSEHOLD h")
   for ticker in Ticker.all {
-    model.expect_ok("SECURITY h {ticker.symbol()} {ticker.class} {ticker.group}")
+    model.list_security(ticker, if ticker is :a { :b } else { none })
   }
 
   for slot, holding in holdings { model.add_lot(slot, holding) }
@@ -100,6 +102,7 @@ fn Model.take_step(edit self, step: Step) {
     :revise(adviser, revision) => @revise(adviser, revision)
     :propose(adviser) => @propose(adviser)
     :commit(adviser) => @commit(adviser)
+    :list_security(ticker, group) => @list_security(ticker, group)
     :add_lot(slot, holding) => {
       @remove_lot(slot)
       @add_lot(slot, holding)
@@ -132,9 +135,19 @@ fn Model.take_step(edit self, step: Step) {
   }
 
   expect @send("LOTS h") == listing(@books.lots.map((slot, lot) => lot_line(slot, lot)).sorted())
+  expect @send("SECURITIES h") == listing(Ticker.all.map(ticker => @security_line(ticker)))
 }
 
-// ## Lots
+// ## Securities and lots
+
+fn Model.security_line(self, ticker: Ticker) -> Text {
+  "security={ticker.symbol()} class={ticker.class} group={@books.group_of(ticker).symbol()}"
+}
+
+fn Model.list_security(edit self, ticker: Ticker, group: Ticker?) {
+  @expect_ok("SECURITY h {ticker.symbol()} {ticker.class} {group?.symbol() else ""}")
+  if group is some(given) { @books.groups[ticker] = given }
+}
 
 fn lot_line(slot: Slot, lot: Held) -> Text {
   Holding { account, ticker, bought, quarters, cents } = lot.holding

@@ -1,7 +1,7 @@
 // Parses a line into a request. README.md describes the commands.
 import time
 import ./amounts { Cash, Money, Percent, Percentage, PerShare, Price, Quantity, Shares }
-import ./households { Days, Security, WaitingPeriod, WaitingSales }
+import ./households { Days, WaitingPeriod, WaitingSales }
 import ./lots { Lot }
 import ./names { Name, Symbol }
 import ./replies { Rejection }
@@ -17,7 +17,7 @@ pub type Request =
 // A change to a household's saved records.
 pub type Change =
   | create
-  | set_security(Symbol, Security)
+  | set_security(symbol: Symbol, class: Name, group: Symbol?)
   | add_lot(Name, Lot)
   | remove_lot(Name)
   | protect(Scope)
@@ -93,7 +93,7 @@ pub fn parse(line: [u8]) -> Request {
   verb = parse_verb(words.first() else "") else fail Rejection(:unknown, "command")
   match (verb, words[1..]) {
     (:household, [name]) => :change(parse_name(name), :create)
-    (:security, [household, symbol, class]) => parse_security(household, symbol, class, symbol)
+    (:security, [household, symbol, class]) => parse_security(household, symbol, class, none)
     (:security, [household, symbol, class, group]) =>
       parse_security(household, symbol, class, group)
     (:securities, [household]) => :query(parse_name(household), :securities(none))
@@ -155,9 +155,10 @@ pub fn parse(line: [u8]) -> Request {
   }
 }
 
-fn parse_security(household: Str, symbol: Str, class: Str, group: Str) -> Request {
-  security = Security { class: parse_name(class), group: parse_symbol(group) }
-  :change(parse_name(household), :set_security(parse_symbol(symbol), security))
+fn parse_security(household: Str, symbol: Str, class: Str, group: Str?) -> Request {
+  class_name = parse_name(class)
+  given: Symbol? = if group is some(word) { parse_symbol(word) } else { none }
+  :change(parse_name(household), :set_security(parse_symbol(symbol), class_name, given))
 }
 
 fn parse_waiting_period(days: Str, sales: Str) -> WaitingPeriod {

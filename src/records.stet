@@ -1,6 +1,6 @@
 // Carries out the requests that change or list a household's saved records.
 import server/store
-import ./households { Purchase }
+import ./households { Purchase, listed_group }
 import ./names { Name, Symbol }
 import ./protocol { Change, Query }
 import ./replies { Rejection, Reply }
@@ -52,13 +52,22 @@ pub fn apply(edit state: State, adviser: Str, household: Name, change: Change) -
     }
   }
 
-  claim if succeeds and change is :set_security(symbol, security) {
-    state.securities.row((household, symbol)) == security
+  claim if succeeds and change is :set_security(symbol, class, group) {
+    state.securities.row((household, symbol)) is some(security)
+      and security.class == class
+      and (group is none or group == security.group)
   }
 
   claim every key: (Name, Symbol) {
     state.securities.row(key) == (old state).securities.row(key)
-      or (change is :set_security(symbol, _) and key == (household, symbol))
+      or (change is :set_security(symbol, _, _) and key == (household, symbol))
+  }
+
+  // A security's group changes only when one is given for it. Until then it's its own symbol.
+  claim every key: (Name, Symbol) {
+    listed_group(key.1, state.securities.row(key))
+        == listed_group(key.1, (old state).securities.row(key))
+      or (change is :set_security(symbol, _, some(_)) and key == (household, symbol))
   }
 
   claim every key: (Name, Name) {
@@ -71,7 +80,7 @@ pub fn apply(edit state: State, adviser: Str, household: Name, change: Change) -
   if change is not :create { state.check_household(household) }
   match change {
     :create => state.add_household(household)
-    :set_security(symbol, security) => state.set_security(household, symbol, security)
+    :set_security(symbol, class, group) => state.set_security(household, symbol, class, group)
     :add_lot(name, lot) => {
       state.add_lot(household, name, lot)
 

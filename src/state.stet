@@ -174,8 +174,8 @@ fn State.check_security(self, household: Name, symbol: Symbol) {
   if not @securities.has((household, symbol)) { fail Rejection(:missing, "security={symbol}") }
 }
 
-pub fn State.set_security(edit self, household: Name, symbol: Symbol, security: Security) {
-  @securities.put((household, symbol), security)
+pub fn State.set_security(edit self, household: Name, symbol: Symbol, class: Name, group: Symbol?) {
+  @securities.put((household, symbol), Security { class, group: group else symbol })
   if @securities.count_under(household) > max_securities { fail Rejection(:full, "securities") }
 }
 

@@ -16,8 +16,6 @@
   sells one if that's nearer the target, or if its lot has the least gain in its class, and the lots
   ahead of it are still sold. The alternatives are to put a small surplus first, or to sell parts of
   shares.
-- **Should a SECURITY with no group keep the group that it had?** Here it goes back to a group of
-  its own, so changing just a class can end a waiting period unless the group is given again.
 - **Should a protection stop an UNLOT?** Here it doesn't, so a lot that's protected or kept by its
   name can be sold once it's recorded again under another. The alternative is to need UNPROTECT
   first.
@@ -35,6 +33,7 @@
 5. A committed plan is the one that I was shown, and raises at least the cash that I asked for.
 6. A plan is saved whole or not at all, and one that was confirmed is never lost.
 7. Until I commit, my draft changes nothing for anyone else.
+8. A security's group changes only when I give one.
 
 ## Other rules
 - The waiting period includes its last day on both sides, so 0 days still covers the same day.
@@ -45,6 +44,7 @@
   and withdraw it.
 - A purchase can't be planned within the waiting period of a committed sale that would have had to
   wait for it. A lot that was really bought then is recorded, with a `warning=waiting` line.
+- To take a security out of a group, give its own symbol as its group.
 - A new waiting period or group applies to later commits and purchases, and undoes nothing.
 - The date of the sales is the adviser's to give, and isn't compared with the clock.
 - A gain is long-term from the day after the purchase's first anniversary. Accounts are all treated

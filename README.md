@@ -57,7 +57,7 @@ lines to a page. If it goes on, it begins `OK 50 next=KEY`, and you pass KEY as 
 | Records | |
 |-|-|
 | `HOUSEHOLD name` | Adds a household. |
-| `SECURITY household symbol class [group]` | Lists or changes a security. Those in one group are related. The default group is its symbol. |
+| `SECURITY household symbol class [group]` | Lists or changes a security. Those in one group are related. With no group it keeps the one that it has, and a new one gets its own symbol. |
 | `LOT household name account symbol date shares cost` | Records a lot, with its total cost. `UNLOT household name` removes one that no plan has sold from. |
 | `BUY household name account symbol date` | Plans a purchase. `UNBUY household name` withdraws it. |
 | `PROTECT household scope` | Bars every plan from those holdings, until `UNPROTECT household scope`. |
@@ -146,9 +146,9 @@ savepoint's terms, and doesn't undo a refresh. A draft's commands save nothing u
 
 **Restrictions.** A scope covers just the lots with its name, account, security or holding.
 Securities are related just when their groups are the same. A protection lasts until its UNPROTECT,
-and a planned purchase until its UNBUY. Only WAIT changes the waiting period, only SECURITY a group,
-and only UNLOT removes a lot. A BUY that's otherwise valid is refused, and a LOT gets a warning,
-exactly when a committed sale would have had to wait for it.
+and a planned purchase until its UNBUY. Only WAIT changes the waiting period, only a SECURITY that
+gives a group changes one, and only UNLOT removes a lot. A BUY that's otherwise valid is refused,
+and a LOT gets a warning, exactly when a committed sale would have had to wait for it.
 
 **Figures.** A lot's sold and remaining cost add up to its original cost, with the sold part in
 proportion to the nearest cent. Proceeds are shares times price to the nearest cent, and a gain is

@@ -29,7 +29,7 @@ test "the waiting period runs both ways, and includes its last day" {
 
 test "only a related purchase in the same household counts" {
   expect obstacle_after(["BUY lee x joint BND 2027-01-07"]) is none
-  expect obstacle_after(["BUY lee x joint IVV 2027-01-07", "SECURITY lee IVV stocks"]) is none
+  expect obstacle_after(["BUY lee x joint IVV 2027-01-07", "SECURITY lee IVV stocks IVV"]) is none
   expect obstacle_after([
     "HOUSEHOLD ray",
     "SECURITY ray VOO stocks SP500",

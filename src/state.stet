@@ -174,8 +174,10 @@ fn State.check_security(self, household: Name, symbol: Symbol) {
   if not @securities.has((household, symbol)) { fail Rejection(:missing, "security={symbol}") }
 }
 
+// With no group, a security keeps the one that it has, and a new one gets its own symbol.
 pub fn State.set_security(edit self, household: Name, symbol: Symbol, class: Name, group: Symbol?) {
-  @securities.put((household, symbol), Security { class, group: group else symbol })
+  security = Security { class, group: group else @group_of(household, symbol) }
+  @securities.put((household, symbol), security)
   if @securities.count_under(household) > max_securities { fail Rejection(:full, "securities") }
 }
 

@@ -214,6 +214,27 @@ test "every kind of record survives a power failure" {
   })
 }
 
+test "a lot that's protected by its name can't be removed until that protection is lifted" {
+  with_server(() => {
+    send_all("ann", [
+      "HOUSEHOLD b",
+      "SECURITY b X stocks",
+      "LOT b gift joint X 2015-03-02 100 1000",
+      "PROTECT b lot:gift",
+      "PROTECT b account:joint",
+    ])
+    refusal = "ERR restricted lot=gift reason=protected scope=lot:gift"
+    expect send("bo", "UNLOT b gift") == refusal
+
+    restart_after_power_loss()
+    expect send("bo", "UNLOT b gift") == refusal
+    expect send("bo", "LOTS b").starts_with("OK 1\nlot=gift ")
+
+    send_all("ann", ["UNPROTECT b lot:gift"])
+    expect send("bo", "UNLOT b gift") == "OK 0"
+  })
+}
+
 // A commit that lost its connection may still be on its way to a slow disk, and could otherwise
 // land between two listings.
 fn reconnect_once_settled() {

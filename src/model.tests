@@ -174,9 +174,15 @@ fn Model.add_lot(edit self, slot: Slot, holding: Holding) {
 }
 
 fn Model.remove_lot(edit self, slot: Slot) {
-  is_sold = @committed.any(sale => sale.slot == slot)
-  code = if is_sold { "sold" } else { "missing" }
-  if @attempt("UNLOT h {slot}", @books.lots.has(slot) and not is_sold, code) {
+  reply = @send("UNLOT h {slot}")
+  if not @books.lots.has(slot) {
+    expect reply == "ERR missing lot={slot}"
+  } else if @committed.any(sale => sale.slot == slot) {
+    expect reply == "ERR sold lot={slot}"
+  } else if @books.protected.has(:lot(slot)) {
+    expect reply == "ERR restricted lot={slot} reason=protected scope=lot:{slot}"
+  } else {
+    expect reply == "OK 0"
     @books.lots.swap_remove(slot)
   }
 }
@@ -290,6 +296,13 @@ fn ModelDraft.can_sell(self, slot: Slot, quarters: Int) -> Bool {
     and @books.may_sell(slot, @day, @terms.kept)
 }
 
+// What the draft names and its records no longer have, as a refusal would give it.
+fn ModelDraft.missing(self) -> List<Text> {
+  @terms.kept
+    .filter(cover => cover is :lot(_) and not @books.has_lot_in(cover))
+    .map(cover => "scope={cover.text()}")
+}
+
 // The lots that the server may choose from.
 fn ModelDraft.choices(self) -> List<(Slot, Held)> {
   @books.lots
@@ -314,6 +327,12 @@ fn Model.propose(edit self, adviser: Adviser) {
   shown = @send("SALES", adviser)
   if not fixed.all((slot, quarters) => draft.can_sell(slot, quarters)) {
     expect summary.starts_with("ERR ") and shown == "ERR state unproposed"
+    return
+  }
+
+  if not draft.missing().is_empty() {
+    expect draft.missing().any(detail => summary == "ERR missing {detail}")
+    expect shown == "ERR state unproposed"
     return
   }
 

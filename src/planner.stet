@@ -40,8 +40,16 @@ pub fn Proposal.proceeds(self) -> Money { @sales.values().sum(sale => sale.proce
 
 pub spec fn follows_terms(proposal: Proposal, household: Household, terms: Terms) -> Bool {
   terms.amount == proposal.amount
+    and has_kept_lots(household, terms)
     and (every name, sale in proposal.sales { is_proper_sale(household, terms, name, sale) })
     and (every name, shares in terms.fixed { proposal.sales.get(name)?.shares == shares })
+}
+
+// Each lot that's kept by its name is still in the records.
+spec fn has_kept_lots(household: Household, terms: Terms) -> Bool {
+  every name: Name {
+    if terms.kept.has(:lot(name)) { household.lots.has(name) }
+  }
 }
 
 // The lot has the shares and may be sold, and the sale's figures are right at the pinned price.
@@ -76,11 +84,13 @@ spec fn cents_without_last_share(shares: Shares, price: Price) -> Int {
   ((shares.units - 1) / 10_000 * price.units + 50) / 100
 }
 
-// It has an amount, a target and each price that's needed, and the adviser's sales can be made.
+// It has an amount, a target and each price that's needed, what it names is in the records, and the
+// adviser's sales can be made.
 spec fn is_complete(household: Household, terms: Terms) -> Bool {
   terms.amount is not none
     and terms.target is not none
     and has_prices(household, terms)
+    and has_kept_lots(household, terms)
     and can_sell_fixed(household, terms)
 }
 

@@ -1,5 +1,5 @@
 import ./amounts { Percent, Price, Shares, worth }
-import ./books { Cover, Day, Holding }
+import ./books { Cover, Day, Holding, Slot }
 import ./client { Desk, desk_with_draft, lee_draft, send, send_all }
 import ./model { Count, Model, Revision, Step }
 import ./state { State }
@@ -172,6 +172,29 @@ test "a draft that's revised while a colleague works agrees with the plain model
   }
 
   model.take_steps([:commit(:ann), :revise(:ann, :refresh), :propose(:ann), :commit(:ann)])
+}
+
+// The steps above seldom remove the very lot that a scope names.
+test "lots that are recorded again under another name agree with the plain model" (
+  holdings: Holdings,
+  cover: Cover,
+  new_name: Slot,
+  cents: u16,
+) {
+  var model = Model(holdings)
+  preserve = each(Step.protect(cover), Step.revise(:ann, :keep(cover)))
+  model.take_steps([:begin(:ann, :after, cents, 30), preserve])
+  for slot, holding in holdings {
+    model.take_steps([
+      :remove_lot(slot),
+      :add_lot(new_name, holding),
+      :propose(:ann),
+      :revise(:ann, :refresh),
+      :propose(:ann),
+    ])
+  }
+
+  model.take_steps([:commit(:ann)])
 }
 
 // One tenth of their worth, two tenths and so on, as far as a Step's amount goes.

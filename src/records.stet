@@ -77,6 +77,19 @@ pub fn apply(edit state: State, adviser: Str, household: Name, change: Change) -
     }
   }
 
+  // **A lot that's protected by its name stays.** Any other that's unsold can be removed.
+  claim every key: (Name, Name) {
+    if (old state).has_protection(key.0, :lot(key.1)) and (old state).lots.row(key) is some(lot) {
+      state.lots.row(key) == lot
+    }
+  }
+
+  claim if change is :remove_lot(name) and (old state).waiting_period(household) is not none {
+    succeeds
+      == ((old state).lots.row((household, name))?.sold == 0
+        and not (old state).has_protection(household, :lot(name)))
+  }
+
   if change is not :create { state.check_household(household) }
   match change {
     :create => state.add_household(household)

@@ -16,9 +16,6 @@
   sells one if that's nearer the target, or if its lot has the least gain in its class, and the lots
   ahead of it are still sold. The alternatives are to put a small surplus first, or to sell parts of
   shares.
-- **Should a protection stop an UNLOT?** Here it doesn't, so a lot that's protected or kept by its
-  name can be sold once it's recorded again under another. The alternative is to need UNPROTECT
-  first.
 - **What if a colleague renames a class in a draft's target?** Here the target stands after REFRESH,
   so the new name has a target of 0 and is sold first. The alternative is to ask for a new TARGET.
 - **Should every connection have room for the largest draft?** Here it doesn't (see Limits in
@@ -34,6 +31,8 @@
 6. A plan is saved whole or not at all, and one that was confirmed is never lost.
 7. Until I commit, my draft changes nothing for anyone else.
 8. A security's group changes only when I give one.
+9. A lot that's protected by its name stays until I lift that protection.
+10. I get no proposal while my draft keeps a lot that its records no longer have.
 
 ## Other rules
 - The waiting period includes its last day on both sides, so 0 days still covers the same day.
@@ -56,5 +55,7 @@
   refreshed, even if enough shares are left.
 - An amount of 0 is allowed, so a plan may have no sales.
 - A scope has to cover some lot when it's given. It then covers later lots too.
+- Only a protection by the lot's name stops UNLOT, and not a wider one or anyone's draft.
+  `ERR missing` and `ERR sold` come first. A wider scope that covers nothing doesn't stop PROPOSE.
 - A pinned price can be changed only by rolling back to before it. A rollback doesn't undo a refresh.
 - Proceeds and costs round to the nearest cent, and half a cent rounds up.

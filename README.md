@@ -58,7 +58,7 @@ lines to a page. If it goes on, it begins `OK 50 next=KEY`, and you pass KEY as 
 |-|-|
 | `HOUSEHOLD name` | Adds a household. |
 | `SECURITY household symbol class [group]` | Lists or changes a security. Those in one group are related. With no group it keeps the one that it has, and a new one gets its own symbol. |
-| `LOT household name account symbol date shares cost` | Records a lot, with its total cost. `UNLOT household name` removes one that no plan has sold from. |
+| `LOT household name account symbol date shares cost` | Records a lot, with its total cost. `UNLOT household name` removes one that no plan has sold from, unless it's protected as `lot:NAME`. |
 | `BUY household name account symbol date` | Plans a purchase. `UNBUY household name` withdraws it. |
 | `PROTECT household scope` | Bars every plan from those holdings, until `UNPROTECT household scope`. |
 | `WAIT household days losses\|everything` | Sets the waiting period, and which sales it applies to. It starts as `30 losses`. |
@@ -81,6 +81,9 @@ lines to a page. If it goes on, it begins `OK 50 next=KEY`, and you pass KEY as 
 A scope is `lot:NAME`, `account:NAME`, `security:SYMBOL` or `holding:ACCOUNT:SYMBOL`. A name is up to
 40 of `a-z 0-9 - _ .`, and a symbol up to 20 of `A-Z 0-9 - .`. Money and percents have up to two
 decimal places, and shares and prices up to four.
+
+After a REFRESH or a ROLLBACK, a draft may keep a `lot:NAME` that its records no longer have. PROPOSE
+then gets `ERR missing scope=lot:NAME`, and the draft stays open to be put right.
 
 A refused request changes nothing, and the ones after it still run, so read the replies before you
 send a real COMMIT. `ERR down unsaved` means that a change wasn't saved. After `ERR down uncertain`
@@ -134,8 +137,9 @@ alters or removes a committed plan or sale, or records a sale from a protected l
 **A proposal** sells only what may be sold, and keeps the adviser's own sales exact. It falls short
 only if it sells all of every other lot that may be sold and is worth something. If it's over the
 amount and the server chose any sales, one of those is such that a share fewer would fall short. A
-draft with an amount, a target, its prices and no forbidden SELL is refused a proposal only if the
-household is over the limit on its worth. Given how far each class is over its target and its lots
+draft has no proposal while it keeps a lot that its records lack. Otherwise, one with an amount, a
+target, its prices and no forbidden SELL is refused a proposal only if the household is over the
+limit on its worth. Given how far each class is over its target and its lots
 in order, the cash is divided into whole shares so that no swap of equal worth between two classes
 could bring the mix closer. Working out those figures, and keeping what isn't needed, is only
 tested.
@@ -147,8 +151,9 @@ savepoint's terms, and doesn't undo a refresh. A draft's commands save nothing u
 **Restrictions.** A scope covers just the lots with its name, account, security or holding.
 Securities are related just when their groups are the same. A protection lasts until its UNPROTECT,
 and a planned purchase until its UNBUY. Only WAIT changes the waiting period, only a SECURITY that
-gives a group changes one, and only UNLOT removes a lot. A BUY that's otherwise valid is refused,
-and a LOT gets a warning, exactly when a committed sale would have had to wait for it.
+gives a group changes one, and only UNLOT removes a lot. It does so just when the lot is unsold and
+isn't protected by its name. A BUY that's otherwise valid is refused, and a LOT gets a warning,
+exactly when a committed sale would have had to wait for it.
 
 **Figures.** A lot's sold and remaining cost add up to its original cost, with the sold part in
 proportion to the nearest cent. Proceeds are shares times price to the nearest cent, and a gain is
@@ -164,7 +169,8 @@ also works out each sale again, and stops if it isn't the one that was shown.
   class's last share could be spared, and reasons. These are compared with a plain model
   (src/model.tests), in which two advisers revise and commit drafts while the records change.
 - That a plan is saved whole or not at all, and that a confirmed one is kept. Crashes and disk failures
-  are simulated for plans of 1 and 43 sales, and so are races with a commit, a BUY and a PROTECT.
+  are simulated for plans of 1 and 43 sales, and so are races with a commit, a BUY and a PROTECT, and
+  between a PROTECT and an UNLOT.
 - Sign-in, parsing, paging, the text of replies, and that a household over the limit on its worth is
   refused.
 - Most quotas. test/run.stet fills each of those on saved records in the built server.

@@ -180,6 +180,21 @@ test "when a lot is protected just as it's sold, the sale comes first or not at 
   })
 }
 
+test "when a lot is removed just as it's protected by its name, only one succeeds" {
+  with_server(() => {
+    send_all("ann", lee_records)
+    (protect, remove) = simulate(
+      only: [],
+      () => tasks.all(() => send("ann", "PROTECT lee lot:bnd"), () => send("bo", "UNLOT lee bnd")),
+    )
+    if remove == "OK 0" {
+      expect protect == "ERR missing scope=lot:bnd"
+    } else {
+      expect protect == "OK 0" and remove == "ERR restricted lot=bnd reason=protected scope=lot:bnd"
+    }
+  })
+}
+
 test "a commit that can't be saved leaves the draft open, to be committed later" {
   with_server(() => {
     send_all("ann", lee_records)

@@ -159,6 +159,7 @@ pub fn propose(household: Household, terms: Terms) -> Proposal {
 
   amount = terms.amount else fail Rejection(:incomplete, "amount")
   target = terms.target else fail Rejection(:incomplete, "target")
+  terms.check_names(household)
   restrictions = Restrictions(household, terms.kept, terms.day)
 
   var proposal = Proposal { amount, sales: fixed_sales(restrictions, terms) }

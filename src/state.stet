@@ -11,7 +11,7 @@ import ./lots { Lot, Sale }
 import ./names { Name, Symbol }
 import ./plans { Plan }
 import ./replies { Rejection }
-import ./restrictions { is_outside }
+import ./restrictions { Obstacle, is_outside }
 import ./scopes { Scope }
 
 const max_households = 100_000
@@ -191,6 +191,12 @@ pub fn State.add_lot(edit self, household: Name, name: Name, lot: Lot) {
 pub fn State.remove_lot(edit self, household: Name, name: Name) {
   lot = @lots.get((household, name)) else fail Rejection(:missing, "lot={name}")
   if lot.sold > 0 { fail Rejection(:sold, "lot={name}") }
+
+  // Its shares could be recorded again under another name, which only a wider scope would cover.
+  if @policy(household).protected.has(:lot(name)) {
+    fail Rejection(:restricted, "lot={name} {Obstacle.protected(:lot(name)).describe()}")
+  }
+
   @lots.remove((household, name))
 }
 

@@ -38,6 +38,16 @@ test "a plan can't be removed, and nor can a lot that it sold from" {
   expect is_allowed(state => state.lots.remove(("lee", "voo-old")))
 }
 
+// Records that were saved before UNLOT heeded protections may have one whose lot has gone.
+test "a protected lot that's missing or sold is refused for that, and not for its protection" {
+  var desk = desk_with_draft()
+  desk.send_all(["PROPOSE", "COMMIT roof", "PROTECT lee lot:voo-new", "PROTECT lee lot:bnd"])
+  desk.state.lots.remove(("lee", "bnd"))
+  expect desk.send("UNLOT lee voo-new") == "ERR sold lot=voo-new"
+  expect desk.send("UNLOT lee bnd") == "ERR missing lot=bnd"
+  expect desk.send("UNPROTECT lee lot:bnd") == "OK 0"
+}
+
 test "a committed sale can't be edited, even if its shares and its cost still add up" {
   expect not is_allowed(state => {
     edit row = state.sales.get_to_edit(("lee", "roof", "voo-new")) else panic("roof has that sale")

@@ -23,6 +23,15 @@ pub fn Terms.price_of(self, symbol: Symbol) -> Price {
   @prices.get(symbol) else fail Rejection(:incomplete, "price={symbol}")
 }
 
+// A name is checked when it's given, but a refresh or a rollback can leave it naming nothing.
+pub fn Terms.check_names(self, household: Household) {
+  for scope in @kept {
+    if scope is :lot(name) and not household.lots.has(name) {
+      fail Rejection(:missing, "scope={scope}")
+    }
+  }
+}
+
 pub type Adjustment =
   | pin_price(Symbol, Price)
   | raise(Cash)

@@ -67,6 +67,43 @@ test "a draft that keeps a lot which has gone gets no proposal until it's put ri
   expect desk.send("PROPOSE") == "ERR missing scope=lot:gift"
 }
 
+test "a draft whose target names a class that has gone gets no proposal until it's put right" {
+  var desk = desk_after([
+    "HOUSEHOLD d",
+    "SECURITY d X stocks",
+    "SECURITY d B bonds",
+    "LOT d x joint X 2020-03-02 60 3000",
+    "LOT d b joint B 2020-03-02 80 4000",
+    "BEGIN d 2027-01-07",
+    "PRICE X 100",
+    "PRICE B 50",
+    "RAISE 1000",
+    "TARGET stocks:60 bonds:40",
+  ])
+  sales = """
+    OK 2
+    lot=b shares=8 price=50.0000 proceeds=400.00 cost=400.00 gain=0.00 term=long
+    lot=x shares=6 price=100.0000 proceeds=600.00 cost=300.00 gain=300.00 term=long
+    """
+  send_all(edit desk.state, ["SECURITY d X equity"])
+  desk.send_all(["PROPOSE"])
+  expect desk.send("SALES") == sales
+
+  expect desk.send("REFRESH") == "OK 0"
+  expect desk.send("PROPOSE") == "ERR missing class=stocks"
+
+  desk.send_all(["TARGET equity:60 bonds:40", "PROPOSE"])
+  expect desk.send("SALES") == sales
+}
+
+test "a target's class needs a security but no lot, even at 0 percent or after a rollback" {
+  var desk = desk_with_draft()
+  desk.send_all(["SECURITY lee GLD gold", "REFRESH", "TARGET stocks:100 gold:0", "SAVEPOINT s"])
+  desk.send_all(["PROPOSE", "SECURITY lee GLD metals", "REFRESH", "TARGET stocks:100", "PROPOSE"])
+  expect desk.send("ROLLBACK s") == "OK 0"
+  expect desk.send("PROPOSE") == "ERR missing class=gold"
+}
+
 test "a draft has room for 32 savepoints" {
   var desk = desk_with_draft()
   for i in 0..32 { desk.send_all(["SAVEPOINT s{i}"]) }

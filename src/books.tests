@@ -2,12 +2,14 @@
 // and days count from 2027-01-07. It calls none of the server's code.
 import ./helpers { date }
 
-// A and B are stocks, C is a bond and D is gold.
-pub table Ticker | class: Str | price: Int {
-  a              | "stocks"   | 1_000
-  b              | "stocks"   | 333
-  c              | "bonds"    | 50
-  d              | "gold"     | 7
+// These are in the order of their names.
+pub type Class = bonds | equity | gold | stocks
+
+pub table Ticker | first_class: Class | price: Int {
+  a              | :stocks            | 1_000
+  b              | :stocks            | 333
+  c              | :bonds             | 50
+  d              | :gold              | 7
 }
 
 // No leap day falls between these.
@@ -31,6 +33,7 @@ pub data Held { holding: Holding, left: Int, cents_left: Int }
 pub type Cover = lot(Slot) | account(Account) | security(Ticker) | holding(Account, Ticker)
 
 pub data Books {
+  classes: Map<Ticker, Class> = Map(),
   groups: Map<Ticker, Ticker> = Map(),  // the last that was given for each security
   lots: Map<Slot, Held> = Map(),
   protected: Set<Cover> = Set(),
@@ -60,6 +63,10 @@ pub fn Holding.cost_lead(self, other: Holding) -> Int {
 }
 
 pub fn Books.lot(self, slot: Slot) -> Held { @lots.get(slot) else panic("there's no such lot") }
+
+pub fn Books.class_of(self, ticker: Ticker) -> Class {
+  @classes.get(ticker) else panic("that security isn't listed")
+}
 
 pub fn Books.group_of(self, ticker: Ticker) -> Ticker { @groups.get(ticker) else ticker }
 

@@ -1,6 +1,6 @@
 // Takes each step both in the server and in a plain model of the spec (books.tests), and judges the
 // server only by its replies.
-import ./books { Books, Cover, Day, Held, Holding, Quarters, Slot, Ticker, dollars, shares }
+import ./books { Books, Class, Cover, Day, Held, Holding, Quarters, Slot, Ticker, dollars, shares }
 import ./client { send_in }
 import ./sessions { Session }
 import ./state { State }
@@ -13,7 +13,7 @@ pub type Step =
   | revise(Adviser, Revision)
   | propose(Adviser)
   | commit(Adviser)
-  | list_security(Ticker, group: Ticker?)
+  | list_security(Ticker, Class, group: Ticker?)
   | add_lot(Slot, Holding)
   | remove_lot(Slot)
   | buy(Ticker, Day)
@@ -26,6 +26,7 @@ pub type Mark = x | y  // a savepoint's name
 
 pub type Revision =
   | raise(cents: u16)
+  | target(stocks: Count)
   | keep(Cover)
   | unkeep(Cover)
   | sell(Slot, Quarters)
@@ -37,12 +38,17 @@ pub type Revision =
 
 // `lot` is as it was before the sale.
 data ModelSale { slot: Slot, lot: Held, day: Day, quarters: Int }
-data ModelTerms { cents: Int, kept: Set<Cover> = Set(), fixed: Map<Slot, Int> = Map() }
+
+data ModelTerms {
+  cents: Int,
+  target: Map<Class, Int> = Map(),  // in percent
+  kept: Set<Cover> = Set(),
+  fixed: Map<Slot, Int> = Map(),
+}
 
 data ModelDraft {
   books: Books,  // as they were at BEGIN or REFRESH
   day: Day,
-  target: Map<Text, Int>,  // each class's percent, in the order of their names
   terms: ModelTerms,
   savepoints: List<(Mark, ModelTerms)> = [],
   sales: List<ModelSale>? = none,
@@ -62,7 +68,7 @@ pub fn Model.new(holdings: [Holding]) -> Model {
   var model = Model {}
   model.expect_ok("HOUSEHOLD h")
   for ticker in Ticker.all {
-    model.list_security(ticker, if ticker is :a { :b } else { none })
+    model.list_security(ticker, ticker.first_class, if ticker is :a { :b } else { none })
   }
 
   for slot, holding in holdings { model.add_lot(slot, holding) }
@@ -102,7 +108,7 @@ fn Model.take_step(edit self, step: Step) {
     :revise(adviser, revision) => @revise(adviser, revision)
     :propose(adviser) => @propose(adviser)
     :commit(adviser) => @commit(adviser)
-    :list_security(ticker, group) => @list_security(ticker, group)
+    :list_security(ticker, class, group) => @list_security(ticker, class, group)
     :add_lot(slot, holding) => {
       @remove_lot(slot)
       @add_lot(slot, holding)
@@ -141,11 +147,13 @@ fn Model.take_step(edit self, step: Step) {
 // ## Securities and lots
 
 fn Model.security_line(self, ticker: Ticker) -> Text {
-  "security={ticker.symbol()} class={ticker.class} group={@books.group_of(ticker).symbol()}"
+  "security={ticker.symbol()} class={@books.class_of(ticker).name} "
+    + "group={@books.group_of(ticker).symbol()}"
 }
 
-fn Model.list_security(edit self, ticker: Ticker, group: Ticker?) {
-  @expect_ok("SECURITY h {ticker.symbol()} {ticker.class} {group?.symbol() else ""}")
+fn Model.list_security(edit self, ticker: Ticker, class: Class, group: Ticker?) {
+  @expect_ok("SECURITY h {ticker.symbol()} {class.name} {group?.symbol() else ""}")
+  @books.classes[ticker] = class
   if group is some(given) { @books.groups[ticker] = given }
 }
 
@@ -212,7 +220,7 @@ fn totals(sales: [ModelSale]) -> Text {
 
 // ## Drafts
 
-fn Model.begin(edit self, adviser: Adviser, day: Day, cents: Int, stocks: Int) {
+fn Model.begin(edit self, adviser: Adviser, day: Day, cents: Int, stocks: Count) {
   _ = @attempt("ABORT", @drafts[Int(adviser)] is not none, "state", adviser)
   @expect_ok("BEGIN h {day.text()}", adviser)
   for ticker in Ticker.all {
@@ -220,10 +228,18 @@ fn Model.begin(edit self, adviser: Adviser, day: Day, cents: Int, stocks: Int) {
   }
 
   @expect_ok("RAISE {dollars(cents)}", adviser)
-  target: Map<Text, Int> =
-    Map.of_pairs([("bonds", 80 - 2 * stocks), ("gold", 20), ("stocks", 2 * stocks)])
-  @expect_ok("TARGET {target.map((class, percent) => "{class}:{percent}").join(" ")}", adviser)
-  @drafts[Int(adviser)] = ModelDraft { books: @books, day, target, terms: ModelTerms { cents } }
+  @drafts[Int(adviser)] = ModelDraft { books: @books, day, terms: ModelTerms { cents } }
+  @revise(adviser, :target(stocks))
+}
+
+// It names the classes that A, C and D are now in, so it may leave out B's.
+fn target_for(records: Books, stocks: Int) -> Map<Class, Int> {
+  var target = Map<Class, Int>()
+  for (ticker, percent) in [(Ticker.a, 2 * stocks), (Ticker.c, 80 - 2 * stocks), (Ticker.d, 20)] {
+    target.get_or_insert(records.class_of(ticker), 0) += percent
+  }
+
+  target
 }
 
 // Sends a request that needs a draft. Returns the reply and the draft, if the adviser has one.
@@ -233,9 +249,11 @@ fn Model.send_to_draft(edit self, line: Str, adviser: Adviser) -> (Text, ModelDr
   (reply, try @drafts[Int(adviser)])
 }
 
-fn Revision.line(self) -> Text {
+fn Revision.line(self, records: Books) -> Text {
   match self {
     :raise(cents) => "RAISE {dollars(cents)}"
+    :target(stocks) =>
+      "TARGET" + target_for(records, stocks).map((class, part) => " {class.name}:{part}").join("")
     :keep(cover) => "KEEP {cover.text()}"
     :unkeep(cover) => "UNKEEP {cover.text()}"
     :sell(slot, quarters) => "SELL {slot} {shares(quarters)}"
@@ -248,7 +266,8 @@ fn Revision.line(self) -> Text {
 }
 
 fn Model.revise(edit self, adviser: Adviser, revision: Revision) {
-  (reply, draft) = @send_to_draft(revision.line(), adviser) else return
+  line = revision.line(@drafts[Int(adviser)]?.books else @books)
+  (reply, draft) = @send_to_draft(line, adviser) else return
   revised = draft.revised(revision, @books)
   expect (reply == "OK 0") == (revised is not none)
   if revised is not none { @drafts[Int(adviser)] = revised }
@@ -259,6 +278,7 @@ fn ModelDraft.revised(self, revision: Revision, latest: Books) -> ModelDraft? {
   var draft = copy self
   match revision {
     :raise(cents) => draft.terms.cents = cents
+    :target(stocks) => draft.terms.target = target_for(@books, stocks)
     :keep(cover) => {
       if not @books.has_lot_in(cover) { return none }
       draft.terms.kept.add(cover)
@@ -298,10 +318,12 @@ fn ModelDraft.can_sell(self, slot: Slot, quarters: Int) -> Bool {
 
 // What the draft names and its records no longer have, as a refusal would give it.
 fn ModelDraft.missing(self) -> List<Text> {
-  @terms.kept
-    .filter(cover => cover is :lot(_) and not @books.has_lot_in(cover))
-    .map(cover => "scope={cover.text()}")
+  lots = @terms.kept.filter(cover => cover is :lot(_) and not @books.has_lot_in(cover))
+  classes = @terms.target.keys().filter(class => not @books.classes.values().has(class))
+  lots.map(cover => "scope={cover.text()}") + classes.map(class => "class={class.name}")
 }
+
+fn ModelDraft.class_of(self, lot: Held) -> Class { @books.class_of(lot.holding.ticker) }
 
 // The lots that the server may choose from.
 fn ModelDraft.choices(self) -> List<(Slot, Held)> {
@@ -314,7 +336,7 @@ fn ModelDraft.choices(self) -> List<(Slot, Held)> {
 fn ModelDraft.rank(self, slot: Slot) -> Int {
   lot = @books.lot(slot).holding
   @choices().count(((other_slot, Held { holding: other, .. })) => {
-    other.ticker.class == lot.ticker.class
+    @books.class_of(other.ticker) == @books.class_of(lot.ticker)
       and (lot.cost_lead(other), other.bought.offset, other_slot) <= (0, lot.bought.offset, slot)
   })
 }
@@ -370,8 +392,8 @@ fn ModelDraft.expect_enough(self, chosen: [ModelSale], needed: Int) {
   expect chosen.all(sale => sale.quarters % 4 == 0 or sale.quarters == sale.lot.left)
   due = min(needed, @choices().sum(((_, lot)) => lot.worth(lot.left)))
   expect due <= raised_by(chosen)
-  for class, _ in @target {
-    in_class = chosen.filter(sale => sale.lot.holding.ticker.class == class)
+  for class in Class.all {
+    in_class = chosen.filter(sale => @class_of(sale.lot) == class)
     last = in_class.max_by(sale => @rank(sale.slot)) else continue
     expect raised_by(chosen) - last.proceeds() + last.lot.worth((last.quarters - 1) / 4 * 4) < due
   }
@@ -382,7 +404,7 @@ fn ModelDraft.expect_least_gain_first(self, chosen: [ModelSale]) {
   for ModelSale { lot: sold, .. } in chosen {
     for (slot, other) in @choices() {
       has_spare = not chosen.any(sale => sale.slot == slot and sale.quarters == other.left)
-      if has_spare and other.holding.ticker.class == sold.holding.ticker.class {
+      if has_spare and @class_of(other) == @class_of(sold) {
         expect sold.holding.cost_lead(other.holding) >= 0
       }
     }
@@ -420,19 +442,25 @@ fn Model.commit(edit self, adviser: Adviser) {
 
 // ## The mix
 
-fn raised_in(sales: [ModelSale], class: Str) -> Int {
-  raised_by(sales.filter(sale => sale.lot.holding.ticker.class == class))
+fn ModelDraft.raised_in(self, sales: [ModelSale], class: Class) -> Int {
+  raised_by(sales.filter(sale => @class_of(sale.lot) == class))
 }
 
-fn worth_in(lots: [Held], class: Str) -> Int {
-  lots.filter(lot => lot.holding.ticker.class == class).sum(lot => lot.worth(lot.left))
+fn ModelDraft.worth_in(self, class: Class) -> Int {
+  @books.lots.values().filter(lot => @class_of(lot) == class).sum(lot => lot.worth(lot.left))
+}
+
+// The percent for each class that's held or named. One that the target leaves out has 0.
+fn ModelDraft.whole_target(self) -> Map<Class, Int> {
+  classes = Class.all.filter(class => @terms.target.has(class) or @worth_in(class) > 0)
+  Map.of(classes, class => (class, @terms.target.get(class) else 0))
 }
 
 // What each of a class's shares would raise, in the order that they'd be sold.
-fn ModelDraft.shares_of(self, class: Str) -> List<Int> {
+fn ModelDraft.shares_of(self, class: Class) -> List<Int> {
   var raises = List<Int>()
   for (_, lot) in @choices().sorted_by(choice => @rank(choice.0)) {
-    if lot.holding.ticker.class != class { continue }
+    if @class_of(lot) != class { continue }
     for sold in 0..lot.left by 4 {
       raises.push(lot.worth(min(sold + 4, lot.left)) - lot.worth(sold))
     }
@@ -441,7 +469,7 @@ fn ModelDraft.shares_of(self, class: Str) -> List<Int> {
   raises
 }
 
-data ModelClass { name: Text, excess: Int, unsold: List<Int>, given: Int = 0 }
+data ModelClass { name: Class, excess: Int, unsold: List<Int>, given: Int = 0 }
 
 // How far the class would be over its target, halfway through selling its next share.
 fn ModelClass.midway(self) -> Int? { @excess - @given - books.rounded(try @unsold.first(), 2) }
@@ -451,9 +479,9 @@ fn ModelClass.midway(self) -> Int? { @excess - @given - books.rounded(try @unsol
 fn ModelDraft.expect_nearest_mix(self, own: [ModelSale], chosen: [ModelSale], needed: Int) {
   lots = @books.lots.values()
   worth_after = max(lots.sum(lot => lot.worth(lot.left)) - @terms.cents, 0)
-  var classes = @target.map((name, percent) => ModelClass {
+  var classes = @whole_target().map((name, percent) => ModelClass {
     name,
-    excess: worth_in(lots, name) - raised_in(own, name) - books.rounded(worth_after * percent, 100),
+    excess: @worth_in(name) - @raised_in(own, name) - books.rounded(worth_after * percent, 100),
     unsold: @shares_of(name),
   })
 
@@ -464,16 +492,16 @@ fn ModelDraft.expect_nearest_mix(self, own: [ModelSale], chosen: [ModelSale], ne
     }
   }
 
-  for class in classes { expect raised_in(chosen, class.name) <= class.given }
+  for class in classes { expect @raised_in(chosen, class.name) <= class.given }
 }
 
 fn ModelDraft.mix_lines(self, sales: [ModelSale]) -> List<Text> {
   lots = @books.lots.values()
   total = lots.sum(lot => lot.worth(lot.left))
-  @target.map((class, percent) => {
-    before = worth_in(lots, class)
-    after = before - raised_in(sales, class)
-    "class={class} target={percent}.00 before={percentage(before, total)} "
+  @whole_target().map((class, percent) => {
+    before = @worth_in(class)
+    after = before - @raised_in(sales, class)
+    "class={class.name} target={percent}.00 before={percentage(before, total)} "
       + "after={percentage(after, total - raised_by(sales))} worth_after={dollars(after)}"
   })
 }
@@ -491,18 +519,18 @@ fn ModelDraft.expect_reasons(self, reply: Str, chosen: [ModelSale], needed: Int)
     == @books.lots.keys().filter(slot => @books.lot(slot).left > 0).sorted()
   for line in lines {
     slot = books.slot_in(line)
-    class = @books.lot(slot).holding.ticker.class
+    class = @class_of(@books.lot(slot))
     expect line.starts_with(
-      "lot={slot} class={class} action={@decision(slot, class, chosen, needed)}"
+      "lot={slot} class={class.name} action={@decision(slot, class, chosen, needed)}"
     )
   }
 }
 
-fn ModelDraft.decision(self, slot: Slot, class: Str, chosen: [ModelSale], needed: Int) -> Text {
+fn ModelDraft.decision(self, slot: Slot, class: Class, chosen: [ModelSale], needed: Int) -> Text {
   if @terms.fixed.has(slot) { return "sell reason=fixed" }
   if @books.obstacle(slot, @day, @terms.kept) is some(word) { return "hold reason={word}" }
   if needed == 0 { return "hold reason=not-needed" }
-  if raised_in(chosen, class) == 0 { return "hold reason=mix" }
+  if @raised_in(chosen, class) == 0 { return "hold reason=mix" }
 
   rank = @rank(slot)
   if chosen.any(sale => sale.slot == slot) {

@@ -1,5 +1,5 @@
 import ./amounts { Percent, Price, Shares, worth }
-import ./books { Cover, Day, Holding, Slot }
+import ./books { Class, Cover, Day, Holding, Slot, Ticker }
 import ./client { Desk, desk_with_draft, lee_draft, send, send_all }
 import ./model { Count, Model, Revision, Step }
 import ./state { State }
@@ -197,6 +197,26 @@ test "lots that are recorded again under another name agree with the plain model
   model.take_steps([:commit(:ann)])
 }
 
+type Moves = List<(Ticker, Class)> where it.size <= 4
+
+test "a draft whose securities move to other classes agrees with the plain model" (
+  holdings: Holdings,
+  moves: Moves,
+  cents: u16,
+  stocks: Count,
+) {
+  var model = Model(holdings)
+  model.take_steps([:begin(:ann, :after, cents, stocks), :revise(:ann, :savepoint(:x))])
+  for (ticker, class) in moves {
+    model.take_steps([:list_security(ticker, class, none), :propose(:ann)])
+    for revision in [Revision.refresh, :target(stocks), :rollback(:x)] {
+      model.take_steps([:revise(:ann, revision), :propose(:ann)])
+    }
+  }
+
+  model.take_steps([:commit(:ann)])
+}
+
 // One tenth of their worth, two tenths and so on, as far as a Step's amount goes.
 fn tenths_of(holdings: [Holding]) -> List<u16> {
   total = holdings.sum(holding => holding.quarters * holding.ticker.price) / 4
@@ -220,7 +240,8 @@ test "what each class gives doesn't depend on what the other classes' lots are c
   holdings: Holdings,
   stocks: Count,
 ) {
-  var named = Model(holdings), renamed = Model(holdings.sorted_by(holding => holding.ticker.class))
+  by_class = holdings.sorted_by(holding => holding.ticker.first_class.name)
+  var named = Model(holdings), renamed = Model(by_class)
   for cents in tenths_of(holdings) {
     begin = Step.begin(:ann, :after, cents, stocks)
     named.take_steps([begin])

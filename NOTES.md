@@ -16,8 +16,6 @@
   sells one if that's nearer the target, or if its lot has the least gain in its class, and the lots
   ahead of it are still sold. The alternatives are to put a small surplus first, or to sell parts of
   shares.
-- **What if a colleague renames a class in a draft's target?** Here the target stands after REFRESH,
-  so the new name has a target of 0 and is sold first. The alternative is to ask for a new TARGET.
 - **Should every connection have room for the largest draft?** Here it doesn't (see Limits in
   README.md). Reserving that much would let in under a third as many advisers.
 
@@ -32,7 +30,7 @@
 7. Until I commit, my draft changes nothing for anyone else.
 8. A security's group changes only when I give one.
 9. A lot that's protected by its name stays until I lift that protection.
-10. I get no proposal while my draft keeps a lot that its records no longer have.
+10. I get no proposal while my draft keeps a lot, or targets a class, that its records no longer have.
 
 ## Other rules
 - The waiting period includes its last day on both sides, so 0 days still covers the same day.
@@ -53,6 +51,7 @@
   colleague's change that only moves the mix.
 - A commit is refused if a colleague has sold from one of its lots since the draft began or was
   refreshed, even if enough shares are left.
+- If several things stop a proposal, the refusal may name any one.
 - An amount of 0 is allowed, so a plan may have no sales.
 - A scope has to cover some lot when it's given. It then covers later lots too.
 - Only a protection by the lot's name stops UNLOT, and not a wider one or anyone's draft.

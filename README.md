@@ -82,8 +82,9 @@ A scope is `lot:NAME`, `account:NAME`, `security:SYMBOL` or `holding:ACCOUNT:SYM
 40 of `a-z 0-9 - _ .`, and a symbol up to 20 of `A-Z 0-9 - .`. Money and percents have up to two
 decimal places, and shares and prices up to four.
 
-After a REFRESH or a ROLLBACK, a draft may keep a `lot:NAME` that its records no longer have. PROPOSE
-then gets `ERR missing scope=lot:NAME`, and the draft stays open to be put right.
+After a REFRESH or a ROLLBACK, a draft may keep a `lot:NAME` that its records no longer have, or
+target a class that no security is in, even at 0 percent. PROPOSE then gets
+`ERR missing scope=lot:NAME` or `ERR missing class=NAME`, and the draft stays open to be put right.
 
 A refused request changes nothing, and the ones after it still run, so read the replies before you
 send a real COMMIT. `ERR down unsaved` means that a change wasn't saved. After `ERR down uncertain`
@@ -137,9 +138,9 @@ alters or removes a committed plan or sale, or records a sale from a protected l
 **A proposal** sells only what may be sold, and keeps the adviser's own sales exact. It falls short
 only if it sells all of every other lot that may be sold and is worth something. If it's over the
 amount and the server chose any sales, one of those is such that a share fewer would fall short. A
-draft has no proposal while it keeps a lot that its records lack. Otherwise, one with an amount, a
-target, its prices and no forbidden SELL is refused a proposal only if the household is over the
-limit on its worth. Given how far each class is over its target and its lots
+draft has no proposal while it keeps a lot, or targets a class, that its records lack. Otherwise, one
+with an amount, a target, its prices and no forbidden SELL is refused a proposal only if the
+household is over the limit on its worth. Given how far each class is over its target and its lots
 in order, the cash is divided into whole shares so that no swap of equal worth between two classes
 could bring the mix closer. Working out those figures, and keeping what isn't needed, is only
 tested.

@@ -8,7 +8,7 @@ import ./mix
 import ./names { Name }
 import ./replies { Rejection }
 import ./restrictions { Obstacle, Restrictions, may_sell }
-import ./terms { Target, Terms }
+import ./terms { Target, Terms, has_all_names }
 
 part proofs/planner
 
@@ -40,24 +40,9 @@ pub fn Proposal.proceeds(self) -> Money { @sales.values().sum(sale => sale.proce
 
 pub spec fn follows_terms(proposal: Proposal, household: Household, terms: Terms) -> Bool {
   terms.amount == proposal.amount
-    and has_kept_lots(household, terms)
-    and has_target_classes(household, terms)
+    and has_all_names(household, terms)
     and (every name, sale in proposal.sales { is_proper_sale(household, terms, name, sale) })
     and (every name, shares in terms.fixed { proposal.sales.get(name)?.shares == shares })
-}
-
-// Each lot that's kept by its name is still in the records.
-spec fn has_kept_lots(household: Household, terms: Terms) -> Bool {
-  every name: Name {
-    if terms.kept.has(:lot(name)) { household.lots.has(name) }
-  }
-}
-
-// Some security is still in each class that the target names, even at 0 percent.
-spec fn has_target_classes(household: Household, terms: Terms) -> Bool {
-  terms.target is some(target) and every class, _ in target {
-    any _, security in household.securities { security.class == class }
-  }
 }
 
 // The lot has the shares and may be sold, and the sale's figures are right at the pinned price.
@@ -96,9 +81,9 @@ spec fn cents_without_last_share(shares: Shares, price: Price) -> Int {
 // adviser's sales can be made.
 spec fn is_complete(household: Household, terms: Terms) -> Bool {
   terms.amount is not none
+    and terms.target is not none
     and has_prices(household, terms)
-    and has_kept_lots(household, terms)
-    and has_target_classes(household, terms)
+    and has_all_names(household, terms)
     and can_sell_fixed(household, terms)
 }
 

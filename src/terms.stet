@@ -23,12 +23,34 @@ pub fn Terms.price_of(self, symbol: Symbol) -> Price {
   @prices.get(symbol) else fail Rejection(:incomplete, "price={symbol}")
 }
 
+// The records have each lot that's kept by its name, and a security in each class that the target
+// names, even at 0 percent.
+pub spec fn has_all_names(household: Household, terms: Terms) -> Bool {
+  (every name: Name { not terms.kept.has(:lot(name)) or household.lots.has(name) })
+    and if terms.target is some(target) {
+      every class, _ in target {
+        any _, security in household.securities { security.class == class }
+      }
+    }
+}
+
 // A name is checked when it's given, but a refresh or a rollback can leave it naming nothing.
 pub fn Terms.check_names(self, household: Household) {
+  claim succeeds == has_all_names(household, self)
+
   for scope in @kept {
     if scope is :lot(name) and not household.lots.has(name) {
       fail Rejection(:missing, "scope={scope}")
     }
+  }
+
+  if @target is some(target) { check_classes(target, household) }
+}
+
+fn check_classes(target: Target, household: Household) {
+  known = Set.of(household.securities.map((_, security) => security.class))
+  for class, _ in target {
+    if not known.has(class) { fail Rejection(:missing, "class={class}") }
   }
 }
 
@@ -93,11 +115,7 @@ pub fn Terms.adjust(edit self, adjustment: Adjustment, household: Household) {
     }
     :raise(amount) => @amount = amount
     :target(target) => {
-      for class, _ in target {
-        is_known = household.securities.any((_, security) => security.class == class)
-        if not is_known { fail Rejection(:missing, "class={class}") }
-      }
-
+      check_classes(target, household)
       @target = target
     }
     :keep(scope) => {

@@ -325,12 +325,23 @@ fn ModelDraft.missing(self) -> List<Text> {
 
 fn ModelDraft.class_of(self, lot: Held) -> Class { @books.class_of(lot.holding.ticker) }
 
-// The lots that the server may choose from.
-fn ModelDraft.choices(self) -> List<(Slot, Held)> {
+// The lots that the server could choose.
+fn ModelDraft.available(self) -> List<(Slot, Held)> {
   @books.lots
     .map((slot, lot) => (slot, lot))
     .filter(((slot, _)) => @can_sell(slot, 1) and not @terms.fixed.has(slot))
 }
+
+// The lots that it chooses among, which leave out the dear ones if the others can raise the cash.
+fn ModelDraft.choices(self) -> List<(Slot, Held)> {
+  own = @terms.fixed.map((slot, quarters) => @books.lot(slot).worth(quarters))
+  needed = @terms.cents - own.sum()
+  available = @available()
+  others = available.filter(((_, lot)) => lot.worth(min(lot.left, 4)) <= 2 * needed)
+  if 0 < needed <= others.sum(((_, lot)) => lot.worth(lot.left)) { others } else { available }
+}
+
+fn ModelDraft.is_choice(self, slot: Slot) -> Bool { @choices().any(choice => choice.0 == slot) }
 
 // A lot's place among its class's choices.
 fn ModelDraft.rank(self, slot: Slot) -> Int {
@@ -377,6 +388,7 @@ fn Model.propose(edit self, adviser: Adviser) {
   own = sales.filter(sale => fixed.has(sale.slot))
   chosen = sales.filter(sale => not fixed.has(sale.slot))
   expect Map.of(own, sale => (sale.slot, sale.quarters)) == fixed
+  expect chosen.all(sale => draft.is_choice(sale.slot))
   needed = max(cents - raised_by(own), 0)
   draft.expect_enough(chosen, needed)
   draft.expect_nearest_mix(own, chosen, needed)
@@ -390,7 +402,7 @@ fn Model.propose(edit self, adviser: Adviser) {
 // could be spared.
 fn ModelDraft.expect_enough(self, chosen: [ModelSale], needed: Int) {
   expect chosen.all(sale => sale.quarters % 4 == 0 or sale.quarters == sale.lot.left)
-  due = min(needed, @choices().sum(((_, lot)) => lot.worth(lot.left)))
+  due = min(needed, @available().sum(((_, lot)) => lot.worth(lot.left)))
   expect due <= raised_by(chosen)
   for class in Class.all {
     in_class = chosen.filter(sale => @class_of(sale.lot) == class)
@@ -530,6 +542,7 @@ fn ModelDraft.decision(self, slot: Slot, class: Class, chosen: [ModelSale], need
   if @terms.fixed.has(slot) { return "sell reason=fixed" }
   if @books.obstacle(slot, @day, @terms.kept) is some(word) { return "hold reason={word}" }
   if needed == 0 { return "hold reason=not-needed" }
+  if not @is_choice(slot) { return "hold reason=dear" }
   if @raised_in(chosen, class) == 0 { return "hold reason=mix" }
 
   rank = @rank(slot)

@@ -68,6 +68,38 @@ spec fn sells_all_it_can(sales: Map<Name, Sale>, household: Household, terms: Te
   }
 }
 
+// The amount, less the proceeds of the adviser's own sales.
+spec fn cents_needed(household: Household, terms: Terms) -> Int {
+  (terms.amount?.units else 0) - cents_fixed(terms.fixed.entry_list(), household, terms)
+}
+
+spec fn cents_fixed(fixed: [MapEntry<Name, Shares>], household: Household, terms: Terms) -> Int {
+  fixed.sum(entry => if household.lots.get(entry.key) is some(lot) {
+    cents_from(entry.value.units, lot, terms)
+  } else {
+    0
+  })
+}
+
+// One share, or all that's left if that's less, would raise more than twice what's needed.
+spec fn is_dear(lot: Lot, terms: Terms, needed: Int) -> Bool {
+  cents_from(min(lot.shares.units - lot.sold.units, 10_000), lot, terms) > 2 * needed
+}
+
+// What the available lots that aren't dear could raise.
+spec fn cents_without_dear(
+  held: [MapEntry<Name, Lot>],
+  household: Household,
+  terms: Terms,
+  needed: Int,
+) -> Int {
+  held.sum(entry => {
+    is_other = is_available(household, terms, entry.key, entry.value)
+      and not is_dear(entry.value, terms, needed)
+    if is_other { cents_left_in(entry.value, terms) } else { 0 }
+  })
+}
+
 // It's less than the sale's last share, or part of a share, adds to its proceeds.
 spec fn is_under_last_share(cents: Int, sale: Sale) -> Bool {
   cents < sale.proceeds.units - cents_without_last_share(sale.shares, sale.price)
@@ -99,8 +131,13 @@ spec fn cents_held(held: [MapEntry<Name, Lot>], terms: Terms) -> Int {
 spec fn cents_left_in(lot: Lot, terms: Terms) -> Int {
   claim result >= 0
 
+  cents_from(lot.shares.units - lot.sold.units, lot, terms)
+}
+
+// What so many ten-thousandths of a share would raise at the pinned price.
+spec fn cents_from(units: Int, lot: Lot, terms: Terms) -> Int {
   price = terms.prices.get(lot.symbol) else return 0
-  ((lot.shares.units - lot.sold.units) * price.units + 500_000) / 1_000_000
+  (units * price.units + 500_000) / 1_000_000
 }
 
 spec fn has_prices(household: Household, terms: Terms) -> Bool {
@@ -142,6 +179,15 @@ pub fn propose(household: Household, terms: Terms) -> Proposal {
     (every name, _ in result.sales { terms.fixed.has(name) }) or any name, sale in result.sales {
       not terms.fixed.has(name)
         and is_under_last_share(cents_raised(result.sales) - result.amount.units, sale)
+    }
+  }
+
+  // It chooses no dear lot if the others can raise what's needed.
+  spec needed = cents_needed(household, terms)
+  claim if succeeds
+      and cents_without_dear(household.lots.entry_list(), household, terms, needed) >= needed {
+    every name, lot in household.lots {
+      if result.sales.has(name) and not terms.fixed.has(name) { not is_dear(lot, terms, needed) }
     }
   }
 

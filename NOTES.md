@@ -12,10 +12,6 @@
   breaks even and the cent is only rounding: 2.9 of 3 shares that cost 100.01, at 33.335. The
   alternative is to go by each sale's own figures, so that whether a lot waits depends on how much
   is sold.
-- **Should the server avoid a share that's worth far more than the cash that's needed?** Here it
-  sells one if that's nearer the target, or if its lot has the least gain in its class, and the lots
-  ahead of it are still sold. The alternatives are to put a small surplus first, or to sell parts of
-  shares.
 - **Should every connection have room for the largest draft?** Here it doesn't (see Limits in
   README.md). Reserving that much would let in under a third as many advisers.
 
@@ -31,6 +27,8 @@
 8. A security's group changes only when I give one.
 9. A lot that's protected by its name stays until I lift that protection.
 10. I get no proposal while my draft keeps a lot, or targets a class, that its records no longer have.
+11. The server chooses no dear lot when the others can raise the cash, and a proposal falls short
+    only if all that may be sold isn't enough.
 
 ## Other rules
 - The waiting period includes its last day on both sides, so 0 days still covers the same day.
@@ -51,6 +49,8 @@
   colleague's change that only moves the mix.
 - A commit is refused if a colleague has sold from one of its lots since the draft began or was
   refreshed, even if enough shares are left.
+- Whether a lot is dear goes by what its share would raise, rounded to the cent. Exactly twice the
+  cash that's needed isn't dear.
 - If several things stop a proposal, the refusal may name any one.
 - An amount of 0 is allowed, so a plan may have no sales.
 - A scope has to cover some lot when it's given. It then covers later lots too.

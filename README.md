@@ -97,14 +97,21 @@ is lost, after `ERR closing`, a line that isn't a command, or 30 idle minutes.
 Restrictions come first, then the amount, then the mix, and then the gain. Within a class, the lots
 with the least gain for each dollar go first, and the older in a tie. The server sells whole shares,
 or all that's left of a lot. Until the amount is raised, each share comes from the class that would be
-furthest over its target halfway through selling it, so a dear share isn't sold for a small excess.
+furthest over its target halfway through selling it, so a large share isn't sold for a small excess.
 If the last share overshoots, the classes keep what's no longer needed, in the order of their names.
 A proposal may still be over by less than one share.
+
+The cash still needed is the amount less the proceeds of the adviser's own sales. A lot is *dear* if
+one share, or all that's left if that's less, would raise more than twice that cash. If the other
+lots can raise it, the server chooses among them alone. A dear lot then takes no rank, but still
+counts in the mix, and the adviser can still SELL it. **If the others can't raise it, even by a cent,
+dear lots take their turns like any other,** so a share worth far more than the amount may be sold.
 
 | Reason | The lot is |
 |-|-|
 | `fixed`, `least-gain` | sold, by the adviser's choice or because its turn came. `rank` is its place in its class. |
 | `more-gain`, `mix`, `not-needed` | held, since lots ahead of it, other classes or the adviser's own sales raise the cash. |
+| `dear` | held, since a share would raise over twice the cash that's needed, and other lots raise it. |
 | `protected`, `kept`, `waiting` | held by the scope or the related purchase that the line names. |
 | `unbought`, `worthless` | held, since it's dated after the sale, or would raise nothing. |
 

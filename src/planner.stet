@@ -29,6 +29,7 @@ pub type Reason =
   | more_gain(rank: Int)   // The lots ahead of it raised its class's part.
   | mix                    // For the sake of the mix, other classes raise the cash.
   | not_needed             // The adviser's own sales raise the amount.
+  | dear                   // A share would raise over twice what's needed, and others can raise it.
   | worthless              // It would raise nothing.
   | restricted(Obstacle)
 
@@ -206,7 +207,11 @@ pub fn propose(household: Household, terms: Terms) -> Proposal {
   var classes = line_up(surveyed, target)
   prove are_proper(classes, household, terms)
   prove are_apart(classes)
-  if proposal.proceeds() < amount { choose_sales(edit proposal, edit classes, target, terms.day) }
+  if proposal.proceeds() < amount {
+    hold_dear_lots(edit proposal.reasons, edit classes, amount - proposal.proceeds())
+    choose_sales(edit proposal, edit classes, target, terms.day)
+  }
+
   prove if cents_raised(proposal.sales) < amount.units {
     sells_all_it_can(proposal.sales, household, terms)
   } by {
@@ -329,6 +334,33 @@ fn line_up(classes: Map<Name, Class>, target: Target) -> Map<Name, Class> {
     class.offers.sort_with(sells_before)
     (name, class)
   })
+}
+
+// Withdraws the dear lots' offers, if the others can raise what's needed. Those lots still count in
+// their classes' worth.
+fn hold_dear_lots(edit reasons: Map<Name, Reason>, edit classes: Map<Name, Class>, needed: Money) {
+  var others: Money = 0
+  for _, class in classes {
+    others += class.offers.sum(offer => if offer.is_dear(needed) {
+      0
+    } else {
+      offer.whole.proceeds
+    })
+  }
+
+  if others < needed { return }
+
+  for _, edit class in classes {
+    for offer in class.offers {
+      if offer.is_dear(needed) { reasons[offer.name] = :dear }
+    }
+
+    class.offers.retain(offer => not offer.is_dear(needed))
+  }
+}
+
+fn Offer.is_dear(self, needed: Money) -> Bool {
+  amounts.worth(min(@whole.shares, 1), @whole.price) > needed * 2
 }
 
 fn choose_sales(

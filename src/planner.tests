@@ -90,6 +90,29 @@ test "a dear share isn't sold for a part that cheaper ones can raise nearer the 
   expect proposal.sold() == "bnd 120, more 80"
 }
 
+test "a share that's just short of dear is also passed over for the sake of the mix" {
+  proposal = propose_with_dear_share(each("a", "z"), 350_000, stocks: 50)
+  expect proposal.sold() == "bnd 120, more 6880"
+  expect proposal.reasons.values().has(:mix)
+}
+
+test "a dear share is held even if its class is the only one over its target" {
+  proposal = propose_with_dear_share("brk", 10_000, stocks: 0)
+  expect proposal.sold() == "bnd 120, more 80" and proposal.reasons.get("brk") == :dear
+  expect proposal.mix[1] == ClassMix { class: "stocks", target: 0, before: 700_000, after: 700_000 }
+}
+
+test "a lot with less than a share left is dear only if what's left is" {
+  proposal = propose_after(["LOT lee sliver joint VOO 2020-01-01 0.5 900"], terms_for(25))
+  expect proposal.sold() == "sliver 0.5" and proposal.reasons.get("voo-new") == :dear
+}
+
+test "lots that can't be sold don't count as raising the cash in a dear lot's place" {
+  terms = Terms { ..terms_for(25), kept: Set.of([Scope.lot("bnd")]) }
+  expect propose_after([], terms_for(25)).sold() == "bnd 1"
+  expect propose_after([], terms).sold() == "voo-new 1"
+}
+
 test "other classes aren't sold as well as a dear share that raises the whole amount" {
   name = each("a", "z")
   expect propose_with_dear_share(name, 600_000, stocks: 20).sold() == "{name} 1"

@@ -52,6 +52,7 @@ pub fn reason(name: Name, class: Name, why: Reason) -> Text {
     :more_gain(rank) => "action=hold reason=more-gain rank={rank}"
     :mix => "action=hold reason=mix"
     :not_needed => "action=hold reason=not-needed"
+    :dear => "action=hold reason=dear"
     :worthless => "action=hold reason=worthless"
     :restricted(obstacle) => "action=hold {obstacle.describe()}"
   }

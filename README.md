@@ -152,6 +152,10 @@ in order, the cash is divided into whole shares so that no swap of equal worth b
 could bring the mix closer. Working out those figures, and keeping what isn't needed, is only
 tested.
 
+**A dear lot** is never chosen by the server if the other lots that it could choose can raise the
+cash still needed. The proposal is then over the amount by at most twice that cash. That dear lots
+take their usual turns when the others can't raise it is only tested.
+
 **A draft** gets a proposal only from PROPOSE, and loses it at any change to its terms or records. An
 adjustment changes just what it names, and none moves a pinned price. A rollback restores exactly its
 savepoint's terms, and doesn't undo a refresh. A draft's commands save nothing until COMMIT.
@@ -159,9 +163,9 @@ savepoint's terms, and doesn't undo a refresh. A draft's commands save nothing u
 **Restrictions.** A scope covers just the lots with its name, account, security or holding.
 Securities are related just when their groups are the same. A protection lasts until its UNPROTECT,
 and a planned purchase until its UNBUY. Only WAIT changes the waiting period, only a SECURITY that
-gives a group changes one, and only UNLOT removes a lot. It does so just when the lot is unsold and
-isn't protected by its name. A BUY that's otherwise valid is refused, and a LOT gets a warning,
-exactly when a committed sale would have had to wait for it.
+gives a group changes one, and only UNLOT removes a lot. UNLOT is accepted just when the lot is
+unsold and isn't protected by its name. A BUY that's otherwise valid is refused, and a LOT gets a
+warning, exactly when a committed sale would have had to wait for it.
 
 **Figures.** A lot's sold and remaining cost add up to its original cost, with the sold part in
 proportion to the nearest cent. Proceeds are shares times price to the nearest cent, and a gain is

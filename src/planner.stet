@@ -185,11 +185,16 @@ pub fn propose(household: Household, terms: Terms) -> Proposal {
 
   // It chooses no dear lot if the others can raise what's needed.
   spec needed = cents_needed(household, terms)
-  claim if succeeds
-      and cents_without_dear(household.lots.entry_list(), household, terms, needed) >= needed {
+  spec others = cents_without_dear(household.lots.entry_list(), household, terms, needed)
+  claim if succeeds and others >= needed {
     every name, lot in household.lots {
       if result.sales.has(name) and not terms.fixed.has(name) { not is_dear(lot, terms, needed) }
     }
+  }
+
+  // The client is then left with at most twice that in cash that they didn't ask for.
+  claim if succeeds and others >= needed > 0 {
+    cents_raised(result.sales) - result.amount.units <= 2 * needed
   }
 
   // A complete draft gets a proposal, unless the household is worth too much.
@@ -205,17 +210,34 @@ pub fn propose(household: Household, terms: Terms) -> Proposal {
   var proposal = Proposal { amount, sales: fixed_sales(restrictions, terms) }
   surveyed = survey(edit proposal, restrictions, terms)
   var classes = line_up(surveyed, target)
-  prove are_proper(classes, household, terms)
-  prove are_apart(classes)
+  spec own = proposal.sales
+  proof offers_stay_sound(surveyed, classes, own, household, terms)
+  proof order_keeps_cash(surveyed, classes, needed)
   if proposal.proceeds() < amount {
+    prove amount.units - proposal.proceeds().units == needed
+    spec lined_up = classes
     hold_dear_lots(edit proposal.reasons, edit classes, amount - proposal.proceeds())
+    proof offers_stay_sound(lined_up, classes, own, household, terms)
+    spec choices = classes
     choose_sales(edit proposal, edit classes, target, terms.day)
-  }
+    proof sales_are_from_offers(choices, own, proposal.sales, household, terms, needed)
+    prove if others >= needed { cents_raised(proposal.sales) - amount.units <= 2 * needed } by {
+      surplus_is_modest(
+        cents_raised(proposal.sales) - amount.units,
+        own,
+        proposal.sales,
+        household,
+        terms,
+        needed,
+      )
+    }
 
-  prove if cents_raised(proposal.sales) < amount.units {
-    sells_all_it_can(proposal.sales, household, terms)
-  } by {
-    nothing_is_left(surveyed, proposal.sales, household, terms)
+    prove if cents_raised(proposal.sales) < amount.units {
+      sells_all_it_can(proposal.sales, household, terms)
+    } by {
+      prove identical(choices, lined_up)
+      nothing_is_left(surveyed, proposal.sales, household, terms)
+    }
   }
 
   proposal.mix = classes.map((class, held) => ClassMix {
@@ -239,8 +261,15 @@ fn fixed_sales(restrictions: Restrictions, terms: Terms) -> Map<Name, Sale> {
       }
   }
 
+  claim if succeeds {
+    cents_raised(result) == cents_fixed(terms.fixed.entry_list(), restrictions.household, terms)
+  }
+
   var sales = Map<Name, Sale>()
   for name, shares in terms.fixed {
+    invariant every key, _ in sales { not _rest.has(key) }
+    invariant cents_raised(sales) + cents_fixed(_rest.entry_list(), restrictions.household, terms)
+      == cents_fixed(terms.fixed.entry_list(), restrictions.household, terms)
     invariant every key, count in terms.fixed { _rest.has(key) or sales.get(key)?.shares == count }
     invariant every key, sale in sales {
       terms.fixed.has(key) and is_proper_sale(restrictions.household, terms, key, sale)
@@ -278,8 +307,20 @@ fn survey(edit proposal: Proposal, restrictions: Restrictions, terms: Terms) -> 
     }
   }
 
+  spec needed = cents_needed(restrictions.household, terms)
+  spec others = cents_without_dear(
+    restrictions.household.lots.entry_list(),
+    restrictions.household,
+    terms,
+    needed,
+  )
+  claim if succeeds { cents_in_other_offers(result.entry_list(), needed) == others }
+
   var classes = Map<Name, Class>(), total: Money = 0
   for name, lot in restrictions.household.lots {
+    invariant cents_in_other_offers(classes.entry_list(), needed)
+        + cents_without_dear(_rest.entry_list(), restrictions.household, terms, needed)
+      == others
     invariant identical(proposal, Proposal { ..old proposal, reasons: proposal.reasons })
     invariant total.units + cents_held(_rest.entry_list(), terms)
       == cents_held(restrictions.household.lots.entry_list(), terms)
@@ -327,7 +368,7 @@ fn line_up(classes: Map<Name, Class>, target: Target) -> Map<Name, Class> {
     result.get(name) is some(sorted) and is_permutation(sorted.offers, class.offers)
   }
 
-  claim every name, class in result { class.offers.is_empty() or classes.has(name) }
+  claim are_among(result, classes)
 
   Map.of((classes.keys() + target.keys()).sorted(), name => {
     var class = classes.get(name) else Class {}
@@ -339,8 +380,18 @@ fn line_up(classes: Map<Name, Class>, target: Target) -> Map<Name, Class> {
 // Withdraws the dear lots' offers, if the others can raise what's needed. Those lots still count in
 // their classes' worth.
 fn hold_dear_lots(edit reasons: Map<Name, Reason>, edit classes: Map<Name, Class>, needed: Money) {
+  claim are_among(classes, old classes)
+  claim if cents_in_other_offers((old classes).entry_list(), needed.units) >= needed.units {
+    has_no_dear_offer(classes, needed.units) and cents_on_offer(classes) >= needed.units
+  } else {
+    identical(classes, old classes)
+  }
+
   var others: Money = 0
   for _, class in classes {
+    invariant others.units + cents_in_other_offers(_rest.entry_list(), needed.units)
+      == cents_in_other_offers(classes.entry_list(), needed.units)
+
     others += class.offers.sum(offer => if offer.is_dear(needed) {
       0
     } else {
@@ -351,15 +402,29 @@ fn hold_dear_lots(edit reasons: Map<Name, Reason>, edit classes: Map<Name, Class
   if others < needed { return }
 
   for _, edit class in classes {
+    invariant cents_in_other_offers(classes.entry_list(), needed.units) == others.units
+    invariant every name, held in classes {
+      _rest.has(name) or every offer in held.offers { not is_dear_offer(offer, needed.units) }
+    }
+
     for offer in class.offers {
       if offer.is_dear(needed) { reasons[offer.name] = :dear }
     }
 
+    spec before = class.offers
     class.offers.retain(offer => not offer.is_dear(needed))
+    prove class.offers == before.filter(offer => not is_dear_offer(offer, needed.units))
+    prove cents_unless_dear(class.offers, needed.units) == cents_unless_dear(before, needed.units)
+  }
+
+  prove every entry in classes.entry_list() {
+    cents_offered(entry.value.offers) == cents_unless_dear(entry.value.offers, needed.units)
   }
 }
 
 fn Offer.is_dear(self, needed: Money) -> Bool {
+  claim result == is_dear_offer(self, needed.units)
+
   amounts.worth(min(@whole.shares, 1), @whole.price) > needed * 2
 }
 
@@ -385,6 +450,8 @@ fn choose_sales(
   )
   claim cents_raised(proposal.sales) >= proposal.amount.units
     or every _, class in old classes { are_sold_out(class.offers, proposal.sales) }
+  claim cents_raised(proposal.sales)
+    >= min(proposal.amount.units, cents_raised(old proposal.sales) + cents_on_offer(old classes))
 
   worth_after = classes.values().sum(class => class.worth) - proposal.amount
   supplies = classes.map((name, class) => mix.Supply {

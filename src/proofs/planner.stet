@@ -95,3 +95,163 @@ proof fn nothing_is_left(
 
   claim sells_all_it_can(sales, household, terms)
 }
+
+// Each class has only offers that it had before, and none of them more often.
+spec fn are_among(after: Map<Name, Class>, before: Map<Name, Class>) -> Bool {
+  every name, class in after {
+    every offer in class.offers {
+      before.get(name) is some(was)
+        and was.offers.has(offer)
+        and class.offers.count(other => other.name == offer.name)
+          <= was.offers.count(other => other.name == offer.name)
+    }
+  }
+}
+
+proof fn offers_stay_sound(
+  before: Map<Name, Class>,
+  after: Map<Name, Class>,
+  sales: Map<Name, Sale>,
+  household: Household,
+  terms: Terms,
+) {
+  require are_among(after, before) and are_proper(before, household, terms) and are_apart(before)
+  require every _, class in before { are_open(class.offers, sales, terms.day) }
+
+  claim are_proper(after, household, terms)
+  claim are_apart(after)
+  claim every _, class in after { are_open(class.offers, sales, terms.day) }
+}
+
+// ## Dear lots
+
+spec fn is_dear_offer(offer: Offer, needed: Int) -> Bool {
+  (min(offer.whole.shares.units, 10_000) * offer.whole.price.units + 500_000) / 1_000_000
+    > 2 * needed
+}
+
+spec fn has_no_dear_offer(classes: Map<Name, Class>, needed: Int) -> Bool {
+  every _, class in classes {
+    every offer in class.offers { not is_dear_offer(offer, needed) }
+  }
+}
+
+spec fn cents_on_offer(classes: Map<Name, Class>) -> Int {
+  classes.entry_list().sum(entry => cents_offered(entry.value.offers))
+}
+
+// What the offers that aren't dear would raise.
+spec fn cents_in_other_offers(classes: [MapEntry<Name, Class>], needed: Int) -> Int {
+  classes.sum(entry => cents_unless_dear(entry.value.offers, needed))
+}
+
+spec fn cents_unless_dear(offers: [Offer], needed: Int) -> Int {
+  offers.sum(offer => if is_dear_offer(offer, needed) { 0 } else { offer.whole.proceeds.units })
+}
+
+proof fn order_keeps_cash(before: Map<Name, Class>, after: Map<Name, Class>, needed: Int) {
+  require every name, class in before {
+    after.get(name) is some(sorted) and is_permutation(sorted.offers, class.offers)
+  }
+
+  require every _, class in after {
+    every offer in class.offers { offer.whole.proceeds > 0 }
+  }
+
+  claim cents_in_other_offers(after.entry_list(), needed)
+    >= cents_in_other_offers(before.entry_list(), needed)
+
+  prove every name, class in before {
+    after.get(name) is some(sorted)
+      and cents_unless_dear(sorted.offers, needed) == cents_unless_dear(class.offers, needed)
+  }
+
+  each_class_is_counted(before.entry_list(), after.entry_list(), needed)
+}
+
+proof fn each_class_is_counted(
+  before: [MapEntry<Name, Class>],
+  after: [MapEntry<Name, Class>],
+  needed: Int,
+) {
+  require every j in 0..before.size {
+    every i in 0..j { before[i].key != before[j].key }
+  }
+
+  require every entry in before {
+    any other in after { is_match(entry, other, needed) }
+  }
+
+  require every entry in after { cents_unless_dear(entry.value.offers, needed) >= 0 }
+
+  claim cents_in_other_offers(after, needed) >= cents_in_other_offers(before, needed)
+
+  last = before.last() else return
+  at = after.find_where(other => is_match(last, other, needed)) else return
+  sum_without(after, at, entry => cents_unless_dear(entry.value.offers, needed))
+  each_class_is_counted(before[..before.size - 1], after.without(at), needed)
+}
+
+spec fn is_match(a: MapEntry<Name, Class>, b: MapEntry<Name, Class>, needed: Int) -> Bool {
+  a.key == b.key
+    and cents_unless_dear(a.value.offers, needed) == cents_unless_dear(b.value.offers, needed)
+}
+
+proof fn sales_are_from_offers(
+  classes: Map<Name, Class>,
+  own: Map<Name, Sale>,
+  sales: Map<Name, Sale>,
+  household: Household,
+  terms: Terms,
+  needed: Int,
+) {
+  require are_proper(classes, household, terms)
+  require every _, class in classes { are_open(class.offers, own, terms.day) }
+  require every name, sale in sales {
+    own.has(name) or any _, class in classes { is_from(class.offers, name, sale, terms.day) }
+  }
+
+  claim every name, sale in sales {
+    own.has(name) or is_proper_sale(household, terms, name, sale)
+  }
+
+  claim if has_no_dear_offer(classes, needed) {
+    every name, lot in household.lots {
+      if sales.has(name) and not own.has(name) { not is_dear(lot, terms, needed) }
+    }
+  }
+}
+
+proof fn surplus_is_modest(
+  surplus: Int,
+  own: Map<Name, Sale>,
+  sales: Map<Name, Sale>,
+  household: Household,
+  terms: Terms,
+  needed: Int,
+) {
+  require needed > 0 and is_within_a_share(surplus, own, sales)
+  require every name, sale in sales {
+    own.has(name)
+      or (is_proper_sale(household, terms, name, sale)
+        and household.lots.get(name) is some(lot)
+        and not is_dear(lot, terms, needed))
+  }
+
+  claim surplus <= 2 * needed
+
+  prove every name, sale in sales {
+    own.has(name) or not is_under_last_share(2 * needed + 1, sale)
+  } by {
+    if household.lots.get(name) is some(lot) and not own.has(name) {
+      last_share_is_bounded(sale.shares.units, lot.shares_left().units, sale.price.units)
+    }
+  }
+}
+
+// Rounding can add a cent to what the last share of a sale raises.
+proof fn last_share_is_bounded(sold: Int, left: Int, price: Int) {
+  require 0 <= sold <= left and price >= 0
+  claim (sold * price + 500_000) / 1_000_000 - ((sold - 1) / 10_000 * price + 50) / 100
+    <= (min(left, 10_000) * price + 500_000) / 1_000_000 + 1
+}

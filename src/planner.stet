@@ -235,7 +235,6 @@ pub fn propose(household: Household, terms: Terms) -> Proposal {
     prove if cents_raised(proposal.sales) < amount.units {
       sells_all_it_can(proposal.sales, household, terms)
     } by {
-      prove identical(choices, lined_up)
       nothing_is_left(surveyed, proposal.sales, household, terms)
     }
   }

@@ -149,6 +149,7 @@ spec fn cents_unless_dear(offers: [Offer], needed: Int) -> Int {
   offers.sum(offer => if is_dear_offer(offer, needed) { 0 } else { offer.whole.proceeds.units })
 }
 
+// Lining the offers up loses none of what they could raise.
 proof fn order_keeps_cash(before: Map<Name, Class>, after: Map<Name, Class>, needed: Int) {
   require every name, class in before {
     after.get(name) is some(sorted) and is_permutation(sorted.offers, class.offers)
@@ -169,6 +170,7 @@ proof fn order_keeps_cash(before: Map<Name, Class>, after: Map<Name, Class>, nee
   each_class_is_counted(before.entry_list(), after.entry_list(), needed)
 }
 
+// This pairs the classes off one at a time, since the two lists are in different orders.
 proof fn each_class_is_counted(
   before: [MapEntry<Name, Class>],
   after: [MapEntry<Name, Class>],
@@ -188,7 +190,6 @@ proof fn each_class_is_counted(
 
   last = before.last() else return
   at = after.find_where(other => is_match(last, other, needed)) else return
-  sum_without(after, at, entry => cents_unless_dear(entry.value.offers, needed))
   each_class_is_counted(before[..before.size - 1], after.without(at), needed)
 }
 
@@ -222,6 +223,7 @@ proof fn sales_are_from_offers(
   }
 }
 
+// The surplus is under one of the chosen shares, and none of those is dear.
 proof fn surplus_is_modest(
   surplus: Int,
   own: Map<Name, Sale>,
@@ -239,19 +241,4 @@ proof fn surplus_is_modest(
   }
 
   claim surplus <= 2 * needed
-
-  prove every name, sale in sales {
-    own.has(name) or not is_under_last_share(2 * needed + 1, sale)
-  } by {
-    if household.lots.get(name) is some(lot) and not own.has(name) {
-      last_share_is_bounded(sale.shares.units, lot.shares_left().units, sale.price.units)
-    }
-  }
-}
-
-// Rounding can add a cent to what the last share of a sale raises.
-proof fn last_share_is_bounded(sold: Int, left: Int, price: Int) {
-  require 0 <= sold <= left and price >= 0
-  claim (sold * price + 500_000) / 1_000_000 - ((sold - 1) / 10_000 * price + 50) / 100
-    <= (min(left, 10_000) * price + 500_000) / 1_000_000 + 1
 }

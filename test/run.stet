@@ -85,6 +85,18 @@ fn Client.begin(edit self, household: Str, price: Int, amount: Int) {
   _ = @ask("TARGET {name(0)}:100")
 }
 
+// Every other security is dear. That's 5,000 lots, of which 500 are protected.
+fn Client.hold_dear_lots(edit self) {
+  _ = @ask("BEGIN big 2027-01-07")
+  @ask_each(2_000, i => "PRICE {symbol(i)} {if i % 2 == 0 { 10_000_000 } else { 50 }}")
+  _ = @ask("RAISE 4000000")
+  _ = @ask("TARGET {name(0)}:100")
+  if not @ask("PROPOSE")[1].contains(" proceeds=4000000.00 ") { panic("a dear lot was sold") }
+  held = @list("REASONS").count(line => line.ends_with(" reason=dear"))
+  if held != 4_500 { panic("{held} lots were held as dear") }
+  _ = @ask("ABORT")
+}
+
 fn commit_largest_plan(port: net.Port) {
   var client = connect(port)
   add_securities(port, "big")
@@ -96,6 +108,7 @@ fn commit_largest_plan(port: net.Port) {
   client.expect_full("BUY big more a {symbol(0)} 2028-01-01", "purchases")
   client.expect_full("PROTECT big lot:{name(1_000)}", "scopes")
 
+  client.hold_dear_lots()
   client.begin("big", 50, 45_000_000)
   client.ask_each(1_000, i => "KEEP lot:{name(i)}")
   client.expect_full("KEEP lot:{name(1_000)}", "scopes")

@@ -1,19 +1,10 @@
 # Notes
 
 ## Open questions about the spec
-- **Which sales have to wait?** The spec doesn't say. By default it's sales at a loss, for 30 days
-  before and after a related purchase, as in a wash sale. A household can make every sale wait.
-- **What is a related purchase?** Here it's any other lot or planned purchase, in any of the
-  household's accounts, of a security that the adviser has put in the same group.
-- **How long is a holding preserved?** A draft's restrictions last for that draft. A household can
-  also have standing protections, which bind every adviser's plans.
-- **Can a committed plan be undone?** Here it can't. Its shares leave their lots at once.
-- **May a sale that shows a loss of one cent skip the waiting period?** Here it may, if its lot
-  breaks even and the cent is only rounding: 2.9 of 3 shares that cost 100.01, at 33.335. The
-  alternative is to go by each sale's own figures, so that whether a lot waits depends on how much
-  is sold.
-- **Should every connection have room for the largest draft?** Here it doesn't (see Limits in
-  README.md). Reserving that much would let in under a third as many advisers.
+- **Should a protection whose lot has already gone stop a proposal?** Records saved while UNLOT still
+  removed protected lots may have one. Here it doesn't, so those shares can be sold if they were
+  recorded under another name. POLICY lists it, and UNPROTECT lifts it. The alternative is to refuse
+  PROPOSE, as for a kept lot.
 
 ## Rules that must always hold
 1. No plan sells more shares than a lot holds, even when two advisers commit at once.
@@ -31,8 +22,13 @@
     only if all that may be sold isn't enough.
 
 ## Other rules
+- By default, sales at a loss wait for 30 days before and after a related purchase, as in a wash
+  sale. A household can make every sale wait.
+- A related purchase is any other lot or planned purchase, in any of the household's accounts, of a
+  security in the same group.
 - The waiting period includes its last day on both sides, so 0 days still covers the same day.
 - A lot is at a loss if all of its original shares, at the pinned price, are worth less than it cost.
+  So a sale from a lot that breaks even doesn't wait, even if rounding shows a loss of one cent.
 - A lot's own purchase doesn't hold it up. Any other related lot does, even one that has been sold,
   or that the same plan sells.
 - A planned purchase counts until it's withdrawn, even after its date. Once it's made, record its lot
@@ -52,9 +48,12 @@
 - Whether a lot is dear goes by what its share would raise, rounded to the cent. Exactly twice the
   cash that's needed isn't dear.
 - If several things stop a proposal, the refusal may name any one.
+- A committed plan can't be undone. Its shares leave their lots at once.
 - An amount of 0 is allowed, so a plan may have no sales.
+- A draft's restrictions last for that draft. A household's protections bind every adviser's plans.
 - A scope has to cover some lot when it's given. It then covers later lots too.
 - Only a protection by the lot's name stops UNLOT, and not a wider one or anyone's draft.
   `ERR missing` and `ERR sold` come first. A wider scope that covers nothing doesn't stop PROPOSE.
 - A pinned price can be changed only by rolling back to before it. A rollback doesn't undo a refresh.
 - Proceeds and costs round to the nearest cent, and half a cent rounds up.
+- A connection isn't promised room for the largest draft (see Limits in README.md).

@@ -1,10 +1,8 @@
 # Notes
 
 ## Open questions about the spec
-- **Should a protection whose lot has already gone stop a proposal?** Records saved while UNLOT still
-  removed protected lots may have one. Here it doesn't, so those shares can be sold if they were
-  recorded under another name. POLICY lists it, and UNPROTECT lifts it. The alternative is to refuse
-  PROPOSE, as for a kept lot.
+- **Should a year's net loss carry into the next year?** The tax goes by one calendar year's plans, so
+  here it doesn't, and the next year's estimate may be too high.
 
 ## Rules that must always hold
 1. No plan sells more shares than a lot holds, even when two advisers commit at once.
@@ -19,7 +17,12 @@
 9. A lot that's protected by its name stays until I lift that protection.
 10. I get no proposal while my draft keeps a lot, or targets a class, that its records no longer have.
 11. The server chooses no dear lot when the others can raise the cash, and a proposal falls short
-    only if all that may be sold isn't enough.
+    only if all that may be sold isn't enough. For a net amount, that cash is the last try's.
+12. A committed plan's tax is the one that I was shown, is right when it's committed, and never
+    changes.
+13. A net plan leaves at least my amount after that tax.
+14. The server chooses no sheltered lot while it leaves shares of an earlier kind that it could
+    choose, apart from lots held as dear.
 
 ## Other rules
 - By default, sales at a loss wait for 30 days before and after a related purchase, as in a wash
@@ -38,8 +41,18 @@
 - To take a security out of a group, give its own symbol as its group.
 - A new waiting period or group applies to later commits and purchases, and undoes nothing.
 - The date of the sales is the adviser's to give, and isn't compared with the clock.
-- A gain is long-term from the day after the purchase's first anniversary. Accounts are all treated
-  alike, so keep a retirement account out of a plan with KEEP or PROTECT.
+- A gain is long-term from the day after the purchase's first anniversary.
+- A year's gains are those that its plans were saved with, including plans that have no tax, or are
+  dated after the draft. A new kind for an account doesn't change them.
+- Rates can be changed but not removed. Rates of 0 still count as rates.
+- A lot that's sold out is enough for ACCOUNT, but a planned purchase isn't. An account stays
+  sheltered after its last lot is removed.
+- If the adviser's own sales raise the cash, a sheltered lot has `reason=not-needed` like any other.
+- A lot isn't judged dear again against what's left to raise once a kind has been sold whole.
+- A try that falls short sells all that it can. If its net still reaches the amount, as it may when
+  the last lots are losses, the proposal has no shortfall.
+- If several accounts have changed kind, COMMIT may name any one. `ERR changed account` and
+  `ERR changed tax` come before `ERR full`.
 - The mix counts every lot that has shares left, including those that can't be sold. A class that
   the target leaves out has a target of 0. Missing the target doesn't stop a commit, and nor does a
   colleague's change that only moves the mix.
@@ -54,6 +67,8 @@
 - A scope has to cover some lot when it's given. It then covers later lots too.
 - Only a protection by the lot's name stops UNLOT, and not a wider one or anyone's draft.
   `ERR missing` and `ERR sold` come first. A wider scope that covers nothing doesn't stop PROPOSE.
+- Old records may have a protection whose lot has already gone. It doesn't stop a proposal. POLICY
+  lists it, and UNPROTECT lifts it.
 - A pinned price can be changed only by rolling back to before it. A rollback doesn't undo a refresh.
-- Proceeds and costs round to the nearest cent, and half a cent rounds up.
+- Proceeds, costs and tax round to the nearest cent, and half a cent rounds up.
 - A connection isn't promised room for the largest draft (see Limits in README.md).

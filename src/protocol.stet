@@ -6,6 +6,7 @@ import ./lots { Lot }
 import ./names { Name, Symbol }
 import ./replies { Rejection }
 import ./scopes { Scope }
+import ./taxes { Rate, Rates }
 import ./terms { Adjustment, Target }
 
 pub type Request =
@@ -23,6 +24,7 @@ pub type Change =
   | protect(Scope)
   | unprotect(Scope)
   | set_waiting_period(WaitingPeriod)
+  | set_rates(Rates)
   | add_purchase(name: Name, account: Name, symbol: Symbol, day: time.Date)
   | remove_purchase(Name)
 
@@ -57,6 +59,7 @@ table Verb   | arguments: Str {
   unprotect  | "household scope"
   policy     | "household"
   wait       | "household days losses|everything"
+  rates      | "household short long withdrawal"
   buy        | "household name account symbol date"
   unbuy      | "household name"
   purchases  | "household [after]"
@@ -118,6 +121,8 @@ pub fn parse(line: [u8]) -> Request {
     (:policy, [household]) => :query(parse_name(household), :policy)
     (:wait, [household, days, sales]) =>
       :change(parse_name(household), :set_waiting_period(parse_waiting_period(days, sales)))
+    (:rates, [household, short, long, withdrawal]) =>
+      :change(parse_name(household), :set_rates(parse_rates(short, long, withdrawal)))
     (:buy, [household, name, account, symbol, day]) => :change(
       parse_name(household),
       :add_purchase(parse_name(name), parse_name(account), parse_symbol(symbol), parse_date(day)),
@@ -169,6 +174,10 @@ fn parse_waiting_period(days: Str, sales: Str) -> WaitingPeriod {
   }
 }
 
+fn parse_rates(short: Str, long: Str, withdrawal: Str) -> Rates {
+  Rates { short: parse_rate(short), long: parse_rate(long), withdrawal: parse_rate(withdrawal) }
+}
+
 // Each class is named once, and the percents add up to 100.
 fn parse_target(words: [Str]) -> Target {
   var target: Target = Map(), total: Percentage = 0
@@ -214,4 +223,9 @@ fn parse_price(word: Str) -> Price {
 fn parse_percent(word: Str) -> Percent {
   number = Percentage.read(word) else fail Rejection(:bad, "percent")
   Percent.of(number) else fail Rejection(:bad, "percent")
+}
+
+fn parse_rate(word: Str) -> Rate {
+  number = Percentage.read(word) else fail Rejection(:bad, "rate")
+  Rate.of(number) else fail Rejection(:bad, "rate")
 }

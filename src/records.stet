@@ -90,6 +90,13 @@ pub fn apply(edit state: State, adviser: Str, household: Name, change: Change) -
         and not (old state).has_protection(household, :lot(name)))
   }
 
+  // **Rates** are as the household's last RATES gave them.
+  claim if succeeds and change is :set_rates(rates) { state.rates.row(household) == rates }
+  claim every owner: Name {
+    state.rates.row(owner) == (old state).rates.row(owner)
+      or (owner == household and change is :set_rates(_))
+  }
+
   if change is not :create { state.check_household(household) }
   match change {
     :create => state.add_household(household)
@@ -106,6 +113,7 @@ pub fn apply(edit state: State, adviser: Str, household: Name, change: Change) -
     :protect(scope) => state.protect(household, scope)
     :unprotect(scope) => state.unprotect(household, scope)
     :set_waiting_period(waiting) => state.set_waiting_period(household, waiting)
+    :set_rates(rates) => state.set_rates(household, rates)
     :add_purchase(name, account, symbol, day) =>
       state.add_purchase(household, name, Purchase { account, symbol, day, adviser })
     :remove_purchase(name) => state.remove_purchase(household, name)
@@ -117,7 +125,7 @@ pub fn apply(edit state: State, adviser: Str, household: Name, change: Change) -
 pub fn answer(state: State, household: Name, query: Query) -> Reply {
   state.check_household(household)
   match query {
-    :policy => Reply { lines: views.policy(state.policy(household)) }
+    :policy => Reply { lines: views.policy(state.policy(household), state.rates.get(household)) }
     :securities(after) => list(state.securities, household, after, views.security)
     :lots(after) => list(state.lots, household, after, views.lot)
     :purchases(after) => list(state.purchases, household, after, views.purchase)

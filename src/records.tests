@@ -78,6 +78,23 @@ test "a new waiting period leaves the protections as they were" {
     == "OK 2\nwaiting_days=61 applies_to=everything\nprotected=lot:bnd"
 }
 
+test "the policy ends with the household's latest rates" {
+  var state = lee()
+  send_all(edit state, [
+    "HOUSEHOLD ray",
+    "RATES lee 37 15 25",
+    "RATES lee 70 23.8 0",
+    "PROTECT lee lot:bnd",
+  ])
+  expect send(edit state, "POLICY lee") == """
+    OK 3
+    waiting_days=30 applies_to=losses
+    protected=lot:bnd
+    short_rate=70.00 long_rate=23.80 withdrawal_rate=0.00
+    """
+  expect send(edit state, "POLICY ray") == "OK 1\nwaiting_days=30 applies_to=losses"
+}
+
 test "a planned purchase is listed with its adviser, until it's withdrawn" {
   var state = lee()
   send_all(edit state, ["BUY lee feb ira IVV 2027-02-01"])
@@ -113,6 +130,12 @@ test "a rejected request is told why" {
     ("WAIT lee 3651 losses", "ERR bad days"),
     ("WAIT lee -1 losses", "ERR bad days"),
     ("WAIT lee 30 gains", "ERR bad sales"),
+    ("RATES lee 37 15", "ERR usage RATES household short long withdrawal"),
+    ("RATES lee 70.01 15 25", "ERR bad rate"),
+    ("RATES lee 37 x 25", "ERR bad rate"),
+    ("RATES lee 37 15 -1", "ERR bad rate"),
+    ("RATES lee 37 15.001 25", "ERR bad rate"),
+    ("RATES ray 37 15 25", "ERR missing household=ray"),
     ("BUY lee x ira GLD 2027-02-01", "ERR missing security=GLD"),
     ("UNBUY lee x", "ERR missing purchase=x"),
   ] {

@@ -13,6 +13,7 @@ import ./plans { Plan }
 import ./replies { Rejection }
 import ./restrictions { Obstacle, is_outside }
 import ./scopes { Scope }
+import ./taxes { Rates }
 
 const max_households = 100_000
 
@@ -37,6 +38,7 @@ pub type State {
   pub readonly purchases: store.Table<(Name, Name), Purchase> = store.Table(),
   pub readonly plans: store.Table<(Name, Name), Plan> = store.Table(),
   pub readonly sales: store.Table<(Name, Name, Name), CommittedSale> = store.Table(),
+  pub readonly rates: store.Table<Name, Rates> = store.Table(),
 }
 
 pub State is store.Tables
@@ -167,6 +169,10 @@ pub fn State.unprotect(edit self, household: Name, scope: Scope) {
   policy.protected.retain(other => other != scope)
   @households.put(household, policy)
 }
+
+// ## Tax
+
+pub fn State.set_rates(edit self, household: Name, rates: Rates) { @rates.put(household, rates) }
 
 // ## Securities and lots
 

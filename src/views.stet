@@ -5,10 +5,16 @@ import ./lots { Lot, Sale, Totals }
 import ./names { Name, Symbol }
 import ./planner { Proposal, Reason }
 import ./plans { Plan }
+import ./taxes { Rates }
 
-pub fn policy(policy: Policy) -> List<Text> {
+pub fn policy(policy: Policy, rates: Rates?) -> List<Text> {
   waiting = "waiting_days={policy.waiting.days} applies_to={policy.waiting.applies_to.name}"
-  [waiting] + policy.protected.map(scope => "protected={scope}")
+  var lines = [waiting] + policy.protected.map(scope => "protected={scope}")
+  if rates is some(Rates { short, long, withdrawal }) {
+    lines.push("short_rate={short} long_rate={long} withdrawal_rate={withdrawal}")
+  }
+
+  lines
 }
 
 pub fn security(symbol: Symbol, listed: Security) -> Text {

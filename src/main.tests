@@ -229,6 +229,38 @@ test "every kind of record survives a power failure" {
   })
 }
 
+test "rates and kinds survive a power failure, and an account stays sheltered with no lots" {
+  with_server(() => {
+    send_all("ann", [
+      "HOUSEHOLD g",
+      "SECURITY g X stocks",
+      "LOT g r roth X 2020-03-02 1 1",
+      "LOT g i ira X 2020-03-02 1 1",
+      "ACCOUNT g roth exempt",
+      "ACCOUNT g ira deferred",
+      "RATES g 70 23.8 0",
+      "PROTECT g lot:i",
+    ])
+    expect send("ann", "RATES g 70.01 15 25") == "ERR bad rate"
+    expect send("ann", "RATES g 37 x 25") == "ERR bad rate"
+    expect send("ann", "ACCOUNT g ira pension") == "ERR bad kind"
+    expect send("ann", "ACCOUNT g irs deferred") == "ERR missing account=irs"
+    send_all("ann", ["UNLOT g r"])
+
+    restart_after_power_loss()
+    policy = """
+      waiting_days=30 applies_to=losses
+      protected=lot:i
+      short_rate=70.00 long_rate=23.80 withdrawal_rate=0.00
+      account=ira kind=deferred
+      """
+    expect send("bo", "POLICY g") == "OK 5\n{policy}\naccount=roth kind=exempt"
+    expect send("bo", "ACCOUNT g roth taxable") == "OK 0"
+    expect send("bo", "POLICY g") == "OK 4\n{policy}"
+    expect send("bo", "ACCOUNT g roth taxable") == "ERR missing account=roth"
+  })
+}
+
 test "a lot that's protected by its name can't be removed until that protection is lifted" {
   with_server(() => {
     send_all("ann", [

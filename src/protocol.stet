@@ -1,5 +1,6 @@
 // Parses a line into a request. README.md describes the commands.
 import time
+import ./accounts { Kind }
 import ./amounts { Cash, Money, Percent, Percentage, PerShare, Price, Quantity, Shares }
 import ./households { Days, WaitingPeriod, WaitingSales }
 import ./lots { Lot }
@@ -25,6 +26,7 @@ pub type Change =
   | unprotect(Scope)
   | set_waiting_period(WaitingPeriod)
   | set_rates(Rates)
+  | set_kind(account: Name, kind: Kind)
   | add_purchase(name: Name, account: Name, symbol: Symbol, day: time.Date)
   | remove_purchase(Name)
 
@@ -60,6 +62,7 @@ table Verb   | arguments: Str {
   policy     | "household"
   wait       | "household days losses|everything"
   rates      | "household short long withdrawal"
+  account    | "household name taxable|deferred|exempt"
   buy        | "household name account symbol date"
   unbuy      | "household name"
   purchases  | "household [after]"
@@ -123,6 +126,8 @@ pub fn parse(line: [u8]) -> Request {
       :change(parse_name(household), :set_waiting_period(parse_waiting_period(days, sales)))
     (:rates, [household, short, long, withdrawal]) =>
       :change(parse_name(household), :set_rates(parse_rates(short, long, withdrawal)))
+    (:account, [household, name, kind]) =>
+      :change(parse_name(household), :set_kind(parse_name(name), parse_kind(kind)))
     (:buy, [household, name, account, symbol, day]) => :change(
       parse_name(household),
       :add_purchase(parse_name(name), parse_name(account), parse_symbol(symbol), parse_date(day)),
@@ -201,6 +206,8 @@ fn parse_name(word: Str) -> Name { Name.of(word) else fail Rejection(:bad, "name
 fn parse_symbol(word: Str) -> Symbol { Symbol.of(word) else fail Rejection(:bad, "symbol") }
 
 fn parse_scope(word: Str) -> Scope { Scope.read(word) else fail Rejection(:bad, "scope") }
+
+fn parse_kind(word: Str) -> Kind { Kind.from_name(word) else fail Rejection(:bad, "kind") }
 
 fn parse_date(word: Str) -> time.Date { time.Date.read(word) else fail Rejection(:bad, "date") }
 

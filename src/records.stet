@@ -97,6 +97,16 @@ pub fn apply(edit state: State, adviser: Str, household: Name, change: Change) -
       or (owner == household and change is :set_rates(_))
   }
 
+  // **An account's kind** is as its last ACCOUNT gave it, even once its lots have gone.
+  claim if succeeds and change is :set_kind(account, kind) {
+    state.kind_of(household, account) == kind
+  }
+
+  claim every key: (Name, Name) {
+    state.sheltered.row(key) == (old state).sheltered.row(key)
+      or (change is :set_kind(account, _) and key == (household, account))
+  }
+
   if change is not :create { state.check_household(household) }
   match change {
     :create => state.add_household(household)
@@ -114,6 +124,7 @@ pub fn apply(edit state: State, adviser: Str, household: Name, change: Change) -
     :unprotect(scope) => state.unprotect(household, scope)
     :set_waiting_period(waiting) => state.set_waiting_period(household, waiting)
     :set_rates(rates) => state.set_rates(household, rates)
+    :set_kind(account, kind) => state.set_kind(household, account, kind)
     :add_purchase(name, account, symbol, day) =>
       state.add_purchase(household, name, Purchase { account, symbol, day, adviser })
     :remove_purchase(name) => state.remove_purchase(household, name)
@@ -125,7 +136,13 @@ pub fn apply(edit state: State, adviser: Str, household: Name, change: Change) -
 pub fn answer(state: State, household: Name, query: Query) -> Reply {
   state.check_household(household)
   match query {
-    :policy => Reply { lines: views.policy(state.policy(household), state.rates.get(household)) }
+    :policy => Reply {
+      lines: views.policy(
+        state.policy(household),
+        state.rates.get(household),
+        state.sheltered_accounts(household),
+      ),
+    }
     :securities(after) => list(state.securities, household, after, views.security)
     :lots(after) => list(state.lots, household, after, views.lot)
     :purchases(after) => list(state.purchases, household, after, views.purchase)

@@ -95,6 +95,21 @@ test "the policy ends with the household's latest rates" {
   expect send(edit state, "POLICY ray") == "OK 1\nwaiting_days=30 applies_to=losses"
 }
 
+test "an account needs a lot of its household's to be given a kind" {
+  var state = lee()
+  send_all(edit state, ["HOUSEHOLD ray", "BUY lee feb ira IVV 2027-02-01"])
+  expect send(edit state, "ACCOUNT lee ira deferred") == "ERR missing account=ira"
+  expect send(edit state, "ACCOUNT ray kim deferred") == "ERR missing account=kim"
+
+  send_all(edit state, [
+    "ACCOUNT lee joint taxable",
+    "ACCOUNT lee kim deferred",
+    "ACCOUNT lee kim exempt",
+  ])
+  expect send(edit state, "POLICY lee")
+    == "OK 2\nwaiting_days=30 applies_to=losses\naccount=kim kind=exempt"
+}
+
 test "a planned purchase is listed with its adviser, until it's withdrawn" {
   var state = lee()
   send_all(edit state, ["BUY lee feb ira IVV 2027-02-01"])
@@ -136,6 +151,8 @@ test "a rejected request is told why" {
     ("RATES lee 37 15 -1", "ERR bad rate"),
     ("RATES lee 37 15.001 25", "ERR bad rate"),
     ("RATES ray 37 15 25", "ERR missing household=ray"),
+    ("ACCOUNT lee kim", "ERR usage ACCOUNT household name taxable|deferred|exempt"),
+    ("ACCOUNT ray kim exempt", "ERR missing household=ray"),
     ("BUY lee x ira GLD 2027-02-01", "ERR missing security=GLD"),
     ("UNBUY lee x", "ERR missing purchase=x"),
   ] {

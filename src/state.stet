@@ -3,6 +3,7 @@
 import time
 import server/saved_state
 import server/store
+import ./accounts { Kind, Shelter }
 import ./drafts { Draft }
 import ./households {
   Household, Policy, Purchase, Security, WaitingPeriod, is_within, listed_group, must_wait,
@@ -21,6 +22,7 @@ const max_households = 100_000
 const max_securities = 2_000
 const max_lots = 10_000
 const max_purchases = 10_000
+const max_sheltered_accounts = 1_000
 const max_plans = 10_000
 const max_sales = 100_000
 
@@ -39,6 +41,7 @@ pub type State {
   pub readonly plans: store.Table<(Name, Name), Plan> = store.Table(),
   pub readonly sales: store.Table<(Name, Name, Name), CommittedSale> = store.Table(),
   pub readonly rates: store.Table<Name, Rates> = store.Table(),
+  pub readonly sheltered: store.Table<(Name, Name), Shelter> = store.Table(),  // by account
 }
 
 pub State is store.Tables
@@ -173,6 +176,28 @@ pub fn State.unprotect(edit self, household: Name, scope: Scope) {
 // ## Tax
 
 pub fn State.set_rates(edit self, household: Name, rates: Rates) { @rates.put(household, rates) }
+
+pub fn State.sheltered_accounts(self, household: Name) -> Map<Name, Shelter> {
+  rows_of(@sheltered, household)
+}
+
+pub spec fn State.kind_of(self, household: Name, account: Name) -> Kind {
+  if @sheltered.row((household, account)) is some(shelter) { shelter } else { :taxable }
+}
+
+// The account has to have a lot or be sheltered, or a misspelled name would seem to shelter what it
+// doesn't.
+pub fn State.set_kind(edit self, household: Name, account: Name, kind: Kind) {
+  is_known = @sheltered.has((household, account))
+    or @lots.all().under(household).any(row => row.value().account == account)
+  if not is_known { fail Rejection(:missing, "account={account}") }
+
+  shelter = Shelter.of(kind) else return @sheltered.remove((household, account))
+  @sheltered.put((household, account), shelter)
+  if @sheltered.count_under(household) > max_sheltered_accounts {
+    fail Rejection(:full, "accounts")
+  }
+}
 
 // ## Securities and lots
 

@@ -1,4 +1,5 @@
 // The lines of replies. Each is a list of `field=value`, and no value has a space in it.
+import ./accounts { Shelter }
 import ./amounts { Money, Percentage, Quantity }
 import ./households { Policy, Purchase, Security }
 import ./lots { Lot, Sale, Totals }
@@ -7,14 +8,14 @@ import ./planner { Proposal, Reason }
 import ./plans { Plan }
 import ./taxes { Rates }
 
-pub fn policy(policy: Policy, rates: Rates?) -> List<Text> {
+pub fn policy(policy: Policy, rates: Rates?, sheltered: Map<Name, Shelter>) -> List<Text> {
   waiting = "waiting_days={policy.waiting.days} applies_to={policy.waiting.applies_to.name}"
   var lines = [waiting] + policy.protected.map(scope => "protected={scope}")
   if rates is some(Rates { short, long, withdrawal }) {
     lines.push("short_rate={short} long_rate={long} withdrawal_rate={withdrawal}")
   }
 
-  lines
+  lines + sheltered.map((account, kind) => "account={account} kind={kind.name}")
 }
 
 pub fn security(symbol: Symbol, listed: Security) -> Text {

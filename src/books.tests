@@ -24,7 +24,8 @@ pub table Day | offset: Int {
   after       | 31
 }
 
-pub type Account = own | ira
+pub type Account = own | ira | roth
+pub type Kind = taxable | deferred | exempt
 pub type Slot = Int where 0 <= it < 6  // a lot's name
 pub type Quarters = Int where 1 <= it <= 160
 
@@ -38,6 +39,7 @@ pub data Books {
   lots: Map<Slot, Held> = Map(),
   protected: Set<Cover> = Set(),
   purchases: List<(Ticker, Day)> = [],
+  kinds: Map<Account, Kind> = Map(),  // the last that was given for each account
   days: Int = 30,
   waits_for_everything: Bool = false,
 }
@@ -57,6 +59,8 @@ pub fn Held.cost(self, quarters: Int) -> Int {
   rounded(sold * @holding.cents, @holding.quarters) - (@holding.cents - @cents_left)
 }
 
+pub fn Holding.is_long(self, day: Day) -> Bool { day.offset - @bought.offset > 365 }
+
 // It's positive if this lot has the more cost for each dollar that it's worth, and 0 in a tie.
 pub fn Holding.cost_lead(self, other: Holding) -> Int {
   Int(@cents) * other.quarters * other.ticker.price - Int(other.cents) * @quarters * @ticker.price
@@ -69,6 +73,8 @@ pub fn Books.class_of(self, ticker: Ticker) -> Class {
 }
 
 pub fn Books.group_of(self, ticker: Ticker) -> Ticker { @groups.get(ticker) else ticker }
+
+pub fn Books.kind_of(self, account: Account) -> Kind { @kinds.get(account) else :taxable }
 
 fn Cover.takes_in(self, slot: Slot, lot: Held) -> Bool {
   match self {

@@ -1,4 +1,5 @@
 // Sends requests as talk.stet would, but to a plain State, with no network and no disk.
+import ./books { field }
 import ./protocol
 import ./records
 import ./replies { Reply }
@@ -80,6 +81,16 @@ pub fn Desk.send_all(edit self, lines: [Str]) {
   for line in lines { expect @send(line).first_bytes(100).starts_with("OK") }
 }
 
+// Returns each sale of the proposal that follows these requests, as in "vti 25".
+pub fn Desk.sales_after(edit self, requests: [Str]) -> List<Text> {
+  @send_all(requests)
+  @send_all(["PROPOSE"])
+  @send("SALES").lines()[1..].map(line => "{field(line, "lot")} {field(line, "shares")}")
+}
+
+// Returns the first line of a new proposal.
+pub fn Desk.summary(edit self) -> Text { @send("PROPOSE").lines()[1] }
+
 pub fn desk_with_draft() -> Desk {
   var desk = Desk { state: lee() }
   for line in lee_draft { desk.send_all([line]) }
@@ -92,4 +103,21 @@ pub fn desk_after(lines: [Str]) -> Desk {
   var desk = Desk { state: State.new() }
   desk.send_all(lines)
   desk
+}
+
+// Starts with a household in which X is stocks and B is bonds, and sends requests that have to
+// succeed.
+pub fn desk_for(household: Str, lines: [Str]) -> Desk {
+  var desk = desk_after([
+    "HOUSEHOLD {household}",
+    "SECURITY {household} X stocks",
+    "SECURITY {household} B bonds",
+  ])
+  desk.send_all(lines)
+  desk
+}
+
+// Opens a draft for such a household, which lacks only an amount.
+pub fn Desk.begin(edit self, household: Str, day: Str = "2027-01-07") {
+  @send_all(["BEGIN {household} {day}", "PRICE X 100", "PRICE B 50", "TARGET stocks:100"])
 }

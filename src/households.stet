@@ -1,5 +1,6 @@
 // What a household holds, and the standing restrictions on selling it.
 import time
+import ./accounts { Kind, Shelter }
 import ./amounts { Price }
 import ./lots { Lot }
 import ./names { Name, Symbol }
@@ -59,6 +60,7 @@ pub data Household {
   securities: Map<Symbol, Security>,
   lots: Map<Name, Lot>,
   purchases: Map<Name, Purchase>,
+  sheltered: Map<Name, Shelter>,  // by account
 }
 
 pub fn Household.lot(self, name: Name) -> Lot {
@@ -75,4 +77,8 @@ pub fn Household.group_of(self, symbol: Symbol) -> Symbol {
   claim result == listed_group(symbol, @securities.get(symbol))
 
   @securities.get(symbol)?.group else symbol
+}
+
+pub fn Household.kind_of(self, lot: Lot) -> Kind {
+  if @sheltered.get(lot.account) is some(shelter) { shelter } else { :taxable }
 }

@@ -2,6 +2,7 @@
 // only by selling from it.
 import time
 import server/store
+import ./accounts { Kind }
 import ./amounts { Cash, Money, Price, Shares, worth }
 import ./names { Name, Symbol }
 
@@ -16,7 +17,8 @@ pub type Lot {
 
 pub Lot is store.Row
 
-pub type Term = short | long
+// A sheltered sale has its account's kind in place of a term.
+pub type Term = short | long | deferred | exempt
 
 pub data Sale { shares: Shares, price: Price, proceeds: Money, cost: Money, term: Term }
 
@@ -24,6 +26,15 @@ pub fn Sale.gain(self) -> Money {
   claim @cost + result == @proceeds
 
   @proceeds - @cost
+}
+
+// The kind that its account had when the sale was worked out.
+pub fn Sale.kind(self) -> Kind {
+  match @term {
+    :short | :long => :taxable
+    :deferred => :deferred
+    :exempt => :exempt
+  }
 }
 
 pub data Totals {
@@ -35,13 +46,17 @@ pub data Totals {
 }
 
 pub fn totals(sales: [Sale]) -> Totals {
-  // **Totals.** Each sale is counted once, and its gain under its own term.
+  // **Totals.** Each sale is counted once, and its gain under its own term. A sheltered sale's gain
+  // is in neither total.
   claim result.sales == sales.size
   claim result.proceeds == sales.sum(sale => sale.proceeds)
   claim result.cost == sales.sum(sale => sale.cost)
   claim result.long_term_gain
     == sales.sum(sale => if sale.term is :long { sale.proceeds - sale.cost } else { 0 })
-  claim result.cost + result.short_term_gain + result.long_term_gain == result.proceeds
+  spec sheltered_gain =
+    sales.sum(sale => if sale.term is :deferred | :exempt { sale.proceeds - sale.cost } else { 0 })
+  claim result.cost + result.short_term_gain + result.long_term_gain + sheltered_gain
+    == result.proceeds
 
   Totals {
     sales: sales.size,
@@ -98,7 +113,7 @@ pub fn Lot.cost_left(self) -> Money {
   @cost - @cost_sold()
 }
 
-pub fn Lot.sell(edit self, shares: Shares, price: Price, day: time.Date) -> Sale {
+pub fn Lot.sell(edit self, shares: Shares, price: Price, day: time.Date, kind: Kind) -> Sale {
   require shares <= @shares_left()
 
   // A sale takes from the lot exactly the shares and the cost that it shows, and nothing else.
@@ -106,7 +121,8 @@ pub fn Lot.sell(edit self, shares: Shares, price: Price, day: time.Date) -> Sale
   claim result.cost >= 0 and result.cost + @cost_left() == old @cost_left()
   claim identical(self, Lot { ..old self, sold: @sold })
   claim result.price == price and result.proceeds == worth(shares, price)
-  claim (result.term is :long) == is_past_anniversary(@bought, day)
+  claim result.kind() == kind
+  claim (result.term is :long) == (kind is :taxable and is_past_anniversary(@bought, day))
 
   cost_before = @cost_sold()
   @sold += shares
@@ -115,12 +131,16 @@ pub fn Lot.sell(edit self, shares: Shares, price: Price, day: time.Date) -> Sale
     price,
     proceeds: worth(shares, price),
     cost: @cost_sold() - cost_before,
-    term: @term_on(day),
+    term: match kind {
+      :taxable => @term_on(day)
+      :deferred => :deferred
+      :exempt => :exempt
+    },
   }
 }
 
 // Returns what `sell` would, and leaves the lot as it is.
-pub fn Lot.preview_sale(self, shares: Shares, price: Price, day: time.Date) -> Sale {
+pub fn Lot.preview_sale(self, shares: Shares, price: Price, day: time.Date, kind: Kind) -> Sale {
   require shares <= @shares_left()
 
   // **A sale's figures.** Its cost is within a cent of its shares' proportion of the lot's.
@@ -129,10 +149,11 @@ pub fn Lot.preview_sale(self, shares: Shares, price: Price, day: time.Date) -> S
   claim -@shares.units
     < result.cost.units * @shares.units - @cost.units * shares.units
     < @shares.units
-  claim (result.term is :long) == is_past_anniversary(@bought, day)
+  claim result.kind() == kind
+  claim (result.term is :long) == (kind is :taxable and is_past_anniversary(@bought, day))
 
   var lot = copy self
-  lot.sell(shares, price, day)
+  lot.sell(shares, price, day, kind)
 }
 
 // A lot is long-term from the day after its first anniversary.
@@ -159,12 +180,18 @@ pub spec fn is_below_cost(lot: Lot, price: Price) -> Bool {
 }
 
 // No sale can show a loss of more than a cent's rounding unless its lot counts as being at a loss.
-pub proof fn no_loss_is_overlooked(lot: Lot, shares: Shares, price: Price, day: time.Date) {
+pub proof fn no_loss_is_overlooked(
+  lot: Lot,
+  shares: Shares,
+  price: Price,
+  day: time.Date,
+  kind: Kind,
+) {
   require shares <= lot.shares_left() and not lot.is_at_a_loss(price)
-  claim lot.preview_sale(shares, price, day).gain() >= -0.01
+  claim lot.preview_sale(shares, price, day, kind).gain() >= -0.01
 
   // The sale's cost is within a cent of its proportion of the lot's, which the price covers.
-  spec cost = lot.preview_sale(shares, price, day).cost.units
+  spec cost = lot.preview_sale(shares, price, day, kind).cost.units
   part_is_covered(lot.shares.units, lot.cost.units, shares.units, cost, price.units)
 }
 

@@ -6,7 +6,9 @@ fn lot_of(shares: Shares, cost: Cash, bought: Str = "2020-01-01") -> Lot {
 
 test "a cost that doesn't divide evenly still adds up" {
   var lot = lot_of(3, 100), costs = List<Money>()
-  for _ in 0..3 { costs.push(lot.sell(1, 50, date("2027-01-07")).cost) }
+  for _ in 0..3 {
+    costs.push(lot.sell(1, 50, date("2027-01-07"), :taxable).cost)
+  }
 
   expect costs == [33.33, 33.34, 33.33]
   expect lot.shares_left() == 0 and lot.cost_left() == 0
@@ -14,13 +16,13 @@ test "a cost that doesn't divide evenly still adds up" {
 
 test "many tiny sales don't shift the cost onto the last shares" {
   var lot = lot_of(1_000, 4)
-  for _ in 0..500 { _ = lot.sell(1, 1, date("2027-01-07")) }
+  for _ in 0..500 { _ = lot.sell(1, 1, date("2027-01-07"), :taxable) }
 
   expect lot.cost_left() == 2
 }
 
 test "a sale shows its proceeds, cost and gain" {
-  sale = lot_of(10, 1_000).preview_sale(2.5, 80.10, date("2027-01-07"))
+  sale = lot_of(10, 1_000).preview_sale(2.5, 80.10, date("2027-01-07"), :taxable)
   expect sale == Sale { shares: 2.5, price: 80.10, proceeds: 200.25, cost: 250, term: :long }
   expect sale.gain() == -49.75
 }

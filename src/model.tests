@@ -1,6 +1,8 @@
 // Takes each step both in the server and in a plain model of the spec (books.tests), and judges the
 // server only by its replies.
-import ./books { Books, Class, Cover, Day, Held, Holding, Quarters, Slot, Ticker, dollars, shares }
+import ./books {
+  Account, Books, Class, Cover, Day, Held, Holding, Kind, Quarters, Slot, Ticker, dollars, shares,
+}
 import ./client { send_in }
 import ./sessions { Session }
 import ./state { State }
@@ -21,6 +23,7 @@ pub type Step =
   | protect(Cover)
   | lift_protections
   | wait(days: Count, for_everything: Bool)
+  | set_kind(Account, Kind)
 
 pub type Mark = x | y  // a savepoint's name
 
@@ -37,7 +40,7 @@ pub type Revision =
   | refresh
 
 // `lot` is as it was before the sale.
-data ModelSale { slot: Slot, lot: Held, day: Day, quarters: Int }
+data ModelSale { slot: Slot, lot: Held, kind: Kind, day: Day, quarters: Int }
 
 data ModelTerms {
   cents: Int,
@@ -138,6 +141,12 @@ fn Model.take_step(edit self, step: Step) {
       @books.days = days
       @books.waits_for_everything = for_everything
     }
+    :set_kind(account, kind) => {
+      is_known = @books.has_lot_in(:account(account)) or @books.kind_of(account) != :taxable
+      if @attempt("ACCOUNT h {account.name} {kind.name}", is_known, "missing") {
+        @books.kinds[account] = kind
+      }
+    }
   }
 
   expect @send("LOTS h") == listing(@books.lots.map((slot, lot) => lot_line(slot, lot)).sorted())
@@ -200,19 +209,26 @@ fn Model.remove_lot(edit self, slot: Slot) {
 fn ModelSale.proceeds(self) -> Int { @lot.worth(@quarters) }
 fn ModelSale.cost(self) -> Int { @lot.cost(@quarters) }
 fn ModelSale.gain(self) -> Int { @proceeds() - @cost() }
-fn ModelSale.is_long(self) -> Bool { @day.offset - @lot.holding.bought.offset > 365 }
+
+fn ModelSale.term(self) -> Text {
+  if @kind != :taxable { return @kind.name }
+  if @lot.holding.is_long(@day) { "long" } else { "short" }
+}
 
 fn ModelSale.line(self) -> Text {
   "lot={@slot} shares={shares(@quarters)} price={dollars(@lot.holding.ticker.price)}00 "
     + "proceeds={dollars(@proceeds())} cost={dollars(@cost())} gain={dollars(@gain())} "
-    + "term={if @is_long() { "long" } else { "short" }}"
+    + "term={@term()}"
 }
 
 fn raised_by(sales: [ModelSale]) -> Int { sales.sum(sale => sale.proceeds()) }
 
+fn gain_in(sales: [ModelSale], term: Str) -> Int {
+  sales.filter(sale => sale.term() == term).sum(sale => sale.gain())
+}
+
 fn totals(sales: [ModelSale]) -> Text {
-  short = sales.filter(sale => not sale.is_long()).sum(sale => sale.gain())
-  long = sales.filter(sale => sale.is_long()).sum(sale => sale.gain())
+  (short, long) = (gain_in(sales, "short"), gain_in(sales, "long"))
   "sales={sales.size} proceeds={dollars(raised_by(sales))} "
     + "cost={dollars(sales.sum(sale => sale.cost()))} "
     + "short_term_gain={dollars(short)} long_term_gain={dollars(long)}"
@@ -371,9 +387,11 @@ fn Model.propose(edit self, adviser: Adviser) {
 
   sales = shown.lines()[1..].map(line => {
     slot = books.slot_in(line)
+    lot = draft.books.lot(slot)
     ModelSale {
       slot,
-      lot: draft.books.lot(slot),
+      lot,
+      kind: draft.books.kind_of(lot.holding.account),
       day: draft.day,
       quarters: books.quarters_in(line),
     }
@@ -434,8 +452,16 @@ fn Model.commit(edit self, adviser: Adviser) {
   is_allowed = raised_by(sales) >= cents
     and sales.all(sale => @books.lots.get(sale.slot) == sale.lot)
     and sales.all(sale => @books.may_sell(sale.slot, sale.day, kept))
-  expect reply.starts_with("OK") == is_allowed
-  if not is_allowed { return }
+  if not is_allowed {
+    expect ["short ", "changed lot=", "restricted "].any(why => reply.starts_with("ERR {why}"))
+    return
+  }
+
+  moved = sales.filter(sale => @books.kind_of(sale.lot.holding.account) != sale.kind)
+  if not moved.is_empty() {
+    expect moved.any(sale => reply == "ERR changed account={sale.lot.holding.account.name}")
+    return
+  }
 
   plan = "plan={@plan_count} date={draft.day.text()} adviser={adviser.name}"
   expect reply == "OK 1\n{plan} amount={dollars(cents)} {totals(sales)}"

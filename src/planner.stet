@@ -52,7 +52,7 @@ pub spec fn is_proper_sale(household: Household, terms: Terms, name: Name, sale:
     and terms.prices.get(lot.symbol) == sale.price
     and sale.shares <= lot.shares_left()
     and may_sell(household, terms.kept, terms.day, name, lot, sale.price)
-    and sale == lot.preview_sale(sale.shares, sale.price, terms.day)
+    and sale == lot.preview_sale(sale.shares, sale.price, terms.day, household.kind_of(lot))
 }
 
 // The lot may be sold and would raise something, and the adviser has left it to the server.
@@ -337,7 +337,8 @@ fn survey(edit proposal: Proposal, restrictions: Restrictions, terms: Terms) -> 
 
     if lot.shares_left() == 0 { continue }
     price = terms.price_of(lot.symbol)
-    whole = lot.preview_sale(lot.shares_left(), price, terms.day)
+    whole =
+      lot.preview_sale(lot.shares_left(), price, terms.day, restrictions.household.kind_of(lot))
     prove whole.proceeds.units == cents_left_in(lot, terms)
     total += whole.proceeds
     if total > max_household_worth { fail Rejection(:range, "worth") }
@@ -585,7 +586,8 @@ fn sell_from_class(
       <= cents_offered(class.offers)
     rank = index + 1
     proposal.reasons[offer.name] = if raised < due {
-      sale = offer.lot.preview_sale(offer.shares_to_raise(due - raised), offer.whole.price, day)
+      shares = offer.shares_to_raise(due - raised)
+      sale = offer.lot.preview_sale(shares, offer.whole.price, day, offer.whole.kind())
       proposal.sales[offer.name] = sale
       raised += sale.proceeds
       :least_gain(rank)

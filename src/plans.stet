@@ -11,13 +11,13 @@ import ./restrictions { Restrictions, may_sell }
 pub data Plan { day: time.Date, adviser: Text, amount: Cash, totals: Totals }
 
 // The lot is as the draft saw it and has the shares, no restriction forbids the sale, and the
-// sale's figures are right for that lot.
+// sale's figures are right for that lot and the kind that its account has now.
 pub spec fn is_allowed(current: Household, draft: Draft, name: Name, sale: Sale) -> Bool {
   current.lots.get(name) is some(lot)
     and draft.household.lots.get(name) == lot
     and sale.shares <= lot.shares_left()
     and may_sell(current, draft.terms.kept, draft.terms.day, name, lot, sale.price)
-    and sale == lot.preview_sale(sale.shares, sale.price, draft.terms.day)
+    and sale == lot.preview_sale(sale.shares, sale.price, draft.terms.day, current.kind_of(lot))
 }
 
 pub spec fn can_commit(current: Household, draft: Draft) -> Bool {
@@ -40,7 +40,16 @@ pub fn check_draft(current: Household, draft: Draft) {
       fail Rejection(:changed, "lot={name}")
     }
 
-    sale = restrictions.checked_sale(name, shown.shares, shown.price)
-    if sale != shown { panic("the same lot, price and day give the same sale") }
+    _ = restrictions.checked_sale(name, shown.shares, shown.price)
+  }
+
+  // A refusal of any sale comes before one of an account.
+  for name, shown in proposal.sales {
+    lot = current.lot(name)
+    sale = lot.preview_sale(shown.shares, shown.price, draft.terms.day, current.kind_of(lot))
+    if sale.kind() != shown.kind() { fail Rejection(:changed, "account={lot.account}") }
+    if sale != shown {
+      panic("the same lot, price, day and kind give the same sale")
+    }
   }
 }

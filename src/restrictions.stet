@@ -98,7 +98,8 @@ pub fn Restrictions.checked_sale(self, name: Name, shares: Shares, price: Price)
       and shares <= lot.shares_left()
       and may_sell(@household, @kept, @day, name, lot, price))
   claim if succeeds {
-    @household.lots.get(name) is some(lot) and result == lot.preview_sale(shares, price, @day)
+    @household.lots.get(name) is some(lot)
+      and result == lot.preview_sale(shares, price, @day, @household.kind_of(lot))
   }
 
   lot = @household.lot(name)
@@ -107,7 +108,7 @@ pub fn Restrictions.checked_sale(self, name: Name, shares: Shares, price: Price)
     fail Rejection(:restricted, "lot={name} {obstacle.describe()}")
   }
 
-  lot.preview_sale(shares, price, @day)
+  lot.preview_sale(shares, price, @day, @household.kind_of(lot))
 }
 
 pub fn Restrictions.obstacle(self, name: Name, lot: Lot, price: Price) -> Obstacle? {

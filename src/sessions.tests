@@ -1,4 +1,3 @@
-import ./books { field }
 import ./client { Desk, desk_after, desk_with_draft, lee, send_all }
 
 test "a proposal shows the cash, the gains and the mix" {
@@ -48,13 +47,6 @@ test "each lot has a reason, and each sale its figures" {
     lot=dear shares=2 price=100.0000 proceeds=200.00 cost=180.00 gain=20.00 term=long
     lot=small shares=1 price=50.0000 proceeds=50.00 cost=33.33 gain=16.67 term=long
     """
-}
-
-// Returns each sale of the proposal that follows these requests, as in "vti 25".
-fn Desk.sales_after(edit self, requests: [Str]) -> List<Text> {
-  @send_all(requests)
-  @send_all(["PROPOSE"])
-  @send("SALES").lines()[1..].map(line => "{field(line, "lot")} {field(line, "shares")}")
 }
 
 test "a dear share is held if the other lots can raise the cash, and still counts in the mix" {

@@ -120,6 +120,9 @@ pub fn State.snapshot(self, household: Name) -> Household {
       and (every name: Name {
         result.purchases.get(name) == @purchases.row((household, name))
       })
+      and (every account: Name {
+        result.sheltered.get(account) == @sheltered.row((household, account))
+      })
   }
 
   Household {
@@ -127,6 +130,7 @@ pub fn State.snapshot(self, household: Name) -> Household {
     securities: rows_of(@securities, household),
     lots: rows_of(@lots, household),
     purchases: rows_of(@purchases, household),
+    sheltered: @sheltered_accounts(household),
   }
 }
 
@@ -413,7 +417,7 @@ fn take_from_lots(edit rows: Lots, household: Name, sales: Map<Name, Sale>, day:
   proved require every name, sale in sales {
     rows.row((household, name)) is some(lot)
       and sale.shares <= lot.shares_left()
-      and sale == lot.preview_sale(sale.shares, sale.price, day)
+      and sale == lot.preview_sale(sale.shares, sale.price, day, sale.kind())
   }
 
   claim are_taken(old rows, rows, household, sales)
@@ -428,7 +432,7 @@ fn take_from_lots(edit rows: Lots, household: Name, sales: Map<Name, Sale>, day:
     }
 
     var lot = rows.get((household, name)) else panic("the caller found this lot")
-    _ = lot.sell(sale.shares, sale.price, day)
+    _ = lot.sell(sale.shares, sale.price, day, sale.kind())
     rows.put((household, name), lot)
   }
 }

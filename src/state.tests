@@ -18,7 +18,7 @@ fn is_allowed(make_edit: fn(edit State)) -> Bool {
 // Sells a share, and records a sale with these figures.
 fn sell_one(edit state: State, name: Name, shares: Shares, cost: Money) {
   edit lot = state.lots.get_to_edit(("lee", name)) else panic("the Lees have that lot")
-  sale = Sale { ..lot.sell(1, 100, date("2027-01-07")), shares, cost }
+  sale = Sale { ..lot.sell(1, 100, date("2027-01-07"), :taxable), shares, cost }
   state.sales.insert(("lee", "car", name), CommittedSale { lot: ("lee", name), sale })
 }
 

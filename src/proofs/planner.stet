@@ -11,7 +11,7 @@ spec fn is_sound(offer: Offer, day: time.Date) -> Bool {
 spec fn is_part(sale: Sale, offer: Offer, day: time.Date) -> Bool {
   sale.shares <= offer.lot.shares_left()
     and sale.price == offer.whole.price
-    and sale == offer.lot.preview_sale(sale.shares, sale.price, day)
+    and sale == offer.lot.preview_sale(sale.shares, sale.price, day, offer.whole.kind())
 }
 
 // No lot is offered twice, or has a sale yet.

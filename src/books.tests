@@ -33,6 +33,9 @@ pub data Holding { account: Account, ticker: Ticker, bought: Day, quarters: Quar
 pub data Held { holding: Holding, left: Int, cents_left: Int }
 pub type Cover = lot(Slot) | account(Account) | security(Ticker) | holding(Account, Ticker)
 
+pub type Rate = Int where 0 <= it <= 7_000  // in hundredths of a percent
+pub data Rates { short: Rate, long: Rate, withdrawal: Rate }
+
 pub data Books {
   classes: Map<Ticker, Class> = Map(),
   groups: Map<Ticker, Ticker> = Map(),  // the last that was given for each security
@@ -40,6 +43,7 @@ pub data Books {
   protected: Set<Cover> = Set(),
   purchases: List<(Ticker, Day)> = [],
   kinds: Map<Account, Kind> = Map(),  // the last that was given for each account
+  rates: Rates? = none,
   days: Int = 30,
   waits_for_everything: Bool = false,
 }
@@ -64,6 +68,15 @@ pub fn Holding.is_long(self, day: Day) -> Bool { day.offset - @bought.offset > 3
 // It's positive if this lot has the more cost for each dollar that it's worth, and 0 in a tie.
 pub fn Holding.cost_lead(self, other: Holding) -> Int {
   Int(@cents) * other.quarters * other.ticker.price - Int(other.cents) * @quarters * @ticker.price
+}
+
+// 2027 begins six days before day 0.
+pub fn Day.year(self) -> Int { 2027 + (@offset + 6).floor_div(365) }
+
+// It's in ten-thousandths of a cent.
+pub fn Rates.tax_on(self, short: Int, long: Int) -> Int {
+  offset = if short.sign() == -long.sign() { min(short.abs(), long.abs()) } else { 0 }
+  max(short - offset, 0) * @short + max(long - offset, 0) * @long
 }
 
 pub fn Books.lot(self, slot: Slot) -> Held { @lots.get(slot) else panic("there's no such lot") }

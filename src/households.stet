@@ -1,11 +1,12 @@
 // What a household holds, and the standing restrictions on selling it.
 import time
 import ./accounts { Kind, Shelter }
-import ./amounts { Price }
-import ./lots { Lot }
+import ./amounts { Money, Price }
+import ./lots { Lot, Sale }
 import ./names { Name, Symbol }
 import ./replies { Rejection }
 import ./scopes { Scope }
+import ./taxes { TaxYear }
 
 pub data Security {
   class: Name,    // its part of the investment mix, such as stocks or bonds
@@ -61,6 +62,7 @@ pub data Household {
   lots: Map<Name, Lot>,
   purchases: Map<Name, Purchase>,
   sheltered: Map<Name, Shelter>,  // by account
+  tax_year: TaxYear?,             // for the year of the sales, if the household has rates
 }
 
 pub fn Household.lot(self, name: Name) -> Lot {
@@ -81,4 +83,16 @@ pub fn Household.group_of(self, symbol: Symbol) -> Symbol {
 
 pub fn Household.kind_of(self, lot: Lot) -> Kind {
   if @sheltered.get(lot.account) is some(shelter) { shelter } else { :taxable }
+}
+
+// There's a tax just when the household has rates.
+pub spec fn is_tax_for(household: Household, sales: Map<Name, Sale>, tax: Money?) -> Bool {
+  year = household.tax_year else return tax is none
+  tax is some(due) and taxes.is_tax_on(year, sales.values(), due)
+}
+
+pub fn Household.tax_on(self, sales: Map<Name, Sale>) -> Money? {
+  claim is_tax_for(self, sales, result)
+
+  (try @tax_year).tax_on(sales.values())
 }

@@ -138,6 +138,21 @@ test "when two advisers sell the same shares at once, only one succeeds" {
   })
 }
 
+test "when two advisers count on the same loss at once, only one succeeds" {
+  with_server(() => {
+    send_all("ann", lee_records + ["RATES lee 37 15 25"] + lee_draft + ["PROPOSE", "COMMIT loss"])
+    send_all("ann", lee_draft + ["RAISE 0", "SELL voo-old 10", "PROPOSE"])
+    send_all("bo", lee_draft + ["RAISE 0", "SELL bnd 120", "PROPOSE"])
+    replies = simulate(
+      only: [],
+      () => tasks.map(["ann", "bo"], adviser => send(adviser, "COMMIT {adviser}")),
+    ).sorted()
+    expect replies[0] == "ERR changed tax"
+      and replies[1].contains(" long_term_gain=600.00 tax=0.00 ")
+    expect send("ann", "PLANS lee").starts_with("OK 2\n")
+  })
+}
+
 test "when a loss is committed just as a related purchase is planned, only one succeeds" {
   with_server(() => {
     send_all("ann", lee_records)

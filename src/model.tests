@@ -1,7 +1,8 @@
 // Takes each step both in the server and in a plain model of the spec (books.tests), and judges the
 // server only by its replies.
 import ./books {
-  Account, Books, Class, Cover, Day, Held, Holding, Kind, Quarters, Slot, Ticker, dollars, shares,
+  Account, Books, Class, Cover, Day, Held, Holding, Kind, Quarters, Rates, Slot, Ticker, dollars,
+  shares,
 }
 import ./client { send_in }
 import ./sessions { Session }
@@ -24,6 +25,7 @@ pub type Step =
   | lift_protections
   | wait(days: Count, for_everything: Bool)
   | set_kind(Account, Kind)
+  | set_rates(Rates)
 
 pub type Mark = x | y  // a savepoint's name
 
@@ -50,7 +52,8 @@ data ModelTerms {
 }
 
 data ModelDraft {
-  books: Books,  // as they were at BEGIN or REFRESH
+  books: Books,                // as they were at BEGIN or REFRESH
+  committed: List<ModelSale>,  // by then
   day: Day,
   terms: ModelTerms,
   savepoints: List<(Mark, ModelTerms)> = [],
@@ -141,6 +144,10 @@ fn Model.take_step(edit self, step: Step) {
       @books.days = days
       @books.waits_for_everything = for_everything
     }
+    :set_rates(rates) => {
+      @expect_ok("RATES h {dollars(rates.short)} {dollars(rates.long)} {dollars(rates.withdrawal)}")
+      @books.rates = rates
+    }
     :set_kind(account, kind) => {
       is_known = @books.has_lot_in(:account(account)) or @books.kind_of(account) != :taxable
       if @attempt("ACCOUNT h {account.name} {kind.name}", is_known, "missing") {
@@ -227,6 +234,23 @@ fn gain_in(sales: [ModelSale], term: Str) -> Int {
   sales.filter(sale => sale.term() == term).sum(sale => sale.gain())
 }
 
+fn tax_on(sales: [ModelSale], day: Day, records: Books, committed: [ModelSale]) -> Int? {
+  rates = try records.rates
+  earlier = committed.filter(sale => sale.day.year() == day.year())
+  both = earlier + sales
+  added = rates.tax_on(gain_in(both, "short"), gain_in(both, "long"))
+    - rates.tax_on(gain_in(earlier, "short"), gain_in(earlier, "long"))
+  withdrawn = raised_by(sales.filter(sale => sale.kind == :deferred))
+  books.rounded(max(added, 0) + withdrawn * rates.withdrawal, 10_000)
+}
+
+fn ModelDraft.tax(self, sales: [ModelSale]) -> Int? { tax_on(sales, @day, @books, @committed) }
+
+fn ModelDraft.figures(self, sales: [ModelSale]) -> Text {
+  tax = @tax(sales) else return totals(sales)
+  "{totals(sales)} tax={dollars(tax)} net={dollars(raised_by(sales) - tax)} raise=gross"
+}
+
 fn totals(sales: [ModelSale]) -> Text {
   (short, long) = (gain_in(sales, "short"), gain_in(sales, "long"))
   "sales={sales.size} proceeds={dollars(raised_by(sales))} "
@@ -244,7 +268,13 @@ fn Model.begin(edit self, adviser: Adviser, day: Day, cents: Int, stocks: Count)
   }
 
   @expect_ok("RAISE {dollars(cents)}", adviser)
-  @drafts[Int(adviser)] = ModelDraft { books: @books, day, terms: ModelTerms { cents } }
+  @drafts[Int(adviser)] = ModelDraft {
+    books: @books,
+    committed: @committed,
+    day,
+    terms: ModelTerms { cents },
+  }
+
   @revise(adviser, :target(stocks))
 }
 
@@ -284,13 +314,18 @@ fn Revision.line(self, records: Books) -> Text {
 fn Model.revise(edit self, adviser: Adviser, revision: Revision) {
   line = revision.line(@drafts[Int(adviser)]?.books else @books)
   (reply, draft) = @send_to_draft(line, adviser) else return
-  revised = draft.revised(revision, @books)
+  revised = draft.revised(revision, @books, @committed)
   expect (reply == "OK 0") == (revised is not none)
   if revised is not none { @drafts[Int(adviser)] = revised }
 }
 
 // Returns none if the revision has to be refused.
-fn ModelDraft.revised(self, revision: Revision, latest: Books) -> ModelDraft? {
+fn ModelDraft.revised(
+  self,
+  revision: Revision,
+  latest: Books,
+  committed: [ModelSale],
+) -> ModelDraft? {
   var draft = copy self
   match revision {
     :raise(cents) => draft.terms.cents = cents
@@ -315,7 +350,7 @@ fn ModelDraft.revised(self, revision: Revision, latest: Books) -> ModelDraft? {
       draft.savepoints.truncate(place + 1)
     }
     :release(mark) => draft.savepoints.truncate(try @place_of(mark))
-    :refresh => draft.books = latest
+    :refresh => draft = ModelDraft { ..draft, books: latest, committed }
   }
 
   if revision is not (:savepoint(_) | :release(_)) { draft.sales = none }
@@ -401,7 +436,7 @@ fn Model.propose(edit self, adviser: Adviser) {
   expect sales.all(sale => sale.quarters > 0 and draft.can_sell(sale.slot, sale.quarters))
   shortfall = max(cents - raised_by(sales), 0)
   expect summary.lines()[1]
-    == "amount={dollars(cents)} shortfall={dollars(shortfall)} {totals(sales)}"
+    == "amount={dollars(cents)} shortfall={dollars(shortfall)} {draft.figures(sales)}"
 
   own = sales.filter(sale => fixed.has(sale.slot))
   chosen = sales.filter(sale => not fixed.has(sale.slot))
@@ -463,8 +498,13 @@ fn Model.commit(edit self, adviser: Adviser) {
     return
   }
 
+  if tax_on(sales, draft.day, @books, @committed) != draft.tax(sales) {
+    expect reply == "ERR changed tax"
+    return
+  }
+
   plan = "plan={@plan_count} date={draft.day.text()} adviser={adviser.name}"
-  expect reply == "OK 1\n{plan} amount={dollars(cents)} {totals(sales)}"
+  expect reply == "OK 1\n{plan} amount={dollars(cents)} {draft.figures(sales)}"
   expect @send("PLAN h {@plan_count}") == listing(sales.map(sale => sale.line()))
   for sale in sales {
     left = sale.lot.left - sale.quarters

@@ -2,7 +2,7 @@
 // the least gain for each dollar go first. The same records and terms give the same proposal.
 import time
 import ./amounts { Cash, Money, Percent, Price, Quantity, Shares }
-import ./households { Household }
+import ./households { Household, is_tax_for }
 import ./lots { Lot, Sale }
 import ./mix
 import ./names { Name }
@@ -20,6 +20,7 @@ pub data Proposal {
   sales: Map<Name, Sale> = Map(),
   reasons: Map<Name, Reason> = Map(),  // for each lot that has shares left
   mix: List<ClassMix> = [],
+  tax: Money? = none,  // if the household has rates
 }
 
 // Why a lot is sold, or isn't. A rank is its place among its class's lots that may be sold.
@@ -42,6 +43,7 @@ pub fn Proposal.proceeds(self) -> Money { @sales.values().sum(sale => sale.proce
 pub spec fn follows_terms(proposal: Proposal, household: Household, terms: Terms) -> Bool {
   terms.amount == proposal.amount
     and has_all_names(household, terms)
+    and is_tax_for(household, proposal.sales, proposal.tax)
     and (every name, sale in proposal.sales { is_proper_sale(household, terms, name, sale) })
     and (every name, shares in terms.fixed { proposal.sales.get(name)?.shares == shares })
 }
@@ -246,6 +248,7 @@ pub fn propose(household: Household, terms: Terms) -> Proposal {
     after: held.worth - held.raised,
   })
 
+  proposal.tax = household.tax_on(proposal.sales)
   proposal
 }
 

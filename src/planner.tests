@@ -15,7 +15,7 @@ fn terms_for(amount: Cash, stocks: Percent = 60) -> Terms {
 fn propose_after(requests: [Str], terms: Terms) -> Proposal {
   var state = lee()
   send_all(edit state, requests)
-  propose(state.snapshot("lee"), terms)
+  propose(state.snapshot("lee", terms.day), terms)
 }
 
 fn Proposal.sold(self) -> Text {

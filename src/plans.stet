@@ -1,14 +1,14 @@
 // The last check of a draft, against the household's records as they are when it's committed.
 import time
-import ./amounts { Cash }
+import ./amounts { Cash, Money }
 import ./drafts { Draft }
-import ./households { Household }
+import ./households { Household, is_tax_for }
 import ./lots { Sale, Totals }
 import ./names { Name }
 import ./replies { Rejection }
 import ./restrictions { Restrictions, may_sell }
 
-pub data Plan { day: time.Date, adviser: Text, amount: Cash, totals: Totals }
+pub data Plan { day: time.Date, adviser: Text, amount: Cash, totals: Totals, tax: Money? = none }
 
 // The lot is as the draft saw it and has the shares, no restriction forbids the sale, and the
 // sale's figures are right for that lot and the kind that its account has now.
@@ -23,11 +23,13 @@ pub spec fn is_allowed(current: Household, draft: Draft, name: Name, sale: Sale)
 pub spec fn can_commit(current: Household, draft: Draft) -> Bool {
   draft.proposal is some(proposal)
     and proposal.sales.values().sum(sale => sale.proceeds) >= proposal.amount
+    and is_tax_for(current, proposal.sales, proposal.tax)
     and every name, sale in proposal.sales { is_allowed(current, draft, name, sale) }
 }
 
 pub fn check_draft(current: Household, draft: Draft) {
-  // **Commits.** A proposal passes exactly when it raises its amount and each sale is allowed now.
+  // **Commits.** A proposal passes exactly when it raises its amount, each sale is allowed now, and
+  // its tax is right now.
   claim succeeds == can_commit(current, draft)
 
   proposal = draft.proposed()
@@ -52,4 +54,6 @@ pub fn check_draft(current: Household, draft: Draft) {
       panic("the same lot, price, day and kind give the same sale")
     }
   }
+
+  if current.tax_on(proposal.sales) != proposal.tax { fail Rejection(:changed, "tax") }
 }

@@ -1,5 +1,5 @@
 import ./amounts { Percent, Price, Shares, worth }
-import ./books { Class, Cover, Day, Holding, Slot, Ticker }
+import ./books { Class, Cover, Day, Holding, Rates, Slot, Ticker }
 import ./client { Desk, desk_with_draft, lee_draft, send, send_all }
 import ./model { Count, Model, Revision, Step }
 import ./state { State }
@@ -147,6 +147,37 @@ test "proposals, commits and purchases agree with a plain model" (
       :commit(:ann),
       second,
       :commit(:bo),
+    ])
+  }
+}
+
+fn taxed_model(holdings: [Holding], rates: Rates) -> Model {
+  var model = Model(holdings)
+  model.take_steps([:set_rates(rates), :set_kind(:ira, :deferred), :set_kind(:roth, :exempt)])
+  model
+}
+
+type TaxedRounds = List<(Day, Slot, Step)> where it.size <= 6
+
+// Bo's plan sells a lot that Ann keeps, so it can change her tax without changing her lots.
+test "plans that share a year's tax agree with the plain model" (
+  holdings: Holdings,
+  rates: Rates,
+  rounds: TaxedRounds,
+  cents: u8,
+) {
+  var model = taxed_model(holdings, rates)
+  for (day, slot, step) in rounds {
+    model.take_steps([
+      :begin(:ann, :after, u16(cents) * 7, 30),
+      :revise(:ann, :keep(:lot(slot))),
+      :propose(:ann),
+      :begin(:bo, day, 0, 5),
+      :revise(:bo, :sell(slot, 4)),
+      :propose(:bo),
+      :commit(:bo),
+      step,
+      :commit(:ann),
     ])
   }
 }

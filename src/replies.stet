@@ -36,7 +36,7 @@ pub type Code =
   | oversold    // The lot doesn't have that many shares left.
   | restricted  // The lot is protected, kept, not yet bought or in a waiting period.
   | short       // The proposal doesn't raise the amount.
-  | changed     // A lot that's being sold, or its account's kind, isn't as the draft saw it.
+  | changed     // A lot that's being sold, its account's kind or the tax isn't as the draft saw it.
   | sold        // A plan has sold from the lot, so it can't be removed.
   | full        // A quota has been reached.
 

@@ -6,7 +6,7 @@ import ./helpers { date }
 fn obstacle_after(requests: [Str], price: Price = 100, kept: Set<Scope> = Set()) -> Obstacle? {
   var state = lee()
   send_all(edit state, requests)
-  household = state.snapshot("lee")
+  household = state.snapshot("lee", date("2027-01-07"))
   lot = household.lots.get("voo-new") else panic("the Lees have that lot")
   Restrictions(household, kept, date("2027-01-07")).obstacle("voo-new", lot, price)
 }

@@ -39,11 +39,11 @@ pub fn Session.run(edit self, state: State, command: DraftCommand) -> Reply {
       :begin(household, day) => @draft is some(draft)
         and draft.household_name == household
         and identical(draft.terms, terms.Terms { day })
-        and identical(draft.household, state.snapshot(draft.household_name))
+        and identical(draft.household, state.snapshot(draft.household_name, draft.terms.day))
       :abort => @draft is none
       :refresh => Draft.refresh returned _
         and @draft is some(draft)
-        and identical(draft.household, state.snapshot(draft.household_name))
+        and identical(draft.household, state.snapshot(draft.household_name, draft.terms.day))
       :savepoint(name) => Draft.add_savepoint(_, name) returned _
       :rollback(name) => Draft.roll_back_to(_, name) returned _
       :release(name) => Draft.release(_, name) returned _
@@ -60,12 +60,12 @@ pub fn Session.run(edit self, state: State, command: DraftCommand) -> Reply {
   match command {
     :begin(household, day) => {
       if @draft is not none { fail Rejection(:state, "draft-open") }
-      @draft = Draft(household, state.snapshot(household), day)
+      @draft = Draft(household, state.snapshot(household, day), day)
     }
     :abort => if @draft.take() is none { fail Rejection(:state, "no-draft") }
     :refresh => {
       edit draft = @open_draft()
-      draft.refresh(state.snapshot(draft.household_name))
+      draft.refresh(state.snapshot(draft.household_name, draft.terms.day))
     }
     :adjust(adjustment) => @open_draft().adjust(adjustment)
     :savepoint(name) => @open_draft().add_savepoint(name)

@@ -14,7 +14,7 @@ import ./plans { Plan }
 import ./replies { Rejection }
 import ./restrictions { Obstacle, is_outside }
 import ./scopes { Scope }
-import ./taxes { Rates }
+import ./taxes { Rates, TaxYear }
 
 const max_households = 100_000
 
@@ -107,7 +107,7 @@ pub fn State.policy(self, household: Name) -> Policy {
 
 pub fn State.check_household(self, household: Name) { _ = @policy(household) }
 
-pub fn State.snapshot(self, household: Name) -> Household {
+pub fn State.snapshot(self, household: Name, day: time.Date) -> Household {
   claim succeeds == (@households.row(household) is not none)
 
   // It has all of that household's records and nobody else's, so a check of it misses nothing.
@@ -125,12 +125,15 @@ pub fn State.snapshot(self, household: Name) -> Household {
       })
   }
 
+  claim if succeeds { @is_tax_year(household, day.year, result.tax_year) }
+
   Household {
     policy: @policy(household),
     securities: rows_of(@securities, household),
     lots: rows_of(@lots, household),
     purchases: rows_of(@purchases, household),
     sheltered: @sheltered_accounts(household),
+    tax_year: @tax_year(household, day.year),
   }
 }
 
@@ -180,6 +183,37 @@ pub fn State.unprotect(edit self, household: Name, scope: Scope) {
 // ## Tax
 
 pub fn State.set_rates(edit self, household: Name, rates: Rates) { @rates.put(household, rates) }
+
+// It has the household's rates, and the gains of all of its plans in that year and no others.
+spec fn State.is_tax_year(self, household: Name, year: Int, found: TaxYear?) -> Bool {
+  committed = @plans.all().under(household).to_list()
+  found?.rates == @rates.row(household)
+    and if found is some(gains) {
+      gains.short_term_gain == committed.sum(((_, plan)) => if plan.day.year == year {
+        plan.totals.short_term_gain.units
+      } else {
+        0
+      })
+        and gains.long_term_gain == committed.sum(((_, plan)) => if plan.day.year == year {
+          plan.totals.long_term_gain.units
+        } else {
+          0
+        })
+    }
+}
+
+fn State.tax_year(self, household: Name, year: Int) -> TaxYear? {
+  claim @is_tax_year(household, year, result)
+
+  var found = TaxYear { rates: try @rates.get(household), short_term_gain: 0, long_term_gain: 0 }
+  for (_, plan) in @plans.all().under(household).to_list() {
+    if plan.day.year != year { continue }
+    found.short_term_gain += plan.totals.short_term_gain.units
+    found.long_term_gain += plan.totals.long_term_gain.units
+  }
+
+  found
+}
 
 pub fn State.sheltered_accounts(self, household: Name) -> Map<Name, Shelter> {
   rows_of(@sheltered, household)
@@ -332,7 +366,7 @@ fn State.group_of(self, household: Name, symbol: Symbol) -> Symbol {
 // them.
 pub fn State.commit(edit self, name: Name, adviser: Str, draft: Draft) -> Plan {
   claim if succeeds {
-    plans.can_commit((old self).snapshot(draft.household_name), draft)
+    plans.can_commit((old self).snapshot(draft.household_name, draft.terms.day), draft)
   }
 
   claim if succeeds {
@@ -341,7 +375,7 @@ pub fn State.commit(edit self, name: Name, adviser: Str, draft: Draft) -> Plan {
       and are_recorded((old self).sales, @sales, (draft.household_name, name), shown.sales)
   }
 
-  // **The saved plan** is the one that's returned, and has the proposal's amount and totals.
+  // **The saved plan** is the one that's returned, and has the proposal's amount, totals and tax.
   claim if succeeds {
     @plans.row((draft.household_name, name)) == result
       and @plans.differs_only_at(old @plans, (draft.household_name, name))
@@ -350,6 +384,7 @@ pub fn State.commit(edit self, name: Name, adviser: Str, draft: Draft) -> Plan {
       and draft.proposal is some(shown)
       and result.amount == shown.amount
       and result.totals == lots.totals(shown.sales.values())
+      and result.tax == shown.tax
   }
 
   // **What the adviser asked for.** The plan raises the draft's amount, at its pinned prices.
@@ -380,7 +415,7 @@ pub fn State.commit(edit self, name: Name, adviser: Str, draft: Draft) -> Plan {
   claim if fails { identical(self, old self) }
 
   // A proposal that passes the check is refused only if its name is taken or there's no room.
-  claim if (old self).snapshot(draft.household_name) returns current {
+  claim if (old self).snapshot(draft.household_name, draft.terms.day) returns current {
     if plans.can_commit(current, draft) and draft.proposal is some(shown) {
       succeeds
         == ((old @plans).row((draft.household_name, name)) is none
@@ -391,7 +426,7 @@ pub fn State.commit(edit self, name: Name, adviser: Str, draft: Draft) -> Plan {
 
   household = draft.household_name
   if @plans.has((household, name)) { fail Rejection(:exists, "plan={name}") }
-  plans.check_draft(@snapshot(household), draft)
+  plans.check_draft(@snapshot(household, draft.terms.day), draft)
 
   proposal = draft.proposed()
   if @plans.count_under(household) >= max_plans { fail Rejection(:full, "plans") }
@@ -407,6 +442,7 @@ pub fn State.commit(edit self, name: Name, adviser: Str, draft: Draft) -> Plan {
     adviser,
     amount: proposal.amount,
     totals: lots.totals(proposal.sales.values()),
+    tax: proposal.tax,
   }
 
   @plans.insert((household, name), plan)

@@ -1,7 +1,74 @@
 // Estimates the tax on sales.
-import ./amounts { Percentage }
+import ./amounts { Money, Percentage }
+import ./lots { Sale, Term }
 
 pub type Rate = Percentage where 0 <= it <= 70
 
 // `short` and `long` are on gains, and `withdrawal` is on the whole proceeds of a deferred sale.
 pub data Rates { short: Rate, long: Rate, withdrawal: Rate }
+
+// A household's rates, and the gains of its committed plans in one calendar year. Those are in
+// cents, since they can add up to more than Money holds.
+pub data TaxYear { rates: Rates, short_term_gain: i128, long_term_gain: i128 }
+
+// Cents times a rate's units are ten-thousandths of a cent.
+const units_per_cent = 10_000
+
+// ## The rule, as proofs use it
+
+// It's the exact tax to the nearest cent, and half a cent rounds up.
+pub spec fn is_tax_on(year: TaxYear, sales: [Sale], tax: Money) -> Bool {
+  -5_000 < tax.units * 10_000 - exact_tax(year, sales) <= 5_000
+}
+
+spec fn exact_tax(year: TaxYear, sales: [Sale]) -> Int {
+  without = exact_gains_tax(year.rates, year.short_term_gain, year.long_term_gain)
+  with_sales = exact_gains_tax(
+    year.rates,
+    year.short_term_gain + cents_gained(sales, :short),
+    year.long_term_gain + cents_gained(sales, :long),
+  )
+  max(with_sales - without, 0) + cents_withdrawn(sales) * year.rates.withdrawal.units
+}
+
+spec fn exact_gains_tax(rates: Rates, short: Int, long: Int) -> Int {
+  if short + long <= 0 { return 0 }
+  if short < 0 { return (short + long) * rates.long.units }
+  if long < 0 { return (short + long) * rates.short.units }
+  short * rates.short.units + long * rates.long.units
+}
+
+spec fn cents_gained(sales: [Sale], term: Term) -> Int {
+  sales.sum(sale => if sale.term == term { sale.proceeds.units - sale.cost.units } else { 0 })
+}
+
+spec fn cents_withdrawn(sales: [Sale]) -> Int {
+  sales.sum(sale => if sale.term is :deferred { sale.proceeds.units } else { 0 })
+}
+
+// ## Working it out
+
+pub fn TaxYear.tax_on(self, sales: [Sale]) -> Money {
+  // **Tax.** It's what the gains add to the year's tax, and the rate on what's withdrawn.
+  claim is_tax_on(self, sales, result)
+
+  // A loss is never counted as cash to spend.
+  claim if every sale in sales { sale.proceeds >= 0 } { result >= 0 }
+
+  sums = lots.totals(sales)
+  before = @rates.on_gains(@short_term_gain, @long_term_gain)
+  after = @rates.on_gains(
+    @short_term_gain + sums.short_term_gain.units,
+    @long_term_gain + sums.long_term_gain.units,
+  )
+  withdrawn = sales.filter(sale => sale.term is :deferred).sum(sale => sale.proceeds)
+  exact = max(after - before, 0) + i128(withdrawn.units) * @rates.withdrawal.units
+  Money.units(Int((exact + units_per_cent / 2).floor_div(units_per_cent)))
+}
+
+// A loss in either total is set against a gain in the other. The result isn't rounded.
+fn Rates.on_gains(self, short: i128, long: i128) -> i128 {
+  claim result == exact_gains_tax(self, short, long)
+
+  max(short + min(long, 0), 0) * @short.units + max(long + min(short, 0), 0) * @long.units
+}

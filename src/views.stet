@@ -33,7 +33,8 @@ pub fn purchase(name: Name, planned: Purchase) -> Text {
     + "adviser={planned.adviser}"
 }
 
-// The first line has the cash and the gains, and each of the others has one class of the mix.
+// The first line has the cash, the gains and the tax, and each of the others has one class of the
+// mix.
 pub fn proposal(proposed: Proposal) -> List<Text> {
   sums = lots.totals(proposed.sales.values())
   shortfall = max(proposed.amount - sums.proceeds, 0)
@@ -44,7 +45,7 @@ pub fn proposal(proposed: Proposal) -> List<Text> {
       + "after={percent(row.after, worth_after)} worth_after={row.after}"
   })
 
-  ["amount={proposed.amount} shortfall={shortfall} {totals(sums)}"] + classes
+  ["amount={proposed.amount} shortfall={shortfall} {totals(sums, proposed.tax)}"] + classes
 }
 
 pub fn sale(name: Name, sold: Sale) -> Text {
@@ -69,12 +70,14 @@ pub fn reason(name: Name, class: Name, why: Reason) -> Text {
 
 pub fn plan(name: Name, committed: Plan) -> Text {
   "plan={name} date={committed.day} adviser={committed.adviser} amount={committed.amount} "
-    + totals(committed.totals)
+    + totals(committed.totals, committed.tax)
 }
 
-fn totals(sums: Totals) -> Text {
-  "sales={sums.sales} proceeds={sums.proceeds} cost={sums.cost} "
+fn totals(sums: Totals, tax: Money?) -> Text {
+  gains = "sales={sums.sales} proceeds={sums.proceeds} cost={sums.cost} "
     + "short_term_gain={sums.short_term_gain} long_term_gain={sums.long_term_gain}"
+  due = tax else return gains
+  "{gains} tax={due} net={sums.proceeds - due} raise=gross"
 }
 
 // Each class is 0% of a household that holds nothing.

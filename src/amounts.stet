@@ -10,7 +10,7 @@ pub type PerShare = Decimal(4)
 pub type Price = PerShare where 0 <= it <= 10_000_000
 
 // A share's units times a price's units are millionths of a cent.
-const units_per_cent = 1_000_000
+pub const units_per_cent = 1_000_000
 
 pub fn worth(shares: Shares, price: Price) -> Money {
   // It's shares times price, to the nearest cent, and half a cent rounds up.

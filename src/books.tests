@@ -89,6 +89,19 @@ pub fn Books.group_of(self, ticker: Ticker) -> Ticker { @groups.get(ticker) else
 
 pub fn Books.kind_of(self, account: Account) -> Kind { @kinds.get(account) else :taxable }
 
+// It's positive if the first lot has the less tax for each dollar, and 0 in a tie.
+pub fn Books.tax_lead(self, day: Day, lot: Holding, other: Holding) -> Int {
+  @tax_on_all(day, other) * lot.quarters * lot.ticker.price
+    - @tax_on_all(day, lot) * other.quarters * other.ticker.price
+}
+
+fn Books.tax_on_all(self, day: Day, lot: Holding) -> Int {
+  rates = @rates else return 0
+  if @kind_of(lot.account) != :taxable { return 0 }
+  rate = if lot.is_long(day) { rates.long } else { rates.short }
+  (lot.quarters * lot.ticker.price - 4 * Int(lot.cents)) * rate
+}
+
 fn Cover.takes_in(self, slot: Slot, lot: Held) -> Bool {
   match self {
     :lot(named) => named == slot

@@ -394,12 +394,16 @@ fn ModelDraft.choices(self) -> List<(Slot, Held)> {
 
 fn ModelDraft.is_choice(self, slot: Slot) -> Bool { @choices().any(choice => choice.0 == slot) }
 
+fn ModelDraft.lead(self, lot: Holding, other: Holding) -> (Int, Int) {
+  (@books.tax_lead(@day, lot, other), lot.cost_lead(other))
+}
+
 // A lot's place among its class's choices.
 fn ModelDraft.rank(self, slot: Slot) -> Int {
   lot = @books.lot(slot).holding
   @choices().count(((other_slot, Held { holding: other, .. })) => {
     @books.class_of(other.ticker) == @books.class_of(lot.ticker)
-      and (lot.cost_lead(other), other.bought.offset, other_slot) <= (0, lot.bought.offset, slot)
+      and (@lead(lot, other), other.bought.offset, other_slot) <= ((0, 0), lot.bought.offset, slot)
   })
 }
 
@@ -464,13 +468,14 @@ fn ModelDraft.expect_enough(self, chosen: [ModelSale], needed: Int) {
   }
 }
 
-// No lot is sold while one in its class with less gain for each dollar has shares to spare.
+// No lot is sold while one in its class with less tax, or then less gain, for each dollar has
+// shares to spare.
 fn ModelDraft.expect_least_gain_first(self, chosen: [ModelSale]) {
   for ModelSale { lot: sold, .. } in chosen {
     for (slot, other) in @choices() {
       has_spare = not chosen.any(sale => sale.slot == slot and sale.quarters == other.left)
       if has_spare and @class_of(other) == @class_of(sold) {
-        expect sold.holding.cost_lead(other.holding) >= 0
+        expect @lead(sold.holding, other.holding) >= (0, 0)
       }
     }
   }

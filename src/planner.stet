@@ -1,5 +1,7 @@
 // Proposes sales. The mix decides how much each asset class gives, and within a class the lots with
-// the least gain for each dollar go first. The same records and terms give the same proposal.
+// the least tax, and then the least gain, for each dollar go first. The same records and terms give
+// the same proposal.
+import big
 import time
 import ./amounts { Cash, Money, Percent, Price, Quantity, Shares }
 import ./households { Household, is_tax_for }
@@ -8,6 +10,7 @@ import ./mix
 import ./names { Name }
 import ./replies { Rejection }
 import ./restrictions { Obstacle, Restrictions, may_sell }
+import ./taxes { Rate }
 import ./terms { Target, Terms, has_all_names }
 
 part proofs/planner
@@ -162,8 +165,9 @@ spec fn cents_raised(sales: Map<Name, Sale>) -> Int {
 
 // ## Choosing the sales
 
-// A lot that may be sold, and the sale of all that's left of it.
-data Offer { name: Name, lot: Lot, whole: Sale }
+// A lot that may be sold, the sale of all that's left of it, and the rate on its gain, which is 0
+// without rates.
+data Offer { name: Name, lot: Lot, whole: Sale, rate: Rate }
 
 data Class { worth: Money = 0, raised: Money = 0, offers: List<Offer> = [] }
 
@@ -356,7 +360,8 @@ fn survey(edit proposal: Proposal, restrictions: Restrictions, terms: Terms) -> 
     } else if whole.proceeds == 0 {
       :worthless
     } else {
-      class.offers.push(Offer { name, lot, whole })
+      rate = restrictions.household.tax_year?.rates.for_gain(whole.term) else 0
+      class.offers.push(Offer { name, lot, whole, rate })
       :not_needed
     }
   }
@@ -605,9 +610,32 @@ fn sell_from_class(
   raised
 }
 
+fn sells_before(a: Offer, b: Offer) -> Bool {
+  // The least tax for each dollar goes first. Each side is multiplied by both lots' worth.
+  spec a_worth = a.lot.shares.units * a.whole.price.units
+  spec b_worth = b.lot.shares.units * b.whole.price.units
+  spec a_tax = (a_worth - a.lot.cost.units * 1_000_000) * a.rate.units * b_worth
+  spec b_tax = (b_worth - b.lot.cost.units * 1_000_000) * b.rate.units * a_worth
+  claim result == (a_tax < b_tax or (a_tax == b_tax and gains_less(a, b)))
+
+  // At one rate, less gain never means more tax.
+  if a.rate == b.rate { return gains_less(a, b) }
+  order = a.tax_times_worth(b).compare(b.tax_times_worth(a))
+  if order != 0 { order < 0 } else { gains_less(a, b) }
+}
+
+// The exact tax on all of this lot's original shares, times the other's worth. It may not fit in an
+// i128.
+fn Offer.tax_times_worth(self, other: Offer) -> big.Integer {
+  gain = @original_worth() - i128(@lot.cost.units) * amounts.units_per_cent
+  big.Integer.from_i128(gain * @rate.units).mul(big.Integer.from_i128(other.original_worth()))
+}
+
+fn Offer.original_worth(self) -> i128 { i128(@lot.shares.units) * @whole.price.units }
+
 // More cost for each dollar raised means less gain. In a tie, the older lot goes first, since its
 // gain is the likelier to be long-term.
-fn sells_before(a: Offer, b: Offer) -> Bool {
+fn gains_less(a: Offer, b: Offer) -> Bool {
   // At one price, the order depends only on what a share cost and when, and not on the lots' sizes.
   spec dearer_by = a.lot.cost.units * b.lot.shares.units - b.lot.cost.units * a.lot.shares.units
   claim if a.whole.price == b.whole.price and a.whole.price > 0 {

@@ -48,6 +48,15 @@ spec fn cents_withdrawn(sales: [Sale]) -> Int {
 
 // ## Working it out
 
+// A sheltered sale's gain isn't taxed.
+pub fn Rates.for_gain(self, term: Term) -> Rate {
+  match term {
+    :short => @short
+    :long => @long
+    :deferred | :exempt => 0
+  }
+}
+
 pub fn TaxYear.tax_on(self, sales: [Sale]) -> Money {
   // **Tax.** It's what the gains add to the year's tax, and the rate on what's withdrawn.
   claim is_tax_on(self, sales, result)
@@ -56,8 +65,8 @@ pub fn TaxYear.tax_on(self, sales: [Sale]) -> Money {
   claim if every sale in sales { sale.proceeds >= 0 } { result >= 0 }
 
   sums = lots.totals(sales)
-  before = @rates.on_gains(@short_term_gain, @long_term_gain)
-  after = @rates.on_gains(
+  before = @rates.gains_tax(@short_term_gain, @long_term_gain)
+  after = @rates.gains_tax(
     @short_term_gain + sums.short_term_gain.units,
     @long_term_gain + sums.long_term_gain.units,
   )
@@ -67,7 +76,7 @@ pub fn TaxYear.tax_on(self, sales: [Sale]) -> Money {
 }
 
 // A loss in either total is set against a gain in the other. The result isn't rounded.
-fn Rates.on_gains(self, short: i128, long: i128) -> i128 {
+fn Rates.gains_tax(self, short: i128, long: i128) -> i128 {
   claim result == exact_gains_tax(self, short, long)
 
   max(short + min(long, 0), 0) * @short.units + max(long + min(short, 0), 0) * @long.units

@@ -1,4 +1,4 @@
-import ./client { Desk, desk_for }
+import ./client { Desk, desk_for, send_all }
 
 // Returns the first line of a proposal that has just these sales, and leaves its draft open.
 fn Desk.sell(edit self, household: Str, sales: [Str]) -> Text {
@@ -63,4 +63,58 @@ test "a year's gains can add up to more than an Int holds" {
     desk.send_all(["PRICE Z 10000000", "RAISE 0", "SELL {i} 100000000", "PROPOSE"])
     expect desk.send("COMMIT {i}").contains(" tax=700000000000000.00 ")
   }
+}
+
+test "with rates, a long-term gain is sold before a smaller short-term one" {
+  var desk = desk_for("a", [
+    "LOT a new joint X 2026-06-01 100 8100",
+    "LOT a old joint X 2020-03-02 100 8000",
+  ])
+  desk.begin("a")
+  expect desk.sales_after(["RAISE 5000"]) == ["new 50"]
+  expect desk.summary().ends_with(" long_term_gain=0.00")
+
+  send_all(edit desk.state, ["RATES a 37 15 25"])
+  expect desk.send("COMMIT p") == "ERR changed tax"
+  expect desk.sales_after(["REFRESH"]) == ["old 50"]
+  expect desk.summary()
+    == "amount=5000.00 shortfall=0.00 sales=1 proceeds=5000.00 cost=4000.00 short_term_gain=0.00 "
+      + "long_term_gain=1000.00 tax=150.00 net=4850.00 raise=gross"
+  expect desk.send("REASONS") == """
+    OK 2
+    lot=new class=stocks action=hold reason=more-gain rank=2
+    lot=old class=stocks action=sell reason=least-gain rank=1
+    """
+
+  expect desk.sales_after(["RATES a 0 0 0", "REFRESH"]) == ["new 50"]
+  expect desk.summary().contains(" tax=0.00 ")
+}
+
+test "a loss has a negative tax, and in a tie the lot with less gain goes first" {
+  (new_cost, old_cost, first) = each(
+    ("110", "119.99", "new"),
+    ("110", "120", "old"),
+    ("90", "80", "new"),
+    ("90", "80.01", "old"),
+    ("100", "100", "old"),
+  )
+  var desk = desk_for("a", [
+    "LOT a new joint X 2026-06-01 1 {new_cost}",
+    "LOT a old joint X 2020-03-02 1 {old_cost}",
+    "RATES a 40 20 25",
+  ])
+  desk.begin("a")
+  expect desk.sales_after(["RAISE 100"]) == ["{first} 1"]
+}
+
+test "a cent of cost decides between the largest lots" {
+  (old_cost, first) = each(("500000000000", "new"), ("500000000000.01", "old"))
+  var desk = desk_for("a", [
+    "SECURITY a Z stocks",
+    "LOT a new joint Z 2026-06-01 100000000 999500000000",
+    "LOT a old joint Z 2020-03-02 100000000 {old_cost}",
+    "RATES a 70 69.93 0",
+  ])
+  desk.begin("a")
+  expect desk.sales_after(["PRICE Z 5000000", "RAISE 5000000"]) == ["{first} 1"]
 }

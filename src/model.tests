@@ -383,16 +383,41 @@ fn ModelDraft.available(self) -> List<(Slot, Held)> {
     .filter(((slot, _)) => @can_sell(slot, 1) and not @terms.fixed.has(slot))
 }
 
-// The lots that it chooses among, which leave out the dear ones if the others can raise the cash.
-fn ModelDraft.choices(self) -> List<(Slot, Held)> {
-  own = @terms.fixed.map((slot, quarters) => @books.lot(slot).worth(quarters))
-  needed = @terms.cents - own.sum()
-  available = @available()
-  others = available.filter(((_, lot)) => lot.worth(min(lot.left, 4)) <= 2 * needed)
-  if 0 < needed <= others.sum(((_, lot)) => lot.worth(lot.left)) { others } else { available }
+fn ModelDraft.needed(self) -> Int {
+  @terms.cents - @terms.fixed.map((slot, quarters) => @books.lot(slot).worth(quarters)).sum()
 }
 
-fn ModelDraft.is_choice(self, slot: Slot) -> Bool { @choices().any(choice => choice.0 == slot) }
+// These leave out the dear lots if the others can raise the cash.
+fn ModelDraft.candidates(self) -> List<(Slot, Held)> {
+  needed = @needed()
+  available = @available()
+  others = available.filter(((_, lot)) => lot.worth(min(lot.left, 4)) <= 2 * needed)
+  if 0 < needed <= worth_of(others) { others } else { available }
+}
+
+// Returns the lots that are sold whole, and those that the server then chooses among.
+fn ModelDraft.by_kind(self) -> (List<(Slot, Held)>, List<(Slot, Held)>) {
+  candidates = @candidates()
+  kinds = Kind.all
+    .map(kind => candidates.filter(((_, lot)) => @books.kind_of(lot.holding.account) == kind))
+    .filter(lots => not lots.is_empty())
+  var used_first = List<(Slot, Held)>(), needed = @needed()
+  for i, lots in kinds {
+    worth = worth_of(lots)
+    if worth >= needed or i == kinds.size - 1 { return (used_first, lots) }
+    used_first.extend(lots)
+    needed -= worth
+  }
+
+  ([], [])
+}
+
+fn ModelDraft.used_first(self) -> List<(Slot, Held)> { @by_kind().0 }
+fn ModelDraft.choices(self) -> List<(Slot, Held)> { @by_kind().1 }
+
+fn worth_of(lots: [(Slot, Held)]) -> Int { lots.sum(((_, lot)) => lot.worth(lot.left)) }
+
+fn is_among(slot: Slot, lots: [(Slot, Held)]) -> Bool { lots.any(lot => lot.0 == slot) }
 
 fn ModelDraft.lead(self, lot: Holding, other: Holding) -> (Int, Int) {
   (@books.tax_lead(@day, lot, other), lot.cost_lead(other))
@@ -443,12 +468,15 @@ fn Model.propose(edit self, adviser: Adviser) {
     == "amount={dollars(cents)} shortfall={dollars(shortfall)} {draft.figures(sales)}"
 
   own = sales.filter(sale => fixed.has(sale.slot))
-  chosen = sales.filter(sale => not fixed.has(sale.slot))
+  used_first = draft.used_first()
+  whole = sales.filter(sale => is_among(sale.slot, used_first))
+  chosen = sales.filter(sale => not fixed.has(sale.slot) and not is_among(sale.slot, used_first))
   expect Map.of(own, sale => (sale.slot, sale.quarters)) == fixed
-  expect chosen.all(sale => draft.is_choice(sale.slot))
-  needed = max(cents - raised_by(own), 0)
+  expect whole.size == used_first.size and whole.all(sale => sale.quarters == sale.lot.left)
+  expect chosen.all(sale => is_among(sale.slot, draft.choices()))
+  needed = max(cents - raised_by(own + whole), 0)
   draft.expect_enough(chosen, needed)
-  draft.expect_nearest_mix(own, chosen, needed)
+  draft.expect_nearest_mix(own + whole, chosen, needed)
   draft.expect_least_gain_first(chosen)
   expect summary.lines()[2..].join("\n") == draft.mix_lines(sales).join("\n")
   draft.expect_reasons(@send("REASONS", adviser), chosen, needed)
@@ -459,7 +487,7 @@ fn Model.propose(edit self, adviser: Adviser) {
 // could be spared.
 fn ModelDraft.expect_enough(self, chosen: [ModelSale], needed: Int) {
   expect chosen.all(sale => sale.quarters % 4 == 0 or sale.quarters == sale.lot.left)
-  due = min(needed, @available().sum(((_, lot)) => lot.worth(lot.left)))
+  due = min(needed, worth_of(@available()) - worth_of(@used_first()))
   expect due <= raised_by(chosen)
   for class in Class.all {
     in_class = chosen.filter(sale => @class_of(sale.lot) == class)
@@ -559,12 +587,12 @@ fn ModelClass.midway(self) -> Int? { @excess - @given - books.rounded(try @unsol
 
 // Raises the cash a share at a time, each from the classes that are then furthest over their
 // targets. The server may sell only those shares.
-fn ModelDraft.expect_nearest_mix(self, own: [ModelSale], chosen: [ModelSale], needed: Int) {
+fn ModelDraft.expect_nearest_mix(self, settled: [ModelSale], chosen: [ModelSale], needed: Int) {
   lots = @books.lots.values()
   worth_after = max(lots.sum(lot => lot.worth(lot.left)) - @terms.cents, 0)
   var classes = @whole_target().map((name, percent) => ModelClass {
     name,
-    excess: @worth_in(name) - @raised_in(own, name) - books.rounded(worth_after * percent, 100),
+    excess: @worth_in(name) - @raised_in(settled, name) - books.rounded(worth_after * percent, 100),
     unsold: @shares_of(name),
   })
 
@@ -613,7 +641,9 @@ fn ModelDraft.decision(self, slot: Slot, class: Class, chosen: [ModelSale], need
   if @terms.fixed.has(slot) { return "sell reason=fixed" }
   if @books.obstacle(slot, @day, @terms.kept) is some(word) { return "hold reason={word}" }
   if needed == 0 { return "hold reason=not-needed" }
-  if not @is_choice(slot) { return "hold reason=dear" }
+  if not is_among(slot, @candidates()) { return "hold reason=dear" }
+  if is_among(slot, @used_first()) { return "sell reason=used-first" }
+  if not is_among(slot, @choices()) { return "hold reason=sheltered" }
   if @raised_in(chosen, class) == 0 { return "hold reason=mix" }
 
   rank = @rank(slot)

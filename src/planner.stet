@@ -1,8 +1,9 @@
-// Proposes sales. The mix decides how much each asset class gives, and within a class the lots with
-// the least tax, and then the least gain, for each dollar go first. The same records and terms give
-// the same proposal.
+// Proposes sales. The kinds of account are used in turn. Within a kind, the mix decides how much
+// each asset class gives, and within a class the lots with the least tax, and then the least gain,
+// for each dollar go first. The same records and terms give the same proposal.
 import big
 import time
+import ./accounts { Kind }
 import ./amounts { Cash, Money, Percent, Price, Quantity, Shares }
 import ./households { Household, is_tax_for }
 import ./lots { Lot, Sale }
@@ -26,14 +27,17 @@ pub data Proposal {
   tax: Money? = none,  // if the household has rates
 }
 
-// Why a lot is sold, or isn't. A rank is its place among its class's lots that may be sold.
+// Why a lot is sold, or isn't. A rank is its place among its class's lots that the server chose
+// from.
 pub type Reason =
   | fixed                  // The adviser chose this sale.
+  | used_first             // All of its kind of account is sold, before a later kind.
   | least_gain(rank: Int)  // Its class gives cash, and this lot's turn came.
   | more_gain(rank: Int)   // The lots ahead of it raised its class's part.
   | mix                    // For the sake of the mix, other classes raise the cash.
   | not_needed             // The adviser's own sales raise the amount.
   | dear                   // A share would raise over twice what's needed, and others can raise it.
+  | sheltered              // Earlier kinds of account raise the cash.
   | worthless              // It would raise nothing.
   | restricted(Obstacle)
 
@@ -224,6 +228,7 @@ pub fn propose(household: Household, terms: Terms) -> Proposal {
     spec lined_up = classes
     hold_dear_lots(edit proposal.reasons, edit classes, amount - proposal.proceeds())
     proof offers_stay_sound(lined_up, classes, own, household, terms)
+    use_kinds_in_turn(edit proposal, edit classes)
     spec choices = classes
     choose_sales(edit proposal, edit classes, target, terms.day)
     proof sales_are_from_offers(choices, own, proposal.sales, household, terms, needed)
@@ -435,6 +440,49 @@ fn Offer.is_dear(self, needed: Money) -> Bool {
 
   amounts.worth(min(@whole.shares, 1), @whole.price) > needed * 2
 }
+
+// Leaves one kind of account on offer. Earlier kinds are sold whole, and later ones are held.
+fn use_kinds_in_turn(edit proposal: Proposal, edit classes: Map<Name, Class>) {
+  kind = kind_to_choose_from(classes, proposal.amount - proposal.proceeds())
+  for _, edit class in classes { settle_other_kinds(edit proposal, edit class, kind) }
+}
+
+// It's the first kind that can raise what the earlier ones leave, or else the last that has offers.
+fn kind_to_choose_from(classes: Map<Name, Class>, needed: Money) -> Kind {
+  enough = min(needed, offered_up_to(classes, :exempt))
+  if offered_up_to(classes, :taxable) >= enough { return :taxable }
+  if offered_up_to(classes, :deferred) >= enough { :deferred } else { :exempt }
+}
+
+// What this kind and the earlier ones could raise.
+fn offered_up_to(classes: Map<Name, Class>, kind: Kind) -> Money {
+  var offered: Money = 0
+  for _, class in classes {
+    offered += class.offers.sum(offer => if offer.turn() <= kind.turn {
+      offer.whole.proceeds
+    } else {
+      0
+    })
+  }
+
+  offered
+}
+
+fn settle_other_kinds(edit proposal: Proposal, edit class: Class, kind: Kind) {
+  for offer in class.offers {
+    if offer.turn() < kind.turn {
+      proposal.sales[offer.name] = offer.whole
+      proposal.reasons[offer.name] = :used_first
+      class.raised += offer.whole.proceeds
+    } else if offer.turn() > kind.turn {
+      proposal.reasons[offer.name] = :sheltered
+    }
+  }
+
+  class.offers.retain(offer => offer.turn() == kind.turn)
+}
+
+fn Offer.turn(self) -> Int { @whole.kind().turn }
 
 fn choose_sales(
   edit proposal: Proposal,

@@ -266,6 +266,18 @@ test "a proposal for each tenth of the household agrees with the plain model" (
   }
 }
 
+test "with rates and sheltered accounts, each tenth agrees with the plain model" (
+  holdings: Holdings,
+  rates: Rates,
+  stocks: Count,
+  revision: Revision,
+) {
+  var model = taxed_model(holdings, rates)
+  for cents in tenths_of(holdings) {
+    model.take_steps([:begin(:ann, :after, cents, stocks), :revise(:ann, revision), :propose(:ann)])
+  }
+}
+
 // A Model names its lots by their places. Sorting by class keeps the order within each class.
 test "what each class gives doesn't depend on what the other classes' lots are called" (
   holdings: Holdings,

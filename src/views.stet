@@ -56,11 +56,13 @@ pub fn sale(name: Name, sold: Sale) -> Text {
 pub fn reason(name: Name, class: Name, why: Reason) -> Text {
   decision = match why {
     :fixed => "action=sell reason=fixed"
+    :used_first => "action=sell reason=used-first"
     :least_gain(rank) => "action=sell reason=least-gain rank={rank}"
     :more_gain(rank) => "action=hold reason=more-gain rank={rank}"
     :mix => "action=hold reason=mix"
     :not_needed => "action=hold reason=not-needed"
     :dear => "action=hold reason=dear"
+    :sheltered => "action=hold reason=sheltered"
     :worthless => "action=hold reason=worthless"
     :restricted(obstacle) => "action=hold {obstacle.describe()}"
   }

@@ -21,6 +21,7 @@ const max_household_worth: Money = 1_000_000_000_000_000
 
 pub data Proposal {
   amount: Cash,
+  goal: Money,  // the proceeds that the sales were chosen to raise
   sales: Map<Name, Sale> = Map(),
   reasons: Map<Name, Reason> = Map(),  // for each lot that has shares left
   mix: List<ClassMix> = [],
@@ -64,6 +65,35 @@ pub spec fn is_proper_sale(household: Household, terms: Terms, name: Name, sale:
     and sale == lot.preview_sale(sale.shares, sale.price, terms.day, household.kind_of(lot))
 }
 
+spec fn is_well_chosen(proposal: Proposal, household: Household, terms: Terms) -> Bool {
+  sales = proposal.sales
+  surplus = cents_raised(sales) - proposal.goal.units
+  needed = proposal.goal.units - cents_fixed(terms.fixed.entry_list(), household, terms)
+  others = cents_without_dear(household.lots.entry_list(), household, terms, needed)
+  (if surplus < 0 { sells_all_it_can(sales, household, terms) })
+    and (if surplus > 0 { has_no_share_to_spare(sales, terms, surplus) })
+    and (if others >= needed { chooses_no_dear_lot(sales, household, terms, needed) })
+    and (if others >= needed > 0 { surplus <= 2 * needed })
+}
+
+// If the server chose any sales, one share fewer of one of them would fall short.
+spec fn has_no_share_to_spare(sales: Map<Name, Sale>, terms: Terms, surplus: Int) -> Bool {
+  (every name, _ in sales { terms.fixed.has(name) }) or any name, sale in sales {
+    not terms.fixed.has(name) and is_under_last_share(surplus, sale)
+  }
+}
+
+spec fn chooses_no_dear_lot(
+  sales: Map<Name, Sale>,
+  household: Household,
+  terms: Terms,
+  needed: Int,
+) -> Bool {
+  every name, lot in household.lots {
+    if sales.has(name) and not terms.fixed.has(name) { not is_dear(lot, terms, needed) }
+  }
+}
+
 // The lot may be sold and would raise something, and the adviser has left it to the server.
 spec fn is_available(household: Household, terms: Terms, name: Name, lot: Lot) -> Bool {
   not terms.fixed.has(name)
@@ -78,11 +108,7 @@ spec fn sells_all_it_can(sales: Map<Name, Sale>, household: Household, terms: Te
   }
 }
 
-// The amount, less the proceeds of the adviser's own sales.
-spec fn cents_needed(household: Household, terms: Terms) -> Int {
-  (terms.amount?.units else 0) - cents_fixed(terms.fixed.entry_list(), household, terms)
-}
-
+// The proceeds of the adviser's own sales.
 spec fn cents_fixed(fixed: [MapEntry<Name, Shares>], household: Household, terms: Terms) -> Int {
   fixed.sum(entry => if household.lots.get(entry.key) is some(lot) {
     cents_from(entry.value.units, lot, terms)
@@ -175,39 +201,28 @@ data Offer { name: Name, lot: Lot, whole: Sale, rate: Rate }
 
 data Class { worth: Money = 0, raised: Money = 0, offers: List<Offer> = [] }
 
+// What doesn't depend on the cash to be raised. The proposal has only the adviser's own sales.
+data Groundwork { proposal: Proposal, classes: Map<Name, Class>, target: Target }
+
 pub fn propose(household: Household, terms: Terms) -> Proposal {
   // **Proposals.** It's for the draft's amount, sells only what may be sold, at the pinned prices,
-  // and keeps the adviser's own sales exact.
+  // keeps the adviser's own sales exact, and has the tax on its sales.
   claim if succeeds { follows_terms(result, household, terms) }
-
-  // It falls short of the amount only if it sells every share that's available.
-  claim if succeeds and cents_raised(result.sales) < result.amount.units {
-    sells_all_it_can(result.sales, household, terms)
-  }
-
-  // If it chose any sales and is over the amount, one share fewer of one of them would fall short.
-  claim if succeeds and cents_raised(result.sales) > result.amount.units {
-    (every name, _ in result.sales { terms.fixed.has(name) }) or any name, sale in result.sales {
-      not terms.fixed.has(name)
-        and is_under_last_share(cents_raised(result.sales) - result.amount.units, sale)
-    }
-  }
-
-  // It chooses no dear lot if the others can raise what's needed.
-  spec needed = cents_needed(household, terms)
-  spec others = cents_without_dear(household.lots.entry_list(), household, terms, needed)
-  claim if succeeds and others >= needed {
-    every name, lot in household.lots {
-      if result.sales.has(name) and not terms.fixed.has(name) { not is_dear(lot, terms, needed) }
-    }
-  }
-
-  // The client is then left with at most twice that in cash that they didn't ask for.
-  claim if succeeds and others >= needed > 0 {
-    cents_raised(result.sales) - result.amount.units <= 2 * needed
-  }
+  claim if succeeds { is_well_chosen(result, household, terms) }
+  claim if succeeds { result.goal == result.amount }
 
   // A complete draft gets a proposal, unless the household is worth too much.
+  claim if is_complete(household, terms) {
+    succeeds or (is_too_rich(household, terms) and fails Rejection { code: :range, .. })
+  }
+
+  groundwork = prepare(household, terms)
+  amount = groundwork.proposal.amount
+  try_to_raise(amount, groundwork, household, terms)
+}
+
+fn prepare(household: Household, terms: Terms) -> Groundwork {
+  claim if succeeds { is_ready(result, household, terms) }
   claim if is_complete(household, terms) {
     succeeds or (is_too_rich(household, terms) and fails Rejection { code: :range, .. })
   }
@@ -217,42 +232,56 @@ pub fn propose(household: Household, terms: Terms) -> Proposal {
   terms.check_names(household)
   restrictions = Restrictions(household, terms.kept, terms.day)
 
-  var proposal = Proposal { amount, sales: fixed_sales(restrictions, terms) }
+  var proposal = Proposal { amount, goal: amount, sales: fixed_sales(restrictions, terms) }
   surveyed = survey(edit proposal, restrictions, terms)
-  var classes = line_up(surveyed, target)
-  spec own = proposal.sales
-  proof offers_stay_sound(surveyed, classes, own, household, terms)
-  proof order_keeps_cash(surveyed, classes, needed)
-  if proposal.proceeds() < amount {
-    prove amount.units - proposal.proceeds().units == needed
+  classes = line_up(surveyed, target)
+  proof offers_stay_sound(surveyed, classes, proposal.sales, household, terms)
+  prove every needed: Int {
+    cents_in_other_offers(classes.entry_list(), needed)
+      >= cents_in_other_offers(surveyed.entry_list(), needed)
+  } by {
+    order_keeps_cash(surveyed, classes, needed)
+  }
+
+  Groundwork { proposal, classes, target }
+}
+
+fn try_to_raise(
+  goal: Money,
+  take groundwork: Groundwork,
+  household: Household,
+  terms: Terms,
+) -> Proposal {
+  proved require is_ready(groundwork, household, terms)
+
+  claim result.goal == goal and follows_terms(result, household, terms)
+  claim is_well_chosen(result, household, terms)
+
+  var proposal = take groundwork.proposal, classes = take groundwork.classes
+  proposal.goal = goal
+  if proposal.proceeds() < goal {
+    needed = goal - proposal.proceeds()
+    spec own = proposal.sales
     spec lined_up = classes
-    hold_dear_lots(edit proposal.reasons, edit classes, amount - proposal.proceeds())
+    hold_dear_lots(edit proposal.reasons, edit classes, needed)
     proof offers_stay_sound(lined_up, classes, own, household, terms)
-    use_kinds_in_turn(edit proposal, edit classes)
     spec choices = classes
-    choose_sales(edit proposal, edit classes, target, terms.day)
-    proof sales_are_from_offers(choices, own, proposal.sales, household, terms, needed)
-    prove if others >= needed { cents_raised(proposal.sales) - amount.units <= 2 * needed } by {
-      surplus_is_modest(
-        cents_raised(proposal.sales) - amount.units,
-        own,
-        proposal.sales,
-        household,
-        terms,
-        needed,
-      )
+    use_kinds_in_turn(edit proposal, edit classes)
+    choose_sales(edit proposal, edit classes, groundwork.target, terms.day)
+    proof sales_are_from_offers(choices, own, proposal.sales, household, terms, needed.units)
+    spec surplus = cents_raised(proposal.sales) - goal.units
+    prove if has_no_dear_offer(choices, needed.units) { surplus <= 2 * needed.units } by {
+      surplus_is_modest(surplus, own, proposal.sales, household, terms, needed.units)
     }
 
-    prove if cents_raised(proposal.sales) < amount.units {
-      sells_all_it_can(proposal.sales, household, terms)
-    } by {
-      nothing_is_left(surveyed, proposal.sales, household, terms)
+    prove if surplus < 0 { sells_all_it_can(proposal.sales, household, terms) } by {
+      nothing_is_left(lined_up, proposal.sales, household, terms)
     }
   }
 
   proposal.mix = classes.map((class, held) => ClassMix {
     class,
-    target: target.get(class) else 0,
+    target: groundwork.target.get(class) else 0,
     before: held.worth,
     after: held.worth - held.raised,
   })
@@ -318,20 +347,22 @@ fn survey(edit proposal: Proposal, restrictions: Restrictions, terms: Terms) -> 
     }
   }
 
-  spec needed = cents_needed(restrictions.household, terms)
-  spec others = cents_without_dear(
-    restrictions.household.lots.entry_list(),
-    restrictions.household,
-    terms,
-    needed,
-  )
-  claim if succeeds { cents_in_other_offers(result.entry_list(), needed) == others }
+  spec all_lots = restrictions.household.lots.entry_list()
+  claim if succeeds {
+    every needed: Int {
+      cents_in_other_offers(result.entry_list(), needed)
+        == cents_without_dear(all_lots, restrictions.household, terms, needed)
+    }
+  }
 
   var classes = Map<Name, Class>(), total: Money = 0
   for name, lot in restrictions.household.lots {
-    invariant cents_in_other_offers(classes.entry_list(), needed)
-        + cents_without_dear(_rest.entry_list(), restrictions.household, terms, needed)
-      == others
+    invariant every needed: Int {
+      cents_in_other_offers(classes.entry_list(), needed)
+          + cents_without_dear(_rest.entry_list(), restrictions.household, terms, needed)
+        == cents_without_dear(all_lots, restrictions.household, terms, needed)
+    }
+
     invariant identical(proposal, Proposal { ..old proposal, reasons: proposal.reasons })
     invariant total.units + cents_held(_rest.entry_list(), terms)
       == cents_held(restrictions.household.lots.entry_list(), terms)
@@ -443,7 +474,7 @@ fn Offer.is_dear(self, needed: Money) -> Bool {
 
 // Leaves one kind of account on offer. Earlier kinds are sold whole, and later ones are held.
 fn use_kinds_in_turn(edit proposal: Proposal, edit classes: Map<Name, Class>) {
-  kind = kind_to_choose_from(classes, proposal.amount - proposal.proceeds())
+  kind = kind_to_choose_from(classes, proposal.goal - proposal.proceeds())
   for _, edit class in classes { settle_other_kinds(edit proposal, edit class, kind) }
 }
 
@@ -491,31 +522,31 @@ fn choose_sales(
   day: time.Date,
 ) {
   proved require every _, class in classes { are_open(class.offers, proposal.sales, day) }
-  proved require are_apart(classes) and cents_raised(proposal.sales) < proposal.amount.units
+  proved require are_apart(classes) and cents_raised(proposal.sales) < proposal.goal.units
 
-  claim proposal.amount == old proposal.amount and are_kept(old proposal.sales, proposal.sales)
+  claim is_same_try(proposal, old proposal) and are_kept(old proposal.sales, proposal.sales)
   claim every name, sale in proposal.sales {
     (old proposal.sales).has(name)
       or any _, class in old classes { is_from(class.offers, name, sale, day) }
   }
 
   claim is_within_a_share(
-    cents_raised(proposal.sales) - proposal.amount.units,
+    cents_raised(proposal.sales) - proposal.goal.units,
     old proposal.sales,
     proposal.sales,
   )
-  claim cents_raised(proposal.sales) >= proposal.amount.units
+  claim cents_raised(proposal.sales) >= proposal.goal.units
     or every _, class in old classes { are_sold_out(class.offers, proposal.sales) }
   claim cents_raised(proposal.sales)
-    >= min(proposal.amount.units, cents_raised(old proposal.sales) + cents_on_offer(old classes))
+    >= min(proposal.goal.units, cents_raised(old proposal.sales) + cents_on_offer(old classes))
 
-  worth_after = classes.values().sum(class => class.worth) - proposal.amount
+  worth_after = classes.values().sum(class => class.worth) - proposal.goal
   supplies = classes.map((name, class) => mix.Supply {
     excess: class.worth - class.raised - amounts.part_of(worth_after, target.get(name) else 0),
     lots: class.offers.map(offer => offer.whole),
   })
 
-  needed = proposal.amount - proposal.proceeds()
+  needed = proposal.goal - proposal.proceeds()
   spec entries = classes.entry_list()
   prove every j in 0..entries.size {
     mix.cents_in(supplies[j].lots) == cents_offered(entries[j].value.offers)
@@ -541,7 +572,7 @@ fn sell_parts(
     0 <= parts[j].units <= cents_offered(entry.value.offers)
   }
 
-  claim proposal.amount == old proposal.amount and are_kept(old proposal.sales, proposal.sales)
+  claim is_same_try(proposal, old proposal) and are_kept(old proposal.sales, proposal.sales)
   claim every name, sale in proposal.sales {
     (old proposal.sales).has(name)
       or any _, class in old classes { is_from(class.offers, name, sale, day) }
@@ -560,8 +591,7 @@ fn sell_parts(
   for i, name in classes.keys() {
     invariant every j in i..entries.size { classes.get(entries[j].key) == entries[j].value }
     invariant every j in i..entries.size { are_open(entries[j].value.offers, proposal.sales, day) }
-    invariant proposal.amount == old proposal.amount
-      and are_kept(old proposal.sales, proposal.sales)
+    invariant is_same_try(proposal, old proposal) and are_kept(old proposal.sales, proposal.sales)
     invariant every key, sale in proposal.sales {
       (old proposal.sales).has(key)
         or any _, held in old classes { is_from(held.offers, key, sale, day) }
@@ -592,7 +622,7 @@ fn sell_from_class(
 ) -> Money {
   proved require are_open(class.offers, proposal.sales, day)
 
-  claim proposal.amount == old proposal.amount and are_kept(old proposal.sales, proposal.sales)
+  claim is_same_try(proposal, old proposal) and are_kept(old proposal.sales, proposal.sales)
   claim every name, sale in proposal.sales {
     (old proposal.sales).has(name) or is_from(old class.offers, name, sale, day)
   }
@@ -617,8 +647,7 @@ fn sell_from_class(
 
   var raised: Money = 0
   for index, offer in class.offers {
-    invariant proposal.amount == old proposal.amount
-      and are_kept(old proposal.sales, proposal.sales)
+    invariant is_same_try(proposal, old proposal) and are_kept(old proposal.sales, proposal.sales)
     invariant every name, sale in proposal.sales {
       (old proposal.sales).has(name) or is_from(old class.offers, name, sale, day)
     }

@@ -42,6 +42,8 @@ spec fn are_sold_out(offers: [Offer], sales: Map<Name, Sale>) -> Bool {
   every offer in offers { sales.get(offer.name) == offer.whole }
 }
 
+spec fn is_same_try(a: Proposal, b: Proposal) -> Bool { a.amount == b.amount and a.goal == b.goal }
+
 spec fn are_kept(before: Map<Name, Sale>, after: Map<Name, Sale>) -> Bool {
   every name, sale in before { after.get(name) == sale }
 }
@@ -77,6 +79,33 @@ spec fn is_offered(classes: Map<Name, Class>, household: Household, name: Name, 
     and any offer in class.offers { offer.name == name }
 }
 
+spec fn are_all_offered(classes: Map<Name, Class>, household: Household, terms: Terms) -> Bool {
+  every name, lot in household.lots {
+    if is_available(household, terms, name, lot) { is_offered(classes, household, name, lot) }
+  }
+}
+
+// It has just the adviser's own sales, and an offer for each lot that's left to the server.
+spec fn is_ready(groundwork: Groundwork, household: Household, terms: Terms) -> Bool {
+  own = groundwork.proposal.sales
+  classes = groundwork.classes
+  terms.amount == groundwork.proposal.amount
+    and has_all_names(household, terms)
+    and (every name, shares in terms.fixed { own.get(name)?.shares == shares })
+    and (every name, sale in own {
+      terms.fixed.has(name) and is_proper_sale(household, terms, name, sale)
+    })
+    and cents_raised(own) == cents_fixed(terms.fixed.entry_list(), household, terms)
+    and are_proper(classes, household, terms)
+    and are_apart(classes)
+    and (every _, class in classes { are_open(class.offers, own, terms.day) })
+    and are_all_offered(classes, household, terms)
+    and every needed: Int {
+      cents_in_other_offers(classes.entry_list(), needed)
+        >= cents_without_dear(household.lots.entry_list(), household, terms, needed)
+    }
+}
+
 proof fn nothing_is_left(
   classes: Map<Name, Class>,
   sales: Map<Name, Sale>,
@@ -89,9 +118,7 @@ proof fn nothing_is_left(
     every offer in class.offers { is_sound(offer, terms.day) }
   }
 
-  require every name, lot in household.lots {
-    if is_available(household, terms, name, lot) { is_offered(classes, household, name, lot) }
-  }
+  require are_all_offered(classes, household, terms)
 
   claim sells_all_it_can(sales, household, terms)
 }

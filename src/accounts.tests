@@ -39,6 +39,9 @@ test "a kind that can't raise the cash is sold whole, and the next gives the res
     lot=r class=stocks action=hold reason=sheltered
     """
 
+  expect desk.sales_after(["RAISE 7000 net"]) == ["i 39", "j 60"]
+  expect desk.summary().contains(" tax=937.50 net=7012.50 ")
+
   expect desk.sales_after(["RAISE 10500"]) == ["i 80", "j 60", "r 5"]
   expect desk.send("SALES").ends_with(" term=exempt")
   expect desk.send("REASONS").ends_with(" rank=1")

@@ -244,6 +244,31 @@ test "every kind of record survives a power failure" {
   })
 }
 
+test "a plan keeps its tax through new rates and a power failure" {
+  with_server(() => {
+    send_all("ann", [
+      "HOUSEHOLD b",
+      "SECURITY b X stocks",
+      "LOT b x joint X 2020-03-02 200 10000",
+      "RATES b 37 20 25",
+      "BEGIN b 2027-01-07",
+      "PRICE X 100",
+      "TARGET stocks:100",
+      "RAISE 10000 net",
+      "PROPOSE",
+    ])
+    plan = """
+      OK 1
+      plan=p date=2027-01-07 adviser=ann amount=10000.00 sales=1 proceeds=11200.00 cost=5600.00 short_term_gain=0.00 long_term_gain=5600.00 tax=1120.00 net=10080.00 raise=net
+      """
+    expect send("ann", "COMMIT p") == plan
+    send_all("bo", ["RATES b 0 0 0"])
+
+    restart_after_power_loss()
+    expect send("bo", "PLANS b") == plan
+  })
+}
+
 test "rates and kinds survive a power failure, and an account stays sheltered with no lots" {
   with_server(() => {
     send_all("ann", [

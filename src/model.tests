@@ -31,6 +31,7 @@ pub type Mark = x | y  // a savepoint's name
 
 pub type Revision =
   | raise(cents: u16)
+  | raise_net(cents: u16)
   | target(stocks: Count)
   | keep(Cover)
   | unkeep(Cover)
@@ -46,6 +47,7 @@ data ModelSale { slot: Slot, lot: Held, kind: Kind, day: Day, quarters: Int }
 
 data ModelTerms {
   cents: Int,
+  is_net: Bool = false,
   target: Map<Class, Int> = Map(),  // in percent
   kept: Set<Cover> = Set(),
   fixed: Map<Slot, Int> = Map(),
@@ -246,9 +248,19 @@ fn tax_on(sales: [ModelSale], day: Day, records: Books, committed: [ModelSale]) 
 
 fn ModelDraft.tax(self, sales: [ModelSale]) -> Int? { tax_on(sales, @day, @books, @committed) }
 
+fn ModelDraft.shortfall(self, sales: [ModelSale]) -> Int {
+  deducted = if @terms.is_net { @tax(sales) else panic("there are rates") } else { 0 }
+  max(@terms.cents - (raised_by(sales) - deducted), 0)
+}
+
+fn ModelDraft.first_line(self, sales: [ModelSale]) -> Text {
+  "amount={dollars(@terms.cents)} shortfall={dollars(@shortfall(sales))} {@figures(sales)}"
+}
+
 fn ModelDraft.figures(self, sales: [ModelSale]) -> Text {
   tax = @tax(sales) else return totals(sales)
-  "{totals(sales)} tax={dollars(tax)} net={dollars(raised_by(sales) - tax)} raise=gross"
+  basis = if @terms.is_net { "net" } else { "gross" }
+  "{totals(sales)} tax={dollars(tax)} net={dollars(raised_by(sales) - tax)} raise={basis}"
 }
 
 fn totals(sales: [ModelSale]) -> Text {
@@ -298,6 +310,7 @@ fn Model.send_to_draft(edit self, line: Str, adviser: Adviser) -> (Text, ModelDr
 fn Revision.line(self, records: Books) -> Text {
   match self {
     :raise(cents) => "RAISE {dollars(cents)}"
+    :raise_net(cents) => "RAISE {dollars(cents)} net"
     :target(stocks) =>
       "TARGET" + target_for(records, stocks).map((class, part) => " {class.name}:{part}").join("")
     :keep(cover) => "KEEP {cover.text()}"
@@ -328,7 +341,8 @@ fn ModelDraft.revised(
 ) -> ModelDraft? {
   var draft = copy self
   match revision {
-    :raise(cents) => draft.terms.cents = cents
+    :raise(cents) => draft.terms = ModelTerms { ..@terms, cents, is_net: false }
+    :raise_net(cents) => draft.terms = ModelTerms { ..@terms, cents, is_net: true }
     :target(stocks) => draft.terms.target = target_for(@books, stocks)
     :keep(cover) => {
       if not @books.has_lot_in(cover) { return none }
@@ -435,6 +449,50 @@ fn ModelDraft.rank(self, slot: Slot) -> Int {
 // ## Proposals and commits
 
 fn Model.propose(edit self, adviser: Adviser) {
+  if @drafts[Int(adviser)] is some(draft) and draft.terms.is_net {
+    @propose_net(adviser, draft)
+  } else {
+    @propose_gross(adviser)
+  }
+}
+
+// The sales, the reasons and the mix are those that a copy of the adviser reaches by hand.
+fn Model.propose_net(edit self, adviser: Adviser, draft: ModelDraft) {
+  summary = @send("PROPOSE", adviser)
+  if draft.books.rates is none {
+    expect summary == "ERR incomplete rates"
+    return
+  }
+
+  var by_hand = copy self
+  found = by_hand.try_by_hand(adviser, draft)
+  expected = by_hand.send("PROPOSE", adviser)
+  for line in ["SALES", "REASONS"] { expect @send(line, adviser) == by_hand.send(line, adviser) }
+
+  sales = found else {
+    expect summary == expected
+    return
+  }
+
+  expect summary == expected.replace(expected.lines()[1], draft.first_line(sales))
+  @drafts[Int(adviser)] = ModelDraft { ..draft, sales }
+}
+
+// Returns the last try's sales, or none if PROPOSE is refused.
+fn Model.try_by_hand(edit self, adviser: Adviser, draft: ModelDraft) -> List<ModelSale>? {
+  var cents = draft.terms.cents
+  loop {
+    @expect_ok("RAISE {dollars(cents)}", adviser)
+    terms = ModelTerms { ..draft.terms, cents, is_net: false }
+    @drafts[Int(adviser)] = ModelDraft { ..draft, terms, sales: none }
+    @propose_gross(adviser)
+    sales = try (try @drafts[Int(adviser)]).sales
+    if draft.shortfall(sales) == 0 or raised_by(sales) < cents { return sales }
+    cents = draft.terms.cents + (draft.tax(sales) else panic("there are rates"))
+  }
+}
+
+fn Model.propose_gross(edit self, adviser: Adviser) {
   (summary, draft) = @send_to_draft("PROPOSE", adviser) else return
   ModelTerms { cents, fixed, .. } = draft.terms
   shown = @send("SALES", adviser)
@@ -463,9 +521,7 @@ fn Model.propose(edit self, adviser: Adviser) {
 
   expect shown == listing(sales.map(sale => sale.line()))
   expect sales.all(sale => sale.quarters > 0 and draft.can_sell(sale.slot, sale.quarters))
-  shortfall = max(cents - raised_by(sales), 0)
-  expect summary.lines()[1]
-    == "amount={dollars(cents)} shortfall={dollars(shortfall)} {draft.figures(sales)}"
+  expect summary.lines()[1] == draft.first_line(sales)
 
   own = sales.filter(sale => fixed.has(sale.slot))
   used_first = draft.used_first()
@@ -517,7 +573,7 @@ fn Model.commit(edit self, adviser: Adviser) {
     return
   }
 
-  is_allowed = raised_by(sales) >= cents
+  is_allowed = draft.shortfall(sales) == 0
     and sales.all(sale => @books.lots.get(sale.slot) == sale.lot)
     and sales.all(sale => @books.may_sell(sale.slot, sale.day, kept))
   if not is_allowed {

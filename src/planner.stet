@@ -12,7 +12,7 @@ import ./names { Name }
 import ./replies { Rejection }
 import ./restrictions { Obstacle, Restrictions, may_sell }
 import ./taxes { Rate }
-import ./terms { Target, Terms, has_all_names }
+import ./terms { Basis, Target, Terms, has_all_names }
 
 part proofs/planner
 
@@ -21,6 +21,7 @@ const max_household_worth: Money = 1_000_000_000_000_000
 
 pub data Proposal {
   amount: Cash,
+  basis: Basis,
   goal: Money,  // the proceeds that the sales were chosen to raise
   sales: Map<Name, Sale> = Map(),
   reasons: Map<Name, Reason> = Map(),  // for each lot that has shares left
@@ -46,10 +47,32 @@ pub data ClassMix { class: Name, target: Percent, before: Money, after: Money }
 
 pub fn Proposal.proceeds(self) -> Money { @sales.values().sum(sale => sale.proceeds) }
 
+pub fn Proposal.shortfall(self) -> Money {
+  claim result.units == max(@amount.units - cents_toward_amount(self), 0)
+
+  max(@proceeds_due() - @proceeds(), 0)
+}
+
+// What these sales have to raise, for the adviser to get the amount.
+fn Proposal.proceeds_due(self) -> Money {
+  match @basis {
+    :gross => @amount
+    :net => @amount + (@tax else panic("a net amount is proposed only with rates"))
+  }
+}
+
 // ## What a proposal has to be, as proofs use it
+
+// Its proceeds, less its tax if its amount is net.
+pub spec fn cents_toward_amount(proposal: Proposal) -> Int {
+  cents_raised(proposal.sales)
+    - if proposal.basis is :net and proposal.tax is some(tax) { tax.units } else { 0 }
+}
 
 pub spec fn follows_terms(proposal: Proposal, household: Household, terms: Terms) -> Bool {
   terms.amount == proposal.amount
+    and terms.basis == proposal.basis
+    and has_rates_if_net(household, terms)
     and has_all_names(household, terms)
     and is_tax_for(household, proposal.sales, proposal.tax)
     and (every name, sale in proposal.sales { is_proper_sale(household, terms, name, sale) })
@@ -65,6 +88,8 @@ pub spec fn is_proper_sale(household: Household, terms: Terms, name: Name, sale:
     and sale == lot.preview_sale(sale.shares, sale.price, terms.day, household.kind_of(lot))
 }
 
+// It falls short of its goal only if it sells every share that's available. If the lots that aren't
+// dear can raise what's needed, it chooses only those, and its surplus is at most twice that.
 spec fn is_well_chosen(proposal: Proposal, household: Household, terms: Terms) -> Bool {
   sales = proposal.sales
   surplus = cents_raised(sales) - proposal.goal.units
@@ -74,6 +99,11 @@ spec fn is_well_chosen(proposal: Proposal, household: Household, terms: Terms) -
     and (if surplus > 0 { has_no_share_to_spare(sales, terms, surplus) })
     and (if others >= needed { chooses_no_dear_lot(sales, household, terms, needed) })
     and (if others >= needed > 0 { surplus <= 2 * needed })
+}
+
+spec fn is_last_try(proposal: Proposal) -> Bool {
+  cents_toward_amount(proposal) >= proposal.amount.units
+    or cents_raised(proposal.sales) < proposal.goal.units
 }
 
 // If the server chose any sales, one share fewer of one of them would fall short.
@@ -145,12 +175,13 @@ spec fn cents_without_last_share(shares: Shares, price: Price) -> Int {
   ((shares.units - 1) / 10_000 * price.units + 50) / 100
 }
 
-// It has an amount, a target and each price that's needed, what it names is in the records, and the
-// adviser's sales can be made.
+// It has an amount, a target and the prices and rates that it needs, what it names is in the
+// records, and the adviser's sales can be made.
 spec fn is_complete(household: Household, terms: Terms) -> Bool {
   terms.amount is not none
     and terms.target is not none
     and has_prices(household, terms)
+    and has_rates_if_net(household, terms)
     and has_all_names(household, terms)
     and can_sell_fixed(household, terms)
 }
@@ -178,6 +209,10 @@ spec fn cents_from(units: Int, lot: Lot, terms: Terms) -> Int {
 
 spec fn has_prices(household: Household, terms: Terms) -> Bool {
   every _, lot in household.lots { lot.sold == lot.shares or terms.prices.has(lot.symbol) }
+}
+
+spec fn has_rates_if_net(household: Household, terms: Terms) -> Bool {
+  terms.basis is :gross or household.tax_year is not none
 }
 
 spec fn can_sell_fixed(household: Household, terms: Terms) -> Bool {
@@ -209,7 +244,27 @@ pub fn propose(household: Household, terms: Terms) -> Proposal {
   // keeps the adviser's own sales exact, and has the tax on its sales.
   claim if succeeds { follows_terms(result, household, terms) }
   claim if succeeds { is_well_chosen(result, household, terms) }
-  claim if succeeds { result.goal == result.amount }
+  claim if succeeds and terms.basis is :gross { result.goal == result.amount }
+
+  // It falls short of the amount, before or after tax, only if it sells every share that's
+  // available.
+  claim if succeeds and cents_toward_amount(result) < result.amount.units {
+    sells_all_it_can(result.sales, household, terms)
+  }
+
+  // **Tries.** The first is for the amount, and each later one for the amount plus the last one's
+  // tax. They go on until the amount is reached or a try falls short, and the last is proposed.
+  claim before try_to_raise(goal, _, _, _) {
+    (try_to_raise never called and terms.amount == goal)
+      or (last try_to_raise returned tried
+        and not is_last_try(tried)
+        and tried.tax is some(tax)
+        and goal == tried.amount + tax)
+  }
+
+  claim if succeeds {
+    is_last_try(result) and last try_to_raise returned tried and identical(tried, result)
+  }
 
   // A complete draft gets a proposal, unless the household is worth too much.
   claim if is_complete(household, terms) {
@@ -217,8 +272,18 @@ pub fn propose(household: Household, terms: Terms) -> Proposal {
   }
 
   groundwork = prepare(household, terms)
-  amount = groundwork.proposal.amount
-  try_to_raise(amount, groundwork, household, terms)
+  var goal: Money = groundwork.proposal.amount
+
+  // A gross amount takes one try, which needs no copy of the groundwork.
+  if terms.basis is :gross { return try_to_raise(goal, groundwork, household, terms) }
+  loop {
+    // Each goal is higher than the last, even if selling more lowers the tax.
+    decreases Int.max_value() - goal.units
+
+    proposal = try_to_raise(goal, groundwork, household, terms)
+    if proposal.shortfall() == 0 or proposal.proceeds() < goal { return proposal }
+    goal = proposal.proceeds_due()
+  }
 }
 
 fn prepare(household: Household, terms: Terms) -> Groundwork {
@@ -229,10 +294,17 @@ fn prepare(household: Household, terms: Terms) -> Groundwork {
 
   amount = terms.amount else fail Rejection(:incomplete, "amount")
   target = terms.target else fail Rejection(:incomplete, "target")
+  if terms.basis is :net and household.tax_year is none { fail Rejection(:incomplete, "rates") }
   terms.check_names(household)
   restrictions = Restrictions(household, terms.kept, terms.day)
 
-  var proposal = Proposal { amount, goal: amount, sales: fixed_sales(restrictions, terms) }
+  var proposal = Proposal {
+    amount,
+    basis: terms.basis,
+    goal: amount,
+    sales: fixed_sales(restrictions, terms),
+  }
+
   surveyed = survey(edit proposal, restrictions, terms)
   classes = line_up(surveyed, target)
   proof offers_stay_sound(surveyed, classes, proposal.sales, household, terms)

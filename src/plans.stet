@@ -5,10 +5,19 @@ import ./drafts { Draft }
 import ./households { Household, is_tax_for }
 import ./lots { Sale, Totals }
 import ./names { Name }
+import ./planner
 import ./replies { Rejection }
 import ./restrictions { Restrictions, may_sell }
+import ./terms { Basis }
 
-pub data Plan { day: time.Date, adviser: Text, amount: Cash, totals: Totals, tax: Money? = none }
+pub data Plan {
+  day: time.Date,
+  adviser: Text,
+  amount: Cash,
+  totals: Totals,
+  tax: Money? = none,
+  basis: Basis = :gross,
+}
 
 // The lot is as the draft saw it and has the shares, no restriction forbids the sale, and the
 // sale's figures are right for that lot and the kind that its account has now.
@@ -22,7 +31,7 @@ pub spec fn is_allowed(current: Household, draft: Draft, name: Name, sale: Sale)
 
 pub spec fn can_commit(current: Household, draft: Draft) -> Bool {
   draft.proposal is some(proposal)
-    and proposal.sales.values().sum(sale => sale.proceeds) >= proposal.amount
+    and planner.cents_toward_amount(proposal) >= proposal.amount.units
     and is_tax_for(current, proposal.sales, proposal.tax)
     and every name, sale in proposal.sales { is_allowed(current, draft, name, sale) }
 }
@@ -33,7 +42,7 @@ pub fn check_draft(current: Household, draft: Draft) {
   claim succeeds == can_commit(current, draft)
 
   proposal = draft.proposed()
-  shortfall = proposal.amount - proposal.proceeds()
+  shortfall = proposal.shortfall()
   if shortfall > 0 { fail Rejection(:short, "shortfall={shortfall}") }
 
   restrictions = Restrictions(current, draft.terms.kept, draft.terms.day)

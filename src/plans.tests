@@ -157,7 +157,7 @@ fn taxed_model(holdings: [Holding], rates: Rates) -> Model {
   model
 }
 
-type TaxedRounds = List<(Day, Slot, Step)> where it.size <= 6
+type TaxedRounds = List<(Day, Slot, Bool, Step)> where it.size <= 6
 
 // Bo's plan sells a lot that Ann keeps, so it can change her tax without changing her lots.
 test "plans that share a year's tax agree with the plain model" (
@@ -167,9 +167,11 @@ test "plans that share a year's tax agree with the plain model" (
   cents: u8,
 ) {
   var model = taxed_model(holdings, rates)
-  for (day, slot, step) in rounds {
+  amount = u16(cents) * 7
+  for (day, slot, is_net, step) in rounds {
     model.take_steps([
-      :begin(:ann, :after, u16(cents) * 7, 30),
+      :begin(:ann, :after, 0, 30),
+      :revise(:ann, if is_net { :raise_net(amount) } else { :raise(amount) }),
       :revise(:ann, :keep(:lot(slot))),
       :propose(:ann),
       :begin(:bo, day, 0, 5),
@@ -275,6 +277,7 @@ test "with rates and sheltered accounts, each tenth agrees with the plain model"
   var model = taxed_model(holdings, rates)
   for cents in tenths_of(holdings) {
     model.take_steps([:begin(:ann, :after, cents, stocks), :revise(:ann, revision), :propose(:ann)])
+    model.take_steps([:revise(:ann, :raise_net(cents)), :propose(:ann)])
   }
 }
 

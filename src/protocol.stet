@@ -70,7 +70,7 @@ table Verb   | arguments: Str {
   abort      | ""
   refresh    | ""
   price      | "symbol price"
-  raise      | "amount"
+  raise      | "amount [net]"
   target     | "class:percent ..."
   keep       | "scope"
   unkeep     | "scope"
@@ -141,7 +141,8 @@ pub fn parse(line: [u8]) -> Request {
     (:refresh, []) => :draft(:refresh)
     (:price, [symbol, price]) =>
       :draft(:adjust(:pin_price(parse_symbol(symbol), parse_price(price))))
-    (:raise, [amount]) => :draft(:adjust(:raise(parse_cash(amount))))
+    (:raise, [amount]) => :draft(:adjust(:raise(parse_cash(amount), :gross)))
+    (:raise, [amount, "net"]) => :draft(:adjust(:raise(parse_cash(amount), :net)))
     (:target, [_, ..]) => :draft(:adjust(:target(parse_target(words[1..]))))
     (:keep, [scope]) => :draft(:adjust(:keep(parse_scope(scope))))
     (:unkeep, [scope]) => :draft(:adjust(:unkeep(parse_scope(scope))))

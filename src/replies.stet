@@ -31,7 +31,7 @@ pub type Code =
   | missing     // Nothing has that name.
   | state       // The command needs a draft or a proposal, or needs there to be no draft.
   | pinned      // The draft already has another price for that security.
-  | incomplete  // The draft lacks a price, an amount or a target.
+  | incomplete  // The draft lacks a price, an amount, a target, or the rates for a net amount.
   | range       // The household is worth too much to add up.
   | oversold    // The lot doesn't have that many shares left.
   | restricted  // The lot is protected, kept, not yet bought or in a waiting period.

@@ -165,6 +165,7 @@ test "a rejected command is told why, and leaves the draft as it was" {
     ("PRICE GLD 1", "ERR missing security=GLD"),
     ("PRICE IVV -1", "ERR bad price"),
     ("RAISE 1000000000000.01", "ERR bad money"),
+    ("RAISE 5 after-tax", "ERR usage RAISE amount [net]"),
     ("TARGET", "ERR usage TARGET class:percent ..."),
     ("TARGET stocks", "ERR bad target"),
     ("TARGET stocks:60 bonds:39.99", "ERR bad target"),

@@ -392,6 +392,12 @@ pub fn State.commit(edit self, name: Name, adviser: Str, draft: Draft) -> Plan {
     draft.terms.amount == result.amount and result.totals.proceeds >= result.amount
   }
 
+  // If that amount is net, it's still there once the tax has been paid.
+  claim if succeeds { result.basis == draft.terms.basis }
+  claim if succeeds and draft.terms.basis is :net {
+    result.tax is some(tax) and result.totals.proceeds - tax >= result.amount
+  }
+
   claim if succeeds and draft.proposal is some(shown) {
     every lot_name, _ in shown.sales {
       @sales.row((draft.household_name, name, lot_name)) is some(saved)
@@ -443,6 +449,7 @@ pub fn State.commit(edit self, name: Name, adviser: Str, draft: Draft) -> Plan {
     amount: proposal.amount,
     totals: lots.totals(proposal.sales.values()),
     tax: proposal.tax,
+    basis: proposal.basis,
   }
 
   @plans.insert((household, name), plan)

@@ -71,6 +71,8 @@ test "with rates, a long-term gain is sold before a smaller short-term one" {
     "LOT a old joint X 2020-03-02 100 8000",
   ])
   desk.begin("a")
+  desk.send_all(["RAISE 5000 net"])
+  expect desk.send("PROPOSE") == "ERR incomplete rates"
   expect desk.sales_after(["RAISE 5000"]) == ["new 50"]
   expect desk.summary().ends_with(" long_term_gain=0.00")
 
@@ -117,4 +119,94 @@ test "a cent of cost decides between the largest lots" {
   ])
   desk.begin("a")
   expect desk.sales_after(["PRICE Z 5000000", "RAISE 5000000"]) == ["{first} 1"]
+}
+
+// ## Net amounts
+
+test "a net amount has a shortfall if what's left after tax isn't enough" {
+  var desk = desk_for("b", ["LOT b x joint X 2020-03-02 200 10000", "RATES b 37 20 25"])
+  desk.begin("b")
+  expect desk.sales_after(["RAISE 18000 net"]) == ["x 200"]
+  expect desk.summary().starts_with("amount=18000.00 shortfall=0.00 ")
+  expect desk.sales_after(["RAISE 18000.01 net"]) == ["x 200"]
+  expect desk.send("COMMIT p") == "ERR short shortfall=0.01"
+
+  expect desk.sales_after(["SAVEPOINT s", "RAISE 18000.01"]) == ["x 181"]
+  expect desk.summary().ends_with(" tax=1810.00 net=16290.00 raise=gross")
+  desk.send_all(["ROLLBACK s"])
+  expect desk.summary().starts_with("amount=18000.01 shortfall=0.01 ")
+}
+
+test "a net plan is refused once a colleague has used up the year's loss" {
+  var desk = desk_for("e", [
+    "LOT e loss joint B 2020-03-02 100 7000",
+    "LOT e g joint X 2020-03-02 100 5000",
+    "LOT e h joint X 2021-03-02 40 2000",
+    "RATES e 37 15 25",
+  ])
+  desk.begin("e")
+  desk.send_all(["RAISE 5000", "SELL loss 100", "PROPOSE"])
+  expect desk.send("COMMIT loss").contains(" long_term_gain=-2000.00 tax=0.00 ")
+
+  desk.begin("e", "2028-01-03")
+  desk.send_all(["RAISE 4000"])
+  expect desk.summary().contains(" tax=300.00 ")
+  desk.send_all(["ABORT"])
+
+  desk.begin("e")
+  expect desk.sales_after(["RAISE 4000 net"]) == ["g 40"]
+  expect desk.summary().contains(" tax=0.00 ")
+
+  var colleague = Desk { state: desk.state }
+  colleague.begin("e", "2027-12-31")
+  colleague.send_all(["RAISE 4000", "SELL h 40", "PROPOSE"])
+  expect colleague.send("COMMIT theirs").contains(" tax=0.00 ")
+  desk.state = colleague.state
+  expect desk.send("COMMIT mine") == "ERR changed tax"
+
+  expect desk.sales_after(["REFRESH"]) == ["g 44"]
+  expect desk.send("COMMIT mine").ends_with(" tax=330.00 net=4070.00 raise=net")
+}
+
+test "a try that falls short has no shortfall if its last lots' loss cancels the tax" {
+  var desk = desk_for("h", [
+    "LOT h gain joint B 2020-03-02 20 0",
+    "LOT h loss joint X 2020-03-02 1 2000",
+    "RATES h 50 50 50",
+  ])
+  desk.begin("h")
+  expect desk.sales_after(["RAISE 1000 net"]) == ["gain 20", "loss 1"]
+  expect desk.send("COMMIT p").ends_with(" tax=0.00 net=1100.00 raise=net")
+}
+
+test "the server raises the tax on the adviser's own sales" {
+  var desk = desk_for("h", [
+    "LOT h own joint X 2020-03-02 10 0",
+    "LOT h even joint B 2020-03-02 100 5000",
+    "RATES h 37 15 25",
+  ])
+  desk.begin("h")
+  expect desk.sales_after(["RAISE 1000 net", "SELL own 10"]) == ["even 3", "own 10"]
+}
+
+test "whether a lot is dear goes by the last try" {
+  var desk = desk_for("h", [
+    "LOT h x joint X 2020-03-02 10 1000",
+    "LOT h b joint B 2020-03-02 10 0",
+    "RATES h 50 50 50",
+  ])
+  desk.begin("h")
+  expect desk.sales_after(["TARGET bonds:100", "RAISE 40"]) == ["b 1"]
+  expect desk.sales_after(["RAISE 40 net"]) == ["x 1"]
+}
+
+test "tries may pass the limit on an amount" {
+  var desk = desk_for("h", [
+    "SECURITY h Z stocks",
+    "LOT h z joint Z 2020-03-02 100000000 0",
+    "RATES h 70 70 70",
+  ])
+  desk.begin("h")
+  expect desk.sales_after(["PRICE Z 100000", "RAISE 1000000000000 net"]) == ["z 33333334"]
+  expect desk.send("COMMIT p").ends_with(" net=1000000020000.00 raise=net")
 }

@@ -10,10 +10,14 @@ import ./scopes { Scope }
 // Each asset class's part of the household's worth. A class that's left out has a target of 0.
 pub type Target = Map<Name, Percent>
 
+// Whether an amount is before or after tax.
+pub type Basis = gross | net
+
 pub data Terms {
   day: time.Date,  // of the sales
   prices: Map<Symbol, Price> = Map(),
   amount: Cash? = none,
+  basis: Basis = :gross,
   target: Target? = none,
   kept: Set<Scope> = Set(),
   fixed: Map<Name, Shares> = Map(),  // the lots for which the adviser has chosen how much to sell
@@ -56,7 +60,7 @@ fn check_classes(target: Target, household: Household) {
 
 pub type Adjustment =
   | pin_price(Symbol, Price)
-  | raise(Cash)
+  | raise(Cash, Basis)
   | target(Target)
   | keep(Scope)
   | unkeep(Scope)
@@ -71,7 +75,7 @@ pub spec fn is_adjusted(before: Terms, after: Terms, adjustment: Adjustment) -> 
         after.prices.get(other)
           == if other == symbol { some(price) } else { before.prices.get(other) }
       }
-    :raise(amount) => identical(after, Terms { ..before, amount })
+    :raise(amount, basis) => identical(after, Terms { ..before, amount, basis })
     :target(target) => identical(after, Terms { ..before, target })
     :keep(scope) => has_set_kept(before, after, scope, true)
     :unkeep(scope) => has_set_kept(before, after, scope, false)
@@ -113,7 +117,7 @@ pub fn Terms.adjust(edit self, adjustment: Adjustment, household: Household) {
 
       @prices[symbol] = price
     }
-    :raise(amount) => @amount = amount
+    :raise(amount, basis) => (@amount, @basis) = (amount, basis)
     :target(target) => {
       check_classes(target, household)
       @target = target

@@ -7,6 +7,7 @@ import ./names { Name, Symbol }
 import ./planner { Proposal, Reason }
 import ./plans { Plan }
 import ./taxes { Rates }
+import ./terms { Basis }
 
 pub fn policy(policy: Policy, rates: Rates?, sheltered: Map<Name, Shelter>) -> List<Text> {
   waiting = "waiting_days={policy.waiting.days} applies_to={policy.waiting.applies_to.name}"
@@ -37,7 +38,7 @@ pub fn purchase(name: Name, planned: Purchase) -> Text {
 // mix.
 pub fn proposal(proposed: Proposal) -> List<Text> {
   sums = lots.totals(proposed.sales.values())
-  shortfall = max(proposed.amount - sums.proceeds, 0)
+  shortfall = proposed.shortfall()
   worth_before = proposed.mix.sum(row => row.before)
   worth_after = proposed.mix.sum(row => row.after)
   classes = proposed.mix.map(row => {
@@ -45,7 +46,8 @@ pub fn proposal(proposed: Proposal) -> List<Text> {
       + "after={percent(row.after, worth_after)} worth_after={row.after}"
   })
 
-  ["amount={proposed.amount} shortfall={shortfall} {totals(sums, proposed.tax)}"] + classes
+  ["amount={proposed.amount} shortfall={shortfall} {totals(sums, proposed.tax, proposed.basis)}"]
+    + classes
 }
 
 pub fn sale(name: Name, sold: Sale) -> Text {
@@ -72,14 +74,14 @@ pub fn reason(name: Name, class: Name, why: Reason) -> Text {
 
 pub fn plan(name: Name, committed: Plan) -> Text {
   "plan={name} date={committed.day} adviser={committed.adviser} amount={committed.amount} "
-    + totals(committed.totals, committed.tax)
+    + totals(committed.totals, committed.tax, committed.basis)
 }
 
-fn totals(sums: Totals, tax: Money?) -> Text {
+fn totals(sums: Totals, tax: Money?, basis: Basis) -> Text {
   gains = "sales={sums.sales} proceeds={sums.proceeds} cost={sums.cost} "
     + "short_term_gain={sums.short_term_gain} long_term_gain={sums.long_term_gain}"
   due = tax else return gains
-  "{gains} tax={due} net={sums.proceeds - due} raise=gross"
+  "{gains} tax={due} net={sums.proceeds - due} raise={basis.name}"
 }
 
 // Each class is 0% of a household that holds nothing.

@@ -42,7 +42,9 @@ spec fn are_sold_out(offers: [Offer], sales: Map<Name, Sale>) -> Bool {
   every offer in offers { sales.get(offer.name) == offer.whole }
 }
 
-spec fn is_same_try(a: Proposal, b: Proposal) -> Bool { a.amount == b.amount and a.goal == b.goal }
+spec fn is_same_try(a: Proposal, b: Proposal) -> Bool {
+  (a.amount, a.basis, a.goal) == (b.amount, b.basis, b.goal)
+}
 
 spec fn are_kept(before: Map<Name, Sale>, after: Map<Name, Sale>) -> Bool {
   every name, sale in before { after.get(name) == sale }
@@ -90,6 +92,8 @@ spec fn is_ready(groundwork: Groundwork, household: Household, terms: Terms) -> 
   own = groundwork.proposal.sales
   classes = groundwork.classes
   terms.amount == groundwork.proposal.amount
+    and terms.basis == groundwork.proposal.basis
+    and has_rates_if_net(household, terms)
     and has_all_names(household, terms)
     and (every name, shares in terms.fixed { own.get(name)?.shares == shares })
     and (every name, sale in own {

@@ -99,6 +99,7 @@ spec fn is_well_chosen(proposal: Proposal, household: Household, terms: Terms) -
     and (if surplus > 0 { has_no_share_to_spare(sales, terms, surplus) })
     and (if others >= needed { chooses_no_dear_lot(sales, household, terms, needed) })
     and (if others >= needed > 0 { surplus <= 2 * needed })
+    and uses_kinds_in_turn(sales, household, terms, needed, holds_dear: others >= needed)
 }
 
 spec fn is_last_try(proposal: Proposal) -> Bool {
@@ -121,6 +122,28 @@ spec fn chooses_no_dear_lot(
 ) -> Bool {
   every name, lot in household.lots {
     if sales.has(name) and not terms.fixed.has(name) { not is_dear(lot, terms, needed) }
+  }
+}
+
+// The server chooses no lot while it leaves available shares of an earlier kind of account, unless
+// it holds those as dear.
+spec fn uses_kinds_in_turn(
+  sales: Map<Name, Sale>,
+  household: Household,
+  terms: Terms,
+  needed: Int,
+  holds_dear: Bool,
+) -> Bool {
+  every name, lot in household.lots {
+    every earlier_name, earlier in household.lots {
+      if sales.has(name)
+          and not terms.fixed.has(name)
+          and household.kind_of(earlier).turn < household.kind_of(lot).turn
+          and is_available(household, terms, earlier_name, earlier)
+          and not (holds_dear and is_dear(earlier, terms, needed)) {
+        sales.get(earlier_name)?.shares == earlier.shares_left()
+      }
+    }
   }
 }
 
@@ -159,11 +182,18 @@ spec fn cents_without_dear(
   terms: Terms,
   needed: Int,
 ) -> Int {
-  held.sum(entry => {
-    is_other = is_available(household, terms, entry.key, entry.value)
-      and not is_dear(entry.value, terms, needed)
-    if is_other { cents_left_in(entry.value, terms) } else { 0 }
-  })
+  held.sum(entry => cents_if_other(household, terms, entry.key, entry.value, needed))
+}
+
+spec fn cents_if_other(
+  household: Household,
+  terms: Terms,
+  name: Name,
+  lot: Lot,
+  needed: Int,
+) -> Int {
+  is_other = is_available(household, terms, name, lot) and not is_dear(lot, terms, needed)
+  if is_other { cents_left_in(lot, terms) } else { 0 }
 }
 
 // It's less than the sale's last share, or part of a share, adds to its proceeds.
@@ -310,7 +340,7 @@ fn prepare(household: Household, terms: Terms) -> Groundwork {
   proof offers_stay_sound(surveyed, classes, proposal.sales, household, terms)
   prove every needed: Int {
     cents_in_other_offers(classes.entry_list(), needed)
-      >= cents_in_other_offers(surveyed.entry_list(), needed)
+      == cents_in_other_offers(surveyed.entry_list(), needed)
   } by {
     order_keeps_cash(surveyed, classes, needed)
   }
@@ -338,10 +368,21 @@ fn try_to_raise(
     hold_dear_lots(edit proposal.reasons, edit classes, needed)
     proof offers_stay_sound(lined_up, classes, own, household, terms)
     spec choices = classes
-    use_kinds_in_turn(edit proposal, edit classes)
-    choose_sales(edit proposal, edit classes, groundwork.target, terms.day)
+    use_kinds_in_turn(edit proposal, edit classes, groundwork.target, terms.day)
     proof sales_are_from_offers(choices, own, proposal.sales, household, terms, needed.units)
+    spec holds_dear = cents_without_dear(
+      household.lots.entry_list(),
+      household,
+      terms,
+      needed.units,
+    ) >= needed.units
+    proof earlier_kinds_are_sold_out(
+      lined_up, choices, own, proposal.sales, household, terms, needed.units, holds_dear,
+    )
     spec surplus = cents_raised(proposal.sales) - goal.units
+    prove is_within_a_share(surplus, own, proposal.sales)
+    prove every name: Name { own.has(name) == terms.fixed.has(name) }
+    prove if surplus > 0 { has_no_share_to_spare(proposal.sales, terms, surplus) }
     prove if has_no_dear_offer(choices, needed.units) { surplus <= 2 * needed.units } by {
       surplus_is_modest(surplus, own, proposal.sales, household, terms, needed.units)
     }
@@ -458,7 +499,9 @@ fn survey(edit proposal: Proposal, restrictions: Restrictions, terms: Terms) -> 
     total += whole.proceeds
     if total > max_household_worth { fail Rejection(:range, "worth") }
 
-    edit class = classes.get_or_insert(restrictions.household.class_of(name), Class {})
+    class_name = restrictions.household.class_of(name)
+    spec before = classes
+    edit class = classes.get_or_insert(class_name, Class {})
     class.worth += whole.proceeds
     proposal.reasons[name] = if proposal.sales.get(name) is some(sale) {
       class.raised += sale.proceeds
@@ -471,6 +514,14 @@ fn survey(edit proposal: Proposal, restrictions: Restrictions, terms: Terms) -> 
       rate = restrictions.household.tax_year?.rates.for_gain(whole.term) else 0
       class.offers.push(Offer { name, lot, whole, rate })
       :not_needed
+    }
+
+    prove every needed: Int {
+      cents_in_other_offers(classes.entry_list(), needed)
+        == cents_in_other_offers(before.entry_list(), needed)
+          + cents_if_other(restrictions.household, terms, name, lot, needed)
+    } by {
+      one_class_changes(before, classes, class_name, needed)
     }
   }
 
@@ -486,17 +537,26 @@ fn line_up(classes: Map<Name, Class>, target: Target) -> Map<Name, Class> {
 
   claim are_among(result, classes)
 
-  Map.of((classes.keys() + target.keys()).sorted(), name => {
+  names = (classes.keys() + target.keys()).sorted()
+  var lined_up = Map<Name, Class>()
+  for i, name in names {
+    invariant every j in 0..i { lined_up.has(names[j]) }
+    invariant every key, sorted in lined_up {
+      is_permutation(sorted.offers, (classes.get(key) else Class {}).offers)
+    }
+
     var class = classes.get(name) else Class {}
     class.offers.sort_with(sells_before)
-    (name, class)
-  })
+    lined_up[name] = class
+  }
+
+  lined_up
 }
 
 // Withdraws the dear lots' offers, if the others can raise what's needed. Those lots still count in
 // their classes' worth.
 fn hold_dear_lots(edit reasons: Map<Name, Reason>, edit classes: Map<Name, Class>, needed: Money) {
-  claim are_among(classes, old classes)
+  claim are_among(classes, old classes) and lack_only_dear(old classes, classes, needed.units)
   claim if cents_in_other_offers((old classes).entry_list(), needed.units) >= needed.units {
     has_no_dear_offer(classes, needed.units) and cents_on_offer(classes) >= needed.units
   } else {
@@ -544,23 +604,63 @@ fn Offer.is_dear(self, needed: Money) -> Bool {
   amounts.worth(min(@whole.shares, 1), @whole.price) > needed * 2
 }
 
-// Leaves one kind of account on offer. Earlier kinds are sold whole, and later ones are held.
-fn use_kinds_in_turn(edit proposal: Proposal, edit classes: Map<Name, Class>) {
+fn use_kinds_in_turn(
+  edit proposal: Proposal,
+  edit classes: Map<Name, Class>,
+  target: Target,
+  day: time.Date,
+) {
+  proved require every _, class in classes { are_open(class.offers, proposal.sales, day) }
+  proved require are_apart(classes) and cents_raised(proposal.sales) < proposal.goal.units
+
+  claim is_same_try(proposal, old proposal)
+  claim are_chosen(old classes, old proposal.sales, proposal.sales, proposal.goal.units, day)
+  claim are_in_turn(old classes, proposal.sales)
+
   kind = kind_to_choose_from(classes, proposal.goal - proposal.proceeds())
-  for _, edit class in classes { settle_other_kinds(edit proposal, edit class, kind) }
+  settle_other_kinds(edit proposal, edit classes, kind)
+  spec settled = proposal.sales
+  spec narrowed = classes
+  proof one_kind_stays_open(old classes, narrowed, old proposal.sales, settled, kind, day)
+  choose_sales(edit proposal, edit classes, target, day)
+  proof kinds_add_up(
+    old classes,
+    narrowed,
+    old proposal.sales,
+    settled,
+    proposal.sales,
+    proposal.goal.units,
+    kind,
+    day,
+  )
 }
 
 // It's the first kind that can raise what the earlier ones leave, or else the last that has offers.
 fn kind_to_choose_from(classes: Map<Name, Class>, needed: Money) -> Kind {
+  spec entries = classes.entry_list()
+  claim if needed > 0 { cents_up_to(entries, result.turn - 1) < needed.units }
+  claim cents_up_to(entries, result.turn) >= min(needed.units, cents_on_offer(classes))
+
   enough = min(needed, offered_up_to(classes, :exempt))
+  prove every entry in entries { cents_in_turns(entry.value.offers, 0) == 0 }
+  prove every entry in entries {
+    cents_in_turns(entry.value.offers, 3) == cents_offered(entry.value.offers)
+  }
+
+  prove cents_up_to(entries, 0) == 0 and cents_up_to(entries, 3) == cents_on_offer(classes)
   if offered_up_to(classes, :taxable) >= enough { return :taxable }
   if offered_up_to(classes, :deferred) >= enough { :deferred } else { :exempt }
 }
 
 // What this kind and the earlier ones could raise.
 fn offered_up_to(classes: Map<Name, Class>, kind: Kind) -> Money {
+  claim result.units == cents_up_to(classes.entry_list(), kind.turn)
+
   var offered: Money = 0
   for _, class in classes {
+    invariant offered.units + cents_up_to(_rest.entry_list(), kind.turn)
+      == cents_up_to(classes.entry_list(), kind.turn)
+
     offered += class.offers.sum(offer => if offer.turn() <= kind.turn {
       offer.whole.proceeds
     } else {
@@ -571,8 +671,81 @@ fn offered_up_to(classes: Map<Name, Class>, kind: Kind) -> Money {
   offered
 }
 
-fn settle_other_kinds(edit proposal: Proposal, edit class: Class, kind: Kind) {
-  for offer in class.offers {
+// Leaves just this kind on offer. Earlier kinds are sold whole, and later ones are held.
+fn settle_other_kinds(edit proposal: Proposal, edit classes: Map<Name, Class>, kind: Kind) {
+  proved require are_apart(classes)
+  proved require every _, class in classes { are_unsold(class.offers, proposal.sales) }
+
+  claim is_same_try(proposal, old proposal)
+  claim are_narrowed(old classes, classes, kind)
+  claim are_used_first(old classes, old proposal.sales, proposal.sales, kind)
+  claim cents_raised(proposal.sales)
+    == cents_raised(old proposal.sales) + cents_up_to((old classes).entry_list(), kind.turn - 1)
+  claim cents_raised(proposal.sales) + cents_on_offer(classes)
+    == cents_raised(old proposal.sales) + cents_up_to((old classes).entry_list(), kind.turn)
+
+  spec entries = classes.entry_list()
+  for i, name in classes.keys() {
+    invariant is_same_try(proposal, old proposal) and are_kept(old proposal.sales, proposal.sales)
+    invariant every key: Name { classes.has(key) == (old classes).has(key) }
+    invariant every j in i..entries.size { classes.get(entries[j].key) == entries[j].value }
+    invariant every j in i..entries.size { are_unsold(entries[j].value.offers, proposal.sales) }
+    invariant every j in 0..i {
+      classes.get(entries[j].key) is some(held)
+        and is_narrowed(entries[j].value.offers, held.offers, kind)
+    }
+
+    invariant every j in 0..i {
+      are_sold_before(entries[j].value.offers, proposal.sales, kind)
+    }
+
+    invariant every key, _ in proposal.sales {
+      (old proposal.sales).has(key)
+        or any _, held in old classes { is_offered_before(held.offers, key, kind) }
+    }
+
+    invariant cents_raised(proposal.sales)
+      == cents_raised(old proposal.sales) + cents_up_to(entries[..i], kind.turn - 1)
+    invariant cents_raised(proposal.sales) + cents_on_offer(classes)
+      == cents_raised(old proposal.sales)
+        + cents_up_to(entries[..i], kind.turn)
+        + entries[i..].sum(entry => cents_offered(entry.value.offers))
+
+    edit class = classes.get(name) else panic("that's one of its keys")
+    settle_class(edit proposal, edit class, kind)
+  }
+}
+
+fn settle_class(edit proposal: Proposal, edit class: Class, kind: Kind) {
+  proved require are_unsold(class.offers, proposal.sales)
+
+  claim is_same_try(proposal, old proposal) and are_kept(old proposal.sales, proposal.sales)
+  claim is_narrowed(old class.offers, class.offers, kind)
+  claim are_sold_before(old class.offers, proposal.sales, kind)
+  claim every name, _ in proposal.sales {
+    (old proposal.sales).has(name) or is_offered_before(old class.offers, name, kind)
+  }
+
+  claim cents_raised(proposal.sales)
+    == cents_raised(old proposal.sales) + cents_in_turns(old class.offers, kind.turn - 1)
+  claim cents_offered(class.offers) + cents_in_turns(old class.offers, kind.turn - 1)
+    == cents_in_turns(old class.offers, kind.turn)
+
+  prove every j in 0..class.offers.size {
+    every i in 0..j { class.offers[i].name != class.offers[j].name }
+  }
+
+  for index, offer in class.offers {
+    invariant is_same_try(proposal, old proposal) and are_kept(old proposal.sales, proposal.sales)
+    invariant are_sold_before(class.offers[..index], proposal.sales, kind)
+    invariant every name, _ in proposal.sales {
+      (old proposal.sales).has(name) or is_offered_before(class.offers, name, kind)
+    }
+
+    invariant every j in index..class.offers.size { not proposal.sales.has(class.offers[j].name) }
+    invariant cents_raised(proposal.sales)
+      == cents_raised(old proposal.sales) + cents_in_turns(class.offers[..index], kind.turn - 1)
+
     if offer.turn() < kind.turn {
       proposal.sales[offer.name] = offer.whole
       proposal.reasons[offer.name] = :used_first
@@ -582,7 +755,9 @@ fn settle_other_kinds(edit proposal: Proposal, edit class: Class, kind: Kind) {
     }
   }
 
+  spec before = class.offers
   class.offers.retain(offer => offer.turn() == kind.turn)
+  prove class.offers == before.filter(offer => offer.turn() == kind.turn)
 }
 
 fn Offer.turn(self) -> Int { @whole.kind().turn }
@@ -596,21 +771,8 @@ fn choose_sales(
   proved require every _, class in classes { are_open(class.offers, proposal.sales, day) }
   proved require are_apart(classes) and cents_raised(proposal.sales) < proposal.goal.units
 
-  claim is_same_try(proposal, old proposal) and are_kept(old proposal.sales, proposal.sales)
-  claim every name, sale in proposal.sales {
-    (old proposal.sales).has(name)
-      or any _, class in old classes { is_from(class.offers, name, sale, day) }
-  }
-
-  claim is_within_a_share(
-    cents_raised(proposal.sales) - proposal.goal.units,
-    old proposal.sales,
-    proposal.sales,
-  )
-  claim cents_raised(proposal.sales) >= proposal.goal.units
-    or every _, class in old classes { are_sold_out(class.offers, proposal.sales) }
-  claim cents_raised(proposal.sales)
-    >= min(proposal.goal.units, cents_raised(old proposal.sales) + cents_on_offer(old classes))
+  claim is_same_try(proposal, old proposal)
+  claim are_chosen(old classes, old proposal.sales, proposal.sales, proposal.goal.units, day)
 
   worth_after = classes.values().sum(class => class.worth) - proposal.goal
   supplies = classes.map((name, class) => mix.Supply {

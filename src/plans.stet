@@ -8,6 +8,7 @@ import ./names { Name }
 import ./planner
 import ./replies { Rejection }
 import ./restrictions { Restrictions, may_sell }
+import ./taxes
 import ./terms { Basis }
 
 pub data Plan {
@@ -65,4 +66,17 @@ pub fn check_draft(current: Household, draft: Draft) {
   }
 
   if current.tax_on(proposal.sales) != proposal.tax { fail Rejection(:changed, "tax") }
+}
+
+pub proof fn tax_can_be_paid(current: Household, draft: Draft) {
+  require can_commit(current, draft)
+  claim if draft.proposal is some(proposal) and proposal.tax is some(tax) {
+    0 <= tax.units <= proposal.sales.values().sum(sale => sale.proceeds.units)
+  }
+
+  proposal = draft.proposal else return
+  year = current.tax_year else return
+  tax = proposal.tax else return
+  prove every _, sale in proposal.sales { sale.proceeds >= 0 and sale.cost >= 0 }
+  taxes.tax_is_within_proceeds(year, proposal.sales.values(), tax)
 }

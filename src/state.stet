@@ -398,6 +398,8 @@ pub fn State.commit(edit self, name: Name, adviser: Str, draft: Draft) -> Plan {
     result.tax is some(tax) and result.totals.proceeds - tax >= result.amount
   }
 
+  claim if succeeds and result.tax is some(tax) { 0 <= tax <= result.totals.proceeds }
+
   claim if succeeds and draft.proposal is some(shown) {
     every lot_name, _ in shown.sales {
       @sales.row((draft.household_name, name, lot_name)) is some(saved)
@@ -432,7 +434,9 @@ pub fn State.commit(edit self, name: Name, adviser: Str, draft: Draft) -> Plan {
 
   household = draft.household_name
   if @plans.has((household, name)) { fail Rejection(:exists, "plan={name}") }
-  plans.check_draft(@snapshot(household, draft.terms.day), draft)
+  current = @snapshot(household, draft.terms.day)
+  plans.check_draft(current, draft)
+  proof plans.tax_can_be_paid(current, draft)
 
   proposal = draft.proposed()
   if @plans.count_under(household) >= max_plans { fail Rejection(:full, "plans") }

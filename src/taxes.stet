@@ -28,7 +28,7 @@ spec fn exact_tax(year: TaxYear, sales: [Sale]) -> Int {
     year.short_term_gain + cents_gained(sales, :short),
     year.long_term_gain + cents_gained(sales, :long),
   )
-  max(with_sales - without, 0) + cents_withdrawn(sales) * year.rates.withdrawal.units
+  max(with_sales - without, 0) + cents_raised(sales, :deferred) * year.rates.withdrawal.units
 }
 
 spec fn exact_gains_tax(rates: Rates, short: Int, long: Int) -> Int {
@@ -42,8 +42,44 @@ spec fn cents_gained(sales: [Sale], term: Term) -> Int {
   sales.sum(sale => if sale.term == term { sale.proceeds.units - sale.cost.units } else { 0 })
 }
 
-spec fn cents_withdrawn(sales: [Sale]) -> Int {
-  sales.sum(sale => if sale.term is :deferred { sale.proceeds.units } else { 0 })
+spec fn cents_raised(sales: [Sale], term: Term) -> Int {
+  sales.sum(sale => if sale.term == term { sale.proceeds.units } else { 0 })
+}
+
+// A loss is never counted as cash to spend, and no sales are taxed more than they raise, whatever
+// the year's other plans gained.
+pub proof fn tax_is_within_proceeds(year: TaxYear, sales: [Sale], tax: Money) {
+  require is_tax_on(year, sales, tax)
+  require every sale in sales { sale.proceeds >= 0 and sale.cost >= 0 }
+  claim 0 <= tax.units <= sales.sum(sale => sale.proceeds.units)
+
+  spec short = cents_raised(sales, :short)
+  spec long = cents_raised(sales, :long)
+  spec withdrawn = cents_raised(sales, :deferred)
+  prove short >= 0 and long >= 0 and withdrawn >= 0
+  prove cents_gained(sales, :short) <= short and cents_gained(sales, :long) <= long
+  prove short + long + withdrawn <= sales.sum(sale => sale.proceeds.units)
+  prove 0 <= withdrawn * year.rates.withdrawal.units <= 7_000 * withdrawn
+  gains_add_at_most_the_top_rate(
+    year.rates,
+    year.short_term_gain,
+    year.long_term_gain,
+    cents_gained(sales, :short),
+    cents_gained(sales, :long),
+  )
+}
+
+proof fn gains_add_at_most_the_top_rate(
+  rates: Rates,
+  short: Int,
+  long: Int,
+  more_short: Int,
+  more_long: Int,
+) {
+  claim exact_gains_tax(rates, short + more_short, long)
+    <= exact_gains_tax(rates, short, long) + 7_000 * max(more_short, 0)
+  claim exact_gains_tax(rates, short + more_short, long + more_long)
+    <= exact_gains_tax(rates, short + more_short, long) + 7_000 * max(more_long, 0)
 }
 
 // ## Working it out
@@ -61,17 +97,18 @@ pub fn TaxYear.tax_on(self, sales: [Sale]) -> Money {
   // **Tax.** It's what the gains add to the year's tax, and the rate on what's withdrawn.
   claim is_tax_on(self, sales, result)
 
-  // A loss is never counted as cash to spend.
-  claim if every sale in sales { sale.proceeds >= 0 } { result >= 0 }
-
   sums = lots.totals(sales)
+  prove sums.short_term_gain.units == cents_gained(sales, :short)
+  prove sums.long_term_gain.units == cents_gained(sales, :long)
   before = @rates.gains_tax(@short_term_gain, @long_term_gain)
   after = @rates.gains_tax(
     @short_term_gain + sums.short_term_gain.units,
     @long_term_gain + sums.long_term_gain.units,
   )
   withdrawn = sales.filter(sale => sale.term is :deferred).sum(sale => sale.proceeds)
+  prove withdrawn.units == cents_raised(sales, :deferred)
   exact = max(after - before, 0) + i128(withdrawn.units) * @rates.withdrawal.units
+  prove exact == exact_tax(self, sales)
   Money.units(Int((exact + units_per_cent / 2).floor_div(units_per_cent)))
 }
 

@@ -56,6 +56,25 @@ spec fn is_within_a_share(cents: Int, before: Map<Name, Sale>, after: Map<Name, 
     or any name, sale in after { not before.has(name) and is_under_last_share(cents, sale) }
 }
 
+// The new sales are from these offers. They come to within a share of the goal, or else are all
+// that the offers could raise.
+spec fn are_chosen(
+  classes: Map<Name, Class>,
+  before: Map<Name, Sale>,
+  after: Map<Name, Sale>,
+  goal: Int,
+  day: time.Date,
+) -> Bool {
+  are_kept(before, after)
+    and (every name, sale in after {
+      before.has(name) or any _, class in classes { is_from(class.offers, name, sale, day) }
+    })
+    and is_within_a_share(cents_raised(after) - goal, before, after)
+    and (cents_raised(after) >= goal
+      or every _, class in classes { are_sold_out(class.offers, after) })
+    and cents_raised(after) >= min(goal, cents_raised(before) + cents_on_offer(classes))
+}
+
 spec fn cents_offered(offers: [Offer]) -> Int { offers.sum(offer => offer.whole.proceeds.units) }
 
 spec fn are_everything(parts: [Money], classes: Map<Name, Class>) -> Bool {
@@ -106,7 +125,7 @@ spec fn is_ready(groundwork: Groundwork, household: Household, terms: Terms) -> 
     and are_all_offered(classes, household, terms)
     and every needed: Int {
       cents_in_other_offers(classes.entry_list(), needed)
-        >= cents_without_dear(household.lots.entry_list(), household, terms, needed)
+        == cents_without_dear(household.lots.entry_list(), household, terms, needed)
     }
 }
 
@@ -167,6 +186,13 @@ spec fn has_no_dear_offer(classes: Map<Name, Class>, needed: Int) -> Bool {
   }
 }
 
+spec fn lack_only_dear(before: Map<Name, Class>, after: Map<Name, Class>, needed: Int) -> Bool {
+  every name, class in before {
+    after.get(name) is some(left)
+      and every offer in class.offers { is_dear_offer(offer, needed) or left.offers.has(offer) }
+  }
+}
+
 spec fn cents_on_offer(classes: Map<Name, Class>) -> Int {
   classes.entry_list().sum(entry => cents_offered(entry.value.offers))
 }
@@ -180,7 +206,32 @@ spec fn cents_unless_dear(offers: [Offer], needed: Int) -> Int {
   offers.sum(offer => if is_dear_offer(offer, needed) { 0 } else { offer.whole.proceeds.units })
 }
 
-// Lining the offers up loses none of what they could raise.
+// If just one class is added or changed, the total changes by as much as that class does.
+proof fn one_class_changes(
+  before: Map<Name, Class>,
+  after: Map<Name, Class>,
+  name: Name,
+  needed: Int,
+) {
+  require after.has(name) and after.size == before.size + if before.has(name) { 0 } else { 1 }
+  require every j, entry in before.entry_list() {
+    after.entry_list()[j].key == entry.key and (entry.key == name or after.entry_list()[j] == entry)
+  }
+
+  claim cents_in_other_offers(after.entry_list(), needed)
+      - cents_in_other_offers(before.entry_list(), needed)
+    == cents_unless_dear(after[name].offers, needed)
+      - cents_unless_dear((before.get(name) else Class {}).offers, needed)
+
+  spec entries = before.entry_list()
+  if entries.find_where(entry => entry.key == name) is some(at) {
+    prove after.entry_list() == entries.with_item_at(at, after.entry_list()[at])
+  } else {
+    prove after.entry_list() == entries + [after.entry_list()[entries.size]]
+  }
+}
+
+// Lining the offers up doesn't change what they could raise.
 proof fn order_keeps_cash(before: Map<Name, Class>, after: Map<Name, Class>, needed: Int) {
   require every name, class in before {
     after.get(name) is some(sorted) and is_permutation(sorted.offers, class.offers)
@@ -190,8 +241,10 @@ proof fn order_keeps_cash(before: Map<Name, Class>, after: Map<Name, Class>, nee
     every offer in class.offers { offer.whole.proceeds > 0 }
   }
 
+  require are_among(after, before)
+
   claim cents_in_other_offers(after.entry_list(), needed)
-    >= cents_in_other_offers(before.entry_list(), needed)
+    == cents_in_other_offers(before.entry_list(), needed)
 
   prove every name, class in before {
     after.get(name) is some(sorted)
@@ -199,6 +252,8 @@ proof fn order_keeps_cash(before: Map<Name, Class>, after: Map<Name, Class>, nee
   }
 
   each_class_is_counted(before.entry_list(), after.entry_list(), needed)
+  prove every name, class in after { before.has(name) or class.offers.size == 0 }
+  each_class_is_counted(after.entry_list(), before.entry_list(), needed)
 }
 
 // This pairs the classes off one at a time, since the two lists are in different orders.
@@ -212,7 +267,8 @@ proof fn each_class_is_counted(
   }
 
   require every entry in before {
-    any other in after { is_match(entry, other, needed) }
+    cents_unless_dear(entry.value.offers, needed) == 0
+      or any other in after { is_match(entry, other, needed) }
   }
 
   require every entry in after { cents_unless_dear(entry.value.offers, needed) >= 0 }
@@ -220,7 +276,11 @@ proof fn each_class_is_counted(
   claim cents_in_other_offers(after, needed) >= cents_in_other_offers(before, needed)
 
   last = before.last() else return
-  at = after.find_where(other => is_match(last, other, needed)) else return
+  at = after.find_where(other => is_match(last, other, needed)) else {
+    each_class_is_counted(before[..before.size - 1], after, needed)
+    return
+  }
+
   each_class_is_counted(before[..before.size - 1], after.without(at), needed)
 }
 
@@ -272,4 +332,189 @@ proof fn surplus_is_modest(
   }
 
   claim surplus <= 2 * needed
+}
+
+// ## Kinds of account
+
+// What the offers whose turn is no later than this would raise.
+spec fn cents_up_to(classes: [MapEntry<Name, Class>], turn: Int) -> Int {
+  classes.sum(entry => cents_in_turns(entry.value.offers, turn))
+}
+
+spec fn cents_in_turns(offers: [Offer], turn: Int) -> Int {
+  offers.sum(offer => if offer.turn() <= turn { offer.whole.proceeds.units } else { 0 })
+}
+
+spec fn are_unsold(offers: [Offer], sales: Map<Name, Sale>) -> Bool {
+  every offer in offers {
+    not sales.has(offer.name) and offers.count(other => other.name == offer.name) == 1
+  }
+}
+
+spec fn is_narrowed(before: [Offer], after: [Offer], kind: Kind) -> Bool {
+  after == before.filter(offer => offer.turn() == kind.turn)
+}
+
+// Each class is left with just its offers of this kind.
+spec fn are_narrowed(before: Map<Name, Class>, after: Map<Name, Class>, kind: Kind) -> Bool {
+  (every name, _ in after { before.has(name) }) and every name, class in before {
+    after.get(name) is some(left) and is_narrowed(class.offers, left.offers, kind)
+  }
+}
+
+spec fn is_offered_before(offers: [Offer], name: Name, kind: Kind) -> Bool {
+  any offer in offers { offer.name == name and offer.turn() < kind.turn }
+}
+
+spec fn are_sold_before(offers: [Offer], sales: Map<Name, Sale>, kind: Kind) -> Bool {
+  every offer in offers {
+    offer.turn() >= kind.turn or sales.get(offer.name) == offer.whole
+  }
+}
+
+// The new sales are all of each offer of an earlier kind, and nothing else.
+spec fn are_used_first(
+  classes: Map<Name, Class>,
+  before: Map<Name, Sale>,
+  after: Map<Name, Sale>,
+  kind: Kind,
+) -> Bool {
+  are_kept(before, after)
+    and (every _, class in classes { are_sold_before(class.offers, after, kind) })
+    and every name, _ in after {
+      before.has(name) or any _, class in classes { is_offered_before(class.offers, name, kind) }
+    }
+}
+
+// No offer has a sale unless each one of an earlier kind is sold whole.
+spec fn are_in_turn(classes: Map<Name, Class>, sales: Map<Name, Sale>) -> Bool {
+  every _, class in classes {
+    every offer in class.offers {
+      if sales.has(offer.name) {
+        every _, other in classes { are_sold_before(other.offers, sales, offer.whole.kind()) }
+      }
+    }
+  }
+}
+
+proof fn one_kind_stays_open(
+  classes: Map<Name, Class>,
+  narrowed: Map<Name, Class>,
+  own: Map<Name, Sale>,
+  settled: Map<Name, Sale>,
+  kind: Kind,
+  day: time.Date,
+) {
+  require are_apart(classes) and every _, class in classes { are_open(class.offers, own, day) }
+  require are_narrowed(classes, narrowed, kind) and are_used_first(classes, own, settled, kind)
+
+  claim are_among(narrowed, classes) and are_apart(narrowed)
+  claim every _, class in narrowed { are_open(class.offers, settled, day) }
+
+  prove are_among(narrowed, classes)
+  prove every _, class in narrowed {
+    every offer in class.offers { offer.turn() == kind.turn }
+  }
+
+  prove every _, class in classes {
+    every offer in class.offers { offer.turn() < kind.turn or not settled.has(offer.name) }
+  }
+}
+
+// Selling the earlier kinds and then choosing within this one is a way to choose from all the
+// offers.
+proof fn kinds_add_up(
+  classes: Map<Name, Class>,
+  narrowed: Map<Name, Class>,
+  own: Map<Name, Sale>,
+  settled: Map<Name, Sale>,
+  sales: Map<Name, Sale>,
+  goal: Int,
+  kind: Kind,
+  day: time.Date,
+) {
+  require are_apart(classes) and every _, class in classes { are_open(class.offers, own, day) }
+  require are_narrowed(classes, narrowed, kind) and are_used_first(classes, own, settled, kind)
+  require cents_raised(settled) + cents_on_offer(narrowed)
+    == cents_raised(own) + cents_up_to(classes.entry_list(), kind.turn)
+  require cents_up_to(classes.entry_list(), kind.turn)
+    >= min(goal - cents_raised(own), cents_on_offer(classes))
+  require are_chosen(narrowed, settled, sales, goal, day)
+
+  claim are_chosen(classes, own, sales, goal, day)
+  claim are_in_turn(classes, sales)
+
+  one_kind_stays_open(classes, narrowed, own, settled, kind, day)
+  prove every _, class in narrowed {
+    every offer in class.offers { offer.turn() == kind.turn }
+  }
+
+  prove every _, class in classes { are_sold_before(class.offers, sales, kind) }
+  prove every _, class in classes {
+    every offer in class.offers { offer.turn() <= kind.turn or not sales.has(offer.name) }
+  }
+
+  if cents_raised(sales) < goal { no_kind_is_later(classes, kind) }
+}
+
+// Each offer would raise something, so if these kinds have all the cash, they have all the offers.
+proof fn no_kind_is_later(classes: Map<Name, Class>, kind: Kind) {
+  require every _, class in classes {
+    every offer in class.offers { offer.whole.proceeds > 0 }
+  }
+
+  require cents_up_to(classes.entry_list(), kind.turn) >= cents_on_offer(classes)
+
+  claim every _, class in classes {
+    every offer in class.offers { offer.turn() <= kind.turn }
+  }
+
+  prove every entry in classes.entry_list() {
+    cents_in_turns(entry.value.offers, kind.turn) <= cents_offered(entry.value.offers)
+  }
+
+  prove every entry in classes.entry_list() {
+    cents_in_turns(entry.value.offers, kind.turn) >= cents_offered(entry.value.offers)
+  }
+}
+
+// What holds of the offers holds of the lots, since each available lot has one unless it's held as
+// dear.
+proof fn earlier_kinds_are_sold_out(
+  all: Map<Name, Class>,
+  choices: Map<Name, Class>,
+  own: Map<Name, Sale>,
+  sales: Map<Name, Sale>,
+  household: Household,
+  terms: Terms,
+  needed: Int,
+  holds_dear: Bool,
+) {
+  require are_proper(all, household, terms) and are_proper(choices, household, terms)
+  require every _, class in all { are_open(class.offers, own, terms.day) }
+  require are_all_offered(all, household, terms)
+  require if holds_dear { lack_only_dear(all, choices, needed) } else { identical(all, choices) }
+  require every name, sale in sales {
+    terms.fixed.has(name)
+      or any _, class in choices { is_from(class.offers, name, sale, terms.day) }
+  }
+
+  require are_in_turn(choices, sales)
+
+  claim uses_kinds_in_turn(sales, household, terms, needed, holds_dear)
+
+  prove every _, class in choices {
+    every offer in class.offers { offer.whole.kind() == household.kind_of(offer.lot) }
+  }
+
+  prove every name, lot in household.lots {
+    if is_available(household, terms, name, lot)
+        and not (holds_dear and is_dear(lot, terms, needed)) {
+      any _, class in choices {
+        any offer in class.offers {
+          offer.name == name and offer.whole.shares == lot.shares_left()
+        }
+      }
+    }
+  }
 }

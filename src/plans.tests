@@ -1,8 +1,9 @@
 import ./amounts { Percent, Price, Shares, worth }
-import ./books { Class, Cover, Day, Holding, Rates, Slot, Ticker }
-import ./client { Desk, desk_with_draft, lee_draft, send, send_all }
+import ./books { Class, Cover, Day, Holding, Kind, Rates, Slot, Ticker, field }
+import ./client { Desk, desk_for, desk_with_draft, lee_draft, send, send_all }
 import ./model { Count, Model, Revision, Step }
 import ./state { State }
+import ./taxes { Rate }
 
 test "a commit records the plan, takes its shares and cost from the lots, and ends the draft" {
   var desk = desk_with_draft()
@@ -328,4 +329,39 @@ test "with amounts of any size, a proposal that isn't short can be committed" (
 
   desk.send_all(["PROPOSE"])
   expect desk.send("COMMIT all").starts_with(if total >= amount { "OK 1\n" } else { "ERR short " })
+}
+
+type AnyTaxedLots = List<(Shares, Cash, Kind, Bool)> where it.size <= 6
+
+test "with amounts and rates of any size, a net proposal can be committed or sells everything" (
+  held: AnyTaxedLots,
+  price: Price,
+  amount: Cash,
+  rates: (Rate, Rate, Rate),
+) {
+  var desk = desk_for("h", ["RATES h {rates.0} {rates.1} {rates.2}"])
+  for i, (shares, cost, kind, is_long) in held {
+    if shares == 0 { continue }  // LOT refuses that, as the test above shows.
+    bought = if is_long { "2020-01-01" } else { "2026-06-01" }
+    desk.send_all([
+      "LOT h {i} {kind.name} X {bought} {shares} {cost}",
+      "ACCOUNT h {kind.name} {kind.name}",
+    ])
+  }
+
+  desk.send_all([
+    "BEGIN h 2027-01-07",
+    "PRICE X {price}",
+    "RAISE {amount} net",
+    "TARGET stocks:100",
+  ])
+  total = held.sum(lot => worth(lot.0, price))
+  if total > 1_000_000_000_000_000 {
+    expect desk.send("PROPOSE") == "ERR range worth"
+  } else if desk.summary().contains(" shortfall=0.00 ") {
+    expect Money.read(field(desk.send("COMMIT all"), "net")) is some(net) and net >= amount
+  } else {
+    expect field(desk.summary(), "proceeds") == "{total}"
+    expect desk.send("COMMIT all").starts_with("ERR short ")
+  }
 }

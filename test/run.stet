@@ -141,6 +141,30 @@ fn fill_with_plans(port: net.Port) {
   _ = client.ask("BUY busy soon a {symbol(1)} 2027-01-08")
 }
 
+// The rates are about 70% and the shares are cheap, so the largest net amount takes nearly the most
+// tries.
+fn commit_largest_net_plan(port: net.Port) -> Text {
+  var client = connect(port)
+  add_securities(port, "taxed")
+  change_each(port, 10_000, i => {
+    bought = if i % 3 == 0 { "2026-06-01" } else { "2020-01-01" }
+    "LOT taxed {name(i)} {name(i)} {symbol(i)} {bought} 85000000 {i}"
+  })
+
+  change_each(port, 1_000, i => "ACCOUNT taxed {name(i)} deferred")
+  client.expect_full("ACCOUNT taxed {name(1_000)} exempt", "accounts")
+  _ = client.ask("ACCOUNT taxed {name(0)} exempt")
+  _ = client.ask("RATES taxed 70 69.99 70")
+  if client.list("POLICY taxed").size != 1_002 { panic("the accounts don't match their quota") }
+
+  client.begin("taxed", 4, 0)
+  _ = client.ask("RAISE 1000000000000 net")
+  _ = client.ask("PROPOSE")
+  used = client.list("REASONS").count(line => line.ends_with(" reason=used-first"))
+  if used != 9_000 { panic("{used} lots were used first") }
+  client.ask("COMMIT net")[1]
+}
+
 // A plan that raises nothing has no sales, so only the quota on plans can stop these.
 fn fill_with_empty_plans(port: net.Port) {
   var client = connect(port)
@@ -154,9 +178,9 @@ fn fill_with_empty_plans(port: net.Port) {
   if client.list("PLANS idle").size != 10_000 { panic("the plans don't match their quota") }
 }
 
-// There are three households already.
+// There are four households already.
 fn fill_with_households(port: net.Port) {
-  change_each(port, 100_000 - 3, i => "HOUSEHOLD {name(i)}")
+  change_each(port, 100_000 - 4, i => "HOUSEHOLD {name(i)}")
   var client = connect(port)
   client.expect_full("HOUSEHOLD more", "households")
   _ = client.ask("SECURITY {name(0)} BND bonds")
@@ -182,10 +206,12 @@ fn main() {
   fill_with_empty_plans(port)
   fill_with_plans(port)
   commit_largest_plan(port)
+  net_plan = commit_largest_net_plan(port)
   _ = exec.stop(first, :kill, 10s)
 
   second = start_server(port)
   check_largest_plan(port)
+  if connect(port).list("PLANS taxed") != [net_plan] { panic("the net plan has changed") }
   fill_with_households(port)
   if exec.stop(second, :term, 10s) is not :exited(0) { panic("the server didn't stop cleanly") }
 }

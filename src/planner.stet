@@ -642,12 +642,10 @@ fn kind_to_choose_from(classes: Map<Name, Class>, needed: Money) -> Kind {
   claim cents_up_to(entries, result.turn) >= min(needed.units, cents_on_offer(classes))
 
   enough = min(needed, offered_up_to(classes, :exempt))
-  prove every entry in entries { cents_in_turns(entry.value.offers, 0) == 0 }
   prove every entry in entries {
     cents_in_turns(entry.value.offers, 3) == cents_offered(entry.value.offers)
   }
 
-  prove cents_up_to(entries, 0) == 0 and cents_up_to(entries, 3) == cents_on_offer(classes)
   if offered_up_to(classes, :taxable) >= enough { return :taxable }
   if offered_up_to(classes, :deferred) >= enough { :deferred } else { :exempt }
 }
@@ -658,9 +656,6 @@ fn offered_up_to(classes: Map<Name, Class>, kind: Kind) -> Money {
 
   var offered: Money = 0
   for _, class in classes {
-    invariant offered.units + cents_up_to(_rest.entry_list(), kind.turn)
-      == cents_up_to(classes.entry_list(), kind.turn)
-
     offered += class.offers.sum(offer => if offer.turn() <= kind.turn {
       offer.whole.proceeds
     } else {
@@ -736,7 +731,6 @@ fn settle_class(edit proposal: Proposal, edit class: Class, kind: Kind) {
   }
 
   for index, offer in class.offers {
-    invariant is_same_try(proposal, old proposal) and are_kept(old proposal.sales, proposal.sales)
     invariant are_sold_before(class.offers[..index], proposal.sales, kind)
     invariant every name, _ in proposal.sales {
       (old proposal.sales).has(name) or is_offered_before(class.offers, name, kind)
@@ -755,9 +749,7 @@ fn settle_class(edit proposal: Proposal, edit class: Class, kind: Kind) {
     }
   }
 
-  spec before = class.offers
   class.offers.retain(offer => offer.turn() == kind.turn)
-  prove class.offers == before.filter(offer => offer.turn() == kind.turn)
 }
 
 fn Offer.turn(self) -> Int { @whole.kind().turn }

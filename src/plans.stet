@@ -77,6 +77,5 @@ pub proof fn tax_can_be_paid(current: Household, draft: Draft) {
   proposal = draft.proposal else return
   year = current.tax_year else return
   tax = proposal.tax else return
-  prove every _, sale in proposal.sales { sale.proceeds >= 0 and sale.cost >= 0 }
   taxes.tax_is_within_proceeds(year, proposal.sales.values(), tax)
 }

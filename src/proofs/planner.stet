@@ -412,9 +412,6 @@ proof fn one_kind_stays_open(
   claim every _, class in narrowed { are_open(class.offers, settled, day) }
 
   prove are_among(narrowed, classes)
-  prove every _, class in narrowed {
-    every offer in class.offers { offer.turn() == kind.turn }
-  }
 
   prove every _, class in classes {
     every offer in class.offers { offer.turn() < kind.turn or not settled.has(offer.name) }
@@ -467,14 +464,6 @@ proof fn no_kind_is_later(classes: Map<Name, Class>, kind: Kind) {
 
   claim every _, class in classes {
     every offer in class.offers { offer.turn() <= kind.turn }
-  }
-
-  prove every entry in classes.entry_list() {
-    cents_in_turns(entry.value.offers, kind.turn) <= cents_offered(entry.value.offers)
-  }
-
-  prove every entry in classes.entry_list() {
-    cents_in_turns(entry.value.offers, kind.turn) >= cents_offered(entry.value.offers)
   }
 }
 

@@ -1,8 +1,9 @@
 # Notes
 
 ## Open questions about the spec
-- **Should a year's net loss carry into the next year?** The tax goes by one calendar year's plans, so
-  here it doesn't, and the next year's estimate may be too high.
+- **Should a lot be judged dear again once a kind has been sold whole?** Dear lots are settled first,
+  so here it isn't. If the taxable lots leave 1 of 100,000 to raise, a deferred share worth 150,000
+  may be sold for it, even if cheaper deferred shares would do.
 
 ## Rules that must always hold
 1. No plan sells more shares than a lot holds, even when two advisers commit at once.
@@ -48,7 +49,6 @@
 - A lot that's sold out is enough for ACCOUNT, but a planned purchase isn't. An account stays
   sheltered after its last lot is removed.
 - If the adviser's own sales raise the cash, a sheltered lot has `reason=not-needed` like any other.
-- A lot isn't judged dear again against what's left to raise once a kind has been sold whole.
 - A try that falls short sells all that it can. If its net still reaches the amount, as it may when
   the last lots are losses, the proposal has no shortfall.
 - If several accounts have changed kind, COMMIT may name any one. `ERR changed account` and

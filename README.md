@@ -2,8 +2,8 @@
 
 A TCP server that chooses which purchase lots a household sells to raise cash. An adviser opens a
 draft, pins prices, and states an amount, a target mix and holdings to keep. The server proposes
-sales, with their gains and a reason for each lot. The adviser adjusts under savepoints and commits,
-and the plan is checked again against whatever colleagues have done meanwhile.
+sales, with their gains, their tax and a reason for each lot. The adviser adjusts under savepoints
+and commits, and the plan is checked again against whatever colleagues have done meanwhile.
 
 ## Running it
 
@@ -62,17 +62,19 @@ lines to a page. If it goes on, it begins `OK 50 next=KEY`, and you pass KEY as 
 | `BUY household name account symbol date` | Plans a purchase. `UNBUY household name` withdraws it. |
 | `PROTECT household scope` | Bars every plan from those holdings, until `UNPROTECT household scope`. |
 | `WAIT household days losses\|everything` | Sets the waiting period, and which sales it applies to. It starts as `30 losses`. |
+| `RATES household short long withdrawal` | Sets the percents of tax on short-term gains, long-term gains and deferred sales, each from 0 to 70. |
+| `ACCOUNT household name taxable\|deferred\|exempt` | Sets an account's kind. Accounts start taxable, and the other kinds are *sheltered*. It has to have a lot, or be sheltered already. |
 | `SECURITIES`, `LOTS`, `PURCHASES` or `PLANS household [after]` | Lists them. |
-| `PLAN household name [after]`, `POLICY household` | Lists a plan's sales, or the waiting period and the protections. |
+| `PLAN household name [after]`, `POLICY household` | Lists a plan's sales, or the waiting period, the protections, any rates and the sheltered accounts. |
 
 | Drafts | |
 |-|-|
 | `BEGIN household date` | Opens a draft of sales on that date, from the records as they are now. `ABORT` drops it. |
 | `PRICE symbol price` | Pins a price. Each security that's held needs one. |
-| `RAISE amount`, `TARGET class:percent ...` | States the cash that's needed, and the mix to aim for, which adds up to 100. |
+| `RAISE amount [net]`, `TARGET class:percent ...` | States the cash that's needed, after tax if it's `net`, and the mix to aim for, which adds up to 100. |
 | `KEEP scope` | Preserves holdings in this draft, until `UNKEEP scope`. |
 | `SELL lot shares` | Sells exactly that much of a lot, until `UNSELL lot`. The server chooses the rest. |
-| `PROPOSE` | Chooses the sales, and shows the gains and the mix. Any change to the draft needs a new one. |
+| `PROPOSE` | Chooses the sales, and shows the gains, any tax and the mix. Any change to the draft needs a new one. |
 | `SALES [after]`, `REASONS [after]` | Lists the proposal's sales, or why each lot is sold or held. |
 | `SAVEPOINT`, `ROLLBACK` or `RELEASE name` | As in SQL. They cover prices and everything else that the adviser stated. |
 | `REFRESH` | Takes up colleagues' changes to the records. |
@@ -94,12 +96,14 @@ gets `ERR exists`, and `PLANS` then shows whether it's yours. The connection clo
 is lost, after `ERR closing`, a line that isn't a command, or 30 idle minutes.
 
 ### How sales are chosen
-Restrictions come first, then the amount, then the mix, and then the gain. Within a class, the lots
-with the least gain for each dollar go first, and the older in a tie. The server sells whole shares,
-or all that's left of a lot. Until the amount is raised, each share comes from the class that would be
-furthest over its target halfway through selling it, so a large share isn't sold for a small excess.
-If the last share overshoots, the classes keep what's no longer needed, in the order of their names.
-A proposal may still be over by less than one share.
+Restrictions come first, then the amount, the kind of account, the mix, and the tax or the gain. With
+rates, a class's taxable lots go by the least tax for each dollar, which is the exact gain for each
+dollar times its term's rate, so a loss is negative. Otherwise, and in a tie, the lots with the least
+gain for each dollar go first, and then the older. The server sells whole shares, or all that's left
+of a lot. Until the amount is raised, each share comes from the class that would be furthest over its
+target halfway through selling it, so a large share isn't sold for a small excess. If the last share
+overshoots, the classes keep what's no longer needed, in the order of their names. A proposal may
+still be over by less than one share.
 
 The cash still needed is the amount less the proceeds of the adviser's own sales. A lot is *dear* if
 one share, or all that's left if that's less, would raise more than twice that cash. If the other
@@ -107,20 +111,50 @@ lots can raise it, the server chooses among them alone. A dear lot then takes no
 counts in the mix, and the adviser can still SELL it. **If the others can't raise it, even by a cent,
 dear lots take their turns like any other,** so a share worth far more than the amount may be sold.
 
+Dear lots are settled across all accounts. The rest are then taken by kind: taxable, deferred and
+exempt, skipping kinds that have none. A kind that can't raise what's still needed is sold whole,
+unless it's the last. The server chooses within the next kind alone, and holds the later ones whatever
+the mix. The adviser can SELL from any account.
+
 | Reason | The lot is |
 |-|-|
 | `fixed`, `least-gain` | sold, by the adviser's choice or because its turn came. `rank` is its place in its class. |
+| `used-first` | sold whole, with the rest of its kind of account, since that kind can't raise the cash. |
 | `more-gain`, `mix`, `not-needed` | held, since lots ahead of it, other classes or the adviser's own sales raise the cash. |
 | `dear` | held, since a share would raise over twice the cash that's needed, and other lots raise it. |
+| `sheltered` | held, since earlier kinds of account raise the cash. |
 | `protected`, `kept`, `waiting` | held by the scope or the related purchase that the line names. |
 | `unbought`, `worthless` | held, since it's dated after the sale, or would raise nothing. |
 
+### Tax
+With rates, the first line of a proposal and the line of its plan end `tax=T net=N raise=gross|net`,
+where N is the proceeds less the tax. The tax is the sum of these, rounded to the cent:
+- what the sales' gains add to the tax on the household's committed plans in the same calendar year,
+  or 0 if they lower it. A short-term or long-term loss is set against a gain of the other term, and
+  each gain that remains is taxed at its rate.
+- the withdrawal rate on the whole proceeds of deferred sales.
+
+A sheltered sale shows `term=deferred` or `term=exempt`, and counts in neither total of gains.
+
+`RAISE amount net` needs rates, or PROPOSE gets `ERR incomplete rates`. The server tries a plain RAISE
+of the amount, and then of the amount plus the last try's tax, until the net reaches the amount or a
+try falls short. It proposes the last try, and `shortfall` is what the net lacks.
+
+COMMIT gets `ERR changed account=NAME` if it sells from an account that has another kind now, and
+`ERR changed tax` if the current rates and plans give another tax, or one where none was shown. Send
+REFRESH and PROPOSE again. A committed plan keeps its tax.
+
+Records from before there was tax open as they were saved, but those earlier builds refuse records
+that this one has saved.
+
 ### Limits
 There's room for 100,000 households. Each can have 2,000 securities, 10,000 lots (including sold
-ones), 10,000 planned purchases, 1,000 protections, 10,000 plans and 100,000 sales, and be worth
-10^15. A draft can have 1,000 kept scopes and 32 savepoints. A lot has up to 10^8 shares, a price is
-up to 10^7, a cost or an amount up to 10^12, a waiting period up to 3,650 days, and a line up to
-4,096 bytes. For the largest household, a proposal takes about 35 ms and a commit about 0.2 s.
+ones), 10,000 planned purchases, 1,000 protections, 1,000 sheltered accounts, 10,000 plans and 100,000
+sales, and be worth 10^15. A draft can have 1,000 kept scopes and 32 savepoints. A lot has up to 10^8
+shares, a price is up to 10^7, a cost or an amount up to 10^12 (which a try may pass), a waiting
+period up to 3,650 days, and a line up to 4,096 bytes. For the largest household, a proposal takes
+about 35 ms and a commit about 0.2 s. A net amount takes more tries the larger it is and the higher
+the rates are. At 10^12 and 70% that household's proposal takes about 0.7 s, and other advisers wait.
 Connections are let in as if each needed 16 MB, but the largest draft takes about 55 MB. If memory
 runs out, the connection that asks for more is reset, and its draft is lost.
 
@@ -134,18 +168,23 @@ trust, and say nothing of a request that panics or never ends.
 - leaves alone every lot that's covered by a protection or by one of the draft's kept scopes
 - has no sale that has to wait within the waiting period of a related lot or planned purchase, in any
   account, whoever added it and whenever
-- raises at least the draft's amount, at the draft's pinned prices
-- saves the proposal's sales unaltered, and a plan with their totals and the draft's date and amount
+- sells from no account whose kind differs from the one that its sale shows
+- has a tax just when the household has rates, which is right for those rates and that year's plans,
+  and is between 0 and the proceeds
+- raises at least the draft's amount, at the draft's pinned prices, and after that tax if it's net
+- saves the proposal's sales and tax unaltered, and a plan with their totals and the draft's date and
+  amount
 - takes from each lot exactly the shares and the cost that its sale shows, and changes no other record.
 
 A proposal that passes those checks is refused only for its name or a quota, or if the store can't
 save it. A commit is one change to the store, and succeeds only after that change has. No request
 alters or removes a committed plan or sale, or records a sale from a protected lot.
 
-**A proposal** sells only what may be sold, and keeps the adviser's own sales exact. It falls short
-only if it sells all of every other lot that may be sold and is worth something. If it's over the
-amount and the server chose any sales, one of those is such that a share fewer would fall short. A
-draft has no proposal while it keeps a lot, or targets a class, that its records lack. Otherwise, one
+**A proposal** sells only what may be sold, and keeps the adviser's own sales exact. It falls short,
+gross or net, only if it sells all of every other lot that may be sold and is worth something. If it's
+over the amount (the last try's, if it's net) and the server chose any sales, one of those is such
+that a share fewer would fall short of that. A draft has no proposal while it keeps a lot, or targets
+a class, that its records lack, or while its amount is net and they have no rates. Otherwise, one
 with an amount, a target, its prices and no forbidden SELL is refused a proposal only if the
 household is over the limit on its worth. Given how far each class is over its target and its lots
 in order, the cash is divided into whole shares so that no swap of equal worth between two classes
@@ -156,21 +195,28 @@ tested.
 cash still needed. The proposal is then over the amount by at most twice that cash. That dear lots
 take their usual turns when the others can't raise it is only tested.
 
+**A sheltered lot** is never chosen by the server while it leaves shares of an earlier kind that it
+could choose, apart from lots held as dear.
+
+**A net amount** is tried in the steps that Tax describes, which come to an end, and the proposal is
+the last try. What's proved of dear and sheltered lots goes by that try's amount.
+
 **A draft** gets a proposal only from PROPOSE, and loses it at any change to its terms or records. An
 adjustment changes just what it names, and none moves a pinned price. A rollback restores exactly its
 savepoint's terms, and doesn't undo a refresh. A draft's commands save nothing until COMMIT.
 
 **Restrictions.** A scope covers just the lots with its name, account, security or holding.
 Securities are related just when their groups are the same. A protection lasts until its UNPROTECT,
-and a planned purchase until its UNBUY. Only WAIT changes the waiting period, only a SECURITY that
-gives a group changes one, and only UNLOT removes a lot. UNLOT is accepted just when the lot is
-unsold and isn't protected by its name. A BUY that's otherwise valid is refused, and a LOT gets a
-warning, exactly when a committed sale would have had to wait for it.
+and a planned purchase until its UNBUY. Only WAIT changes the waiting period, only RATES the rates,
+only ACCOUNT an account's kind, only a SECURITY that gives a group changes one, and only UNLOT
+removes a lot. UNLOT is accepted just when the lot is unsold and isn't protected by its name. A BUY
+that's otherwise valid is refused, and a LOT gets a warning, exactly when a committed sale would have
+had to wait for it.
 
 **Figures.** A lot's sold and remaining cost add up to its original cost, with the sold part in
 proportion to the nearest cent. Proceeds are shares times price to the nearest cent, and a gain is
-long-term just when the sale is after the purchase's first anniversary. A sale from a lot that doesn't
-count as a loss never shows a loss of more than a cent.
+long-term just when the sale is taxable and after the purchase's first anniversary. A sale from a lot
+that doesn't count as a loss never shows a loss of more than a cent.
 
 ### Checked at run time
 No change is saved if it leaves a lot's shares or cost out of step with its recorded sales. A commit
@@ -180,9 +226,10 @@ also works out each sale again, and stops if it isn't the one that was shown.
 - The mix that a proposal reaches and shows, the order of lots in a class, whole shares, that no
   class's last share could be spared, and reasons. These are compared with a plain model
   (src/model.tests), in which two advisers revise and commit drafts while the records change.
+  That includes which rate each lot is ranked by, and that a try gives what a plain RAISE would.
 - That a plan is saved whole or not at all, and that a confirmed one is kept. Crashes and disk failures
-  are simulated for plans of 1 and 43 sales, and so are races with a commit, a BUY and a PROTECT, and
-  between a PROTECT and an UNLOT.
-- Sign-in, parsing, paging, the text of replies, and that a household over the limit on its worth is
-  refused.
+  are simulated for plans of 1 and 43 sales, and so are races with a commit (for the same shares, or
+  the same loss), a BUY and a PROTECT, and between a PROTECT and an UNLOT.
+- Sign-in, parsing, paging, the text of replies, which refusal comes first, when ACCOUNT is refused,
+  and that a household over the limit on its worth is refused.
 - Most quotas. test/run.stet fills each of those on saved records in the built server.

@@ -1,9 +1,9 @@
 # Notes
 
 ## Open questions about the spec
-- **Should a lot be judged dear again once a kind has been sold whole?** Dear lots are settled first,
-  so here it isn't. If the taxable lots leave 1 of 100,000 to raise, a deferred share worth 150,000
-  may be sold for it, even if cheaper deferred shares would do.
+- **Should protections and kept scopes follow a renamed account?** The ticket doesn't mention them,
+  but under the old name they'd cover nothing, and the holdings could be sold (rule 2). So here they
+  follow: protections at once, and a draft's kept scopes, with those in its savepoints, at REFRESH.
 
 ## Rules that must always hold
 1. No plan sells more shares than a lot holds, even when two advisers commit at once.
@@ -24,6 +24,8 @@
 13. A net plan leaves at least my amount after that tax.
 14. The server chooses no sheltered lot while it leaves shares of an earlier kind that it could
     choose, apart from lots held as dear.
+15. A rename changes no lot's shares, cost or date, no account's kind, and no committed plan.
+16. A rename is saved whole or not at all, so an account is never split between two names.
 
 ## Other rules
 - By default, sales at a loss wait for 30 days before and after a related purchase, as in a wash
@@ -69,6 +71,11 @@
   `ERR missing` and `ERR sold` come first. A wider scope that covers nothing doesn't stop PROPOSE.
 - Old records may have a protection whose lot has already gone. It doesn't stop a proposal. POLICY
   lists it, and UNPROTECT lifts it.
+- After a rename, UNPROTECT takes the new name, and so does UNKEEP once the draft is refreshed. A
+  protection keeps its place in POLICY. An account that's later given the old name inherits neither.
+- A scope alone doesn't put a name in use. One that already has the new name stays, and covers the
+  renamed account. Two scopes that become the same are one.
+- An account that's renamed and then given its name back hasn't changed, so it doesn't stop a COMMIT.
 - A pinned price can be changed only by rolling back to before it. A rollback doesn't undo a refresh.
 - Proceeds, costs and tax round to the nearest cent, and half a cent rounds up.
 - A connection isn't promised room for the largest draft (see Limits in README.md).

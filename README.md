@@ -116,6 +116,10 @@ exempt, skipping kinds that have none. A kind that can't raise what's still need
 unless it's the last. The server chooses within the next kind alone, and holds the later ones whatever
 the mix. The adviser can SELL from any account.
 
+**Lots are judged dear once, and not again after a kind has been sold whole.** If the taxable lots
+leave 1 of 100,000 to raise, a deferred share worth 150,000 may be sold for it, even if cheaper
+deferred shares would do. KEEP that lot to avoid such a sale.
+
 | Reason | The lot is |
 |-|-|
 | `fixed`, `least-gain` | sold, by the adviser's choice or because its turn came. `rank` is its place in its class. |

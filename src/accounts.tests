@@ -67,6 +67,7 @@ test "a lot isn't judged dear again once a kind has been sold whole" {
   var desk = desk_with_each_kind()
   desk.send_all(["LOT c x ira X 2020-03-02 1 100", "REFRESH", "TARGET bonds:100"])
   expect desk.sales_after(["RAISE 6025"]) == ["j 60", "x 1"]
+  expect desk.sales_after(["KEEP lot:x"]) == ["i 1", "j 60"]
 }
 
 test "sheltered lots go by least gain, whatever the rates" {

@@ -64,6 +64,7 @@ lines to a page. If it goes on, it begins `OK 50 next=KEY`, and you pass KEY as 
 | `WAIT household days losses\|everything` | Sets the waiting period, and which sales it applies to. It starts as `30 losses`. |
 | `RATES household short long withdrawal` | Sets the percents of tax on short-term gains, long-term gains and deferred sales, each from 0 to 70. |
 | `ACCOUNT household name taxable\|deferred\|exempt` | Sets an account's kind. Accounts start taxable, and the other kinds are *sheltered*. It has to have a lot, or be sheltered already. |
+| `RENAME household old new` | Renames an account, with its lots, planned purchases, kind and protections. The old name has to be in use, and the new one can't be. A name is in use if it has a lot or a planned purchase, or is sheltered. |
 | `SECURITIES`, `LOTS`, `PURCHASES` or `PLANS household [after]` | Lists them. |
 | `PLAN household name [after]`, `POLICY household` | Lists a plan's sales, or the waiting period, the protections, any rates and the sheltered accounts. |
 

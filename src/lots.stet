@@ -1,5 +1,5 @@
 // One purchase of shares, and how its cost divides as they're sold. Other modules can change a lot
-// only by selling from it.
+// only by selling from it, or by renaming its account.
 import time
 import server/store
 import ./accounts { Kind }
@@ -78,6 +78,8 @@ pub fn Lot.new(
 
   Lot { account, symbol, bought, shares, cost }
 }
+
+pub fn Lot.with_account(self, account: Name) -> Lot { Lot { ..self, account } }
 
 // The two differ at most in how much has been sold.
 pub spec fn is_same_purchase(a: Lot, b: Lot) -> Bool {

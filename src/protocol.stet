@@ -5,6 +5,7 @@ import ./amounts { Cash, Money, Percent, Percentage, PerShare, Price, Quantity, 
 import ./households { Days, WaitingPeriod, WaitingSales }
 import ./lots { Lot }
 import ./names { Name, Symbol }
+import ./renames { Rename }
 import ./replies { Rejection }
 import ./scopes { Scope }
 import ./taxes { Rate, Rates }
@@ -27,6 +28,7 @@ pub type Change =
   | set_waiting_period(WaitingPeriod)
   | set_rates(Rates)
   | set_kind(account: Name, kind: Kind)
+  | rename_account(Rename)
   | add_purchase(name: Name, account: Name, symbol: Symbol, day: time.Date)
   | remove_purchase(Name)
 
@@ -63,6 +65,7 @@ table Verb   | arguments: Str {
   wait       | "household days losses|everything"
   rates      | "household short long withdrawal"
   account    | "household name taxable|deferred|exempt"
+  rename     | "household old new"
   buy        | "household name account symbol date"
   unbuy      | "household name"
   purchases  | "household [after]"
@@ -128,6 +131,10 @@ pub fn parse(line: [u8]) -> Request {
       :change(parse_name(household), :set_rates(parse_rates(short, long, withdrawal)))
     (:account, [household, name, kind]) =>
       :change(parse_name(household), :set_kind(parse_name(name), parse_kind(kind)))
+    (:rename, [household, from, to]) => :change(
+      parse_name(household),
+      :rename_account(Rename { from: parse_name(from), to: parse_name(to) }),
+    )
     (:buy, [household, name, account, symbol, day]) => :change(
       parse_name(household),
       :add_purchase(parse_name(name), parse_name(account), parse_symbol(symbol), parse_date(day)),

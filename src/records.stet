@@ -125,6 +125,7 @@ pub fn apply(edit state: State, adviser: Str, household: Name, change: Change) -
     :set_waiting_period(waiting) => state.set_waiting_period(household, waiting)
     :set_rates(rates) => state.set_rates(household, rates)
     :set_kind(account, kind) => state.set_kind(household, account, kind)
+    :rename_account(rename) => state.rename_account(household, rename)
     :add_purchase(name, account, symbol, day) =>
       state.add_purchase(household, name, Purchase { account, symbol, day, adviser })
     :remove_purchase(name) => state.remove_purchase(household, name)

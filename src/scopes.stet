@@ -1,6 +1,7 @@
 // The ways to name a part of a household's holdings that mustn't be sold.
 import ./lots { Lot }
 import ./names { Name, Symbol }
+import ./renames { NewNames }
 
 pub const max_scopes = 1_000
 
@@ -62,4 +63,18 @@ pub fn find_cover(scopes: Set<Scope>, name: Name, lot: Lot) -> Scope? {
   if scopes.has(:security(lot.symbol)) { return :security(lot.symbol) }
   if scopes.has(:account(lot.account)) { return :account(lot.account) }
   none
+}
+
+// ## Renamed accounts
+
+pub fn Scope.renamed(self, new_names: NewNames) -> Scope {
+  match self {
+    :account(account) => :account(new_names.name_for(account))
+    :holding(account, symbol) => :holding(new_names.name_for(account), symbol)
+    :lot(_) | :security(_) => self
+  }
+}
+
+pub fn rename_all(scopes: Set<Scope>, new_names: NewNames) -> Set<Scope> {
+  Set.of(scopes.map(scope => scope.renamed(new_names)))
 }

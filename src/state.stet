@@ -11,6 +11,7 @@ import ./households {
 import ./lots { Lot, Sale }
 import ./names { Name, Symbol }
 import ./plans { Plan }
+import ./renames { NewNames, Rename }
 import ./replies { Rejection }
 import ./restrictions { Obstacle, is_outside }
 import ./scopes { Scope }
@@ -27,6 +28,7 @@ const max_plans = 10_000
 const max_sales = 100_000
 
 pub type Lots = store.Table<(Name, Name), Lot>
+type Purchases = store.Table<(Name, Name), Purchase>
 type Sales = store.Table<(Name, Name, Name), CommittedSale>
 
 // `lot` is the key of the lot that the shares came from.
@@ -234,6 +236,44 @@ pub fn State.set_kind(edit self, household: Name, account: Name, kind: Kind) {
   @sheltered.put((household, account), shelter)
   if @sheltered.count_under(household) > max_sheltered_accounts {
     fail Rejection(:full, "accounts")
+  }
+}
+
+// ## Renaming an account
+
+fn State.is_in_use(self, household: Name, account: Name) -> Bool {
+  @sheltered.has((household, account))
+    or @lots.all().under(household).any(row => row.value().account == account)
+    or @purchases.all().under(household).any(row => row.value().account == account)
+}
+
+pub fn State.rename_account(edit self, household: Name, rename: Rename) {
+  Rename { from, to } = rename
+  var policy = @policy(household)
+  if not @is_in_use(household, from) { fail Rejection(:missing, "account={from}") }
+  if @is_in_use(household, to) { fail Rejection(:exists, "account={to}") }
+
+  rename_lots(edit @lots, household, rename)
+  rename_purchases(edit @purchases, household, rename)
+  if @sheltered.get((household, from)) is some(shelter) {
+    @sheltered.remove((household, from))
+    @sheltered.insert((household, to), shelter)
+  }
+
+  // Under the old name, a protection would no longer cover the account's lots.
+  policy.protected = scopes.rename_all(policy.protected, NewNames([rename]))
+  @households.put(household, policy)
+}
+
+fn rename_lots(edit rows: Lots, household: Name, rename: Rename) {
+  for (key, lot) in rows.all().under(household).to_list() {
+    if lot.account == rename.from { rows.put(key, lot.with_account(rename.to)) }
+  }
+}
+
+fn rename_purchases(edit rows: Purchases, household: Name, rename: Rename) {
+  for (key, planned) in rows.all().under(household).to_list() {
+    if planned.account == rename.from { rows.put(key, Purchase { ..planned, account: rename.to }) }
   }
 }
 

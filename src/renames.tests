@@ -1,0 +1,172 @@
+import ./client { Desk, desk_for, send, send_all }
+
+fn listings(edit desk: Desk, household: Str) -> List<Text> {
+  ["LOTS", "PURCHASES", "POLICY"].map(verb => desk.send("{verb} {household}"))
+}
+
+test "an account's lots and purchases take its new name, in its own household alone" {
+  var desk = desk_for("a", [
+    "LOT a x jiont X 2020-03-02 100 5000",
+    "LOT a y jiont B 2021-03-02 10 400",
+    "LOT a z trust B 2020-03-02 10 400",
+    "BUY a feb jiont B 2027-02-01",
+    "HOUSEHOLD ab",
+    "SECURITY ab X stocks",
+    "LOT ab x jiont X 2020-03-02 1 1",
+    "BUY ab feb jiont X 2027-02-01",
+    "ACCOUNT ab jiont exempt",
+    "PROTECT ab account:jiont",
+  ])
+  others = listings(edit desk, "ab")
+  expect send(edit desk.state, "RENAME a jiont joint") == "OK 0"
+  expect desk.send("LOTS a") == """
+    OK 3
+    lot=x account=joint security=X bought=2020-03-02 shares=100 cost=5000.00 shares_left=100 cost_left=5000.00
+    lot=y account=joint security=B bought=2021-03-02 shares=10 cost=400.00 shares_left=10 cost_left=400.00
+    lot=z account=trust security=B bought=2020-03-02 shares=10 cost=400.00 shares_left=10 cost_left=400.00
+    """
+  expect desk.send("PURCHASES a")
+    == "OK 1\npurchase=feb account=joint security=B date=2027-02-01 adviser=ann"
+  expect listings(edit desk, "ab") == others
+}
+
+test "sold lots are renamed too, and their plans and costs stay as they were" {
+  var desk = desk_for("b", ["LOT b x first X 2020-03-02 3 100"])
+  desk.begin("b")
+  desk.send_all(["RAISE 100", "PROPOSE"])
+  expect desk.send("COMMIT p").contains(" cost=33.33 ")
+  plan = (desk.send("PLANS b"), desk.send("PLAN b p"))
+
+  desk.send_all(["RENAME b first second"])
+  expect desk.send("LOTS b") == """
+    OK 1
+    lot=x account=second security=X bought=2020-03-02 shares=3 cost=100.00 shares_left=2 cost_left=66.67
+    """
+  expect (desk.send("PLANS b"), desk.send("PLAN b p")) == plan
+
+  desk.begin("b")
+  desk.send_all(["RAISE 200", "PROPOSE"])
+  expect desk.send("COMMIT q").contains(" cost=66.67 ")
+  expect desk.send("RENAME b second first") == "OK 0"
+  expect desk.send("LOTS b") == """
+    OK 1
+    lot=x account=first security=X bought=2020-03-02 shares=3 cost=100.00 shares_left=0 cost_left=0.00
+    """
+}
+
+test "a renamed account keeps its kind, and its old name starts again as taxable" {
+  var desk = desk_for("c", [
+    "LOT c i ira X 2020-03-02 100 5000",
+    "LOT c r roth X 2020-03-02 100 5000",
+    "ACCOUNT c ira deferred",
+    "ACCOUNT c roth exempt",
+    "RATES c 37 15 25",
+    "RENAME c ira sep",
+  ])
+  expect desk.send("POLICY c") == """
+    OK 4
+    waiting_days=30 applies_to=losses
+    short_rate=37.00 long_rate=15.00 withdrawal_rate=25.00
+    account=roth kind=exempt
+    account=sep kind=deferred
+    """
+  expect desk.send("ACCOUNT c ira exempt") == "ERR missing account=ira"
+
+  desk.begin("c")
+  expect desk.sales_after(["RAISE 1000"]) == ["i 10"]
+  expect desk.send("SALES").ends_with(" term=deferred")
+  expect desk.summary().contains(" tax=250.00 ")
+
+  expect desk.sales_after(["LOT c n ira X 2020-03-02 100 5000", "REFRESH"]) == ["n 10"]
+  expect desk.send("SALES").ends_with(" term=long")
+  expect desk.summary().contains(" tax=75.00 ")
+}
+
+test "a name is in use if it has a lot or a planned purchase, or is sheltered" {
+  var desk = desk_for("d", [
+    "LOT d x joint X 2020-03-02 1 1",
+    "BUY d feb trust X 2027-02-01",
+    "LOT d r roth X 2020-03-02 1 1",
+    "ACCOUNT d roth exempt",
+    "UNLOT d r",
+  ])
+  before = listings(edit desk, "d")
+  for (line, reply) in [
+    ("RENAME d joint", "ERR usage RENAME household old new"),
+    ("RENAME d joint Joint", "ERR bad name"),
+    ("RENAME nobody Joint main", "ERR bad name"),
+    ("RENAME nobody joint main", "ERR missing household=nobody"),
+    ("RENAME d jiont joint", "ERR missing account=jiont"),
+    ("RENAME d joint joint", "ERR exists account=joint"),
+    ("RENAME d joint trust", "ERR exists account=trust"),
+    ("RENAME d joint roth", "ERR exists account=roth"),
+  ] {
+    expect desk.send(line) == reply
+    expect listings(edit desk, "d") == before
+  }
+
+  expect desk.send("RENAME d trust estate") == "OK 0"
+  expect desk.send("RENAME d roth hsa") == "OK 0"
+  expect desk.send("PURCHASES d").contains(" account=estate ")
+  expect desk.send("POLICY d") == "OK 2\nwaiting_days=30 applies_to=losses\naccount=hsa kind=exempt"
+}
+
+// Ann's draft raises 1,000, and would sell x before y.
+fn desk_with_two_accounts() -> Desk {
+  var desk =
+    desk_for("e", ["LOT e x joint X 2020-03-02 100 9000", "LOT e y trust X 2020-03-02 100 1000"])
+  desk.begin("e")
+  desk.send_all(["RAISE 1000"])
+  desk
+}
+
+test "a commit needs a refresh only if it sells from the renamed account" {
+  var desk = desk_with_two_accounts()
+  expect desk.sales_after([]) == ["x 10"]
+  send_all(edit desk.state, ["RENAME e joint main"])
+  expect desk.send("COMMIT p") == "ERR changed lot=x"
+
+  expect desk.sales_after(["REFRESH"]) == ["x 10"]
+  send_all(edit desk.state, ["RENAME e trust estate"])
+  expect desk.send("COMMIT p").ends_with(" cost=900.00 short_term_gain=0.00 long_term_gain=100.00")
+}
+
+test "an account that has its name back doesn't stop a commit" {
+  var desk = desk_with_two_accounts()
+  desk.send_all(["PROPOSE", "RENAME e joint main", "RENAME e main joint", "COMMIT p"])
+}
+
+// ## Protections
+
+test "a protection follows its account, and leaves the old name free" {
+  (scope, renamed) = each(("account:joint", "account:main"), ("holding:joint:X", "holding:main:X"))
+  var desk = desk_with_two_accounts()
+  expect desk.sales_after(["PROTECT e {scope}", "RENAME e joint main", "REFRESH"]) == ["y 10"]
+  expect desk.send("SELL x 1") == "ERR restricted lot=x reason=protected scope={renamed}"
+  expect desk.sales_after(["LOT e n joint X 2020-03-02 100 5000", "REFRESH"]) == ["n 10"]
+
+  expect desk.send("UNPROTECT e {scope}") == "ERR missing scope={scope}"
+  expect desk.sales_after(["UNPROTECT e {renamed}", "REFRESH"]) == ["x 10"]
+}
+
+test "protections keep their places, and don't put a name in use" {
+  var desk = desk_with_two_accounts()
+  desk.send_all([
+    "LOT e joint main B 2020-03-02 1 1",
+    "PROTECT e account:joint",
+    "PROTECT e holding:main:B",
+    "PROTECT e account:main",
+    "UNLOT e joint",
+    "LOT e joint trust B 2020-03-02 1 1",
+    "PROTECT e lot:joint",
+  ])
+  expect desk.send("RENAME e main other") == "ERR missing account=main"
+  expect desk.send("RENAME e joint main") == "OK 0"
+  expect desk.send("POLICY e") == """
+    OK 4
+    waiting_days=30 applies_to=losses
+    protected=account:main
+    protected=holding:main:B
+    protected=lot:joint
+    """
+}

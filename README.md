@@ -78,7 +78,7 @@ lines to a page. If it goes on, it begins `OK 50 next=KEY`, and you pass KEY as 
 | `PROPOSE` | Chooses the sales, and shows the gains, any tax and the mix. Any change to the draft needs a new one. |
 | `SALES [after]`, `REASONS [after]` | Lists the proposal's sales, or why each lot is sold or held. |
 | `SAVEPOINT`, `ROLLBACK` or `RELEASE name` | As in SQL. They cover prices and everything else that the adviser stated. |
-| `REFRESH` | Takes up colleagues' changes to the records. |
+| `REFRESH` | Takes up colleagues' changes to the records. Kept scopes, including those in savepoints, take a renamed account's new name. |
 | `COMMIT name` | Saves the proposal as a plan, and ends the draft. If it's refused, the draft stays open. |
 
 A scope is `lot:NAME`, `account:NAME`, `security:SYMBOL` or `holding:ACCOUNT:SYMBOL`. A name is up to

@@ -4,7 +4,9 @@ import time
 import ./households { Household }
 import ./names { Name }
 import ./planner { Proposal }
+import ./renames { NewNames, Rename }
 import ./replies { Rejection }
+import ./scopes
 import ./terms { Adjustment, Terms }
 
 const max_savepoints = 32
@@ -57,9 +59,18 @@ pub fn Draft.adjust(edit self, adjustment: Adjustment) {
   @proposal = none
 }
 
-// Takes up the household's latest records. The terms, and so the prices, stay as they are.
-pub fn Draft.refresh(edit self, take household: Household) {
+// Takes up the household's latest records, and the renames since the last ones. Kept scopes follow
+// their accounts, even in savepoints. The other terms, and so the prices, stay as they are.
+pub fn Draft.refresh(edit self, take household: Household, renames: [Rename]) {
   claim identical(@household, old household) and identical(@terms, old @terms)
+
+  if not renames.is_empty() {
+    new_names = NewNames(renames)
+    @terms.kept = scopes.rename_all(@terms.kept, new_names)
+    for edit saved in @savepoints {
+      saved.terms.kept = scopes.rename_all(saved.terms.kept, new_names)
+    }
+  }
 
   @household = household
   @proposal = none

@@ -63,6 +63,7 @@ pub data Household {
   purchases: Map<Name, Purchase>,
   sheltered: Map<Name, Shelter>,  // by account
   tax_year: TaxYear?,             // for the year of the sales, if the household has rates
+  rename_count: Int,              // since the server started
 }
 
 pub fn Household.lot(self, name: Name) -> Lot {

@@ -170,3 +170,60 @@ test "protections keep their places, and don't put a name in use" {
     protected=lot:joint
     """
 }
+
+// ## Kept scopes
+
+test "a kept scope follows its account at a refresh, even if it's given after the rename" {
+  (scope, renamed) = each(("account:joint", "account:main"), ("holding:joint:X", "holding:main:X"))
+  var desk = desk_with_two_accounts()
+  expect desk.sales_after(["RENAME e joint main", "KEEP {scope}"]) == ["y 10"]
+  expect desk.sales_after(["REFRESH"]) == ["y 10"]
+  expect desk.send("SELL x 1") == "ERR restricted lot=x reason=kept scope={renamed}"
+
+  expect desk.send("UNKEEP {scope}") == "ERR missing scope={scope}"
+  expect desk.sales_after(["UNKEEP {renamed}"]) == ["x 10"]
+}
+
+test "a rollback to before a rename still keeps the account" {
+  var desk = desk_with_two_accounts()
+  desk.send_all(["KEEP account:joint", "SAVEPOINT s", "UNKEEP account:joint"])
+  expect desk.sales_after(["RENAME e joint main", "REFRESH"]) == ["x 10"]
+  expect desk.sales_after(["ROLLBACK s"]) == ["y 10"]
+}
+
+test "when two accounts swap names, the same one is kept, however often the draft is refreshed" {
+  var desk = desk_with_two_accounts()
+  desk.send_all(["KEEP account:joint"])
+  send_all(edit desk.state, ["RENAME e joint t", "RENAME e trust joint", "RENAME e t trust"])
+  for _ in 0..2 {
+    expect desk.sales_after(["REFRESH"]) == ["y 10"]
+    expect desk.send("SELL x 1") == "ERR restricted lot=x reason=kept scope=account:trust"
+  }
+}
+
+test "a renamed account is kept even if it has none of the lots that the draft saw" {
+  var desk = desk_with_two_accounts()
+  desk.send_all(["KEEP account:joint"])
+  send_all(edit desk.state, [
+    "UNLOT e x",
+    "LOT e later joint X 2020-03-02 100 9000",
+    "RENAME e joint main",
+    "LOT e x joint X 2020-03-02 100 5000",
+  ])
+  expect desk.sales_after(["REFRESH"]) == ["x 10"]
+}
+
+test "a kept scope isn't moved by an earlier rename, or by another household's" {
+  var desk = desk_with_two_accounts()
+  desk.send_all(["RENAME e joint main", "LOT e n joint X 2020-03-02 100 9500", "ABORT"])
+  desk.begin("e")
+  desk.send_all(["RAISE 1000", "KEEP account:joint"])
+  send_all(edit desk.state, [
+    "HOUSEHOLD f",
+    "SECURITY f X stocks",
+    "BUY f feb first X 2027-02-01",
+    "RENAME f first joint",
+    "RENAME f joint main",
+  ])
+  expect desk.sales_after(["REFRESH"]) == ["x 10"]
+}

@@ -65,7 +65,8 @@ pub fn Session.run(edit self, state: State, command: DraftCommand) -> Reply {
     :abort => if @draft.take() is none { fail Rejection(:state, "no-draft") }
     :refresh => {
       edit draft = @open_draft()
-      draft.refresh(state.snapshot(draft.household_name, draft.terms.day))
+      renames = state.renames_since(draft)
+      draft.refresh(state.snapshot(draft.household_name, draft.terms.day), renames)
     }
     :adjust(adjustment) => @open_draft().adjust(adjustment)
     :savepoint(name) => @open_draft().add_savepoint(name)

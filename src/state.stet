@@ -44,6 +44,9 @@ pub type State {
   pub readonly sales: store.Table<(Name, Name, Name), CommittedSale> = store.Table(),
   pub readonly rates: store.Table<Name, Rates> = store.Table(),
   pub readonly sheltered: store.Table<(Name, Name), Shelter> = store.Table(),  // by account
+
+  // Each household's renames, numbered from 0. Only open drafts need them, so they aren't saved.
+  pub readonly renames: store.Table<(Name, Int), Rename, store.Unsaved> = store.Table(),
 }
 
 pub State is store.Tables
@@ -136,6 +139,7 @@ pub fn State.snapshot(self, household: Name, day: time.Date) -> Household {
     purchases: rows_of(@purchases, household),
     sheltered: @sheltered_accounts(household),
     tax_year: @tax_year(household, day.year),
+    rename_count: @renames.count_under(household),
   }
 }
 
@@ -263,6 +267,17 @@ pub fn State.rename_account(edit self, household: Name, rename: Rename) {
   // Under the old name, a protection would no longer cover the account's lots.
   policy.protected = scopes.rename_all(policy.protected, NewNames([rename]))
   @households.put(household, policy)
+  @renames.insert((household, @renames.count_under(household)), rename)
+}
+
+// Returns the renames that a draft's records haven't taken up, oldest first.
+pub fn State.renames_since(self, draft: Draft) -> List<Rename> {
+  household = draft.household_name
+  seen = draft.household.rename_count
+  List.filled_by(@renames.count_under(household) - seen, i => {
+    @renames.get((household, seen + i))
+      else panic("renames are numbered in turn, and never removed")
+  })
 }
 
 fn rename_lots(edit rows: Lots, household: Name, rename: Rename) {

@@ -24,7 +24,7 @@ pub table Day | offset: Int {
   after       | 31
 }
 
-pub type Account = own | ira | roth
+pub type Account = own | ira | roth | spare
 pub type Kind = taxable | deferred | exempt
 pub type Slot = Int where 0 <= it < 6  // a lot's name
 pub type Quarters = Int where 1 <= it <= 160
@@ -41,7 +41,7 @@ pub data Books {
   groups: Map<Ticker, Ticker> = Map(),  // the last that was given for each security
   lots: Map<Slot, Held> = Map(),
   protected: Set<Cover> = Set(),
-  purchases: List<(Ticker, Day)> = [],
+  purchases: List<(Account, Ticker, Day)> = [],
   kinds: Map<Account, Kind> = Map(),  // the last that was given for each account
   rates: Rates? = none,
   days: Int = 30,
@@ -133,7 +133,7 @@ pub fn Books.obstacle(self, slot: Slot, day: Day, kept: Set<Cover>) -> Text? {
   if kept.any(cover => cover.takes_in(slot, lot)) { return "kept" }
   if lot.holding.bought.offset > day.offset { return "unbought" }
 
-  var others = copy @purchases
+  var others = @purchases.map(((_, ticker, planned)) => (ticker, planned))
   for other_slot, other in @lots {
     if other_slot != slot { others.push((other.holding.ticker, other.holding.bought)) }
   }
@@ -143,6 +143,34 @@ pub fn Books.obstacle(self, slot: Slot, day: Day, kept: Set<Cover>) -> Text? {
   }
 
   none
+}
+
+pub fn Books.is_in_use(self, account: Account) -> Bool {
+  @has_lot_in(:account(account))
+    or @purchases.any(purchase => purchase.0 == account)
+    or @kind_of(account) != :taxable
+}
+
+pub fn Books.rename(edit self, from: Account, to: Account) {
+  for _, edit lot in @lots {
+    if lot.holding.account == from { lot.holding.account = to }
+  }
+
+  for edit purchase in @purchases {
+    if purchase.0 == from { purchase.0 = to }
+  }
+
+  @kinds[to] = @kind_of(from)
+  @kinds[from] = :taxable
+  rename_covers(edit @protected, from, to)
+}
+
+pub fn rename_covers(edit covers: Set<Cover>, from: Account, to: Account) {
+  covers = Set.of(covers.map(cover => match cover {
+    :account(account) if account == from => Cover.account(to)
+    :holding(account, ticker) if account == from => Cover.holding(to, ticker)
+    else => cover
+  }))
 }
 
 // ## The protocol's words

@@ -19,13 +19,14 @@ pub type Step =
   | list_security(Ticker, Class, group: Ticker?)
   | add_lot(Slot, Holding)
   | remove_lot(Slot)
-  | buy(Ticker, Day)
+  | buy(Account, Ticker, Day)
   | withdraw_purchases
   | protect(Cover)
   | lift_protections
   | wait(days: Count, for_everything: Bool)
   | set_kind(Account, Kind)
   | set_rates(Rates)
+  | rename(from: Account, to: Account)
 
 pub type Mark = x | y  // a savepoint's name
 
@@ -54,8 +55,9 @@ data ModelTerms {
 }
 
 data ModelDraft {
-  books: Books,                // as they were at BEGIN or REFRESH
-  committed: List<ModelSale>,  // by then
+  books: Books,                            // as they were at BEGIN or REFRESH
+  committed: List<ModelSale>,              // by then
+  renames: List<(Account, Account)> = [],  // since then
   day: Day,
   terms: ModelTerms,
   savepoints: List<(Mark, ModelTerms)> = [],
@@ -122,10 +124,10 @@ fn Model.take_step(edit self, step: Step) {
       @add_lot(slot, holding)
     }
     :remove_lot(slot) => @remove_lot(slot)
-    :buy(ticker, day) => {
-      line = "BUY h {@books.purchases.size} other {ticker.symbol()} {day.text()}"
+    :buy(account, ticker, day) => {
+      line = "BUY h {@books.purchases.size} {account.name} {ticker.symbol()} {day.text()}"
       if @attempt(line, not @follows_a_sale(ticker, day), "restricted") {
-        @books.purchases.push((ticker, day))
+        @books.purchases.push((account, ticker, day))
       }
     }
     :withdraw_purchases => while @books.purchases.pop() is not none {
@@ -156,6 +158,7 @@ fn Model.take_step(edit self, step: Step) {
         @books.kinds[account] = kind
       }
     }
+    :rename(from, to) => @rename(from, to)
   }
 
   expect @send("LOTS h") == listing(@books.lots.map((slot, lot) => lot_line(slot, lot)).sorted())
@@ -211,6 +214,44 @@ fn Model.remove_lot(edit self, slot: Slot) {
     expect reply == "OK 0"
     @books.lots.swap_remove(slot)
   }
+}
+
+// ## Renames
+
+fn Model.rename(edit self, from: Account, to: Account) {
+  reply = @send("RENAME h {from.name} {to.name}")
+  if not @books.is_in_use(from) {
+    expect reply == "ERR missing account={from.name}"
+  } else if @books.is_in_use(to) {
+    expect reply == "ERR exists account={to.name}"
+  } else {
+    expect reply == "OK 0"
+    @books.rename(from, to)
+    for edit open in @drafts {
+      if edit open is some(draft) { draft.renames.push((from, to)) }
+    }
+  }
+
+  expect @send("PURCHASES h") == listing(@purchase_lines())
+
+  policy = @send("POLICY h").lines().map(line => Text(line))
+  expect policy.filter(line => line.starts_with("protected="))
+    == @books.protected.map(cover => "protected={cover.text()}")
+  expect policy.filter(line => line.starts_with("account=")) == @sheltered_lines()
+}
+
+fn Model.purchase_lines(self) -> List<Text> {
+  List
+    .filled_by(@books.purchases.size, i => {
+      (account, ticker, day) = @books.purchases[i]
+      "purchase={i} account={account.name} security={ticker.symbol()} date={day.text()} adviser=ann"
+    })
+    .sorted()
+}
+
+fn Model.sheltered_lines(self) -> List<Text> {
+  sheltered = @books.kinds.filter((_, kind) => kind != :taxable)
+  sheltered.map((account, kind) => "account={account.name} kind={kind.name}").sorted()
 }
 
 // ## Sales
@@ -364,7 +405,14 @@ fn ModelDraft.revised(
       draft.savepoints.truncate(place + 1)
     }
     :release(mark) => draft.savepoints.truncate(try @place_of(mark))
-    :refresh => draft = ModelDraft { ..draft, books: latest, committed }
+    :refresh => {
+      for (from, to) in @renames {
+        books.rename_covers(edit draft.terms.kept, from, to)
+        for edit saved in draft.savepoints { books.rename_covers(edit saved.1.kept, from, to) }
+      }
+
+      draft = ModelDraft { ..draft, books: latest, committed, renames: [] }
+    }
   }
 
   if revision is not (:savepoint(_) | :release(_)) { draft.sales = none }

@@ -1,5 +1,5 @@
 import ./amounts { Percent, Price, Shares, worth }
-import ./books { Class, Cover, Day, Holding, Kind, Rates, Slot, Ticker, field }
+import ./books { Account, Class, Cover, Day, Holding, Kind, Rates, Slot, Ticker, field }
 import ./client { Desk, desk_for, desk_with_draft, lee_draft, send, send_all }
 import ./model { Count, Model, Revision, Step }
 import ./state { State }
@@ -229,6 +229,35 @@ test "lots that are recorded again under another name agree with the plain model
   }
 
   model.take_steps([:commit(:ann)])
+}
+
+type Renames = List<(Account, Account, Bool)> where it.size <= 6
+
+// Generated steps seldom rename the very account that a scope names. In each round, one account
+// gives up its name and another takes it.
+test "accounts that are renamed under a draft agree with the plain model" (
+  holdings: Holdings,
+  rates: Rates,
+  renames: Renames,
+  step: Step,
+  cents: u8,
+) {
+  var model = taxed_model(holdings, rates)
+  Holding { account, ticker, .. } = holdings[0]
+  cover = each(Cover.account(account), Cover.holding(account, ticker))
+  model.take_steps([
+    :buy(account, ticker, :before),
+    :begin(:ann, :after, u16(cents) * 7, 30),
+    each(Step.protect(cover), Step.revise(:ann, :keep(cover))),
+    :revise(:ann, :savepoint(:x)),
+    step,
+  ])
+  for (first, second, is_refreshed) in renames {
+    model.take_steps([:rename(first, :spare), :rename(second, first)])
+    if is_refreshed { model.take_steps([:revise(:ann, :refresh), :propose(:ann)]) }
+  }
+
+  model.take_steps([:revise(:ann, :rollback(:x)), :propose(:ann), :commit(:ann)])
 }
 
 type Moves = List<(Ticker, Class)> where it.size <= 4

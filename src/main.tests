@@ -466,3 +466,89 @@ test "whatever fails, a commit is told that its plan exists only if that plan is
     }
   })
 }
+
+// ## Renames
+
+const account_queries = "LOTS lee\nPURCHASES lee\nPOLICY lee"
+
+test "whatever fails, a rename is saved whole or not at all, and a confirmed one is kept" {
+  lots = List.filled_by(40, i => "LOT lee {i.zero_pad(40)} jiont VOO 2020-01-01 1.5 {200 + i}")
+  others: List<Text> = [
+    "BUY lee feb jiont BND 2027-02-01",
+    "ACCOUNT lee jiont deferred",
+    "PROTECT lee account:jiont",
+  ]
+  with_server(() => {
+    send_all("ann", lee_records + lots + others)
+    before = send("ann", account_queries)
+    after = before.replace("jiont", "main")
+    reply = simulate(() => send("bo", "RENAME lee jiont main"))
+
+    reconnect_once_settled()
+    found = send("ann", account_queries)
+    if reply == "OK 0" {
+      expect found == after
+      restart_after_power_loss()
+      expect send("ann", account_queries) == after
+    } else if reply == "ERR down unsaved" {
+      expect found == before
+    } else {
+      expect reply == "" or reply == "ERR down uncertain"
+      expect found == before or found == after
+    }
+  })
+}
+
+test "a kept scope follows the renames since a restart, but not one that wasn't saved" {
+  with_server(() => {
+    send_all("ann", lee_records + ["RENAME lee joint first"])
+    restart_after_power_loss()
+    send_all("ann", lee_draft + ["KEEP account:first"])
+    expect send("bo", "RENAME lee first second") == "OK 0"
+    (fault, refusal) =
+      each((scenarios.DiskFault.full, "unsaved"), (scenarios.DiskFault.error, "uncertain"))
+    set_disk_fault(fault)
+    expect send("bo", "RENAME lee second third") == "ERR down {refusal}"
+
+    set_disk_fault(:ok)
+    wait(1m)
+    send_all("ann", ["HOUSEHOLD ray", "REFRESH"])
+    expect send("ann", "SELL voo-old 1")
+      == "ERR restricted lot=voo-old reason=kept scope=account:second"
+  })
+}
+
+test "when two accounts are given the same name at once, only one gets it" {
+  with_server(() => {
+    send_all("ann", lee_records)
+    before = send("ann", "LOTS lee")
+    (joint, kim) = simulate(
+      only: [],
+      () => tasks.all(
+        () => send("ann", "RENAME lee joint main"),
+        () => send("bo", "RENAME lee kim main"),
+      ),
+    )
+    expect [joint, kim].sorted() == ["ERR exists account=main", "OK 0"]
+    renamed = if joint == "OK 0" { "joint" } else { "kim" }
+    expect send("ann", "LOTS lee") == before.replace(renamed, "main")
+  })
+}
+
+test "when an account is renamed just as it's sold from, the sale comes first or not at all" {
+  with_server(() => {
+    send_all("ann", lee_records)
+    propose("ann")
+    (commit, rename) = simulate(
+      only: [],
+      () => tasks.all(() => send("ann", "COMMIT roof"), () => send("bo", "RENAME lee joint main")),
+    )
+    lots = send("bo", "LOTS lee")
+    expect rename == "OK 0" and lots.count(" account=main ") == 2
+    if commit == "ERR changed lot=voo-new" {
+      expect lots.contains(unsold)
+    } else {
+      expect commit.starts_with("OK 1\nplan=roof ") and lots.contains(sold_once)
+    }
+  })
+}

@@ -178,9 +178,48 @@ fn fill_with_empty_plans(port: net.Port) {
   if client.list("PLANS idle").size != 10_000 { panic("the plans don't match their quota") }
 }
 
-// There are four households already.
+// The household is at its quotas, and ira has 9,001 of the lots and all of the purchases.
+fn rename_largest_account(port: net.Port) {
+  var client = connect(port)
+  accounts = List.filled_by(999, i => name(i)) + ["ira"]
+  add_securities(port, "f")
+  change_each(
+    port,
+    10_000,
+    i => "LOT f {name(i)} {accounts[min(i, 999)]} {symbol(i)} 2020-01-01 1 1",
+  )
+  change_each(port, 10_000, i => "BUY f {name(i)} ira {symbol(i)} 2028-01-01")
+  change_each(port, 1_000, i => "ACCOUNT f {accounts[i]} deferred")
+  change_each(port, 1_000, i => "PROTECT f account:{accounts[i]}")
+  client.begin("f", 50, 50)
+  client.ask_each(1_000, i => "KEEP account:{accounts[i]}")
+  client.ask_each(32, i => "SAVEPOINT {name(i)}")
+  if client.ask("RENAME f ira sep") != ["OK 0"] { panic("the rename had a reply") }
+
+  for request in ["UNPROTECT f account:sep", "REFRESH", "ROLLBACK {name(0)}"] {
+    _ = client.ask(request)
+  }
+
+  if not client.ask("PROPOSE")[1].contains(" sales=0 ") { panic("a kept lot was sold") }
+}
+
+fn check_largest_account(port: net.Port) {
+  var client = connect(port)
+  for (listing, count) in [("LOTS", 9_001), ("PURCHASES", 10_000), ("POLICY", 1)] {
+    lines = client.list("{listing} f")
+    if lines.count(line => line.contains("account=sep ")) != count
+        or lines.any(line => line.contains("ira")) {
+      panic("{listing} doesn't match the rename")
+    }
+  }
+
+  sheltered = client.list("POLICY f").count(line => line.ends_with(" kind=deferred"))
+  if sheltered != 1_000 { panic("{sheltered} accounts are sheltered") }
+}
+
+// There are five households already.
 fn fill_with_households(port: net.Port) {
-  change_each(port, 100_000 - 4, i => "HOUSEHOLD {name(i)}")
+  change_each(port, 100_000 - 5, i => "HOUSEHOLD {name(i)}")
   var client = connect(port)
   client.expect_full("HOUSEHOLD more", "households")
   _ = client.ask("SECURITY {name(0)} BND bonds")
@@ -207,10 +246,12 @@ fn main() {
   fill_with_plans(port)
   commit_largest_plan(port)
   net_plan = commit_largest_net_plan(port)
+  rename_largest_account(port)
   _ = exec.stop(first, :kill, 10s)
 
   second = start_server(port)
   check_largest_plan(port)
+  check_largest_account(port)
   if connect(port).list("PLANS taxed") != [net_plan] { panic("the net plan has changed") }
   fill_with_households(port)
   if exec.stop(second, :term, 10s) is not :exited(0) { panic("the server didn't stop cleanly") }

@@ -32,11 +32,11 @@ pub type Draft {
     @household_name == old @household_name and @terms.day == old @terms.day
   }
   claim every saved in @savepoints { saved.terms.day == @terms.day }
-  // A name means one savepoint, which nothing but the savepoints' own commands can alter.
+  // A name means one savepoint, which only the savepoints' own commands and a refresh can alter.
   claim every j in 0..@savepoints.size {
     every i in 0..j { @savepoints[i].name != @savepoints[j].name }
   }
-  claim every method except [add_savepoint, roll_back_to, release] {
+  claim every method except [add_savepoint, roll_back_to, release, refresh] {
     identical(@savepoints, old @savepoints)
   }
   // Only a refresh changes the draft's records, so a rollback doesn't undo one.
@@ -62,7 +62,12 @@ pub fn Draft.adjust(edit self, adjustment: Adjustment) {
 // Takes up the household's latest records, and the renames since the last ones. Kept scopes follow
 // their accounts, even in savepoints. The other terms, and so the prices, stay as they are.
 pub fn Draft.refresh(edit self, take household: Household, renames: [Rename]) {
-  claim identical(@household, old household) and identical(@terms, old @terms)
+  claim identical(@household, old household) and terms.is_renamed(old @terms, @terms, renames)
+  claim @savepoints.size == old @savepoints.size
+  claim every i, saved in old @savepoints {
+    @savepoints[i].name == saved.name
+      and terms.is_renamed(saved.terms, @savepoints[i].terms, renames)
+  }
 
   if not renames.is_empty() {
     new_names = NewNames(renames)

@@ -79,7 +79,13 @@ pub fn Lot.new(
   Lot { account, symbol, bought, shares, cost }
 }
 
-pub fn Lot.with_account(self, account: Name) -> Lot { Lot { ..self, account } }
+pub fn Lot.with_account(self, account: Name) -> Lot {
+  claim result.account == account
+  claim (result.symbol, result.bought, result.shares, result.cost, result.sold)
+    == (@symbol, @bought, @shares, @cost, @sold)
+
+  Lot { ..self, account }
+}
 
 // The two differ at most in how much has been sold.
 pub spec fn is_same_purchase(a: Lot, b: Lot) -> Bool {

@@ -5,7 +5,7 @@ import ./names { Name, Symbol }
 import ./protocol { Change, Query }
 import ./replies { Rejection, Reply }
 import ./scopes { Scope }
-import ./state { State }
+import ./state { State, is_renamed }
 import ./views
 
 pub fn apply(edit state: State, adviser: Str, household: Name, change: Change) -> Reply {
@@ -21,13 +21,22 @@ pub fn apply(edit state: State, adviser: Str, household: Name, change: Change) -
       and result.lines.is_empty() == state.is_clear_of_sales(household, lot.symbol, lot.bought)
   }
 
+  // This says all that a RENAME does, so the claims below leave one out where it changes a name.
+  claim if succeeds and change is :rename_account(rename) {
+    is_renamed(old state, state, household, rename)
+  }
+
+  claim change is :rename_account(_) or identical(state.renames, (old state).renames)
+
   // **Restrictions last.** A protection holds from its PROTECT until its own UNPROTECT, and a
   // planned purchase until its own UNBUY.
   claim if succeeds and change is :protect(scope) { state.has_protection(household, scope) }
   claim every owner: Name {
     every scope: Scope {
       if (old state).has_protection(owner, scope) {
-        state.has_protection(owner, scope) or (owner == household and change == :unprotect(scope))
+        state.has_protection(owner, scope)
+          or (owner == household and change == :unprotect(scope))
+          or (succeeds and change is :rename_account(_))
       }
     }
   }
@@ -36,6 +45,7 @@ pub fn apply(edit state: State, adviser: Str, household: Name, change: Change) -
     if (old state).purchases.row(key) is some(planned) {
       state.purchases.row(key) == planned
         or (key.0 == household and change == :remove_purchase(key.1))
+        or (succeeds and change is :rename_account(_))
     }
   }
 
@@ -74,6 +84,7 @@ pub fn apply(edit state: State, adviser: Str, household: Name, change: Change) -
     if (old state).lots.row(key) is some(lot) {
       state.lots.row(key) == lot
         or (key.0 == household and change == :remove_lot(key.1) and lot.sold == 0)
+        or (succeeds and change is :rename_account(_))
     }
   }
 
@@ -81,6 +92,8 @@ pub fn apply(edit state: State, adviser: Str, household: Name, change: Change) -
   claim every key: (Name, Name) {
     if (old state).has_protection(key.0, :lot(key.1)) and (old state).lots.row(key) is some(lot) {
       state.lots.row(key) == lot
+        or (change is :rename_account(rename)
+          and state.lots.row(key) == lot.with_account(rename.to))
     }
   }
 
@@ -105,6 +118,7 @@ pub fn apply(edit state: State, adviser: Str, household: Name, change: Change) -
   claim every key: (Name, Name) {
     state.sheltered.row(key) == (old state).sheltered.row(key)
       or (change is :set_kind(account, _) and key == (household, account))
+      or (succeeds and change is :rename_account(_))
   }
 
   if change is not :create { state.check_household(household) }

@@ -3,13 +3,26 @@ import ./names { Name }
 
 pub data Rename { from: Name, to: Name }
 
-// What each account is called after a series of renames.
+// What an account is called after these renames, which are oldest first.
+pub spec fn name_after(renames: [Rename], account: Name) -> Name {
+  first = renames.first() else return account
+  name_after(renames[1..], if account == first.from { first.to } else { account })
+}
+
+// A series of renames, gathered so that looking up a name doesn't take longer if there are more.
 pub type NewNames { by_old_name: Map<Name, Name> }
 
-// The renames are oldest first.
 pub fn NewNames.new(renames: [Rename]) -> NewNames {
+  claim every account: Name { result.name_for(account) == name_after(renames, account) }
+
   var names = NewNames { by_old_name: Map() }
-  for rename in reverse renames { names.by_old_name[rename.from] = names.name_for(rename.to) }
+  for at, rename in reverse renames {
+    invariant every account: Name {
+      names.name_for(account) == name_after(renames[at..], account)
+    }
+
+    names.by_old_name[rename.from] = names.name_for(rename.to)
+  }
 
   names
 }

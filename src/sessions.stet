@@ -54,7 +54,12 @@ pub fn Session.run(edit self, state: State, command: DraftCommand) -> Reply {
   // Nothing that the adviser has stated, such as a holding to keep, is dropped by another command.
   claim if (old @draft) is some(was)
       and (fails or command is not (:abort | :adjust(_) | :rollback(_))) {
-    @draft is some(draft) and identical(draft.terms, was.terms)
+    @draft is some(draft)
+      and if succeeds and command is :refresh {
+        terms.is_renamed(was.terms, draft.terms, state.renames_since(was))
+      } else {
+        identical(draft.terms, was.terms)
+      }
   }
 
   match command {

@@ -89,6 +89,9 @@ After a REFRESH or a ROLLBACK, a draft may keep a `lot:NAME` that its records no
 target a class that no security is in, even at 0 percent. PROPOSE then gets
 `ERR missing scope=lot:NAME` or `ERR missing class=NAME`, and the draft stays open to be put right.
 
+After a RENAME, a proposal that sells from that account gets `ERR changed lot=NAME` at COMMIT. Send
+REFRESH and PROPOSE again. One that sells only from other accounts needs no REFRESH.
+
 A refused request changes nothing, and the ones after it still run, so read the replies before you
 send a real COMMIT. `ERR down unsaved` means that a change wasn't saved. After `ERR down uncertain`
 or no reply it may have been, or may be yet, even if no listing shows it. So send it again under the
@@ -163,6 +166,9 @@ the rates are. At 10^12 and 70% that household's proposal takes about 0.7 s, and
 Connections are let in as if each needed 16 MB, but the largest draft takes about 55 MB. If memory
 runs out, the connection that asks for more is reset, and its draft is lost.
 
+Renames have no quota, and the largest takes about 0.1 s. So that open drafts can follow them, each
+holds about 100 bytes of memory until the server restarts.
+
 ## What's proved, and what isn't
 The proofs start from a parsed request and stop short of a reply's text. They take the store on
 trust, and say nothing of a request that panics or never ends.
@@ -208,15 +214,22 @@ the last try. What's proved of dear and sheltered lots goes by that try's amount
 
 **A draft** gets a proposal only from PROPOSE, and loses it at any change to its terms or records. An
 adjustment changes just what it names, and none moves a pinned price. A rollback restores exactly its
-savepoint's terms, and doesn't undo a refresh. A draft's commands save nothing until COMMIT.
+savepoint's terms, and doesn't undo a refresh. A refresh changes no terms, in the draft or its
+savepoints, except that kept scopes follow the renames since its records were read, in their order. A
+draft's commands save nothing until COMMIT.
+
+**A rename** is accepted just when the household exists, the old name is in use and the new one isn't,
+unless the store can't save it. It's one change to the store. It gives the new name to all of the
+account's lots, planned purchases and protections, keeps its kind, and leaves the old name unused and
+taxable. Nothing else in any household's records changes, and every protected lot stays protected.
 
 **Restrictions.** A scope covers just the lots with its name, account, security or holding.
 Securities are related just when their groups are the same. A protection lasts until its UNPROTECT,
-and a planned purchase until its UNBUY. Only WAIT changes the waiting period, only RATES the rates,
-only ACCOUNT an account's kind, only a SECURITY that gives a group changes one, and only UNLOT
-removes a lot. UNLOT is accepted just when the lot is unsold and isn't protected by its name. A BUY
-that's otherwise valid is refused, and a LOT gets a warning, exactly when a committed sale would have
-had to wait for it.
+and a planned purchase until its UNBUY, under its account's latest name. Only WAIT changes the waiting
+period, only RATES the rates, only ACCOUNT an account's kind, only a SECURITY that gives a group
+changes one, and only UNLOT removes a lot. UNLOT is accepted just when the lot is unsold and isn't
+protected by its name. A BUY that's otherwise valid is refused, and a LOT gets a warning, exactly when
+a committed sale would have had to wait for it.
 
 **Figures.** A lot's sold and remaining cost add up to its original cost, with the sold part in
 proportion to the nearest cent. Proceeds are shares times price to the nearest cent, and a gain is
@@ -235,6 +248,8 @@ also works out each sale again, and stops if it isn't the one that was shown.
 - That a plan is saved whole or not at all, and that a confirmed one is kept. Crashes and disk failures
   are simulated for plans of 1 and 43 sales, and so are races with a commit (for the same shares, or
   the same loss), a BUY and a PROTECT, and between a PROTECT and an UNLOT.
+- That the store saves a rename whole or not at all, and that a draft follows only those that were
+  saved. Crashes and disk failures are simulated, and so are races with a commit and another rename.
 - Sign-in, parsing, paging, the text of replies, which refusal comes first, when ACCOUNT is refused,
   and that a household over the limit on its worth is refused.
 - Most quotas. test/run.stet fills each of those on saved records in the built server.

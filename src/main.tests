@@ -518,6 +518,19 @@ test "a kept scope follows the renames since a restart, but not one that wasn't 
   })
 }
 
+test "an account stays kept if the draft is refreshed while its rename is being saved" {
+  with_server(() => {
+    send_all("ann", lee_records + lee_draft + ["KEEP account:joint"])
+    set_disk_fault(:slow(2s))
+    expect write_bytes("bo", "RENAME lee joint main\n", 50ms).bytes().is_empty()
+    for account in ["joint", "main"] {
+      expect send("ann", "REFRESH\nSELL voo-old 1")
+        == "OK 0\nERR restricted lot=voo-old reason=kept scope=account:{account}"
+      wait(10s)
+    }
+  })
+}
+
 test "when two accounts are given the same name at once, only one gets it" {
   with_server(() => {
     send_all("ann", lee_records)

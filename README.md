@@ -171,14 +171,18 @@ holds about 100 bytes of memory until the server restarts.
 
 ## What's proved, and what isn't
 The proofs start from a parsed request and stop short of a reply's text. They take the store on
-trust, and say nothing of a request that panics or never ends.
+trust, and say nothing of a request that panics or never ends. Two jobs that several rules rely on are
+only tested: looking up the kind of a lot's account, and passing a request to the code that's proved
+for it without refusing it on the way.
 
 ### Proved
 **A commit** that succeeds, against the household's records at that moment:
 - sells no more shares than a lot has left, and none from a lot that differs from what the draft saw
-- leaves alone every lot that's covered by a protection or by one of the draft's kept scopes
-- has no sale that has to wait within the waiting period of a related lot or planned purchase, in any
-  account, whoever added it and whenever
+- leaves alone every lot that's covered by a protection or by one of the draft's kept scopes. A kept
+  account goes by the name that the draft last saw, so one that has been renamed since isn't proved
+  safe until REFRESH (REVIEWS.md has a case where it's sold from)
+- obeys the waiting period around every related lot and planned purchase, in any account, whoever
+  added it and whenever
 - sells from no account whose kind differs from the one that its sale shows
 - has a tax just when the household has rates, which is right for those rates and that year's plans,
   and is between 0 and the proceeds
@@ -191,16 +195,20 @@ A proposal that passes those checks is refused only for its name or a quota, or 
 save it. A commit is one change to the store, and succeeds only after that change has. No request
 alters or removes a committed plan or sale, or records a sale from a protected lot.
 
-**A proposal** sells only what may be sold, and keeps the adviser's own sales exact. It falls short,
-gross or net, only if it sells all of every other lot that may be sold and is worth something. If it's
-over the amount (the last try's, if it's net) and the server chose any sales, one of those is such
-that a share fewer would fall short of that. A draft has no proposal while it keeps a lot, or targets
-a class, that its records lack, or while its amount is net and they have no rates. Otherwise, one
-with an amount, a target, its prices and no forbidden SELL is refused a proposal only if the
-household is over the limit on its worth. Given how far each class is over its target and its lots
-in order, the cash is divided into whole shares so that no swap of equal worth between two classes
-could bring the mix closer. Working out those figures, and keeping what isn't needed, is only
-tested.
+**A proposal**
+- sells only what may be sold, and keeps the adviser's own sales exact
+- falls short, gross or net, only if it sells all of every other lot that may be sold and is worth
+  something
+- is over the amount by less than one share of some lot that the server chose, if it chose any. That
+  may be the highest-priced share, so cheaper ones may be sold that aren't needed.
+
+A draft has no proposal while it keeps a lot, or targets a class, that its records lack, or while its
+amount is net and they have no rates. Any other draft with an amount, a target, its prices and no
+forbidden SELL gets one, unless the household is over the limit on its worth.
+
+**The mix** has one step proved. When the cash is first divided among classes, no swap of exactly equal
+worth between two of them could bring the mix closer. The figures that go into that step, and the mix
+that the proposal ends with, are only tested.
 
 **A dear lot** is never chosen by the server if the other lots that it could choose can raise the
 cash still needed. The proposal is then over the amount by at most twice that cash. That dear lots
@@ -210,7 +218,7 @@ take their usual turns when the others can't raise it is only tested.
 could choose, apart from lots held as dear.
 
 **A net amount** is tried in the steps that Tax describes, which come to an end, and the proposal is
-the last try. What's proved of dear and sheltered lots goes by that try's amount.
+the last try. The rules on dear lots, sheltered lots and being over the amount go by that try's amount.
 
 **A draft** gets a proposal only from PROPOSE, and loses it at any change to its terms or records. An
 adjustment changes just what it names, and none moves a pinned price. A rollback restores exactly its
@@ -223,13 +231,16 @@ unless the store can't save it. It's one change to the store. It gives the new n
 account's lots, planned purchases and protections, keeps its kind, and leaves the old name unused and
 taxable. Nothing else in any household's records changes, and every protected lot stays protected.
 
-**Restrictions.** A scope covers just the lots with its name, account, security or holding.
-Securities are related just when their groups are the same. A protection lasts until its UNPROTECT,
-and a planned purchase until its UNBUY, under its account's latest name. Only WAIT changes the waiting
-period, only RATES the rates, only ACCOUNT an account's kind, only a SECURITY that gives a group
-changes one, and only UNLOT removes a lot. UNLOT is accepted just when the lot is unsold and isn't
-protected by its name. A BUY that's otherwise valid is refused, and a LOT gets a warning, exactly when
-a committed sale would have had to wait for it.
+**Restrictions**
+- A scope covers just the lots with its name, account, security or holding. Securities are related
+  just when their groups are the same.
+- A protection lasts until its UNPROTECT, and a planned purchase until its UNBUY. A rename moves all
+  that have the old name, even a protection that was given for an earlier account of that name.
+- Only WAIT changes the waiting period, only RATES the rates, and only ACCOUNT an account's kind. A
+  security's group changes only when a SECURITY gives one.
+- Only UNLOT removes a lot. It's accepted just when the lot is unsold and isn't protected by its name.
+- A BUY that's otherwise valid is refused, and a LOT gets a warning, exactly when a committed sale
+  would have had to wait for it.
 
 **Figures.** A lot's sold and remaining cost add up to its original cost, with the sold part in
 proportion to the nearest cent. Proceeds are shares times price to the nearest cent, and a gain is

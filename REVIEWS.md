@@ -56,3 +56,53 @@ All of it was on the built server.
   a REFRESH after 200,000 renames (0.1 s).
 - A stranger, a repeated RENAME, a request cut short, and odd names, numbers and dates.
 - A second server on the same data (exit 3), a log cut short (exit 4), and data reached by a link.
+
+## 2027-01-08, a second look at the same code (ffd45ec)
+No new bug was found. This review looked where the one above didn't, and that one's bug and questions
+are still open. Below, X and D are stocks and B is bonds. A draft is dated 2027-01-07, with X at 100
+and B at 50.
+
+### For the owner to decide
+These follow from rules in README.md or NOTES.md, but could hurt a user. Each was seen.
+1. **Should a net amount sell a dear or sheltered lot when the others leave enough after tax?** Take
+   `LOT n x joint X 2026-06-01 100 2000`, `LOT n b joint B 2020-03-02 40 8000`,
+   `LOT n d joint D 2020-03-02 1 100000` and `RATES n 37 15 25`, with D at 700000 and
+   `TARGET bonds:100`. `RAISE 10000 net` sells d, for **700,000 and a tax of 90,000**, and that
+   commits. With `KEEP lot:d` it sells x and b, and nets 11,260 after a tax of 740. The first try
+   doesn't reach b's loss, so the second asks for 12,960, which is more than x and b raise. With 100
+   shares of X in a deferred account in place of d, it withdraws 1,000 that isn't needed. These are
+   the tries that you asked for, but README.md doesn't warn of this case.
+2. **Should a group be refused if it's the symbol of a security in another group?** Send
+   `SECURITY g VOO stocks SP500`, and then `SECURITY g IVV stocks VOO` to relate IVV to VOO. Both get
+   `OK 0`, but the two aren't related. With `BUY g feb joint IVV 2027-02-01` planned, a loss on VOO
+   commits with no wait. Also, NOTES.md's way to take a security out of a group does nothing if the
+   group is named after it: while IVV's group is VOO, `SECURITY g VOO stocks VOO` leaves them related.
+3. **Should a lot that's dated after the sale count in the mix?** I hold 10,000 each of X and B, and a
+   lot of 1,000 X is dated 2028-01-02. With `TARGET stocks:50 bonds:50`, `RAISE 10000` sells all the X
+   that I hold and no B. It shows stocks at 90.91 percent afterwards, though on that day they're at 0.
+4. **Should a loss in a sheltered account wait?** It counts in no total of gains, but it's held as
+   `reason=waiting` like any other. With a purchase of X planned, my only deferred lot was held for
+   that reason, and the cash came from an exempt account. WAIT can't leave out sheltered accounts.
+5. **Should a blank line close the connection?** It gets `ERR unknown command`, so pressing Enter
+   twice loses the draft and its savepoints. In a script of 5,000 LOTs, one blank line stopped the
+   rest. A line that's left half sent for 30 seconds also closes it, which README.md doesn't say.
+
+### What else was tried, with nothing wrong
+All of it was on the built server.
+- How cash is divided among classes: 17,829 proposals in 1,500 random households, against a separate
+  model that sells one share at a time, with kinds, tax, net amounts and earlier plans. 7,523 of them
+  sold from several classes. Every total, tax and mix was right. The sales differed in two: one had
+  classes within two cents of a tie, and one also sold a lot's last 0.0067 share, which added no cent.
+- Records saved by the builds from before tax and before renames, after a stop and after a kill. They
+  open unchanged, and going back to the build from before tax is refused (exit 4).
+- 1.2 million lots in 20,000 households, with a draft open through a rename and three rewrites of the
+  log. A restart took 2.4 s. Twelve kills while the log was being rewritten lost no confirmed plan.
+- About 370 flipped bytes, and each of the log's files removed in turn. The server either showed the
+  same records or refused to start (exit 4).
+- The data folder moved, removed or overwritten while in use. The server refuses changes, though in
+  two cases it confirmed one more commit first. When a moved folder is put back, it recovers, and an
+  open draft still follows renames. A sync that fails on an intact folder wasn't tried.
+- A full memory limit, 3,000 silent strangers, a client that doesn't read, one that half closes, CRLF,
+  the longest line, odd TOKENS, and paging through names that begin with one another.
+- The slowest requests found. SELL takes about 6 ms when 18,000 lots and purchases are all in the
+  waiting period, so 9,000 SELLs took 51 s. LOT and BUY take about 45 ms near 99,000 committed sales.

@@ -227,3 +227,35 @@ test "a kept scope isn't moved by an earlier rename, or by another household's" 
   ])
   expect desk.sales_after(["REFRESH"]) == ["x 10"]
 }
+
+// ## Commits with no refresh
+
+// Afterwards x looks just as it did, but it's in the account that was called trust.
+const x_joins_trust: [Str] = [
+  "UNLOT e x",
+  "LOT e x trust X 2020-03-02 100 9000",
+  "RENAME e trust joint",
+]
+
+test "a commit doesn't sell from a kept account that has taken the name of the lot's old one" {
+  var desk = desk_with_two_accounts()
+  expect desk.sales_after(["KEEP account:trust"]) == ["x 10"]
+  send_all(edit desk.state, x_joins_trust)
+  expect desk.send("COMMIT p") == "ERR changed lot=x"
+  expect desk.send("PLANS e") == "OK 0"
+
+  desk.send_all(["REFRESH", "PROPOSE"])
+  expect desk.send("REASONS") == """
+    OK 2
+    lot=x class=stocks action=hold reason=kept scope=account:joint
+    lot=y class=stocks action=hold reason=kept scope=account:joint
+    """
+}
+
+test "a sale from an account that the draft knew by another name needs a refresh, kept or not" {
+  var desk = desk_with_two_accounts()
+  expect desk.sales_after([]) == ["x 10"]
+  send_all(edit desk.state, x_joins_trust)
+  expect desk.send("COMMIT p") == "ERR changed lot=x"
+  desk.send_all(["REFRESH", "PROPOSE", "COMMIT p"])
+}

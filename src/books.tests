@@ -111,6 +111,10 @@ fn Cover.takes_in(self, slot: Slot, lot: Held) -> Bool {
   }
 }
 
+pub fn Cover.names(self, account: Account) -> Bool {
+  self == :account(account) or (self is :holding(named, _) and named == account)
+}
+
 pub fn Books.has_lot_in(self, cover: Cover) -> Bool {
   @lots.any((slot, lot) => cover.takes_in(slot, lot))
 }

@@ -240,6 +240,21 @@ fn Model.rename(edit self, from: Account, to: Account) {
   expect policy.filter(line => line.starts_with("account=")) == @sheltered_lines()
 }
 
+// Each account that the draft knew, with its present name. It's gone once another of them takes that.
+fn ModelDraft.accounts_now(self) -> List<(Account, Account)> {
+  known = Account.all.filter(account => {
+    @books.is_in_use(account) or @terms.kept.any(cover => cover.names(account))
+  })
+
+  var accounts = known.map(account => (account, account))
+  for (from, to) in @renames {
+    (was, _) = accounts.first_where(((_, now)) => now == from) else continue
+    accounts = accounts.filter(((_, now)) => now != from and now != to) + [(was, to)]
+  }
+
+  accounts
+}
+
 fn Model.purchase_lines(self) -> List<Text> {
   List
     .filled_by(@books.purchases.size, i => {
@@ -623,6 +638,9 @@ fn Model.commit(edit self, adviser: Adviser) {
 
   is_allowed = draft.shortfall(sales) == 0
     and sales.all(sale => @books.lots.get(sale.slot) == sale.lot)
+    and sales.all(sale => {
+      draft.accounts_now().all(((was, now)) => now != sale.lot.holding.account or was == now)
+    })
     and sales.all(sale => @books.may_sell(sale.slot, sale.day, kept))
   if not is_allowed {
     expect ["short ", "changed lot=", "restricted "].any(why => reply.starts_with("ERR {why}"))

@@ -260,6 +260,36 @@ test "accounts that are renamed under a draft agree with the plain model" (
   model.take_steps([:revise(:ann, :rollback(:x)), :propose(:ann), :commit(:ann)])
 }
 
+type Shuffles = List<(Account, Account)> where it.size <= 3
+
+// Generated steps seldom leave a lot looking as it did. Here the first lot's account is emptied,
+// and the lot is recorded in any account, which is then given the first one's name.
+test "a proposed lot that's moved between renamed accounts agrees with the plain model" (
+  holdings: Holdings,
+  kept: Cover,
+  shuffles: Shuffles,
+  moved_to: Account,
+) {
+  var model = Model(holdings)
+  lot = holdings[0]
+  model.take_steps([
+    :begin(:ann, :after, 0, 30),
+    :revise(:ann, :keep(kept)),
+    :revise(:ann, :sell(0, 1)),
+    :propose(:ann),
+  ])
+  for slot, holding in holdings {
+    if holding.account == lot.account { model.take_steps([:remove_lot(slot)]) }
+  }
+
+  model.take_steps(shuffles.map(((from, to)) => Step.rename(from, to)))
+  model.take_steps([
+    :add_lot(0, Holding { ..lot, account: moved_to }),
+    :rename(moved_to, lot.account),
+    :commit(:ann),
+  ])
+}
+
 type Moves = List<(Ticker, Class)> where it.size <= 4
 
 test "a draft whose securities move to other classes agrees with the plain model" (

@@ -9,6 +9,15 @@ pub spec fn name_after(renames: [Rename], account: Name) -> Name {
   name_after(renames[1..], if account == first.from { first.to } else { account })
 }
 
+// One of these renames gives the account the name that the other has by then, which is possible
+// only while the other is out of use.
+pub spec fn takes_name_of(renames: [Rename], account: Name, other: Name) -> Bool {
+  last = renames.last() else return false
+  earlier = renames[..renames.size - 1]
+  (last.from == name_after(earlier, account) and last.to == name_after(earlier, other))
+    or takes_name_of(earlier, account, other)
+}
+
 // A series of renames, gathered so that looking up a name doesn't take longer if there are more.
 pub type NewNames { by_old_name: Map<Name, Name> }
 

@@ -28,6 +28,13 @@ pub fn Scope.covers(self, name: Name, lot: Lot) -> Bool {
   }
 }
 
+pub fn Scope.account_name(self) -> Name? {
+  match self {
+    :account(account) | :holding(account, _) => account
+    :lot(_) | :security(_) => none
+  }
+}
+
 // It's written as a client writes it, as in `holding:joint:VOO`.
 pub Scope is Shown {
   fn text(self) -> Text {

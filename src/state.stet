@@ -11,7 +11,7 @@ import ./households {
 import ./lots { Lot, Sale }
 import ./names { Name, Symbol }
 import ./plans { Plan }
-import ./renames { NewNames, Rename }
+import ./renames { NewNames, Rename, takes_name_of }
 import ./replies { Rejection }
 import ./restrictions { Obstacle, is_outside }
 import ./scopes { Scope }
@@ -587,6 +587,20 @@ pub fn State.commit(edit self, name: Name, adviser: Str, draft: Draft) -> Plan {
         and not (is_outside(policy.protected, lot_name, lot)
           and is_outside(draft.terms.kept, lot_name, lot)) {
       @lots.row((draft.household_name, lot_name)) == lot
+    }
+  }
+
+  // **A kept account** does too, whatever it's called now. Another account that took its name in
+  // passing isn't kept until a refresh.
+  spec unseen = (old self).renames_since(draft)
+  claim every scope in draft.terms.kept {
+    every lot_name: Name {
+      if (old @lots).row((draft.household_name, lot_name)) is some(lot)
+          and scope.account_name() is some(kept)
+          and scopes.scope_after(unseen, scope).covers(lot_name, lot)
+          and not takes_name_of(unseen, lot.account, kept) {
+        @lots.row((draft.household_name, lot_name)) == lot
+      }
     }
   }
 

@@ -1,13 +1,12 @@
 # Notes
 
 ## Open questions about the spec
-- **Should protections and kept scopes follow a renamed account?** The ticket doesn't mention them,
-  but under the old name they'd cover nothing, and the holdings could be sold (rule 2). So here they
-  follow: protections at once, and a draft's kept scopes, with those in its savepoints, at REFRESH.
+None.
 
 ## Rules that must always hold
 1. No plan sells more shares than a lot holds, even when two advisers commit at once.
-2. No plan touches a holding that's protected, or that its draft was told to keep.
+2. No plan touches a holding that's protected, or that its draft was told to keep, even in an account
+   that's been renamed since the draft read the records.
 3. A lot's original cost divides exactly, to the cent, between its sold and its remaining shares.
 4. No plan is committed with a sale inside the waiting period of a related purchase, even one that
    a colleague planned after the draft began.
@@ -76,6 +75,8 @@
 - A scope alone doesn't put a name in use. One that already has the new name stays, and covers the
   renamed account. Two scopes that become the same are one.
 - An account that's renamed and then given its name back hasn't changed, so it doesn't stop a COMMIT.
+- A draft knows the accounts that are in use in its records, and those that it keeps. At COMMIT, any
+  other counts as the account whose name it's given, as if its lots had been recorded under that name.
 - A pinned price can be changed only by rolling back to before it. A rollback doesn't undo a refresh.
 - Proceeds, costs and tax round to the nearest cent, and half a cent rounds up.
 - A connection isn't promised room for the largest draft (see Limits in README.md).

@@ -90,7 +90,8 @@ target a class that no security is in, even at 0 percent. PROPOSE then gets
 `ERR missing scope=lot:NAME` or `ERR missing class=NAME`, and the draft stays open to be put right.
 
 After a RENAME, a proposal that sells from that account gets `ERR changed lot=NAME` at COMMIT. Send
-REFRESH and PROPOSE again. One that sells only from other accounts needs no REFRESH.
+REFRESH and PROPOSE again. That goes for any sale from an account that the draft knew by another name,
+even if the lot now looks as it did. One that sells only from other accounts needs no REFRESH.
 
 A refused request changes nothing, and the ones after it still run, so read the replies before you
 send a real COMMIT. `ERR down unsaved` means that a change wasn't saved. After `ERR down uncertain`
@@ -178,9 +179,10 @@ for it without refusing it on the way.
 ### Proved
 **A commit** that succeeds, against the household's records at that moment:
 - sells no more shares than a lot has left, and none from a lot that differs from what the draft saw
-- leaves alone every lot that's covered by a protection or by one of the draft's kept scopes. A kept
-  account goes by the name that the draft last saw, so one that has been renamed since isn't proved
-  safe until REFRESH (REVIEWS.md has a case where it's sold from)
+- sells from no account that the draft knew by another name
+- leaves alone every lot that's covered by a protection or by one of the draft's kept scopes, even if
+  the kept account has been renamed since the draft read the records. That doesn't cover another
+  account that took the kept one's name in passing
 - obeys the waiting period around every related lot and planned purchase, in any account, whoever
   added it and whenever
 - sells from no account whose kind differs from the one that its sale shows

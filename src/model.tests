@@ -240,7 +240,8 @@ fn Model.rename(edit self, from: Account, to: Account) {
   expect policy.filter(line => line.starts_with("account=")) == @sheltered_lines()
 }
 
-// Each account that the draft knew, with its present name. It's gone once another of them takes that.
+// Each account that the draft knew, with its present name. It's gone once another of them takes
+// that.
 fn ModelDraft.accounts_now(self) -> List<(Account, Account)> {
   known = Account.all.filter(account => {
     @books.is_in_use(account) or @terms.kept.any(cover => cover.names(account))

@@ -9,6 +9,16 @@ pub spec fn name_after(renames: [Rename], account: Name) -> Name {
   name_after(renames[1..], if account == first.from { first.to } else { account })
 }
 
+pub proof fn can_be_split(renames: [Rename], at: Int, account: Name) {
+  require 0 <= at <= renames.size
+  claim name_after(renames, account)
+    == name_after(renames[at..], name_after(renames[..at], account))
+
+  if at > 0 {
+    can_be_split(renames[1..], at - 1, name_after(renames[..1], account))
+  }
+}
+
 // One of these renames gives the account the name that the other has by then, which is possible
 // only while the other is out of use.
 pub spec fn takes_name_of(renames: [Rename], account: Name, other: Name) -> Bool {

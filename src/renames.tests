@@ -259,3 +259,40 @@ test "a sale from an account that the draft knew by another name needs a refresh
   expect desk.send("COMMIT p") == "ERR changed lot=x"
   desk.send_all(["REFRESH", "PROPOSE", "COMMIT p"])
 }
+
+test "a draft knows an account with no lots if it's kept, is sheltered or has a planned purchase" {
+  request = each(
+    "KEEP account:trust",
+    "KEEP holding:trust:X",
+    "ACCOUNT e trust exempt",
+    "BUY e feb trust B 2027-02-01",
+  )
+  var desk = desk_with_two_accounts()
+  expect desk.sales_after([request, "UNLOT e y", "REFRESH"]) == ["x 10"]
+  send_all(edit desk.state, x_joins_trust)
+  expect desk.send("COMMIT p") == "ERR changed lot=x"
+}
+
+test "an account that the draft never knew counts as the one whose name it's given" {
+  (requests, reply) = each(
+    ("RENAME e typo joint", "OK 1"),
+    ("UNLOT e y; RENAME e typo trust; RENAME e trust joint", "ERR changed lot=x"),
+  )
+  var desk = desk_with_two_accounts()
+  expect desk.sales_after(["KEEP account:trust"]) == ["x 10"]
+  send_all(edit desk.state, ["UNLOT e x", "LOT e x typo X 2020-03-02 100 9000"])
+  send_all(edit desk.state, requests.split_text("; ").list())
+  expect desk.send("COMMIT p").lines()[0] == reply
+}
+
+test "an account that takes an empty kept one's name and gives it back is kept only after a refresh" {
+  var desk = desk_with_two_accounts()
+  expect desk.sales_after(["KEEP account:trust"]) == ["x 10"]
+  send_all(edit desk.state, ["UNLOT e y", "RENAME e joint trust", "RENAME e trust joint"])
+  if each(false, true) {
+    desk.send_all(["REFRESH"])
+    expect desk.send("SELL x 1") == "ERR restricted lot=x reason=kept scope=account:joint"
+  } else {
+    desk.send_all(["COMMIT p"])
+  }
+}

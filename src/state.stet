@@ -11,7 +11,7 @@ import ./households {
 import ./lots { Lot, Sale }
 import ./names { Name, Symbol }
 import ./plans { Plan }
-import ./renames { NewNames, Rename, takes_name_of }
+import ./renames { NewNames, Rename, name_after, takes_name_of }
 import ./replies { Rejection }
 import ./restrictions { Obstacle, is_outside }
 import ./scopes { Scope }
@@ -537,8 +537,9 @@ fn State.group_of(self, household: Name, symbol: Symbol) -> Symbol {
 // The check and the sales are in one change, so nothing that a colleague does can come between
 // them.
 pub fn State.commit(edit self, name: Name, adviser: Str, draft: Draft) -> Plan {
+  spec unseen = (old self).renames_since(draft)
   claim if succeeds {
-    plans.can_commit((old self).snapshot(draft.household_name, draft.terms.day), draft)
+    plans.can_commit((old self).snapshot(draft.household_name, draft.terms.day), draft, unseen)
   }
 
   claim if succeeds {
@@ -592,7 +593,6 @@ pub fn State.commit(edit self, name: Name, adviser: Str, draft: Draft) -> Plan {
 
   // **A kept account** does too, whatever it's called now. Another account that took its name in
   // passing isn't kept until a refresh.
-  spec unseen = (old self).renames_since(draft)
   claim every scope in draft.terms.kept {
     every lot_name: Name {
       if (old @lots).row((draft.household_name, lot_name)) is some(lot)
@@ -610,7 +610,7 @@ pub fn State.commit(edit self, name: Name, adviser: Str, draft: Draft) -> Plan {
 
   // A proposal that passes the check is refused only if its name is taken or there's no room.
   claim if (old self).snapshot(draft.household_name, draft.terms.day) returns current {
-    if plans.can_commit(current, draft) and draft.proposal is some(shown) {
+    if plans.can_commit(current, draft, unseen) and draft.proposal is some(shown) {
       succeeds
         == ((old @plans).row((draft.household_name, name)) is none
           and (old @plans).count_in(:under(draft.household_name)) < 10_000
@@ -621,8 +621,17 @@ pub fn State.commit(edit self, name: Name, adviser: Str, draft: Draft) -> Plan {
   household = draft.household_name
   if @plans.has((household, name)) { fail Rejection(:exists, "plan={name}") }
   current = @snapshot(household, draft.terms.day)
-  plans.check_draft(current, draft)
-  proof plans.tax_can_be_paid(current, draft)
+  plans.check_draft(current, draft, @renames_since(draft))
+  proof plans.tax_can_be_paid(current, draft, unseen)
+  prove every scope in draft.terms.kept {
+    if scope.account_name() is some(kept) {
+      name_after(unseen, kept) == kept
+        or takes_name_of(unseen, name_after(unseen, kept), kept)
+        or plans.had_another_name(draft, unseen, name_after(unseen, kept))
+    }
+  } by {
+    if scope.account_name() is some(kept) { plans.account_is_followed(draft, unseen, kept) }
+  }
 
   proposal = draft.proposed()
   if @plans.count_under(household) >= max_plans { fail Rejection(:full, "plans") }

@@ -171,6 +171,26 @@ test "protections keep their places, and don't put a name in use" {
     """
 }
 
+test "no account can take the name of an empty one that's protected, and carry that away" {
+  scope = each("account:trust", "holding:trust:X")
+  var desk = desk_with_two_accounts()
+  desk.send_all(["PROTECT e {scope}", "UNLOT e y"])
+  before = listings(edit desk, "e")
+  expect desk.send("RENAME e joint trust")
+    == "ERR restricted account=trust reason=protected scope={scope}"
+  expect desk.send("RENAME e trust joint") == "ERR missing account=trust"
+  expect desk.send("RENAME e jiont trust") == "ERR missing account=jiont"
+  expect listings(edit desk, "e") == before
+
+  desk.send_all(["LOT e y trust X 2020-03-02 100 1000", "REFRESH", "PROPOSE"])
+  expect desk.send("REASONS x")
+    == "OK 1\nlot=y class=stocks action=hold reason=protected scope={scope}"
+  expect desk.send("RENAME e joint trust") == "ERR exists account=trust"
+
+  desk.send_all(["UNLOT e y", "UNPROTECT e {scope}"])
+  expect desk.send("RENAME e joint trust") == "OK 0"
+}
+
 // ## Kept scopes
 
 test "a kept scope follows its account at a refresh, even if it's given after the rename" {

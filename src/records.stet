@@ -3,8 +3,9 @@ import server/store
 import ./households { Purchase, listed_group }
 import ./names { Name, Symbol }
 import ./protocol { Change, Query }
+import ./renames { Rename }
 import ./replies { Rejection, Reply }
-import ./scopes { Scope }
+import ./scopes { Scope, scope_after }
 import ./state { State, is_renamed }
 import ./views
 
@@ -24,6 +25,23 @@ pub fn apply(edit state: State, adviser: Str, household: Name, change: Change) -
   // This says all that a RENAME does, so the claims below leave one out where it changes a name.
   claim if succeeds and change is :rename_account(rename) {
     is_renamed(old state, state, household, rename)
+  }
+
+  // **A protection stays with its account.** Undoing a RENAME would put it back as it was, and
+  // meanwhile it covers just the lots that it did.
+  claim if succeeds and change is :rename_account(rename) {
+    every scope: Scope {
+      if (old state).has_protection(household, scope) {
+        state.has_protection(household, scope_after([rename], scope))
+          and scope_after([Rename { from: rename.to, to: rename.from }], scope_after([rename], scope)) == scope
+          and every name: Name {
+            if (old state).lots.row((household, name)) is some(was) {
+              state.lots.row((household, name)) is some(lot)
+                and scope_after([rename], scope).covers(name, lot) == scope.covers(name, was)
+            }
+          }
+      }
+    }
   }
 
   claim change is :rename_account(_) or identical(state.renames, (old state).renames)

@@ -25,6 +25,7 @@ None.
     choose, apart from lots held as dear.
 15. A rename changes no lot's shares, cost or date, no account's kind, and no committed plan.
 16. A rename is saved whole or not at all, so an account is never split between two names.
+17. A rename never moves a protection from one account to another.
 
 ## Other rules
 - By default, sales at a loss wait for 30 days before and after a related purchase, as in a wash
@@ -72,8 +73,8 @@ None.
   lists it, and UNPROTECT lifts it.
 - After a rename, UNPROTECT takes the new name, and so does UNKEEP once the draft is refreshed. A
   protection keeps its place in POLICY. An account that's later given the old name inherits neither.
-- A scope alone doesn't put a name in use. One that already has the new name stays, and covers the
-  renamed account. Two scopes that become the same are one.
+- A scope alone doesn't put a name in use. A kept one that already has the new name stays, and covers
+  the renamed account. Two kept scopes that become the same are one.
 - An account that's renamed and then given its name back hasn't changed, so it doesn't stop a COMMIT.
 - A draft knows the accounts that are in use in its records, and those that it keeps. At COMMIT, any
   other counts as the account whose name it's given, as if its lots had been recorded under that name.

@@ -64,7 +64,7 @@ lines to a page. If it goes on, it begins `OK 50 next=KEY`, and you pass KEY as 
 | `WAIT household days losses\|everything` | Sets the waiting period, and which sales it applies to. It starts as `30 losses`. |
 | `RATES household short long withdrawal` | Sets the percents of tax on short-term gains, long-term gains and deferred sales, each from 0 to 70. |
 | `ACCOUNT household name taxable\|deferred\|exempt` | Sets an account's kind. Accounts start taxable, and the other kinds are *sheltered*. It has to have a lot, or be sheltered already. |
-| `RENAME household old new` | Renames an account, with its lots, planned purchases, kind and protections. The old name has to be in use, and the new one can't be. A name is in use if it has a lot or a planned purchase, or is sheltered. |
+| `RENAME household old new` | Renames an account, with its lots, planned purchases, kind and protections. The old name has to be in use, and the new one can't be. A name is in use if it has a lot or a planned purchase, or is sheltered. A new name that an `account:` or `holding:` protection has gets `ERR restricted`. |
 | `SECURITIES`, `LOTS`, `PURCHASES` or `PLANS household [after]` | Lists them. |
 | `PLAN household name [after]`, `POLICY household` | Lists a plan's sales, or the waiting period, the protections, any rates and the sheltered accounts. |
 
@@ -92,6 +92,10 @@ target a class that no security is in, even at 0 percent. PROPOSE then gets
 After a RENAME, a proposal that sells from that account gets `ERR changed lot=NAME` at COMMIT. Send
 REFRESH and PROPOSE again. That goes for any sale from an account that the draft knew by another name,
 even if the lot now looks as it did. One that sells only from other accounts needs no REFRESH.
+
+Protections follow a renamed account at once, and keeps at REFRESH. **A keep doesn't stop a rename, so
+a pair of renames can still move one.** If the kept trust is empty while joint is renamed to trust and
+back, then after REFRESH the draft keeps joint and not trust. PROTECT the account to rule that out.
 
 A refused request changes nothing, and the ones after it still run, so read the replies before you
 send a real COMMIT. `ERR down unsaved` means that a change wasn't saved. After `ERR down uncertain`
@@ -228,16 +232,16 @@ savepoint's terms, and doesn't undo a refresh. A refresh changes no terms, in th
 savepoints, except that kept scopes follow the renames since its records were read, in their order. A
 draft's commands save nothing until COMMIT.
 
-**A rename** is accepted just when the household exists, the old name is in use and the new one isn't,
-unless the store can't save it. It's one change to the store. It gives the new name to all of the
-account's lots, planned purchases and protections, keeps its kind, and leaves the old name unused and
-taxable. Nothing else in any household's records changes, and every protected lot stays protected.
+**A rename** is accepted just when the household exists, the old name is in use, and the new one is
+neither in use nor in a protection, unless the store can't save it. It's one change to the store. It
+gives the new name to all of the account's lots, planned purchases and protections, keeps its kind,
+and leaves the old name unused and taxable. Nothing else in any household's records changes.
 
 **Restrictions**
 - A scope covers just the lots with its name, account, security or holding. Securities are related
   just when their groups are the same.
-- A protection lasts until its UNPROTECT, and a planned purchase until its UNBUY. A rename moves all
-  that have the old name, even a protection that was given for an earlier account of that name.
+- A protection lasts until its UNPROTECT, and a planned purchase until its UNBUY. After a rename,
+  each protection covers just the lots that it did, and renaming the account back restores it.
 - Only WAIT changes the waiting period, only RATES the rates, and only ACCOUNT an account's kind. A
   security's group changes only when a SECURITY gives one.
 - Only UNLOT removes a lot. It's accepted just when the lot is unsold and isn't protected by its name.

@@ -226,7 +226,9 @@ fn Model.rename(edit self, from: Account, to: Account) {
     expect reply == "ERR exists account={to.name}"
   } else if @books.protected.any(cover => cover.names(to)) {
     refusal = "ERR restricted account={to.name} reason=protected"
-    expect @books.protected.any(cover => cover.names(to) and reply == "{refusal} scope={cover.text()}")
+    expect @books.protected.any(
+      cover => cover.names(to) and reply == "{refusal} scope={cover.text()}"
+    )
   } else {
     expect reply == "OK 0"
     @books.rename(from, to)

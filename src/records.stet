@@ -33,7 +33,10 @@ pub fn apply(edit state: State, adviser: Str, household: Name, change: Change) -
     every scope: Scope {
       if (old state).has_protection(household, scope) {
         state.has_protection(household, scope_after([rename], scope))
-          and scope_after([Rename { from: rename.to, to: rename.from }], scope_after([rename], scope)) == scope
+          and scope_after(
+            [Rename { from: rename.to, to: rename.from }],
+            scope_after([rename], scope),
+          ) == scope
           and every name: Name {
             if (old state).lots.row((household, name)) is some(was) {
               state.lots.row((household, name)) is some(lot)

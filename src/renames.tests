@@ -161,14 +161,16 @@ test "protections keep their places, and don't put a name in use" {
     "PROTECT e lot:joint",
   ])
   expect desk.send("RENAME e main other") == "ERR missing account=main"
-  expect desk.send("RENAME e joint main") == "OK 0"
+  expect desk.send("RENAME e joint other") == "OK 0"
   expect desk.send("POLICY e") == """
-    OK 4
+    OK 5
     waiting_days=30 applies_to=losses
-    protected=account:main
+    protected=account:other
     protected=holding:main:B
+    protected=account:main
     protected=lot:joint
     """
+  expect desk.send("RENAME e other joint") == "OK 0"
 }
 
 test "no account can take the name of an empty one that's protected, and carry that away" {

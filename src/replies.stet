@@ -34,7 +34,7 @@ pub type Code =
   | incomplete  // The draft lacks a price, an amount, a target, or the rates for a net amount.
   | range       // The household is worth too much to add up.
   | oversold    // The lot doesn't have that many shares left.
-  | restricted  // The lot is protected, kept, not yet bought or in a waiting period.
+  | restricted  // A protection, a keep or a waiting period forbids it, or the lot isn't yet bought.
   | short       // The proposal doesn't raise the amount.
   | changed     // A lot that's being sold, its account's kind or the tax isn't as the draft saw it.
   | sold        // A plan has sold from the lot, so it can't be removed.

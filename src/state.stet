@@ -263,11 +263,15 @@ fn State.is_in_use(self, household: Name, account: Name) -> Bool {
 }
 
 pub fn State.rename_account(edit self, household: Name, rename: Rename) {
-  // No quota stops it, and accounts are never merged.
+  // No quota stops it, and neither accounts nor their protections are ever merged.
   claim succeeds
     == ((old @households).row(household) is not none
       and (old self).has_account(household, rename.from)
-      and not (old self).has_account(household, rename.to))
+      and not (old self).has_account(household, rename.to)
+      and every scope: Scope {
+        not ((old self).has_protection(household, scope) and scope.account_name() == rename.to)
+      })
+
   claim if succeeds { is_renamed(old self, self, household, rename) }
   claim if fails { identical(self, old self) }
 
@@ -296,6 +300,13 @@ pub fn State.rename_account(edit self, household: Name, rename: Rename) {
   var policy = @policy(household)
   if not @is_in_use(household, from) { fail Rejection(:missing, "account={from}") }
   if @is_in_use(household, to) { fail Rejection(:exists, "account={to}") }
+
+  // That protection would go with this account if it were renamed again.
+  for scope in policy.protected {
+    if scope.account_name() == to {
+      fail Rejection(:restricted, "account={to} {Obstacle.protected(scope).describe()}")
+    }
+  }
 
   rename_lots(edit @lots, household, rename)
   rename_purchases(edit @purchases, household, rename)

@@ -42,6 +42,39 @@ test "changing a security's class keeps its group, and so its waiting period" {
   expect desk.send("SALES").starts_with("OK 1\nlot=v shares=10 ")
 }
 
+test "a group can't be named after a security that's in another, as that wouldn't relate the two" {
+  var desk = desk_after(["HOUSEHOLD g", "SECURITY g VOO stocks SP500"])
+  expect desk.send("SECURITY g IVV stocks VOO") == "ERR exists security=VOO group=SP500"
+  expect desk.send("SECURITIES g") == "OK 1\nsecurity=VOO class=stocks group=SP500"
+
+  desk.send_all([
+    "SECURITY g IVV stocks SP500",
+    "LOT g v joint VOO 2020-03-02 100 15000",
+    "BUY g feb joint IVV 2027-02-01",
+  ])
+  desk.send_all([
+    "BEGIN g 2027-01-07", "PRICE VOO 100", "RAISE 1000", "TARGET stocks:100", "PROPOSE",
+  ])
+  expect desk.send("REASONS")
+    == "OK 1\nlot=v class=stocks action=hold reason=waiting related=purchase:feb date=2027-02-01"
+
+  expect desk.send("SECURITY g IVV bonds VOO") == "ERR exists security=VOO group=SP500"
+  expect desk.send("SECURITIES g").lines()[1] == "security=IVV class=stocks group=SP500"
+}
+
+test "the security that a group is named after can't leave until the others have" {
+  var desk = desk_after(["HOUSEHOLD h", "SECURITY h IVV stocks VOO"])
+  expect desk.send("SECURITY h VOO stocks SP500") == "ERR exists security=IVV group=VOO"
+
+  desk.send_all(["SECURITY h VOO stocks", "SECURITY h VOO stocks VOO"])
+  expect desk.send("SECURITIES h")
+    == "OK 2\nsecurity=IVV class=stocks group=VOO\nsecurity=VOO class=stocks group=VOO"
+  expect desk.send("SECURITY h VOO stocks SP500") == "ERR exists security=IVV group=VOO"
+
+  desk.send_all(["HOUSEHOLD other", "SECURITY other IVV stocks VOO"])
+  desk.send_all(["SECURITY h IVV stocks SP500", "SECURITY h VOO stocks SP500"])
+}
+
 test "a listing comes in pages, and has only its own household's rows" {
   var state = lee()
   send_all(edit state, ["HOUSEHOLD le", "SECURITY le BND bonds"])

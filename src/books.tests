@@ -87,6 +87,14 @@ pub fn Books.class_of(self, ticker: Ticker) -> Class {
 
 pub fn Books.group_of(self, ticker: Ticker) -> Ticker { @groups.get(ticker) else ticker }
 
+// A SECURITY with this group is refused if there are any, and the refusal names one of them.
+pub fn Books.securities_in_the_way(self, ticker: Ticker, group: Ticker?) -> List<Ticker> {
+  given = group else return []
+  if given == ticker or given == @group_of(ticker) { return [] }
+  if @group_of(given) != given { return [given] }
+  Ticker.all.filter(other => other != ticker and @group_of(other) == ticker)
+}
+
 pub fn Books.kind_of(self, account: Account) -> Kind { @kinds.get(account) else :taxable }
 
 // It's positive if the first lot has the less tax for each dollar, and 0 in a tie.

@@ -173,7 +173,17 @@ fn Model.security_line(self, ticker: Ticker) -> Text {
 }
 
 fn Model.list_security(edit self, ticker: Ticker, class: Class, group: Ticker?) {
-  @expect_ok("SECURITY h {ticker.symbol()} {class.name} {group?.symbol() else ""}")
+  reply = @send("SECURITY h {ticker.symbol()} {class.name} {group?.symbol() else ""}")
+  others = @books.securities_in_the_way(ticker, group)
+  if not others.is_empty() {
+    expect others.any(other => {
+      reply == "ERR exists security={other.symbol()} group={@books.group_of(other).symbol()}"
+    })
+
+    return
+  }
+
+  expect reply == "OK 0"
   @books.classes[ticker] = class
   if group is some(given) { @books.groups[ticker] = given }
 }

@@ -310,6 +310,15 @@ test "a draft whose securities move to other classes agrees with the plain model
   model.take_steps([:commit(:ann)])
 }
 
+type Listings = List<(Ticker, Class, Ticker?)> where it.size <= 12
+
+test "securities that move between groups agree with the plain model" (listings: Listings) {
+  var model = Model([])
+  model.take_steps(
+    listings.map(((ticker, class, group)) => Step.list_security(ticker, class, group))
+  )
+}
+
 // One tenth of their worth, two tenths and so on, as far as a Step's amount goes.
 fn tenths_of(holdings: [Holding]) -> List<u16> {
   total = holdings.sum(holding => holding.quarters * holding.ticker.price) / 4

@@ -101,6 +101,15 @@ pub fn apply(edit state: State, adviser: Str, household: Name, change: Change) -
       or (change is :set_security(symbol, _, some(_)) and key == (household, symbol))
   }
 
+  // **A group that's named after a security includes it.** Older records may break that rule, but
+  // no request puts a security in such a group, or makes its group into one.
+  claim every key: (Name, Symbol) {
+    if state.securities.row(key) is some(security) and state.is_misnamed(key.0, security.group) {
+      (old state).securities.row(key)?.group == security.group
+        and (old state).is_misnamed(key.0, security.group)
+    }
+  }
+
   claim every key: (Name, Name) {
     if (old state).lots.row(key) is some(lot) {
       state.lots.row(key) == lot

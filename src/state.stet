@@ -426,6 +426,11 @@ fn State.check_security(self, household: Name, symbol: Symbol) {
   if not @securities.has((household, symbol)) { fail Rejection(:missing, "security={symbol}") }
 }
 
+// The group's name is the symbol of a listed security that isn't in it.
+pub spec fn State.is_misnamed(self, household: Name, group: Symbol) -> Bool {
+  @securities.row((household, group)) is some(namesake) and namesake.group != group
+}
+
 // With no group, a security keeps the one that it has, and a new one gets its own symbol.
 pub fn State.set_security(edit self, household: Name, symbol: Symbol, class: Name, group: Symbol?) {
   security = Security { class, group: group else @group_of(household, symbol) }

@@ -26,6 +26,7 @@ None.
 15. A rename changes no lot's shares, cost or date, no account's kind, and no committed plan.
 16. A rename is saved whole or not at all, so an account is never split between two names.
 17. A rename never moves a protection from one account to another.
+18. No request makes a group that's named after a listed security outside it.
 
 ## Other rules
 - By default, sales at a loss wait for 30 days before and after a related purchase, as in a wash
@@ -41,7 +42,8 @@ None.
   and withdraw it.
 - A purchase can't be planned within the waiting period of a committed sale that would have had to
   wait for it. A lot that was really bought then is recorded, with a `warning=waiting` line.
-- To take a security out of a group, give its own symbol as its group.
+- To take a security out of a group, give its own symbol as its group. The security that a group is
+  named after can't leave until the others have. A group's `ERR exists` comes before `ERR full`.
 - A new waiting period or group applies to later commits and purchases, and undoes nothing.
 - The date of the sales is the adviser's to give, and isn't compared with the clock.
 - A gain is long-term from the day after the purchase's first anniversary.

@@ -85,6 +85,14 @@ A scope is `lot:NAME`, `account:NAME`, `security:SYMBOL` or `holding:ACCOUNT:SYM
 40 of `a-z 0-9 - _ .`, and a symbol up to 20 of `A-Z 0-9 - .`. Money and percents have up to two
 decimal places, and shares and prices up to four.
 
+A group that's named after a listed security has to include it. So a SECURITY that gives any group but
+its own symbol or its present group is refused if that group is the symbol of a security in another
+group, or else if another security is in the group that's named after this one. The reply is
+`ERR exists security=SYMBOL group=GROUP`, with that other security and its group. To take a security
+out of a group, give its own symbol as its group, but the one that a group is named after can't leave
+until the others have. Older records that break this rule open unchanged, and their groups still don't
+relate the security that they're named after, so check them with SECURITIES.
+
 After a REFRESH or a ROLLBACK, a draft may keep a `lot:NAME` that its records no longer have, or
 target a class that no security is in, even at 0 percent. PROPOSE then gets
 `ERR missing scope=lot:NAME` or `ERR missing class=NAME`, and the draft stays open to be put right.
@@ -244,6 +252,7 @@ and leaves the old name unused and taxable. Nothing else in any household's reco
   each protection covers just the lots that it did, and renaming the account back restores it.
 - Only WAIT changes the waiting period, only RATES the rates, and only ACCOUNT an account's kind. A
   security's group changes only when a SECURITY gives one.
+- No request makes a group that's named after a listed security outside it, or adds to such a group.
 - Only UNLOT removes a lot. It's accepted just when the lot is unsold and isn't protected by its name.
 - A BUY that's otherwise valid is refused, and a LOT gets a warning, exactly when a committed sale
   would have had to wait for it.
@@ -267,6 +276,6 @@ also works out each sale again, and stops if it isn't the one that was shown.
   the same loss), a BUY and a PROTECT, and between a PROTECT and an UNLOT.
 - That the store saves a rename whole or not at all, and that a draft follows only those that were
   saved. Crashes and disk failures are simulated, and so are races with a commit and another rename.
-- Sign-in, parsing, paging, the text of replies, which refusal comes first, when ACCOUNT is refused,
-  and that a household over the limit on its worth is refused.
+- Sign-in, parsing, paging, the text of replies, which refusal comes first, when ACCOUNT or SECURITY is
+  refused, and that a household over the limit on its worth is refused.
 - Most quotas. test/run.stet fills each of those on saved records in the built server.

@@ -433,9 +433,32 @@ pub spec fn State.is_misnamed(self, household: Name, group: Symbol) -> Bool {
 
 // With no group, a security keeps the one that it has, and a new one gets its own symbol.
 pub fn State.set_security(edit self, household: Name, symbol: Symbol, class: Name, group: Symbol?) {
-  security = Security { class, group: group else @group_of(household, symbol) }
-  @securities.put((household, symbol), security)
+  present = @group_of(household, symbol)
+  if group is some(given) and given != symbol and given != present {
+    @check_new_group(household, symbol, given)
+  }
+
+  @securities.put((household, symbol), Security { class, group: group else present })
   if @securities.count_under(household) > max_securities { fail Rejection(:full, "securities") }
+}
+
+// A group that was named after a security outside it would seem to relate what it doesn't.
+fn State.check_new_group(self, household: Name, symbol: Symbol, group: Symbol) {
+  claim succeeds
+    == (not @is_misnamed(household, group) and every key: (Name, Symbol) {
+      key.0 != household or key.1 == symbol or @securities.row(key)?.group != symbol
+    })
+
+  if @securities.get((household, group)) is some(namesake) and namesake.group != group {
+    fail Rejection(:exists, "security={group} group={namesake.group}")
+  }
+
+  for row in @securities.all().under(household) {
+    other = row.key().1
+    if row.value().group == symbol and other != symbol {
+      fail Rejection(:exists, "security={other} group={symbol}")
+    }
+  }
 }
 
 pub fn State.add_lot(edit self, household: Name, name: Name, lot: Lot) {

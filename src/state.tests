@@ -1,6 +1,6 @@
 // These tests break each rule in `State.rules` on purpose, which the commands never do.
 import ./amounts { Money, Shares }
-import ./client { desk_with_draft }
+import ./client { desk_after, desk_with_draft }
 import ./helpers { date }
 
 // Returns whether the rules allow this edit, once the plan "roof" has sold from voo-new, and bnd
@@ -46,6 +46,23 @@ test "a protected lot that's missing or sold is refused for that, and not for it
   expect desk.send("UNLOT lee voo-new") == "ERR sold lot=voo-new"
   expect desk.send("UNLOT lee bnd") == "ERR missing lot=bnd"
   expect desk.send("UNPROTECT lee lot:bnd") == "OK 0"
+}
+
+// Records that were saved before SECURITY checked its group may have one like this.
+test "a group that's already named after a security outside it stays, and can be put right" {
+  var desk = desk_after(["HOUSEHOLD h", "SECURITY h VOO stocks SP500"])
+  desk.state.securities.put(("h", "IVV"), Security { class: "stocks", group: "VOO" })
+  desk.send_all([
+    "SECURITY h IVV equity",
+    "SECURITY h IVV stocks VOO",
+    "SECURITY h VOO stocks SP500",
+  ])
+  expect desk.send("SECURITIES h")
+    == "OK 2\nsecurity=IVV class=stocks group=VOO\nsecurity=VOO class=stocks group=SP500"
+
+  expect desk.send("SECURITY h SPY stocks VOO") == "ERR exists security=VOO group=SP500"
+  expect desk.send("SECURITY h VOO stocks LARGE") == "ERR exists security=IVV group=VOO"
+  desk.send_all([each("SECURITY h IVV stocks SP500", "SECURITY h VOO stocks VOO")])
 }
 
 test "a committed sale can't be edited, even if its shares and its cost still add up" {

@@ -210,3 +210,42 @@ test "tries may pass the limit on an amount" {
   expect desk.sales_after(["PRICE Z 100000", "RAISE 1000000000000 net"]) == ["z 33333334"]
   expect desk.send("COMMIT p").ends_with(" net=1000000020000.00 raise=net")
 }
+
+// x is sold first, and its gain is short-term. The loss on b cancels most of that.
+fn desk_with_a_late_loss(more: [Str]) -> Desk {
+  var desk = desk_for("n", [
+    "SECURITY n D stocks",
+    "LOT n x joint X 2026-06-01 100 2000",
+    "LOT n b joint B 2020-03-02 40 8000",
+    "RATES n 37 15 25",
+  ])
+  desk.send_all(more)
+  desk.begin("n")
+  desk.send_all(["PRICE D 700000", "TARGET bonds:100"])
+  desk
+}
+
+test "a net amount sells no dear share when all of the other lots leave enough" {
+  var desk = desk_with_a_late_loss(["LOT n d joint D 2020-03-02 1 100000"])
+  requests = each("RAISE 10000 net", "RAISE 10000 net; SELL x 100", "RAISE 11260 net")
+  expect desk.sales_after(requests.split_text("; ").list()) == ["b 40", "x 100"]
+  expect desk.summary().contains(" proceeds=12000.00 ")
+  expect desk.summary().ends_with(" tax=740.00 net=11260.00 raise=net")
+  expect desk.send("REASONS").lines()[2] == "lot=d class=stocks action=hold reason=dear"
+}
+
+test "a net amount sells a dear share when the other lots leave a cent too little" {
+  var desk = desk_with_a_late_loss(["LOT n d joint D 2020-03-02 1 100000"])
+  expect desk.sales_after(["RAISE 11260.01 net"]) == ["d 1"]
+}
+
+test "a net amount withdraws only what the taxable lots leave it short of" {
+  var desk = desk_with_a_late_loss(["LOT n i ira X 2020-03-02 100 1000", "ACCOUNT n ira deferred"])
+  expect desk.sales_after(["RAISE 10000 net"]) == ["b 40", "x 100"]
+  expect desk.summary().contains(" tax=740.00 ")
+  expect desk.send("REASONS").lines()[2] == "lot=i class=stocks action=hold reason=sheltered"
+
+  expect desk.sales_after(["RAISE 11500 net"]) == ["b 40", "i 4", "x 100"]
+  expect desk.summary().contains(" proceeds=12400.00 ")
+  expect desk.send("COMMIT p").ends_with(" tax=840.00 net=11560.00 raise=net")
+}

@@ -567,8 +567,17 @@ fn Model.try_by_hand(edit self, adviser: Adviser, draft: ModelDraft) -> List<Mod
     @propose_gross(adviser)
     sales = try (try @drafts[Int(adviser)]).sales
     if draft.shortfall(sales) == 0 or raised_by(sales) < cents { return sales }
-    cents = draft.terms.cents + (draft.tax(sales) else panic("there are rates"))
+    due = draft.terms.cents + (draft.tax(sales) else panic("there are rates"))
+    cents = draft.stops(due).filter(stop => raised_by(sales) < stop < due).min() else due
   }
+}
+
+fn ModelDraft.stops(self, due: Int) -> List<Int> {
+  own = @terms.cents - @needed()
+  others = @available().filter(((_, lot)) => lot.worth(min(lot.left, 4)) <= 2 * (due - own))
+  taxable = others.filter(((_, lot)) => @books.kind_of(lot.holding.account) == :taxable)
+  not_exempt = others.filter(((_, lot)) => @books.kind_of(lot.holding.account) != :exempt)
+  [own + worth_of(taxable), own + worth_of(not_exempt), own + worth_of(others)]
 }
 
 fn Model.propose_gross(edit self, adviser: Adviser) {

@@ -1,3 +1,5 @@
+import ./accounts { Kind }
+import ./books { field }
 import ./client { Desk, desk_for, send_all }
 
 // Returns the first line of a proposal that has just these sales, and leaves its draft open.
@@ -248,4 +250,47 @@ test "a net amount withdraws only what the taxable lots leave it short of" {
   expect desk.sales_after(["RAISE 11500 net"]) == ["b 40", "i 4", "x 100"]
   expect desk.summary().contains(" proceeds=12400.00 ")
   expect desk.send("COMMIT p").ends_with(" tax=840.00 net=11560.00 raise=net")
+}
+
+// Four shares leave over half the price of one after any tax, so these lots are never dear below.
+type ManyShares = Int where 4 <= it <= 200
+type Hundreds = Int where 0 <= it <= 3  // so that large gains and large losses are both common
+data CheapLot { kind: Kind, is_stock: Bool, is_long: Bool, shares: ManyShares, cost_each: Hundreds }
+type CheapLots = List<CheapLot> where it.size <= 6
+
+// This finds what's enough by the adviser's own sales, and knows nothing of the tries.
+test "if the cheap lots of the first kinds leave enough, a net amount sells nothing else" (
+  held: CheapLots,
+  rates: Rates,
+) {
+  var desk = desk_for("h", [
+    "SECURITY h D stocks",
+    "LOT h dear taxable D 2020-03-02 1 0",
+    "RATES h {rates.short} {rates.long} {rates.withdrawal}",
+  ])
+  last_kind = each(Kind.all)
+  var enough = Map<Text, Int>()
+  for i, CheapLot { kind, is_stock, is_long, shares, cost_each } in held {
+    symbol = if is_stock { "X" } else { "B" }
+    bought = if is_long { "2020-03-02" } else { "2026-06-01" }
+    desk.send_all([
+      "LOT h {i} {kind.name} {symbol} {bought} {shares} {shares * cost_each * 100}",
+      "ACCOUNT h {kind.name} {kind.name}",
+    ])
+    if kind.turn <= last_kind.turn { enough["{i}"] = shares }
+  }
+
+  desk.begin("h")
+  desk.send_all([
+    "PRICE D 700000",
+    each("TARGET bonds:100", "TARGET stocks:100"),
+    "SAVEPOINT s",
+    "RAISE 0",
+  ])
+  for name, shares in enough { desk.send_all(["SELL {name} {shares}"]) }
+
+  net = field(desk.summary(), "net")
+  sales = desk.sales_after(["ROLLBACK s", "RAISE {net} net"])
+  expect sales.all(sale => enough.has(sale.cut(' ').0))
+  expect desk.summary().contains(" shortfall=0.00 ")
 }

@@ -53,8 +53,8 @@ None.
 - A lot that's sold out is enough for ACCOUNT, but a planned purchase isn't. An account stays
   sheltered after its last lot is removed.
 - If the adviser's own sales raise the cash, a sheltered lot has `reason=not-needed` like any other.
-- A try that falls short sells all that it can. If its net still reaches the amount, as it may when
-  the last lots are losses, the proposal has no shortfall.
+- A try that falls short sells all that it can. The stops leave out every lot that's dear for the sum
+  due, even when the others can't raise that sum.
 - If several accounts have changed kind, COMMIT may name any one. `ERR changed account` and
   `ERR changed tax` come before `ERR full`.
 - The mix counts every lot that has shares left, including those that can't be sold. A class that

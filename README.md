@@ -158,8 +158,14 @@ where N is the proceeds less the tax. The tax is the sum of these, rounded to th
 A sheltered sale shows `term=deferred` or `term=exempt`, and counts in neither total of gains.
 
 `RAISE amount net` needs rates, or PROPOSE gets `ERR incomplete rates`. The server tries a plain RAISE
-of the amount, and then of the amount plus the last try's tax, until the net reaches the amount or a
-try falls short. It proposes the last try, and `shortfall` is what the net lacks.
+of the amount, and then of larger sums, until the net reaches the amount or a try falls short. It
+proposes the last try, and `shortfall` is what the net lacks.
+
+The *sum due* is the amount plus the last try's tax. Take the lots that the server may choose, less
+those that are dear for a plain RAISE of that sum. There are three *stops*: the proceeds of the
+adviser's own sales plus all that those lots could raise in taxable accounts, in taxable and deferred
+ones, and in all accounts. The next try is for the least stop that's above the last try's proceeds and
+below the sum due, or else for the sum due. **The tries needn't find the smallest sale that would do.**
 
 COMMIT gets `ERR changed account=NAME` if it sells from an account that has another kind now, and
 `ERR changed tax` if the current rates and plans give another tax, or one where none was shown. Send
@@ -233,6 +239,7 @@ could choose, apart from lots held as dear.
 
 **A net amount** is tried in the steps that Tax describes, which come to an end, and the proposal is
 the last try. The rules on dear lots, sheltered lots and being over the amount go by that try's amount.
+That it sells no dear lot or later kind when all of the others would leave enough is only tested.
 
 **A draft** gets a proposal only from PROPOSE, and loses it at any change to its terms or records. An
 adjustment changes just what it names, and none moves a pinned price. A rollback restores exactly its

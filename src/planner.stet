@@ -94,7 +94,7 @@ spec fn is_well_chosen(proposal: Proposal, household: Household, terms: Terms) -
   sales = proposal.sales
   surplus = cents_raised(sales) - proposal.goal.units
   needed = proposal.goal.units - cents_fixed(terms.fixed.entry_list(), household, terms)
-  others = cents_without_dear(household.lots.entry_list(), household, terms, needed)
+  others = cents_without_dear(household.lots.entry_list(), household, terms, needed, :exempt)
   (if surplus < 0 { sells_all_it_can(sales, household, terms) })
     and (if surplus > 0 { has_no_share_to_spare(sales, terms, surplus) })
     and (if others >= needed { chooses_no_dear_lot(sales, household, terms, needed) })
@@ -105,6 +105,23 @@ spec fn is_well_chosen(proposal: Proposal, household: Household, terms: Terms) -
 spec fn is_last_try(proposal: Proposal) -> Bool {
   cents_toward_amount(proposal) >= proposal.amount.units
     or cents_raised(proposal.sales) < proposal.goal.units
+}
+
+// It's the least stop between the last try's proceeds and the sum due, or else that sum.
+spec fn is_next_goal(goal: Int, tried: Proposal, household: Household, terms: Terms) -> Bool {
+  tax = tried.tax else return false
+  due = tried.amount.units + tax.units
+  raised = cents_raised(tried.sales)
+  raised < goal <= due
+    and (goal == due or any last: Kind { goal == cents_at_stop(household, terms, due, last) })
+    and every last: Kind {
+      not (raised < cents_at_stop(household, terms, due, last) < goal)
+    }
+}
+
+spec fn cents_at_stop(household: Household, terms: Terms, due: Int, last: Kind) -> Int {
+  own = cents_fixed(terms.fixed.entry_list(), household, terms)
+  own + cents_without_dear(household.lots.entry_list(), household, terms, due - own, last)
 }
 
 // If the server chose any sales, one share fewer of one of them would fall short.
@@ -175,14 +192,15 @@ spec fn is_dear(lot: Lot, terms: Terms, needed: Int) -> Bool {
   cents_from(min(lot.shares.units - lot.sold.units, 10_000), lot, terms) > 2 * needed
 }
 
-// What the available lots that aren't dear could raise.
+// What the available lots that aren't dear could raise, in the kinds of account up to `last`.
 spec fn cents_without_dear(
   held: [MapEntry<Name, Lot>],
   household: Household,
   terms: Terms,
   needed: Int,
+  last: Kind,
 ) -> Int {
-  held.sum(entry => cents_if_other(household, terms, entry.key, entry.value, needed))
+  held.sum(entry => cents_if_other(household, terms, entry.key, entry.value, needed, last))
 }
 
 spec fn cents_if_other(
@@ -191,9 +209,10 @@ spec fn cents_if_other(
   name: Name,
   lot: Lot,
   needed: Int,
+  last: Kind,
 ) -> Int {
   is_other = is_available(household, terms, name, lot) and not is_dear(lot, terms, needed)
-  if is_other { cents_left_in(lot, terms) } else { 0 }
+  if is_other and household.kind_of(lot).turn <= last.turn { cents_left_in(lot, terms) } else { 0 }
 }
 
 // It's less than the sale's last share, or part of a share, adds to its proceeds.
@@ -283,13 +302,13 @@ pub fn propose(household: Household, terms: Terms) -> Proposal {
   }
 
   // **Tries.** The first is for the amount, and each later one for the amount plus the last one's
-  // tax. They go on until the amount is reached or a try falls short, and the last is proposed.
+  // tax, or for a stop on the way. They go on until the amount is reached or a try falls short, and
+  // the last is proposed.
   claim before try_to_raise(goal, _, _, _) {
     (try_to_raise never called and terms.amount == goal)
       or (last try_to_raise returned tried
         and not is_last_try(tried)
-        and tried.tax is some(tax)
-        and goal == tried.amount + tax)
+        and is_next_goal(goal.units, tried, household, terms))
   }
 
   claim if succeeds {
@@ -312,8 +331,23 @@ pub fn propose(household: Household, terms: Terms) -> Proposal {
 
     proposal = try_to_raise(goal, groundwork, household, terms)
     if proposal.shortfall() == 0 or proposal.proceeds() < goal { return proposal }
-    goal = proposal.proceeds_due()
+    goal = next_goal(proposal, groundwork)
   }
+}
+
+// Past a stop, a try would sell a dear lot or a later kind of account. That may not be needed,
+// since the lots before the stop may have losses that lower the tax.
+fn next_goal(tried: Proposal, groundwork: Groundwork) -> Money {
+  due = tried.proceeds_due()
+  own = groundwork.proposal.proceeds()
+  raised = tried.proceeds()
+  var goal = due
+  for last in Kind.all {
+    stop = own + offered_without_dear(groundwork.classes, due - own, last)
+    if raised < stop < goal { goal = stop }
+  }
+
+  goal
 }
 
 fn prepare(household: Household, terms: Terms) -> Groundwork {
@@ -339,10 +373,12 @@ fn prepare(household: Household, terms: Terms) -> Groundwork {
   classes = line_up(surveyed, target)
   proof offers_stay_sound(surveyed, classes, proposal.sales, household, terms)
   prove every needed: Int {
-    cents_in_other_offers(classes.entry_list(), needed)
-      == cents_in_other_offers(surveyed.entry_list(), needed)
+    every last: Kind {
+      cents_in_other_offers(classes.entry_list(), needed, last)
+        == cents_in_other_offers(surveyed.entry_list(), needed, last)
+    }
   } by {
-    order_keeps_cash(surveyed, classes, needed)
+    order_keeps_cash(surveyed, classes, needed, last)
   }
 
   Groundwork { proposal, classes, target }
@@ -375,6 +411,7 @@ fn try_to_raise(
       household,
       terms,
       needed.units,
+      :exempt,
     ) >= needed.units
     proof earlier_kinds_are_sold_out(
       lined_up, choices, own, proposal.sales, household, terms, needed.units, holds_dear,
@@ -463,17 +500,21 @@ fn survey(edit proposal: Proposal, restrictions: Restrictions, terms: Terms) -> 
   spec all_lots = restrictions.household.lots.entry_list()
   claim if succeeds {
     every needed: Int {
-      cents_in_other_offers(result.entry_list(), needed)
-        == cents_without_dear(all_lots, restrictions.household, terms, needed)
+      every last: Kind {
+        cents_in_other_offers(result.entry_list(), needed, last)
+          == cents_without_dear(all_lots, restrictions.household, terms, needed, last)
+      }
     }
   }
 
   var classes = Map<Name, Class>(), total: Money = 0
   for name, lot in restrictions.household.lots {
     invariant every needed: Int {
-      cents_in_other_offers(classes.entry_list(), needed)
-          + cents_without_dear(_rest.entry_list(), restrictions.household, terms, needed)
-        == cents_without_dear(all_lots, restrictions.household, terms, needed)
+      every last: Kind {
+        cents_in_other_offers(classes.entry_list(), needed, last)
+            + cents_without_dear(_rest.entry_list(), restrictions.household, terms, needed, last)
+          == cents_without_dear(all_lots, restrictions.household, terms, needed, last)
+      }
     }
 
     invariant identical(proposal, Proposal { ..old proposal, reasons: proposal.reasons })
@@ -517,11 +558,13 @@ fn survey(edit proposal: Proposal, restrictions: Restrictions, terms: Terms) -> 
     }
 
     prove every needed: Int {
-      cents_in_other_offers(classes.entry_list(), needed)
-        == cents_in_other_offers(before.entry_list(), needed)
-          + cents_if_other(restrictions.household, terms, name, lot, needed)
+      every last: Kind {
+        cents_in_other_offers(classes.entry_list(), needed, last)
+          == cents_in_other_offers(before.entry_list(), needed, last)
+            + cents_if_other(restrictions.household, terms, name, lot, needed, last)
+      }
     } by {
-      one_class_changes(before, classes, class_name, needed)
+      one_class_changes(before, classes, class_name, needed, last)
     }
   }
 
@@ -557,28 +600,18 @@ fn line_up(classes: Map<Name, Class>, target: Target) -> Map<Name, Class> {
 // their classes' worth.
 fn hold_dear_lots(edit reasons: Map<Name, Reason>, edit classes: Map<Name, Class>, needed: Money) {
   claim are_among(classes, old classes) and lack_only_dear(old classes, classes, needed.units)
-  claim if cents_in_other_offers((old classes).entry_list(), needed.units) >= needed.units {
+  claim if cents_in_other_offers((old classes).entry_list(), needed.units, :exempt)
+      >= needed.units {
     has_no_dear_offer(classes, needed.units) and cents_on_offer(classes) >= needed.units
   } else {
     identical(classes, old classes)
   }
 
-  var others: Money = 0
-  for _, class in classes {
-    invariant others.units + cents_in_other_offers(_rest.entry_list(), needed.units)
-      == cents_in_other_offers(classes.entry_list(), needed.units)
-
-    others += class.offers.sum(offer => if offer.is_dear(needed) {
-      0
-    } else {
-      offer.whole.proceeds
-    })
-  }
-
+  others = offered_without_dear(classes, needed, :exempt)
   if others < needed { return }
 
   for _, edit class in classes {
-    invariant cents_in_other_offers(classes.entry_list(), needed.units) == others.units
+    invariant cents_in_other_offers(classes.entry_list(), needed.units, :exempt) == others.units
     invariant every name, held in classes {
       _rest.has(name) or every offer in held.offers { not is_dear_offer(offer, needed.units) }
     }
@@ -590,12 +623,33 @@ fn hold_dear_lots(edit reasons: Map<Name, Reason>, edit classes: Map<Name, Class
     spec before = class.offers
     class.offers.retain(offer => not offer.is_dear(needed))
     prove class.offers == before.filter(offer => not is_dear_offer(offer, needed.units))
-    prove cents_unless_dear(class.offers, needed.units) == cents_unless_dear(before, needed.units)
+    prove cents_unless_dear(class.offers, needed.units, :exempt)
+      == cents_unless_dear(before, needed.units, :exempt)
   }
 
   prove every entry in classes.entry_list() {
-    cents_offered(entry.value.offers) == cents_unless_dear(entry.value.offers, needed.units)
+    cents_offered(entry.value.offers)
+      == cents_unless_dear(entry.value.offers, needed.units, :exempt)
   }
+}
+
+// What the lots that aren't dear could raise, in the kinds of account up to `last`.
+fn offered_without_dear(classes: Map<Name, Class>, needed: Money, last: Kind) -> Money {
+  claim result.units == cents_in_other_offers(classes.entry_list(), needed.units, last)
+
+  var others: Money = 0
+  for _, class in classes {
+    invariant others.units + cents_in_other_offers(_rest.entry_list(), needed.units, last)
+      == cents_in_other_offers(classes.entry_list(), needed.units, last)
+
+    others += class.offers.sum(offer => if offer.turn() > last.turn or offer.is_dear(needed) {
+      0
+    } else {
+      offer.whole.proceeds
+    })
+  }
+
+  others
 }
 
 fn Offer.is_dear(self, needed: Money) -> Bool {

@@ -170,7 +170,7 @@ test "a net plan is refused once a colleague has used up the year's loss" {
   expect desk.send("COMMIT mine").ends_with(" tax=330.00 net=4070.00 raise=net")
 }
 
-test "a try that falls short has no shortfall if its last lots' loss cancels the tax" {
+test "a sum due that can't be raised is no shortfall if the last lots' loss cancels the tax" {
   var desk = desk_for("h", [
     "LOT h gain joint B 2020-03-02 20 0",
     "LOT h loss joint X 2020-03-02 1 2000",

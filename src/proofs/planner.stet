@@ -124,8 +124,10 @@ spec fn is_ready(groundwork: Groundwork, household: Household, terms: Terms) -> 
     and (every _, class in classes { are_open(class.offers, own, terms.day) })
     and are_all_offered(classes, household, terms)
     and every needed: Int {
-      cents_in_other_offers(classes.entry_list(), needed)
-        == cents_without_dear(household.lots.entry_list(), household, terms, needed)
+      every last: Kind {
+        cents_in_other_offers(classes.entry_list(), needed, last)
+          == cents_without_dear(household.lots.entry_list(), household, terms, needed, last)
+      }
     }
 }
 
@@ -197,13 +199,17 @@ spec fn cents_on_offer(classes: Map<Name, Class>) -> Int {
   classes.entry_list().sum(entry => cents_offered(entry.value.offers))
 }
 
-// What the offers that aren't dear would raise.
-spec fn cents_in_other_offers(classes: [MapEntry<Name, Class>], needed: Int) -> Int {
-  classes.sum(entry => cents_unless_dear(entry.value.offers, needed))
+// What the offers that aren't dear would raise, in the kinds of account up to `last`.
+spec fn cents_in_other_offers(classes: [MapEntry<Name, Class>], needed: Int, last: Kind) -> Int {
+  classes.sum(entry => cents_unless_dear(entry.value.offers, needed, last))
 }
 
-spec fn cents_unless_dear(offers: [Offer], needed: Int) -> Int {
-  offers.sum(offer => if is_dear_offer(offer, needed) { 0 } else { offer.whole.proceeds.units })
+spec fn cents_unless_dear(offers: [Offer], needed: Int, last: Kind) -> Int {
+  offers.sum(offer => if offer.turn() > last.turn or is_dear_offer(offer, needed) {
+    0
+  } else {
+    offer.whole.proceeds.units
+  })
 }
 
 // If just one class is added or changed, the total changes by as much as that class does.
@@ -212,16 +218,17 @@ proof fn one_class_changes(
   after: Map<Name, Class>,
   name: Name,
   needed: Int,
+  last: Kind,
 ) {
   require after.has(name) and after.size == before.size + if before.has(name) { 0 } else { 1 }
   require every j, entry in before.entry_list() {
     after.entry_list()[j].key == entry.key and (entry.key == name or after.entry_list()[j] == entry)
   }
 
-  claim cents_in_other_offers(after.entry_list(), needed)
-      - cents_in_other_offers(before.entry_list(), needed)
-    == cents_unless_dear(after[name].offers, needed)
-      - cents_unless_dear((before.get(name) else Class {}).offers, needed)
+  claim cents_in_other_offers(after.entry_list(), needed, last)
+      - cents_in_other_offers(before.entry_list(), needed, last)
+    == cents_unless_dear(after[name].offers, needed, last)
+      - cents_unless_dear((before.get(name) else Class {}).offers, needed, last)
 
   spec entries = before.entry_list()
   if entries.find_where(entry => entry.key == name) is some(at) {
@@ -232,7 +239,12 @@ proof fn one_class_changes(
 }
 
 // Lining the offers up doesn't change what they could raise.
-proof fn order_keeps_cash(before: Map<Name, Class>, after: Map<Name, Class>, needed: Int) {
+proof fn order_keeps_cash(
+  before: Map<Name, Class>,
+  after: Map<Name, Class>,
+  needed: Int,
+  last: Kind,
+) {
   require every name, class in before {
     after.get(name) is some(sorted) and is_permutation(sorted.offers, class.offers)
   }
@@ -243,17 +255,18 @@ proof fn order_keeps_cash(before: Map<Name, Class>, after: Map<Name, Class>, nee
 
   require are_among(after, before)
 
-  claim cents_in_other_offers(after.entry_list(), needed)
-    == cents_in_other_offers(before.entry_list(), needed)
+  claim cents_in_other_offers(after.entry_list(), needed, last)
+    == cents_in_other_offers(before.entry_list(), needed, last)
 
   prove every name, class in before {
     after.get(name) is some(sorted)
-      and cents_unless_dear(sorted.offers, needed) == cents_unless_dear(class.offers, needed)
+      and cents_unless_dear(sorted.offers, needed, last)
+        == cents_unless_dear(class.offers, needed, last)
   }
 
-  each_class_is_counted(before.entry_list(), after.entry_list(), needed)
+  each_class_is_counted(before.entry_list(), after.entry_list(), needed, last)
   prove every name, class in after { before.has(name) or class.offers.size == 0 }
-  each_class_is_counted(after.entry_list(), before.entry_list(), needed)
+  each_class_is_counted(after.entry_list(), before.entry_list(), needed, last)
 }
 
 // This pairs the classes off one at a time, since the two lists are in different orders.
@@ -261,32 +274,39 @@ proof fn each_class_is_counted(
   before: [MapEntry<Name, Class>],
   after: [MapEntry<Name, Class>],
   needed: Int,
+  last: Kind,
 ) {
   require every j in 0..before.size {
     every i in 0..j { before[i].key != before[j].key }
   }
 
   require every entry in before {
-    cents_unless_dear(entry.value.offers, needed) == 0
-      or any other in after { is_match(entry, other, needed) }
+    cents_unless_dear(entry.value.offers, needed, last) == 0
+      or any other in after { is_match(entry, other, needed, last) }
   }
 
-  require every entry in after { cents_unless_dear(entry.value.offers, needed) >= 0 }
+  require every entry in after { cents_unless_dear(entry.value.offers, needed, last) >= 0 }
 
-  claim cents_in_other_offers(after, needed) >= cents_in_other_offers(before, needed)
+  claim cents_in_other_offers(after, needed, last) >= cents_in_other_offers(before, needed, last)
 
-  last = before.last() else return
-  at = after.find_where(other => is_match(last, other, needed)) else {
-    each_class_is_counted(before[..before.size - 1], after, needed)
+  final = before.last() else return
+  at = after.find_where(other => is_match(final, other, needed, last)) else {
+    each_class_is_counted(before[..before.size - 1], after, needed, last)
     return
   }
 
-  each_class_is_counted(before[..before.size - 1], after.without(at), needed)
+  each_class_is_counted(before[..before.size - 1], after.without(at), needed, last)
 }
 
-spec fn is_match(a: MapEntry<Name, Class>, b: MapEntry<Name, Class>, needed: Int) -> Bool {
+spec fn is_match(
+  a: MapEntry<Name, Class>,
+  b: MapEntry<Name, Class>,
+  needed: Int,
+  last: Kind,
+) -> Bool {
   a.key == b.key
-    and cents_unless_dear(a.value.offers, needed) == cents_unless_dear(b.value.offers, needed)
+    and cents_unless_dear(a.value.offers, needed, last)
+      == cents_unless_dear(b.value.offers, needed, last)
 }
 
 proof fn sales_are_from_offers(

@@ -124,6 +124,28 @@ test "a draft changes nothing for a colleague, and ends with its connection" {
   })
 }
 
+test "a blank line keeps the draft, its savepoints and its proposal" {
+  with_server(() => {
+    expect send("ann", "") == "OK 0"
+    send_all("ann", [
+      "HOUSEHOLD k",
+      "SECURITY k X stocks",
+      "LOT k x joint X 2020-03-02 100 9000",
+      "BEGIN k 2027-01-07",
+      "PRICE X 100",
+      "TARGET stocks:100",
+      "RAISE 1000",
+      "SAVEPOINT s",
+    ])
+    expect send("ann", "") == "OK 0"
+    send_all("ann", ["ROLLBACK s", "PROPOSE"])
+    for line in ["   ", "\r"] { expect send("ann", line) == "OK 0" }
+
+    send_all("ann", ["COMMIT p"])
+    expect send("bo", "PLAN k p").starts_with("OK 1\nlot=x shares=10 ")
+  })
+}
+
 test "when two advisers sell the same shares at once, only one succeeds" {
   with_server(() => {
     send_all("ann", lee_records)

@@ -97,6 +97,11 @@ pub fn parse_token(line: [u8]) -> Text? {
 }
 
 pub fn parse(line: [u8]) -> Request {
+  // An unknown command closes the connection, and so loses the draft. Spaces alone never do that.
+  claim if fails {
+    any byte in line { byte != ' ' }
+  }
+
   text = line.utf8() else fail Rejection(:unknown, "command")
   words = text.words().list()
   verb = parse_verb(words.first() else "") else fail Rejection(:unknown, "command")

@@ -82,4 +82,5 @@ None.
   other counts as the account whose name it's given, as if its lots had been recorded under that name.
 - A pinned price can be changed only by rolling back to before it. A rollback doesn't undo a refresh.
 - Proceeds, costs and tax round to the nearest cent, and half a cent rounds up.
+- A blank line restarts the idle time. One with a tab isn't blank, and closes the connection.
 - A connection isn't promised room for the largest draft (see Limits in README.md).

@@ -52,7 +52,8 @@ The last three replies are these. voo-new is at a loss, so it has to wait for th
 ## The protocol
 A request is one line, and a connection's first is `AUTH token`. The reply is `OK n` and then n lines
 of `field=value`, or else `ERR code detail` (src/replies.stet explains the codes). A listing has 50
-lines to a page. If it goes on, it begins `OK 50 next=KEY`, and you pass KEY as `after`.
+lines to a page. If it goes on, it begins `OK 50 next=KEY`, and you pass KEY as `after`. After AUTH, a
+line that's empty or only spaces gets `OK 0`, and changes nothing.
 
 | Records | |
 |-|-|
@@ -110,7 +111,8 @@ send a real COMMIT. `ERR down unsaved` means that a change wasn't saved. After `
 or no reply it may have been, or may be yet, even if no listing shows it. So send it again under the
 same name. For a COMMIT on a new connection, BEGIN and draft it again first. A plan that was saved
 gets `ERR exists`, and `PLANS` then shows whether it's yours. The connection closes, and its draft
-is lost, after `ERR closing`, a line that isn't a command, or 30 idle minutes.
+is lost, after `ERR closing`, a line that's neither blank nor a command, 30 idle minutes, or a line
+that's left half sent for 30 seconds.
 
 ### How sales are chosen
 Restrictions come first, then the amount, the kind of account, the mix, and the tax or the gain. With
@@ -245,7 +247,7 @@ That it sells no dear lot or later kind when all of the others would leave enoug
 adjustment changes just what it names, and none moves a pinned price. A rollback restores exactly its
 savepoint's terms, and doesn't undo a refresh. A refresh changes no terms, in the draft or its
 savepoints, except that kept scopes follow the renames since its records were read, in their order. A
-draft's commands save nothing until COMMIT.
+draft's commands save nothing until COMMIT. A blank line changes neither the draft nor the records.
 
 **A rename** is accepted just when the household exists, the old name is in use, and the new one is
 neither in use nor in a protection, unless the store can't save it. It's one change to the store. It

@@ -34,6 +34,7 @@ fn respond(edit session: Session, edit state: State, line: Str) -> Reply {
       session.end_draft()
       reply
     }
+    :blank => Reply {}
   }
 }
 

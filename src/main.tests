@@ -50,7 +50,7 @@ test "a household survives a power failure" {
 
 test "nothing runs until an adviser has signed in" {
   with_server(() => {
-    first_line = each("HOUSEHOLD lee", "AUTH wrong-0123456789abcdef", "AUTH", "")
+    first_line = each("HOUSEHOLD lee", "AUTH wrong-0123456789abcdef", "AUTH", "", " ")
     reply = write_bytes("stranger", "{first_line}\nHOUSEHOLD lee\n", 1s)
     expect reply.bytes() == "ERR closing auth\n"
     expect reply.is_closed()
@@ -78,7 +78,7 @@ test "a line that isn't a command, or is too long, closes the connection" {
   with_server(() => {
     (line, answer) = each(
       ("HELLO", "ERR unknown command\n"),
-      ("", "ERR unknown command\n"),
+      (" \t", "ERR unknown command\n"),
       ("x".repeat(5_000), "ERR closing long-line\n"),
     )
     reply = write_bytes("ann", "{line}\nHOUSEHOLD lee\n", 1s)

@@ -16,6 +16,7 @@ pub type Request =
   | query(household: Name, Query)
   | draft(DraftCommand)
   | commit(plan: Name)
+  | blank
 
 // A change to a household's saved records.
 pub type Change =
@@ -102,6 +103,7 @@ pub fn parse(line: [u8]) -> Request {
     any byte in line { byte != ' ' }
   }
 
+  if line.all(byte => byte == ' ') { return :blank }
   text = line.utf8() else fail Rejection(:unknown, "command")
   words = text.words().list()
   verb = parse_verb(words.first() else "") else fail Rejection(:unknown, "command")

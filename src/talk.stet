@@ -69,6 +69,11 @@ fn respond(edit session: Session, request: Request) -> Reply {
   // **Private drafts.** Until its commit, nothing that's done to a draft is saved.
   claim if request is :draft(_) | :query(_, _) { saved_state.Database.change never called }
 
+  // **A blank line** changes nothing, not even the proposal.
+  claim if request is :blank {
+    succeeds and identical(session, old session) and saved_state.Database.change never called
+  }
+
   // A commit is a single change, and is confirmed only once the store has saved that.
   claim saved_state.Database.change.calls.size <= 1
   claim if succeeds and request is :commit(_) | :change(_, _) {
@@ -89,6 +94,7 @@ fn respond(edit session: Session, request: Request) -> Reply {
       session.end_draft()
       reply
     }
+    :blank => Reply {}
   }
 }
 

@@ -121,8 +121,12 @@ dollar times its term's rate, so a loss is negative. Otherwise, and in a tie, th
 gain for each dollar go first, and then the older. The server sells whole shares, or all that's left
 of a lot. Until the amount is raised, each share comes from the class that would be furthest over its
 target halfway through selling it, so a large share isn't sold for a small excess. If the last share
-overshoots, the classes keep what's no longer needed, in the order of their names. A proposal may
-still be over by less than one share.
+overshoots, each class keeps those of its last shares that are no longer needed, in the order of the
+classes' names. A proposal may still be over by less than one share.
+
+**Cheaper shares that are ranked ahead of a large one are sold even when it alone would do.** If 99
+shares at 100 come before one at 15,000, `RAISE 10000` sells them all, for 24,900. KEEP the cheaper
+lot, or SELL the large share, to avoid that.
 
 The cash still needed is the amount less the proceeds of the adviser's own sales. A lot is *dear* if
 one share, or all that's left if that's less, would raise more than twice that cash. If the other
@@ -177,6 +181,22 @@ Records from before there was tax open as they were saved, but those earlier bui
 that this one has saved.
 
 ### Limits
+These are by design, and a committed plan can't be undone, so read a proposal before you commit it.
+- **A proposal may sell more than it has to,** above all when cheaper shares are ranked ahead of a
+  large one (see How sales are chosen).
+- **A lot's account isn't checked.** Under a mistyped name, or an account's name from before a RENAME,
+  a lot is taxable and lacks that account's protections, with no warning. UNLOT it and record it again.
+  Once a plan has sold from it, it can never join the right account, since RENAME doesn't merge them.
+- **A held class that the target leaves out has a target of 0,** and doesn't stop PROPOSE. So if a
+  colleague moves a security to such a class, all of the cash may come from it after REFRESH.
+- **A plan's date isn't checked.** A mistyped year can skip a waiting period, and change a gain's term.
+- **A refused KEEP doesn't stop a COMMIT that's sent with it.** A saved script that keeps an account
+  by its name from before a RENAME gets `ERR missing`, and may then sell from that account.
+- **A lot that's dated after the sale counts in the mix,** though it can't be sold. So the mix that's
+  shown may be far from what's held on that day.
+- **A loss in a sheltered account waits like any other,** though it counts in no total of gains. WAIT
+  can't leave those accounts out, so the cash may come from a later kind of account.
+
 There's room for 100,000 households. Each can have 2,000 securities, 10,000 lots (including sold
 ones), 10,000 planned purchases, 1,000 protections, 1,000 sheltered accounts, 10,000 plans and 100,000
 sales, and be worth 10^15. A draft can have 1,000 kept scopes and 32 savepoints. A lot has up to 10^8

@@ -318,3 +318,11 @@ test "an account that takes an empty kept one's name and gives it back is kept o
     desk.send_all(["COMMIT p"])
   }
 }
+
+test "a draft still knows an empty account after another has taken its name and given it up" {
+  var desk = desk_with_two_accounts()
+  expect desk.sales_after(["KEEP account:trust"]) == ["x 10"]
+  send_all(edit desk.state, ["UNLOT e y", "RENAME e joint trust", "RENAME e trust joint"])
+  send_all(edit desk.state, x_joins_trust)
+  expect desk.send("COMMIT p") == "ERR changed lot=x"
+}

@@ -221,8 +221,8 @@ for it without refusing it on the way.
 - sells no more shares than a lot has left, and none from a lot that differs from what the draft saw
 - sells from no account that the draft knew by another name
 - leaves alone every lot that's covered by a protection or by one of the draft's kept scopes, even if
-  the kept account has been renamed since the draft read the records. That doesn't cover another
-  account that took the kept one's name in passing
+  the kept account has been renamed since the draft read the records. If another account has taken
+  its name meanwhile, only the rule above is proved of it
 - obeys the waiting period around every related lot and planned purchase, in any account, whoever
   added it and whenever
 - sells from no account whose kind differs from the one that its sale shows

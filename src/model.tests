@@ -255,8 +255,7 @@ fn Model.rename(edit self, from: Account, to: Account) {
   expect policy.filter(line => line.starts_with("account=")) == @sheltered_lines()
 }
 
-// Each account that the draft knew, with its present name. It's gone once another of them takes
-// that.
+// Each account that the draft knew, with its present name. The latest to be renamed is last.
 fn ModelDraft.accounts_now(self) -> List<(Account, Account)> {
   known = Account.all.filter(account => {
     @books.is_in_use(account) or @terms.kept.any(cover => cover.names(account))
@@ -264,8 +263,9 @@ fn ModelDraft.accounts_now(self) -> List<(Account, Account)> {
 
   var accounts = known.map(account => (account, account))
   for (from, to) in @renames {
-    (was, _) = accounts.first_where(((_, now)) => now == from) else continue
-    accounts = accounts.filter(((_, now)) => now != from and now != to) + [(was, to)]
+    at = accounts.find_last_where(((_, now)) => now == from) else continue
+    (was, _) = accounts.remove(at)
+    accounts.push((was, to))
   }
 
   accounts
@@ -664,7 +664,9 @@ fn Model.commit(edit self, adviser: Adviser) {
   is_allowed = draft.shortfall(sales) == 0
     and sales.all(sale => @books.lots.get(sale.slot) == sale.lot)
     and sales.all(sale => {
-      draft.accounts_now().all(((was, now)) => now != sale.lot.holding.account or was == now)
+      account = sale.lot.holding.account
+      (was, _) = draft.accounts_now().last_where(((_, now)) => now == account) else return true
+      was == account
     })
     and sales.all(sale => @books.may_sell(sale.slot, sale.day, kept))
   if not is_allowed {

@@ -6,7 +6,7 @@ import ./households { Household, is_tax_for }
 import ./lots { Sale, Totals }
 import ./names { Name }
 import ./planner
-import ./renames { Rename, name_after, takes_name_of }
+import ./renames { Rename, is_name_taken, name_after }
 import ./replies { Rejection }
 import ./restrictions { Restrictions, may_sell }
 import ./taxes
@@ -71,7 +71,7 @@ pub fn check_draft(current: Household, draft: Draft, unseen: [Rename]) {
     }
 
     lot = current.lots.get(name) else fail Rejection(:changed, "lot={name}")
-    is_renamed = old_names.get(lot.account) is some(was) and was != lot.account
+    is_renamed = old_names.get(lot.account)?.last() is some(was) and was != lot.account
     if draft.household.lots.get(name) != lot or is_renamed {
       fail Rejection(:changed, "lot={name}")
     }
@@ -114,30 +114,37 @@ pub spec fn knows_account(draft: Draft, account: Name) -> Bool {
     or (any scope in draft.terms.kept { scope.account_name() == account })
 }
 
-// The draft's name for the account that has this name now. One that the draft didn't know counts as
-// the account whose name it's given, just as if its lots had been recorded under that name.
-spec fn known_as(draft: Draft, unseen: [Rename], account: Name) -> Name? {
-  last = unseen.last() else return if knows_account(draft, account) { account } else { none }
+// The draft's names for the accounts that have this name now, in the order that they got it. All
+// but the last are empty. One that the draft didn't know counts as the account whose name it's
+// given, just as if its lots had been recorded under that name.
+spec fn known_as(draft: Draft, unseen: [Rename], account: Name) -> [Name] {
+  last = unseen.last() else return if knows_account(draft, account) { [account] } else { [] }
   earlier = unseen[..unseen.size - 1]
-  if account == last.to and known_as(draft, earlier, last.from) is some(was) { return was }
-  if account == last.from { none } else { known_as(draft, earlier, account) }
+  before = known_as(draft, earlier, account)
+  moved = known_as(draft, earlier, last.from).last() else return before
+  left = if account == last.from { before[..before.size - 1] } else { before }
+  if account == last.to { left + [moved] } else { left }
 }
 
 pub spec fn had_another_name(draft: Draft, unseen: [Rename], account: Name) -> Bool {
-  known_as(draft, unseen, account) is some(was) and was != account
+  known_as(draft, unseen, account).last() is some(was) and was != account
 }
 
-// Returns the draft's name for each account that it knew, by the name that the account has now.
-fn follow_accounts(draft: Draft, unseen: [Rename]) -> Map<Name, Name> {
-  claim every account: Name { result.get(account) == known_as(draft, unseen, account) }
+// Returns the draft's names for the accounts that it knew, under the names that they have now.
+fn follow_accounts(draft: Draft, unseen: [Rename]) -> Map<Name, List<Name>> {
+  claim every account: Name {
+    (result.get(account) else []) == known_as(draft, unseen, account)
+  }
 
-  var old_names = Map.of(known_accounts(draft), account => (account, account))
+  var old_names: Map<Name, List<Name>> =
+    Map.of(known_accounts(draft), account => (account, [account]))
   for at, rename in unseen {
     invariant every account: Name {
-      old_names.get(account) == known_as(draft, unseen[..at], account)
+      (old_names.get(account) else []) == known_as(draft, unseen[..at], account)
     }
 
-    if old_names.swap_remove(rename.from) is some(was) { old_names[rename.to] = was }
+    moved = old_names.get_or_insert(rename.from, []).pop() else continue
+    old_names.get_or_insert(rename.to, []).push(moved)
   }
 
   old_names
@@ -152,32 +159,12 @@ fn known_accounts(draft: Draft) -> List<Name> {
     + draft.terms.kept.filter_map(scope => scope.account_name())
 }
 
-// An account that the draft knew is mistaken for another only if that one took its name.
 pub proof fn account_is_followed(draft: Draft, unseen: [Rename], account: Name) {
   require knows_account(draft, account)
-  claim known_as(draft, unseen, name_after(unseen, account)) is some(was)
-    and name_after(unseen, was) == name_after(unseen, account)
-    and (was == account or takes_name_of(unseen, was, account))
+  claim is_name_taken(unseen, account)
+    or known_as(draft, unseen, name_after(unseen, account)).last() == account
 
   if unseen.is_empty() { return }
   account_is_followed(draft, unseen[..unseen.size - 1], account)
-  prove every name: Name {
-    name_after(unseen, name)
-      == name_after(unseen[unseen.size - 1..], name_after(unseen[..unseen.size - 1], name))
-  } by {
-    renames.can_be_split(unseen, unseen.size - 1, name)
-  }
-
-  old_name_leads_back(draft, unseen[..unseen.size - 1], unseen[unseen.size - 1].from)
-}
-
-proof fn old_name_leads_back(draft: Draft, unseen: [Rename], account: Name) {
-  claim if known_as(draft, unseen, account) is some(was) { name_after(unseen, was) == account }
-
-  last = unseen.last() else return
-  was = known_as(draft, unseen, account) else return
-  earlier = unseen[..unseen.size - 1]
-  old_name_leads_back(draft, earlier, account)
-  old_name_leads_back(draft, earlier, last.from)
-  renames.can_be_split(unseen, unseen.size - 1, was)
+  renames.can_be_split(unseen, unseen.size - 1, account)
 }

@@ -19,13 +19,12 @@ pub proof fn can_be_split(renames: [Rename], at: Int, account: Name) {
   }
 }
 
-// One of these renames gives the account the name that the other has by then, which is possible
-// only while the other is out of use.
-pub spec fn takes_name_of(renames: [Rename], account: Name, other: Name) -> Bool {
+// One of these renames gives another account the name that this one has by then, which is possible
+// only while this one is out of use.
+pub spec fn is_name_taken(renames: [Rename], account: Name) -> Bool {
   last = renames.last() else return false
   earlier = renames[..renames.size - 1]
-  (last.from == name_after(earlier, account) and last.to == name_after(earlier, other))
-    or takes_name_of(earlier, account, other)
+  last.to == name_after(earlier, account) or is_name_taken(earlier, account)
 }
 
 // A series of renames, gathered so that looking up a name doesn't take longer if there are more.

@@ -11,7 +11,7 @@ import ./households {
 import ./lots { Lot, Sale }
 import ./names { Name, Symbol }
 import ./plans { Plan }
-import ./renames { NewNames, Rename, name_after, takes_name_of }
+import ./renames { NewNames, Rename, is_name_taken, name_after }
 import ./replies { Rejection }
 import ./restrictions { Obstacle, is_outside }
 import ./scopes { Scope }
@@ -630,14 +630,14 @@ pub fn State.commit(edit self, name: Name, adviser: Str, draft: Draft) -> Plan {
     }
   }
 
-  // **A kept account** does too, whatever it's called now. Another account that took its name in
-  // passing isn't kept until a refresh.
+  // **A kept account** does too, whatever it's called now. If another has taken its name meanwhile,
+  // a refresh would move the keep, and until then it's `can_commit` that tells the two apart.
   claim every scope in draft.terms.kept {
     every lot_name: Name {
       if (old @lots).row((draft.household_name, lot_name)) is some(lot)
           and scope.account_name() is some(kept)
           and scopes.scope_after(unseen, scope).covers(lot_name, lot)
-          and not takes_name_of(unseen, lot.account, kept) {
+          and not is_name_taken(unseen, kept) {
         @lots.row((draft.household_name, lot_name)) == lot
       }
     }
@@ -665,7 +665,7 @@ pub fn State.commit(edit self, name: Name, adviser: Str, draft: Draft) -> Plan {
   prove every scope in draft.terms.kept {
     if scope.account_name() is some(kept) {
       name_after(unseen, kept) == kept
-        or takes_name_of(unseen, name_after(unseen, kept), kept)
+        or is_name_taken(unseen, kept)
         or plans.had_another_name(draft, unseen, name_after(unseen, kept))
     }
   } by {

@@ -103,6 +103,10 @@ pub fn parse(line: [u8]) -> Request {
     any byte in line { byte != ' ' }
   }
 
+  claim if succeeds {
+    (result is :blank) == every byte in line { byte == ' ' }
+  }
+
   if line.all(byte => byte == ' ') { return :blank }
   text = line.utf8() else fail Rejection(:unknown, "command")
   words = text.words().list()

@@ -1,4 +1,4 @@
-import ./client { lee, send_all }
+import ./client { desk_for, lee, send_all }
 import ./helpers { date }
 import ./scopes { Scope }
 
@@ -144,6 +144,41 @@ test "the adviser's own sales are exact, and count toward the amount and the mix
   }
 
   expect propose_after(["UNLOT lee voo-old"], terms) fails Rejection { code: :missing, .. }
+}
+
+test "cheaper shares that are ranked ahead of a large one are sold even when it alone would do" {
+  var desk = desk_for("a", [
+    "SECURITY a D stocks",
+    "LOT a x joint X 2020-03-02 99 9000",
+    "LOT a d joint D 2020-03-02 1 10000",
+  ])
+  desk.begin("a")
+  expect desk.sales_after(["PRICE D 15000", "RAISE 10000"]) == ["d 1", "x 99"]
+  expect desk.summary().contains(" proceeds=24900.00 ")
+
+  expect desk.sales_after(["KEEP lot:x"]) == ["d 1"]
+  expect desk.summary().contains(" proceeds=15000.00 ")
+
+  expect desk.sales_after(["UNKEEP lot:x", "SELL d 1"]) == ["d 1"]
+  expect desk.summary().contains(" proceeds=15000.00 ")
+  expect desk.send("REASONS d") == "OK 1\nlot=x class=stocks action=hold reason=not-needed"
+}
+
+test "a lot that's dated after the sale counts in the mix, though it can't be sold" {
+  var desk = desk_for("c", [
+    "LOT c x joint X 2020-03-02 100 5000",
+    "LOT c b joint B 2020-03-02 200 5000",
+    "LOT c z joint X 2027-06-01 1000 100000",
+  ])
+  desk.begin("c")
+  expect desk.sales_after(["TARGET stocks:50 bonds:50", "RAISE 10000"]) == ["x 100"]
+  expect desk.send("PROPOSE").ends_with(" before=91.67 after=90.91 worth_after=100000.00")
+  expect desk.send("REASONS") == """
+    OK 3
+    lot=b class=bonds action=hold reason=mix
+    lot=x class=stocks action=sell reason=least-gain rank=1
+    lot=z class=stocks action=hold reason=unbought
+    """
 }
 
 test "a worthless lot isn't sold" {

@@ -250,6 +250,27 @@ test "a kept scope isn't moved by an earlier rename, or by another household's" 
   expect desk.sales_after(["REFRESH"]) == ["x 10"]
 }
 
+test "two kept scopes that a refresh makes the same are one" {
+  var desk = desk_with_two_accounts()
+  desk.send_all(["KEEP account:joint", "KEEP account:trust"])
+  send_all(edit desk.state, ["UNLOT e y", "RENAME e joint trust"])
+  desk.send_all(["REFRESH", "PROPOSE"])
+  expect desk.send("REASONS")
+    == "OK 1\nlot=x class=stocks action=hold reason=kept scope=account:trust"
+
+  expect desk.send("UNKEEP account:joint") == "ERR missing scope=account:joint"
+  expect desk.sales_after(["UNKEEP account:trust"]) == ["x 10"]
+}
+
+test "a KEEP of an account's old name is refused, and doesn't stop the commit that follows it" {
+  var desk = desk_for("e", ["LOT e x trust X 2020-03-02 100 9000", "RENAME e trust estate"])
+  desk.begin("e")
+  expect desk.send("KEEP account:trust") == "ERR missing scope=account:trust"
+
+  desk.send_all(["RAISE 1000", "PROPOSE", "COMMIT p"])
+  expect desk.send("PLAN e p").starts_with("OK 1\nlot=x shares=10 ")
+}
+
 // ## Commits with no refresh
 
 // Afterwards x looks just as it did, but it's in the account that was called trust.

@@ -1,4 +1,4 @@
-import ./client { lee, send_all }
+import ./client { desk_for, lee, send_all }
 import ./helpers { date }
 
 // What stops the Lees from selling voo-new on 2027-01-07, after these requests? It cost 120 a
@@ -46,6 +46,19 @@ test "a lot isn't held up by its own purchase, but is by a planned one of the sa
       group: "SP500",
       day: date("2027-12-01"),
     })
+}
+
+test "two recent lots at a loss hold each other up, even if both would be sold" {
+  var desk =
+    desk_for("g", ["LOT g p joint X 2026-12-20 10 1200", "LOT g q joint X 2026-12-21 10 1300"])
+  desk.begin("g")
+  expect desk.sales_after(["RAISE 2000"]) == []
+  expect desk.send("REASONS") == """
+    OK 2
+    lot=p class=stocks action=hold reason=waiting related=lot:q date=2026-12-21
+    lot=q class=stocks action=hold reason=waiting related=lot:p date=2026-12-20
+    """
+  expect desk.send("COMMIT p") == "ERR short shortfall=2000.00"
 }
 
 test "a sale that isn't at a loss waits only if the household says so" {

@@ -252,6 +252,36 @@ test "a net amount withdraws only what the taxable lots leave it short of" {
   expect desk.send("COMMIT p").ends_with(" tax=840.00 net=11560.00 raise=net")
 }
 
+test "a net amount uses up each kind of account before the next, and holds a dear lot throughout" {
+  var desk = desk_for("b", [
+    "SECURITY b D stocks",
+    "LOT b x joint X 2020-03-02 100 5000",
+    "LOT b i ira X 2020-03-02 20 1000",
+    "LOT b r roth X 2020-03-02 100 1000",
+    "LOT b d joint D 2020-03-02 1 100000",
+    "ACCOUNT b ira deferred",
+    "ACCOUNT b roth exempt",
+    "RATES b 37 20 25",
+  ])
+  desk.begin("b")
+  desk.send_all(["PRICE D 700000"])
+  held_as_dear = "lot=d class=stocks action=hold reason=dear"
+
+  expect desk.sales_after(["RAISE 10500 net"]) == ["i 20", "x 100"]
+  expect desk.summary().contains(" tax=1500.00 net=10500.00 ")
+  expect desk.send("REASONS").contains(held_as_dear)
+  expect desk.send("REASONS").contains("lot=r class=stocks action=hold reason=sheltered")
+
+  expect desk.sales_after(["RAISE 10500.01 net"]) == ["i 20", "r 1", "x 100"]
+  expect desk.summary().contains(" tax=1500.00 net=10600.00 ")
+  expect desk.send("REASONS").contains(held_as_dear)
+  expect desk.send("REASONS").contains("lot=i class=stocks action=sell reason=used-first")
+
+  expect desk.sales_after(["RAISE 20500 net"]) == ["i 20", "r 100", "x 100"]
+  expect desk.summary().contains(" tax=1500.00 net=20500.00 ")
+  expect desk.send("REASONS").contains(held_as_dear)
+}
+
 // Four shares leave over half the price of one after any tax, so these lots are never dear below.
 type ManyShares = Int where 4 <= it <= 200
 type Hundreds = Int where 0 <= it <= 3  // so that large gains and large losses are both common

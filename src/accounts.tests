@@ -1,4 +1,4 @@
-import ./client { Desk, desk_for, desk_with_draft, send_all }
+import ./client { Desk, colleague, desk_for, desk_with_draft }
 
 // There's 6,000 that's taxable, 4,000 that's deferred and 2,000 that's exempt.
 fn desk_with_each_kind() -> Desk {
@@ -93,10 +93,10 @@ test "a commit is refused while an account that it sells from has another kind" 
   expect desk.summary().ends_with(" short_term_gain=0.00 long_term_gain=0.00")
   expect desk.send("REASONS").contains("lot=brk class=stocks action=hold reason=dear\n")
 
-  send_all(edit desk.state, ["ACCOUNT f ira exempt"])
+  desk.send_all(["ACCOUNT f ira exempt"], from: colleague)
   expect desk.send("COMMIT p") == "ERR changed account=ira"
 
-  send_all(edit desk.state, ["ACCOUNT f ira deferred", "ACCOUNT f joint exempt"])
+  desk.send_all(["ACCOUNT f ira deferred", "ACCOUNT f joint exempt"], from: colleague)
   desk.send_all(["COMMIT p", "ACCOUNT f ira taxable"])
   expect desk.send("PLAN f p").ends_with(" gain=2500.00 term=deferred")
 }

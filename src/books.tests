@@ -1,6 +1,6 @@
 // The plain model's records and rules, in whole numbers. Money is in cents, shares are in quarters,
 // and days count from 2027-01-07. It calls none of the server's code.
-import ./helpers { date }
+import ./helpers { date, field }
 
 // These are in the order of their names.
 pub type Class = bonds | equity | gold | stocks
@@ -208,10 +208,6 @@ pub fn dollars(cents: Int) -> Text {
 }
 
 pub fn shares(quarters: Int) -> Text { "{quarters / 4}{["", ".25", ".5", ".75"][quarters % 4]}" }
-
-pub fn field(line: Str, name: Str) -> Text {
-  line.words().filter_map(word => word.strip_prefix("{name}=")).first() else panic("no such field")
-}
 
 pub fn slot_in(line: Str) -> Slot {
   Slot.of(field(line, "lot").to_int() else panic("it isn't a number")) else panic("it isn't a slot")

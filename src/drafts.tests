@@ -1,4 +1,4 @@
-import ./client { desk_after, desk_with_draft, send, send_all }
+import ./client { colleague, desk_after, desk_with_draft }
 
 test "a rollback undoes every adjustment since the savepoint, as often as it's asked" {
   var desk = desk_with_draft()
@@ -36,7 +36,7 @@ test "savepoints nest" {
 
 test "a rollback doesn't undo a refresh" {
   var desk = desk_with_draft()
-  send_all(edit desk.state, ["PROTECT lee lot:voo-new"])
+  desk.send_all(["PROTECT lee lot:voo-new"], from: colleague)
   desk.send_all(["SAVEPOINT a", "REFRESH", "ROLLBACK a", "PROPOSE"])
   expect desk.send("SALES").starts_with("OK 1\nlot=voo-old ")
 }
@@ -53,8 +53,8 @@ test "a draft that keeps a lot which has gone gets no proposal until it's put ri
     "KEEP lot:gift",
     "SAVEPOINT s",
   ])
-  expect send(edit desk.state, "UNLOT c gift") == "OK 0"
-  expect send(edit desk.state, "LOT c gift2 joint X 2015-03-02 100 1200") == "OK 0"
+  expect desk.send("UNLOT c gift", from: colleague) == "OK 0"
+  expect desk.send("LOT c gift2 joint X 2015-03-02 100 1200", from: colleague) == "OK 0"
   expect desk.send("REFRESH") == "OK 0"
   expect desk.send("PROPOSE") == "ERR missing scope=lot:gift"
   expect desk.send("COMMIT p") == "ERR state unproposed"
@@ -85,7 +85,7 @@ test "a draft whose target names a class that has gone gets no proposal until it
     lot=b shares=8 price=50.0000 proceeds=400.00 cost=400.00 gain=0.00 term=long
     lot=x shares=6 price=100.0000 proceeds=600.00 cost=300.00 gain=300.00 term=long
     """
-  send_all(edit desk.state, ["SECURITY d X equity"])
+  desk.send_all(["SECURITY d X equity"], from: colleague)
   desk.send_all(["PROPOSE"])
   expect desk.send("SALES") == sales
 

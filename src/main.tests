@@ -1,7 +1,8 @@
-// These tests run the real main on a simulated network, disk and clock.
+// These tests run the real main on a simulated network, disk and clock. They `ask` the server over
+// a connection, where the other tests `send` to a Desk (client.tests).
 import tasks
 import server/scenarios { close, power_loss, set_disk_fault, start, wait, write_bytes }
-import ./client { Desk, lee, lee_draft, lee_records }
+import ./client { Desk, desk_after, lee_draft, lee_records }
 
 with scenarios
 
@@ -18,7 +19,7 @@ fn token_of(adviser: Str) -> Text { "{adviser}-0123456789abcdef" }
 // Opens a new connection for each adviser, under that adviser's name.
 fn sign_in() {
   for adviser in ["ann", "bo"] {
-    expect send(adviser, "AUTH {token_of(adviser)}") == "OK 1\nadviser={adviser}"
+    expect ask(adviser, "AUTH {token_of(adviser)}") == "OK 1\nadviser={adviser}"
   }
 }
 
@@ -36,15 +37,21 @@ fn reconnect() {
 
 // Sends a request on the named connection, which stays open. Returns the reply, which is empty if
 // there wasn't one.
-fn send(connection: Str, request: Str) -> Text {
+fn ask(connection: Str, request: Str) -> Text {
   write_bytes(connection, "{request}\n", 10s).bytes().utf8_lossy().trim_end()
+}
+
+// Sends the requests together, and expects them all to succeed.
+fn ask_all(connection: Str, requests: [Text]) {
+  replies = ask(connection, requests.join("\n"))
+  expect replies.lines().count(line => line.starts_with("OK ")) == requests.size
 }
 
 test "a household survives a power failure" {
   with_server(() => {
-    expect send("ann", "HOUSEHOLD lee") == "OK 0"
+    expect ask("ann", "HOUSEHOLD lee") == "OK 0"
     restart_after_power_loss()
-    expect send("ann", "HOUSEHOLD lee") == "ERR exists household=lee"
+    expect ask("ann", "HOUSEHOLD lee") == "ERR exists household=lee"
   })
 }
 
@@ -54,7 +61,7 @@ test "nothing runs until an adviser has signed in" {
     reply = write_bytes("stranger", "{first_line}\nHOUSEHOLD lee\n", 1s)
     expect reply.bytes() == "ERR closing auth\n"
     expect reply.is_closed()
-    expect send("ann", "HOUSEHOLD lee") == "OK 0"
+    expect ask("ann", "HOUSEHOLD lee") == "OK 0"
   })
 }
 
@@ -62,15 +69,15 @@ test "a stranger is dropped sooner than an idle adviser" {
   with_server(() => {
     expect write_bytes("stranger", "", 1m).bytes() == "ERR closing idle\n"
     wait(20m, jumps: 10)
-    expect send("ann", "HOUSEHOLD lee") == "OK 0"
+    expect ask("ann", "HOUSEHOLD lee") == "OK 0"
   })
 }
 
 test "a malformed command is refused, and the connection stays open" {
   with_server(() => {
-    expect send("ann", "HOUSEHOLD") == "ERR usage HOUSEHOLD name"
-    expect send("ann", "HOUSEHOLD Lee") == "ERR bad name"
-    expect send("ann", "household  lee\r") == "OK 0"
+    expect ask("ann", "HOUSEHOLD") == "ERR usage HOUSEHOLD name"
+    expect ask("ann", "HOUSEHOLD Lee") == "ERR bad name"
+    expect ask("ann", "household  lee\r") == "OK 0"
   })
 }
 
@@ -84,50 +91,44 @@ test "a line that isn't a command, or is too long, closes the connection" {
     reply = write_bytes("ann", "{line}\nHOUSEHOLD lee\n", 1s)
     expect reply.bytes() == answer
     expect reply.is_closed()
-    expect send("bo", "HOUSEHOLD lee") == "OK 0"
+    expect ask("bo", "HOUSEHOLD lee") == "OK 0"
   })
 }
 
 test "a change that can't be saved can be sent again" {
   with_server(() => {
     set_disk_fault(:full)
-    expect send("ann", "HOUSEHOLD lee") == "ERR down unsaved"
+    expect ask("ann", "HOUSEHOLD lee") == "ERR down unsaved"
     set_disk_fault(:ok)
-    expect send("ann", "HOUSEHOLD lee") == "OK 0"
+    expect ask("ann", "HOUSEHOLD lee") == "OK 0"
   })
 }
 
 // ## Commits
 
-// Sends the requests together, and expects them all to succeed.
-fn send_all(connection: Str, requests: [Text]) {
-  replies = send(connection, requests.join("\n"))
-  expect replies.lines().count(line => line.starts_with("OK ")) == requests.size
-}
-
-fn propose(adviser: Str) { send_all(adviser, lee_draft + ["PROPOSE"]) }
+fn propose(adviser: Str) { ask_all(adviser, lee_draft + ["PROPOSE"]) }
 
 const unsold = " shares=40 cost=4800.00 shares_left=40 cost_left=4800.00"
 const sold_once = " shares=40 cost=4800.00 shares_left=10 cost_left=1200.00"
 
 test "a draft changes nothing for a colleague, and ends with its connection" {
   with_server(() => {
-    send_all("ann", lee_records)
-    send_all("ann", lee_draft + ["KEEP lot:voo-new", "SELL bnd 120", "PROPOSE"])
+    ask_all("ann", lee_records)
+    ask_all("ann", lee_draft + ["KEEP lot:voo-new", "SELL bnd 120", "PROPOSE"])
     propose("bo")
-    expect send("bo", "SALES").starts_with("OK 1\nlot=voo-new shares=30 ")
-    expect send("bo", "LOTS lee").contains(" shares=120 cost=5400.00 shares_left=120 ")
+    expect ask("bo", "SALES").starts_with("OK 1\nlot=voo-new shares=30 ")
+    expect ask("bo", "LOTS lee").contains(" shares=120 cost=5400.00 shares_left=120 ")
 
     reconnect()
-    expect send("ann", "COMMIT roof") == "ERR state no-draft"
-    expect send("ann", "PLANS lee") == "OK 0"
+    expect ask("ann", "COMMIT roof") == "ERR state no-draft"
+    expect ask("ann", "PLANS lee") == "OK 0"
   })
 }
 
 test "a blank line keeps the draft, its savepoints and its proposal" {
   with_server(() => {
-    expect send("ann", "") == "OK 0"
-    send_all("ann", [
+    expect ask("ann", "") == "OK 0"
+    ask_all("ann", [
       "HOUSEHOLD k",
       "SECURITY k X stocks",
       "LOT k x joint X 2020-03-02 100 9000",
@@ -137,53 +138,53 @@ test "a blank line keeps the draft, its savepoints and its proposal" {
       "RAISE 1000",
       "SAVEPOINT s",
     ])
-    expect send("ann", "") == "OK 0"
-    send_all("ann", ["ROLLBACK s", "PROPOSE"])
-    for line in ["   ", "\r"] { expect send("ann", line) == "OK 0" }
+    expect ask("ann", "") == "OK 0"
+    ask_all("ann", ["ROLLBACK s", "PROPOSE"])
+    for line in ["   ", "\r"] { expect ask("ann", line) == "OK 0" }
 
-    send_all("ann", ["COMMIT p"])
-    expect send("bo", "PLAN k p").starts_with("OK 1\nlot=x shares=10 ")
+    ask_all("ann", ["COMMIT p"])
+    expect ask("bo", "PLAN k p").starts_with("OK 1\nlot=x shares=10 ")
   })
 }
 
 test "when two advisers sell the same shares at once, only one succeeds" {
   with_server(() => {
-    send_all("ann", lee_records)
+    ask_all("ann", lee_records)
     for adviser in ["ann", "bo"] { propose(adviser) }
 
     replies = simulate(
       only: [],
-      () => tasks.map(["ann", "bo"], adviser => send(adviser, "COMMIT {adviser}")),
+      () => tasks.map(["ann", "bo"], adviser => ask(adviser, "COMMIT {adviser}")),
     ).sorted()
     expect replies[0] == "ERR changed lot=voo-new" and replies[1].starts_with("OK 1\nplan=")
-    expect send("ann", "LOTS lee").contains(sold_once)
+    expect ask("ann", "LOTS lee").contains(sold_once)
   })
 }
 
 test "when two advisers count on the same loss at once, only one succeeds" {
   with_server(() => {
-    send_all("ann", lee_records + ["RATES lee 37 15 25"] + lee_draft + ["PROPOSE", "COMMIT loss"])
-    send_all("ann", lee_draft + ["RAISE 0", "SELL voo-old 10", "PROPOSE"])
-    send_all("bo", lee_draft + ["RAISE 0", "SELL bnd 120", "PROPOSE"])
+    ask_all("ann", lee_records + ["RATES lee 37 15 25"] + lee_draft + ["PROPOSE", "COMMIT loss"])
+    ask_all("ann", lee_draft + ["RAISE 0", "SELL voo-old 10", "PROPOSE"])
+    ask_all("bo", lee_draft + ["RAISE 0", "SELL bnd 120", "PROPOSE"])
     replies = simulate(
       only: [],
-      () => tasks.map(["ann", "bo"], adviser => send(adviser, "COMMIT {adviser}")),
+      () => tasks.map(["ann", "bo"], adviser => ask(adviser, "COMMIT {adviser}")),
     ).sorted()
     expect replies[0] == "ERR changed tax"
       and replies[1].contains(" long_term_gain=600.00 tax=0.00 ")
-    expect send("ann", "PLANS lee").starts_with("OK 2\n")
+    expect ask("ann", "PLANS lee").starts_with("OK 2\n")
   })
 }
 
 test "when a loss is committed just as a related purchase is planned, only one succeeds" {
   with_server(() => {
-    send_all("ann", lee_records)
+    ask_all("ann", lee_records)
     propose("ann")
     (commit, purchase) = simulate(
       only: [],
       () => tasks.all(
-        () => send("ann", "COMMIT roof"),
-        () => send("bo", "BUY lee feb ira IVV 2027-02-01"),
+        () => ask("ann", "COMMIT roof"),
+        () => ask("bo", "BUY lee feb ira IVV 2027-02-01"),
       ),
     )
     if purchase == "OK 0" {
@@ -199,16 +200,16 @@ test "when a loss is committed just as a related purchase is planned, only one s
 
 test "when a lot is protected just as it's sold, the sale comes first or not at all" {
   with_server(() => {
-    send_all("ann", lee_records)
+    ask_all("ann", lee_records)
     propose("ann")
     (commit, once_protected) = simulate(
       only: [],
       () => tasks.all(
-        () => send("ann", "COMMIT roof"),
-        () => send("bo", "PROTECT lee account:joint\nLOTS lee"),
+        () => ask("ann", "COMMIT roof"),
+        () => ask("bo", "PROTECT lee account:joint\nLOTS lee"),
       ),
     )
-    expect once_protected == "OK 0\n" + send("bo", "LOTS lee")
+    expect once_protected == "OK 0\n" + ask("bo", "LOTS lee")
     if once_protected.contains(unsold) {
       expect commit == "ERR restricted lot=voo-new reason=protected scope=account:joint"
     } else {
@@ -219,10 +220,10 @@ test "when a lot is protected just as it's sold, the sale comes first or not at 
 
 test "when a lot is removed just as it's protected by its name, only one succeeds" {
   with_server(() => {
-    send_all("ann", lee_records)
+    ask_all("ann", lee_records)
     (protect, remove) = simulate(
       only: [],
-      () => tasks.all(() => send("ann", "PROTECT lee lot:bnd"), () => send("bo", "UNLOT lee bnd")),
+      () => tasks.all(() => ask("ann", "PROTECT lee lot:bnd"), () => ask("bo", "UNLOT lee bnd")),
     )
     if remove == "OK 0" {
       expect protect == "ERR missing scope=lot:bnd"
@@ -234,20 +235,20 @@ test "when a lot is removed just as it's protected by its name, only one succeed
 
 test "a commit that can't be saved leaves the draft open, to be committed later" {
   with_server(() => {
-    send_all("ann", lee_records)
+    ask_all("ann", lee_records)
     propose("ann")
     set_disk_fault(:full)
-    expect send("ann", "COMMIT roof") == "ERR down unsaved"
-    expect send("bo", "LOTS lee").contains(unsold)
+    expect ask("ann", "COMMIT roof") == "ERR down unsaved"
+    expect ask("bo", "LOTS lee").contains(unsold)
 
     set_disk_fault(:ok)
-    expect send("ann", "COMMIT roof").starts_with("OK 1\nplan=roof ")
+    expect ask("ann", "COMMIT roof").starts_with("OK 1\nplan=roof ")
   })
 }
 
 test "every kind of record survives a power failure" {
   with_server(() => {
-    send_all(
+    ask_all(
       "ann",
       lee_records + [
         "PROTECT lee holding:kim:BND",
@@ -256,19 +257,19 @@ test "every kind of record survives a power failure" {
       ],
     )
     propose("ann")
-    send_all("ann", ["COMMIT roof"])
+    ask_all("ann", ["COMMIT roof"])
     listings = "POLICY lee\nSECURITIES lee\nLOTS lee\nPURCHASES lee\nPLANS lee\nPLAN lee roof"
-    before = send("ann", listings)
+    before = ask("ann", listings)
     expect before.contains(sold_once)
 
     restart_after_power_loss()
-    expect send("bo", listings) == before
+    expect ask("bo", listings) == before
   })
 }
 
 test "a plan keeps its tax through new rates and a power failure" {
   with_server(() => {
-    send_all("ann", [
+    ask_all("ann", [
       "HOUSEHOLD b",
       "SECURITY b X stocks",
       "LOT b x joint X 2020-03-02 200 10000",
@@ -283,17 +284,17 @@ test "a plan keeps its tax through new rates and a power failure" {
       OK 1
       plan=p date=2027-01-07 adviser=ann amount=10000.00 sales=1 proceeds=11200.00 cost=5600.00 short_term_gain=0.00 long_term_gain=5600.00 tax=1120.00 net=10080.00 raise=net
       """
-    expect send("ann", "COMMIT p") == plan
-    send_all("bo", ["RATES b 0 0 0"])
+    expect ask("ann", "COMMIT p") == plan
+    ask_all("bo", ["RATES b 0 0 0"])
 
     restart_after_power_loss()
-    expect send("bo", "PLANS b") == plan
+    expect ask("bo", "PLANS b") == plan
   })
 }
 
 test "rates and kinds survive a power failure, and an account stays sheltered with no lots" {
   with_server(() => {
-    send_all("ann", [
+    ask_all("ann", [
       "HOUSEHOLD g",
       "SECURITY g X stocks",
       "LOT g r roth X 2020-03-02 1 1",
@@ -303,11 +304,11 @@ test "rates and kinds survive a power failure, and an account stays sheltered wi
       "RATES g 70 23.8 0",
       "PROTECT g lot:i",
     ])
-    expect send("ann", "RATES g 70.01 15 25") == "ERR bad rate"
-    expect send("ann", "RATES g 37 x 25") == "ERR bad rate"
-    expect send("ann", "ACCOUNT g ira pension") == "ERR bad kind"
-    expect send("ann", "ACCOUNT g irs deferred") == "ERR missing account=irs"
-    send_all("ann", ["UNLOT g r"])
+    expect ask("ann", "RATES g 70.01 15 25") == "ERR bad rate"
+    expect ask("ann", "RATES g 37 x 25") == "ERR bad rate"
+    expect ask("ann", "ACCOUNT g ira pension") == "ERR bad kind"
+    expect ask("ann", "ACCOUNT g irs deferred") == "ERR missing account=irs"
+    ask_all("ann", ["UNLOT g r"])
 
     restart_after_power_loss()
     policy = """
@@ -316,16 +317,16 @@ test "rates and kinds survive a power failure, and an account stays sheltered wi
       short_rate=70.00 long_rate=23.80 withdrawal_rate=0.00
       account=ira kind=deferred
       """
-    expect send("bo", "POLICY g") == "OK 5\n{policy}\naccount=roth kind=exempt"
-    expect send("bo", "ACCOUNT g roth taxable") == "OK 0"
-    expect send("bo", "POLICY g") == "OK 4\n{policy}"
-    expect send("bo", "ACCOUNT g roth taxable") == "ERR missing account=roth"
+    expect ask("bo", "POLICY g") == "OK 5\n{policy}\naccount=roth kind=exempt"
+    expect ask("bo", "ACCOUNT g roth taxable") == "OK 0"
+    expect ask("bo", "POLICY g") == "OK 4\n{policy}"
+    expect ask("bo", "ACCOUNT g roth taxable") == "ERR missing account=roth"
   })
 }
 
 test "a lot that's protected by its name can't be removed until that protection is lifted" {
   with_server(() => {
-    send_all("ann", [
+    ask_all("ann", [
       "HOUSEHOLD b",
       "SECURITY b X stocks",
       "LOT b gift joint X 2015-03-02 100 1000",
@@ -333,14 +334,14 @@ test "a lot that's protected by its name can't be removed until that protection 
       "PROTECT b account:joint",
     ])
     refusal = "ERR restricted lot=gift reason=protected scope=lot:gift"
-    expect send("bo", "UNLOT b gift") == refusal
+    expect ask("bo", "UNLOT b gift") == refusal
 
     restart_after_power_loss()
-    expect send("bo", "UNLOT b gift") == refusal
-    expect send("bo", "LOTS b").starts_with("OK 1\nlot=gift ")
+    expect ask("bo", "UNLOT b gift") == refusal
+    expect ask("bo", "LOTS b").starts_with("OK 1\nlot=gift ")
 
-    send_all("ann", ["UNPROTECT b lot:gift"])
-    expect send("bo", "UNLOT b gift") == "OK 0"
+    ask_all("ann", ["UNPROTECT b lot:gift"])
+    expect ask("bo", "UNLOT b gift") == "OK 0"
   })
 }
 
@@ -355,13 +356,13 @@ fn reconnect_once_settled() {
 // full disk or a failed sync, at each write and sync in turn.
 test "whatever fails, a plan is saved whole or not at all, and a confirmed one is kept" {
   with_server(() => {
-    send_all("ann", lee_records)
+    ask_all("ann", lee_records)
     propose("ann")
-    reply = simulate(() => send("ann", "COMMIT roof"))
+    reply = simulate(() => ask("ann", "COMMIT roof"))
 
     reconnect_once_settled()
-    sales = send("bo", "PLAN lee roof")
-    lots = send("bo", "LOTS lee")
+    sales = ask("bo", "PLAN lee roof")
+    lots = ask("bo", "LOTS lee")
     if sales == "ERR missing plan=roof" {
       expect lots.contains(unsold) and not reply.starts_with("OK")
     } else {
@@ -375,23 +376,21 @@ const plan_queries: List<Text> = ["LOTS lee", "PLANS lee", "PLAN lee roof"]
 
 fn listings_of(edit desk: Desk) -> Text { plan_queries.map(query => desk.send(query)).join("\n") }
 
-fn server_listings() -> Text { send("bo", plan_queries.join("\n")) }
+fn server_listings() -> Text { ask("bo", plan_queries.join("\n")) }
 
 // The plan is large enough for a failed write to leave just a part of it on the disk. A Desk, which
 // has no disk, says what the records are without it and with it.
 fn check_large_commit(commit: fn() -> Text) {
   lots = List.filled_by(40, i => "LOT lee {i.zero_pad(40)} ira VOO 2020-01-01 1.5 {200 + i}")
   draft = lee_draft + ["RAISE 16000", "PROPOSE"]
-  var desk = Desk { state: lee() }
-  for line in lots + draft { desk.send_all([line]) }
-
+  var desk = desk_after(lee_records + lots + draft)
   before = listings_of(edit desk)
   confirmation = desk.send("COMMIT roof")
   after = listings_of(edit desk)
   expect confirmation.contains(" sales=43 ")
 
   with_server(() => {
-    send_all("ann", lee_records + lots + draft)
+    ask_all("ann", lee_records + lots + draft)
 
     // A server that's shutting down says so after its last reply.
     reply = Text(commit().trim_suffix("ERR closing shutdown").trim_end())
@@ -408,28 +407,28 @@ fn check_large_commit(commit: fn() -> Text) {
     }
 
     if found == before {
-      send_all("ann", draft)
-      expect send("ann", "COMMIT roof") == confirmation
+      ask_all("ann", draft)
+      expect ask("ann", "COMMIT roof") == confirmation
     } else {
       propose("ann")
-      expect send("ann", "COMMIT roof") == "ERR exists plan=roof"
+      expect ask("ann", "COMMIT roof") == "ERR exists plan=roof"
     }
 
     // If a failed sync left the plan only in the cache, this would lose it.
-    send_all("bo", ["HOUSEHOLD ray"])
+    ask_all("bo", ["HOUSEHOLD ray"])
     restart_after_power_loss()
     expect server_listings() == after
   })
 }
 
 test "whatever fails, a plan of many sales is saved whole, and just once if it's sent again" {
-  check_large_commit(() => simulate(() => send("ann", "COMMIT roof")))
+  check_large_commit(() => simulate(() => ask("ann", "COMMIT roof")))
 }
 
 test "a plan that's confirmed just as the server shuts down is kept" {
   check_large_commit(() => {
     (reply, _) = tasks.all(
-      () => send("ann", "COMMIT roof"),
+      () => ask("ann", "COMMIT roof"),
       () => {
         wait(50ms)
         scenarios.send_sigterm()
@@ -445,17 +444,17 @@ test "a plan that's confirmed just as the server shuts down is kept" {
 fn commit_again() -> Text {
   reconnect()
   propose("ann")
-  reply = send("ann", "COMMIT roof")
-  expect send("bo", "PLANS lee").starts_with("OK 1\nplan=roof ")
-  expect send("bo", "LOTS lee").contains(sold_once)
+  reply = ask("ann", "COMMIT roof")
+  expect ask("bo", "PLANS lee").starts_with("OK 1\nplan=roof ")
+  expect ask("bo", "LOTS lee").contains(sold_once)
   reply
 }
 
 test "whatever fails, a commit that's sent again at once sells its shares just once" {
   with_server(() => {
-    send_all("ann", lee_records)
+    ask_all("ann", lee_records)
     propose("ann")
-    first = simulate(() => send("ann", "COMMIT roof"))
+    first = simulate(() => ask("ann", "COMMIT roof"))
     second = commit_again()
     if second != "ERR exists plan=roof" {
       expect second.starts_with("OK 1\nplan=roof ") and not first.starts_with("OK")
@@ -465,12 +464,12 @@ test "whatever fails, a commit that's sent again at once sells its shares just o
 
 test "a commit that lost its connection is saved later, and its name stops a second one" {
   with_server(() => {
-    send_all("ann", lee_records)
+    ask_all("ann", lee_records)
     propose("ann")
     set_disk_fault(:slow(2s))
     expect write_bytes("ann", "COMMIT roof\n", 50ms).bytes().is_empty()
     reconnect()
-    expect send("bo", "PLANS lee") == "OK 0"
+    expect ask("bo", "PLANS lee") == "OK 0"
     expect commit_again() == "ERR exists plan=roof"
   })
 }
@@ -478,13 +477,13 @@ test "a commit that lost its connection is saved later, and its name stops a sec
 // An adviser takes `ERR exists` to mean that the plan is safe.
 test "whatever fails, a commit is told that its plan exists only if that plan is kept" {
   with_server(() => {
-    send_all("ann", lee_records)
+    ask_all("ann", lee_records)
     for adviser in ["ann", "bo"] { propose(adviser) }
 
-    replies = simulate(() => tasks.map(["ann", "bo"], adviser => send(adviser, "COMMIT roof")))
+    replies = simulate(() => tasks.map(["ann", "bo"], adviser => ask(adviser, "COMMIT roof")))
     restart_after_power_loss()
     if replies.any(reply => reply.starts_with("OK") or reply.starts_with("ERR exists")) {
-      expect send("bo", "LOTS lee").contains(sold_once)
+      expect ask("bo", "LOTS lee").contains(sold_once)
     }
   })
 }
@@ -501,17 +500,17 @@ test "whatever fails, a rename is saved whole or not at all, and a confirmed one
     "PROTECT lee account:jiont",
   ]
   with_server(() => {
-    send_all("ann", lee_records + lots + others)
-    before = send("ann", account_queries)
+    ask_all("ann", lee_records + lots + others)
+    before = ask("ann", account_queries)
     after = before.replace("jiont", "main")
-    reply = simulate(() => send("bo", "RENAME lee jiont main"))
+    reply = simulate(() => ask("bo", "RENAME lee jiont main"))
 
     reconnect_once_settled()
-    found = send("ann", account_queries)
+    found = ask("ann", account_queries)
     if reply == "OK 0" {
       expect found == after
       restart_after_power_loss()
-      expect send("ann", account_queries) == after
+      expect ask("ann", account_queries) == after
     } else if reply == "ERR down unsaved" {
       expect found == before
     } else {
@@ -523,30 +522,30 @@ test "whatever fails, a rename is saved whole or not at all, and a confirmed one
 
 test "a kept scope follows the renames since a restart, but not one that wasn't saved" {
   with_server(() => {
-    send_all("ann", lee_records + ["RENAME lee joint first"])
+    ask_all("ann", lee_records + ["RENAME lee joint first"])
     restart_after_power_loss()
-    send_all("ann", lee_draft + ["KEEP account:first"])
-    expect send("bo", "RENAME lee first second") == "OK 0"
+    ask_all("ann", lee_draft + ["KEEP account:first"])
+    expect ask("bo", "RENAME lee first second") == "OK 0"
     (fault, refusal) =
       each((scenarios.DiskFault.full, "unsaved"), (scenarios.DiskFault.error, "uncertain"))
     set_disk_fault(fault)
-    expect send("bo", "RENAME lee second third") == "ERR down {refusal}"
+    expect ask("bo", "RENAME lee second third") == "ERR down {refusal}"
 
     set_disk_fault(:ok)
     wait(1m)
-    send_all("ann", ["HOUSEHOLD ray", "REFRESH"])
-    expect send("ann", "SELL voo-old 1")
+    ask_all("ann", ["HOUSEHOLD ray", "REFRESH"])
+    expect ask("ann", "SELL voo-old 1")
       == "ERR restricted lot=voo-old reason=kept scope=account:second"
   })
 }
 
 test "an account stays kept if the draft is refreshed while its rename is being saved" {
   with_server(() => {
-    send_all("ann", lee_records + lee_draft + ["KEEP account:joint"])
+    ask_all("ann", lee_records + lee_draft + ["KEEP account:joint"])
     set_disk_fault(:slow(2s))
     expect write_bytes("bo", "RENAME lee joint main\n", 50ms).bytes().is_empty()
     for account in ["joint", "main"] {
-      expect send("ann", "REFRESH\nSELL voo-old 1")
+      expect ask("ann", "REFRESH\nSELL voo-old 1")
         == "OK 0\nERR restricted lot=voo-old reason=kept scope=account:{account}"
       wait(10s)
     }
@@ -555,30 +554,30 @@ test "an account stays kept if the draft is refreshed while its rename is being 
 
 test "when two accounts are given the same name at once, only one gets it" {
   with_server(() => {
-    send_all("ann", lee_records)
-    before = send("ann", "LOTS lee")
+    ask_all("ann", lee_records)
+    before = ask("ann", "LOTS lee")
     (joint, kim) = simulate(
       only: [],
       () => tasks.all(
-        () => send("ann", "RENAME lee joint main"),
-        () => send("bo", "RENAME lee kim main"),
+        () => ask("ann", "RENAME lee joint main"),
+        () => ask("bo", "RENAME lee kim main"),
       ),
     )
     expect [joint, kim].sorted() == ["ERR exists account=main", "OK 0"]
     renamed = if joint == "OK 0" { "joint" } else { "kim" }
-    expect send("ann", "LOTS lee") == before.replace(renamed, "main")
+    expect ask("ann", "LOTS lee") == before.replace(renamed, "main")
   })
 }
 
 test "when an account is renamed just as it's sold from, the sale comes first or not at all" {
   with_server(() => {
-    send_all("ann", lee_records)
+    ask_all("ann", lee_records)
     propose("ann")
     (commit, rename) = simulate(
       only: [],
-      () => tasks.all(() => send("ann", "COMMIT roof"), () => send("bo", "RENAME lee joint main")),
+      () => tasks.all(() => ask("ann", "COMMIT roof"), () => ask("bo", "RENAME lee joint main")),
     )
-    lots = send("bo", "LOTS lee")
+    lots = ask("bo", "LOTS lee")
     expect rename == "OK 0" and lots.count(" account=main ") == 2
     if commit == "ERR changed lot=voo-new" {
       expect lots.contains(unsold)

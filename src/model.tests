@@ -4,12 +4,9 @@ import ./books {
   Account, Books, Class, Cover, Day, Held, Holding, Kind, Quarters, Rates, Slot, Ticker, dollars,
   shares,
 }
-import ./client { send_in }
-import ./sessions { Session }
-import ./state { State }
+import ./client { Adviser, Desk, desk_after }
 
 pub type Count = Int where 1 <= it <= 40
-pub type Adviser = ann | bo
 
 pub type Step =
   | begin(Adviser, Day, cents: u16, stocks: Count)
@@ -69,14 +66,12 @@ pub type Model {
   drafts: [ModelDraft?; 2] = [none, none],
   committed: List<ModelSale> = [],
   plan_count: Int = 0,
-  state: State = State.new(),
-  sessions: [Session; 2] = [Session("ann"), Session("bo")],
+  desk: Desk,
 }
 
 // A and B begin as related securities.
 pub fn Model.new(holdings: [Holding]) -> Model {
-  var model = Model {}
-  model.expect_ok("HOUSEHOLD h")
+  var model = Model { desk: desk_after(["HOUSEHOLD h"]) }
   for ticker in Ticker.all {
     model.list_security(ticker, ticker.first_class, if ticker is :a { :b } else { none })
   }
@@ -87,7 +82,7 @@ pub fn Model.new(holdings: [Holding]) -> Model {
 }
 
 pub fn Model.send(edit self, line: Str, adviser: Adviser = :ann) -> Text {
-  send_in(edit @sessions[Int(adviser)], edit @state, line)
+  @desk.send(line, adviser)
 }
 
 fn Model.expect_ok(edit self, line: Str, adviser: Adviser = :ann) {

@@ -1,4 +1,4 @@
-import ./client { desk_for, lee, send_all }
+import ./client { desk_after, desk_for, lee_records }
 import ./helpers { date }
 import ./scopes { Scope }
 
@@ -12,10 +12,9 @@ fn terms_for(amount: Cash, stocks: Percent = 60) -> Terms {
   }
 }
 
-fn propose_after(requests: [Str], terms: Terms) -> Proposal {
-  var state = lee()
-  send_all(edit state, requests)
-  propose(state.snapshot("lee", terms.day), terms)
+fn propose_after(requests: [Text], terms: Terms) -> Proposal {
+  desk = desk_after(lee_records + requests)
+  propose(desk.state.snapshot("lee", terms.day), terms)
 }
 
 fn Proposal.sold(self) -> Text {
@@ -126,7 +125,7 @@ test "of two lots with the same gain, the older goes first" {
 test "the rounding of a lot's worth doesn't put a younger twin first" {
   var terms = terms_for(3_000)
   terms.prices["VOO"] = 100.01
-  requests: List<Str> = ["UNLOT lee voo-new", "LOT lee twin joint VOO 2026-09-01 40.25 1610"]
+  requests: List<Text> = ["UNLOT lee voo-new", "LOT lee twin joint VOO 2026-09-01 40.25 1610"]
   expect propose_after(requests, terms).sold() == "voo-old 30"
 }
 

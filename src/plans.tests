@@ -1,8 +1,8 @@
 import ./amounts { Percent, Price, Shares, worth }
-import ./books { Account, Class, Cover, Day, Holding, Kind, Rates, Slot, Ticker, field }
-import ./client { Desk, desk_for, desk_with_draft, lee_draft, send, send_all }
+import ./books { Account, Class, Cover, Day, Holding, Kind, Rates, Slot, Ticker }
+import ./client { colleague, desk_after, desk_for, desk_with_draft, lee_draft }
+import ./helpers { field }
 import ./model { Count, Model, Revision, Step }
-import ./state { State }
 import ./taxes { Rate }
 
 test "a commit records the plan, takes its shares and cost from the lots, and ends the draft" {
@@ -26,8 +26,7 @@ test "a commit records the plan, takes its shares and cost from the lots, and en
 test "the next plan has only what's left, and needs a name of its own" {
   var desk = desk_with_draft()
   desk.send_all(["PROPOSE", "COMMIT roof"])
-  for line in lee_draft { desk.send_all([line]) }
-
+  desk.send_all(lee_draft)
   expect desk.send("SELL voo-new 11") == "ERR oversold lot=voo-new"
   desk.send_all(["PROPOSE"])
   expect desk.send("COMMIT roof") == "ERR exists plan=roof"
@@ -44,30 +43,30 @@ test "only a proposal that was shown, and raises the amount, can be committed" {
 }
 
 test "what a colleague did meanwhile is checked at commit, and the draft can then be mended" {
-  (requests, refusal) = each(
+  (requests, refusal): (List<Text>, Text) = each(
     (
-      "BUY lee feb ira IVV 2027-02-06",
+      ["BUY lee feb ira IVV 2027-02-06"],
       "restricted lot=voo-new reason=waiting related=purchase:feb date=2027-02-06",
     ),
     (
-      "LOT lee dec ira VOO 2026-12-08 1 1",
+      ["LOT lee dec ira VOO 2026-12-08 1 1"],
       "restricted lot=voo-new reason=waiting related=lot:dec date=2026-12-08",
     ),
     (
-      "BUY lee mar ira VOO 2027-03-01; WAIT lee 60 losses",
+      ["BUY lee mar ira VOO 2027-03-01", "WAIT lee 60 losses"],
       "restricted lot=voo-new reason=waiting related=purchase:mar date=2027-03-01",
     ),
     (
-      "BUY lee jan ira BND 2027-01-09; SECURITY lee BND bonds SP500",
+      ["BUY lee jan ira BND 2027-01-09", "SECURITY lee BND bonds SP500"],
       "restricted lot=voo-new reason=waiting related=purchase:jan date=2027-01-09",
     ),
-    ("PROTECT lee lot:voo-new", "restricted lot=voo-new reason=protected scope=lot:voo-new"),
+    (["PROTECT lee lot:voo-new"], "restricted lot=voo-new reason=protected scope=lot:voo-new"),
   )
   var desk = desk_with_draft()
   desk.send_all(["PROPOSE"])
-  send_all(edit desk.state, requests.split_text("; ").list())
+  desk.send_all(requests, from: colleague)
   expect desk.send("COMMIT roof") == "ERR {refusal}"
-  expect send(edit desk.state, "PLANS lee") == "OK 0"
+  expect desk.send("PLANS lee", from: colleague) == "OK 0"
 
   desk.send_all(["REFRESH", "PROPOSE", "COMMIT roof"])
   expect desk.send("PLAN lee roof").starts_with("OK 1\nlot=voo-old ")
@@ -77,7 +76,7 @@ test "a lot that was removed or replaced meanwhile isn't sold" {
   var desk = desk_with_draft()
   desk.send_all(["PROPOSE"])
   for request in ["UNLOT lee voo-new", "LOT lee voo-new joint BND 2026-06-01 40 4800"] {
-    send_all(edit desk.state, [request])
+    desk.send_all([request], from: colleague)
     expect desk.send("COMMIT roof") == "ERR changed lot=voo-new"
   }
 }
@@ -85,12 +84,15 @@ test "a lot that was removed or replaced meanwhile isn't sold" {
 test "a colleague's change that doesn't bear on the sales doesn't stop the commit" {
   var desk = desk_with_draft()
   desk.send_all(["PROPOSE"])
-  send_all(edit desk.state, [
-    "BUY lee a ira BND 2027-01-07",
-    "BUY lee b ira VOO 2027-02-07",
-    "PROTECT lee lot:voo-old",
-    "UNLOT lee bnd",
-  ])
+  desk.send_all(
+    [
+      "BUY lee a ira BND 2027-01-07",
+      "BUY lee b ira VOO 2027-02-07",
+      "PROTECT lee lot:voo-old",
+      "UNLOT lee bnd",
+    ],
+    from: colleague,
+  )
   desk.send_all(["COMMIT roof"])
 }
 
@@ -374,8 +376,7 @@ test "with amounts of any size, a proposal that isn't short can be committed" (
   amount: Cash,
   stocks: Percent,
 ) {
-  var desk = Desk { state: State.new() }
-  desk.send_all(["HOUSEHOLD h", "SECURITY h S stocks", "SECURITY h B bonds"])
+  var desk = desk_after(["HOUSEHOLD h", "SECURITY h S stocks", "SECURITY h B bonds"])
   for i, (shares, cost, is_stock) in held {
     symbol = if is_stock { "S" } else { "B" }
     reply = desk.send("LOT h {i} own {symbol} 2020-01-01 {shares} {cost}")

@@ -1,15 +1,15 @@
-import ./client { desk_after, lee, send, send_all }
+import ./client { colleague, desk_after, lee_records }
 
 test "securities and lots are listed by name" {
-  var state = lee()
-  send_all(edit state, ["SECURITY lee BND fixed-income AGG", "UNLOT lee voo-new"])
-  expect send(edit state, "SECURITIES lee") == """
+  var desk = desk_after(lee_records)
+  desk.send_all(["SECURITY lee BND fixed-income AGG", "UNLOT lee voo-new"])
+  expect desk.send("SECURITIES lee") == """
     OK 3
     security=BND class=fixed-income group=AGG
     security=IVV class=stocks group=SP500
     security=VOO class=stocks group=SP500
     """
-  expect send(edit state, "LOTS lee bnd") == """
+  expect desk.send("LOTS lee bnd") == """
     OK 1
     lot=voo-old account=joint security=VOO bought=2019-03-01 shares=100 cost=4000.00 shares_left=100 cost_left=4000.00
     """
@@ -76,27 +76,27 @@ test "the security that a group is named after can't leave until the others have
 }
 
 test "a listing comes in pages, and has only its own household's rows" {
-  var state = lee()
-  send_all(edit state, ["HOUSEHOLD le", "SECURITY le BND bonds"])
+  var desk = desk_after(lee_records)
+  desk.send_all(["HOUSEHOLD le", "SECURITY le BND bonds"])
   for i in 0..100 {
-    send_all(edit state, ["LOT le n{i.zero_pad(2)} joint BND 2020-01-01 1 1"])
+    desk.send_all(["LOT le n{i.zero_pad(2)} joint BND 2020-01-01 1 1"])
   }
 
-  expect send(edit state, "LOTS le").starts_with("OK 50 next=n49\nlot=n00 ")
-  expect send(edit state, "LOTS le n49").starts_with("OK 50\nlot=n50 ")
-  expect send(edit state, "LOTS le n99") == "OK 0"
+  expect desk.send("LOTS le").starts_with("OK 50 next=n49\nlot=n00 ")
+  expect desk.send("LOTS le n49").starts_with("OK 50\nlot=n50 ")
+  expect desk.send("LOTS le n99") == "OK 0"
 }
 
 test "protections are listed until they're lifted" {
-  var state = lee()
-  send_all(edit state, [
+  var desk = desk_after(lee_records)
+  desk.send_all([
     "PROTECT lee account:kim",
     "PROTECT lee lot:voo-old",
     "PROTECT lee lot:voo-old",
     "PROTECT lee holding:joint:VOO",
     "UNPROTECT lee account:kim",
   ])
-  expect send(edit state, "POLICY lee") == """
+  expect desk.send("POLICY lee") == """
     OK 3
     waiting_days=30 applies_to=losses
     protected=lot:voo-old
@@ -105,57 +105,52 @@ test "protections are listed until they're lifted" {
 }
 
 test "a new waiting period leaves the protections as they were" {
-  var state = lee()
-  send_all(edit state, ["PROTECT lee lot:bnd", "WAIT lee 61 everything"])
-  expect send(edit state, "POLICY lee")
-    == "OK 2\nwaiting_days=61 applies_to=everything\nprotected=lot:bnd"
+  var desk = desk_after(lee_records)
+  desk.send_all(["PROTECT lee lot:bnd", "WAIT lee 61 everything"])
+  expect desk.send("POLICY lee") == "OK 2\nwaiting_days=61 applies_to=everything\nprotected=lot:bnd"
 }
 
 test "the policy ends with the household's latest rates" {
-  var state = lee()
-  send_all(edit state, [
+  var desk = desk_after(lee_records)
+  desk.send_all([
     "HOUSEHOLD ray",
     "RATES lee 37 15 25",
     "RATES lee 70 23.8 0",
     "PROTECT lee lot:bnd",
   ])
-  expect send(edit state, "POLICY lee") == """
+  expect desk.send("POLICY lee") == """
     OK 3
     waiting_days=30 applies_to=losses
     protected=lot:bnd
     short_rate=70.00 long_rate=23.80 withdrawal_rate=0.00
     """
-  expect send(edit state, "POLICY ray") == "OK 1\nwaiting_days=30 applies_to=losses"
+  expect desk.send("POLICY ray") == "OK 1\nwaiting_days=30 applies_to=losses"
 }
 
 test "an account needs a lot of its household's to be given a kind" {
-  var state = lee()
-  send_all(edit state, ["HOUSEHOLD ray", "BUY lee feb ira IVV 2027-02-01"])
-  expect send(edit state, "ACCOUNT lee ira deferred") == "ERR missing account=ira"
-  expect send(edit state, "ACCOUNT ray kim deferred") == "ERR missing account=kim"
+  var desk = desk_after(lee_records)
+  desk.send_all(["HOUSEHOLD ray", "BUY lee feb ira IVV 2027-02-01"])
+  expect desk.send("ACCOUNT lee ira deferred") == "ERR missing account=ira"
+  expect desk.send("ACCOUNT ray kim deferred") == "ERR missing account=kim"
 
-  send_all(edit state, [
-    "ACCOUNT lee joint taxable",
-    "ACCOUNT lee kim deferred",
-    "ACCOUNT lee kim exempt",
-  ])
-  expect send(edit state, "POLICY lee")
+  desk.send_all(["ACCOUNT lee joint taxable", "ACCOUNT lee kim deferred", "ACCOUNT lee kim exempt"])
+  expect desk.send("POLICY lee")
     == "OK 2\nwaiting_days=30 applies_to=losses\naccount=kim kind=exempt"
 }
 
 test "a planned purchase is listed with its adviser, until it's withdrawn" {
-  var state = lee()
-  send_all(edit state, ["BUY lee feb ira IVV 2027-02-01"])
-  expect send(edit state, "BUY lee feb ira BND 2027-02-02") == "ERR exists purchase=feb"
-  expect send(edit state, "PURCHASES lee")
+  var desk = desk_after(lee_records)
+  desk.send_all(["BUY lee feb ira IVV 2027-02-01"], from: colleague)
+  expect desk.send("BUY lee feb ira BND 2027-02-02") == "ERR exists purchase=feb"
+  expect desk.send("PURCHASES lee")
     == "OK 1\npurchase=feb account=ira security=IVV date=2027-02-01 adviser=bo"
 
-  send_all(edit state, ["UNBUY lee feb"])
-  expect send(edit state, "PURCHASES lee") == "OK 0"
+  desk.send_all(["UNBUY lee feb"])
+  expect desk.send("PURCHASES lee") == "OK 0"
 }
 
 test "a rejected request is told why" {
-  var state = lee()
+  var desk = desk_after(lee_records)
   for (line, reply) in [
     ("LOTS", "ERR usage LOTS household [after]"),
     ("LOTS ray", "ERR missing household=ray"),
@@ -189,6 +184,6 @@ test "a rejected request is told why" {
     ("BUY lee x ira GLD 2027-02-01", "ERR missing security=GLD"),
     ("UNBUY lee x", "ERR missing purchase=x"),
   ] {
-    expect send(edit state, line) == reply
+    expect desk.send(line) == reply
   }
 }

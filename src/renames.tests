@@ -1,4 +1,4 @@
-import ./client { Desk, desk_for, send, send_all }
+import ./client { Desk, colleague, desk_for }
 
 fn listings(edit desk: Desk, household: Str) -> List<Text> {
   ["LOTS", "PURCHASES", "POLICY"].map(verb => desk.send("{verb} {household}"))
@@ -18,7 +18,7 @@ test "an account's lots and purchases take its new name, in its own household al
     "PROTECT ab account:jiont",
   ])
   others = listings(edit desk, "ab")
-  expect send(edit desk.state, "RENAME a jiont joint") == "OK 0"
+  expect desk.send("RENAME a jiont joint", from: colleague) == "OK 0"
   expect desk.send("LOTS a") == """
     OK 3
     lot=x account=joint security=X bought=2020-03-02 shares=100 cost=5000.00 shares_left=100 cost_left=5000.00
@@ -123,11 +123,11 @@ fn desk_with_two_accounts() -> Desk {
 test "a commit needs a refresh only if it sells from the renamed account" {
   var desk = desk_with_two_accounts()
   expect desk.sales_after([]) == ["x 10"]
-  send_all(edit desk.state, ["RENAME e joint main"])
+  desk.send_all(["RENAME e joint main"], from: colleague)
   expect desk.send("COMMIT p") == "ERR changed lot=x"
 
   expect desk.sales_after(["REFRESH"]) == ["x 10"]
-  send_all(edit desk.state, ["RENAME e trust estate"])
+  desk.send_all(["RENAME e trust estate"], from: colleague)
   expect desk.send("COMMIT p").ends_with(" cost=900.00 short_term_gain=0.00 long_term_gain=100.00")
 }
 
@@ -216,7 +216,7 @@ test "a rollback to before a rename still keeps the account" {
 test "when two accounts swap names, the same one is kept, however often the draft is refreshed" {
   var desk = desk_with_two_accounts()
   desk.send_all(["KEEP account:joint"])
-  send_all(edit desk.state, ["RENAME e joint t", "RENAME e trust joint", "RENAME e t trust"])
+  desk.send_all(["RENAME e joint t", "RENAME e trust joint", "RENAME e t trust"], from: colleague)
   for _ in 0..2 {
     expect desk.sales_after(["REFRESH"]) == ["y 10"]
     expect desk.send("SELL x 1") == "ERR restricted lot=x reason=kept scope=account:trust"
@@ -226,12 +226,15 @@ test "when two accounts swap names, the same one is kept, however often the draf
 test "a renamed account is kept even if it has none of the lots that the draft saw" {
   var desk = desk_with_two_accounts()
   desk.send_all(["KEEP account:joint"])
-  send_all(edit desk.state, [
-    "UNLOT e x",
-    "LOT e later joint X 2020-03-02 100 9000",
-    "RENAME e joint main",
-    "LOT e x joint X 2020-03-02 100 5000",
-  ])
+  desk.send_all(
+    [
+      "UNLOT e x",
+      "LOT e later joint X 2020-03-02 100 9000",
+      "RENAME e joint main",
+      "LOT e x joint X 2020-03-02 100 5000",
+    ],
+    from: colleague,
+  )
   expect desk.sales_after(["REFRESH"]) == ["x 10"]
 }
 
@@ -240,20 +243,23 @@ test "a kept scope isn't moved by an earlier rename, or by another household's" 
   desk.send_all(["RENAME e joint main", "LOT e n joint X 2020-03-02 100 9500", "ABORT"])
   desk.begin("e")
   desk.send_all(["RAISE 1000", "KEEP account:joint"])
-  send_all(edit desk.state, [
-    "HOUSEHOLD f",
-    "SECURITY f X stocks",
-    "BUY f feb first X 2027-02-01",
-    "RENAME f first joint",
-    "RENAME f joint main",
-  ])
+  desk.send_all(
+    [
+      "HOUSEHOLD f",
+      "SECURITY f X stocks",
+      "BUY f feb first X 2027-02-01",
+      "RENAME f first joint",
+      "RENAME f joint main",
+    ],
+    from: colleague,
+  )
   expect desk.sales_after(["REFRESH"]) == ["x 10"]
 }
 
 test "two kept scopes that a refresh makes the same are one" {
   var desk = desk_with_two_accounts()
   desk.send_all(["KEEP account:joint", "KEEP account:trust"])
-  send_all(edit desk.state, ["UNLOT e y", "RENAME e joint trust"])
+  desk.send_all(["UNLOT e y", "RENAME e joint trust"], from: colleague)
   desk.send_all(["REFRESH", "PROPOSE"])
   expect desk.send("REASONS")
     == "OK 1\nlot=x class=stocks action=hold reason=kept scope=account:trust"
@@ -274,7 +280,7 @@ test "a KEEP of an account's old name is refused, and doesn't stop the commit th
 // ## Commits with no refresh
 
 // Afterwards x looks just as it did, but it's in the account that was called trust.
-const x_joins_trust: [Str] = [
+const x_joins_trust: List<Text> = [
   "UNLOT e x",
   "LOT e x trust X 2020-03-02 100 9000",
   "RENAME e trust joint",
@@ -283,7 +289,7 @@ const x_joins_trust: [Str] = [
 test "a commit doesn't sell from a kept account that has taken the name of the lot's old one" {
   var desk = desk_with_two_accounts()
   expect desk.sales_after(["KEEP account:trust"]) == ["x 10"]
-  send_all(edit desk.state, x_joins_trust)
+  desk.send_all(x_joins_trust, from: colleague)
   expect desk.send("COMMIT p") == "ERR changed lot=x"
   expect desk.send("PLANS e") == "OK 0"
 
@@ -298,7 +304,7 @@ test "a commit doesn't sell from a kept account that has taken the name of the l
 test "a sale from an account that the draft knew by another name needs a refresh, kept or not" {
   var desk = desk_with_two_accounts()
   expect desk.sales_after([]) == ["x 10"]
-  send_all(edit desk.state, x_joins_trust)
+  desk.send_all(x_joins_trust, from: colleague)
   expect desk.send("COMMIT p") == "ERR changed lot=x"
   desk.send_all(["REFRESH", "PROPOSE", "COMMIT p"])
 }
@@ -312,26 +318,26 @@ test "a draft knows an account with no lots if it's kept, is sheltered or has a 
   )
   var desk = desk_with_two_accounts()
   expect desk.sales_after([request, "UNLOT e y", "REFRESH"]) == ["x 10"]
-  send_all(edit desk.state, x_joins_trust)
+  desk.send_all(x_joins_trust, from: colleague)
   expect desk.send("COMMIT p") == "ERR changed lot=x"
 }
 
 test "an account that the draft never knew counts as the one whose name it's given" {
-  (requests, reply) = each(
-    ("RENAME e typo joint", "OK 1"),
-    ("UNLOT e y; RENAME e typo trust; RENAME e trust joint", "ERR changed lot=x"),
+  (requests, reply): (List<Text>, Text) = each(
+    (["RENAME e typo joint"], "OK 1"),
+    (["UNLOT e y", "RENAME e typo trust", "RENAME e trust joint"], "ERR changed lot=x"),
   )
   var desk = desk_with_two_accounts()
   expect desk.sales_after(["KEEP account:trust"]) == ["x 10"]
-  send_all(edit desk.state, ["UNLOT e x", "LOT e x typo X 2020-03-02 100 9000"])
-  send_all(edit desk.state, requests.split_text("; ").list())
+  desk.send_all(["UNLOT e x", "LOT e x typo X 2020-03-02 100 9000"], from: colleague)
+  desk.send_all(requests, from: colleague)
   expect desk.send("COMMIT p").lines()[0] == reply
 }
 
 test "an account that takes an empty kept one's name and gives it back is kept only after a refresh" {
   var desk = desk_with_two_accounts()
   expect desk.sales_after(["KEEP account:trust"]) == ["x 10"]
-  send_all(edit desk.state, ["UNLOT e y", "RENAME e joint trust", "RENAME e trust joint"])
+  desk.send_all(["UNLOT e y", "RENAME e joint trust", "RENAME e trust joint"], from: colleague)
   if each(false, true) {
     desk.send_all(["REFRESH"])
     expect desk.send("SELL x 1") == "ERR restricted lot=x reason=kept scope=account:joint"
@@ -343,7 +349,7 @@ test "an account that takes an empty kept one's name and gives it back is kept o
 test "a draft still knows an empty account after another has taken its name and given it up" {
   var desk = desk_with_two_accounts()
   expect desk.sales_after(["KEEP account:trust"]) == ["x 10"]
-  send_all(edit desk.state, ["UNLOT e y", "RENAME e joint trust", "RENAME e trust joint"])
-  send_all(edit desk.state, x_joins_trust)
+  desk.send_all(["UNLOT e y", "RENAME e joint trust", "RENAME e trust joint"], from: colleague)
+  desk.send_all(x_joins_trust, from: colleague)
   expect desk.send("COMMIT p") == "ERR changed lot=x"
 }

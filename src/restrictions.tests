@@ -1,12 +1,11 @@
-import ./client { desk_for, lee, send_all }
+import ./client { desk_after, desk_for, lee_records }
 import ./helpers { date }
 
 // What stops the Lees from selling voo-new on 2027-01-07, after these requests? It cost 120 a
 // share.
-fn obstacle_after(requests: [Str], price: Price = 100, kept: Set<Scope> = Set()) -> Obstacle? {
-  var state = lee()
-  send_all(edit state, requests)
-  household = state.snapshot("lee", date("2027-01-07"))
+fn obstacle_after(requests: [Text], price: Price = 100, kept: Set<Scope> = Set()) -> Obstacle? {
+  desk = desk_after(lee_records + requests)
+  household = desk.state.snapshot("lee", date("2027-01-07"))
   lot = household.lots.get("voo-new") else panic("the Lees have that lot")
   Restrictions(household, kept, date("2027-01-07")).obstacle("voo-new", lot, price)
 }

@@ -1,4 +1,4 @@
-import ./client { Desk, desk_after, desk_with_draft, lee, send_all }
+import ./client { colleague, desk_after, desk_with_draft, lee_records }
 
 test "a proposal shows the cash, the gains and the mix" {
   var desk = desk_with_draft()
@@ -21,15 +21,18 @@ test "a proposal for more than the household has shows the shortfall" {
 
 test "each lot has a reason, and each sale its figures" {
   var desk = desk_with_draft()
-  send_all(edit desk.state, [
-    "LOT lee dear joint VOO 2021-01-01 5 450",
-    "LOT lee gift joint VOO 2001-01-01 1 1",
-    "LOT lee ira ira BND 2020-01-01 1 1",
-    "LOT lee later joint BND 2027-06-01 1 1",
-    "LOT lee small kim BND 2020-01-01 3 100",
-    "PROTECT lee lot:gift",
-    "BUY lee feb ira IVV 2027-02-01",
-  ])
+  desk.send_all(
+    [
+      "LOT lee dear joint VOO 2021-01-01 5 450",
+      "LOT lee gift joint VOO 2001-01-01 1 1",
+      "LOT lee ira ira BND 2020-01-01 1 1",
+      "LOT lee later joint BND 2027-06-01 1 1",
+      "LOT lee small kim BND 2020-01-01 3 100",
+      "PROTECT lee lot:gift",
+      "BUY lee feb ira IVV 2027-02-01",
+    ],
+    from: colleague,
+  )
   desk.send_all(["REFRESH", "RAISE 200", "KEEP account:ira", "SELL small 1", "PROPOSE"])
   expect desk.send("REASONS") == """
     OK 8
@@ -122,7 +125,7 @@ test "a change to the draft withdraws its proposal" {
 }
 
 test "a draft says what it still lacks" {
-  var desk = Desk { state: lee() }
+  var desk = desk_after(lee_records)
   for (line, lack) in [
     ("BEGIN lee 2027-01-07", "amount"),
     ("RAISE 5", "target"),
@@ -137,7 +140,7 @@ test "a draft says what it still lacks" {
 test "a draft doesn't see a colleague's changes until it's refreshed" {
   var desk = desk_with_draft()
   before = desk.send("PROPOSE")
-  send_all(edit desk.state, ["PROTECT lee account:joint", "PROTECT lee account:kim"])
+  desk.send_all(["PROTECT lee account:joint", "PROTECT lee account:kim"], from: colleague)
   expect desk.send("PROPOSE") == before
 
   desk.send_all(["REFRESH"])

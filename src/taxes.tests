@@ -1,6 +1,6 @@
 import ./accounts { Kind }
-import ./books { field }
-import ./client { Desk, desk_for, send_all }
+import ./client { Desk, colleague, desk_for, draft_for }
+import ./helpers { field }
 
 // Returns the first line of a proposal that has just these sales, and leaves its draft open.
 fn Desk.sell(edit self, household: Str, sales: [Str]) -> Text {
@@ -78,7 +78,7 @@ test "with rates, a long-term gain is sold before a smaller short-term one" {
   expect desk.sales_after(["RAISE 5000"]) == ["new 50"]
   expect desk.summary().ends_with(" long_term_gain=0.00")
 
-  send_all(edit desk.state, ["RATES a 37 15 25"])
+  desk.send_all(["RATES a 37 15 25"], from: colleague)
   expect desk.send("COMMIT p") == "ERR changed tax"
   expect desk.sales_after(["REFRESH"]) == ["old 50"]
   expect desk.summary()
@@ -150,7 +150,7 @@ test "a net plan is refused once a colleague has used up the year's loss" {
   desk.send_all(["RAISE 5000", "SELL loss 100", "PROPOSE"])
   expect desk.send("COMMIT loss").contains(" long_term_gain=-2000.00 tax=0.00 ")
 
-  desk.begin("e", "2028-01-03")
+  desk.send_all(draft_for("e", "2028-01-03"))
   desk.send_all(["RAISE 4000"])
   expect desk.summary().contains(" tax=300.00 ")
   desk.send_all(["ABORT"])
@@ -159,11 +159,9 @@ test "a net plan is refused once a colleague has used up the year's loss" {
   expect desk.sales_after(["RAISE 4000 net"]) == ["g 40"]
   expect desk.summary().contains(" tax=0.00 ")
 
-  var colleague = Desk { state: desk.state }
-  colleague.begin("e", "2027-12-31")
-  colleague.send_all(["RAISE 4000", "SELL h 40", "PROPOSE"])
-  expect colleague.send("COMMIT theirs").contains(" tax=0.00 ")
-  desk.state = colleague.state
+  desk.send_all(draft_for("e", "2027-12-31"), from: colleague)
+  desk.send_all(["RAISE 4000", "SELL h 40", "PROPOSE"], from: colleague)
+  expect desk.send("COMMIT theirs", from: colleague).contains(" tax=0.00 ")
   expect desk.send("COMMIT mine") == "ERR changed tax"
 
   expect desk.sales_after(["REFRESH"]) == ["g 44"]
@@ -214,7 +212,7 @@ test "tries may pass the limit on an amount" {
 }
 
 // x is sold first, and its gain is short-term. The loss on b cancels most of that.
-fn desk_with_a_late_loss(more: [Str]) -> Desk {
+fn desk_with_a_late_loss(more: [Text]) -> Desk {
   var desk = desk_for("n", [
     "SECURITY n D stocks",
     "LOT n x joint X 2026-06-01 100 2000",
@@ -229,8 +227,9 @@ fn desk_with_a_late_loss(more: [Str]) -> Desk {
 
 test "a net amount sells no dear share when all of the other lots leave enough" {
   var desk = desk_with_a_late_loss(["LOT n d joint D 2020-03-02 1 100000"])
-  requests = each("RAISE 10000 net", "RAISE 10000 net; SELL x 100", "RAISE 11260 net")
-  expect desk.sales_after(requests.split_text("; ").list()) == ["b 40", "x 100"]
+  requests: List<Text> =
+    each(["RAISE 10000 net"], ["RAISE 10000 net", "SELL x 100"], ["RAISE 11260 net"])
+  expect desk.sales_after(requests) == ["b 40", "x 100"]
   expect desk.summary().contains(" proceeds=12000.00 ")
   expect desk.summary().ends_with(" tax=740.00 net=11260.00 raise=net")
   expect desk.send("REASONS").lines()[2] == "lot=d class=stocks action=hold reason=dear"

@@ -1,4 +1,4 @@
-import ./client { colleague, desk_after, desk_with_draft }
+import ./client { colleague, desk_for, desk_with_draft }
 
 test "a rollback undoes every adjustment since the savepoint, as often as it's asked" {
   var desk = desk_with_draft()
@@ -42,17 +42,9 @@ test "a rollback doesn't undo a refresh" {
 }
 
 test "a draft that keeps a lot which has gone gets no proposal until it's put right" {
-  var desk = desk_after([
-    "HOUSEHOLD c",
-    "SECURITY c X stocks",
-    "LOT c gift joint X 2015-03-02 100 1000",
-    "BEGIN c 2027-01-07",
-    "PRICE X 100",
-    "RAISE 1000",
-    "TARGET stocks:100",
-    "KEEP lot:gift",
-    "SAVEPOINT s",
-  ])
+  var desk = desk_for("c", ["LOT c gift joint X 2015-03-02 100 1000"])
+  desk.begin("c")
+  desk.send_all(["RAISE 1000", "KEEP lot:gift", "SAVEPOINT s"])
   expect desk.send("UNLOT c gift", from: colleague) == "OK 0"
   expect desk.send("LOT c gift2 joint X 2015-03-02 100 1200", from: colleague) == "OK 0"
   expect desk.send("REFRESH") == "OK 0"
@@ -68,18 +60,10 @@ test "a draft that keeps a lot which has gone gets no proposal until it's put ri
 }
 
 test "a draft whose target names a class that has gone gets no proposal until it's put right" {
-  var desk = desk_after([
-    "HOUSEHOLD d",
-    "SECURITY d X stocks",
-    "SECURITY d B bonds",
-    "LOT d x joint X 2020-03-02 60 3000",
-    "LOT d b joint B 2020-03-02 80 4000",
-    "BEGIN d 2027-01-07",
-    "PRICE X 100",
-    "PRICE B 50",
-    "RAISE 1000",
-    "TARGET stocks:60 bonds:40",
-  ])
+  var desk =
+    desk_for("d", ["LOT d x joint X 2020-03-02 60 3000", "LOT d b joint B 2020-03-02 80 4000"])
+  desk.begin("d")
+  desk.send_all(["RAISE 1000", "TARGET stocks:60 bonds:40"])
   sales = """
     OK 2
     lot=b shares=8 price=50.0000 proceeds=400.00 cost=400.00 gain=0.00 term=long

@@ -2,7 +2,7 @@
 // a connection, where the other tests `send` to a Desk (client.tests).
 import tasks
 import server/scenarios { close, power_loss, set_disk_fault, start, wait, write_bytes }
-import ./client { Desk, desk_after, lee_draft, lee_records }
+import ./client { Desk, desk_after, draft_for, lee_draft, lee_records, records_for }
 
 with scenarios
 
@@ -128,16 +128,8 @@ test "a draft changes nothing for a colleague, and ends with its connection" {
 test "a blank line keeps the draft, its savepoints and its proposal" {
   with_server(() => {
     expect ask("ann", "") == "OK 0"
-    ask_all("ann", [
-      "HOUSEHOLD k",
-      "SECURITY k X stocks",
-      "LOT k x joint X 2020-03-02 100 9000",
-      "BEGIN k 2027-01-07",
-      "PRICE X 100",
-      "TARGET stocks:100",
-      "RAISE 1000",
-      "SAVEPOINT s",
-    ])
+    ask_all("ann", records_for("k") + ["LOT k x joint X 2020-03-02 100 9000"])
+    ask_all("ann", draft_for("k") + ["RAISE 1000", "SAVEPOINT s"])
     expect ask("ann", "") == "OK 0"
     ask_all("ann", ["ROLLBACK s", "PROPOSE"])
     for line in ["   ", "\r"] { expect ask("ann", line) == "OK 0" }
@@ -269,17 +261,8 @@ test "every kind of record survives a power failure" {
 
 test "a plan keeps its tax through new rates and a power failure" {
   with_server(() => {
-    ask_all("ann", [
-      "HOUSEHOLD b",
-      "SECURITY b X stocks",
-      "LOT b x joint X 2020-03-02 200 10000",
-      "RATES b 37 20 25",
-      "BEGIN b 2027-01-07",
-      "PRICE X 100",
-      "TARGET stocks:100",
-      "RAISE 10000 net",
-      "PROPOSE",
-    ])
+    ask_all("ann", records_for("b") + ["LOT b x joint X 2020-03-02 200 10000", "RATES b 37 20 25"])
+    ask_all("ann", draft_for("b") + ["RAISE 10000 net", "PROPOSE"])
     plan = """
       OK 1
       plan=p date=2027-01-07 adviser=ann amount=10000.00 sales=1 proceeds=11200.00 cost=5600.00 short_term_gain=0.00 long_term_gain=5600.00 tax=1120.00 net=10080.00 raise=net
@@ -294,9 +277,8 @@ test "a plan keeps its tax through new rates and a power failure" {
 
 test "rates and kinds survive a power failure, and an account stays sheltered with no lots" {
   with_server(() => {
+    ask_all("ann", records_for("g"))
     ask_all("ann", [
-      "HOUSEHOLD g",
-      "SECURITY g X stocks",
       "LOT g r roth X 2020-03-02 1 1",
       "LOT g i ira X 2020-03-02 1 1",
       "ACCOUNT g roth exempt",
@@ -326,9 +308,8 @@ test "rates and kinds survive a power failure, and an account stays sheltered wi
 
 test "a lot that's protected by its name can't be removed until that protection is lifted" {
   with_server(() => {
+    ask_all("ann", records_for("b"))
     ask_all("ann", [
-      "HOUSEHOLD b",
-      "SECURITY b X stocks",
       "LOT b gift joint X 2015-03-02 100 1000",
       "PROTECT b lot:gift",
       "PROTECT b account:joint",

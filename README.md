@@ -298,7 +298,7 @@ also works out each sale again, and stops if it isn't the one that was shown.
 ### Only tested
 - The mix that a proposal reaches and shows, the order of lots in a class, whole shares, that no
   class's last share could be spared, and reasons. These are compared with a plain model
-  (src/model.tests), in which two advisers revise and commit drafts while the records change.
+  (src/model), in which two advisers revise and commit drafts while the records change.
   That includes which rate each lot is ranked by, and that a try gives what a plain RAISE would.
 - That a plan is saved whole or not at all, and that a confirmed one is kept. Crashes and disk failures
   are simulated for plans of 1 and 43 sales, and so are races with a commit (for the same shares, or

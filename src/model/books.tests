@@ -1,6 +1,6 @@
 // The plain model's records and rules, in whole numbers. Money is in cents, shares are in quarters,
 // and days count from 2027-01-07. It calls none of the server's code.
-import ./helpers { date, field }
+import ../helpers { date, field }
 
 // These are in the order of their names.
 pub type Class = bonds | equity | gold | stocks

@@ -4,7 +4,7 @@ import ./books {
   Account, Books, Class, Cover, Day, Held, Holding, Kind, Quarters, Rates, Slot, Ticker, dollars,
   shares,
 }
-import ./client { Adviser, Desk, desk_after }
+import ../client { Adviser, Desk, desk_after }
 
 pub type Count = Int where 1 <= it <= 40
 

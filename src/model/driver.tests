@@ -5,8 +5,9 @@ import ./books {
   shares,
 }
 import ../client { Adviser, Desk, desk_after }
-
-pub type Count = Int where 1 <= it <= 40
+import ./drafts {
+  Count, ModelDraft, ModelSale, ModelTerms, Revision, gain_in, raised_by, target_for, tax_on,
+}
 
 pub type Step =
   | begin(Adviser, Day, cents: u16, stocks: Count)
@@ -24,42 +25,6 @@ pub type Step =
   | set_kind(Account, Kind)
   | set_rates(Rates)
   | rename(from: Account, to: Account)
-
-pub type Mark = x | y  // a savepoint's name
-
-pub type Revision =
-  | raise(cents: u16)
-  | raise_net(cents: u16)
-  | target(stocks: Count)
-  | keep(Cover)
-  | unkeep(Cover)
-  | sell(Slot, Quarters)
-  | unsell(Slot)
-  | savepoint(Mark)
-  | rollback(Mark)
-  | release(Mark)
-  | refresh
-
-// `lot` is as it was before the sale.
-data ModelSale { slot: Slot, lot: Held, kind: Kind, day: Day, quarters: Int }
-
-data ModelTerms {
-  cents: Int,
-  is_net: Bool = false,
-  target: Map<Class, Int> = Map(),  // in percent
-  kept: Set<Cover> = Set(),
-  fixed: Map<Slot, Int> = Map(),
-}
-
-data ModelDraft {
-  books: Books,                            // as they were at BEGIN or REFRESH
-  committed: List<ModelSale>,              // by then
-  renames: List<(Account, Account)> = [],  // since then
-  day: Day,
-  terms: ModelTerms,
-  savepoints: List<(Mark, ModelTerms)> = [],
-  sales: List<ModelSale>? = none,
-}
 
 pub type Model {
   books: Books = Books {},
@@ -250,22 +215,6 @@ fn Model.rename(edit self, from: Account, to: Account) {
   expect policy.filter(line => line.starts_with("account=")) == @sheltered_lines()
 }
 
-// Each account that the draft knew, with its present name. The latest to be renamed is last.
-fn ModelDraft.accounts_now(self) -> List<(Account, Account)> {
-  known = Account.all.filter(account => {
-    @books.is_in_use(account) or @terms.kept.any(cover => cover.names(account))
-  })
-
-  var accounts = known.map(account => (account, account))
-  for (from, to) in @renames {
-    at = accounts.find_last_where(((_, now)) => now == from) else continue
-    (was, _) = accounts.remove(at)
-    accounts.push((was, to))
-  }
-
-  accounts
-}
-
 fn Model.purchase_lines(self) -> List<Text> {
   List
     .filled_by(@books.purchases.size, i => {
@@ -282,42 +231,10 @@ fn Model.sheltered_lines(self) -> List<Text> {
 
 // ## Sales
 
-fn ModelSale.proceeds(self) -> Int { @lot.worth(@quarters) }
-fn ModelSale.cost(self) -> Int { @lot.cost(@quarters) }
-fn ModelSale.gain(self) -> Int { @proceeds() - @cost() }
-
-fn ModelSale.term(self) -> Text {
-  if @kind != :taxable { return @kind.name }
-  if @lot.holding.is_long(@day) { "long" } else { "short" }
-}
-
 fn ModelSale.line(self) -> Text {
   "lot={@slot} shares={shares(@quarters)} price={dollars(@lot.holding.ticker.price)}00 "
     + "proceeds={dollars(@proceeds())} cost={dollars(@cost())} gain={dollars(@gain())} "
     + "term={@term()}"
-}
-
-fn raised_by(sales: [ModelSale]) -> Int { sales.sum(sale => sale.proceeds()) }
-
-fn gain_in(sales: [ModelSale], term: Str) -> Int {
-  sales.filter(sale => sale.term() == term).sum(sale => sale.gain())
-}
-
-fn tax_on(sales: [ModelSale], day: Day, records: Books, committed: [ModelSale]) -> Int? {
-  rates = try records.rates
-  earlier = committed.filter(sale => sale.day.year() == day.year())
-  both = earlier + sales
-  added = rates.tax_on(gain_in(both, "short"), gain_in(both, "long"))
-    - rates.tax_on(gain_in(earlier, "short"), gain_in(earlier, "long"))
-  withdrawn = raised_by(sales.filter(sale => sale.kind == :deferred))
-  books.rounded(max(added, 0) + withdrawn * rates.withdrawal, 10_000)
-}
-
-fn ModelDraft.tax(self, sales: [ModelSale]) -> Int? { tax_on(sales, @day, @books, @committed) }
-
-fn ModelDraft.shortfall(self, sales: [ModelSale]) -> Int {
-  deducted = if @terms.is_net { @tax(sales) else panic("there are rates") } else { 0 }
-  max(@terms.cents - (raised_by(sales) - deducted), 0)
 }
 
 fn ModelDraft.first_line(self, sales: [ModelSale]) -> Text {
@@ -357,16 +274,6 @@ fn Model.begin(edit self, adviser: Adviser, day: Day, cents: Int, stocks: Count)
   @revise(adviser, :target(stocks))
 }
 
-// It names the classes that A, C and D are now in, so it may leave out B's.
-fn target_for(records: Books, stocks: Int) -> Map<Class, Int> {
-  var target = Map<Class, Int>()
-  for (ticker, percent) in [(Ticker.a, 2 * stocks), (Ticker.c, 80 - 2 * stocks), (Ticker.d, 20)] {
-    target.get_or_insert(records.class_of(ticker), 0) += percent
-  }
-
-  target
-}
-
 // Sends a request that needs a draft. Returns the reply and the draft, if the adviser has one.
 fn Model.send_to_draft(edit self, line: Str, adviser: Adviser) -> (Text, ModelDraft)? {
   reply = @send(line, adviser)
@@ -399,70 +306,12 @@ fn Model.revise(edit self, adviser: Adviser, revision: Revision) {
   if revised is not none { @drafts[Int(adviser)] = revised }
 }
 
-// Returns none if the revision has to be refused.
-fn ModelDraft.revised(
-  self,
-  revision: Revision,
-  latest: Books,
-  committed: [ModelSale],
-) -> ModelDraft? {
-  var draft = copy self
-  match revision {
-    :raise(cents) => draft.terms = ModelTerms { ..@terms, cents, is_net: false }
-    :raise_net(cents) => draft.terms = ModelTerms { ..@terms, cents, is_net: true }
-    :target(stocks) => draft.terms.target = target_for(@books, stocks)
-    :keep(cover) => {
-      if not @books.has_lot_in(cover) { return none }
-      draft.terms.kept.add(cover)
-    }
-    :unkeep(cover) => if not draft.terms.kept.swap_remove(cover) { return none }
-    :sell(slot, quarters) => {
-      if not @can_sell(slot, quarters) { return none }
-      draft.terms.fixed[slot] = quarters
-    }
-    :unsell(slot) => _ = try draft.terms.fixed.swap_remove(slot)
-    :savepoint(mark) => {
-      if @place_of(mark) is not none { return none }
-      draft.savepoints.push((mark, @terms))
-    }
-    :rollback(mark) => {
-      place = try @place_of(mark)
-      draft.terms = @savepoints[place].1
-      draft.savepoints.truncate(place + 1)
-    }
-    :release(mark) => draft.savepoints.truncate(try @place_of(mark))
-    :refresh => {
-      for (from, to) in @renames {
-        books.rename_covers(edit draft.terms.kept, from, to)
-        for edit saved in draft.savepoints { books.rename_covers(edit saved.1.kept, from, to) }
-      }
-
-      draft = ModelDraft { ..draft, books: latest, committed, renames: [] }
-    }
-  }
-
-  if revision is not (:savepoint(_) | :release(_)) { draft.sales = none }
-  draft
-}
-
-fn ModelDraft.place_of(self, mark: Mark) -> Size? {
-  @savepoints.find_where(saved => saved.0 == mark)
-}
-
-fn ModelDraft.can_sell(self, slot: Slot, quarters: Int) -> Bool {
-  @books.lots.get(slot) is some(lot)
-    and quarters <= lot.left
-    and @books.may_sell(slot, @day, @terms.kept)
-}
-
 // What the draft names and its records no longer have, as a refusal would give it.
 fn ModelDraft.missing(self) -> List<Text> {
   lots = @terms.kept.filter(cover => cover is :lot(_) and not @books.has_lot_in(cover))
   classes = @terms.target.keys().filter(class => not @books.classes.values().has(class))
   lots.map(cover => "scope={cover.text()}") + classes.map(class => "class={class.name}")
 }
-
-fn ModelDraft.class_of(self, lot: Held) -> Class { @books.class_of(lot.holding.ticker) }
 
 // The lots that the server could choose.
 fn ModelDraft.available(self) -> List<(Slot, Held)> {
@@ -696,20 +545,6 @@ fn Model.commit(edit self, adviser: Adviser) {
 }
 
 // ## The mix
-
-fn ModelDraft.raised_in(self, sales: [ModelSale], class: Class) -> Int {
-  raised_by(sales.filter(sale => @class_of(sale.lot) == class))
-}
-
-fn ModelDraft.worth_in(self, class: Class) -> Int {
-  @books.lots.values().filter(lot => @class_of(lot) == class).sum(lot => lot.worth(lot.left))
-}
-
-// The percent for each class that's held or named. One that the target leaves out has 0.
-fn ModelDraft.whole_target(self) -> Map<Class, Int> {
-  classes = Class.all.filter(class => @terms.target.has(class) or @worth_in(class) > 0)
-  Map.of(classes, class => (class, @terms.target.get(class) else 0))
-}
 
 // What each of a class's shares would raise, in the order that they'd be sold.
 fn ModelDraft.shares_of(self, class: Class) -> List<Int> {

@@ -1,6 +1,7 @@
 // Runs the server beside a plain model of the spec, on generated steps.
 import ./books { Account, Class, Cover, Day, Holding, Rates, Slot, Ticker }
-import ./driver { Count, Model, Revision, Step }
+import ./drafts { Count, Revision }
+import ./driver { Model, Step }
 
 type Holdings = List<Holding> where 1 <= it.size <= 6
 type Rounds = List<(Day, Cover, Step, Step)> where it.size <= 8

@@ -5,6 +5,7 @@ import ./books {
   shares,
 }
 import ../client { Adviser, Desk, desk_after }
+import ./choosing { Decision }
 import ./drafts {
   Count, ModelDraft, ModelSale, ModelTerms, Revision, gain_in, raised_by, target_for, tax_on,
 }
@@ -313,62 +314,6 @@ fn ModelDraft.missing(self) -> List<Text> {
   lots.map(cover => "scope={cover.text()}") + classes.map(class => "class={class.name}")
 }
 
-// The lots that the server could choose.
-fn ModelDraft.available(self) -> List<(Slot, Held)> {
-  @books.lots
-    .map((slot, lot) => (slot, lot))
-    .filter(((slot, _)) => @can_sell(slot, 1) and not @terms.fixed.has(slot))
-}
-
-fn ModelDraft.needed(self) -> Int {
-  @terms.cents - @terms.fixed.map((slot, quarters) => @books.lot(slot).worth(quarters)).sum()
-}
-
-// These leave out the dear lots if the others can raise the cash.
-fn ModelDraft.candidates(self) -> List<(Slot, Held)> {
-  needed = @needed()
-  available = @available()
-  others = available.filter(((_, lot)) => lot.worth(min(lot.left, 4)) <= 2 * needed)
-  if 0 < needed <= worth_of(others) { others } else { available }
-}
-
-// Returns the lots that are sold whole, and those that the server then chooses among.
-fn ModelDraft.by_kind(self) -> (List<(Slot, Held)>, List<(Slot, Held)>) {
-  candidates = @candidates()
-  kinds = Kind.all
-    .map(kind => candidates.filter(((_, lot)) => @books.kind_of(lot.holding.account) == kind))
-    .filter(lots => not lots.is_empty())
-  var used_first = List<(Slot, Held)>(), needed = @needed()
-  for i, lots in kinds {
-    worth = worth_of(lots)
-    if worth >= needed or i == kinds.size - 1 { return (used_first, lots) }
-    used_first.extend(lots)
-    needed -= worth
-  }
-
-  ([], [])
-}
-
-fn ModelDraft.used_first(self) -> List<(Slot, Held)> { @by_kind().0 }
-fn ModelDraft.choices(self) -> List<(Slot, Held)> { @by_kind().1 }
-
-fn worth_of(lots: [(Slot, Held)]) -> Int { lots.sum(((_, lot)) => lot.worth(lot.left)) }
-
-fn is_among(slot: Slot, lots: [(Slot, Held)]) -> Bool { lots.any(lot => lot.0 == slot) }
-
-fn ModelDraft.lead(self, lot: Holding, other: Holding) -> (Int, Int) {
-  (@books.tax_lead(@day, lot, other), lot.cost_lead(other))
-}
-
-// A lot's place among its class's choices.
-fn ModelDraft.rank(self, slot: Slot) -> Int {
-  lot = @books.lot(slot).holding
-  @choices().count(((other_slot, Held { holding: other, .. })) => {
-    @books.class_of(other.ticker) == @books.class_of(lot.ticker)
-      and (@lead(lot, other), other.bought.offset, other_slot) <= ((0, 0), lot.bought.offset, slot)
-  })
-}
-
 // ## Proposals and commits
 
 fn Model.propose(edit self, adviser: Adviser) {
@@ -411,17 +356,8 @@ fn Model.try_by_hand(edit self, adviser: Adviser, draft: ModelDraft) -> List<Mod
     @propose_gross(adviser)
     sales = try (try @drafts[Int(adviser)]).sales
     if draft.shortfall(sales) == 0 or raised_by(sales) < cents { return sales }
-    due = draft.terms.cents + (draft.tax(sales) else panic("there are rates"))
-    cents = draft.stops(due).filter(stop => raised_by(sales) < stop < due).min() else due
+    cents = choosing.next_try(draft, sales)
   }
-}
-
-fn ModelDraft.stops(self, due: Int) -> List<Int> {
-  own = @terms.cents - @needed()
-  others = @available().filter(((_, lot)) => lot.worth(min(lot.left, 4)) <= 2 * (due - own))
-  taxable = others.filter(((_, lot)) => @books.kind_of(lot.holding.account) == :taxable)
-  not_exempt = others.filter(((_, lot)) => @books.kind_of(lot.holding.account) != :exempt)
-  [own + worth_of(taxable), own + worth_of(not_exempt), own + worth_of(others)]
 }
 
 fn Model.propose_gross(edit self, adviser: Adviser) {
@@ -452,49 +388,12 @@ fn Model.propose_gross(edit self, adviser: Adviser) {
   })
 
   expect shown == listing(sales.map(sale => sale.line()))
-  expect sales.all(sale => sale.quarters > 0 and draft.can_sell(sale.slot, sale.quarters))
   expect summary.lines()[1] == draft.first_line(sales)
 
-  own = sales.filter(sale => fixed.has(sale.slot))
-  used_first = draft.used_first()
-  whole = sales.filter(sale => is_among(sale.slot, used_first))
-  chosen = sales.filter(sale => not fixed.has(sale.slot) and not is_among(sale.slot, used_first))
-  expect Map.of(own, sale => (sale.slot, sale.quarters)) == fixed
-  expect whole.size == used_first.size and whole.all(sale => sale.quarters == sale.lot.left)
-  expect chosen.all(sale => is_among(sale.slot, draft.choices()))
-  needed = max(cents - raised_by(own + whole), 0)
-  draft.expect_enough(chosen, needed)
-  draft.expect_nearest_mix(own + whole, chosen, needed)
-  draft.expect_least_gain_first(chosen)
+  choosing.expect_well_chosen(draft, sales)
   expect summary.lines()[2..].join("\n") == draft.mix_lines(sales).join("\n")
-  draft.expect_reasons(@send("REASONS", adviser), chosen, needed)
+  draft.expect_reasons(@send("REASONS", adviser), sales)
   @drafts[Int(adviser)] = ModelDraft { ..draft, sales }
-}
-
-// It raises what's needed whenever that's possible, in whole shares, and no class's last share
-// could be spared.
-fn ModelDraft.expect_enough(self, chosen: [ModelSale], needed: Int) {
-  expect chosen.all(sale => sale.quarters % 4 == 0 or sale.quarters == sale.lot.left)
-  due = min(needed, worth_of(@available()) - worth_of(@used_first()))
-  expect due <= raised_by(chosen)
-  for class in Class.all {
-    in_class = chosen.filter(sale => @class_of(sale.lot) == class)
-    last = in_class.max_by(sale => @rank(sale.slot)) else continue
-    expect raised_by(chosen) - last.proceeds() + last.lot.worth((last.quarters - 1) / 4 * 4) < due
-  }
-}
-
-// No lot is sold while one in its class with less tax, or then less gain, for each dollar has
-// shares to spare.
-fn ModelDraft.expect_least_gain_first(self, chosen: [ModelSale]) {
-  for ModelSale { lot: sold, .. } in chosen {
-    for (slot, other) in @choices() {
-      has_spare = not chosen.any(sale => sale.slot == slot and sale.quarters == other.left)
-      if has_spare and @class_of(other) == @class_of(sold) {
-        expect @lead(sold.holding, other.holding) >= (0, 0)
-      }
-    }
-  }
 }
 
 fn Model.commit(edit self, adviser: Adviser) {
@@ -546,45 +445,6 @@ fn Model.commit(edit self, adviser: Adviser) {
 
 // ## The mix
 
-// What each of a class's shares would raise, in the order that they'd be sold.
-fn ModelDraft.shares_of(self, class: Class) -> List<Int> {
-  var raises = List<Int>()
-  for (_, lot) in @choices().sorted_by(choice => @rank(choice.0)) {
-    if @class_of(lot) != class { continue }
-    for sold in 0..lot.left by 4 {
-      raises.push(lot.worth(min(sold + 4, lot.left)) - lot.worth(sold))
-    }
-  }
-
-  raises
-}
-
-data ModelClass { name: Class, excess: Int, unsold: List<Int>, given: Int = 0 }
-
-// How far the class would be over its target, halfway through selling its next share.
-fn ModelClass.midway(self) -> Int? { @excess - @given - books.rounded(try @unsold.first(), 2) }
-
-// Raises the cash a share at a time, each from the classes that are then furthest over their
-// targets. The server may sell only those shares.
-fn ModelDraft.expect_nearest_mix(self, settled: [ModelSale], chosen: [ModelSale], needed: Int) {
-  lots = @books.lots.values()
-  worth_after = max(lots.sum(lot => lot.worth(lot.left)) - @terms.cents, 0)
-  var classes = @whole_target().map((name, percent) => ModelClass {
-    name,
-    excess: @worth_in(name) - @raised_in(settled, name) - books.rounded(worth_after * percent, 100),
-    unsold: @shares_of(name),
-  })
-
-  while classes.sum(class => class.given) < needed {
-    furthest = classes.filter_map(class => class.midway()).max() else break
-    for edit class in classes {
-      if class.midway() == furthest { class.given += class.unsold.remove(0) }
-    }
-  }
-
-  for class in classes { expect @raised_in(chosen, class.name) <= class.given }
-}
-
 fn ModelDraft.mix_lines(self, sales: [ModelSale]) -> List<Text> {
   lots = @books.lots.values()
   total = lots.sum(lot => lot.worth(lot.left))
@@ -603,32 +463,20 @@ fn percentage(portion: Int, whole: Int) -> Text {
 
 // ## Reasons
 
-fn ModelDraft.expect_reasons(self, reply: Str, chosen: [ModelSale], needed: Int) {
+fn ModelDraft.expect_reasons(self, reply: Str, sales: [ModelSale]) {
   lines = reply.lines()[1..]
   expect lines.map(line => books.slot_in(line))
     == @books.lots.keys().filter(slot => @books.lot(slot).left > 0).sorted()
   for line in lines {
     slot = books.slot_in(line)
-    class = @class_of(@books.lot(slot))
-    expect line.starts_with(
-      "lot={slot} class={class.name} action={@decision(slot, class, chosen, needed)}"
-    )
+    expect line.starts_with(reason_start(self, slot, choosing.decision(self, sales, slot)))
   }
 }
 
-fn ModelDraft.decision(self, slot: Slot, class: Class, chosen: [ModelSale], needed: Int) -> Text {
-  if @terms.fixed.has(slot) { return "sell reason=fixed" }
-  if @books.obstacle(slot, @day, @terms.kept) is some(word) { return "hold reason={word}" }
-  if needed == 0 { return "hold reason=not-needed" }
-  if not is_among(slot, @candidates()) { return "hold reason=dear" }
-  if is_among(slot, @used_first()) { return "sell reason=used-first" }
-  if not is_among(slot, @choices()) { return "hold reason=sheltered" }
-  if @raised_in(chosen, class) == 0 { return "hold reason=mix" }
-
-  rank = @rank(slot)
-  if chosen.any(sale => sale.slot == slot) {
-    "sell reason=least-gain rank={rank}"
-  } else {
-    "hold reason=more-gain rank={rank}"
-  }
+// It leaves out the scope or the purchase that a restricted lot's line goes on to name.
+fn reason_start(draft: ModelDraft, slot: Slot, decision: Decision) -> Text {
+  class = draft.class_of(draft.books.lot(slot))
+  action = if decision.is_sold { "sell" } else { "hold" }
+  start = "lot={slot} class={class.name} action={action} reason={decision.reason}"
+  if decision.rank is some(rank) { "{start} rank={rank}" } else { start }
 }

@@ -1,6 +1,6 @@
-// The plain model's records and rules, in whole numbers. Money is in cents, shares are in quarters,
-// and days count from 2027-01-07. It calls none of the server's code.
-import ../helpers { date, field }
+// The plain model's records and restrictions, in whole numbers. Money is in cents, shares are in
+// quarters, and days count from 2027-01-07.
+import ../helpers { date }
 
 // These are in the order of their names.
 pub type Class = bonds | equity | gold | stocks
@@ -200,20 +200,4 @@ pub fn Cover.text(self) -> Text {
     :security(ticker) => "security:{ticker.symbol()}"
     :holding(account, ticker) => "holding:{account.name}:{ticker.symbol()}"
   }
-}
-
-pub fn dollars(cents: Int) -> Text {
-  sign = if cents < 0 { "-" } else { "" }
-  "{sign}{cents.abs() / 100}.{(cents.abs() % 100).zero_pad(2)}"
-}
-
-pub fn shares(quarters: Int) -> Text { "{quarters / 4}{["", ".25", ".5", ".75"][quarters % 4]}" }
-
-pub fn slot_in(line: Str) -> Slot {
-  Slot.of(field(line, "lot").to_int() else panic("it isn't a number")) else panic("it isn't a slot")
-}
-
-pub fn quarters_in(line: Str) -> Int {
-  count = field(line, "shares").to_float() else panic("it isn't a number")
-  (count * 4.0).to_int() else panic("it's too large")
 }

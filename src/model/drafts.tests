@@ -66,6 +66,10 @@ pub fn ModelDraft.can_sell(self, slot: Slot, quarters: Int) -> Bool {
     and @books.may_sell(slot, @day, @terms.kept)
 }
 
+pub fn ModelDraft.can_sell_fixed(self) -> Bool {
+  @terms.fixed.all((slot, quarters) => @can_sell(slot, quarters))
+}
+
 pub fn ModelDraft.class_of(self, lot: Held) -> Class { @books.class_of(lot.holding.ticker) }
 
 pub fn ModelDraft.raised_in(self, sales: [ModelSale], class: Class) -> Int {
@@ -82,8 +86,13 @@ pub fn ModelDraft.whole_target(self) -> Map<Class, Int> {
   Map.of(classes, class => (class, @terms.target.get(class) else 0))
 }
 
+pub fn ModelDraft.knew_by_another_name(self, account: Account) -> Bool {
+  (was, _) = @accounts_now().last_where(((_, now)) => now == account) else return false
+  was != account
+}
+
 // Each account that the draft knew, with its present name. The latest to be renamed is last.
-pub fn ModelDraft.accounts_now(self) -> List<(Account, Account)> {
+fn ModelDraft.accounts_now(self) -> List<(Account, Account)> {
   known = Account.all.filter(account => {
     @books.is_in_use(account) or @terms.kept.any(cover => cover.names(account))
   })

@@ -1,14 +1,15 @@
-// Takes each step both in the server and in a plain model of the spec (books.tests), and judges the
-// server only by its replies.
-import ./books {
-  Account, Books, Class, Cover, Day, Held, Holding, Kind, Quarters, Rates, Slot, Ticker, dollars,
-  shares,
-}
+// Takes each step both in the server and in the plain model, and judges the server only by its
+// replies. The model is in this folder's other files, which call none of the server's code:
+// - books.tests has the records, and drafts.tests the sales and drafts.
+// - choosing.tests has the rules for choosing sales.
+// - wording.tests has the text of replies.
 import ../client { Adviser, Desk, desk_after }
-import ./choosing { Decision }
+import ./books { Account, Books, Class, Cover, Day, Held, Holding, Kind, Rates, Slot, Ticker }
+import ./choosing
 import ./drafts {
-  Count, ModelDraft, ModelSale, ModelTerms, Revision, gain_in, raised_by, target_for, tax_on,
+  Count, ModelDraft, ModelSale, ModelTerms, Revision, raised_by, target_for, tax_on,
 }
+import ./wording { dollars, listing, shares }
 
 pub type Step =
   | begin(Adviser, Day, cents: u16, stocks: Count)
@@ -67,8 +68,6 @@ fn Model.attempt(
   is_allowed
 }
 
-fn listing(lines: [Text]) -> Text { (["OK {lines.size}"] + lines).join("\n") }
-
 pub fn Model.take_steps(edit self, steps: [Step]) {
   for step in steps { @take_step(step) }
 }
@@ -122,16 +121,12 @@ fn Model.take_step(edit self, step: Step) {
     :rename(from, to) => @rename(from, to)
   }
 
-  expect @send("LOTS h") == listing(@books.lots.map((slot, lot) => lot_line(slot, lot)).sorted())
-  expect @send("SECURITIES h") == listing(Ticker.all.map(ticker => @security_line(ticker)))
+  expect @send("LOTS h") == listing(@books.lots.map(wording.lot_line).sorted())
+  expect @send("SECURITIES h")
+    == listing(Ticker.all.map(ticker => wording.security_line(@books, ticker)))
 }
 
 // ## Securities and lots
-
-fn Model.security_line(self, ticker: Ticker) -> Text {
-  "security={ticker.symbol()} class={@books.class_of(ticker).name} "
-    + "group={@books.group_of(ticker).symbol()}"
-}
 
 fn Model.list_security(edit self, ticker: Ticker, class: Class, group: Ticker?) {
   reply = @send("SECURITY h {ticker.symbol()} {class.name} {group?.symbol() else ""}")
@@ -147,13 +142,6 @@ fn Model.list_security(edit self, ticker: Ticker, class: Class, group: Ticker?) 
   expect reply == "OK 0"
   @books.classes[ticker] = class
   if group is some(given) { @books.groups[ticker] = given }
-}
-
-fn lot_line(slot: Slot, lot: Held) -> Text {
-  Holding { account, ticker, bought, quarters, cents } = lot.holding
-  "lot={slot} account={account.name} security={ticker.symbol()} bought={bought.text()} "
-    + "shares={shares(quarters)} cost={dollars(cents)} "
-    + "shares_left={shares(lot.left)} cost_left={dollars(lot.cents_left)}"
 }
 
 fn Model.follows_a_sale(self, ticker: Ticker, day: Day) -> Bool {
@@ -208,51 +196,12 @@ fn Model.rename(edit self, from: Account, to: Account) {
     }
   }
 
-  expect @send("PURCHASES h") == listing(@purchase_lines())
+  expect @send("PURCHASES h") == listing(wording.purchase_lines(@books))
 
   policy = @send("POLICY h").lines().map(line => Text(line))
   expect policy.filter(line => line.starts_with("protected="))
     == @books.protected.map(cover => "protected={cover.text()}")
-  expect policy.filter(line => line.starts_with("account=")) == @sheltered_lines()
-}
-
-fn Model.purchase_lines(self) -> List<Text> {
-  List
-    .filled_by(@books.purchases.size, i => {
-      (account, ticker, day) = @books.purchases[i]
-      "purchase={i} account={account.name} security={ticker.symbol()} date={day.text()} adviser=ann"
-    })
-    .sorted()
-}
-
-fn Model.sheltered_lines(self) -> List<Text> {
-  sheltered = @books.kinds.filter((_, kind) => kind != :taxable)
-  sheltered.map((account, kind) => "account={account.name} kind={kind.name}").sorted()
-}
-
-// ## Sales
-
-fn ModelSale.line(self) -> Text {
-  "lot={@slot} shares={shares(@quarters)} price={dollars(@lot.holding.ticker.price)}00 "
-    + "proceeds={dollars(@proceeds())} cost={dollars(@cost())} gain={dollars(@gain())} "
-    + "term={@term()}"
-}
-
-fn ModelDraft.first_line(self, sales: [ModelSale]) -> Text {
-  "amount={dollars(@terms.cents)} shortfall={dollars(@shortfall(sales))} {@figures(sales)}"
-}
-
-fn ModelDraft.figures(self, sales: [ModelSale]) -> Text {
-  tax = @tax(sales) else return totals(sales)
-  basis = if @terms.is_net { "net" } else { "gross" }
-  "{totals(sales)} tax={dollars(tax)} net={dollars(raised_by(sales) - tax)} raise={basis}"
-}
-
-fn totals(sales: [ModelSale]) -> Text {
-  (short, long) = (gain_in(sales, "short"), gain_in(sales, "long"))
-  "sales={sales.size} proceeds={dollars(raised_by(sales))} "
-    + "cost={dollars(sales.sum(sale => sale.cost()))} "
-    + "short_term_gain={dollars(short)} long_term_gain={dollars(long)}"
+  expect policy.filter(line => line.starts_with("account=")) == wording.sheltered_lines(@books)
 }
 
 // ## Drafts
@@ -307,14 +256,7 @@ fn Model.revise(edit self, adviser: Adviser, revision: Revision) {
   if revised is not none { @drafts[Int(adviser)] = revised }
 }
 
-// What the draft names and its records no longer have, as a refusal would give it.
-fn ModelDraft.missing(self) -> List<Text> {
-  lots = @terms.kept.filter(cover => cover is :lot(_) and not @books.has_lot_in(cover))
-  classes = @terms.target.keys().filter(class => not @books.classes.values().has(class))
-  lots.map(cover => "scope={cover.text()}") + classes.map(class => "class={class.name}")
-}
-
-// ## Proposals and commits
+// ## Proposals
 
 fn Model.propose(edit self, adviser: Adviser) {
   if @drafts[Int(adviser)] is some(draft) and draft.terms.is_net {
@@ -342,7 +284,7 @@ fn Model.propose_net(edit self, adviser: Adviser, draft: ModelDraft) {
     return
   }
 
-  expect summary == expected.replace(expected.lines()[1], draft.first_line(sales))
+  expect summary == expected.replace(expected.lines()[1], wording.first_line(draft, sales))
   @drafts[Int(adviser)] = ModelDraft { ..draft, sales }
 }
 
@@ -362,43 +304,51 @@ fn Model.try_by_hand(edit self, adviser: Adviser, draft: ModelDraft) -> List<Mod
 
 fn Model.propose_gross(edit self, adviser: Adviser) {
   (summary, draft) = @send_to_draft("PROPOSE", adviser) else return
-  ModelTerms { cents, fixed, .. } = draft.terms
-  shown = @send("SALES", adviser)
-  if not fixed.all((slot, quarters) => draft.can_sell(slot, quarters)) {
-    expect summary.starts_with("ERR ") and shown == "ERR state unproposed"
-    return
+  shown = ProposalReplies {
+    summary,
+    sales: @send("SALES", adviser),
+    reasons: @send("REASONS", adviser),
   }
 
-  if not draft.missing().is_empty() {
-    expect draft.missing().any(detail => summary == "ERR missing {detail}")
-    expect shown == "ERR state unproposed"
-    return
+  if not draft.can_sell_fixed() or not wording.missing_names(draft).is_empty() {
+    return shown.expect_refusal(draft)
   }
 
-  sales = shown.lines()[1..].map(line => {
-    slot = books.slot_in(line)
-    lot = draft.books.lot(slot)
-    ModelSale {
-      slot,
-      lot,
-      kind: draft.books.kind_of(lot.holding.account),
-      day: draft.day,
-      quarters: books.quarters_in(line),
-    }
-  })
-
-  expect shown == listing(sales.map(sale => sale.line()))
-  expect summary.lines()[1] == draft.first_line(sales)
-
+  sales = wording.read_sales(shown.sales, draft)
   choosing.expect_well_chosen(draft, sales)
-  expect summary.lines()[2..].join("\n") == draft.mix_lines(sales).join("\n")
-  draft.expect_reasons(@send("REASONS", adviser), sales)
+  shown.expect_proposal(draft, sales)
   @drafts[Int(adviser)] = ModelDraft { ..draft, sales }
 }
 
+// The replies to PROPOSE, SALES and REASONS.
+data ProposalReplies { summary: Text, sales: Text, reasons: Text }
+
+fn ProposalReplies.expect_refusal(self, draft: ModelDraft) {
+  expect @summary.starts_with("ERR ") and @sales == "ERR state unproposed"
+  if draft.can_sell_fixed() {
+    expect wording.missing_names(draft).any(detail => @summary == "ERR missing {detail}")
+  }
+}
+
+fn ProposalReplies.expect_proposal(self, draft: ModelDraft, sales: [ModelSale]) {
+  expect @summary.lines()[1] == wording.first_line(draft, sales)
+  expect @summary.lines()[2..].join("\n") == wording.mix_lines(draft, sales).join("\n")
+  expect @sales == listing(sales.map(wording.sale_line))
+
+  reasons = @reasons.lines()[1..]
+  expect reasons.map(line => wording.slot_in(line))
+    == draft.books.lots.keys().filter(slot => draft.books.lot(slot).left > 0).sorted()
+  for line in reasons {
+    slot = wording.slot_in(line)
+    decision = choosing.decision(draft, sales, slot)
+    expect line.starts_with(wording.reason_start(draft, slot, decision))
+  }
+}
+
+// ## Commits
+
 fn Model.commit(edit self, adviser: Adviser) {
   (reply, draft) = @send_to_draft("COMMIT {@plan_count}", adviser) else return
-  ModelTerms { cents, kept, .. } = draft.terms
   sales = draft.sales else {
     expect reply == "ERR state unproposed"
     return
@@ -406,12 +356,8 @@ fn Model.commit(edit self, adviser: Adviser) {
 
   is_allowed = draft.shortfall(sales) == 0
     and sales.all(sale => @books.lots.get(sale.slot) == sale.lot)
-    and sales.all(sale => {
-      account = sale.lot.holding.account
-      (was, _) = draft.accounts_now().last_where(((_, now)) => now == account) else return true
-      was == account
-    })
-    and sales.all(sale => @books.may_sell(sale.slot, sale.day, kept))
+    and not sales.any(sale => draft.knew_by_another_name(sale.lot.holding.account))
+    and sales.all(sale => @books.may_sell(sale.slot, sale.day, draft.terms.kept))
   if not is_allowed {
     expect ["short ", "changed lot=", "restricted "].any(why => reply.starts_with("ERR {why}"))
     return
@@ -428,9 +374,8 @@ fn Model.commit(edit self, adviser: Adviser) {
     return
   }
 
-  plan = "plan={@plan_count} date={draft.day.text()} adviser={adviser.name}"
-  expect reply == "OK 1\n{plan} amount={dollars(cents)} {draft.figures(sales)}"
-  expect @send("PLAN h {@plan_count}") == listing(sales.map(sale => sale.line()))
+  expect reply == listing([wording.plan_line(@plan_count, adviser.name, draft, sales)])
+  expect @send("PLAN h {@plan_count}") == listing(sales.map(wording.sale_line))
   for sale in sales {
     left = sale.lot.left - sale.quarters
     cents_left = sale.lot.cents_left - sale.cost()
@@ -441,42 +386,4 @@ fn Model.commit(edit self, adviser: Adviser) {
   @committed.extend(sales)
   @drafts[Int(adviser)] = none
   @plan_count += 1
-}
-
-// ## The mix
-
-fn ModelDraft.mix_lines(self, sales: [ModelSale]) -> List<Text> {
-  lots = @books.lots.values()
-  total = lots.sum(lot => lot.worth(lot.left))
-  @whole_target().map((class, percent) => {
-    before = @worth_in(class)
-    after = before - @raised_in(sales, class)
-    "class={class.name} target={percent}.00 before={percentage(before, total)} "
-      + "after={percentage(after, total - raised_by(sales))} worth_after={dollars(after)}"
-  })
-}
-
-// It has two decimal places, as money does.
-fn percentage(portion: Int, whole: Int) -> Text {
-  dollars(if whole == 0 { 0 } else { books.rounded(portion * 10_000, whole) })
-}
-
-// ## Reasons
-
-fn ModelDraft.expect_reasons(self, reply: Str, sales: [ModelSale]) {
-  lines = reply.lines()[1..]
-  expect lines.map(line => books.slot_in(line))
-    == @books.lots.keys().filter(slot => @books.lot(slot).left > 0).sorted()
-  for line in lines {
-    slot = books.slot_in(line)
-    expect line.starts_with(reason_start(self, slot, choosing.decision(self, sales, slot)))
-  }
-}
-
-// It leaves out the scope or the purchase that a restricted lot's line goes on to name.
-fn reason_start(draft: ModelDraft, slot: Slot, decision: Decision) -> Text {
-  class = draft.class_of(draft.books.lot(slot))
-  action = if decision.is_sold { "sell" } else { "hold" }
-  start = "lot={slot} class={class.name} action={action} reason={decision.reason}"
-  if decision.rank is some(rank) { "{start} rank={rank}" } else { start }
 }

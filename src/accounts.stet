@@ -7,4 +7,9 @@ pub table Kind | turn: Int {
   exempt       | 3
 }
 
+// The kinds up to this turn are all of the kinds.
+pub const last_turn = Kind.exempt.turn
+
+claim every kind: Kind { kind.turn <= last_turn }
+
 pub type Shelter = Kind where it is not :taxable

@@ -3,7 +3,7 @@
 // for each dollar go first. The same records and terms give the same proposal.
 import big
 import time
-import ./accounts { Kind }
+import ./accounts { Kind, last_turn }
 import ./amounts { Cash, Money, Percent, Price, Quantity, Shares }
 import ./households { Household, is_tax_for }
 import ./lots { Lot, Sale }

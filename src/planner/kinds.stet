@@ -36,16 +36,21 @@ fn use_kinds_in_turn(
 // It's the first kind that can raise what the earlier ones leave, or else the last that has offers.
 fn kind_to_choose_from(classes: Map<Name, Class>, needed: Money) -> Kind {
   spec entries = classes.entry_list()
-  claim if needed > 0 { cents_up_to(entries, result.turn - 1) < needed.units }
-  claim cents_up_to(entries, result.turn) >= min(needed.units, cents_on_offer(classes))
-
-  enough = min(needed, offered_up_to(classes, :exempt))
-  prove every entry in entries {
-    cents_in_turns(entry.value.offers, 3) == cents_offered(entry.value.offers)
+  claim if needed > 0 {
+    total_cents_counted(entries, result.turn - 1, none) < needed.units
   }
 
-  if offered_up_to(classes, :taxable) >= enough { return :taxable }
-  if offered_up_to(classes, :deferred) >= enough { :deferred } else { :exempt }
+  claim total_cents_counted(entries, result.turn, none)
+    >= min(needed.units, total_cents_offered(classes))
+
+  enough = min(needed, cash_on_offer(classes))
+  prove every entry in entries {
+    cents_counted(entry.value.offers, last_turn, none) == cents_offered(entry.value.offers)
+  }
+
+  if cash_on_offer(classes, up_to_turn: Kind.taxable.turn) >= enough { return :taxable }
+  if cash_on_offer(classes, up_to_turn: Kind.deferred.turn) >= enough { return :deferred }
+  :exempt
 }
 
 // Leaves just this kind on offer. Earlier kinds are sold whole, and later ones are held.
@@ -57,9 +62,11 @@ fn settle_other_kinds(edit proposal: Proposal, edit classes: Map<Name, Class>, k
   claim are_narrowed(old classes, classes, kind)
   claim are_used_first(old classes, old proposal.sales, proposal.sales, kind)
   claim cents_raised(proposal.sales)
-    == cents_raised(old proposal.sales) + cents_up_to((old classes).entry_list(), kind.turn - 1)
-  claim cents_raised(proposal.sales) + cents_on_offer(classes)
-    == cents_raised(old proposal.sales) + cents_up_to((old classes).entry_list(), kind.turn)
+    == cents_raised(old proposal.sales)
+      + total_cents_counted((old classes).entry_list(), kind.turn - 1, none)
+  claim cents_raised(proposal.sales) + total_cents_offered(classes)
+    == cents_raised(old proposal.sales)
+      + total_cents_counted((old classes).entry_list(), kind.turn, none)
 
   spec entries = classes.entry_list()
   for i, name in classes.keys() {
@@ -82,10 +89,10 @@ fn settle_other_kinds(edit proposal: Proposal, edit classes: Map<Name, Class>, k
     }
 
     invariant cents_raised(proposal.sales)
-      == cents_raised(old proposal.sales) + cents_up_to(entries[..i], kind.turn - 1)
-    invariant cents_raised(proposal.sales) + cents_on_offer(classes)
+      == cents_raised(old proposal.sales) + total_cents_counted(entries[..i], kind.turn - 1, none)
+    invariant cents_raised(proposal.sales) + total_cents_offered(classes)
       == cents_raised(old proposal.sales)
-        + cents_up_to(entries[..i], kind.turn)
+        + total_cents_counted(entries[..i], kind.turn, none)
         + entries[i..].sum(entry => cents_offered(entry.value.offers))
 
     edit class = classes.get(name) else panic("that's one of its keys")
@@ -104,9 +111,9 @@ fn settle_class(edit proposal: Proposal, edit class: Class, kind: Kind) {
   }
 
   claim cents_raised(proposal.sales)
-    == cents_raised(old proposal.sales) + cents_in_turns(old class.offers, kind.turn - 1)
-  claim cents_offered(class.offers) + cents_in_turns(old class.offers, kind.turn - 1)
-    == cents_in_turns(old class.offers, kind.turn)
+    == cents_raised(old proposal.sales) + cents_counted(old class.offers, kind.turn - 1, none)
+  claim cents_offered(class.offers) + cents_counted(old class.offers, kind.turn - 1, none)
+    == cents_counted(old class.offers, kind.turn, none)
 
   prove every j in 0..class.offers.size {
     every i in 0..j { class.offers[i].name != class.offers[j].name }
@@ -120,7 +127,8 @@ fn settle_class(edit proposal: Proposal, edit class: Class, kind: Kind) {
 
     invariant every j in index..class.offers.size { not proposal.sales.has(class.offers[j].name) }
     invariant cents_raised(proposal.sales)
-      == cents_raised(old proposal.sales) + cents_in_turns(class.offers[..index], kind.turn - 1)
+      == cents_raised(old proposal.sales)
+        + cents_counted(class.offers[..index], kind.turn - 1, none)
 
     if offer.turn() < kind.turn {
       proposal.sales[offer.name] = offer.whole

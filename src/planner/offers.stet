@@ -12,20 +12,28 @@ fn Offer.turn(self) -> Int { @whole.kind().turn }
 
 data Class { worth: Money = 0, raised: Money = 0, offers: List<Offer> = [] }
 
-// What this kind and the earlier ones could raise.
-fn offered_up_to(classes: Map<Name, Class>, kind: Kind) -> Money {
-  claim result.units == cents_up_to(classes.entry_list(), kind.turn)
+// What the offers could raise. `up_to_turn` leaves out the later kinds of account, and `cheap_for`
+// leaves out the lots that are dear when that much cash is needed.
+fn cash_on_offer(
+  classes: Map<Name, Class>,
+  up_to_turn: Int = last_turn,
+  cheap_for: Money? = none,
+) -> Money {
+  claim result.units == total_cents_counted(classes.entry_list(), up_to_turn, cheap_for?.units)
 
-  var offered: Money = 0
+  var cash: Money = 0
   for _, class in classes {
-    offered += class.offers.sum(offer => if offer.turn() <= kind.turn {
-      offer.whole.proceeds
-    } else {
-      0
+    invariant cash.units + total_cents_counted(_rest.entry_list(), up_to_turn, cheap_for?.units)
+      == total_cents_counted(classes.entry_list(), up_to_turn, cheap_for?.units)
+
+    cash += class.offers.sum(offer => {
+      is_left_out =
+        offer.turn() > up_to_turn or (cheap_for is some(needed) and offer.is_dear(needed))
+      if is_left_out { 0 } else { offer.whole.proceeds }
     })
   }
 
-  offered
+  cash
 }
 
 // What doesn't depend on the cash to be raised. The proposal has only the adviser's own sales.
@@ -54,12 +62,12 @@ fn prepare(household: Household, terms: Terms) -> Groundwork {
   classes = line_up(surveyed, target)
   proof offers_stay_sound(surveyed, classes, proposal.sales, household, terms)
   prove every needed: Int {
-    every last: Kind {
-      cents_in_other_offers(classes.entry_list(), needed, last)
-        == cents_in_other_offers(surveyed.entry_list(), needed, last)
+    every turn: Int {
+      total_cents_counted(classes.entry_list(), turn, needed)
+        == total_cents_counted(surveyed.entry_list(), turn, needed)
     }
   } by {
-    order_keeps_cash(surveyed, classes, needed, last)
+    order_keeps_cash(surveyed, classes, needed, turn)
   }
 
   Groundwork { proposal, classes, target }
@@ -125,9 +133,9 @@ fn survey(edit proposal: Proposal, restrictions: Restrictions, terms: Terms) -> 
   spec all_lots = restrictions.household.lots.entry_list()
   claim if succeeds {
     every needed: Int {
-      every last: Kind {
-        cents_in_other_offers(result.entry_list(), needed, last)
-          == cents_without_dear(all_lots, restrictions.household, terms, needed, last)
+      every turn: Int {
+        total_cents_counted(result.entry_list(), turn, needed)
+          == cents_in_cheap_lots(all_lots, restrictions.household, terms, needed, turn)
       }
     }
   }
@@ -135,10 +143,10 @@ fn survey(edit proposal: Proposal, restrictions: Restrictions, terms: Terms) -> 
   var classes = Map<Name, Class>(), total: Money = 0
   for name, lot in restrictions.household.lots {
     invariant every needed: Int {
-      every last: Kind {
-        cents_in_other_offers(classes.entry_list(), needed, last)
-            + cents_without_dear(_rest.entry_list(), restrictions.household, terms, needed, last)
-          == cents_without_dear(all_lots, restrictions.household, terms, needed, last)
+      every turn: Int {
+        total_cents_counted(classes.entry_list(), turn, needed)
+            + cents_in_cheap_lots(_rest.entry_list(), restrictions.household, terms, needed, turn)
+          == cents_in_cheap_lots(all_lots, restrictions.household, terms, needed, turn)
       }
     }
 
@@ -183,13 +191,17 @@ fn survey(edit proposal: Proposal, restrictions: Restrictions, terms: Terms) -> 
     }
 
     prove every needed: Int {
-      every last: Kind {
-        cents_in_other_offers(classes.entry_list(), needed, last)
-          == cents_in_other_offers(before.entry_list(), needed, last)
-            + cents_if_other(restrictions.household, terms, name, lot, needed, last)
+      every turn: Int {
+        total_cents_counted(classes.entry_list(), turn, needed)
+          == total_cents_counted(before.entry_list(), turn, needed)
+            + if is_cheap_choice(restrictions.household, terms, name, lot, needed, turn) {
+              whole.proceeds.units
+            } else {
+              0
+            }
       }
     } by {
-      one_class_changes(before, classes, class_name, needed, last)
+      one_class_changes(before, classes, class_name, needed, turn)
     }
   }
 

@@ -32,12 +32,12 @@ spec fn is_well_chosen(proposal: Proposal, household: Household, terms: Terms) -
   sales = proposal.sales
   surplus = cents_raised(sales) - proposal.goal.units
   needed = proposal.goal.units - cents_fixed(terms.fixed.entry_list(), household, terms)
-  others = cents_without_dear(household.lots.entry_list(), household, terms, needed, :exempt)
+  cheap = cents_in_cheap_lots(household.lots.entry_list(), household, terms, needed, last_turn)
   (if surplus < 0 { sells_all_it_can(sales, household, terms) })
     and (if surplus > 0 { has_no_share_to_spare(sales, terms, surplus) })
-    and (if others >= needed { chooses_no_dear_lot(sales, household, terms, needed) })
-    and (if others >= needed > 0 { surplus <= 2 * needed })
-    and uses_kinds_in_turn(sales, household, terms, needed, holds_dear: others >= needed)
+    and (if cheap >= needed { chooses_no_dear_lot(sales, household, terms, needed) })
+    and (if cheap >= needed > 0 { surplus <= 2 * needed })
+    and uses_kinds_in_turn(sales, household, terms, needed, holds_dear: cheap >= needed)
 }
 
 spec fn is_last_try(proposal: Proposal) -> Bool {
@@ -59,7 +59,7 @@ spec fn is_next_goal(goal: Int, tried: Proposal, household: Household, terms: Te
 
 spec fn cents_at_stop(household: Household, terms: Terms, due: Int, last: Kind) -> Int {
   own = cents_fixed(terms.fixed.entry_list(), household, terms)
-  own + cents_without_dear(household.lots.entry_list(), household, terms, due - own, last)
+  own + cents_in_cheap_lots(household.lots.entry_list(), household, terms, due - own, last.turn)
 }
 
 // If the server chose any sales, one share fewer of one of them would fall short.
@@ -130,27 +130,31 @@ spec fn is_dear(lot: Lot, terms: Terms, needed: Int) -> Bool {
   cents_from(min(lot.shares.units - lot.sold.units, 10_000), lot, terms) > 2 * needed
 }
 
-// What the available lots that aren't dear could raise, in the kinds of account up to `last`.
-spec fn cents_without_dear(
+// What the available lots that aren't dear could raise, in the kinds of account up to this turn.
+spec fn cents_in_cheap_lots(
   held: [MapEntry<Name, Lot>],
   household: Household,
   terms: Terms,
   needed: Int,
-  last: Kind,
+  up_to_turn: Int,
 ) -> Int {
-  held.sum(entry => cents_if_other(household, terms, entry.key, entry.value, needed, last))
+  held.sum(entry => {
+    is_counted = is_cheap_choice(household, terms, entry.key, entry.value, needed, up_to_turn)
+    if is_counted { cents_left_in(entry.value, terms) } else { 0 }
+  })
 }
 
-spec fn cents_if_other(
+spec fn is_cheap_choice(
   household: Household,
   terms: Terms,
   name: Name,
   lot: Lot,
   needed: Int,
-  last: Kind,
-) -> Int {
-  is_other = is_available(household, terms, name, lot) and not is_dear(lot, terms, needed)
-  if is_other and household.kind_of(lot).turn <= last.turn { cents_left_in(lot, terms) } else { 0 }
+  up_to_turn: Int,
+) -> Bool {
+  is_available(household, terms, name, lot)
+    and not is_dear(lot, terms, needed)
+    and household.kind_of(lot).turn <= up_to_turn
 }
 
 // It's less than the sale's last share, or part of a share, adds to its proceeds.

@@ -24,12 +24,12 @@ fn try_to_raise(
     spec choices = classes
     use_kinds_in_turn(edit proposal, edit classes, groundwork.target, terms.day)
     proof sales_are_from_offers(choices, own, proposal.sales, household, terms, needed.units)
-    spec holds_dear = cents_without_dear(
+    spec holds_dear = cents_in_cheap_lots(
       household.lots.entry_list(),
       household,
       terms,
       needed.units,
-      :exempt,
+      last_turn,
     ) >= needed.units
     proof earlier_kinds_are_sold_out(
       lined_up, choices, own, proposal.sales, household, terms, needed.units, holds_dear,
@@ -65,8 +65,8 @@ fn next_goal(tried: Proposal, groundwork: Groundwork) -> Money {
   own = groundwork.proposal.proceeds()
   raised = tried.proceeds()
   var goal = due
-  for last in Kind.all {
-    stop = own + offered_without_dear(groundwork.classes, due - own, last)
+  for kind in Kind.all {
+    stop = own + cash_on_offer(groundwork.classes, up_to_turn: kind.turn, cheap_for: due - own)
     if raised < stop < goal { goal = stop }
   }
 

@@ -72,10 +72,30 @@ spec fn are_chosen(
     and is_within_a_share(cents_raised(after) - goal, before, after)
     and (cents_raised(after) >= goal
       or every _, class in classes { are_sold_out(class.offers, after) })
-    and cents_raised(after) >= min(goal, cents_raised(before) + cents_on_offer(classes))
+    and cents_raised(after) >= min(goal, cents_raised(before) + total_cents_offered(classes))
 }
 
 spec fn cents_offered(offers: [Offer]) -> Int { offers.sum(offer => offer.whole.proceeds.units) }
+
+spec fn total_cents_offered(classes: Map<Name, Class>) -> Int {
+  classes.entry_list().sum(entry => cents_offered(entry.value.offers))
+}
+
+// What the offers would raise, leaving out the same ones as `cash_on_offer` does.
+spec fn cents_counted(offers: [Offer], up_to_turn: Int, cheap_for: Int?) -> Int {
+  offers.sum(offer => {
+    is_cheap = if cheap_for is some(needed) { not is_dear_offer(offer, needed) } else { true }
+    if is_cheap and offer.turn() <= up_to_turn { offer.whole.proceeds.units } else { 0 }
+  })
+}
+
+spec fn total_cents_counted(
+  classes: [MapEntry<Name, Class>],
+  up_to_turn: Int,
+  cheap_for: Int?,
+) -> Int {
+  classes.sum(entry => cents_counted(entry.value.offers, up_to_turn, cheap_for))
+}
 
 spec fn are_everything(parts: [Money], classes: Map<Name, Class>) -> Bool {
   every j, entry in classes.entry_list() {
@@ -124,9 +144,9 @@ spec fn is_ready(groundwork: Groundwork, household: Household, terms: Terms) -> 
     and (every _, class in classes { are_open(class.offers, own, terms.day) })
     and are_all_offered(classes, household, terms)
     and every needed: Int {
-      every last: Kind {
-        cents_in_other_offers(classes.entry_list(), needed, last)
-          == cents_without_dear(household.lots.entry_list(), household, terms, needed, last)
+      every turn: Int {
+        total_cents_counted(classes.entry_list(), turn, needed)
+          == cents_in_cheap_lots(household.lots.entry_list(), household, terms, needed, turn)
       }
     }
 }
@@ -195,40 +215,23 @@ spec fn lack_only_dear(before: Map<Name, Class>, after: Map<Name, Class>, needed
   }
 }
 
-spec fn cents_on_offer(classes: Map<Name, Class>) -> Int {
-  classes.entry_list().sum(entry => cents_offered(entry.value.offers))
-}
-
-// What the offers that aren't dear would raise, in the kinds of account up to `last`.
-spec fn cents_in_other_offers(classes: [MapEntry<Name, Class>], needed: Int, last: Kind) -> Int {
-  classes.sum(entry => cents_unless_dear(entry.value.offers, needed, last))
-}
-
-spec fn cents_unless_dear(offers: [Offer], needed: Int, last: Kind) -> Int {
-  offers.sum(offer => if offer.turn() > last.turn or is_dear_offer(offer, needed) {
-    0
-  } else {
-    offer.whole.proceeds.units
-  })
-}
-
 // If just one class is added or changed, the total changes by as much as that class does.
 proof fn one_class_changes(
   before: Map<Name, Class>,
   after: Map<Name, Class>,
   name: Name,
   needed: Int,
-  last: Kind,
+  turn: Int,
 ) {
   require after.has(name) and after.size == before.size + if before.has(name) { 0 } else { 1 }
   require every j, entry in before.entry_list() {
     after.entry_list()[j].key == entry.key and (entry.key == name or after.entry_list()[j] == entry)
   }
 
-  claim cents_in_other_offers(after.entry_list(), needed, last)
-      - cents_in_other_offers(before.entry_list(), needed, last)
-    == cents_unless_dear(after[name].offers, needed, last)
-      - cents_unless_dear((before.get(name) else Class {}).offers, needed, last)
+  claim total_cents_counted(after.entry_list(), turn, needed)
+      - total_cents_counted(before.entry_list(), turn, needed)
+    == cents_counted(after[name].offers, turn, needed)
+      - cents_counted((before.get(name) else Class {}).offers, turn, needed)
 
   spec entries = before.entry_list()
   if entries.find_where(entry => entry.key == name) is some(at) {
@@ -243,7 +246,7 @@ proof fn order_keeps_cash(
   before: Map<Name, Class>,
   after: Map<Name, Class>,
   needed: Int,
-  last: Kind,
+  turn: Int,
 ) {
   require every name, class in before {
     after.get(name) is some(sorted) and is_permutation(sorted.offers, class.offers)
@@ -255,18 +258,17 @@ proof fn order_keeps_cash(
 
   require are_among(after, before)
 
-  claim cents_in_other_offers(after.entry_list(), needed, last)
-    == cents_in_other_offers(before.entry_list(), needed, last)
+  claim total_cents_counted(after.entry_list(), turn, needed)
+    == total_cents_counted(before.entry_list(), turn, needed)
 
   prove every name, class in before {
     after.get(name) is some(sorted)
-      and cents_unless_dear(sorted.offers, needed, last)
-        == cents_unless_dear(class.offers, needed, last)
+      and cents_counted(sorted.offers, turn, needed) == cents_counted(class.offers, turn, needed)
   }
 
-  each_class_is_counted(before.entry_list(), after.entry_list(), needed, last)
+  each_class_is_counted(before.entry_list(), after.entry_list(), needed, turn)
   prove every name, class in after { before.has(name) or class.offers.size == 0 }
-  each_class_is_counted(after.entry_list(), before.entry_list(), needed, last)
+  each_class_is_counted(after.entry_list(), before.entry_list(), needed, turn)
 }
 
 // This pairs the classes off one at a time, since the two lists are in different orders.
@@ -274,39 +276,38 @@ proof fn each_class_is_counted(
   before: [MapEntry<Name, Class>],
   after: [MapEntry<Name, Class>],
   needed: Int,
-  last: Kind,
+  turn: Int,
 ) {
   require every j in 0..before.size {
     every i in 0..j { before[i].key != before[j].key }
   }
 
   require every entry in before {
-    cents_unless_dear(entry.value.offers, needed, last) == 0
-      or any other in after { is_match(entry, other, needed, last) }
+    cents_counted(entry.value.offers, turn, needed) == 0
+      or any other in after { is_match(entry, other, needed, turn) }
   }
 
-  require every entry in after { cents_unless_dear(entry.value.offers, needed, last) >= 0 }
+  require every entry in after { cents_counted(entry.value.offers, turn, needed) >= 0 }
 
-  claim cents_in_other_offers(after, needed, last) >= cents_in_other_offers(before, needed, last)
+  claim total_cents_counted(after, turn, needed) >= total_cents_counted(before, turn, needed)
 
   final = before.last() else return
-  at = after.find_where(other => is_match(final, other, needed, last)) else {
-    each_class_is_counted(before[..before.size - 1], after, needed, last)
+  at = after.find_where(other => is_match(final, other, needed, turn)) else {
+    each_class_is_counted(before[..before.size - 1], after, needed, turn)
     return
   }
 
-  each_class_is_counted(before[..before.size - 1], after.without(at), needed, last)
+  each_class_is_counted(before[..before.size - 1], after.without(at), needed, turn)
 }
 
 spec fn is_match(
   a: MapEntry<Name, Class>,
   b: MapEntry<Name, Class>,
   needed: Int,
-  last: Kind,
+  turn: Int,
 ) -> Bool {
   a.key == b.key
-    and cents_unless_dear(a.value.offers, needed, last)
-      == cents_unless_dear(b.value.offers, needed, last)
+    and cents_counted(a.value.offers, turn, needed) == cents_counted(b.value.offers, turn, needed)
 }
 
 proof fn sales_are_from_offers(
@@ -355,15 +356,6 @@ proof fn surplus_is_modest(
 }
 
 // ## Kinds of account
-
-// What the offers whose turn is no later than this would raise.
-spec fn cents_up_to(classes: [MapEntry<Name, Class>], turn: Int) -> Int {
-  classes.sum(entry => cents_in_turns(entry.value.offers, turn))
-}
-
-spec fn cents_in_turns(offers: [Offer], turn: Int) -> Int {
-  offers.sum(offer => if offer.turn() <= turn { offer.whole.proceeds.units } else { 0 })
-}
 
 spec fn are_unsold(offers: [Offer], sales: Map<Name, Sale>) -> Bool {
   every offer in offers {
@@ -452,10 +444,10 @@ proof fn kinds_add_up(
 ) {
   require are_apart(classes) and every _, class in classes { are_open(class.offers, own, day) }
   require are_narrowed(classes, narrowed, kind) and are_used_first(classes, own, settled, kind)
-  require cents_raised(settled) + cents_on_offer(narrowed)
-    == cents_raised(own) + cents_up_to(classes.entry_list(), kind.turn)
-  require cents_up_to(classes.entry_list(), kind.turn)
-    >= min(goal - cents_raised(own), cents_on_offer(classes))
+  require cents_raised(settled) + total_cents_offered(narrowed)
+    == cents_raised(own) + total_cents_counted(classes.entry_list(), kind.turn, none)
+  require total_cents_counted(classes.entry_list(), kind.turn, none)
+    >= min(goal - cents_raised(own), total_cents_offered(classes))
   require are_chosen(narrowed, settled, sales, goal, day)
 
   claim are_chosen(classes, own, sales, goal, day)
@@ -480,7 +472,7 @@ proof fn no_kind_is_later(classes: Map<Name, Class>, kind: Kind) {
     every offer in class.offers { offer.whole.proceeds > 0 }
   }
 
-  require cents_up_to(classes.entry_list(), kind.turn) >= cents_on_offer(classes)
+  require total_cents_counted(classes.entry_list(), kind.turn, none) >= total_cents_offered(classes)
 
   claim every _, class in classes {
     every offer in class.offers { offer.turn() <= kind.turn }

@@ -14,9 +14,11 @@ import ./restrictions { Obstacle, Restrictions, may_sell }
 import ./taxes { Rate }
 import ./terms { Basis, Target, Terms, has_all_names }
 
+// After the rules, these are in the order that a proposal goes through them.
 part planner/rules, planner/offers, planner/order, planner/tries
 part planner/dear_lots, planner/kinds, planner/selling
-part proofs/planner
+
+part proofs/planner, proofs/sums, proofs/dear_lots, proofs/kinds
 
 pub data Proposal {
   amount: Cash,

@@ -1,3 +1,5 @@
+// Dear lots are tested in planner/dear_lots.tests, and net amounts in planner/tries.tests. Kinds of
+// account are in accounts.tests, and the order of taxed lots is in taxes.tests.
 import ./client { desk_after, desk_for, lee_records }
 import ./helpers { date }
 import ./scopes { Scope }
@@ -53,10 +55,10 @@ test "restrictions come before the mix, and then before the amount" {
 
 test "sales are in whole shares, apart from the last of a lot" {
   expect propose_after([], terms_for(100.01)).sold() == "voo-new 2"
-  dear = "LOT lee dear joint VOO 2020-01-01 1.5 900"
-  expect propose_after([dear], terms_for(100)).sold() == "dear 1"
-  expect propose_after([dear], terms_for(101)).sold() == "dear 1.5"
-  expect propose_after([dear], terms_for(151)).sold() == "dear 1.5, voo-new 1"
+  odd = "LOT lee odd joint VOO 2020-01-01 1.5 900"
+  expect propose_after([odd], terms_for(100)).sold() == "odd 1"
+  expect propose_after([odd], terms_for(101)).sold() == "odd 1.5"
+  expect propose_after([odd], terms_for(151)).sold() == "odd 1.5, voo-new 1"
 }
 
 test "shares whose proceeds round up to the amount are enough" {
@@ -70,7 +72,7 @@ test "an amount that's less than any share sells just the one that leaves the mi
 }
 
 // The Lees' only stock is one share, worth 700,000, and they have 709,900 in bonds.
-fn propose_with_dear_share(name: Str, amount: Cash, stocks: Percent) -> Proposal {
+fn propose_with_large_share(name: Str, amount: Cash, stocks: Percent) -> Proposal {
   var terms = terms_for(amount, stocks)
   terms.prices["VOO"] = 700_000
   propose_after(
@@ -84,37 +86,9 @@ fn propose_with_dear_share(name: Str, amount: Cash, stocks: Percent) -> Proposal
   )
 }
 
-test "a dear share isn't sold for a part that cheaper ones can raise nearer the target" {
-  proposal = propose_with_dear_share(each("a", "z"), 10_000, stocks: 50)
-  expect proposal.sold() == "bnd 120, more 80"
-}
-
-test "a share that's just short of dear is also passed over for the sake of the mix" {
-  proposal = propose_with_dear_share(each("a", "z"), 350_000, stocks: 50)
-  expect proposal.sold() == "bnd 120, more 6880"
-  expect proposal.reasons.values().has(:mix)
-}
-
-test "a dear share is held even if its class is the only one over its target" {
-  proposal = propose_with_dear_share("brk", 10_000, stocks: 0)
-  expect proposal.sold() == "bnd 120, more 80" and proposal.reasons.get("brk") == :dear
-  expect proposal.mix[1] == ClassMix { class: "stocks", target: 0, before: 700_000, after: 700_000 }
-}
-
-test "a lot with less than a share left is dear only if what's left is" {
-  proposal = propose_after(["LOT lee sliver joint VOO 2020-01-01 0.5 900"], terms_for(25))
-  expect proposal.sold() == "sliver 0.5" and proposal.reasons.get("voo-new") == :dear
-}
-
-test "lots that can't be sold don't count as raising the cash in a dear lot's place" {
-  terms = Terms { ..terms_for(25), kept: Set.of([Scope.lot("bnd")]) }
-  expect propose_after([], terms_for(25)).sold() == "bnd 1"
-  expect propose_after([], terms).sold() == "voo-new 1"
-}
-
-test "other classes aren't sold as well as a dear share that raises the whole amount" {
+test "other classes aren't sold as well as a large share that raises the whole amount" {
   name = each("a", "z")
-  expect propose_with_dear_share(name, 600_000, stocks: 20).sold() == "{name} 1"
+  expect propose_with_large_share(name, 600_000, stocks: 20).sold() == "{name} 1"
 }
 
 test "of two lots with the same gain, the older goes first" {

@@ -23,7 +23,7 @@ test "each lot has a reason, and each sale its figures" {
   var desk = desk_with_draft()
   desk.send_all(
     [
-      "LOT lee dear joint VOO 2021-01-01 5 450",
+      "LOT lee first joint VOO 2021-01-01 5 450",
       "LOT lee gift joint VOO 2001-01-01 1 1",
       "LOT lee ira ira BND 2020-01-01 1 1",
       "LOT lee later joint BND 2027-06-01 1 1",
@@ -37,7 +37,7 @@ test "each lot has a reason, and each sale its figures" {
   expect desk.send("REASONS") == """
     OK 8
     lot=bnd class=bonds action=hold reason=mix
-    lot=dear class=stocks action=sell reason=least-gain rank=1
+    lot=first class=stocks action=sell reason=least-gain rank=1
     lot=gift class=stocks action=hold reason=protected scope=lot:gift
     lot=ira class=bonds action=hold reason=kept scope=account:ira
     lot=later class=bonds action=hold reason=unbought
@@ -47,61 +47,8 @@ test "each lot has a reason, and each sale its figures" {
     """
   expect desk.send("SALES") == """
     OK 2
-    lot=dear shares=2 price=100.0000 proceeds=200.00 cost=180.00 gain=20.00 term=long
+    lot=first shares=2 price=100.0000 proceeds=200.00 cost=180.00 gain=20.00 term=long
     lot=small shares=1 price=50.0000 proceeds=50.00 cost=33.33 gain=16.67 term=long
-    """
-}
-
-test "a dear share is held if the other lots can raise the cash, and still counts in the mix" {
-  var desk = desk_after([
-    "HOUSEHOLD e",
-    "SECURITY e BRK.A stocks",
-    "SECURITY e VTI stocks",
-    "LOT e brk joint BRK.A 2024-12-16 1 690000",
-    "LOT e vti joint VTI 2020-12-21 1000 150000",
-    "BEGIN e 2027-01-07",
-    "PRICE BRK.A 700000",
-    "PRICE VTI 200",
-    "TARGET stocks:100",
-  ])
-  expect desk.sales_after(["RAISE 5000"]) == ["vti 25"]
-  summary = desk.send("PROPOSE")
-  expect summary.contains(" proceeds=5000.00 cost=3750.00 ")
-  expect summary.ends_with(" worth_after=895000.00")
-  expect desk.send("REASONS") == """
-    OK 2
-    lot=brk class=stocks action=hold reason=dear
-    lot=vti class=stocks action=sell reason=least-gain rank=1
-    """
-
-  expect desk.sales_after(["RAISE 200000"]) == ["vti 1000"]
-  expect desk.sales_after(["RAISE 200000.01"]) == ["brk 1"]
-}
-
-test "a share is dear at over twice the cash that the adviser's own sales leave to be raised" {
-  var desk = desk_after([
-    "HOUSEHOLD f",
-    "SECURITY f A stocks",
-    "SECURITY f B stocks",
-    "LOT f a joint A 2020-03-02 2 1900",
-    "LOT f b joint B 2020-03-02 100 2500",
-    "LOT f c joint B 2021-03-02 10 100",
-    "BEGIN f 2027-01-07",
-    "PRICE A 1000",
-    "PRICE B 50",
-    "TARGET stocks:100",
-  ])
-  expect desk.sales_after(["RAISE 500"]) == ["a 1"]
-  expect desk.sales_after(["RAISE 499.99"]) == ["b 10"]
-  expect desk.sales_after(["RAISE 600", "SELL c 3"]) == ["b 9", "c 3"]
-  expect desk.send("REASONS").contains("lot=a class=stocks action=hold reason=dear\n")
-
-  expect desk.sales_after(["SELL a 1"]) == ["a 1", "c 3"]
-  expect desk.send("REASONS") == """
-    OK 3
-    lot=a class=stocks action=sell reason=fixed
-    lot=b class=stocks action=hold reason=not-needed
-    lot=c class=stocks action=sell reason=fixed
     """
 }
 

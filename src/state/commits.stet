@@ -1,0 +1,202 @@
+// Saves a draft's proposal as a plan, and takes its sales from their lots.
+part of state
+
+// The check and the sales are in one change, so nothing that a colleague does can come between
+// them.
+pub fn State.commit(edit self, name: Name, adviser: Str, draft: Draft) -> Plan {
+  spec unseen = (old self).renames_since(draft)
+  claim if succeeds {
+    plans.can_commit((old self).snapshot(draft.household_name, draft.terms.day), draft, unseen)
+  }
+
+  claim if succeeds {
+    draft.proposal is some(shown)
+      and are_taken((old self).lots, @lots, draft.household_name, shown.sales)
+      and are_recorded((old self).sales, @sales, (draft.household_name, name), shown.sales)
+  }
+
+  // **The saved plan** is the one that's returned, and has the proposal's amount, totals and tax.
+  claim if succeeds {
+    @plans.row((draft.household_name, name)) == result
+      and @plans.differs_only_at(old @plans, (draft.household_name, name))
+      and result.day == draft.terms.day
+      and result.adviser == adviser
+      and draft.proposal is some(shown)
+      and result.amount == shown.amount
+      and result.totals == lots.totals(shown.sales.values())
+      and result.tax == shown.tax
+  }
+
+  // **What the adviser asked for.** The plan raises the draft's amount, at its pinned prices.
+  claim if succeeds {
+    draft.terms.amount == result.amount and result.totals.proceeds >= result.amount
+  }
+
+  // If that amount is net, it's still there once the tax has been paid.
+  claim if succeeds { result.basis == draft.terms.basis }
+  claim if succeeds and draft.terms.basis is :net {
+    result.tax is some(tax) and result.totals.proceeds - tax >= result.amount
+  }
+
+  claim if succeeds and result.tax is some(tax) { 0 <= tax <= result.totals.proceeds }
+
+  claim if succeeds and draft.proposal is some(shown) {
+    every lot_name, _ in shown.sales {
+      @sales.row((draft.household_name, name, lot_name)) is some(saved)
+        and @lots.row(saved.lot) is some(lot)
+        and draft.terms.prices.get(lot.symbol) == saved.sale.price
+    }
+  }
+
+  // A holding that was to be preserved comes through just as it was.
+  claim every lot_name: Name {
+    if (old @lots).row((draft.household_name, lot_name)) is some(lot)
+        and (old @households).row(draft.household_name) is some(policy)
+        and not (is_outside(policy.protected, lot_name, lot)
+          and is_outside(draft.terms.kept, lot_name, lot)) {
+      @lots.row((draft.household_name, lot_name)) == lot
+    }
+  }
+
+  // **A kept account** does too, whatever it's called now. If another has taken its name meanwhile,
+  // a refresh would move the keep, and until then it's `can_commit` that tells the two apart.
+  claim every scope in draft.terms.kept {
+    every lot_name: Name {
+      if (old @lots).row((draft.household_name, lot_name)) is some(lot)
+          and scope.account_name() is some(kept)
+          and scopes.scope_after(unseen, scope).covers(lot_name, lot)
+          and not is_name_taken(unseen, kept) {
+        @lots.row((draft.household_name, lot_name)) == lot
+      }
+    }
+  }
+
+  // No other record changes, and a refusal changes nothing.
+  claim identical(self, State { ..old self, lots: @lots, plans: @plans, sales: @sales })
+  claim if fails { identical(self, old self) }
+
+  // A proposal that passes the check is refused only if its name is taken or there's no room.
+  claim if (old self).snapshot(draft.household_name, draft.terms.day) returns current {
+    if plans.can_commit(current, draft, unseen) and draft.proposal is some(shown) {
+      succeeds
+        == ((old @plans).row((draft.household_name, name)) is none
+          and (old @plans).count_in(:under(draft.household_name)) < 10_000
+          and (old @sales).count_in(:under(draft.household_name)) + shown.sales.size <= 100_000)
+    }
+  }
+
+  household = draft.household_name
+  if @plans.has((household, name)) { fail Rejection(:exists, "plan={name}") }
+  current = @snapshot(household, draft.terms.day)
+  plans.check_draft(current, draft, @renames_since(draft))
+  proof plans.tax_can_be_paid(current, draft, unseen)
+  prove every scope in draft.terms.kept {
+    if scope.account_name() is some(kept) {
+      name_after(unseen, kept) == kept
+        or is_name_taken(unseen, kept)
+        or plans.had_another_name(draft, unseen, name_after(unseen, kept))
+    }
+  } by {
+    if scope.account_name() is some(kept) { plans.account_is_followed(draft, unseen, kept) }
+  }
+
+  proposal = draft.proposed()
+  if @plans.count_under(household) >= max_plans { fail Rejection(:full, "plans") }
+  if @sales.count_under(household) + proposal.sales.size > max_sales {
+    fail Rejection(:full, "sales")
+  }
+
+  prove every lot_name, _ in proposal.sales { not @is_protected((household, lot_name)) }
+  take_from_lots(edit @lots, household, proposal.sales, draft.terms.day)
+  record_sales(edit @sales, (household, name), proposal.sales)
+  plan = Plan {
+    day: draft.terms.day,
+    adviser,
+    amount: proposal.amount,
+    totals: lots.totals(proposal.sales.values()),
+    tax: proposal.tax,
+    basis: proposal.basis,
+  }
+
+  @plans.insert((household, name), plan)
+  plan
+}
+
+fn take_from_lots(edit rows: Lots, household: Name, sales: Map<Name, Sale>, day: time.Date) {
+  proved require every name, sale in sales {
+    rows.row((household, name)) is some(lot)
+      and sale.shares <= lot.shares_left()
+      and sale == lot.preview_sale(sale.shares, sale.price, day, sale.kind())
+  }
+
+  claim are_taken(old rows, rows, household, sales)
+
+  for name, sale in sales {
+    invariant every key: (Name, Name) {
+      if key.0 == household and sales.get(key.1) is some(done) and not _rest.has(key.1) {
+        is_taken((old rows).row(key), rows.row(key), done)
+      } else {
+        rows.row(key) == (old rows).row(key)
+      }
+    }
+
+    var lot = rows.get((household, name)) else panic("the caller found this lot")
+    _ = lot.sell(sale.shares, sale.price, day, sale.kind())
+    rows.put((household, name), lot)
+  }
+}
+
+fn record_sales(edit rows: Sales, plan: (Name, Name), sales: Map<Name, Sale>) {
+  claim are_recorded(old rows, rows, plan, sales)
+
+  (household, plan_name) = plan
+  for name, sale in sales {
+    invariant every key: (Name, Name, Name) {
+      if (key.0, key.1) == plan and sales.get(key.2) is some(done) and not _rest.has(key.2) {
+        (old rows).row(key) is none
+          and rows.row(key) == CommittedSale { lot: (key.0, key.2), sale: done }
+      } else {
+        rows.row(key) == (old rows).row(key)
+      }
+    }
+
+    rows.insert((household, plan_name, name), CommittedSale { lot: (household, name), sale })
+  }
+}
+
+// **Saved sales.** Each sale is saved under its plan just as it was shown, and no other row
+// changes.
+spec fn are_recorded(
+  before: Sales,
+  after: Sales,
+  plan: (Name, Name),
+  sales: Map<Name, Sale>,
+) -> Bool {
+  every key: (Name, Name, Name) {
+    if (key.0, key.1) == plan and sales.get(key.2) is some(sale) {
+      before.row(key) is none and after.row(key) == CommittedSale { lot: (key.0, key.2), sale }
+    } else {
+      after.row(key) == before.row(key)
+    }
+  }
+}
+
+// **Exact sales.** Each lot loses just the shares and the cost that its sale shows, and a lot with
+// no sale, in this household or any other, stays as it was.
+spec fn are_taken(before: Lots, after: Lots, household: Name, sales: Map<Name, Sale>) -> Bool {
+  every key: (Name, Name) {
+    if key.0 == household and sales.get(key.1) is some(sale) {
+      is_taken(before.row(key), after.row(key), sale)
+    } else {
+      after.row(key) == before.row(key)
+    }
+  }
+}
+
+spec fn is_taken(before: Lot?, after: Lot?, sale: Sale) -> Bool {
+  before is some(was)
+    and after is some(lot)
+    and lots.is_same_purchase(was, lot)
+    and lot.shares_left() + sale.shares == was.shares_left()
+    and lot.cost_left() + sale.cost == was.cost_left()
+}

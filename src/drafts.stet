@@ -4,9 +4,8 @@ import time
 import ./households { Household }
 import ./names { Name }
 import ./planner { Proposal }
-import ./renames { NewNames, Rename }
+import ./renames { NewNames, Rename, keeps_have_followed }
 import ./replies { Rejection }
-import ./scopes
 import ./terms { Adjustment, Terms }
 
 const max_savepoints = 32
@@ -62,19 +61,17 @@ pub fn Draft.adjust(edit self, adjustment: Adjustment) {
 // Takes up the household's latest records, and the renames since the last ones. Kept scopes follow
 // their accounts, even in savepoints. The other terms, and so the prices, stay as they are.
 pub fn Draft.refresh(edit self, take household: Household, renames: [Rename]) {
-  claim identical(@household, old household) and terms.is_renamed(old @terms, @terms, renames)
+  claim identical(@household, old household) and keeps_have_followed(old @terms, @terms, renames)
   claim @savepoints.size == old @savepoints.size
   claim every i, saved in old @savepoints {
     @savepoints[i].name == saved.name
-      and terms.is_renamed(saved.terms, @savepoints[i].terms, renames)
+      and keeps_have_followed(saved.terms, @savepoints[i].terms, renames)
   }
 
   if not renames.is_empty() {
     new_names = NewNames(renames)
-    @terms.kept = scopes.rename_all(@terms.kept, new_names)
-    for edit saved in @savepoints {
-      saved.terms.kept = scopes.rename_all(saved.terms.kept, new_names)
-    }
+    @terms.kept = new_names.scopes_for(@terms.kept)
+    for edit saved in @savepoints { saved.terms.kept = new_names.scopes_for(saved.terms.kept) }
   }
 
   @household = household

@@ -6,7 +6,7 @@ import ./households { Household, is_tax_for }
 import ./lots { Sale, Totals }
 import ./names { Name }
 import ./planner
-import ./renames { Rename, is_name_taken, name_after }
+import ./renames { OldNames, Rename, name_before }
 import ./replies { Rejection }
 import ./restrictions { Restrictions, may_sell }
 import ./taxes
@@ -32,7 +32,7 @@ pub spec fn is_allowed(
 ) -> Bool {
   current.lots.get(name) is some(lot)
     and draft.household.lots.get(name) == lot
-    and not had_another_name(draft, unseen, lot.account)
+    and name_before(draft.household, draft.terms.kept, unseen, lot.account) == lot.account
     and sale.shares <= lot.shares_left()
     and may_sell(current, draft.terms.kept, draft.terms.day, name, lot, sale.price)
 }
@@ -64,15 +64,14 @@ pub fn check_draft(current: Household, draft: Draft, unseen: [Rename]) {
   if shortfall > 0 { fail Rejection(:short, "shortfall={shortfall}") }
 
   restrictions = Restrictions(current, draft.terms.kept, draft.terms.day)
-  old_names = follow_accounts(draft, unseen)
+  old_names = OldNames(draft.household, draft.terms.kept, unseen)
   for name, shown in proposal.sales {
     invariant every done, sale in proposal.sales {
       _rest.has(done) or is_allowed(current, draft, unseen, done, sale)
     }
 
     lot = current.lots.get(name) else fail Rejection(:changed, "lot={name}")
-    is_renamed = old_names.get(lot.account)?.last() is some(was) and was != lot.account
-    if draft.household.lots.get(name) != lot or is_renamed {
+    if draft.household.lots.get(name) != lot or old_names.name_for(lot.account) != lot.account {
       fail Rejection(:changed, "lot={name}")
     }
 
@@ -102,69 +101,4 @@ pub proof fn tax_can_be_paid(current: Household, draft: Draft, unseen: [Rename])
   year = current.tax_year else return
   tax = proposal.tax else return
   taxes.tax_is_within_proceeds(year, proposal.sales.values(), tax)
-}
-
-// ## Accounts that have been renamed since the draft read its records
-
-// The name is in use in the draft's records, or the draft keeps it even though it's now empty.
-pub spec fn knows_account(draft: Draft, account: Name) -> Bool {
-  draft.household.sheltered.has(account)
-    or (any _, lot in draft.household.lots { lot.account == account })
-    or (any _, planned in draft.household.purchases { planned.account == account })
-    or (any scope in draft.terms.kept { scope.account_name() == account })
-}
-
-// The draft's names for the accounts that have this name now, in the order that they got it. All
-// but the last are empty. One that the draft didn't know counts as the account whose name it's
-// given, just as if its lots had been recorded under that name.
-spec fn known_as(draft: Draft, unseen: [Rename], account: Name) -> [Name] {
-  last = unseen.last() else return if knows_account(draft, account) { [account] } else { [] }
-  earlier = unseen[..unseen.size - 1]
-  before = known_as(draft, earlier, account)
-  moved = known_as(draft, earlier, last.from).last() else return before
-  left = if account == last.from { before[..before.size - 1] } else { before }
-  if account == last.to { left + [moved] } else { left }
-}
-
-pub spec fn had_another_name(draft: Draft, unseen: [Rename], account: Name) -> Bool {
-  known_as(draft, unseen, account).last() is some(was) and was != account
-}
-
-// Returns the draft's names for the accounts that it knew, under the names that they have now.
-fn follow_accounts(draft: Draft, unseen: [Rename]) -> Map<Name, List<Name>> {
-  claim every account: Name {
-    (result.get(account) else []) == known_as(draft, unseen, account)
-  }
-
-  var old_names: Map<Name, List<Name>> =
-    Map.of(known_accounts(draft), account => (account, [account]))
-  for at, rename in unseen {
-    invariant every account: Name {
-      (old_names.get(account) else []) == known_as(draft, unseen[..at], account)
-    }
-
-    moved = old_names.get_or_insert(rename.from, []).pop() else continue
-    old_names.get_or_insert(rename.to, []).push(moved)
-  }
-
-  old_names
-}
-
-fn known_accounts(draft: Draft) -> List<Name> {
-  claim every account: Name { result.has(account) == knows_account(draft, account) }
-
-  draft.household.sheltered.keys()
-    + draft.household.lots.map((_, lot) => lot.account)
-    + draft.household.purchases.map((_, planned) => planned.account)
-    + draft.terms.kept.filter_map(scope => scope.account_name())
-}
-
-pub proof fn account_is_followed(draft: Draft, unseen: [Rename], account: Name) {
-  require knows_account(draft, account)
-  claim is_name_taken(unseen, account)
-    or known_as(draft, unseen, name_after(unseen, account)).last() == account
-
-  if unseen.is_empty() { return }
-  account_is_followed(draft, unseen[..unseen.size - 1], account)
-  renames.can_be_split(unseen, unseen.size - 1, account)
 }

@@ -3,10 +3,10 @@ import server/store
 import ./households { Purchase, listed_group }
 import ./names { Name, Symbol }
 import ./protocol { Change, Query }
-import ./renames { Rename }
+import ./renames { Rename, scope_after }
 import ./replies { Rejection, Reply }
-import ./scopes { Scope, scope_after }
-import ./state { State, is_renamed }
+import ./scopes { Scope }
+import ./state { State, is_account_renamed }
 import ./views
 
 pub fn apply(edit state: State, adviser: Str, household: Name, change: Change) -> Reply {
@@ -24,7 +24,7 @@ pub fn apply(edit state: State, adviser: Str, household: Name, change: Change) -
 
   // This says all that a RENAME does, so the claims below leave one out where it changes a name.
   claim if succeeds and change is :rename_account(rename) {
-    is_renamed(old state, state, household, rename)
+    is_account_renamed(old state, state, household, rename)
   }
 
   // **A protection stays with its account.** Undoing a RENAME would put it back as it was, and

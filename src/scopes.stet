@@ -1,7 +1,6 @@
 // The ways to name a part of a household's holdings that mustn't be sold.
 import ./lots { Lot }
 import ./names { Name, Symbol }
-import ./renames { NewNames, Rename, name_after }
 
 pub const max_scopes = 1_000
 
@@ -70,49 +69,4 @@ pub fn find_cover(scopes: Set<Scope>, name: Name, lot: Lot) -> Scope? {
   if scopes.has(:security(lot.symbol)) { return :security(lot.symbol) }
   if scopes.has(:account(lot.account)) { return :account(lot.account) }
   none
-}
-
-// ## Renamed accounts
-
-pub spec fn scope_after(renames: [Rename], scope: Scope) -> Scope {
-  if scope is :account(account) { return :account(name_after(renames, account)) }
-  if scope is :holding(account, symbol) { return :holding(name_after(renames, account), symbol) }
-  scope
-}
-
-// Each scope has followed its account, and there are no others.
-pub spec fn are_renamed(before: Set<Scope>, after: Set<Scope>, renames: [Rename]) -> Bool {
-  (every was in before { after.has(scope_after(renames, was)) })
-    and (every scope in after {
-      any was in before { scope == scope_after(renames, was) }
-    })
-}
-
-// **No rename uncovers a lot.**
-pub proof fn lot_stays_covered(
-  before: Set<Scope>,
-  after: Set<Scope>,
-  renames: [Rename],
-  name: Name,
-  lot: Lot,
-) {
-  require are_renamed(before, after, renames) and find_cover(before, name, lot) is not none
-  claim find_cover(after, name, lot.with_account(name_after(renames, lot.account))) is not none
-}
-
-fn Scope.renamed(self, new_names: NewNames) -> Scope {
-  match self {
-    :account(account) => :account(new_names.name_for(account))
-    :holding(account, symbol) => :holding(new_names.name_for(account), symbol)
-    :lot(_) | :security(_) => self
-  }
-}
-
-pub fn rename_all(scopes: Set<Scope>, new_names: NewNames) -> Set<Scope> {
-  claim every was in scopes { result.has(was.renamed(new_names)) }
-  claim every scope in result {
-    any was in scopes { scope == was.renamed(new_names) }
-  }
-
-  Set.of(scopes.map(scope => scope.renamed(new_names)))
 }

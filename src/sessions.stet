@@ -2,6 +2,7 @@
 import ./drafts { Draft }
 import ./names { Name }
 import ./protocol { DraftCommand }
+import ./renames { keeps_have_followed }
 import ./replies { Rejection, Reply }
 import ./state { State }
 import ./terms
@@ -56,7 +57,7 @@ pub fn Session.run(edit self, state: State, command: DraftCommand) -> Reply {
       and (fails or command is not (:abort | :adjust(_) | :rollback(_))) {
     @draft is some(draft)
       and if succeeds and command is :refresh {
-        terms.is_renamed(was.terms, draft.terms, state.renames_since(was))
+        keeps_have_followed(was.terms, draft.terms, state.renames_since(was))
       } else {
         identical(draft.terms, was.terms)
       }

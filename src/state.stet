@@ -11,7 +11,7 @@ import ./households {
 import ./lots { Lot, Sale }
 import ./names { Name, Symbol }
 import ./plans { Plan }
-import ./renames { NewNames, Rename, is_name_taken, name_after }
+import ./renames { NewNames, Rename, is_name_taken, scope_after, scopes_have_followed }
 import ./replies { Rejection }
 import ./restrictions { Obstacle, is_outside }
 import ./scopes { Scope }

@@ -3,7 +3,6 @@ import time
 import ./amounts { Cash, Percent, Price, Shares }
 import ./households { Household }
 import ./names { Name, Symbol }
-import ./renames { Rename }
 import ./replies { Rejection }
 import ./restrictions { Restrictions }
 import ./scopes { Scope }
@@ -57,13 +56,6 @@ fn check_classes(target: Target, household: Household) {
   for class, _ in target {
     if not known.has(class) { fail Rejection(:missing, "class={class}") }
   }
-}
-
-// The kept scopes have followed their accounts, and nothing else has changed.
-pub spec fn is_renamed(before: Terms, after: Terms, renames: [Rename]) -> Bool {
-  identical(after, Terms { ..before, kept: after.kept })
-    and scopes.are_renamed(before.kept, after.kept, renames)
-    and if renames.is_empty() { identical(after, before) }
 }
 
 pub type Adjustment =

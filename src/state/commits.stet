@@ -64,7 +64,7 @@ pub fn State.commit(edit self, name: Name, adviser: Str, draft: Draft) -> Plan {
     every lot_name: Name {
       if (old @lots).row((draft.household_name, lot_name)) is some(lot)
           and scope.account_name() is some(kept)
-          and scopes.scope_after(unseen, scope).covers(lot_name, lot)
+          and scope_after(unseen, scope).covers(lot_name, lot)
           and not is_name_taken(unseen, kept) {
         @lots.row((draft.household_name, lot_name)) == lot
       }
@@ -90,15 +90,7 @@ pub fn State.commit(edit self, name: Name, adviser: Str, draft: Draft) -> Plan {
   current = @snapshot(household, draft.terms.day)
   plans.check_draft(current, draft, @renames_since(draft))
   proof plans.tax_can_be_paid(current, draft, unseen)
-  prove every scope in draft.terms.kept {
-    if scope.account_name() is some(kept) {
-      name_after(unseen, kept) == kept
-        or is_name_taken(unseen, kept)
-        or plans.had_another_name(draft, unseen, name_after(unseen, kept))
-    }
-  } by {
-    if scope.account_name() is some(kept) { plans.account_is_followed(draft, unseen, kept) }
-  }
+  proof renames.kept_names_lead_back(draft.household, draft.terms.kept, unseen)
 
   proposal = draft.proposed()
   if @plans.count_under(household) >= max_plans { fail Rejection(:full, "plans") }

@@ -27,7 +27,7 @@ pub fn State.rename_account(edit self, household: Name, rename: Rename) {
         not ((old self).has_protection(household, scope) and scope.account_name() == rename.to)
       })
 
-  claim if succeeds { is_renamed(old self, self, household, rename) }
+  claim if succeeds { is_account_renamed(old self, self, household, rename) }
   claim if fails { identical(self, old self) }
 
   // Nothing is left under the old name, and no lot changes its kind or loses its protection.
@@ -71,7 +71,7 @@ pub fn State.rename_account(edit self, household: Name, rename: Rename) {
   }
 
   // Under the old name, a protection would no longer cover the account's lots.
-  policy.protected = scopes.rename_all(policy.protected, NewNames([rename]))
+  policy.protected = NewNames([rename]).scopes_for(policy.protected)
   @households.put(household, policy)
   @renames.insert((household, @renames.count_under(household)), rename)
 }
@@ -136,7 +136,12 @@ fn rename_purchases(edit rows: Purchases, household: Name, rename: Rename) {
 
 // **Renames.** The account's lots, purchases, kind and protections have its new name, and no other
 // saved record changes, in this household or any other.
-pub spec fn is_renamed(before: State, after: State, household: Name, rename: Rename) -> Bool {
+pub spec fn is_account_renamed(
+  before: State,
+  after: State,
+  household: Name,
+  rename: Rename,
+) -> Bool {
   (every key: (Name, Name) {
     after.lots.row(key) == lot_after(before.lots, key, household, rename)
       and after.purchases.row(key) == purchase_after(before.purchases, key, household, rename)
@@ -152,7 +157,7 @@ pub spec fn is_renamed(before: State, after: State, household: Name, rename: Ren
     and before.households.row(household) is some(was)
     and after.households.row(household) is some(policy)
     and policy.waiting == was.waiting
-    and scopes.are_renamed(was.protected, policy.protected, [rename])
+    and scopes_have_followed(was.protected, policy.protected, [rename])
     and identical(
       (after.securities, after.plans, after.sales, after.rates),
       (before.securities, before.plans, before.sales, before.rates),

@@ -58,6 +58,7 @@ pub fn check_draft(current: Household, draft: Draft, unseen: [Rename]) {
   // **Commits.** A proposal passes exactly when it raises its amount, each sale is allowed now, and
   // its tax is right now.
   claim succeeds == can_commit(current, draft, unseen)
+  claim if succeeds { has_payable_tax(draft) } by { tax_can_be_paid(current, draft, unseen) }
 
   proposal = draft.proposed()
   shortfall = proposal.shortfall()
@@ -91,11 +92,15 @@ pub fn check_draft(current: Household, draft: Draft, unseen: [Rename]) {
   if current.tax_on(proposal.sales) != proposal.tax { fail Rejection(:changed, "tax") }
 }
 
-pub proof fn tax_can_be_paid(current: Household, draft: Draft, unseen: [Rename]) {
-  require can_commit(current, draft, unseen)
-  claim if draft.proposal is some(proposal) and proposal.tax is some(tax) {
+pub spec fn has_payable_tax(draft: Draft) -> Bool {
+  if draft.proposal is some(proposal) and proposal.tax is some(tax) {
     0 <= tax.units <= proposal.sales.values().sum(sale => sale.proceeds.units)
   }
+}
+
+proof fn tax_can_be_paid(current: Household, draft: Draft, unseen: [Rename]) {
+  require can_commit(current, draft, unseen)
+  claim has_payable_tax(draft)
 
   proposal = draft.proposal else return
   year = current.tax_year else return

@@ -10,13 +10,13 @@ pub type PerShare = Decimal(4)
 pub type Price = PerShare where 0 <= it <= 10_000_000
 
 // A share's units times a price's units are millionths of a cent.
-pub const units_per_cent = 1_000_000
+pub const worth_units_per_cent = 1_000_000
 
 pub fn worth(shares: Shares, price: Price) -> Money {
   // It's shares times price, to the nearest cent, and half a cent rounds up.
   claim -500_000 < result.units * 1_000_000 - shares.units * price.units <= 500_000
 
-  cents = shares.units.mul_div(price.units, units_per_cent, :half_up)
+  cents = shares.units.mul_div(price.units, worth_units_per_cent, :half_up)
   Money.units(cents else panic("the ranges keep this under 10^17 cents"))
 }
 

@@ -140,6 +140,7 @@ fn nearest_sale(lot: Sale, cash: Money) -> Money {
     cash.units.mul_div(100, lot.price.units, :floor) else panic("the lot is worth more than that")
   below = amounts.worth(Quantity(count), lot.price)
   above = amounts.worth(min(Quantity(count + 1), lot.shares), lot.price)
-  prove below.units == cents_from(lot, count) and above.units == cents_from(lot, count + 1)
+  prove below.units == cents_from_whole_shares(lot, count)
+    and above.units == cents_from_whole_shares(lot, count + 1)
   if cash - below < above - cash { below } else { above }
 }

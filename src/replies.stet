@@ -27,7 +27,7 @@ pub type Code =
   | unknown     // There's no such command.
   | usage       // The command has the wrong arguments.
   | bad         // An argument is malformed or out of range.
-  | exists      // The name is taken.
+  | exists      // The name is taken, or a group would be named after a security outside it.
   | missing     // Nothing has that name.
   | state       // The command needs a draft or a proposal, or needs there to be no draft.
   | pinned      // The draft already has another price for that security.

@@ -12,7 +12,7 @@ pub data Rates { short: Rate, long: Rate, withdrawal: Rate }
 pub data TaxYear { rates: Rates, short_term_gain: i128, long_term_gain: i128 }
 
 // Cents times a rate's units are ten-thousandths of a cent.
-const units_per_cent = 10_000
+const tax_units_per_cent = 10_000
 
 // ## The rule, as proofs use it
 
@@ -25,10 +25,10 @@ spec fn exact_tax(year: TaxYear, sales: [Sale]) -> Int {
   without = exact_gains_tax(year.rates, year.short_term_gain, year.long_term_gain)
   with_sales = exact_gains_tax(
     year.rates,
-    year.short_term_gain + cents_gained(sales, :short),
-    year.long_term_gain + cents_gained(sales, :long),
+    year.short_term_gain + gain_in_term(sales, :short),
+    year.long_term_gain + gain_in_term(sales, :long),
   )
-  max(with_sales - without, 0) + cents_raised(sales, :deferred) * year.rates.withdrawal.units
+  max(with_sales - without, 0) + proceeds_in_term(sales, :deferred) * year.rates.withdrawal.units
 }
 
 spec fn exact_gains_tax(rates: Rates, short: Int, long: Int) -> Int {
@@ -38,11 +38,11 @@ spec fn exact_gains_tax(rates: Rates, short: Int, long: Int) -> Int {
   short * rates.short.units + long * rates.long.units
 }
 
-spec fn cents_gained(sales: [Sale], term: Term) -> Int {
+spec fn gain_in_term(sales: [Sale], term: Term) -> Int {
   sales.sum(sale => if sale.term == term { sale.proceeds.units - sale.cost.units } else { 0 })
 }
 
-spec fn cents_raised(sales: [Sale], term: Term) -> Int {
+spec fn proceeds_in_term(sales: [Sale], term: Term) -> Int {
   sales.sum(sale => if sale.term == term { sale.proceeds.units } else { 0 })
 }
 
@@ -53,18 +53,18 @@ pub proof fn tax_is_within_proceeds(year: TaxYear, sales: [Sale], tax: Money) {
   require every sale in sales { sale.proceeds >= 0 and sale.cost >= 0 }
   claim 0 <= tax.units <= sales.sum(sale => sale.proceeds.units)
 
-  spec short = cents_raised(sales, :short)
-  spec long = cents_raised(sales, :long)
-  spec withdrawn = cents_raised(sales, :deferred)
+  spec short = proceeds_in_term(sales, :short)
+  spec long = proceeds_in_term(sales, :long)
+  spec withdrawn = proceeds_in_term(sales, :deferred)
   prove short >= 0 and long >= 0 and withdrawn >= 0
-  prove cents_gained(sales, :short) <= short and cents_gained(sales, :long) <= long
+  prove gain_in_term(sales, :short) <= short and gain_in_term(sales, :long) <= long
   prove short + long + withdrawn <= sales.sum(sale => sale.proceeds.units)
   gains_add_at_most_the_top_rate(
     year.rates,
     year.short_term_gain,
     year.long_term_gain,
-    cents_gained(sales, :short),
-    cents_gained(sales, :long),
+    gain_in_term(sales, :short),
+    gain_in_term(sales, :long),
   )
 }
 
@@ -97,8 +97,8 @@ pub fn TaxYear.tax_on(self, sales: [Sale]) -> Money {
   claim is_tax_on(self, sales, result)
 
   sums = lots.totals(sales)
-  prove sums.short_term_gain.units == cents_gained(sales, :short)
-  prove sums.long_term_gain.units == cents_gained(sales, :long)
+  prove sums.short_term_gain.units == gain_in_term(sales, :short)
+  prove sums.long_term_gain.units == gain_in_term(sales, :long)
   before = @rates.gains_tax(@short_term_gain, @long_term_gain)
   after = @rates.gains_tax(
     @short_term_gain + sums.short_term_gain.units,
@@ -106,7 +106,7 @@ pub fn TaxYear.tax_on(self, sales: [Sale]) -> Money {
   )
   withdrawn = sales.filter(sale => sale.term is :deferred).sum(sale => sale.proceeds)
   exact = max(after - before, 0) + i128(withdrawn.units) * @rates.withdrawal.units
-  Money.units(Int((exact + units_per_cent / 2).floor_div(units_per_cent)))
+  Money.units(Int((exact + tax_units_per_cent / 2).floor_div(tax_units_per_cent)))
 }
 
 // A loss in either total is set against a gain in the other. The result isn't rounded.

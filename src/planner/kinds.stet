@@ -70,7 +70,7 @@ fn settle_other_kinds(edit proposal: Proposal, edit classes: Map<Name, Class>, k
 
   spec entries = classes.entry_list()
   for i, name in classes.keys() {
-    invariant is_same_try(proposal, old proposal) and are_kept(old proposal.sales, proposal.sales)
+    invariant is_same_try(proposal, old proposal) and are_intact(old proposal.sales, proposal.sales)
     invariant every key: Name { classes.has(key) == (old classes).has(key) }
     invariant every j in i..entries.size { classes.get(entries[j].key) == entries[j].value }
     invariant every j in i..entries.size { are_unsold(entries[j].value.offers, proposal.sales) }
@@ -103,7 +103,7 @@ fn settle_other_kinds(edit proposal: Proposal, edit classes: Map<Name, Class>, k
 fn settle_class(edit proposal: Proposal, edit class: Class, kind: Kind) {
   proved require are_unsold(class.offers, proposal.sales)
 
-  claim is_same_try(proposal, old proposal) and are_kept(old proposal.sales, proposal.sales)
+  claim is_same_try(proposal, old proposal) and are_intact(old proposal.sales, proposal.sales)
   claim is_narrowed(old class.offers, class.offers, kind)
   claim are_sold_before(old class.offers, proposal.sales, kind)
   claim every name, _ in proposal.sales {

@@ -44,7 +44,7 @@ fn sells_before(a: Offer, b: Offer) -> Bool {
 // The exact tax on all of this lot's original shares, times the other's worth. It may not fit in an
 // i128.
 fn Offer.tax_times_worth(self, other: Offer) -> big.Integer {
-  gain = @original_worth() - i128(@lot.cost.units) * amounts.units_per_cent
+  gain = @original_worth() - i128(@lot.cost.units) * amounts.worth_units_per_cent
   big.Integer.from_i128(gain * @rate.units).mul(big.Integer.from_i128(other.original_worth()))
 }
 
@@ -54,9 +54,9 @@ fn Offer.original_worth(self) -> i128 { i128(@lot.shares.units) * @whole.price.u
 // gain is the likelier to be long-term.
 fn gains_less(a: Offer, b: Offer) -> Bool {
   // At one price, the order depends only on what a share cost and when, and not on the lots' sizes.
-  spec dearer_by = a.lot.cost.units * b.lot.shares.units - b.lot.cost.units * a.lot.shares.units
+  spec extra_cost = a.lot.cost.units * b.lot.shares.units - b.lot.cost.units * a.lot.shares.units
   claim if a.whole.price == b.whole.price and a.whole.price > 0 {
-    result == (dearer_by > 0 or (dearer_by == 0 and a.lot.bought < b.lot.bought))
+    result == (extra_cost > 0 or (extra_cost == 0 and a.lot.bought < b.lot.bought))
   }
 
   // These are exact, where a sale's cost and proceeds are rounded.

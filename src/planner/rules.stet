@@ -119,7 +119,7 @@ spec fn sells_all_it_can(sales: Map<Name, Sale>, household: Household, terms: Te
 // The proceeds of the adviser's own sales.
 spec fn cents_fixed(fixed: [MapEntry<Name, Shares>], household: Household, terms: Terms) -> Int {
   fixed.sum(entry => if household.lots.get(entry.key) is some(lot) {
-    cents_from(entry.value.units, lot, terms)
+    cents_at_pinned_price(entry.value.units, lot, terms)
   } else {
     0
   })
@@ -127,7 +127,7 @@ spec fn cents_fixed(fixed: [MapEntry<Name, Shares>], household: Household, terms
 
 // One share, or all that's left if that's less, would raise more than twice what's needed.
 spec fn is_dear(lot: Lot, terms: Terms, needed: Int) -> Bool {
-  cents_from(min(lot.shares.units - lot.sold.units, 10_000), lot, terms) > 2 * needed
+  cents_at_pinned_price(min(lot.shares.units - lot.sold.units, 10_000), lot, terms) > 2 * needed
 }
 
 // What the available lots that aren't dear could raise, in the kinds of account up to this turn.
@@ -189,11 +189,11 @@ spec fn cents_held(held: [MapEntry<Name, Lot>], terms: Terms) -> Int {
 spec fn cents_left_in(lot: Lot, terms: Terms) -> Int {
   claim result >= 0
 
-  cents_from(lot.shares.units - lot.sold.units, lot, terms)
+  cents_at_pinned_price(lot.shares.units - lot.sold.units, lot, terms)
 }
 
 // What so many ten-thousandths of a share would raise at the pinned price.
-spec fn cents_from(units: Int, lot: Lot, terms: Terms) -> Int {
+spec fn cents_at_pinned_price(units: Int, lot: Lot, terms: Terms) -> Int {
   price = terms.prices.get(lot.symbol) else return 0
   (units * price.units + 500_000) / 1_000_000
 }

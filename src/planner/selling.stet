@@ -45,7 +45,7 @@ fn sell_parts(
     0 <= parts[j].units <= cents_offered(entry.value.offers)
   }
 
-  claim is_same_try(proposal, old proposal) and are_kept(old proposal.sales, proposal.sales)
+  claim is_same_try(proposal, old proposal) and are_intact(old proposal.sales, proposal.sales)
   claim every name, sale in proposal.sales {
     (old proposal.sales).has(name)
       or any _, class in old classes { is_from(class.offers, name, sale, day) }
@@ -64,7 +64,7 @@ fn sell_parts(
   for i, name in classes.keys() {
     invariant every j in i..entries.size { classes.get(entries[j].key) == entries[j].value }
     invariant every j in i..entries.size { are_open(entries[j].value.offers, proposal.sales, day) }
-    invariant is_same_try(proposal, old proposal) and are_kept(old proposal.sales, proposal.sales)
+    invariant is_same_try(proposal, old proposal) and are_intact(old proposal.sales, proposal.sales)
     invariant every key, sale in proposal.sales {
       (old proposal.sales).has(key)
         or any _, held in old classes { is_from(held.offers, key, sale, day) }
@@ -95,7 +95,7 @@ fn sell_from_class(
 ) -> Money {
   proved require are_open(class.offers, proposal.sales, day)
 
-  claim is_same_try(proposal, old proposal) and are_kept(old proposal.sales, proposal.sales)
+  claim is_same_try(proposal, old proposal) and are_intact(old proposal.sales, proposal.sales)
   claim every name, sale in proposal.sales {
     (old proposal.sales).has(name) or is_from(old class.offers, name, sale, day)
   }
@@ -120,7 +120,7 @@ fn sell_from_class(
 
   var raised: Money = 0
   for index, offer in class.offers {
-    invariant is_same_try(proposal, old proposal) and are_kept(old proposal.sales, proposal.sales)
+    invariant is_same_try(proposal, old proposal) and are_intact(old proposal.sales, proposal.sales)
     invariant every name, sale in proposal.sales {
       (old proposal.sales).has(name) or is_from(old class.offers, name, sale, day)
     }

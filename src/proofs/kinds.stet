@@ -35,7 +35,7 @@ spec fn are_used_first(
   after: Map<Name, Sale>,
   kind: Kind,
 ) -> Bool {
-  are_kept(before, after)
+  are_intact(before, after)
     and (every _, class in classes { are_sold_before(class.offers, after, kind) })
     and every name, _ in after {
       before.has(name) or any _, class in classes { is_offered_before(class.offers, name, kind) }

@@ -12,7 +12,7 @@ spec fn are_priced(supplies: [Supply]) -> Bool {
 pub spec fn cents_in(lots: [Sale]) -> Int { lots.sum(lot => lot.proceeds.units) }
 
 // What that many shares raise, or all of the lot if it has fewer.
-spec fn cents_from(lot: Sale, count: Int) -> Int {
+spec fn cents_from_whole_shares(lot: Sale, count: Int) -> Int {
   (min(count * 10_000, lot.shares.units) * lot.price.units + 500_000) / 1_000_000
 }
 
@@ -20,7 +20,7 @@ spec fn can_sell(lot: Sale, cents: Int) -> Bool {
   opaque
   cents == 0
     or cents == lot.proceeds.units
-    or any count: Int { count >= 0 and cents == cents_from(lot, count) }
+    or any count: Int { count >= 0 and cents == cents_from_whole_shares(lot, count) }
 }
 
 spec fn can_raise(lots: [Sale], cents: Int) -> Bool {

@@ -46,7 +46,8 @@ spec fn is_same_try(a: Proposal, b: Proposal) -> Bool {
   (a.amount, a.basis, a.goal) == (b.amount, b.basis, b.goal)
 }
 
-spec fn are_kept(before: Map<Name, Sale>, after: Map<Name, Sale>) -> Bool {
+// Each sale from before is still there, unaltered.
+spec fn are_intact(before: Map<Name, Sale>, after: Map<Name, Sale>) -> Bool {
   every name, sale in before { after.get(name) == sale }
 }
 
@@ -65,7 +66,7 @@ spec fn are_chosen(
   goal: Int,
   day: time.Date,
 ) -> Bool {
-  are_kept(before, after)
+  are_intact(before, after)
     and (every name, sale in after {
       before.has(name) or any _, class in classes { is_from(class.offers, name, sale, day) }
     })

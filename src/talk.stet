@@ -22,7 +22,8 @@ pub const options: listener.Options = listener.Options {
   shutdown_timeout: 4s,
   files_per_connection: 0,
 
-  // A proposal for the largest household holds about 12 MB, and each savepoint up to 1 MB more.
+  // The largest draft holds about 15 MB with its proposal, and 55 MB with 32 savepoints too. A
+  // connection isn't promised room for those savepoints.
   memory_per_connection: 16 << 20,
   limits: tasks.Limits { cpu: :per_slice(10s), memory: 128 << 20 },
 }

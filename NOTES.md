@@ -25,6 +25,9 @@
 ## Other rules
 These are the ones that neither SPEC.md nor README.md gives.
 
+### Connections
+- A blank line restarts the idle time. One with a tab isn't blank.
+
 ### Groups and the waiting period
 - The waiting period includes its last day on both sides, so 0 days still covers the same day.
 - A lot is at a loss if all of its original shares, at the pinned price, are worth less than it cost.
@@ -58,6 +61,7 @@ These are the ones that neither SPEC.md nor README.md gives.
 ### Scopes and renames
 - A scope has to cover some lot when it's given. It then covers later lots too.
 - PROPOSE isn't stopped by a scope that covers nothing, unless it's a kept `lot:NAME`.
+- At UNLOT, `ERR missing` and `ERR sold` come before `ERR restricted`.
 - Old records may have a protection whose lot has already gone. POLICY lists it, and UNPROTECT lifts it.
 - After a rename, UNPROTECT takes the new name, and so does UNKEEP once the draft is refreshed. A
   protection keeps its place in POLICY. An account that's later given the old name inherits neither.

@@ -149,7 +149,7 @@ Securities in one group are related. A sale that has to wait isn't made within t
 before or after any other related lot or planned purchase, in any account. A loss in a sheltered
 account waits like any other, so the cash may come from a later kind of account. If a committed sale
 would have had to wait for a new purchase, BUY is refused, and LOT is recorded with a `warning=waiting`
-line. A draft's date isn't compared with the clock, so a mistyped year can skip a waiting period, and
+line. A draft's date isn't compared with the clock, so a mistyped year can skip a waiting period and
 change a gain's term.
 
 A SECURITY that gives no group keeps the present one, which for a new security is its own symbol. Give
@@ -275,9 +275,9 @@ A proposal that passes those checks is refused only for its name or a quota, or 
 save it. A commit or a rename is one change to the store, and succeeds only after that change has. No
 request alters or removes a committed plan or sale, or records a sale from a protected lot.
 
-**A proposal** is made just when the draft has an amount, a target, its prices and any rates that it
-needs, names no lot or class that has gone, and has no forbidden SELL, unless the household is over the
-limit on its worth.
+**A proposal** is never made while the draft keeps a lot or targets a class that has gone, or for a net
+amount with no rates. Any other draft with an amount, a target, its prices and no forbidden SELL gets
+one, unless the household is worth too much.
 - It sells only what may be sold, and keeps the adviser's own sales exact.
 - It falls short, gross or net, only if it sells all of every other lot that may be sold and is worth
   something.
@@ -306,14 +306,13 @@ household's records changes. Each protection covers just the lots that it did, a
 back restores it.
 
 **The records and restrictions** keep these rules.
-- A scope covers just the lots with its name, account, security or holding. Securities are related
-  just when their groups are the same.
+- Scopes cover just the lots that they name, and groups relate just their own securities.
 - A protection lasts until its UNPROTECT, and a planned purchase until its UNBUY.
 - Only WAIT changes the waiting period, only RATES the rates, and only ACCOUNT an account's kind. A
   security's group changes only when a SECURITY gives one.
-- No request makes a group that's named after a listed security outside it, or adds to such a group.
-- Only UNLOT removes a lot. It's accepted just when the lot is unsold and isn't protected by its name.
-- A BUY that's otherwise valid is refused, and a LOT gets its warning, exactly when described above.
+- No request breaks the rule on a group's name, or adds to a group that already breaks it.
+- Only UNLOT removes a lot. It's refused, an otherwise valid BUY is refused, and a LOT gets its
+  warning, exactly when the reference says.
 
 **The figures** add up. A lot's sold and remaining cost come to its original cost, with the sold part
 in proportion to the nearest cent. Proceeds are shares times price to the nearest cent, and a gain is

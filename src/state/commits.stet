@@ -37,7 +37,9 @@ pub fn State.commit(edit self, name: Name, adviser: Str, draft: Draft) -> Plan {
     fail Rejection(:full, "sales")
   }
 
+  // The store's rule on protected lots rests on this.
   prove every lot_name, _ in proposal.sales { not @is_protected((household, lot_name)) }
+
   take_from_lots(edit @lots, household, proposal.sales, draft.terms.day)
   record_sales(edit @sales, (household, name), proposal.sales)
   plan = Plan {
